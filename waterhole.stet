@@ -1,0 +1,1 @@
+// Runs the herds at a waterhole, for a game that teaches guides where and when to park.
