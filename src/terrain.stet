@@ -1,0 +1,115 @@
+// The ground: where an animal can walk, and what can be seen from where.
+
+import ./problem { Problem }
+import ./space { Point, Viewpoint, point }
+
+// Animals walk only on open ground, and drink from its edge with water.
+pub type Surface = open | water | blocked
+
+// One square of the map, which is flat on top.
+pub data Cell {
+  surface: Surface = :open,
+  // The height of the ground or the water, in metres.
+  elevation: F64 = 0.0,
+  // The height of the grass, bush or rock that stands on it. Nothing is seen through that.
+  cover: F64 = 0.0,
+}
+
+// A grid whose corner is at (0, 0). Its cells go row by row, with x along a row.
+pub type Terrain {
+  pub readonly columns: u16,
+  pub readonly rows: u16,
+  pub readonly cell_size: F64,
+  pub readonly cells: List<Cell>,
+} where cells.size == Int(columns) * Int(rows)
+
+pub const max_height = 10_000.0
+
+pub fn Terrain.new(columns: u16, rows: u16, cell_size: F64, cells: [Cell]) -> Terrain {
+  if cells.is_empty() or cells.size != Int(columns) * Int(rows) { fail Problem.bad_grid }
+  if not 0.1 <= cell_size <= 1000.0 { fail Problem.bad_cell_size }
+  if not cells.all(cell => cell.elevation.abs() <= max_height and 0.0 <= cell.cover <= max_height) {
+    fail Problem.bad_cell
+  }
+
+  Terrain { columns, rows, cell_size, cells }
+}
+
+// Returns the column and row of a point, or none if it's off the map.
+fn Terrain.square(self, at: Point) -> (Int, Int)? {
+  (x, y) = (at.x / @cell_size, at.y / @cell_size)
+  if not (0.0 <= x < F64(@columns) and 0.0 <= y < F64(@rows)) { return none }
+  (try x.to_int(), try y.to_int())
+}
+
+// Returns the position in `cells` of the cell that a point is in, or none if it's off the map.
+pub fn Terrain.index(self, at: Point) -> Int? {
+  (column, row) = try @square(at)
+  row * Int(@columns) + column
+}
+
+pub fn Terrain.contains(self, at: Point) -> Bool { @index(at) is not none }
+
+pub fn Terrain.is_open(self, at: Point) -> Bool {
+  @index(at) is some(index) and @cells[index].surface == :open
+}
+
+pub fn Terrain.elevation(self, at: Point) -> F64 {
+  @cells[@index(at) else panic("the point is on the map")].elevation
+}
+
+// Returns whether the straight line between two points is all on open ground.
+pub fn Terrain.can_walk(self, from: Point, to: Point) -> Bool {
+  @all_along(from, to, (cell, _, _) => cell.surface == :open)
+}
+
+// Returns whether the straight line between two viewpoints clears the ground and its cover.
+pub fn Terrain.is_clear(self, from: Viewpoint, to: Viewpoint) -> Bool {
+  start = @elevation(from.at) + from.height
+  rise = @elevation(to.at) + to.height - start
+  @all_along(from.at, to.at, (cell, enters, leaves) => {
+    lowest = start + rise * if rise > 0.0 { enters } else { leaves }
+    lowest >= cell.elevation + cell.cover
+  })
+}
+
+// Tests each cell that a line crosses, with the fractions of the line at which it enters and leaves
+// that cell. It moves one column or one row at a time, so nothing slips between two cells that
+// touch at a corner. A line with an end off the map doesn't pass.
+fn Terrain.all_along(self, from: Point, to: Point, passes: fn(Cell, F64, F64) -> Bool) -> Bool {
+  (column, row) = @square(from) else return false
+  (last_column, last_row) = @square(to) else return false
+  var across = Crossings.new(from.x / @cell_size, to.x / @cell_size, column, last_column)
+  var up = Crossings.new(from.y / @cell_size, to.y / @cell_size, row, last_row)
+  var index = row * Int(@columns) + column, enters = 0.0
+
+  while across.left > 0 or up.left > 0 {
+    is_across = up.left == 0 or (across.left > 0 and across.next < up.next)
+    leaves = if is_across { across.next } else { up.next }
+    if not passes(@cells[index], enters, leaves) { return false }
+    index += if is_across { across.cross() } else { up.cross() * Int(@columns) }
+    enters = leaves
+  }
+
+  passes(@cells[index], enters, 1.0)
+}
+
+// The grid lines that a line has still to cross on one axis. `next` and `gap` are fractions of it.
+type Crossings { left: Int, sign: Int, next: F64, gap: F64 }
+
+fn Crossings.new(from: F64, to: F64, first: Int, last: Int) -> Crossings {
+  grid_line = F64(if last > first { first + 1 } else { first })
+  Crossings {
+    left: (last - first).abs(),
+    sign: (last - first).sign(),
+    next: (grid_line - from) / (to - from),
+    gap: 1.0 / (to - from).abs(),
+  }
+}
+
+// Crosses the next grid line, and returns which way that went.
+fn Crossings.cross(edit self) -> Int {
+  @left -= 1
+  @next += @gap
+  @sign
+}
