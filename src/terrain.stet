@@ -1,7 +1,7 @@
 // The ground: where an animal can walk, and what can be seen from where.
 
 import ./problem { Problem }
-import ./space { Point, Viewpoint, point }
+import ./space { Point, Viewpoint, distance, point }
 
 // Animals walk only on open ground, and drink from its edge with water.
 pub type Surface = open | water | blocked
@@ -56,6 +56,44 @@ pub fn Terrain.is_open(self, at: Point) -> Bool {
 
 pub fn Terrain.elevation(self, at: Point) -> F64 {
   @cells[@index(at) else panic("the point is on the map")].elevation
+}
+
+pub fn Terrain.centre(self, index: Int) -> Point {
+  point(F64(index % Int(@columns)) + 0.5, F64(index / Int(@columns)) + 0.5) * @cell_size
+}
+
+pub const sides: [(Int, Int); 4] = [(1, 0), (0, 1), (-1, 0), (0, -1)]
+
+// Returns the cell that's some columns and rows away from another, if it has the given surface.
+pub fn Terrain.neighbour(self, index: Int, offset: (Int, Int), surface: Surface) -> Int? {
+  (column, row) = (index % Int(@columns) + offset.0, index / Int(@columns) + offset.1)
+  if not (0 <= column < Int(@columns) and 0 <= row < Int(@rows)) { return none }
+  found = row * Int(@columns) + column
+  if @cells[found].surface == surface { found } else { none }
+}
+
+// Returns the open cells that have water on one of their sides.
+pub fn Terrain.shore(self) -> List<Int> {
+  var shore = List<Int>()
+  for index, cell in @cells {
+    if cell.surface == :open and sides.any(side => @neighbour(index, side, :water) is not none) {
+      shore.push(index)
+    }
+  }
+
+  shore
+}
+
+// Returns the nearest point of water at the sides of a point's cell, or none if it's not a shore.
+pub fn Terrain.water_edge(self, at: Point) -> Point? {
+  index = try @index(at)
+  half = point(0.5, 0.5) * @cell_size
+  edges = sides.filter_map(side => {
+    water = @centre(try @neighbour(index, side, :water))
+    some(at.max(water - half).min(water + half))
+  })
+
+  edges.min_by(edge => distance(at, edge))
 }
 
 // Returns whether the straight line between two points is all on open ground.

@@ -41,6 +41,13 @@ test "nothing slips between rocks that touch at a corner" {
   expect not land.is_clear(eye(1.5, 1.5, 1.0), eye(0.5, 0.5, 1.0))
 }
 
+test "the shore is the open ground at the water's sides" {
+  land = drawn(2.0, ["...", ".~#", "..."])
+  expect land.shore() == [1, 3, 7]
+  expect land.water_edge(point(0.5, 3.5)) == some(point(2.0, 3.5))
+  expect land.water_edge(point(1.9, 1.9)) is none
+}
+
 // The plain way to tell: how far the line is above the cover, at the lowest of many points on it.
 fn sampled_clearance(land: Terrain, from: Viewpoint, to: Viewpoint) -> F64 {
   (start, end) = (land.elevation(from.at) + from.height, land.elevation(to.at) + to.height)

@@ -1,0 +1,29 @@
+import ./fixtures { drawn }
+import ./space { direction, point }
+
+test "the way goes round rocks, and cuts no corner" {
+  land = drawn(2.0, [".#.~", ".#..", "...."])
+  route = Route.new(land, land.shore())
+  expect route.metres_left(land, point(5.0, 1.0)) == some(0.0)
+  expect route.metres_left(land, point(1.0, 1.0)) is some(metres)
+    and metres.is_near(8.0 + 8.0.sqrt(), 1e-9)
+}
+
+test "there's no way from behind a wall, from a rock or from off the map" {
+  land = drawn(1.0, [".#.~"])
+  route = Route.new(land, land.shore())
+  expect route.metres_left(land, point(each(0.5, 1.5, 9.0), 0.5)) is none
+}
+
+test "following the waypoints leads out of a dead end to the shore" {
+  land = drawn(1.0, ["......~", ".####..", "....#..", ".####..", "......."])
+  route = Route.new(land, land.shore())
+  var at = point(3.9, 2.1)
+  for _ in 0..150 {
+    next = at + direction(at, route.waypoint(land, at)) * 0.1
+    expect land.can_walk(at, next)
+    at = next
+  }
+
+  expect land.water_edge(at) is not none
+}
