@@ -1,3 +1,4 @@
+import ./species { Temperament }
 import ./terrain { Cell, Terrain }
 
 // Builds a terrain from a drawing, whose first line is row 0.
@@ -14,4 +15,20 @@ pub fn cell_for(symbol: u8) -> Cell {
     '^' => Cell { elevation: 3.0 }
     else => Cell {}
   }
+}
+
+pub const zebra = Temperament {
+  height: 1.5,
+  walk_speed: 1.5,
+  run_speed: 10.0,
+  sight_range: 300.0,
+  hearing_range: 200.0,
+  flight_distance: 40.0,
+  trust: 1.0,
+  alarm_time: 1s,
+  calm_time: 1m,
+  settle_time: 90s,
+  watch_time: 20s,
+  drink_time: 1m,
+  thirst_time: 1h,
 }

@@ -1,6 +1,13 @@
 // Why a call was refused. A call that's refused changes nothing.
-pub table Problem | message: Str {
-  bad_grid        | "the terrain needs columns * rows cells, and at least one"
-  bad_cell_size   | "a cell must be 0.1 to 1000 m wide"
-  bad_cell        | "a cell's elevation and cover must be within 10 km of 0, and cover can't be negative"
+pub table Problem   | message: Str {
+  bad_grid          | "the terrain needs columns * rows cells, and at least one"
+  bad_cell_size     | "a cell must be 0.1 to 1000 m wide"
+  bad_cell          | "a cell's elevation and cover must be within 10 km of 0, and cover can't be negative"
+  bad_height        | "an animal's height must be 0.1 to 10 m"
+  bad_speeds        | "speeds must have 0.1 <= walk_speed <= run_speed <= 40 m/s"
+  bad_ranges        | "sight_range, hearing_range and flight_distance must be 0 to 100 km"
+  bad_trust         | "trust must be 0 to 1"
+  bad_time          | "each of a temperament's times must be from one tick to 7 days"
+  calms_too_fast    | "calm_time must be longer than alarm_time"
+  drinks_too_slowly | "thirst_time must be longer than drink_time"
 }
