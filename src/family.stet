@@ -1,0 +1,102 @@
+// The bodies of an adult and its calves, which move as one. A calf has no herd of its own: it's
+// kept inside its mother's Family, and goes wherever that goes.
+
+import arrays
+import math { pi }
+import ./level { tick }
+import ./space { Point, direction, distance, unit, wrapped }
+import ./terrain { Terrain }
+
+// The furthest that a calf is ever from its mother, in metres.
+export const leash = 5.0
+
+const tick_seconds = tick.float_seconds()
+
+// In radians a second.
+const turn_rate = 5.0
+
+// `heading` is in radians from the x axis toward the y axis.
+pub data Body { at: Point, heading: F64, speed: F64 = 0.0 }
+
+// Returns this body a tick later, at a new place, and turned some way toward a direction.
+fn Body.moved(self, to: Point, facing: Point) -> Body {
+  wanted = if facing.length() > 0.0 { facing.y.atan2(facing.x) } else { @heading }
+  turn = wrapped(wanted - @heading).clamp(-turn_rate * tick_seconds, turn_rate * tick_seconds)
+  Body { at: to, heading: wrapped(@heading + turn), speed: distance(@at, to) / tick_seconds }
+}
+
+pub fn Body.facing(self) -> Point { unit(@heading) }
+
+pub type Family { pub readonly adult: Body, pub readonly calves: List<Body> }
+  claim every calf in @calves { is_near(calf.at, @adult.at) }
+
+fn is_near(calf: Point, mother: Point) -> Bool { distance(calf, mother) <= leash }
+
+// How far from its mother a calf likes to be, and how fast it can go to get there.
+pub data Heel { gap: F64, speed: F64 }
+
+pub fn Family.new(land: Terrain, adult: Body, calf_count: Size, heel: Heel) -> Family {
+  claim result.calves.size == calf_count
+
+  var calves = List<Body>()
+  for position in 0..calf_count {
+    beside = place_beside(adult, position, calf_count, heel.gap)
+    at = if land.can_walk(beside, adult.at) { beside } else { adult.at }
+    if not is_near(at, adult.at) { panic("a calf's gap is shorter than the leash") }
+    calves.push(Body { ..adult, at })
+  }
+
+  Family { adult, calves }
+}
+
+// Moves the adult to a point that it can walk to, and has its calves keep up. If one of them would
+// be left behind, or cut off by a rock or the water, the mother waits while they come to her.
+pub fn Family.move(edit self, land: Terrain, to: Point, facing: Point, heel: Heel) {
+  claim @calves.size == old @calves.size
+
+  adult = @adult.moved(to, facing)
+  calves = @calves_following(land, adult, heel)
+  self = if calves is some(followed) {
+    Family { adult, calves: followed }
+  } else {
+    @waiting(land, facing, heel)
+  }
+}
+
+// Returns where the calves go if their mother moves, or none if one can't keep a clear way to her.
+fn Family.calves_following(self, land: Terrain, mother: Body, heel: Heel) -> List<Body>? {
+  var calves = List<Body>()
+  for position, calf in @calves {
+    goals = [place_beside(mother, position, @calves.size, heel.gap), calf.at, @adult.at]
+    steps = arrays.map(goals, goal => toward(calf.at, goal, heel.speed))
+    to = try steps.first_where(step => {
+      is_near(step, mother.at) and land.can_walk(calf.at, step) and land.can_walk(step, mother.at)
+    })
+
+    calves.push(calf.moved(to, mother.facing()))
+  }
+
+  calves
+}
+
+fn Family.waiting(self, land: Terrain, facing: Point, heel: Heel) -> Family {
+  var calves = List<Body>()
+  for calf in @calves {
+    step = toward(calf.at, @adult.at, heel.speed)
+    to = if is_near(step, @adult.at) and land.is_open(step) { step } else { calf.at }
+    calves.push(calf.moved(to, @adult.at - calf.at))
+  }
+
+  Family { adult: @adult.moved(@adult.at, facing), calves }
+}
+
+// Calves spread out from their mother's left flank, round behind her, toward her right.
+fn place_beside(mother: Body, position: Int, count: Int, gap: F64) -> Point {
+  mother.at + unit(mother.heading + pi * (0.6 + F64(position) / F64(count))) * gap
+}
+
+// Returns where one tick's travel toward a goal ends.
+pub fn toward(from: Point, goal: Point, speed: F64) -> Point {
+  reach = speed * tick_seconds
+  if distance(from, goal) <= reach { goal } else { from + direction(from, goal) * reach }
+}
