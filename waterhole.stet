@@ -1,1 +1,108 @@
 // Runs the herds at a waterhole, for a game that teaches guides where and when to park.
+
+import random { Rng }
+import ./src/adult { Adult, Surroundings, any_graze_time, new_family }
+import ./src/herd { herds_of }
+import ./src/level { from_share, tick }
+import ./src/pasture { Pasture }
+import ./src/pose { Pose, calves_are_with_mothers, poses_of }
+import ./src/problem { Problem }
+import ./src/route { Route }
+import ./src/space { Point }
+import ./src/species { Species, Temperament }
+import ./src/terrain { Cell, Terrain }
+
+// A waterhole and its herds. The same seed and the same calls give the same results.
+pub type Scene {
+  land: Terrain,
+  to_water: Route,
+  rng: Rng,
+  species: List<Species> = [],
+  pastures: List<Pasture> = [],
+  adults: List<Adult> = [],
+  next_herd: Int = 0,
+}
+
+// Makes a scene with no animals. The cells are squares of `cell_size` metres, and go row by row
+// from (0, 0), with x along a row.
+export fn Scene.new(columns: u16, rows: u16, cell_size: F64, cells: [Cell], seed: Int) -> Scene
+    fails Problem {
+  land = Terrain.new(columns, rows, cell_size, cells)
+  to_water = Route.new(land, land.shore())
+  Scene { land, to_water, rng: random.new(seed) }
+}
+
+// Returns the new species' id. They count up from 0.
+export fn Scene.add_species(edit self, temperament: Temperament) -> Int fails Problem {
+  claim if fails { identical(self, old self) }
+
+  @species.push(Species.new(temperament))
+  @species.size - 1
+}
+
+pub data NewHerd {
+  species: Int,
+  // It starts here, and comes back here to graze.
+  home: Point,
+  adults: u16,
+  // These are shared out among the adults, in turn.
+  calves: u16,
+  // From 0 to 1. It sets out for the water at 0.6.
+  thirst: F64,
+}
+
+// Returns the new herd's id. Its animals' poses come after those that were there before.
+export fn Scene.add_herd(edit self, herd: NewHerd) -> Int fails Problem {
+  claim if fails { identical(self, old self) }
+
+  species = @species.get(herd.species) else fail Problem.unknown_species
+  if herd.adults == 0 { fail Problem.no_adults }
+  if not 0.0 <= herd.thirst <= 1.0 { fail Problem.bad_thirst }
+  pasture = Pasture.new(@land, herd.home, herd.adults)
+  if @to_water.metres_left(@land, herd.home) is none { fail Problem.no_way_to_water }
+
+  for position in 0..Int(herd.adults) {
+    spot = pasture.any_spot(@land, edit @rng)
+    calves = (Int(herd.calves) - position).ceil_div(herd.adults)
+    @adults.push(Adult {
+      herd: @next_herd,
+      pasture: @pastures.size,
+      species_id: herd.species,
+      species,
+      family: new_family(@land, species, spot, calves, edit @rng),
+      thirst: from_share(herd.thirst),
+      spot,
+      graze_time: any_graze_time(edit @rng),
+    })
+  }
+
+  @pastures.push(pasture)
+  @next_herd += 1
+  @next_herd - 1
+}
+
+// Moves the herds on by one tick.
+export fn Scene.step(edit self) {
+  for herd in herds_of(@adults) {
+    herd.set_out_if_thirsty(edit @adults)
+    is_herd_after_water = herd.is_after_water(@adults)
+    for index in herd.members {
+      edit adult = @adults[index]
+      around = Surroundings {
+        land: @land,
+        to_water: @to_water,
+        pasture: @pastures[adult.pasture],
+        is_herd_after_water,
+      }
+
+      adult.act(around, edit @rng)
+    }
+  }
+}
+
+// Returns every animal's pose, as of the last tick.
+export fn Scene.poses(self) -> List<Pose> {
+  claim calves_are_with_mothers(result)
+
+  poses_of(@land, @adults)
+}

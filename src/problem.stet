@@ -10,4 +10,9 @@ pub table Problem   | message: Str {
   bad_time          | "each of a temperament's times must be from one tick to 7 days"
   calms_too_fast    | "calm_time must be longer than alarm_time"
   drinks_too_slowly | "thirst_time must be longer than drink_time"
+  unknown_species   | "no species has that id"
+  no_adults         | "a herd needs at least one adult"
+  bad_thirst        | "thirst must be 0 to 1"
+  bad_home          | "a herd's home must be on open ground"
+  no_way_to_water   | "there's no way on foot from that home to any water"
 }

@@ -1,0 +1,154 @@
+// One adult, with any calves at its heel: what it wants, and what it does about that in a tick.
+
+import math { tau }
+import random { Rng }
+import ./family { Body, Family, Heel, toward }
+import ./level { Level, full, tick }
+import ./pasture { Pasture }
+import ./route { Route }
+import ./space { Point, distance }
+import ./species { Species }
+import ./terrain { Terrain }
+
+// What an animal is doing, for the game to draw.
+pub type Activity = grazing | walking | drinking
+
+// How close to the water an animal stands to drink, in metres.
+const drinking_reach = 0.8
+
+// How far from the shore an animal waits for its herd, once it has drunk.
+const waiting_distance = 6.0
+
+pub data Adult {
+  herd: Int,
+  // The position of its pasture in the scene's list.
+  pasture: Int,
+  species_id: Int,
+  species: Species,
+  family: Family,
+  activity: Activity = :grazing,
+  thirst: Level,
+  // This is true from when its herd sets out for the water until it has drunk its fill.
+  wants_water: Bool = false,
+  // Where it grazes next, and for how long.
+  spot: Point,
+  graze_time: Duration,
+}
+
+// All that an adult goes by as it moves.
+pub data Surroundings {
+  land: read Terrain,
+  to_water: read Route,
+  pasture: read Pasture,
+  is_herd_after_water: Bool,
+}
+
+// Makes the family of an adult that's standing at a spot.
+pub fn new_family(
+  land: Terrain,
+  species: Species,
+  at: Point,
+  calves: Size,
+  edit rng: Rng,
+) -> Family {
+  Family.new(land, Body { at, heading: (rng.float() - 0.5) * tau }, calves, heel(species))
+}
+
+fn heel(species: Species) -> Heel {
+  Heel {
+    gap: min(species.temperament.height * 0.7, 2.0),
+    speed: species.temperament.run_speed * 1.2,
+  }
+}
+
+pub fn any_graze_time(edit rng: Rng) -> Duration { Duration.from_seconds(rng.between(5, 30)) }
+
+pub fn Adult.at(self) -> Point { @family.adult.at }
+
+// Lives one tick.
+pub fn Adult.act(edit self, around: Surroundings, edit rng: Rng) {
+  if @wants_water {
+    @seek_water(around)
+  } else if around.is_herd_after_water {
+    @wait_for_herd(around)
+  } else {
+    @graze(around, edit rng)
+  }
+
+  if @activity == :drinking {
+    @thirst = max(@thirst - @species.thirst.quick, 0)
+    @wants_water = @thirst > 0
+  } else {
+    @thirst = min(@thirst + @species.thirst.slow, full)
+  }
+}
+
+fn Adult.seek_water(edit self, around: Surroundings) {
+  edge = around.land.water_edge(@at())
+    else return @walk(around, around.to_water.waypoint(around.land, @at()))
+
+  gap = distance(@at(), edge)
+  if gap > drinking_reach {
+    return @walk(around, edge.mix(@at(), drinking_reach * 0.5 / gap))
+  }
+
+  @stand(around, :drinking, edge - @at())
+}
+
+// It makes room at the water for the others.
+fn Adult.wait_for_herd(edit self, around: Surroundings) {
+  if @metres_to_water(around) < waiting_distance and not @is_at_spot() {
+    @walk(around, around.pasture.waypoint(around.land, @at(), @spot))
+  } else {
+    @stand(around, :grazing, @family.adult.facing())
+  }
+}
+
+fn Adult.graze(edit self, around: Surroundings, edit rng: Rng) {
+  if not @is_at_spot() {
+    return @walk(around, around.pasture.waypoint(around.land, @at(), @spot))
+  }
+
+  @stand(around, :grazing, @family.adult.facing())
+  @graze_time -= tick
+  if @graze_time <= 0s {
+    @spot = around.pasture.any_spot(around.land, edit rng)
+    @graze_time = any_graze_time(edit rng)
+  }
+}
+
+// It has to come close to begin grazing, but can then be nudged aside without walking back.
+fn Adult.is_at_spot(self) -> Bool {
+  distance(@at(), @spot)
+    <= @species.temperament.height * if @activity == :walking { 1.5 } else { 3.0 }
+}
+
+fn Adult.metres_to_water(self, around: Surroundings) -> F64 {
+  around.to_water.metres_left(around.land, @at()) else panic("a herd always has a way to water")
+}
+
+fn Adult.walk(edit self, around: Surroundings, goal: Point) {
+  @activity = :walking
+  @move(around, toward(@at(), goal, @species.temperament.walk_speed), goal - @at())
+}
+
+fn Adult.stand(edit self, around: Surroundings, activity: Activity, facing: Point) {
+  @activity = activity
+  @move(around, @at(), facing)
+}
+
+// Every step comes through here, so that none ends in the water or in a rock.
+fn Adult.move(edit self, around: Surroundings, to: Point, facing: Point) {
+  allowed = if around.land.can_walk(@at(), to) { to } else { @at() }
+  @family.move(around.land, allowed, facing, heel(@species))
+}
+
+// A calf does what its mother does, as far as it can from where it's standing.
+pub fn Adult.calf_activity(self, land: Terrain, calf: Body) -> Activity {
+  if @activity == :walking or calf.speed > 0.5 { return :walking }
+  if @activity == :drinking and is_at_water(land, calf.at) { :drinking } else { :grazing }
+}
+
+fn is_at_water(land: Terrain, at: Point) -> Bool {
+  land.water_edge(at) is some(edge) and distance(at, edge) <= drinking_reach
+}

@@ -1,0 +1,31 @@
+// What a herd decides together. An adult's `herd` is the only record of who belongs to which, and a
+// Herd is worked out from those.
+
+import ./adult { Adult }
+import ./level { percent }
+
+// A herd sets out for the water when its adults are this thirsty, on average.
+const setting_out_thirst = 60 * percent
+
+// `members` has positions in the scene's list of adults, in order. It's never empty.
+pub data Herd { id: Int, members: List<Int> }
+
+// Returns the herds in order of id.
+pub fn herds_of(adults: [Adult]) -> List<Herd> {
+  var members = Map<Int, List<Int>>()
+  for index, adult in adults { members.get_or_insert(adult.herd, []).push(index) }
+  members.map((id, found) => Herd { id, members: found }).sorted_by(herd => herd.id)
+}
+
+pub fn Herd.is_after_water(self, adults: [Adult]) -> Bool {
+  @members.any(index => adults[index].wants_water)
+}
+
+pub fn Herd.mean_thirst(self, adults: [Adult]) -> Int {
+  @members.sum(index => Int(adults[index].thirst)) / @members.size
+}
+
+pub fn Herd.set_out_if_thirsty(self, edit adults: [Adult]) {
+  if @is_after_water(adults) or @mean_thirst(adults) < setting_out_thirst { return }
+  for index in @members { adults[index].wants_water = true }
+}

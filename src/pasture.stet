@@ -1,0 +1,34 @@
+// The patch of ground that a herd grazes, and goes back to after a drink.
+
+import math { tau }
+import random { Rng }
+import ./problem { Problem }
+import ./route { Route }
+import ./space { Point, unit }
+import ./terrain { Terrain }
+
+pub type Pasture { centre: Point, pub readonly radius: F64, route: Route }
+
+pub fn Pasture.new(land: Terrain, centre: Point, adult_count: u16) -> Pasture {
+  cell = land.index(centre) else fail Problem.bad_home
+  if not land.is_open(centre) { fail Problem.bad_home }
+  Pasture { centre, radius: 6.0 + 2.5 * F64(adult_count).sqrt(), route: Route.new(land, [cell]) }
+}
+
+// Picks a place to graze, which can be walked to in a straight line from the centre.
+pub fn Pasture.any_spot(self, land: Terrain, edit rng: Rng) -> Point {
+  var offset = unit(rng.float() * tau) * @radius * rng.float().sqrt()
+  for _ in 0..8 {
+    if land.can_walk(@centre, @centre + offset) { return @centre + offset }
+    offset = offset * 0.7
+  }
+
+  @centre
+}
+
+// Returns the next point to walk straight to, on the way to one of this pasture's spots.
+pub fn Pasture.waypoint(self, land: Terrain, from: Point, spot: Point) -> Point {
+  if land.can_walk(from, spot) { return spot }
+  if land.can_walk(from, @centre) { return @centre }
+  @route.waypoint(land, from)
+}

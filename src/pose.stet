@@ -1,0 +1,85 @@
+// The animals as the game draws them.
+
+import ./adult { Activity, Adult }
+import ./family { Body }
+import ./level { to_share }
+import ./space { Point }
+import ./terrain { Terrain }
+
+// An animal's id is its position among the poses, and never changes.
+pub data Pose {
+  species: Int,
+  herd: Int,
+  // The id of a calf's mother. An adult has none.
+  mother: Int?,
+  at: Point,
+  // In radians from the x axis toward the y axis, from -pi to pi.
+  heading: F64,
+  // In metres a second.
+  speed: F64,
+  // The height of its eyes when its head is up.
+  height: F64,
+  activity: Activity,
+  // From 0 to 1. A calf's is its mother's.
+  thirst: F64,
+}
+
+// A calf is this tall beside an adult.
+const calf_scale = 0.6
+
+// Returns each adult's pose, followed by those of its calves.
+pub fn poses_of(land: Terrain, adults: [Adult]) -> List<Pose> {
+  claim calves_are_with_mothers(result)
+
+  var poses = List<Pose>()
+  for adult in adults {
+    invariant calves_are_with_mothers(poses)
+
+    id = poses.size
+    mother = adult_pose(adult)
+    poses.push(mother)
+    for calf in adult.family.calves {
+      invariant calves_are_with_mothers(poses)
+      invariant id < poses.size and identical(poses[id], mother)
+
+      poses.push(calf_pose(mother, id, calf, adult.calf_activity(land, calf)))
+    }
+  }
+
+  poses
+}
+
+pub spec fn calves_are_with_mothers(poses: [Pose]) -> Bool {
+  every pose in poses {
+    if pose.mother is some(id) {
+      0 <= id < poses.size and poses[id].mother is none and poses[id].herd == pose.herd
+    }
+  }
+}
+
+fn adult_pose(adult: Adult) -> Pose {
+  body = adult.family.adult
+  Pose {
+    species: adult.species_id,
+    herd: adult.herd,
+    mother: none,
+    at: body.at,
+    heading: body.heading,
+    speed: body.speed,
+    height: adult.species.temperament.height,
+    activity: adult.activity,
+    thirst: to_share(adult.thirst),
+  }
+}
+
+fn calf_pose(mother: Pose, mother_id: Int, body: Body, activity: Activity) -> Pose {
+  Pose {
+    ..mother,
+    mother: mother_id,
+    at: body.at,
+    heading: body.heading,
+    speed: body.speed,
+    height: mother.height * calf_scale,
+    activity,
+  }
+}

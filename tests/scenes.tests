@@ -1,0 +1,49 @@
+// Scenes that the tests share.
+
+import /src/fixtures { cell_for, zebra }
+import /src/level { tick }
+import /src/pose { Pose }
+import /src/space { Point, distance, point }
+import /waterhole { NewHerd, Scene }
+
+pub const pool = point(400.0, 300.0)
+pub const home = point(250.0, 300.0)
+
+// A plain of 600 m by 600 m, with a pool that's 40 m across. `symbol_at` gives the rest.
+pub fn plain_with(seed: Int, symbol_at: fn(Point) -> u8) -> Scene {
+  cells = List.filled_by(150 * 150, index => {
+    at = point(F64(index % 150) + 0.5, F64(index / 150) + 0.5) * 4.0
+    cell_for(if distance(at, pool) < 20.0 { '~' } else { symbol_at(at) })
+  })
+
+  var scene = Scene.new(150, 150, 4.0, cells, seed)
+  _ = scene.add_species(zebra)
+  scene
+}
+
+pub fn plain() -> Scene { plain_with(1, _ => '.') }
+
+pub const thirsty_herd = NewHerd { species: 0, home, adults: 6, calves: 2, thirst: 0.8 }
+
+pub fn with_herd(take scene: Scene, herd: NewHerd = thirsty_herd) -> Scene {
+  _ = scene.add_herd(herd)
+  scene
+}
+
+pub fn ticks_in(time: Duration) -> Int { time.micros() / tick.micros() }
+
+pub fn run(edit scene: Scene, time: Duration) {
+  for _ in 0..ticks_in(time) { scene.step() }
+}
+
+// Returns how long it took for the poses to pass a test, or none if they didn't in ten minutes.
+pub fn time_until(edit scene: Scene, is_done: fn([Pose]) -> Bool) -> Duration? {
+  for ticks in 0..ticks_in(10m) {
+    if is_done(scene.poses()) { return tick * ticks }
+    scene.step()
+  }
+
+  none
+}
+
+pub fn have_drunk(poses: [Pose]) -> Bool { poses.all(pose => pose.thirst < 0.1) }
