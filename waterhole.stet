@@ -2,12 +2,13 @@
 
 import random { Rng }
 import ./src/adult { Adult, Surroundings, any_graze_time, new_family }
+import ./src/bank { Bank }
+import ./src/crowd { nudges }
 import ./src/herd { herds_of }
-import ./src/level { from_share, tick }
+import ./src/level { from_share, longest_time, tick }
 import ./src/pasture { Pasture }
 import ./src/pose { Pose, calves_are_with_mothers, poses_of }
 import ./src/problem { Problem }
-import ./src/route { Route }
 import ./src/space { Point }
 import ./src/species { Species, Temperament }
 import ./src/terrain { Cell, Terrain }
@@ -15,12 +16,14 @@ import ./src/terrain { Cell, Terrain }
 // A waterhole and its herds. The same seed and the same calls give the same results.
 pub type Scene {
   land: Terrain,
-  to_water: Route,
+  bank: Bank,
   rng: Rng,
   species: List<Species> = [],
   pastures: List<Pasture> = [],
   adults: List<Adult> = [],
   next_herd: Int = 0,
+  // Time that has passed, but doesn't yet make a whole tick.
+  spare_time: Duration = 0s,
 }
 
 // Makes a scene with no animals. The cells are squares of `cell_size` metres, and go row by row
@@ -28,8 +31,8 @@ pub type Scene {
 export fn Scene.new(columns: u16, rows: u16, cell_size: F64, cells: [Cell], seed: Int) -> Scene
     fails Problem {
   land = Terrain.new(columns, rows, cell_size, cells)
-  to_water = Route.new(land, land.shore())
-  Scene { land, to_water, rng: random.new(seed) }
+  bank = Bank.new(land)
+  Scene { land, bank, rng: random.new(seed) }
 }
 
 // Returns the new species' id. They count up from 0.
@@ -59,7 +62,7 @@ export fn Scene.add_herd(edit self, herd: NewHerd) -> Int fails Problem {
   if herd.adults == 0 { fail Problem.no_adults }
   if not 0.0 <= herd.thirst <= 1.0 { fail Problem.bad_thirst }
   pasture = Pasture.new(@land, herd.home, herd.adults)
-  if @to_water.metres_left(@land, herd.home) is none { fail Problem.no_way_to_water }
+  if @bank.route.metres_left(@land, herd.home) is none { fail Problem.no_way_to_water }
 
   for position in 0..Int(herd.adults) {
     spot = pasture.any_spot(@land, edit @rng)
@@ -81,18 +84,31 @@ export fn Scene.add_herd(edit self, herd: NewHerd) -> Int fails Problem {
   @next_herd - 1
 }
 
-// Moves the herds on by one tick.
-export fn Scene.step(edit self) {
+// Lets some time pass. The herds move in whole ticks, and what's left over is kept for the next
+// call, so they do the same at any frame rate.
+export fn Scene.advance(edit self, seconds: F64) fails Problem {
+  if not 0.0 <= seconds <= longest_time.float_seconds() { fail Problem.bad_elapsed }
+  @spare_time += Duration.from_float_seconds(seconds) else panic("it's in range")
+  while @spare_time >= tick {
+    @spare_time -= tick
+    @step()
+  }
+}
+
+fn Scene.step(edit self) {
+  crowding = nudges(@adults.map(adult => adult.footprint()))
   for herd in herds_of(@adults) {
     herd.set_out_if_thirsty(edit @adults)
     is_herd_after_water = herd.is_after_water(@adults)
     for index in herd.members {
+      @adults[index].place = @adults[index].place_to_drink(@land, @bank, @adults)
       edit adult = @adults[index]
       around = Surroundings {
         land: @land,
-        to_water: @to_water,
+        bank: @bank,
         pasture: @pastures[adult.pasture],
         is_herd_after_water,
+        nudge: crowding[index],
       }
 
       adult.act(around, edit @rng)
@@ -106,3 +122,6 @@ export fn Scene.poses(self) -> List<Pose> {
 
   poses_of(@land, @adults)
 }
+
+// Says what was wrong, in a line of English.
+export fn describe(problem: Problem) -> Str { problem.message }

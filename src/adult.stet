@@ -2,18 +2,19 @@
 
 import math { tau }
 import random { Rng }
+import ./bank { Bank, Place, choosing_distance }
+import ./crowd { Footprint }
 import ./family { Body, Family, Heel, toward }
-import ./level { Level, full, tick }
+import ./level { Level, full, tick, tick_seconds }
 import ./pasture { Pasture }
-import ./route { Route }
-import ./space { Point, distance }
+import ./space { Point, direction, distance }
 import ./species { Species }
 import ./terrain { Terrain }
 
 // What an animal is doing, for the game to draw.
 pub type Activity = grazing | walking | drinking
 
-// How close to the water an animal stands to drink, in metres.
+// How close to the water a calf has to be to drink, in metres.
 const drinking_reach = 0.8
 
 // How far from the shore an animal waits for its herd, once it has drunk.
@@ -30,6 +31,8 @@ pub data Adult {
   thirst: Level,
   // This is true from when its herd sets out for the water until it has drunk its fill.
   wants_water: Bool = false,
+  // Where it means to drink, once it's near the water.
+  place: Place? = none,
   // Where it grazes next, and for how long.
   spot: Point,
   graze_time: Duration,
@@ -38,9 +41,11 @@ pub data Adult {
 // All that an adult goes by as it moves.
 pub data Surroundings {
   land: read Terrain,
-  to_water: read Route,
+  bank: read Bank,
   pasture: read Pasture,
   is_herd_after_water: Bool,
+  // The way that its neighbours are crowding it.
+  nudge: Point,
 }
 
 // Makes the family of an adult that's standing at a spot.
@@ -65,6 +70,18 @@ pub fn any_graze_time(edit rng: Rng) -> Duration { Duration.from_seconds(rng.bet
 
 pub fn Adult.at(self) -> Point { @family.adult.at }
 
+pub fn Adult.footprint(self) -> Footprint {
+  Footprint { at: @at(), radius: min(@species.temperament.height * 0.6, 1.5) }
+}
+
+// Returns where it means to drink. It keeps to its choice while it has a straight way there.
+pub fn Adult.place_to_drink(self, land: Terrain, bank: Bank, adults: [Adult]) -> Place? {
+  if not @wants_water { return none }
+  if @place is some(place) and land.can_walk(@at(), place.at) { return place }
+  if @metres_to_water(land, bank) > choosing_distance { return none }
+  bank.choose(land, @at(), @footprint().radius * 2.0, adults.filter_map(other => other.place?.at))
+}
+
 // Lives one tick.
 pub fn Adult.act(edit self, around: Surroundings, edit rng: Rng) {
   if @wants_water {
@@ -84,20 +101,15 @@ pub fn Adult.act(edit self, around: Surroundings, edit rng: Rng) {
 }
 
 fn Adult.seek_water(edit self, around: Surroundings) {
-  edge = around.land.water_edge(@at())
-    else return @walk(around, around.to_water.waypoint(around.land, @at()))
-
-  gap = distance(@at(), edge)
-  if gap > drinking_reach {
-    return @walk(around, edge.mix(@at(), drinking_reach * 0.5 / gap))
-  }
-
-  @stand(around, :drinking, edge - @at())
+  place = @place else return @walk(around, around.bank.route.waypoint(around.land, @at()))
+  if @at() != place.at { return @walk(around, place.at) }
+  @activity = :drinking
+  @move(around, @at(), place.facing)
 }
 
 // It makes room at the water for the others.
 fn Adult.wait_for_herd(edit self, around: Surroundings) {
-  if @metres_to_water(around) < waiting_distance and not @is_at_spot() {
+  if @metres_to_water(around.land, around.bank) < waiting_distance and not @is_at_spot() {
     @walk(around, around.pasture.waypoint(around.land, @at(), @spot))
   } else {
     @stand(around, :grazing, @family.adult.facing())
@@ -123,18 +135,28 @@ fn Adult.is_at_spot(self) -> Bool {
     <= @species.temperament.height * if @activity == :walking { 1.5 } else { 3.0 }
 }
 
-fn Adult.metres_to_water(self, around: Surroundings) -> F64 {
-  around.to_water.metres_left(around.land, @at()) else panic("a herd always has a way to water")
+pub fn Adult.metres_to_water(self, land: Terrain, bank: Bank) -> F64 {
+  bank.route.metres_left(land, @at()) else panic("a herd always has a way to water")
 }
 
+// It swerves round its neighbours where there's room, but they never stop it from arriving.
 fn Adult.walk(edit self, around: Surroundings, goal: Point) {
   @activity = :walking
-  @move(around, toward(@at(), goal, @species.temperament.walk_speed), goal - @at())
+  speed = @species.temperament.walk_speed
+  ahead = direction(@at(), goal)
+  swerved = toward(@at(), @at() + ahead + around.nudge * 0.7, speed)
+  can_swerve = distance(@at(), goal) > 1.0
+    and (around.nudge.length() == 0.0 or around.land.can_walk(swerved, goal))
+    and around.land.can_walk(@at(), swerved)
+
+  to = if can_swerve { swerved } else { toward(@at(), goal, speed) }
+  @move(around, to, to - @at())
 }
 
+// It shuffles aside if it's crowded.
 fn Adult.stand(edit self, around: Surroundings, activity: Activity, facing: Point) {
   @activity = activity
-  @move(around, @at(), facing)
+  @move(around, @at() + around.nudge * 0.3 * tick_seconds, facing)
 }
 
 // Every step comes through here, so that none ends in the water or in a rock.

@@ -3,14 +3,12 @@
 
 import arrays
 import math { pi }
-import ./level { tick }
+import ./level { tick_seconds }
 import ./space { Point, direction, distance, unit, wrapped }
 import ./terrain { Terrain }
 
 // The furthest that a calf is ever from its mother, in metres.
 export const leash = 5.0
-
-const tick_seconds = tick.float_seconds()
 
 // In radians a second.
 const turn_rate = 5.0

@@ -25,10 +25,10 @@ pub const zebra = Temperament {
   hearing_range: 200.0,
   flight_distance: 40.0,
   trust: 1.0,
-  alarm_time: 1s,
-  calm_time: 1m,
-  settle_time: 90s,
-  watch_time: 20s,
-  drink_time: 1m,
-  thirst_time: 1h,
+  alarm_time: 1.0,
+  calm_time: 60.0,
+  settle_time: 90.0,
+  watch_time: 20.0,
+  drink_time: 60.0,
+  thirst_time: 3600.0,
 }

@@ -1,8 +1,10 @@
 // Levels of unease, thirst and the like, and how fast they change. They're whole numbers, so that
 // rules about them are exact.
 
+pub const tick = 50ms
+
 // The herds move on this often.
-export const tick = 50ms
+export const tick_seconds = tick.float_seconds()
 
 pub const full = 1_000_000_000
 pub const percent = full / 100
@@ -14,8 +16,11 @@ pub fn from_share(share: F64) -> Level {
 
 pub fn to_share(level: Level) -> F64 { F64(level) / F64(full) }
 
+// Anything slower would change by too few steps in a tick to keep to its time.
+pub const longest_time = 168h
+
 // A length of time that a level can take to go from one end to the other.
-pub type Span = Duration where tick <= it <= 168h
+pub type Span = Duration where tick <= it <= longest_time
 
 // How much a level changes in one tick, when it's quick to go one way and slow to come back.
 pub type Pace { pub readonly quick: Level, pub readonly slow: Level }

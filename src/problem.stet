@@ -7,7 +7,7 @@ pub table Problem   | message: Str {
   bad_speeds        | "speeds must have 0.1 <= walk_speed <= run_speed <= 40 m/s"
   bad_ranges        | "sight_range, hearing_range and flight_distance must be 0 to 100 km"
   bad_trust         | "trust must be 0 to 1"
-  bad_time          | "each of a temperament's times must be from one tick to 7 days"
+  bad_time          | "each of a temperament's times must be from 0.05 s to 7 days"
   calms_too_fast    | "calm_time must be longer than alarm_time"
   drinks_too_slowly | "thirst_time must be longer than drink_time"
   unknown_species   | "no species has that id"
@@ -15,4 +15,5 @@ pub table Problem   | message: Str {
   bad_thirst        | "thirst must be 0 to 1"
   bad_home          | "a herd's home must be on open ground"
   no_way_to_water   | "there's no way on foot from that home to any water"
+  bad_elapsed       | "the time that has passed must be 0 to 7 days"
 }

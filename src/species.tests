@@ -8,11 +8,11 @@ test "a temperament's times become changes for each tick" {
 }
 
 test "a species that calms as fast as it's alarmed is refused" {
-  expect Species.new(Temperament { ..zebra, calm_time: each(1s, 500ms) }) fails :calms_too_fast
+  expect Species.new(Temperament { ..zebra, calm_time: each(1.0, 0.5) }) fails :calms_too_fast
 }
 
 test "times that are a microsecond apart still give a slower calm" {
-  species = Species.new(Temperament { ..zebra, alarm_time: 168h - 1us, calm_time: 168h })
+  species = Species.new(Temperament { ..zebra, alarm_time: 604_799.999_999, calm_time: 604_800.0 })
   expect species.nerves.slow < species.nerves.quick
 }
 
@@ -25,7 +25,8 @@ test "a temperament that makes no sense is refused" {
   expect Species.new(Temperament { ..zebra, hearing_range: bad }) fails :bad_ranges
   expect Species.new(Temperament { ..zebra, flight_distance: bad }) fails :bad_ranges
   expect Species.new(Temperament { ..zebra, trust: bad }) fails :bad_trust
-  expect Species.new(Temperament { ..zebra, watch_time: 0s }) fails :bad_time
-  expect Species.new(Temperament { ..zebra, settle_time: 169h }) fails :bad_time
-  expect Species.new(Temperament { ..zebra, thirst_time: 1m }) fails :drinks_too_slowly
+  expect Species.new(Temperament { ..zebra, calm_time: bad }) fails :bad_time
+  expect Species.new(Temperament { ..zebra, watch_time: 0.0 }) fails :bad_time
+  expect Species.new(Temperament { ..zebra, settle_time: 604_801.0 }) fails :bad_time
+  expect Species.new(Temperament { ..zebra, thirst_time: 60.0 }) fails :drinks_too_slowly
 }

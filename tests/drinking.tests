@@ -1,20 +1,20 @@
-import /src/space { distance, point }
+import /src/space { distance, point, unit }
 import /waterhole { NewHerd }
-import ./scenes { have_drunk, home, plain, plain_with, run, thirsty_herd, time_until, with_herd }
+import ./scenes { have_drunk, home, plain, plain_with, pool, thirsty_herd, time_until, with_herd }
 
 test "a thirsty herd walks to the water, drinks and goes home" {
   var scene = with_herd(plain())
   expect time_until(edit scene, have_drunk) is some(time) and 2m < time < 3m
   expect scene.poses().all(pose => pose.at.x > 360.0)
-  run(edit scene, 3m)
+  scene.advance(180.0)
   expect scene.poses().all(pose => distance(pose.at, home) < 20.0)
 }
 
 test "a herd grazes at home until it's thirsty" {
   var scene = with_herd(plain(), NewHerd { ..thirsty_herd, thirst: 0.55 })
-  run(edit scene, 170s)
+  scene.advance(170.0)
   expect scene.poses().all(pose => distance(pose.at, home) < 20.0)
-  run(edit scene, 50s)
+  scene.advance(50.0)
   expect scene.poses().all(pose => distance(pose.at, home) > 40.0)
 }
 
@@ -24,7 +24,7 @@ test "a herd finds its way round a ridge, and back" {
   }))
 
   expect time_until(edit scene, have_drunk) is not none
-  run(edit scene, 4m)
+  scene.advance(240.0)
   expect scene.poses().all(pose => distance(pose.at, home) < 20.0)
 }
 
@@ -44,4 +44,25 @@ test "a herd that makes no sense is refused" {
 
   expect scene.add_herd(NewHerd { ..thirsty_herd, home: point(9.0, 9.0) }) fails :no_way_to_water
   expect scene.poses().is_empty()
+}
+
+test "the frame rate makes no difference" {
+  var smooth = with_herd(plain()), jerky = with_herd(plain())
+  for _ in 0..2000 { smooth.advance(0.007) }
+  jerky.advance(14.0)
+  expect smooth.poses() == jerky.poses()
+  expect smooth.advance(each(-0.001, 1e300, F64.nan())) fails :bad_elapsed
+}
+
+test "a herd spreads out along the bank, and faces the water" {
+  var scene = with_herd(plain(), NewHerd { ..thirsty_herd, adults: 12, calves: 0 })
+  expect time_until(edit scene, poses => poses.count(pose => pose.activity == :drinking) >= 11)
+    is not none
+
+  scene.advance(1.0)
+  drinkers = scene.poses().filter(pose => pose.activity == :drinking)
+  for pose in drinkers {
+    expect drinkers.count(other => distance(pose.at, other.at) < 1.5) == 1
+    expect distance(pose.at + unit(pose.heading), pool) < 23.0
+  }
 }

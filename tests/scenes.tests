@@ -1,7 +1,7 @@
 // Scenes that the tests share.
 
 import /src/fixtures { cell_for, zebra }
-import /src/level { tick }
+import /src/level { tick, tick_seconds }
 import /src/pose { Pose }
 import /src/space { Point, distance, point }
 import /waterhole { NewHerd, Scene }
@@ -32,15 +32,11 @@ pub fn with_herd(take scene: Scene, herd: NewHerd = thirsty_herd) -> Scene {
 
 pub fn ticks_in(time: Duration) -> Int { time.micros() / tick.micros() }
 
-pub fn run(edit scene: Scene, time: Duration) {
-  for _ in 0..ticks_in(time) { scene.step() }
-}
-
 // Returns how long it took for the poses to pass a test, or none if they didn't in ten minutes.
 pub fn time_until(edit scene: Scene, is_done: fn([Pose]) -> Bool) -> Duration? {
   for ticks in 0..ticks_in(10m) {
     if is_done(scene.poses()) { return tick * ticks }
-    scene.step()
+    scene.advance(tick_seconds)
   }
 
   none

@@ -1,0 +1,47 @@
+// Places to drink, so that a herd lines the bank and doesn't pile up where it first arrives.
+
+import ./route { Route }
+import ./space { Point, distance, point }
+import ./terrain { Terrain, sides }
+
+// Where to stand, and which way the water is from there.
+pub data Place { at: Point, facing: Point }
+
+pub type Bank { pub readonly route: Route, places: List<Place> }
+
+// An animal picks its place when it's this close to the shore, in metres.
+pub const choosing_distance = 15.0
+
+// How far it will go along the bank to avoid standing on top of one other animal.
+const detour = 15.0
+
+// There's a place for about every metre of the water's edge.
+pub fn Bank.new(land: Terrain) -> Bank {
+  shore = land.shore()
+  count = land.cell_size.to_int_clamped(1)
+  from_centre = max(land.cell_size / 2.0 - 0.4, 0.0)
+  var places = List<Place>()
+  for cell in shore {
+    for side in sides.filter(side => land.neighbour(cell, side, :water) is not none) {
+      facing = point(F64(side.0), F64(side.1))
+      for position in 0..count {
+        along = ((F64(position) + 0.5) / F64(count) - 0.5) * land.cell_size
+        at = land.centre(cell) + facing * from_centre + facing.perpendicular() * along
+        places.push(Place { at, facing })
+      }
+    }
+  }
+
+  Bank { route: Route.new(land, shore), places }
+}
+
+// Picks a near place that has `room` around it if it can. Returns none if there's no straight way
+// to a near one.
+pub fn Bank.choose(self, land: Terrain, from: Point, room: F64, taken: [Point]) -> Place? {
+  reach = choosing_distance + detour + land.cell_size
+  near =
+    @places.filter(place => distance(from, place.at) <= reach and land.can_walk(from, place.at))
+  near.min_by(place => {
+    distance(from, place.at) + detour * F64(taken.count(other => distance(other, place.at) < room))
+  })
+}

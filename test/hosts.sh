@@ -1,0 +1,13 @@
+#!/bin/sh
+# Builds the library for C, and runs the C programs against it.
+set -eu
+
+stet build --lib c waterhole.stet -o dist/c
+
+build() {
+  cc -O2 -Wall -Wextra -Werror -iquote dist/c "hosts/c/$1.c" hosts/c/savanna.c \
+    dist/c/waterhole_rt.c dist/c/libwaterhole.a -pthread -lm -o "dist/$1"
+}
+
+build tests
+dist/tests
