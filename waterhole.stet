@@ -99,6 +99,7 @@ fn Scene.step(edit self) {
   crowding = nudges(@adults.map(adult => adult.footprint()))
   for herd in herds_of(@adults) {
     herd.set_out_if_thirsty(edit @adults)
+    herd.keep_watch(edit @adults)
     is_herd_after_water = herd.is_after_water(@adults)
     for index in herd.members {
       @adults[index].place = @adults[index].place_to_drink(@land, @bank, @adults)

@@ -7,18 +7,21 @@ import ./crowd { Footprint }
 import ./family { Body, Family, Heel, toward }
 import ./level { Level, full, tick, tick_seconds }
 import ./pasture { Pasture }
-import ./space { Point, direction, distance }
+import ./space { Point, direction, distance, unit }
 import ./species { Species }
 import ./terrain { Terrain }
 
 // What an animal is doing, for the game to draw.
-pub type Activity = grazing | walking | drinking
+pub type Activity = grazing | walking | drinking | watching
 
 // How close to the water a calf has to be to drink, in metres.
 const drinking_reach = 0.8
 
-// How far from the shore an animal waits for its herd, once it has drunk.
+// How far from the shore an animal waits, if it's on watch or has drunk already.
 const waiting_distance = 6.0
+
+// In radians a second.
+const scanning_rate = 0.2
 
 pub data Adult {
   herd: Int,
@@ -33,6 +36,8 @@ pub data Adult {
   wants_water: Bool = false,
   // Where it means to drink, once it's near the water.
   place: Place? = none,
+  // What's left of its turn, if it's the lookout.
+  watch_left: Duration? = none,
   // Where it grazes next, and for how long.
   spot: Point,
   graze_time: Duration,
@@ -70,13 +75,15 @@ pub fn any_graze_time(edit rng: Rng) -> Duration { Duration.from_seconds(rng.bet
 
 pub fn Adult.at(self) -> Point { @family.adult.at }
 
+pub fn Adult.is_lookout(self) -> Bool { @watch_left is not none }
+
 pub fn Adult.footprint(self) -> Footprint {
   Footprint { at: @at(), radius: min(@species.temperament.height * 0.6, 1.5) }
 }
 
 // Returns where it means to drink. It keeps to its choice while it has a straight way there.
 pub fn Adult.place_to_drink(self, land: Terrain, bank: Bank, adults: [Adult]) -> Place? {
-  if not @wants_water { return none }
+  if not @wants_water or @is_lookout() { return none }
   if @place is some(place) and land.can_walk(@at(), place.at) { return place }
   if @metres_to_water(land, bank) > choosing_distance { return none }
   bank.choose(land, @at(), @footprint().radius * 2.0, adults.filter_map(other => other.place?.at))
@@ -101,6 +108,10 @@ pub fn Adult.act(edit self, around: Surroundings, edit rng: Rng) {
 }
 
 fn Adult.seek_water(edit self, around: Surroundings) {
+  if @is_lookout() and @metres_to_water(around.land, around.bank) < waiting_distance {
+    return @rest(around)
+  }
+
   place = @place else return @walk(around, around.bank.route.waypoint(around.land, @at()))
   if @at() != place.at { return @walk(around, place.at) }
   @activity = :drinking
@@ -112,7 +123,7 @@ fn Adult.wait_for_herd(edit self, around: Surroundings) {
   if @metres_to_water(around.land, around.bank) < waiting_distance and not @is_at_spot() {
     @walk(around, around.pasture.waypoint(around.land, @at(), @spot))
   } else {
-    @stand(around, :grazing, @family.adult.facing())
+    @rest(around)
   }
 }
 
@@ -121,7 +132,7 @@ fn Adult.graze(edit self, around: Surroundings, edit rng: Rng) {
     return @walk(around, around.pasture.waypoint(around.land, @at(), @spot))
   }
 
-  @stand(around, :grazing, @family.adult.facing())
+  @rest(around)
   @graze_time -= tick
   if @graze_time <= 0s {
     @spot = around.pasture.any_spot(around.land, edit rng)
@@ -151,6 +162,15 @@ fn Adult.walk(edit self, around: Surroundings, goal: Point) {
 
   to = if can_swerve { swerved } else { toward(@at(), goal, speed) }
   @move(around, to, to - @at())
+}
+
+// A lookout turns slowly as it scans the plain, while the others eat.
+fn Adult.rest(edit self, around: Surroundings) {
+  if @is_lookout() {
+    @stand(around, :watching, unit(@family.adult.heading + scanning_rate * tick_seconds))
+  } else {
+    @stand(around, :grazing, @family.adult.facing())
+  }
 }
 
 // It shuffles aside if it's crowded.

@@ -2,7 +2,7 @@
 // Herd is worked out from those.
 
 import ./adult { Adult }
-import ./level { percent }
+import ./level { percent, tick }
 
 // A herd sets out for the water when its adults are this thirsty, on average.
 const setting_out_thirst = 60 * percent
@@ -28,4 +28,23 @@ pub fn Herd.mean_thirst(self, adults: [Adult]) -> Int {
 pub fn Herd.set_out_if_thirsty(self, edit adults: [Adult]) {
   if @is_after_water(adults) or @mean_thirst(adults) < setting_out_thirst { return }
   for index in @members { adults[index].wants_water = true }
+}
+
+// Keeps one adult on watch for a tick, and passes the duty on when its turn is over. An adult
+// that's alone has no lookout, or it would never eat or drink.
+pub fn Herd.keep_watch(self, edit adults: [Adult]) {
+  current = @members.first_where(index => adults[index].is_lookout())
+  time_left = if current is some(index) { adults[index].watch_left else 0s } else { 0s }
+  for index in @members { adults[index].watch_left = none }
+  if @members.size == 1 { return }
+
+  // Once some have drunk, they take over, so that the rest can drink too.
+  sated = @members.filter(index => not adults[index].wants_water)
+  eligible = if sated.is_empty() { @members } else { sated }
+  if current is some(index) and time_left > tick and eligible.has(index) {
+    adults[index].watch_left = time_left - tick
+  } else {
+    next = eligible.first_where(index => index > (current else -1)) else eligible[0]
+    adults[next].watch_left = adults[next].species.watch_time
+  }
 }

@@ -20,6 +20,7 @@ pub data Pose {
   // The height of its eyes when its head is up.
   height: F64,
   activity: Activity,
+  is_lookout: Bool,
   // From 0 to 1. A calf's is its mother's.
   thirst: F64,
 }
@@ -68,6 +69,7 @@ fn adult_pose(adult: Adult) -> Pose {
     speed: body.speed,
     height: adult.species.temperament.height,
     activity: adult.activity,
+    is_lookout: adult.is_lookout(),
     thirst: to_share(adult.thirst),
   }
 }
@@ -81,5 +83,6 @@ fn calf_pose(mother: Pose, mother_id: Int, body: Body, activity: Activity) -> Po
     speed: body.speed,
     height: mother.height * calf_scale,
     activity,
+    is_lookout: false,
   }
 }

@@ -1,0 +1,35 @@
+import /src/fixtures { zebra }
+import /src/species { Temperament }
+import /waterhole { NewHerd }
+import ./scenes { have_drunk, plain, thirsty_herd, time_until, with_herd }
+
+test "the adults take turns as lookout, and calves never do" {
+  var scene = with_herd(plain(), NewHerd { ..thirsty_herd, adults: 3, calves: 1, thirst: 0.0 })
+  scene.advance(0.05)
+  for lookout in [0, 2, 3, 0] {
+    for _ in 0..400 {
+      poses = scene.poses()
+      expect poses[lookout].is_lookout and poses.count(pose => pose.is_lookout) == 1
+      expect poses[lookout].activity is :watching | :walking
+      scene.advance(0.05)
+    }
+  }
+}
+
+test "the lookout watches while the others drink, and then has its own drink" {
+  var scene = plain()
+  species = scene.add_species(Temperament { ..zebra, watch_time: each(0.05, 20.0, 3600.0) })
+  _ = scene.add_herd(NewHerd { ..thirsty_herd, species, adults: each(u16(2), 6) })
+  time = time_until(edit scene, poses => {
+    expect not poses.any(pose => pose.is_lookout and pose.activity == :drinking)
+    have_drunk(poses)
+  })
+
+  expect time is not none
+}
+
+test "a lone mother has no lookout, and still drinks" {
+  var scene = with_herd(plain(), NewHerd { ..thirsty_herd, adults: 1, calves: 1 })
+  expect time_until(edit scene, have_drunk) is not none
+  expect not scene.poses().any(pose => pose.is_lookout)
+}
