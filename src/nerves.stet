@@ -1,0 +1,90 @@
+// How uneasy an animal is, and what that makes it do. Nerves know nothing of the vehicle: they're
+// moved only by cues, which come from the animal's senses.
+
+import ./level { Level, Pace, percent, tick }
+import ./space { Point, point }
+
+pub type Stance = at_ease | alert | retreating | fleeing
+
+// Something alarming that an animal has noticed.
+pub data Cue {
+  // The unease that it would cause, given time.
+  level: Level,
+  // The direction of safety.
+  away: Point,
+  // How many ticks an animal keeps running, if this makes it run.
+  run_ticks: Size,
+}
+
+// An animal that's this uneasy runs, however thirsty it is.
+pub const flight_level = 70 * percent
+
+// A thirsty animal puts up with more before it stops what it's doing.
+fn tolerance(thirst: Level) -> Int { 15 * percent + thirst * 35 / 100 }
+
+// It walks away from something that's this far over its tolerance, or that it has stared at for a
+// long time.
+const retreat_margin = 15 * percent
+const long_stare = 45s
+
+// It takes this much less to stop being alert than to start, so that an animal doesn't dither.
+const settling_margin = 4 * percent
+
+pub type Nerves {
+  pub readonly unease: Level = 0,
+  pub readonly stance: Stance = :at_ease,
+  pub readonly away: Point = point(0.0, 0.0),
+  pub readonly run_ticks: Size = 0,
+  // How long it has had this stance.
+  held: Duration = 0s,
+}
+  claim (@stance == :fleeing) == (@run_ticks > 0)
+
+pub fn Nerves.calm() -> Nerves { Nerves {} }
+
+// Lives one tick, with what it senses of the vehicle and what it borrows from other animals.
+pub fn Nerves.feel(edit self, pace: Pace, thirst: Level, sensed: Cue?, borrowed: Cue?) {
+  spec threat = max(sensed?.level else 0, borrowed?.level else 0)
+
+  // Unease heads for the threat: up at the quick pace, and down at the slow one.
+  claim if threat >= old @unease { @unease == min(threat, old @unease + pace.quick) }
+  claim if threat < old @unease { @unease == max(threat, old @unease - pace.slow) }
+
+  // No calm comes as fast as alarm can, but with nothing to fear it does come.
+  claim old @unease - @unease < pace.quick
+  claim if threat == 0 { @unease == 0 or @unease < old @unease }
+  claim if threat == 0 { @run_ticks == max(old @run_ticks - 1, 0) }
+  claim if @unease == 0 and @run_ticks == 0 { @stance == :at_ease }
+
+  level = max(sensed?.level else 0, borrowed?.level else 0)
+  unease = level.clamp(@unease - pace.slow, @unease + pace.quick)
+  run_ticks = max(max(@run_ticks - 1, 0), max(run_for(sensed, unease), run_for(borrowed, unease)))
+  stance = if run_ticks > 0 {
+    Stance.fleeing
+  } else {
+    @stance_for(unease, tolerance(thirst), sensed)
+  }
+
+  // It goes by its own senses first, and once it's running, other animals don't turn it round.
+  guide = if sensed is not none or @stance == :fleeing { sensed } else { borrowed }
+  held = if stance == @stance { @held + tick } else { 0s }
+  self = Nerves { unease, stance, away: guide?.away else @away, run_ticks, held }
+}
+
+// It takes both a fright and something to run from. Unease that's left over doesn't start a flight.
+fn run_for(cue: Cue?, unease: Level) -> Size {
+  if cue is some(felt) and min(felt.level, unease) >= flight_level { felt.run_ticks } else { 0 }
+}
+
+fn Nerves.stance_for(self, unease: Level, tolerated: Int, sensed: Cue?) -> Stance {
+  limit = if @stance == :at_ease { tolerated } else { tolerated - settling_margin }
+  if unease <= limit { return :at_ease }
+
+  is_ready_to_go = @stance == :retreating or (@stance == :alert and @held >= long_stare)
+  pressure = min(unease, sensed?.level else 0)
+  if pressure > (if is_ready_to_go { limit } else { tolerated + retreat_margin }) {
+    :retreating
+  } else {
+    :alert
+  }
+}
