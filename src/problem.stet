@@ -16,4 +16,6 @@ pub table Problem   | message: Str {
   bad_home          | "a herd's home must be on open ground"
   no_way_to_water   | "there's no way on foot from that home to any water"
   bad_elapsed       | "the time that has passed must be 0 to 7 days"
+  off_map           | "that point is off the map"
+  bad_vehicle       | "a vehicle's height must be 0 to 10 km, and its speed must be finite"
 }
