@@ -9,6 +9,7 @@ import ./src/level { from_share, longest_time, tick }
 import ./src/pasture { Pasture }
 import ./src/pose { Pose, calves_are_with_mothers, poses_of }
 import ./src/problem { Problem }
+import ./src/senses { Sighting, Vehicle }
 import ./src/space { Point }
 import ./src/species { Species, Temperament }
 import ./src/terrain { Cell, Terrain }
@@ -84,18 +85,25 @@ export fn Scene.add_herd(edit self, herd: NewHerd) -> Int fails Problem {
   @next_herd - 1
 }
 
-// Lets some time pass. The herds move in whole ticks, and what's left over is kept for the next
-// call, so they do the same at any frame rate.
-export fn Scene.advance(edit self, seconds: F64) fails Problem {
+// Lets some time pass, with the vehicle where it is now, or with none if it's off the map. The
+// herds move in whole ticks, and what's left over is kept for the next call, so they do the same at
+// any frame rate.
+export fn Scene.advance(edit self, seconds: F64, vehicle: Vehicle? = none) fails Problem {
+  claim if fails { identical(self, old self) }
+
+  if vehicle is some(present) { present.check(@land) }
   if not 0.0 <= seconds <= longest_time.float_seconds() { fail Problem.bad_elapsed }
   @spare_time += Duration.from_float_seconds(seconds) else panic("it's in range")
   while @spare_time >= tick {
     @spare_time -= tick
-    @step()
+    @step(@adults.map(adult => adult.senses().notice(@land, try vehicle)))
   }
 }
 
-fn Scene.step(edit self) {
+// This is given what each adult has noticed, and not the vehicle, so none can react to more.
+fn Scene.step(edit self, sightings: [Sighting?]) {
+  for index, sighting in sightings { @adults[index].feel(sighting) }
+
   crowding = nudges(@adults.map(adult => adult.footprint()))
   for herd in herds_of(@adults) {
     herd.set_out_if_thirsty(edit @adults)

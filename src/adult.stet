@@ -6,13 +6,26 @@ import ./bank { Bank, Place, choosing_distance }
 import ./crowd { Footprint }
 import ./family { Body, Family, Heel, toward }
 import ./level { Level, full, tick, tick_seconds }
+import ./nerves { Nerves }
 import ./pasture { Pasture }
-import ./space { Point, direction, distance, unit }
+import ./senses { Senses, Sighting }
+import ./space { Point, Viewpoint, direction, distance, unit }
 import ./species { Species }
 import ./terrain { Terrain }
 
 // What an animal is doing, for the game to draw.
-pub type Activity = grazing | walking | drinking | watching
+pub type Activity =
+  | grazing
+  | walking
+  | drinking
+  // It's the lookout, and is standing with its head up.
+  | watching
+  // It has stopped what it was doing, to stare.
+  | alert
+  // It's walking away from the vehicle.
+  | retreating
+  // It's running from the vehicle, or with others who are.
+  | fleeing
 
 // How close to the water a calf has to be to drink, in metres.
 const drinking_reach = 0.8
@@ -23,6 +36,9 @@ const waiting_distance = 6.0
 // In radians a second.
 const scanning_rate = 0.2
 
+// A mother wants this many times the room that other adults do.
+const mothers_caution = 1.25
+
 pub data Adult {
   herd: Int,
   // The position of its pasture in the scene's list.
@@ -31,6 +47,9 @@ pub data Adult {
   species: Species,
   family: Family,
   activity: Activity = :grazing,
+  nerves: Nerves = Nerves.calm(),
+  // How long it has known the vehicle to be parked, up to its species' settle_time.
+  known_parked: Duration = 0s,
   thirst: Level,
   // This is true from when its herd sets out for the water until it has drunk its fill.
   wants_water: Bool = false,
@@ -89,14 +108,45 @@ pub fn Adult.place_to_drink(self, land: Terrain, bank: Bank, adults: [Adult]) ->
   bank.choose(land, @at(), @footprint().radius * 2.0, adults.filter_map(other => other.place?.at))
 }
 
-// Lives one tick.
+// With its head down to eat or drink, it sees from lower down, and not as far.
+pub fn Adult.senses(self) -> Senses {
+  temperament = @species.temperament
+  share = if @activity is :grazing | :drinking { 1.0 / 3.0 } else { 1.0 }
+  Senses {
+    eye: Viewpoint { at: @at(), height: temperament.height * share },
+    sight_range: temperament.sight_range * share,
+    hearing_range: temperament.hearing_range,
+  }
+}
+
+// Takes in what it has noticed in this tick.
+pub fn Adult.feel(edit self, sighting: Sighting?) {
+  if sighting is some(noticed) {
+    @known_parked = if noticed.motion == :parked {
+      min(@known_parked + tick, @species.settle_time)
+    } else {
+      0s
+    }
+  }
+
+  familiarity = @known_parked.float_seconds() / @species.settle_time.float_seconds()
+  caution = if @family.calves.is_empty() { 1.0 } else { mothers_caution }
+  sensed = sighting.map(
+    noticed => noticed.cue(@species.temperament.flight_distance * caution, familiarity)
+  )
+  @nerves.feel(@species.nerves, @thirst, sensed, none)
+}
+
+// Does what its nerves and its thirst tell it to, for one tick.
 pub fn Adult.act(edit self, around: Surroundings, edit rng: Rng) {
-  if @wants_water {
-    @seek_water(around)
-  } else if around.is_herd_after_water {
-    @wait_for_herd(around)
-  } else {
-    @graze(around, edit rng)
+  temperament = @species.temperament
+  match @nerves.stance {
+    :fleeing => @escape(around, :fleeing, temperament.run_speed)
+    :retreating => @escape(around, :retreating, temperament.walk_speed)
+    :alert => @stand(around, :alert, -@nerves.away)
+    :at_ease if @wants_water => @seek_water(around)
+    :at_ease if around.is_herd_after_water => @wait_for_herd(around)
+    :at_ease => @graze(around, edit rng)
   }
 
   if @activity == :drinking {
@@ -105,6 +155,23 @@ pub fn Adult.act(edit self, around: Surroundings, edit rng: Rng) {
   } else {
     @thirst = min(@thirst + @species.thirst.slow, full)
   }
+}
+
+// It takes the open way that's closest to straight away. If it's cornered, it stands at bay.
+fn Adult.escape(edit self, around: Surroundings, activity: Activity, speed: F64) {
+  @activity = activity
+  away = (@nerves.away + around.nudge * 0.5).normalize_or_zero()
+
+  // Trying the side that it's already turned to first keeps it from zigzagging along a bank.
+  side = if away.cross(@family.adult.facing()) >= 0.0 { 1.0 } else { -1.0 }
+  for angle in [0.0, 0.4, 0.8, 1.2, 1.6, -0.4, -0.8, -1.2, -1.6] {
+    way = away.rotate(unit(angle * side))
+    if around.land.can_walk(@at(), @at() + way * max(speed * 0.5, 1.0)) {
+      return @move(around, @at() + way * speed * tick_seconds, way)
+    }
+  }
+
+  @move(around, @at(), -@nerves.away)
 }
 
 fn Adult.seek_water(edit self, around: Surroundings) {
@@ -187,6 +254,7 @@ fn Adult.move(edit self, around: Surroundings, to: Point, facing: Point) {
 
 // A calf does what its mother does, as far as it can from where it's standing.
 pub fn Adult.calf_activity(self, land: Terrain, calf: Body) -> Activity {
+  if @activity is :alert | :retreating | :fleeing { return @activity }
   if @activity == :walking or calf.speed > 0.5 { return :walking }
   if @activity == :drinking and is_at_water(land, calf.at) { :drinking } else { :grazing }
 }

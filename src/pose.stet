@@ -21,7 +21,8 @@ pub data Pose {
   height: F64,
   activity: Activity,
   is_lookout: Bool,
-  // From 0 to 1. A calf's is its mother's.
+  // These two go from 0 to 1. A calf's are its mother's.
+  unease: F64,
   thirst: F64,
 }
 
@@ -70,6 +71,7 @@ fn adult_pose(adult: Adult) -> Pose {
     height: adult.species.temperament.height,
     activity: adult.activity,
     is_lookout: adult.is_lookout(),
+    unease: to_share(adult.nerves.unease),
     thirst: to_share(adult.thirst),
   }
 }

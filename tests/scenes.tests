@@ -3,6 +3,7 @@
 import /src/fixtures { cell_for, zebra }
 import /src/level { tick, tick_seconds }
 import /src/pose { Pose }
+import /src/senses { Vehicle }
 import /src/space { Point, distance, point }
 import /waterhole { NewHerd, Scene }
 
@@ -25,6 +26,8 @@ pub fn plain() -> Scene { plain_with(1, _ => '.') }
 
 pub const thirsty_herd = NewHerd { species: 0, home, adults: 6, calves: 2, thirst: 0.8 }
 
+pub const grazing_herd = NewHerd { ..thirsty_herd, thirst: 0.0 }
+
 pub fn with_herd(take scene: Scene, herd: NewHerd = thirsty_herd) -> Scene {
   _ = scene.add_herd(herd)
   scene
@@ -33,13 +36,29 @@ pub fn with_herd(take scene: Scene, herd: NewHerd = thirsty_herd) -> Scene {
 pub fn ticks_in(time: Duration) -> Int { time.micros() / tick.micros() }
 
 // Returns how long it took for the poses to pass a test, or none if they didn't in ten minutes.
-pub fn time_until(edit scene: Scene, is_done: fn([Pose]) -> Bool) -> Duration? {
+pub fn time_until(
+  edit scene: Scene,
+  is_done: fn([Pose]) -> Bool,
+  vehicle: Vehicle? = none,
+) -> Duration? {
   for ticks in 0..ticks_in(10m) {
     if is_done(scene.poses()) { return tick * ticks }
-    scene.advance(tick_seconds)
+    scene.advance(tick_seconds, vehicle)
   }
 
   none
 }
 
 pub fn have_drunk(poses: [Pose]) -> Bool { poses.all(pose => pose.thirst < 0.1) }
+
+pub fn are_calm(poses: [Pose]) -> Bool { poses.all(pose => pose.unease == 0.0) }
+
+pub fn are_fleeing(poses: [Pose]) -> Bool { poses.all(pose => pose.activity == :fleeing) }
+
+pub fn parked(x: F64, y: F64) -> Vehicle {
+  Vehicle { at: point(x, y), height: 2.2, speed: 0.0, is_engine_on: false }
+}
+
+pub fn idling(x: F64, y: F64) -> Vehicle { Vehicle { ..parked(x, y), is_engine_on: true } }
+
+pub fn speeding(x: F64, y: F64) -> Vehicle { Vehicle { ..idling(x, y), speed: 10.0 } }

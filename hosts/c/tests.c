@@ -14,7 +14,7 @@
   } while (0)
 
 static void advance(waterhole_Scene *scene, double seconds) {
-  waterhole_NothingOrProblem advanced = waterhole_Scene_advance(scene, seconds);
+  waterhole_NothingOrProblem advanced = waterhole_Scene_advance(scene, seconds, (waterhole_VehicleOrNone){0});
   if (advanced.kind == waterhole_NothingOrProblem_failed) give_up(advanced.failed);
 }
 
