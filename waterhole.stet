@@ -2,6 +2,7 @@
 
 import random { Rng }
 import ./src/adult { Adult, Surroundings, any_graze_time, new_family }
+import ./src/alarm { Signal, borrow }
 import ./src/bank { Bank }
 import ./src/crowd { nudges }
 import ./src/herd { herds_of }
@@ -102,8 +103,24 @@ export fn Scene.advance(edit self, seconds: F64, vehicle: Vehicle? = none) fails
 
 // This is given what each adult has noticed, and not the vehicle, so none can react to more.
 fn Scene.step(edit self, sightings: [Sighting?]) {
-  for index, sighting in sightings { @adults[index].feel(sighting) }
+  @spread_alarm(sightings)
+  @move_herds()
+}
 
+// Everyone goes by what the others showed in the last tick, so their order doesn't matter.
+fn Scene.spread_alarm(edit self, sightings: [Sighting?]) {
+  var signals = List<Signal>()
+  for index, adult in @adults {
+    if adult.signal(index) is some(signal) { signals.push(signal) }
+  }
+
+  for index, sighting in sightings {
+    borrowed = borrow(@land, @adults[index].onlooker(index), signals)
+    @adults[index].feel(sighting, borrowed)
+  }
+}
+
+fn Scene.move_herds(edit self) {
   crowding = nudges(@adults.map(adult => adult.footprint()))
   for herd in herds_of(@adults) {
     herd.set_out_if_thirsty(edit @adults)

@@ -2,11 +2,12 @@
 
 import math { tau }
 import random { Rng }
+import ./alarm { Onlooker, Signal, shown_by }
 import ./bank { Bank, Place, choosing_distance }
 import ./crowd { Footprint }
 import ./family { Body, Family, Heel, toward }
 import ./level { Level, full, tick, tick_seconds }
-import ./nerves { Nerves }
+import ./nerves { Cue, Nerves }
 import ./pasture { Pasture }
 import ./senses { Senses, Sighting }
 import ./space { Point, Viewpoint, direction, distance, unit }
@@ -119,8 +120,16 @@ pub fn Adult.senses(self) -> Senses {
   }
 }
 
+pub fn Adult.signal(self, index: Int) -> Signal? {
+  Signal { source: index, species: @species_id, head: @senses().eye, shown: try shown_by(@nerves) }
+}
+
+pub fn Adult.onlooker(self, index: Int) -> Onlooker {
+  Onlooker { index, species: @species_id, trust: @species.temperament.trust, senses: @senses() }
+}
+
 // Takes in what it has noticed in this tick.
-pub fn Adult.feel(edit self, sighting: Sighting?) {
+pub fn Adult.feel(edit self, sighting: Sighting?, borrowed: Cue?) {
   if sighting is some(noticed) {
     @known_parked = if noticed.motion == :parked {
       min(@known_parked + tick, @species.settle_time)
@@ -134,7 +143,7 @@ pub fn Adult.feel(edit self, sighting: Sighting?) {
   sensed = sighting.map(
     noticed => noticed.cue(@species.temperament.flight_distance * caution, familiarity)
   )
-  @nerves.feel(@species.nerves, @thirst, sensed, none)
+  @nerves.feel(@species.nerves, @thirst, sensed, borrowed)
 }
 
 // Does what its nerves and its thirst tell it to, for one tick.

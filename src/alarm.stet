@@ -1,0 +1,90 @@
+// How animals borrow each other's alarm. One that borrows it learns which way the other is going,
+// and not where the vehicle is.
+
+import ./level { Level, full, percent }
+import ./nerves { Cue, Nerves }
+import ./senses { Senses }
+import ./space { Viewpoint, distance }
+import ./terrain { Terrain }
+
+// An alarmed adult, as it appears to others. `source` is its position in the scene's list.
+pub data Signal { source: Int, species: Int, head: Viewpoint, shown: Cue }
+
+pub data Onlooker { index: Int, species: Int, trust: F64, senses: Senses }
+
+// This is under the level for flight, so an animal that only stares never starts a stampede.
+const staring_level = 60 * percent
+
+// Returns the alarm that an animal shows, or none if it's at ease.
+pub fn shown_by(nerves: Nerves) -> Cue? {
+  level = match nerves.stance {
+    :at_ease => return none
+    :alert | :retreating => min(nerves.unease, staring_level)
+    :fleeing => full
+  }
+
+  Cue { level, away: nerves.away, run_ticks: nerves.run_ticks }
+}
+
+// How far an alarm snort carries, in metres. Only the same species understands it.
+const snort_range = 40.0
+
+// Returns the strongest alarm that an onlooker can see or hear.
+pub fn borrow(land: Terrain, onlooker: Onlooker, signals: [Signal]) -> Cue? {
+  claim if result is some(cue) {
+    any signal in signals { is_borrowed_from(land, onlooker, cue, signal) }
+  }
+
+  var strongest: Cue? = none
+  for signal in signals {
+    invariant if strongest is some(cue) {
+      any other in signals { is_borrowed_from(land, onlooker, cue, other) }
+    }
+
+    if signal.source == onlooker.index { continue }
+    metres = distance(onlooker.senses.eye.at, signal.head.at)
+    is_heard = signal.species == onlooker.species
+      and metres <= snort_range
+      and metres <= onlooker.senses.hearing_range
+    if not (is_heard or metres <= onlooker.senses.sight_range) { continue }
+
+    clarity = if is_heard { 1.0 } else { clarity_at(metres, onlooker.senses.sight_range) }
+    trust = if signal.species == onlooker.species { 1.0 } else { onlooker.trust }
+    cue = passed_on(signal.shown, clarity * trust)
+
+    // The sight line comes last, since it costs the most.
+    if cue.level > (strongest?.level else 0)
+        and (is_heard or land.is_clear(onlooker.senses.eye, signal.head)) {
+      strongest = cue
+    }
+  }
+
+  strongest
+}
+
+// Alarm is read in full out to half of an animal's sight range, and then fades.
+fn clarity_at(metres: F64, sight_range: F64) -> F64 {
+  if metres <= sight_range / 2.0 { 1.0 } else { 2.0 * (1.0 - metres / sight_range) }
+}
+
+// Borrowed alarm is weaker than its source, and a borrowed flight ends no later. Otherwise two
+// animals could keep each other frightened forever.
+fn passed_on(cue: Cue, share: F64) -> Cue {
+  thousandths = (share * 900.0).to_int(0, 900) else panic("a share is from 0 to 1")
+  Cue {
+    level: cue.level * thousandths / 1000,
+    away: cue.away,
+    run_ticks: max(cue.run_ticks - 1, 0),
+  }
+}
+
+spec fn is_borrowed_from(land: Terrain, onlooker: Onlooker, cue: Cue, signal: Signal) -> Bool {
+  metres = distance(onlooker.senses.eye.at, signal.head.at)
+  is_seen =
+    metres <= onlooker.senses.sight_range and land.is_clear(onlooker.senses.eye, signal.head)
+  is_heard = signal.species == onlooker.species and metres <= onlooker.senses.hearing_range
+  signal.source != onlooker.index
+    and (is_seen or is_heard)
+    and cue.level < signal.shown.level
+    and (cue.run_ticks == 0 or cue.run_ticks < signal.shown.run_ticks)
+}
