@@ -10,6 +10,7 @@ import ./src/level { from_share, longest_time, tick }
 import ./src/pasture { Pasture }
 import ./src/pose { Pose, calves_are_with_mothers, poses_of }
 import ./src/problem { Problem }
+import ./src/regroup { rejoin_met, split_scattered }
 import ./src/senses { Sighting, Vehicle }
 import ./src/space { Point }
 import ./src/species { Species, Temperament }
@@ -104,6 +105,8 @@ export fn Scene.advance(edit self, seconds: F64, vehicle: Vehicle? = none) fails
 // This is given what each adult has noticed, and not the vehicle, so none can react to more.
 fn Scene.step(edit self, sightings: [Sighting?]) {
   @spread_alarm(sightings)
+  split_scattered(edit @adults, edit @next_herd)
+  rejoin_met(edit @adults)
   @move_herds()
 }
 

@@ -62,3 +62,5 @@ pub fn parked(x: F64, y: F64) -> Vehicle {
 pub fn idling(x: F64, y: F64) -> Vehicle { Vehicle { ..parked(x, y), is_engine_on: true } }
 
 pub fn speeding(x: F64, y: F64) -> Vehicle { Vehicle { ..idling(x, y), speed: 10.0 } }
+
+pub fn herd_ids(poses: [Pose]) -> List<Int> { Set.of(poses.map(pose => pose.herd)).keys().sorted() }
