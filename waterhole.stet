@@ -11,6 +11,7 @@ import ./src/pasture { Pasture }
 import ./src/pose { Pose, calves_are_with_mothers, poses_of }
 import ./src/problem { Problem }
 import ./src/regroup { rejoin_met, split_scattered }
+import ./src/report { HerdReport, report_on }
 import ./src/senses { Sighting, Vehicle }
 import ./src/space { Point }
 import ./src/species { Species, Temperament }
@@ -22,7 +23,8 @@ pub type Scene {
   bank: Bank,
   rng: Rng,
   species: List<Species> = [],
-  pastures: List<Pasture> = [],
+  // Each is under the id that its herd was added with.
+  pastures: Map<Int, Pasture> = Map(),
   adults: List<Adult> = [],
   next_herd: Int = 0,
   // Time that has passed, but doesn't yet make a whole tick.
@@ -72,7 +74,7 @@ export fn Scene.add_herd(edit self, herd: NewHerd) -> Int fails Problem {
     calves = (Int(herd.calves) - position).ceil_div(herd.adults)
     @adults.push(Adult {
       herd: @next_herd,
-      pasture: @pastures.size,
+      origin: @next_herd,
       species_id: herd.species,
       species,
       family: new_family(@land, species, spot, calves, edit @rng),
@@ -82,7 +84,7 @@ export fn Scene.add_herd(edit self, herd: NewHerd) -> Int fails Problem {
     })
   }
 
-  @pastures.push(pasture)
+  @pastures[@next_herd] = pasture
   @next_herd += 1
   @next_herd - 1
 }
@@ -135,7 +137,7 @@ fn Scene.move_herds(edit self) {
       around = Surroundings {
         land: @land,
         bank: @bank,
-        pasture: @pastures[adult.pasture],
+        pasture: @pastures.get(adult.origin) else panic("pastures are never removed"),
         is_herd_after_water,
         nudge: crowding[index],
       }
@@ -150,6 +152,11 @@ export fn Scene.poses(self) -> List<Pose> {
   claim calves_are_with_mothers(result)
 
   poses_of(@land, @adults)
+}
+
+// Returns a report on each herd that there is now, in order of id.
+export fn Scene.herds(self) -> List<HerdReport> {
+  herds_of(@adults).map(herd => report_on(herd, @adults))
 }
 
 // Says what was wrong, in a line of English.

@@ -6,7 +6,8 @@ import ./alarm { Onlooker, Signal, shown_by }
 import ./bank { Bank, Place, choosing_distance }
 import ./crowd { Footprint }
 import ./family { Body, Family, Heel, toward }
-import ./level { Level, full, tick, tick_seconds }
+import ./level { Level, full, percent, tick, tick_seconds }
+import ./loss { Loss, Progress }
 import ./nerves { Cue, Nerves }
 import ./pasture { Pasture }
 import ./senses { Senses, Sighting }
@@ -40,10 +41,14 @@ const scanning_rate = 0.2
 // A mother wants this many times the room that other adults do.
 const mothers_caution = 1.25
 
+// It gives up on the rest of a drink once it has lost this long, if its thirst is under this.
+const giving_up_time = 2m
+const giving_up_thirst = 40 * percent
+
 pub data Adult {
   herd: Int,
-  // The position of its pasture in the scene's list.
-  pasture: Int,
+  // The herd that it was added in, whose pasture it goes back to.
+  origin: Int,
   species_id: Int,
   species: Species,
   family: Family,
@@ -54,6 +59,7 @@ pub data Adult {
   thirst: Level,
   // This is true from when its herd sets out for the water until it has drunk its fill.
   wants_water: Bool = false,
+  loss: Loss = Loss.new(),
   // Where it means to drink, once it's near the water.
   place: Place? = none,
   // What's left of its turn, if it's the lookout.
@@ -160,9 +166,27 @@ pub fn Adult.act(edit self, around: Surroundings, edit rng: Rng) {
 
   if @activity == :drinking {
     @thirst = max(@thirst - @species.thirst.quick, 0)
-    @wants_water = @thirst > 0
   } else {
     @thirst = min(@thirst + @species.thirst.slow, full)
+  }
+
+  if @wants_water { @review_trip(around) }
+}
+
+// Counts any time that was lost in this tick, and ends its trip to the water if that's over.
+fn Adult.review_trip(edit self, around: Surroundings) {
+  progress: Progress = match @activity {
+    :alert | :retreating | :fleeing => :held_up
+    :walking => :walking
+    :drinking | :watching | :grazing => :arrived
+  }
+
+  @loss.count_tick(progress, @metres_to_water(around.land, around.bank))
+  gives_up =
+    progress == :held_up and @loss.on_this_trip >= giving_up_time and @thirst < giving_up_thirst
+  if @thirst == 0 or gives_up {
+    @wants_water = false
+    @loss.end_trip(@thirst.ceil_div(@species.thirst.quick))
   }
 }
 

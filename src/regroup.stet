@@ -52,7 +52,7 @@ pub fn rejoin_met(edit adults: [Adult]) {
 }
 
 fn can_rejoin(adults: [Adult], a: Herd, b: Herd) -> Bool {
-  adults[a.members[0]].pasture == adults[b.members[0]].pasture
+  adults[a.members[0]].origin == adults[b.members[0]].origin
     and a.members.any(i => b.members.any(j => meet(adults[i], adults[j])))
 }
 

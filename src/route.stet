@@ -1,13 +1,17 @@
 // The shortest way on foot to a goal, from everywhere on the map.
 
-import ./space { Point }
+import ./space { Point, distance }
 import ./terrain { Terrain }
 
 // For each cell, the way on from it, or none if it's cut off from the goals.
 pub type Route { legs: List<Leg?> }
 
-// A goal's next cell is itself.
-type Leg { metres_left: F64, next: Int }
+// The way from a cell goes in a straight line to the cell `turn`. `next` is a neighbour that's on
+// the way too. At a goal, both are the goal itself.
+type Leg { metres_left: F64, turn: Int, next: Int }
+
+// A leg is at most this many cells long, which limits the cost of testing it.
+const longest_leg = 24.0
 
 type Reached { cell: Int, leg: Leg }
 
@@ -24,11 +28,16 @@ const moves: [(Int, Int); 8] = [
   (1, -1),
 ]
 
-// Finds the way to the nearest of some open cells, by Dijkstra's algorithm.
+// Finds the way to the nearest of some open cells, by Dijkstra's algorithm with straight legs at
+// any angle (Theta*). Steps along the grid would overstate distances, and so lost time, by up to
+// 8%.
 pub fn Route.new(land: Terrain, goals: [Int]) -> Route {
   var legs: List<Leg?> = List.filled(land.cells.size, none), frontier = Heap<Reached>()
   for cell in goals {
-    frontier.push(Reached { cell, leg: Leg { metres_left: 0.0, next: cell } }, is_nearer)
+    frontier.push(
+      Reached { cell, leg: Leg { metres_left: 0.0, turn: cell, next: cell } },
+      is_nearer,
+    )
   }
 
   while frontier.pop(is_nearer) is some(reached) {
@@ -37,12 +46,27 @@ pub fn Route.new(land: Terrain, goals: [Int]) -> Route {
     for move in moves {
       cell = moved(land, reached.cell, move) else continue
       if legs[cell] is not none { continue }
-      metres_left = reached.leg.metres_left + land.cell_size * F64(move.0).hypot(F64(move.1))
-      frontier.push(Reached { cell, leg: Leg { metres_left, next: reached.cell } }, is_nearer)
+      frontier.push(Reached { cell, leg: leg_through(land, legs, cell, reached) }, is_nearer)
     }
   }
 
   Route { legs }
+}
+
+// Goes straight to where the neighbour's leg goes if it can, and otherwise to the neighbour.
+fn leg_through(land: Terrain, legs: [Leg?], cell: Int, neighbour: Reached) -> Leg {
+  (from, far) = (land.centre(cell), land.centre(neighbour.leg.turn))
+  is_straight = distance(from, far) <= longest_leg * land.cell_size and land.can_walk(from, far)
+  turn = if is_straight { neighbour.leg.turn } else { neighbour.cell }
+  Leg { metres_left: metres_by(land, legs, from, turn), turn, next: neighbour.cell }
+}
+
+fn metres_by(land: Terrain, legs: [Leg?], from: Point, turn: Int) -> F64 {
+  distance(from, land.centre(turn)) + leg_at(legs, turn).metres_left
+}
+
+fn leg_at(legs: [Leg?], cell: Int) -> Leg {
+  legs[cell] else panic("the cell has a way to the goal")
 }
 
 // A diagonal move needs both cells beside it to be open too, so that it cuts no corner.
@@ -52,28 +76,19 @@ fn moved(land: Terrain, cell: Int, move: (Int, Int)) -> Int? {
   land.neighbour(cell, move, :open)
 }
 
-// Returns how far it is from a point's cell to the goal, or none if there's no way.
+// Returns how far it is to the goal, which is 0 anywhere in its cell, or none if there's no way.
 pub fn Route.metres_left(self, land: Terrain, from: Point) -> F64? {
-  @legs[try land.index(from)]?.metres_left
+  cell = try land.index(from)
+  leg = try @legs[cell]
+  if leg.turn == cell { 0.0 } else { metres_by(land, @legs, from, leg.turn) }
 }
 
-// Returns a point further along the way, which can be walked to in a straight line. It looks well
-// ahead where it can, so that animals don't trace the grid.
+// Returns a point further along the way, which can be walked to in a straight line.
 pub fn Route.waypoint(self, land: Terrain, from: Point) -> Point {
-  cell = land.index(from) else panic("animals stay on the map")
-  for count in [12, 4] {
-    ahead = land.centre(@cell_ahead(cell, count))
-    if land.can_walk(from, ahead) { return ahead }
+  leg = leg_at(@legs, land.index(from) else panic("animals stay on the map"))
+  for ahead in [leg_at(@legs, leg.turn).turn, leg.turn] {
+    if land.can_walk(from, land.centre(ahead)) { return land.centre(ahead) }
   }
 
-  land.centre(@cell_ahead(cell, 1))
-}
-
-fn Route.cell_ahead(self, from: Int, count: Int) -> Int {
-  var cell = from
-  for _ in 0..count {
-    cell = @legs[cell]?.next else panic("animals can't walk to where they're cut off")
-  }
-
-  cell
+  land.centre(leg.next)
 }

@@ -1,12 +1,13 @@
 import ./fixtures { drawn }
 import ./space { direction, point }
+import ./terrain { Cell }
 
-test "the way goes round rocks, and cuts no corner" {
+test "the way goes round rocks in straight legs" {
   land = drawn(2.0, [".#.~", ".#..", "...."])
   route = Route.new(land, land.shore())
   expect route.metres_left(land, point(5.0, 1.0)) == some(0.0)
   expect route.metres_left(land, point(1.0, 1.0)) is some(metres)
-    and metres.is_near(8.0 + 8.0.sqrt(), 1e-9)
+    and metres.is_near(2.0 + 8.0.sqrt() + 20.0.sqrt(), 1e-9)
 }
 
 test "there's no way from behind a wall, from a rock or from off the map" {
@@ -26,4 +27,11 @@ test "following the waypoints leads out of a dead end to the shore" {
   }
 
   expect land.water_edge(at) is not none
+}
+
+test "distances over open ground are true at any angle" {
+  land = Terrain.new(100, 100, 1.0, List.filled(10_000, Cell {}))
+  from = point(99.5, F64(each(0..100)) + 0.5)
+  metres = Route.new(land, [0]).metres_left(land, from) else panic("it's all open")
+  expect metres.is_near(distance(from, point(0.5, 0.5)), 0.5)
 }

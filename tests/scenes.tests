@@ -1,5 +1,6 @@
 // Scenes that the tests share.
 
+import math
 import /src/fixtures { cell_for, zebra }
 import /src/level { tick, tick_seconds }
 import /src/pose { Pose }
@@ -64,3 +65,5 @@ pub fn idling(x: F64, y: F64) -> Vehicle { Vehicle { ..parked(x, y), is_engine_o
 pub fn speeding(x: F64, y: F64) -> Vehicle { Vehicle { ..idling(x, y), speed: 10.0 } }
 
 pub fn herd_ids(poses: [Pose]) -> List<Int> { Set.of(poses.map(pose => pose.herd)).keys().sorted() }
+
+pub fn total_lost(scene: Scene) -> F64 { math.sum(scene.herds().map(herd => herd.lost_seconds)) }
