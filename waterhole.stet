@@ -8,12 +8,13 @@ import ./src/crowd { nudges }
 import ./src/herd { herds_of }
 import ./src/level { from_share, longest_time, tick }
 import ./src/pasture { Pasture }
+import ./src/photo { Camera, Photo, SightLine, check_lens, judge, sight_line }
 import ./src/pose { Pose, calves_are_with_mothers, poses_of }
 import ./src/problem { Problem }
 import ./src/regroup { rejoin_met, split_scattered }
 import ./src/report { HerdReport, report_on }
 import ./src/senses { Sighting, Vehicle }
-import ./src/space { Point }
+import ./src/space { Point, Viewpoint }
 import ./src/species { Species, Temperament }
 import ./src/terrain { Cell, Terrain }
 
@@ -157,6 +158,25 @@ export fn Scene.poses(self) -> List<Pose> {
 // Returns a report on each herd that there is now, in order of id.
 export fn Scene.herds(self) -> List<HerdReport> {
   herds_of(@adults).map(herd => report_on(herd, @adults))
+}
+
+// Returns a line to each animal that can be seen from a lens, in any direction, in order of id.
+export fn Scene.sight_lines(self, lens: Viewpoint) -> List<SightLine> fails Problem {
+  check_lens(@land, lens)
+  poses = @poses()
+  List
+    .filled_by(poses.size, animal => animal)
+    .filter_map(animal => sight_line(@land, poses, lens, animal))
+}
+
+// Judges a photograph of one animal, as it is now. The game keeps the score.
+export fn Scene.photograph(self, camera: Camera, subject: Int) -> Photo fails Problem {
+  claim if succeeds and @poses()[subject].activity is :fleeing | :retreating { result.points == 0 }
+
+  camera.check(@land)
+  poses = @poses()
+  if not 0 <= subject < poses.size { fail Problem.unknown_animal }
+  judge(@land, poses, camera, subject)
 }
 
 // Says what was wrong, in a line of English.

@@ -18,4 +18,7 @@ pub table Problem   | message: Str {
   bad_elapsed       | "the time that has passed must be 0 to 7 days"
   off_map           | "that point is off the map"
   bad_vehicle       | "a vehicle's height must be 0 to 10 km, and its speed must be finite"
+  bad_lens          | "a lens must be 0 to 10 km above the ground"
+  bad_camera        | "a camera needs a finite heading, and a field of view over 0 and up to pi"
+  unknown_animal    | "no animal has that id"
 }

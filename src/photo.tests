@@ -1,0 +1,66 @@
+import ./fixtures { drawn }
+import ./space { point }
+
+const camera = Camera {
+  lens: Viewpoint { at: point(5.0, 5.0), height: 1.5 },
+  heading: 0.0,
+  field_of_view: 0.1,
+}
+
+// Returns an animal that's some metres east of the camera.
+fn animal(metres: F64, activity: Activity = :drinking, height: F64 = 1.5) -> Pose {
+  Pose {
+    species: 0,
+    herd: 0,
+    mother: none,
+    at: point(5.0 + metres, 5.0),
+    heading: 0.0,
+    speed: 0.0,
+    height,
+    activity,
+    is_lookout: false,
+    unease: 0.0,
+    thirst: 0.0,
+  }
+}
+
+fn open_ground() -> Terrain { drawn(10.0, ["...................."]) }
+
+fn points_for(metres: F64, activity: Activity, unease: F64) -> Int {
+  judge(open_ground(), [Pose { ..animal(metres, activity), unease }], camera, 0).points
+}
+
+test points_for {
+  50.0, :drinking, 0.0   => 100
+  120.0, :drinking, 0.0  => 50
+  7.5, :drinking, 0.0    => 51
+  0.0, :drinking, 0.0    => 6
+  50.0, :drinking, 0.2   => 80
+  50.0, :grazing, 0.0    => 70
+  50.0, :alert, 0.5      => 15
+  50.0, :retreating, 0.0 => 0
+  50.0, :fleeing, 0.0    => 0
+}
+
+test "the subject has to be in the frame, whichever turn the heading is given in" {
+  verdicts = [0.049, -0.049, 2.0 * pi, 0.051, pi].map(heading => {
+    judge(open_ground(), [animal(50.0)], Camera { ..camera, heading }, 0).verdict
+  })
+
+  expect verdicts == [:counted, :counted, :counted, :out_of_frame, :out_of_frame]
+}
+
+test "grass hides an animal's legs and body, and a rock hides it all" {
+  grassy = drawn(10.0, [`....."`])
+  expect sight_line(grassy, [animal(50.0)], camera.lens, 0)?.parts_in_view == some(1)
+  expect judge(grassy, [animal(50.0)], camera, 0).points == 33
+  expect judge(drawn(10.0, ["..#..."]), [animal(50.0)], camera, 0).verdict == :hidden
+}
+
+test "an animal hides what's behind it, unless that's taller or off to one side" {
+  aside = Pose { ..animal(50.0), at: point(55.0, 6.0) }
+  poses = [animal(40.0, :watching), animal(50.0), animal(60.0, :watching, 4.8), aside]
+  parts_seen =
+    [0, 1, 2, 3].map(id => sight_line(open_ground(), poses, camera.lens, id)?.parts_in_view else 0)
+  expect parts_seen == [3, 0, 2, 3]
+}
