@@ -159,9 +159,10 @@ pub fn Adult.act(edit self, around: Surroundings, edit rng: Rng) {
     :fleeing => @escape(around, :fleeing, temperament.run_speed)
     :retreating => @escape(around, :retreating, temperament.walk_speed)
     :alert => @stand(around, :alert, -@nerves.away)
+    :wary if @wants_water => @stand(around, :alert, -@nerves.away)
     :at_ease if @wants_water => @seek_water(around)
-    :at_ease if around.is_herd_after_water => @wait_for_herd(around)
-    :at_ease => @graze(around, edit rng)
+    :at_ease | :wary if around.is_herd_after_water => @wait_for_herd(around)
+    :at_ease | :wary => @graze(around, edit rng)
   }
 
   if @activity == :drinking {

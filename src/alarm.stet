@@ -15,10 +15,11 @@ pub data Onlooker { index: Int, species: Int, trust: F64, senses: Senses }
 // This is under the level for flight, so an animal that only stares never starts a stampede.
 const staring_level = 60 * percent
 
-// Returns the alarm that an animal shows, or none if it's at ease.
+// Returns the alarm that an animal shows, if any. A long stare is old news, or one uneasy herd
+// would hold the whole waterhole still.
 pub fn shown_by(nerves: Nerves) -> Cue? {
   level = match nerves.stance {
-    :at_ease => return none
+    :at_ease | :wary => return none
     :alert | :retreating => min(nerves.unease, staring_level)
     :fleeing => full
   }

@@ -4,7 +4,14 @@
 import ./level { Level, Pace, percent, tick }
 import ./space { Point, point }
 
-pub type Stance = at_ease | alert | retreating | fleeing
+pub type Stance =
+  | at_ease
+  // It has just stopped to stare, and others notice that.
+  | alert
+  // It has stared long enough. It won't go on to the water, but otherwise it carries on.
+  | wary
+  | retreating
+  | fleeing
 
 // Something alarming that an animal has noticed.
 pub data Cue {
@@ -22,10 +29,15 @@ pub const flight_level = 70 * percent
 // A thirsty animal puts up with more before it stops what it's doing.
 fn tolerance(thirst: Level) -> Int { 15 * percent + thirst * 35 / 100 }
 
-// It walks away from something that's this far over its tolerance, or that it has stared at for a
-// long time.
+const stare_time = 15s
+
+// A wary animal stares again if the threat jumps this far over its unease.
+const startling_margin = 5 * percent
+
+// It walks away from something that's this far over its tolerance, or that it has been wary of for
+// a long time.
 const retreat_margin = 15 * percent
-const long_stare = 45s
+const long_wait = 30s
 
 // It takes this much less to stop being alert than to start, so that an animal doesn't dither.
 const settling_margin = 4 * percent
@@ -62,7 +74,7 @@ pub fn Nerves.feel(edit self, pace: Pace, thirst: Level, sensed: Cue?, borrowed:
   stance = if run_ticks > 0 {
     Stance.fleeing
   } else {
-    @stance_for(unease, tolerance(thirst), sensed)
+    @stance_for(unease, tolerance(thirst), sensed, level)
   }
 
   // It goes by its own senses first, and once it's running, other animals don't turn it round.
@@ -76,15 +88,16 @@ fn run_for(cue: Cue?, unease: Level) -> Size {
   if cue is some(felt) and min(felt.level, unease) >= flight_level { felt.run_ticks } else { 0 }
 }
 
-fn Nerves.stance_for(self, unease: Level, tolerated: Int, sensed: Cue?) -> Stance {
+fn Nerves.stance_for(self, unease: Level, tolerated: Int, sensed: Cue?, threat: Level) -> Stance {
   limit = if @stance == :at_ease { tolerated } else { tolerated - settling_margin }
   if unease <= limit { return :at_ease }
 
-  is_ready_to_go = @stance == :retreating or (@stance == :alert and @held >= long_stare)
+  is_ready_to_go = @stance == :retreating or (@stance == :wary and @held >= long_wait)
   pressure = min(unease, sensed?.level else 0)
   if pressure > (if is_ready_to_go { limit } else { tolerated + retreat_margin }) {
-    :retreating
-  } else {
-    :alert
+    return :retreating
   }
+
+  has_stared = @stance == :wary or (@stance == :alert and @held >= stare_time)
+  if has_stared and threat <= @unease + startling_margin { :wary } else { :alert }
 }

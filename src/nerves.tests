@@ -40,9 +40,16 @@ test stance_after_a_second {
   70, 100 => :fleeing
 }
 
+test "a stare gives way to wariness, until something new happens" {
+  expect Nerves.calm().after(300, 0, none, cue(20)).stance == :alert
+  wary = Nerves.calm().after(310, 0, none, cue(20))
+  expect wary.stance == :wary and wary.after(5000, 0, none, cue(25)).stance == :wary
+  expect wary.after(1, 0, none, cue(26)).stance == :alert
+}
+
 test "after a long stare it walks away, until the threat has eased" {
   staring = Nerves.calm().after(800, 0, cue(20))
-  expect staring.stance == :alert
+  expect staring.stance == :wary
   leaving = staring.after(200, 0, cue(20))
   expect leaving.stance == :retreating and leaving.after(1, 0, cue(12)).stance == :retreating
   expect leaving.after(1, 0, cue(11)).stance == :alert
