@@ -11,3 +11,6 @@ build() {
 
 build tests
 dist/tests
+
+build practice
+dist/practice

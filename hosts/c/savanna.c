@@ -57,6 +57,11 @@ void give_up(waterhole_Problem problem) {
   exit(1);
 }
 
+void advance(waterhole_Scene *scene, double seconds, waterhole_VehicleOrNone vehicle) {
+  waterhole_NothingOrProblem advanced = waterhole_Scene_advance(scene, seconds, vehicle);
+  if (advanced.kind == waterhole_NothingOrProblem_failed) give_up(advanced.failed);
+}
+
 waterhole_Scene empty_savanna(int64_t seed) {
   static waterhole_Cell cells[ROWS * COLUMNS];
   for (int i = 0; i < ROWS * COLUMNS; i++) {

@@ -23,6 +23,9 @@ waterhole_Scene empty_savanna(int64_t seed);
 // The same, with a thirsty herd of each species. Each herd's id is that of its species.
 waterhole_Scene savanna(int64_t seed);
 
+// Lets time pass, and gives up if that's refused.
+void advance(waterhole_Scene *scene, double seconds, waterhole_VehicleOrNone vehicle);
+
 // Prints why the library refused a call, and exits.
 _Noreturn void give_up(waterhole_Problem problem);
 

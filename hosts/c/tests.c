@@ -13,14 +13,9 @@
     } \
   } while (0)
 
-static void advance(waterhole_Scene *scene, double seconds) {
-  waterhole_NothingOrProblem advanced = waterhole_Scene_advance(scene, seconds, (waterhole_VehicleOrNone){0});
-  if (advanced.kind == waterhole_NothingOrProblem_failed) give_up(advanced.failed);
-}
-
 static void herds_left_alone_all_drink(void) {
   waterhole_Scene scene = savanna(1);
-  advance(&scene, 8 * MINUTE);
+  advance(&scene, 8 * MINUTE, (waterhole_VehicleOrNone){.is_some = false});
   waterhole_PoseList poses = waterhole_Scene_poses(&scene);
   EXPECT(poses.size == 37);
   for (size_t i = 0; i < poses.size; i++) EXPECT(poses.data[i].thirst < 0.1);
