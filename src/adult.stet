@@ -97,7 +97,7 @@ fn heel(species: Species) -> Heel {
   }
 }
 
-pub fn any_graze_time(edit rng: Rng) -> Duration { Duration.from_seconds(rng.between(5, 30)) }
+pub fn any_graze_time(edit rng: Rng) -> Duration { Duration.from_seconds(rng.between(10, 60)) }
 
 pub fn Adult.at(self) -> Point { @family.adult.at }
 
@@ -107,9 +107,10 @@ pub fn Adult.footprint(self) -> Footprint {
   Footprint { at: @at(), radius: min(@species.temperament.height * 0.6, 1.5) }
 }
 
-// Returns where it means to drink. It keeps to its choice while it has a straight way there.
+// Returns where it means to drink. It keeps to its choice while it has a straight way there, even
+// through a turn on watch, or it could dither between two places.
 pub fn Adult.place_to_drink(self, land: Terrain, bank: Bank, adults: [Adult]) -> Place? {
-  if not @wants_water or @is_lookout() { return none }
+  if not @wants_water { return none }
   if @place is some(place) and land.can_walk(@at(), place.at) { return place }
   if @metres_to_water(land, bank) > choosing_distance { return none }
   bank.choose(land, @at(), @footprint().radius * 2.0, adults.filter_map(other => other.place?.at))
@@ -274,10 +275,12 @@ fn Adult.rest(edit self, around: Surroundings) {
   }
 }
 
-// It shuffles aside if it's crowded.
+// It shuffles aside if it's crowded. A lookout doesn't, or with short turns it could be pushed back
+// from the water as fast as it got there.
 fn Adult.stand(edit self, around: Surroundings, activity: Activity, facing: Point) {
   @activity = activity
-  @move(around, @at() + around.nudge * 0.3 * tick_seconds, facing)
+  shuffle_speed = if @is_lookout() { 0.0 } else { 0.3 }
+  @move(around, @at() + around.nudge * shuffle_speed * tick_seconds, facing)
 }
 
 // Every step comes through here, so that none ends in the water or in a rock.

@@ -25,7 +25,13 @@ fn Body.moved(self, to: Point, facing: Point) -> Body {
 
 pub fn Body.facing(self) -> Point { unit(@heading) }
 
-pub type Family { pub readonly adult: Body, pub readonly calves: List<Body> }
+pub type Family {
+  pub readonly adult: Body,
+  pub readonly calves: List<Body>,
+  // Once the mother has had to wait, her calves keep coming until she has moved on. If they strayed
+  // whenever she paused, she might never get going.
+  is_gathering: Bool = false,
+}
   claim every calf in @calves { is_near(calf.at, @adult.at) }
 
 fn is_near(calf: Point, mother: Point) -> Bool { distance(calf, mother) <= leash }
@@ -53,7 +59,12 @@ pub fn Family.move(edit self, land: Terrain, to: Point, facing: Point, heel: Hee
   claim @calves.size == old @calves.size
 
   adult = @adult.moved(to, facing)
-  calves = @calves_following(land, adult, heel)
+  calves = if @is_gathering and to == @adult.at {
+    none
+  } else {
+    @calves_following(land, adult, heel)
+  }
+
   self = if calves is some(followed) {
     Family { adult, calves: followed }
   } else {
@@ -85,7 +96,7 @@ fn Family.waiting(self, land: Terrain, facing: Point, heel: Heel) -> Family {
     calves.push(calf.moved(to, @adult.at - calf.at))
   }
 
-  Family { adult: @adult.moved(@adult.at, facing), calves }
+  Family { adult: @adult.moved(@adult.at, facing), calves, is_gathering: true }
 }
 
 // Calves spread out from their mother's left flank, round behind her, toward her right.

@@ -7,7 +7,7 @@ test "the way goes round rocks in straight legs" {
   route = Route.new(land, land.shore())
   expect route.metres_left(land, point(5.0, 1.0)) == some(0.0)
   expect route.metres_left(land, point(1.0, 1.0)) is some(metres)
-    and metres.is_near(2.0 + 8.0.sqrt() + 20.0.sqrt(), 1e-9)
+    and metres.is_near(6.0 + 20.0.sqrt(), 1e-9)
 }
 
 test "there's no way from behind a wall, from a rock or from off the map" {

@@ -112,8 +112,7 @@ pub fn Terrain.is_clear(self, from: Viewpoint, to: Viewpoint) -> Bool {
 }
 
 // Tests each cell that a line crosses, with the fractions of the line at which it enters and leaves
-// that cell. It moves one column or one row at a time, so nothing slips between two cells that
-// touch at a corner. A line with an end off the map doesn't pass.
+// that cell. A line with an end off the map doesn't pass.
 fn Terrain.all_along(self, from: Point, to: Point, passes: fn(Cell, F64, F64) -> Bool) -> Bool {
   (column, row) = @square(from) else return false
   (last_column, last_row) = @square(to) else return false
@@ -125,6 +124,14 @@ fn Terrain.all_along(self, from: Point, to: Point, passes: fn(Cell, F64, F64) ->
     is_across = up.left == 0 or (across.left > 0 and across.next < up.next)
     leaves = if is_across { across.next } else { up.next }
     if not passes(@cells[index], enters, leaves) { return false }
+
+    // A line through a corner touches the cells on both sides. If rounding picked one, a line could
+    // pass where a step along it didn't, and an animal would be stuck.
+    if across.left > 0 and up.left > 0 and (across.next - up.next).abs() < 1e-9 {
+      other_side = index + if is_across { up.sign * Int(@columns) } else { across.sign }
+      if not passes(@cells[other_side], leaves, leaves) { return false }
+    }
+
     index += if is_across { across.cross() } else { up.cross() * Int(@columns) }
     enters = leaves
   }

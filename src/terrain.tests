@@ -41,6 +41,12 @@ test "nothing slips between rocks that touch at a corner" {
   expect not land.is_clear(eye(1.5, 1.5, 1.0), eye(0.5, 0.5, 1.0))
 }
 
+test "a line through a rock's corner is blocked, on whichever side the rock is" {
+  land = drawn(1.0, each([".#", ".."], ["..", "#."]))
+  expect not land.can_walk(point(0.5, 0.5), point(1.5, 1.5))
+  expect not land.can_walk(point(1.5, 1.5), point(0.5, 0.5))
+}
+
 test "the shore is the open ground at the water's sides" {
   land = drawn(2.0, ["...", ".~#", "..."])
   expect land.shore() == [1, 3, 7]
