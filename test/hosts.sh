@@ -14,3 +14,6 @@ dist/tests
 
 build practice
 dist/practice
+
+build migration
+dist/migration

@@ -62,6 +62,13 @@ void advance(waterhole_Scene *scene, double seconds, waterhole_VehicleOrNone veh
   if (advanced.kind == waterhole_NothingOrProblem_failed) give_up(advanced.failed);
 }
 
+void add_all_species(waterhole_Scene *scene) {
+  for (int i = 0; i < SPECIES_COUNT; i++) {
+    waterhole_IntOrProblem added = waterhole_Scene_add_species(scene, &temperaments[i]);
+    if (added.kind == waterhole_IntOrProblem_failed) give_up(added.failed);
+  }
+}
+
 waterhole_Scene empty_savanna(int64_t seed) {
   static waterhole_Cell cells[ROWS * COLUMNS];
   for (int i = 0; i < ROWS * COLUMNS; i++) {
@@ -71,11 +78,7 @@ waterhole_Scene empty_savanna(int64_t seed) {
   waterhole_SceneOrProblem made =
       waterhole_Scene_new(COLUMNS, ROWS, CELL_SIZE, (waterhole_CellSlice){cells, ROWS * COLUMNS}, seed);
   if (made.kind == waterhole_SceneOrProblem_failed) give_up(made.failed);
-
-  for (int i = 0; i < SPECIES_COUNT; i++) {
-    waterhole_IntOrProblem added = waterhole_Scene_add_species(&made.ok, &temperaments[i]);
-    if (added.kind == waterhole_IntOrProblem_failed) give_up(added.failed);
-  }
+  add_all_species(&made.ok);
   return made.ok;
 }
 

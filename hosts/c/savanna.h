@@ -17,6 +17,8 @@ extern const waterhole_Temperament temperaments[SPECIES_COUNT];
 
 waterhole_Cell savanna_cell(Point at);
 
+void add_all_species(waterhole_Scene *scene);
+
 // Makes the terrain and the species, with no animals. Free it with waterhole_drop_Scene.
 waterhole_Scene empty_savanna(int64_t seed);
 
