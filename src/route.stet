@@ -33,6 +33,7 @@ const moves: [(Int, Int); 8] = [
 // 8%.
 pub fn Route.new(land: Terrain, goals: [Int]) -> Route {
   var legs: List<Leg?> = List.filled(land.cells.size, none), frontier = Heap<Reached>()
+  var shortest = List.filled(land.cells.size, F64.infinity())
   for cell in goals {
     frontier.push(
       Reached { cell, leg: Leg { metres_left: 0.0, turn: cell, next: cell } },
@@ -46,7 +47,14 @@ pub fn Route.new(land: Terrain, goals: [Int]) -> Route {
     for move in moves {
       cell = moved(land, reached.cell, move) else continue
       if legs[cell] is not none { continue }
-      frontier.push(Reached { cell, leg: leg_through(land, legs, cell, reached) }, is_nearer)
+
+      // Most offers are no better than an earlier one even if the line is clear, so skip testing
+      // it.
+      if metres_by(land, legs, land.centre(cell), reached.leg.turn) >= shortest[cell] { continue }
+      leg = leg_through(land, legs, cell, reached)
+      if leg.metres_left >= shortest[cell] { continue }
+      shortest[cell] = leg.metres_left
+      frontier.push(Reached { cell, leg }, is_nearer)
     }
   }
 
