@@ -74,8 +74,12 @@ pub fn Family.move(edit self, land: Terrain, to: Point, facing: Point, heel: Hee
 
 // Returns where the calves go if their mother moves, or none if one can't keep a clear way to her.
 fn Family.calves_following(self, land: Terrain, mother: Body, heel: Heel) -> List<Body>? {
+  claim if result is some(moved) { moved.size == @calves.size }
+
   var calves = List<Body>()
   for position, calf in @calves {
+    invariant calves.size == position
+
     goals = [place_beside(mother, position, @calves.size, heel.gap), calf.at, @adult.at]
     steps = arrays.map(goals, goal => toward(calf.at, goal, heel.speed))
     to = try steps.first_where(step => {
@@ -89,8 +93,13 @@ fn Family.calves_following(self, land: Terrain, mother: Body, heel: Heel) -> Lis
 }
 
 fn Family.waiting(self, land: Terrain, facing: Point, heel: Heel) -> Family {
+  claim result.calves.size == @calves.size
+
   var calves = List<Body>()
-  for calf in @calves {
+  for position, calf in @calves {
+    invariant calves.size == position
+    invariant every placed in calves { is_near(placed.at, @adult.at) }
+
     step = toward(calf.at, @adult.at, heel.speed)
     to = if is_near(step, @adult.at) and land.is_open(step) { step } else { calf.at }
     calves.push(calf.moved(to, @adult.at - calf.at))

@@ -33,14 +33,22 @@ const calf_scale = 0.6
 pub fn poses_of(land: Terrain, adults: [Adult]) -> List<Pose> {
   claim calves_are_with_mothers(result)
 
+  // No calf is left out, or passed off as an adult.
+  claim result.count(pose => pose.mother is not none)
+    == adults.sum(adult => adult.family.calves.size)
+
   var poses = List<Pose>()
-  for adult in adults {
+  for index, adult in adults {
     invariant calves_are_with_mothers(poses)
+    invariant poses.count(pose => pose.mother is not none)
+      == adults[..index].sum(done => done.family.calves.size)
 
     id = poses.size
     mother = adult_pose(adult)
     poses.push(mother)
-    for calf in adult.family.calves {
+    for position, calf in adult.family.calves {
+      invariant poses.count(pose => pose.mother is not none)
+        == adults[..index].sum(done => done.family.calves.size) + position
       invariant calves_are_with_mothers(poses)
       invariant id < poses.size and identical(poses[id], mother)
 
