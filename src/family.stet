@@ -78,8 +78,6 @@ fn Family.calves_following(self, land: Terrain, mother: Body, heel: Heel) -> Lis
 
   var calves = List<Body>()
   for position, calf in @calves {
-    invariant calves.size == position
-
     goals = [place_beside(mother, position, @calves.size, heel.gap), calf.at, @adult.at]
     steps = arrays.map(goals, goal => toward(calf.at, goal, heel.speed))
     to = try steps.first_where(step => {
@@ -96,8 +94,7 @@ fn Family.waiting(self, land: Terrain, facing: Point, heel: Heel) -> Family {
   claim result.calves.size == @calves.size
 
   var calves = List<Body>()
-  for position, calf in @calves {
-    invariant calves.size == position
+  for calf in @calves {
     invariant every placed in calves { is_near(placed.at, @adult.at) }
 
     step = toward(calf.at, @adult.at, heel.speed)

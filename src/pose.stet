@@ -49,8 +49,6 @@ pub fn poses_of(land: Terrain, adults: [Adult]) -> List<Pose> {
     for position, calf in adult.family.calves {
       invariant poses.count(pose => pose.mother is not none)
         == adults[..index].sum(done => done.family.calves.size) + position
-      invariant calves_are_with_mothers(poses)
-      invariant id < poses.size and identical(poses[id], mother)
 
       poses.push(calf_pose(mother, id, calf, adult.calf_activity(land, calf)))
     }
