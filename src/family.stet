@@ -1,7 +1,6 @@
 // The bodies of an adult and its calves, which move as one. A calf has no herd of its own: it's
 // kept inside its mother's Family, and goes wherever that goes.
 
-import arrays
 import math { pi }
 import ./level { tick_seconds }
 import ./space { Point, direction, distance, unit, wrapped }
@@ -79,7 +78,7 @@ fn Family.calves_following(self, land: Terrain, mother: Body, heel: Heel) -> Lis
   var calves = List<Body>()
   for position, calf in @calves {
     goals = [place_beside(mother, position, @calves.size, heel.gap), calf.at, @adult.at]
-    steps = arrays.map(goals, goal => toward(calf.at, goal, heel.speed))
+    steps = goals.map(goal => toward(calf.at, goal, heel.speed))
     to = try steps.first_where(step => {
       is_near(step, mother.at) and land.can_walk(calf.at, step) and land.can_walk(step, mother.at)
     })
