@@ -23,6 +23,39 @@ static void herds_left_alone_all_drink(void) {
   waterhole_drop_Scene(&scene);
 }
 
+static void a_charge_splits_a_herd_costs_it_time_and_earns_nothing(void) {
+  waterhole_Scene scene = savanna(1);
+  waterhole_Vehicle vehicle = {.at = {70, 240}, .height = 2.2, .speed = 10, .is_engine_on = true};
+  advance(&scene, 8, (waterhole_VehicleOrNone){.is_some = true, .value = vehicle});
+
+  waterhole_PoseList poses = waterhole_Scene_poses(&scene);
+  for (size_t i = 0; i < poses.size; i++) {
+    const waterhole_Pose *pose = &poses.data[i];
+    if (pose->mother.is_some) EXPECT(pose->herd == poses.data[pose->mother.value].herd);
+    if (pose->species != BANDBACK) continue;
+
+    waterhole_Camera camera = {
+      .lens = {.at = vehicle.at, .height = 2},
+      .heading = atan2(pose->at.y - vehicle.at.y, pose->at.x - vehicle.at.x),
+      .field_of_view = 0.09,
+    };
+    waterhole_PhotoOrProblem photo = waterhole_Scene_photograph(&scene, &camera, (int64_t)i);
+    EXPECT(photo.kind == waterhole_PhotoOrProblem_ok);
+    EXPECT(photo.ok.verdict == waterhole_Verdict_subject_fleeing && photo.ok.points == 0);
+  }
+  waterhole_drop_PoseList(&poses);
+
+  // The other herds are too far off to notice.
+  waterhole_HerdReportList herds = waterhole_Scene_herds(&scene);
+  EXPECT(herds.size > SPECIES_COUNT);
+  for (size_t i = 0; i < herds.size; i++) {
+    double lost_each = herds.data[i].lost_seconds / herds.data[i].adults;
+    EXPECT(herds.data[i].origin == BANDBACK ? 7 < lost_each && lost_each <= 8 : lost_each == 0);
+  }
+  waterhole_drop_HerdReportList(&herds);
+  waterhole_drop_Scene(&scene);
+}
+
 static void mistakes_come_back_as_problems(void) {
   waterhole_SceneOrProblem made = waterhole_Scene_new(2, 2, 1, (waterhole_CellSlice){NULL, 0}, 1);
   EXPECT(made.kind == waterhole_SceneOrProblem_failed && made.failed == waterhole_Problem_bad_grid);
@@ -44,6 +77,7 @@ static void mistakes_come_back_as_problems(void) {
 
 int main(void) {
   herds_left_alone_all_drink();
+  a_charge_splits_a_herd_costs_it_time_and_earns_nothing();
   mistakes_come_back_as_problems();
   puts("The C tests passed.");
 }
