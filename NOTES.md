@@ -6,6 +6,8 @@
   trainee shouldn't be paid for pushing an animal along slowly.
 - **What is "drinking time lost"?** It's taken to be the delay that the vehicle caused a thirsty
   animal, even if the animal drinks its fill later.
+- **Should the numbers below be the guide's to set?** The brief gives none, so they're invented. Those
+  that differ by species are in a temperament, and the rest are constants.
 
 ## Rules that must always hold
 1. Animals react only to what they can see or hear.
@@ -14,3 +16,53 @@
 4. A photograph earns nothing while its subject is fleeing the vehicle.
 5. The trainee is blamed only for drinking time that the vehicle cost, and no split wipes it out.
 6. A herd that's left alone gets its drink, lookouts included.
+
+## Other rules
+Senses
+- Ground and cover stop sight, and nothing stops sound. Cells are flat on top. There's no scent.
+- With its head down, an animal sees from a third of its height, and a third as far.
+- A vehicle is heard at 4% of the hearing range when parked, 10 to 30% when coasting, 40% when idling
+  and 50 to 100% when driven. Its speed is what the game says, and isn't worked out from its moves.
+- Animals run at their flight distance from a creeping vehicle, and at up to 1.6 times that from a
+  fast one. It's 0.85 times for an idling one, and 0.7 falling to 0.25 as they get used to a parked
+  one. Unease begins four times as far out. A vehicle that's only heard can come a quarter closer.
+- An animal forgets that it was used to the vehicle as soon as it notices the engine or any movement.
+- Mothers want a quarter more room. A calf shares its mother's senses, unease and thirst.
+- Herd mates always know where each other are, and whether they're going to drink.
+
+Alarm
+- An animal stops to stare once its unease is over 0.15, or over 0.5 if it's parched. It walks away
+  at 0.15 more, and runs at 0.7 until six seconds after its last fright.
+- After staring for 15 s it no longer alarms others, and goes back to grazing if it isn't after
+  water. If the vehicle still troubles it 30 s later, it walks away.
+- Alarm passes on at 90% within a species, and at that times `trust` between species. It fades over
+  the outer half of the sight range. A snort carries 40 m through cover, within a species.
+- Staring makes others stare, and only running makes them run. One that can't tell where the vehicle
+  is runs the way that the other does.
+- Animals don't wade, leave the map or collide with the vehicle. One that's cornered stands at bay,
+  and still counts as fleeing.
+
+Herds
+- A herd sets out for the nearest water at a mean thirst of 0.6, and goes home when all have drunk.
+  It doesn't look for another bank if the vehicle is in its way.
+- A herd of two or more adults has one lookout, who doesn't eat or drink. Those who have drunk
+  relieve those who haven't.
+- A herd splits at a gap of over 40 m, even round a rock. The largest part keeps the id. Parts join
+  again when they're at ease within 20 m, under the older id. Herds that were added apart never join.
+
+Lost time
+- It's counted for each adult that's on a trip to the water, while it's staring, retreating or
+  fleeing, and then while it walks back to where it was. It follows the adult from herd to herd.
+- An adult that has lost two minutes on a trip gives up if its thirst is under 0.4, and then also
+  loses the time that it would still have drunk.
+
+Photographs
+- Drinking is worth 100, other natural behaviour 70 and staring 30. That's scaled down by unease, by
+  the share of head, body and legs that's hidden, and if the subject's height is under a quarter of
+  the picture's width or more than all of it. Only the camera's heading is judged, not its tilt.
+- Other animals block the camera's view, but not each other's.
+- The same picture earns the same again. The game decides how pictures add up to a score.
+
+Limits
+- Numbers from the game have wide ranges, which each `Problem`'s message gives. A herd needs a way on
+  foot from its home to water.
