@@ -32,3 +32,20 @@ pub const zebra = Temperament {
   drink_time: 60.0,
   thirst_time: 3600.0,
 }
+
+// As in the demo.
+pub const bandback = Temperament {
+  height: 1.5,
+  walk_speed: 1.4,
+  run_speed: 10.0,
+  sight_range: 250.0,
+  hearing_range: 200.0,
+  flight_distance: 30.0,
+  trust: 0.7,
+  alarm_time: 2.0,
+  calm_time: 90.0,
+  settle_time: 90.0,
+  watch_time: 25.0,
+  drink_time: 90.0,
+  thirst_time: 7200.0,
+}

@@ -56,6 +56,30 @@ static void a_charge_splits_a_herd_costs_it_time_and_earns_nothing(void) {
   waterhole_drop_Scene(&scene);
 }
 
+// The vehicle drives in behind the dartbucks, from 10 s until 70 s, and pushes them toward the pool.
+static void following_a_herd_to_the_water_costs_it_little(void) {
+  waterhole_Scene scene = savanna(7);
+  advance(&scene, 10, (waterhole_VehicleOrNone){.is_some = false});
+  for (int tick = 0; tick < 60 * 20; tick++) {
+    double done = fmin(tick * waterhole_tick_seconds * 2 / hypot(15, 115), 1);
+    waterhole_Vehicle vehicle = {
+      .at = {335 - 15 * done, 405 - 115 * done}, .height = 2.2, .speed = done < 1 ? 2 : 0, .is_engine_on = true,
+    };
+    bool is_on_map = vehicle.at.y < ROWS * CELL_SIZE;
+    advance(&scene, waterhole_tick_seconds, (waterhole_VehicleOrNone){.is_some = is_on_map, .value = vehicle});
+  }
+  advance(&scene, 8 * MINUTE, (waterhole_VehicleOrNone){.is_some = false});
+
+  waterhole_HerdReportList herds = waterhole_Scene_herds(&scene);
+  double lost = 0;
+  for (size_t i = 0; i < herds.size; i++) {
+    if (herds.data[i].origin == DARTBUCK) lost += herds.data[i].lost_seconds;
+  }
+  EXPECT(lost / 14 < 8);
+  waterhole_drop_HerdReportList(&herds);
+  waterhole_drop_Scene(&scene);
+}
+
 static void mistakes_come_back_as_problems(void) {
   waterhole_SceneOrProblem made = waterhole_Scene_new(2, 2, 1, (waterhole_CellSlice){NULL, 0}, 1);
   EXPECT(made.kind == waterhole_SceneOrProblem_failed && made.failed == waterhole_Problem_bad_grid);
@@ -78,6 +102,7 @@ static void mistakes_come_back_as_problems(void) {
 int main(void) {
   herds_left_alone_all_drink();
   a_charge_splits_a_herd_costs_it_time_and_earns_nothing();
+  following_a_herd_to_the_water_costs_it_little();
   mistakes_come_back_as_problems();
   puts("The C tests passed.");
 }

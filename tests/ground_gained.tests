@@ -1,0 +1,106 @@
+// What's lost when the vehicle pushes an animal toward the water. Each trip is compared with the
+// same trip undisturbed.
+
+import /src/fixtures { bandback }
+import /src/level { tick_seconds }
+import /src/senses { Vehicle }
+import /src/space { Point, point }
+import /waterhole { NewHerd, Scene }
+import ./scenes { idling, plain, ticks_in, time_until, total_lost }
+
+// The vehicle drives east, or idles if its speed is 0. The times are from the start of a trip.
+data Drive { from: Duration, until: Duration, start: Point, speed: F64 = 0.0 }
+
+const chase = Drive { from: 5s, until: 26s, start: point(20.0, 300.0), speed: 10.0 }
+
+fn vehicle_at(drives: [Drive], ticks: Int) -> Vehicle? {
+  drive = try drives.first_where(it => ticks_in(it.from) <= ticks < ticks_in(it.until))
+  metres = drive.speed * tick_seconds * F64(ticks - ticks_in(drive.from))
+  Vehicle { ..idling(drive.start.x + metres, drive.start.y), speed: drive.speed }
+}
+
+fn bandbacks(take scene: Scene, home_x: F64 = 100.0, adults: u16 = 1) -> Scene {
+  species = scene.add_species(bandback)
+  _ = scene.add_herd(NewHerd {
+    species,
+    home: point(home_x, 300.0),
+    adults,
+    calves: 0,
+    thirst: 0.8,
+  })
+
+  scene
+}
+
+// Returns how many seconds it took for all to drink their fill. The loss mustn't fall meanwhile.
+fn finish_drink(edit scene: Scene, drives: [Drive] = []) -> F64 {
+  var sated = Set<Int>()
+  for ticks in 0..ticks_in(20m) {
+    before = total_lost(scene)
+    scene.advance(tick_seconds, vehicle_at(drives, ticks))
+    expect total_lost(scene) >= before - 1e-9
+
+    poses = scene.poses()
+    for id, pose in poses {
+      if pose.thirst == 0.0 { sated.add(id) }
+    }
+
+    if sated.size == poses.size { return F64(ticks + 1) * tick_seconds }
+  }
+
+  panic("they finish their drink")
+}
+
+// Returns how many seconds later the drink is finished, and how many are counted as lost.
+fn delay_and_loss(scene: Scene, drives: [Drive]) -> (F64, F64) {
+  var alone = copy scene, disturbed = copy scene
+  delay = finish_drink(edit disturbed, drives) - finish_drink(edit alone)
+  (delay, total_lost(disturbed) - total_lost(scene))
+}
+
+test "an animal that's chased to the water drinks sooner, and loses next to nothing" {
+  (delay, lost) = delay_and_loss(bandbacks(plain()), [chase])
+  expect delay.is_near(-22.0, 1.0) and lost < 3.0
+}
+
+test "one that's nudged along loses only what it's late by" {
+  creep = Drive { from: 0s, until: 180s, start: point(40.0, 300.0), speed: 1.4 }
+  (delay, lost) = delay_and_loss(bandbacks(plain()), [creep])
+  expect delay.is_near(82.0, 1.0) and lost.is_near(82.0, 3.0)
+}
+
+test "a herd that's chased to the water loses little" {
+  var scene = bandbacks(plain(), adults: 6)
+  _ = finish_drink(edit scene, [chase])
+  expect total_lost(scene) / 6.0 < 8.0
+}
+
+test "time that was saved is set against a later hold-up" {
+  wait = Drive { from: 60s, until: 260s, start: point(400.0, 340.0) }
+  (delay, lost) = delay_and_loss(bandbacks(plain()), [chase, wait])
+  expect delay.is_near(65.0, 1.0) and lost.is_near(65.0, 3.0)
+}
+
+test "a chase doesn't give back time that has been counted" {
+  wait = Drive { from: 0s, until: 30s, start: point(160.0, 300.0) }
+  (delay, lost) =
+    delay_and_loss(bandbacks(plain()), [wait, Drive { ..chase, from: 35s, until: 56s }])
+  expect delay.is_near(3.0, 1.0) and lost.is_near(30.0, 3.0)
+}
+
+test "where no ground is gained, the whole hold-up is lost" {
+  wait = Drive { from: 40s, until: 100s, start: point(350.0, 300.0) }
+  (_, lost) = delay_and_loss(bandbacks(plain(), home_x: 250.0), [wait])
+  expect lost.is_near(66.4, 0.01)
+}
+
+test "time that was saved doesn't pass to the next trip" {
+  var scene = bandbacks(plain())
+  _ = finish_drink(edit scene, [chase])
+  scene.advance(4300.0)
+  expect time_until(edit scene, poses => poses[0].thirst >= 0.6) is not none
+
+  (delay, lost) =
+    delay_and_loss(scene, [Drive { from: 40s, until: 100s, start: point(200.0, 300.0) }])
+  expect delay > 60.0 and lost.is_near(delay, 3.0)
+}
