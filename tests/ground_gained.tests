@@ -1,14 +1,15 @@
 // What's lost when the vehicle pushes an animal toward the water. Each trip is compared with the
 // same trip undisturbed.
 
-import /src/fixtures { bandback }
+import /src/fixtures { bandback, cell_for }
 import /src/level { tick_seconds }
 import /src/senses { Vehicle }
 import /src/space { Point, point }
 import /waterhole { NewHerd, Scene }
-import ./scenes { idling, plain, ticks_in, time_until, total_lost }
+import ./scenes { idling, plain, plain_with, ticks_in, time_until, total_lost }
 
-// The vehicle drives east, or idles if its speed is 0. The times are from the start of a trip.
+// The vehicle drives east, or west if its speed is negative. The times are from the start of a
+// trip.
 data Drive { from: Duration, until: Duration, start: Point, speed: F64 = 0.0 }
 
 const chase = Drive { from: 5s, until: 26s, start: point(20.0, 300.0), speed: 10.0 }
@@ -103,4 +104,56 @@ test "time that was saved doesn't pass to the next trip" {
   (delay, lost) =
     delay_and_loss(scene, [Drive { from: 40s, until: 100s, start: point(200.0, 300.0) }])
   expect delay > 60.0 and lost.is_near(delay, 3.0)
+}
+
+test "time that one adult saved doesn't pass to another" {
+  // The second herd comes from the east, and is too far off to notice the chase.
+  scene = bandbacks(bandbacks(plain()), home_x: 590.0)
+  wait = Drive { from: 30s, until: 60s, start: point(560.0, 250.0) }
+  var chased = copy scene, unchased = copy scene
+  _ = finish_drink(edit chased, [Drive { ..chase, until: 15s }, wait])
+  _ = finish_drink(edit unchased, [wait])
+  expect unchased.herds()[1].lost_seconds > 20.0
+  expect chased.herds()[1].lost_seconds == unchased.herds()[1].lost_seconds
+}
+
+test "one that's chased past the water loses the walk back" {
+  past = Drive { from: 5s, until: 32s, start: point(170.0, each(294.0, 297.0, 306.0)), speed: 10.0 }
+  (delay, lost) = delay_and_loss(bandbacks(plain(), home_x: 250.0), [past])
+  expect delay > 10.0 and lost.is_near(delay, 1.0)
+}
+
+test "ground is gained by the way on foot, and not as the crow flies" {
+  // The home is in a pen of rocks that's open to the west, and the water is to the east.
+  pen = plain_with(1, at => {
+    is_side = 100.0 < at.x < 328.0 and 40.0 < (at.y - 300.0).abs() < 48.0
+    is_end = 320.0 < at.x < 328.0 and (at.y - 300.0).abs() < 48.0
+    if is_side or is_end { '#' } else { '.' }
+  })
+
+  scene = bandbacks(pen, home_x: 220.0)
+  (delay, lost) = delay_and_loss(scene, [Drive { ..chase, until: 7s, start: point(180.0, 300.0) }])
+  expect delay > 60.0 and lost.is_near(delay, 3.0)
+
+  out = Drive { from: 5s, until: 7s, start: point(250.0, 300.0), speed: -10.0 }
+  (delay_going_out, lost_going_out) = delay_and_loss(scene, [out])
+  expect delay_going_out < 0.0 and lost_going_out < 3.0
+}
+
+test "ground that's gained within a wide cell by the water counts too" {
+  var cells = List.filled(2, cell_for('.'))
+  cells[1] = cell_for('~')
+  (delay, lost) = delay_and_loss(bandbacks(Scene.new(2, 1, 600.0, cells, 1)), [chase])
+  expect delay < 0.0 and lost < 3.0
+}
+
+test "giving up goes by the time that was really lost" {
+  // It's held up for over two minutes in all, but is put back by much less than that.
+  creep = Drive { from: 0s, until: 180s, start: point(40.0, 300.0), speed: 1.4 }
+  var scene = bandbacks(plain())
+  for ticks in 0..ticks_in(180s) { scene.advance(tick_seconds, vehicle_at([creep], ticks)) }
+  expect time_until(edit scene, poses => poses[0].thirst < 0.3) is not none
+  scene.advance(3.0, idling(400.0, 340.0))
+  expect scene.poses()[0].activity != :drinking
+  expect time_until(edit scene, poses => poses[0].thirst == 0.0) is not none
 }
