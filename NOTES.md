@@ -1,23 +1,28 @@
 # Notes
 
 ## Open questions
-- **What counts as "fleeing the player's vehicle"?** The vehicle is the only danger here, so every
-  flight does, even one that was borrowed from another herd. So does walking away from it, since a
-  trainee shouldn't be paid for pushing an animal along slowly.
-- **What is "drinking time lost"?** It's taken to be the delay that the vehicle caused a thirsty
-  animal, even if the animal drinks its fill later.
-- **Should the numbers below be the guide's to set?** The brief gives none, so they're invented. Those
-  that differ by species are in a temperament, and the rest are constants.
+- **Should a lookout's staring be charged while it's waiting its turn at the water?** It is, because
+  figures are to stay as they were where no ground is gained. But it wouldn't have been drinking, so
+  this can break rule 7. A pair with two-minute watches drank 18 s later and lost 35 s each.
+- **Should the walk back within a cell by the water, or along the bank, be charged?** It isn't, for
+  the same reason. That favours the trainee, and by more on a map with wide cells.
 
 ## Rules that must always hold
 1. Animals react only to what they can see or hear.
 2. Calm returns more slowly than alarm, but once the vehicle has gone, it does return.
 3. Every calf is in its mother's herd, however herds split, and stays near her.
-4. A photograph earns nothing while its subject is fleeing the vehicle.
-5. The trainee is blamed only for drinking time that the vehicle cost, and no split wipes it out.
+4. A photograph earns nothing while its subject is fleeing the vehicle. Borrowed flight and walking
+   away both count as fleeing.
+5. The trainee is blamed only for drinking time that the vehicle cost, which is the delay that it
+   caused, even if the animal drinks its fill later.
 6. A herd that's left alone gets its drink, lookouts included.
+7. A trainee is never charged for more time on a trip than the furthest that the vehicle has put
+   that animal behind.
+8. An animal's lost time never falls, and no split or join changes the total.
 
 ## Other rules
+The numbers that aren't in a temperament are fixed.
+
 Senses
 - Ground and cover stop sight, and nothing stops sound. Cells are flat on top. There's no scent.
 - With its head down, an animal sees from a third of its height, and a third as far.
@@ -51,10 +56,14 @@ Herds
   again when they're at ease within 20 m, under the older id. Herds that were added apart never join.
 
 Lost time
-- It's counted for each adult that's on a trip to the water, while it's staring, retreating or
-  fleeing, and then while it walks back to where it was. It follows the adult from herd to herd.
-- An adult that has lost two minutes on a trip gives up if its thirst is under 0.4, and then also
-  loses the time that it would still have drunk.
+- An adult that's on a trip to the water falls behind while it's staring, retreating or fleeing, and
+  then while it walks back to where it was. What it loses on the trip is the furthest that it has
+  fallen behind, and that follows it from herd to herd.
+- Ground that it gains toward the water while it's retreating or fleeing makes up the time that
+  walking it would have taken, by the way on foot. That's set against its later hold-ups on the same
+  trip, and never passes to another adult or to a later trip.
+- An adult that has lost two minutes on a trip gives up if its thirst is under 0.4. It then falls
+  behind by the time that it would still have drunk, so any saving is set against that too.
 
 Photographs
 - Drinking is worth 100, other natural behaviour 70 and staring 30. That's scaled down by unease, by

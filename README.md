@@ -74,6 +74,14 @@ hosts/c/migration.c times a crowded scene. A tick of 50 ms took about 0.2 ms wit
 with 600 and 19 ms with 2,400, and grows with the square of their number. Adding a herd finds its
 way home from every cell, which took 0.1 s on a map of 500 by 500.
 
+## Lost drinking time
+It's the delay that the vehicle caused each adult on its trips to the water. Ground that an animal
+is pushed over toward the water is ground that it needn't walk, so that time isn't lost. A debrief
+has two limits to allow for:
+- A herd that hasn't yet set out loses nothing, however far it's chased.
+- Time that has been counted is never given back. A herd that's held up and then chased to the water
+  may drink on time, and still have lost the time that it was held up for.
+
 ## What's proved
 - A photograph earns nothing if its subject's pose is fleeing or retreating.
 - Every calf's pose names an adult as its mother, and is in that adult's herd.
@@ -83,8 +91,9 @@ way home from every cell, which took 0.1 s on a map of 500 by 500.
   whether a line is clear, are only tested.
 - A species' unease falls by less in a tick than it can rise, and with nothing to fear it does fall.
   That these rates match the temperament's times is only tested.
-- Counting an animal's lost time never lowers it. Which ticks count, and the herds' totals, are only
-  tested.
+- Counting an animal's lost time never lowers it. On a trip it's the furthest behind that the animal
+  has been counted, with ground gained taken off, and no saving passes to the next trip. Which ticks
+  count, how ground is measured, and the herds' totals are only tested.
 - Adding a species, adding a herd or advancing changes nothing if it's refused.
 
 That a calf is within 5 m of its mother is checked on every move, and it's proved that no move skips
@@ -93,6 +102,8 @@ the check.
 ## What's only tested
 The rest: that a vehicle nobody notices changes nothing, movement, lookouts, when herds split and
 join, that herds calm down and drink once they're left alone, sight lines, and how many points a good
-picture gets. Lost time is compared with the same animal's undisturbed trip. The rules are also tried
-on generated terrain with odd species. Indexes and sums that aren't proved safe are checked at run
-time, and end the process if they fail. test/hosts.sh builds and runs the programs in hosts/c.
+picture gets. Lost time is compared with the same animal's undisturbed trip. On generated drives, with
+cells of 4 m, a lone animal's loss is checked never to be more than 3 s over the furthest that it has
+really been behind. The rules are also tried on generated terrain with odd species. Indexes and sums
+that aren't proved safe are checked at run time, and end the process if they fail. test/hosts.sh
+builds and runs the programs in hosts/c.

@@ -156,6 +156,7 @@ pub fn Adult.feel(edit self, sighting: Sighting?, borrowed: Cue?) {
 // Does what its nerves and its thirst tell it to, for one tick.
 pub fn Adult.act(edit self, around: Surroundings, edit rng: Rng) {
   temperament = @species.temperament
+  from = @at()
   match @nerves.stance {
     :fleeing => @escape(around, :fleeing, temperament.run_speed)
     :retreating => @escape(around, :retreating, temperament.walk_speed)
@@ -172,24 +173,38 @@ pub fn Adult.act(edit self, around: Surroundings, edit rng: Rng) {
     @thirst = min(@thirst + @species.thirst.slow, full)
   }
 
-  if @wants_water { @review_trip(around) }
+  if @wants_water { @review_trip(around, from) }
 }
 
-// Counts any time that was lost in this tick, and ends its trip to the water if that's over.
-fn Adult.review_trip(edit self, around: Surroundings) {
+// Counts any time that was lost or saved in this tick, which it began at `from`, and ends its trip
+// to the water if that's over.
+fn Adult.review_trip(edit self, around: Surroundings, from: Point) {
   progress: Progress = match @activity {
     :alert | :retreating | :fleeing => :held_up
+    :walking if @metres_to_water(around.land, around.bank) == 0.0 => :on_shore
     :walking => :walking
     :drinking | :watching | :grazing => :arrived
   }
 
-  @loss.count_tick(progress, @metres_to_water(around.land, around.bank))
+  walk_left = @walk_to_drink(around, @at())
+  if @activity is :retreating | :fleeing {
+    @loss.gain_ground(@walk_to_drink(around, from), walk_left)
+  }
+
+  @loss.count_tick(progress, walk_left)
   gives_up =
     progress == :held_up and @loss.on_this_trip >= giving_up_time and @thirst < giving_up_thirst
   if @thirst == 0 or gives_up {
     @wants_water = false
     @loss.end_trip(@thirst.ceil_div(@species.thirst.quick))
   }
+}
+
+fn Adult.walk_to_drink(self, around: Surroundings, from: Point) -> Duration {
+  metres =
+    around.bank.metres_to_drink(around.land, from) else panic("a herd always has a way to water")
+  Duration.from_float_seconds(metres / @species.temperament.walk_speed)
+    else panic("no walk takes thousands of years")
 }
 
 // It takes the open way that's closest to straight away. If it's cornered, it stands at bay.

@@ -15,24 +15,36 @@ pub const choosing_distance = 15.0
 // How far it will go along the bank to avoid standing on top of one other animal.
 const detour = 15.0
 
+// How far from the water's edge a place is.
+const standing_back = 0.4
+
+// How far a place is from the centre of its cell, toward the water.
+fn from_centre(land: Terrain) -> F64 { max(land.cell_size / 2.0 - standing_back, 0.0) }
+
 // There's a place for about every metre of the water's edge.
 pub fn Bank.new(land: Terrain) -> Bank {
   shore = land.shore()
   count = land.cell_size.to_int_clamped(1)
-  from_centre = max(land.cell_size / 2.0 - 0.4, 0.0)
   var places = List<Place>()
   for cell in shore {
     for side in sides.filter(side => land.neighbour(cell, side, :water) is not none) {
       facing = point(F64(side.0), F64(side.1))
       for position in 0..count {
         along = ((F64(position) + 0.5) / F64(count) - 0.5) * land.cell_size
-        at = land.centre(cell) + facing * from_centre + facing.perpendicular() * along
+        at = land.centre(cell) + facing * from_centre(land) + facing.perpendicular() * along
         places.push(Place { at, facing })
       }
     }
   }
 
   Bank { route: Route.new(land, shore), places }
+}
+
+// Returns how far it is on foot to where an animal can drink, or none if there's no way. The route
+// alone stops at the shore's cell, which may be a wide one.
+pub fn Bank.metres_to_drink(self, land: Terrain, from: Point) -> F64? {
+  if land.water_edge(from) is some(edge) { return max(distance(from, edge) - standing_back, 0.0) }
+  (try @route.metres_left(land, from)) + from_centre(land)
 }
 
 // Picks a near place that has `room` around it if it can. Returns none if there's no straight way

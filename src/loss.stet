@@ -4,39 +4,89 @@
 import ./level { tick }
 
 // How one tick of a trip to the water was spent.
-pub type Progress = held_up | walking | arrived
+pub type Progress =
+  | held_up
+  | walking
+  // It's walking in a cell that's beside the water.
+  | on_shore
+  | arrived
 
+// Ground is measured by how long it takes to walk. `walk_left` is that time for the rest of a trip.
 pub type Loss {
-  pub readonly total: Duration = 0s,
+  on_earlier_trips: Duration = 0s,
+  // The furthest behind that it has been on this trip.
   pub readonly on_this_trip: Duration = 0s,
-  // How close to the water it had got before it was held up, until it's that close again.
-  pub readonly setback_from: F64? = none,
+  // How far it's behind an undisturbed trip, which is negative if it's ahead. Ground that it has to
+  // walk back over is added as it walks.
+  behind: Duration = 0s,
+  // How close to the water it has got since it was held up, until it walks on from there.
+  setback_from: Duration? = none,
+  // Whether it got that close by retreating or fleeing.
+  has_gained_ground: Bool = false,
 }
-  claim every method { @total >= old @total }
+  claim @on_this_trip >= max(@behind, 0s)
+  claim every method { @total() >= (old self).total() }
 
 pub fn Loss.new() -> Loss { Loss {} }
 
-// Time is lost while it's held up, and then while it walks back over ground that it had covered.
-pub fn Loss.count_tick(edit self, progress: Progress, metres_to_water: F64) {
-  claim if progress == :held_up { @total == old @total + tick }
-  claim @total <= old @total + tick
+pub fn Loss.total(self) -> Duration { @on_earlier_trips + @on_this_trip }
+
+// Takes account of one step of a retreat or a flight. Ground that only makes up for a setback saves
+// nothing here, since the walk back over it hasn't been counted.
+pub fn Loss.gain_ground(edit self, walk_left_before: Duration, walk_left: Duration) {
+  claim @total() == (old self).total() and @on_this_trip == old @on_this_trip
+  claim @behind == old @behind - max((old @setback_from else walk_left_before) - walk_left, 0s)
+
+  closest = @setback_from else walk_left_before
+  if walk_left >= closest { return }
+  @behind -= closest - walk_left
+  @setback_from = walk_left
+  @has_gained_ground = true
+}
+
+// It falls behind while it's held up, and then while it walks back over ground that it had covered.
+// That walk ends at the shore's cell, unless it has been credited with ground that's further in.
+pub fn Loss.count_tick(edit self, progress: Progress, walk_left: Duration) {
+  claim if progress == :held_up { @behind == old @behind + tick }
+  claim @behind <= old @behind + tick
   claim if progress != :held_up and old @setback_from is none {
-    @total == old @total and @setback_from is none
+    @behind == old @behind and @setback_from is none
   }
 
-  @setback_from = match progress {
-    :held_up => min(@setback_from else metres_to_water, metres_to_water)
-    :walking if @setback_from is some(closest) and metres_to_water > closest => closest
-    :walking | :arrived => none
+  // The trainee is charged only when it's further behind than it has yet been on this trip.
+  claim @on_this_trip == max(old @on_this_trip, @behind)
+  claim @on_earlier_trips == old @on_earlier_trips
+
+  closest = min(@setback_from else walk_left, walk_left)
+  is_set_back = match progress {
+    :held_up => true
+    :walking => walk_left > closest
+    :on_shore => walk_left > closest and @has_gained_ground
+    :arrived => false
   }
 
-  if @setback_from is not none {
-    @total += tick
-    @on_this_trip += tick
+  if is_set_back {
+    @setback_from = closest
+    @fall_behind(tick)
+  } else {
+    @setback_from = none
+    @has_gained_ground = false
   }
 }
 
-// An animal that gives up also loses the time that it would still have spent drinking.
+// An animal that gives up also falls behind by the time that it would still have spent drinking.
 pub fn Loss.end_trip(edit self, ticks_undrunk: Size) {
-  self = Loss { total: @total + tick * ticks_undrunk }
+  claim @total()
+    == old @on_earlier_trips + max(old @on_this_trip, old @behind + tick * ticks_undrunk)
+
+  // Nothing that was saved passes to the next trip.
+  claim @on_this_trip == 0s and @behind == 0s and @setback_from is none
+
+  @fall_behind(tick * ticks_undrunk)
+  self = Loss { on_earlier_trips: @total() }
+}
+
+fn Loss.fall_behind(edit self, time: Duration) {
+  @behind += time
+  @on_this_trip = max(@on_this_trip, @behind)
 }

@@ -20,7 +20,7 @@ pub data HerdReport {
 
 pub fn report_on(herd: Herd, adults: [Adult]) -> HerdReport {
   first = adults[herd.members[0]]
-  lost = herd.members.sum(index => adults[index].loss.total.micros())
+  lost = herd.members.sum(index => adults[index].loss.total().micros())
   HerdReport {
     id: herd.id,
     origin: first.origin,

@@ -23,6 +23,17 @@ static void herds_left_alone_all_drink(void) {
   waterhole_drop_Scene(&scene);
 }
 
+// Returns how much further from the pool a herd's animals are than a point is, on average.
+static double metres_beyond(waterhole_PoseList poses, int64_t herd, Point at) {
+  double sum = 0, count = 0;
+  for (size_t i = 0; i < poses.size; i++) {
+    if (poses.data[i].herd != herd) continue;
+    sum += hypot(poses.data[i].at.x - 300, poses.data[i].at.y - 200);
+    count++;
+  }
+  return sum / count - hypot(at.x - 300, at.y - 200);
+}
+
 static void a_charge_splits_a_herd_costs_it_time_and_earns_nothing(void) {
   waterhole_Scene scene = savanna(1);
   waterhole_Vehicle vehicle = {.at = {70, 240}, .height = 2.2, .speed = 10, .is_engine_on = true};
@@ -43,15 +54,27 @@ static void a_charge_splits_a_herd_costs_it_time_and_earns_nothing(void) {
     EXPECT(photo.kind == waterhole_PhotoOrProblem_ok);
     EXPECT(photo.ok.verdict == waterhole_Verdict_subject_fleeing && photo.ok.points == 0);
   }
-  waterhole_drop_PoseList(&poses);
 
-  // The other herds are too far off to notice.
   waterhole_HerdReportList herds = waterhole_Scene_herds(&scene);
   EXPECT(herds.size > SPECIES_COUNT);
+  int driven_off = 0, driven_on = 0;
   for (size_t i = 0; i < herds.size; i++) {
     double lost_each = herds.data[i].lost_seconds / herds.data[i].adults;
-    EXPECT(herds.data[i].origin == BANDBACK ? 7 < lost_each && lost_each <= 8 : lost_each == 0);
+    double pushed_back = metres_beyond(poses, herds.data[i].id, vehicle.at);
+    if (herds.data[i].origin != BANDBACK) {  // The other herds are too far off to notice.
+      EXPECT(lost_each == 0);
+    } else if (pushed_back > 20) {
+      EXPECT(7 < lost_each && lost_each <= 8);
+      driven_off++;
+    } else if (pushed_back < -20) {
+      EXPECT(0 < lost_each && lost_each < 1);
+      driven_on++;
+    } else {  // It ran across the way to the water, and gained a little ground.
+      EXPECT(1 <= lost_each && lost_each <= 7);
+    }
   }
+  EXPECT(driven_off == 2 && driven_on == 2);
+  waterhole_drop_PoseList(&poses);
   waterhole_drop_HerdReportList(&herds);
   waterhole_drop_Scene(&scene);
 }
