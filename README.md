@@ -91,9 +91,11 @@ has two limits to allow for:
   whether a line is clear, are only tested.
 - A species' unease falls by less in a tick than it can rise, and with nothing to fear it does fall.
   That these rates match the temperament's times is only tested.
-- Counting an animal's lost time never lowers it. On a trip it's the furthest behind that the animal
-  has been counted, with ground gained taken off, and no saving passes to the next trip. Which ticks
-  count, how ground is measured, and the herds' totals are only tested.
+- Advancing never lowers an animal's lost time, and splitting or joining herds leaves it as it was.
+  Adding it up for each herd is only tested.
+- What an animal loses on a trip is the furthest behind that it has been counted, with ground gained
+  taken off, and no saving passes to its next trip. Which ticks count, how ground is measured and
+  when a trip ends are only tested.
 - Adding a species, adding a herd or advancing changes nothing if it's refused.
 
 That a calf is within 5 m of its mother is checked on every move, and it's proved that no move skips

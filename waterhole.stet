@@ -90,11 +90,17 @@ export fn Scene.add_herd(edit self, herd: NewHerd) -> Int fails Problem {
   @next_herd - 1
 }
 
+spec fn no_loss_falls(before: [Adult], after: [Adult]) -> Bool {
+  after.size == before.size
+    and every index in 0..before.size { after[index].loss.total() >= before[index].loss.total() }
+}
+
 // Lets some time pass, with the vehicle where it is now, or with none if it's off the map. The
 // herds move in whole ticks, and what's left over is kept for the next call, so they do the same at
 // any frame rate.
 export fn Scene.advance(edit self, seconds: F64, vehicle: Vehicle? = none) fails Problem {
   claim if fails { identical(self, old self) }
+  claim no_loss_falls(old @adults, @adults)
 
   if vehicle is some(present) { present.check(@land) }
   if not 0.0 <= seconds <= longest_time.float_seconds() { fail Problem.bad_elapsed }
@@ -107,6 +113,8 @@ export fn Scene.advance(edit self, seconds: F64, vehicle: Vehicle? = none) fails
 
 // This is given what each adult has noticed, and not the vehicle, so none can react to more.
 fn Scene.step(edit self, sightings: [Sighting?]) {
+  claim no_loss_falls(old @adults, @adults)
+
   @spread_alarm(sightings)
   split_scattered(edit @adults, edit @next_herd)
   rejoin_met(edit @adults)
@@ -127,6 +135,8 @@ fn Scene.spread_alarm(edit self, sightings: [Sighting?]) {
 }
 
 fn Scene.move_herds(edit self) {
+  claim no_loss_falls(old @adults, @adults)
+
   crowding = nudges(@adults.map(adult => adult.footprint()))
   for herd in herds_of(@adults) {
     herd.set_out_if_thirsty(edit @adults)

@@ -155,6 +155,8 @@ pub fn Adult.feel(edit self, sighting: Sighting?, borrowed: Cue?) {
 
 // Does what its nerves and its thirst tell it to, for one tick.
 pub fn Adult.act(edit self, around: Surroundings, edit rng: Rng) {
+  claim @loss.total() >= (old @loss).total()
+
   temperament = @species.temperament
   from = @at()
   match @nerves.stance {
