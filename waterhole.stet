@@ -6,7 +6,7 @@ import ./src/alarm { Signal, borrow }
 import ./src/bank { Bank }
 import ./src/crowd { nudges }
 import ./src/herd { herds_of }
-import ./src/level { from_share, longest_time, tick }
+import ./src/level { from_share, longest_time }
 import ./src/pasture { Pasture }
 import ./src/photo { Camera, Photo, SightLine, check_lens, judge, sight_line }
 import ./src/pose { Pose, calves_are_with_mothers, poses_of }
@@ -17,6 +17,7 @@ import ./src/senses { Sighting, Vehicle }
 import ./src/space { Point, Viewpoint }
 import ./src/species { Species, Temperament }
 import ./src/terrain { Cell, Terrain }
+import ./src/ticker { Ticker }
 
 // A waterhole and its herds. The same seed and the same calls give the same results.
 pub type Scene {
@@ -28,8 +29,7 @@ pub type Scene {
   pastures: Map<Int, Pasture> = Map(),
   adults: List<Adult> = [],
   next_herd: Int = 0,
-  // Time that has passed, but doesn't yet make a whole tick.
-  spare_time: Duration = 0s,
+  ticker: Ticker = Ticker.new(),
 }
 
 // Makes a scene with no animals. The cells are squares of `cell_size` metres, and go row by row
@@ -97,16 +97,14 @@ spec fn no_loss_falls(before: [Adult], after: [Adult]) -> Bool {
 
 // Lets some time pass, with the vehicle where it is now, or with none if it's off the map. The
 // herds move in whole ticks, and what's left over is kept for the next call, so they do the same at
-// any frame rate.
+// any frame rate. A tick goes by the vehicle of the call that it falls in.
 export fn Scene.advance(edit self, seconds: F64, vehicle: Vehicle? = none) fails Problem {
   claim if fails { identical(self, old self) }
   claim no_loss_falls(old @adults, @adults)
 
   if vehicle is some(present) { present.check(@land) }
   if not 0.0 <= seconds <= longest_time.float_seconds() { fail Problem.bad_elapsed }
-  @spare_time += Duration.from_float_seconds(seconds) else panic("it's in range")
-  while @spare_time >= tick {
-    @spare_time -= tick
+  for _ in 0..@ticker.pass(seconds) {
     @step(@adults.map(adult => adult.senses().notice(@land, try vehicle)))
   }
 }

@@ -54,6 +54,16 @@ test "the frame rate makes no difference" {
   expect smooth.advance(each(-0.001, 1e300, F64.nan())) fails :bad_elapsed
 }
 
+// A frame at most of these rates isn't a whole number of microseconds.
+test "ten minutes go the same at any frame rate" {
+  (rate, extra) = (each(24, 60, 75, 144, 240, 1000), each(0.0, 0.02, 0.049))
+  var framed = with_herd(plain(), NewHerd { ..thirsty_herd, adults: 1 }), whole = copy framed
+  for _ in 0..600 * rate { framed.advance(1.0 / F64(rate)) }
+  framed.advance(extra)
+  whole.advance(600.0 + extra)
+  expect framed.poses() == whole.poses()
+}
+
 test "a herd spreads out along the bank, and faces the water" {
   var scene = with_herd(plain(), NewHerd { ..thirsty_herd, adults: 12, calves: 0 })
   expect time_until(edit scene, poses => poses.count(pose => pose.activity == :drinking) >= 11)

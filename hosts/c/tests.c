@@ -23,6 +23,31 @@ static void herds_left_alone_all_drink(void) {
   waterhole_drop_Scene(&scene);
 }
 
+static void herds_do_the_same_at_any_frame_rate(void) {
+  const waterhole_VehicleOrNone no_vehicle = {.is_some = false};
+  waterhole_Scene whole = savanna(7);
+  advance(&whole, 600.02, no_vehicle);
+  waterhole_PoseList expected = waterhole_Scene_poses(&whole);
+
+  const int rates[] = {20, 30, 60, 144};
+  for (size_t r = 0; r < sizeof rates / sizeof rates[0]; r++) {
+    waterhole_Scene framed = savanna(7);
+    for (int frame = 0; frame < 600 * rates[r]; frame++) advance(&framed, 1.0 / rates[r], no_vehicle);
+    advance(&framed, 0.02, no_vehicle);
+
+    waterhole_PoseList poses = waterhole_Scene_poses(&framed);
+    EXPECT(poses.size == expected.size);
+    for (size_t i = 0; i < poses.size; i++) {
+      const waterhole_Pose *a = &poses.data[i], *b = &expected.data[i];
+      EXPECT(a->at.x == b->at.x && a->at.y == b->at.y && a->heading == b->heading && a->thirst == b->thirst);
+    }
+    waterhole_drop_PoseList(&poses);
+    waterhole_drop_Scene(&framed);
+  }
+  waterhole_drop_PoseList(&expected);
+  waterhole_drop_Scene(&whole);
+}
+
 // Returns how much further from the pool a herd's animals are than a point is, on average.
 static double metres_beyond(waterhole_PoseList poses, int64_t herd, Point at) {
   double sum = 0, count = 0;
@@ -124,6 +149,7 @@ static void mistakes_come_back_as_problems(void) {
 
 int main(void) {
   herds_left_alone_all_drink();
+  herds_do_the_same_at_any_frame_rate();
   a_charge_splits_a_herd_costs_it_time_and_earns_nothing();
   following_a_herd_to_the_water_costs_it_little();
   mistakes_come_back_as_problems();
