@@ -12,7 +12,7 @@ import ./src/photo { Camera, Photo, SightLine, check_lens, judge, sight_line }
 import ./src/pose { Pose, calves_are_with_mothers, poses_of }
 import ./src/problem { Problem }
 import ./src/regroup { rejoin_met, split_scattered }
-import ./src/report { HerdReport, report_on }
+import ./src/report { HerdReport, account_for, reports_on }
 import ./src/senses { Sighting, Vehicle }
 import ./src/space { Point, Viewpoint }
 import ./src/species { Species, Temperament }
@@ -165,7 +165,9 @@ export fn Scene.poses(self) -> List<Pose> {
 
 // Returns a report on each herd that there is now, in order of id.
 export fn Scene.herds(self) -> List<HerdReport> {
-  herds_of(@adults).map(herd => report_on(herd, @adults))
+  claim account_for(result, @adults)
+
+  reports_on(@adults)
 }
 
 // Returns a line to each animal that can be seen from a lens, in any direction, in order of id.

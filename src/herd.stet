@@ -10,10 +10,35 @@ const setting_out_thirst = 60 * percent
 // `members` has positions in the scene's list of adults, in order. It's never empty.
 pub data Herd { id: Int, members: List<Int> }
 
+pub spec fn members_of(adults: [Adult], id: Int) -> [Int] {
+  range_list(0, adults.size).filter(index => adults[index].herd == id)
+}
+
 // Returns the herds in order of id.
 pub fn herds_of(adults: [Adult]) -> List<Herd> {
+  claim every herd in result {
+    herd.members == members_of(adults, herd.id) and herd.members.size > 0
+  }
+
+  claim every adult in adults {
+    any herd in result { herd.id == adult.herd }
+  }
+
+  claim every later in 0..result.size {
+    every earlier in 0..later { result[earlier].id < result[later].id }
+  }
+
   var members = Map<Int, List<Int>>()
-  for index, adult in adults { members.get_or_insert(adult.herd, []).push(index) }
+  for index, adult in adults {
+    invariant every id, found in members {
+      found == range_list(0, index).filter(i => adults[i].herd == id) and found.size > 0
+    }
+
+    invariant every i in 0..index { members.has(adults[i].herd) }
+
+    members.get_or_insert(adult.herd, []).push(index)
+  }
+
   members.map((id, found) => Herd { id, members: found }).sorted_by(herd => herd.id)
 }
 

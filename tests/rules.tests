@@ -1,5 +1,6 @@
 // Tries the rules in NOTES.md on rough terrain, with odd species and a reckless driver.
 
+import math
 import random { Rng }
 import /src/fixtures { cell_for, zebra }
 import /src/photo { Camera }
@@ -9,7 +10,7 @@ import /src/space { Point, Viewpoint, distance, point }
 import /src/species { Temperament }
 import /src/terrain { Terrain }
 import /waterhole { NewHerd, Scene }
-import ./scenes { are_calm, time_until }
+import ./scenes { are_calm, herd_ids, time_until }
 
 fn pick<T: Copy>(edit rng: Rng, choices: [T]) -> T { choices[rng.below(choices.size)] }
 
@@ -73,6 +74,18 @@ fn check_bodies(land: Terrain, poses: [Pose]) {
   }
 }
 
+fn check_reports(scene: Scene) {
+  poses = scene.poses()
+  expect scene.herds().map(herd => herd.id) == herd_ids(poses)
+  for herd in scene.herds() {
+    members = poses.filter(pose => pose.herd == herd.id)
+    thirsts = members.filter(pose => pose.mother is none).map(pose => pose.thirst)
+    expect herd.adults == thirsts.size and herd.calves == members.size - thirsts.size
+    expect herd.thirst.is_near(math.sum(thirsts) / F64(thirsts.size), 1e-6)
+    expect members.all(pose => pose.species == herd.species)
+  }
+}
+
 fn check_photographs(scene: Scene, lens: Viewpoint) {
   poses = scene.poses()
   for line in scene.sight_lines(lens) {
@@ -105,6 +118,7 @@ fn chase_and_leave(seed: Int) {
     }
 
     check_photographs(scene, Viewpoint { at: vehicle.at, height: 2.0 })
+    check_reports(scene)
   }
 
   // Once it has gone, they all calm down and drink.
