@@ -9,7 +9,7 @@ import ./src/herd { herds_of }
 import ./src/level { from_share, longest_time }
 import ./src/pasture { Pasture }
 import ./src/photo { Camera, Photo, SightLine, check_lens, judge, sight_line }
-import ./src/pose { Pose, calves_are_with_mothers, poses_of }
+import ./src/pose { Pose, calves_are_with_mothers, first_id, poses_of }
 import ./src/problem { Problem }
 import ./src/regroup { rejoin_met, split_scattered }
 import ./src/report { HerdReport, account_for, reports_on }
@@ -31,6 +31,7 @@ pub type Scene {
   next_herd: Int = 0,
   ticker: Ticker = Ticker.new(),
 }
+  claim every adult in @adults { adult.acts_on_its_nerves() }
 
 // Makes a scene with no animals. The cells are squares of `cell_size` metres, and go row by row
 // from (0, 0), with x along a row.
@@ -113,45 +114,63 @@ export fn Scene.advance(edit self, seconds: F64, vehicle: Vehicle? = none) fails
 fn Scene.step(edit self, sightings: [Sighting?]) {
   claim no_loss_falls(old @adults, @adults)
 
-  @spread_alarm(sightings)
+  spread_alarm(@land, edit @adults, sightings)
   split_scattered(edit @adults, edit @next_herd)
   rejoin_met(edit @adults)
-  @move_herds()
+  move_herds(@land, @bank, @pastures, edit @adults, edit @rng)
 }
 
 // Everyone goes by what the others showed in the last tick, so their order doesn't matter.
-fn Scene.spread_alarm(edit self, sightings: [Sighting?]) {
+fn spread_alarm(land: Terrain, edit adults: [Adult], sightings: [Sighting?]) {
   var signals = List<Signal>()
-  for index, adult in @adults {
+  for index, adult in adults {
     if adult.signal(index) is some(signal) { signals.push(signal) }
   }
 
   for index, sighting in sightings {
-    borrowed = borrow(@land, @adults[index].onlooker(index), signals)
-    @adults[index].feel(sighting, borrowed)
+    borrowed = borrow(land, adults[index].onlooker(index), signals)
+    adults[index].feel(sighting, borrowed)
   }
 }
 
-fn Scene.move_herds(edit self) {
-  claim no_loss_falls(old @adults, @adults)
+fn move_herds(
+  land: Terrain,
+  bank: Bank,
+  pastures: Map<Int, Pasture>,
+  edit adults: [Adult],
+  edit rng: Rng,
+) {
+  claim no_loss_falls(old adults, adults)
+  claim every adult in adults { adult.acts_on_its_nerves() }
 
-  crowding = nudges(@adults.map(adult => adult.footprint()))
-  for herd in herds_of(@adults) {
-    herd.set_out_if_thirsty(edit @adults)
-    herd.keep_watch(edit @adults)
-    is_herd_after_water = herd.is_after_water(@adults)
-    for index in herd.members {
-      @adults[index].place = @adults[index].place_to_drink(@land, @bank, @adults)
-      edit adult = @adults[index]
+  crowding = nudges(adults.map(adult => adult.footprint()))
+  herds = herds_of(adults)
+  for done, herd in herds {
+    invariant every earlier in herds[..done] {
+      every index in earlier.members { adults[index].acts_on_its_nerves() }
+    }
+
+    herd.set_out_if_thirsty(edit adults)
+    herd.keep_watch(edit adults)
+    is_herd_after_water = herd.is_after_water(adults)
+    for position, index in herd.members {
+      invariant every earlier in herds[..done] {
+        every other in earlier.members { adults[other].acts_on_its_nerves() }
+      }
+
+      invariant every other in herd.members[..position] { adults[other].acts_on_its_nerves() }
+
+      adults[index].place = adults[index].place_to_drink(land, bank, adults)
+      edit adult = adults[index]
       around = Surroundings {
-        land: @land,
-        bank: @bank,
-        pasture: @pastures.get(adult.origin) else panic("pastures are never removed"),
+        land,
+        bank,
+        pasture: pastures.get(adult.origin) else panic("pastures are never removed"),
         is_herd_after_water,
         nudge: crowding[index],
       }
 
-      adult.act(around, edit @rng)
+      adult.act(around, edit rng)
     }
   }
 }
@@ -182,6 +201,18 @@ export fn Scene.sight_lines(self, lens: Viewpoint) -> List<SightLine> fails Prob
 // Judges a photograph of one animal, as it is now. The game keeps the score.
 export fn Scene.photograph(self, camera: Camera, subject: Int) -> Photo fails Problem {
   claim if succeeds and @poses()[subject].activity is :fleeing | :retreating { result.points == 0 }
+
+  // The subject counts as fleeing exactly when its nerves, or its mother's, have put it to flight.
+  claim if succeeds {
+    every index, adult in @adults {
+      if 0 <= subject - first_id(@adults, index) <= adult.family.calves.size {
+        (result.verdict == :subject_fleeing) == adult.is_in_flight()
+      }
+    }
+  }
+
+  claim if succeeds and result.verdict == :subject_fleeing { result.points == 0 }
+  claim if succeeds { 0 <= subject < first_id(@adults, @adults.size) }
 
   camera.check(@land)
   poses = @poses()

@@ -153,9 +153,18 @@ pub fn Adult.feel(edit self, sighting: Sighting?, borrowed: Cue?) {
   @nerves.feel(@species.nerves, @thirst, sensed, borrowed)
 }
 
+pub spec fn Adult.is_in_flight(self) -> Bool { @nerves.stance is :fleeing | :retreating }
+
+// It's seen to run or to walk away exactly when its nerves tell it to.
+pub spec fn Adult.acts_on_its_nerves(self) -> Bool {
+  (@activity == :fleeing) == (@nerves.stance == :fleeing)
+    and (@activity == :retreating) == (@nerves.stance == :retreating)
+}
+
 // Does what its nerves and its thirst tell it to, for one tick.
 pub fn Adult.act(edit self, around: Surroundings, edit rng: Rng) {
   claim @loss.total() >= (old @loss).total()
+  claim @acts_on_its_nerves()
 
   temperament = @species.temperament
   from = @at()

@@ -50,7 +50,19 @@ pub fn Herd.mean_thirst(self, adults: [Adult]) -> Int {
   @members.sum(index => Int(adults[index].thirst)) / @members.size
 }
 
+spec fn only_plans_change(before: [Adult], after: [Adult]) -> Bool {
+  after.size == before.size and every index, adult in after {
+    identical(adult, Adult {
+      ..before[index],
+      wants_water: adult.wants_water,
+      watch_left: adult.watch_left,
+    })
+  }
+}
+
 pub fn Herd.set_out_if_thirsty(self, edit adults: [Adult]) {
+  claim only_plans_change(old adults, adults)
+
   if @is_after_water(adults) or @mean_thirst(adults) < setting_out_thirst { return }
   for index in @members { adults[index].wants_water = true }
 }
@@ -58,6 +70,8 @@ pub fn Herd.set_out_if_thirsty(self, edit adults: [Adult]) {
 // Keeps one adult on watch for a tick, and passes the duty on when its turn is over. An adult
 // that's alone has no lookout, or it would never eat or drink.
 pub fn Herd.keep_watch(self, edit adults: [Adult]) {
+  claim only_plans_change(old adults, adults)
+
   current = @members.first_where(index => adults[index].is_lookout())
   time_left = if current is some(index) { adults[index].watch_left else 0s } else { 0s }
   for index in @members { adults[index].watch_left = none }

@@ -68,6 +68,10 @@ pub fn Nerves.feel(edit self, pace: Pace, thirst: Level, sensed: Cue?, borrowed:
   claim if threat == 0 { @run_ticks == max(old @run_ticks - 1, 0) }
   claim if @unease == 0 and @run_ticks == 0 { @stance == :at_ease }
 
+  // A fright makes it run, whether it's its own or borrowed, and a run isn't cut short.
+  claim (@stance == :fleeing)
+    == (old @run_ticks > 1 or is_fright(sensed, @unease) or is_fright(borrowed, @unease))
+
   level = max(sensed?.level else 0, borrowed?.level else 0)
   unease = level.clamp(@unease - pace.slow, @unease + pace.quick)
   run_ticks = max(max(@run_ticks - 1, 0), max(run_for(sensed, unease), run_for(borrowed, unease)))
@@ -81,6 +85,10 @@ pub fn Nerves.feel(edit self, pace: Pace, thirst: Level, sensed: Cue?, borrowed:
   guide = if sensed is not none or @stance == :fleeing { sensed } else { borrowed }
   held = if stance == @stance { @held + tick } else { 0s }
   self = Nerves { unease, stance, away: guide?.away else @away, run_ticks, held }
+}
+
+spec fn is_fright(cue: Cue?, unease: Level) -> Bool {
+  cue is some(felt) and felt.level >= flight_level and unease >= flight_level and felt.run_ticks > 0
 }
 
 // It takes both a fright and something to run from. Unease that's left over doesn't start a flight.

@@ -37,9 +37,17 @@ pub fn poses_of(land: Terrain, adults: [Adult]) -> List<Pose> {
   claim result.count(pose => pose.mother is not none)
     == adults.sum(adult => adult.family.calves.size)
 
+  claim result.size == first_id(adults, adults.size)
+  claim every index, adult in adults { shows_family(result, first_id(adults, index), adult) }
+
   var poses = List<Pose>()
   for index, adult in adults {
     invariant calves_are_with_mothers(poses)
+    invariant poses.size == first_id(adults, index)
+    invariant every earlier in 0..index {
+      shows_family(poses, first_id(adults, earlier), adults[earlier])
+    }
+
     invariant poses.count(pose => pose.mother is not none)
       == adults[..index].sum(done => done.family.calves.size)
 
@@ -49,6 +57,12 @@ pub fn poses_of(land: Terrain, adults: [Adult]) -> List<Pose> {
     for position, calf in adult.family.calves {
       invariant poses.count(pose => pose.mother is not none)
         == adults[..index].sum(done => done.family.calves.size) + position
+      invariant poses.size == id + 1 + position
+      invariant every earlier in 0..index {
+        shows_family(poses, first_id(adults, earlier), adults[earlier])
+      }
+
+      invariant every member in id..poses.size { shows_member(poses[member], adult) }
 
       poses.push(calf_pose(mother, id, calf, adult.calf_activity(land, calf)))
     }
@@ -63,6 +77,22 @@ pub spec fn calves_are_with_mothers(poses: [Pose]) -> Bool {
       0 <= id < poses.size and poses[id].mother is none and poses[id].herd == pose.herd
     }
   }
+}
+
+// An adult's id. Its calves' ids follow it.
+pub spec fn first_id(adults: [Adult], index: Int) -> Int {
+  adults[..index.clamp(0, adults.size)].sum(adult => 1 + adult.family.calves.size)
+}
+
+spec fn shows_family(poses: [Pose], id: Int, adult: Adult) -> Bool {
+  0 <= id
+    and id + adult.family.calves.size < poses.size
+    and every member in id..=id + adult.family.calves.size { shows_member(poses[member], adult) }
+}
+
+spec fn shows_member(pose: Pose, adult: Adult) -> Bool {
+  (pose.activity == :fleeing) == (adult.activity == :fleeing)
+    and (pose.activity == :retreating) == (adult.activity == :retreating)
 }
 
 fn adult_pose(adult: Adult) -> Pose {

@@ -1,7 +1,10 @@
+import /src/adult { Activity }
 import /src/photo { Camera }
 import /src/space { Point, Viewpoint, point }
-import /waterhole { Scene }
-import ./scenes { are_fleeing, parked, plain, speeding, time_until, with_herd }
+import /waterhole { NewHerd, Scene }
+import ./scenes {
+  are_fleeing, grazing_herd, idling, parked, plain, speeding, time_until, with_herd,
+}
 
 // Points a long lens at each animal in sight, and returns what those photographs earn.
 fn shoot_all(scene: Scene, at: Point) -> List<Int> {
@@ -23,6 +26,29 @@ test "a patient guide gets a good picture, and nothing once the herd is running"
   expect time_until(edit scene, are_fleeing, speeding(380.0, 330.0)) is not none
   earned = shoot_all(scene, point(380.0, 330.0))
   expect not earned.is_empty() and earned.all(points => points == 0)
+}
+
+test "a mother and her calf earn nothing in any tick that she's driven off in" {
+  var scene = with_herd(plain(), NewHerd { ..grazing_herd, adults: 1, calves: 1 })
+  (vehicle, flight) =
+    each((idling(310.0, 300.0), Activity.retreating), (speeding(290.0, 300.0), Activity.fleeing))
+  var driven_off = 0
+  for _ in 0..400 {
+    scene.advance(0.05, vehicle)
+    poses = scene.poses()
+    if poses[0].activity == flight { driven_off += 1 }
+
+    // With no neighbours to make room for, she only moves fast and uneasily to get away.
+    if poses[0].speed > 1.0 and poses[0].unease > 0.15 {
+      for subject in [0, 1] {
+        lens = Viewpoint { at: poses[subject].at - point(20.0, 0.0), height: 9.0 }
+        photo = scene.photograph(Camera { lens, heading: 0.0, field_of_view: 0.09 }, subject)
+        expect photo.verdict == :subject_fleeing and photo.points == 0
+      }
+    }
+  }
+
+  expect driven_off > 100
 }
 
 test "a photograph that makes no sense is refused" {
