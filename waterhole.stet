@@ -1,5 +1,7 @@
 // Runs the herds at a waterhole, for a game that teaches guides where and when to park.
 
+part laws
+
 import random { Rng }
 import ./src/adult { Adult, Surroundings, any_graze_time, new_family }
 import ./src/alarm { Signal, borrow }
@@ -103,11 +105,31 @@ export fn Scene.advance(edit self, seconds: F64, vehicle: Vehicle? = none) fails
   claim if fails { identical(self, old self) }
   claim no_loss_falls(old @adults, @adults)
 
+  // It does nothing but run the ticks that are due, which is what laws.stet builds on.
+  claim if succeeds {
+    wound_on(old self, seconds) is some((start, ticks))
+      and identical(after_ticks(start, vehicle, ticks), some(self))
+  }
+
   if vehicle is some(present) { present.check(@land) }
   if not 0.0 <= seconds <= longest_time.float_seconds() { fail Problem.bad_elapsed }
-  for _ in 0..@ticker.pass(seconds) {
-    @step(@adults.map(adult => adult.senses().notice(@land, try vehicle)))
+  ticks = @ticker.pass(seconds)
+  spec start = self
+  for done in 0..ticks {
+    invariant identical(after_ticks(start, vehicle, done), some(self))
+
+    @step(@sightings(vehicle))
   }
+}
+
+fn Scene.sightings(self, vehicle: Vehicle?) -> List<Sighting?> {
+  claim result.size == @adults.size
+  claim every index, adult in @adults {
+    (result[index] is not none)
+      == (vehicle is some(present) and adult.senses().can_notice(@land, present))
+  }
+
+  @adults.map(adult => adult.senses().notice(@land, try vehicle))
 }
 
 // This is given what each adult has noticed, and not the vehicle, so none can react to more.

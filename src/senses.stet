@@ -55,12 +55,15 @@ pub fn Senses.can_see(self, land: Terrain, target: Viewpoint) -> Bool {
 pub data Sighting { is_seen: Bool, distance: F64, away: Point, motion: Motion, haste: F64 }
 
 // Cover stops sight, but not sound.
-pub fn Senses.notice(self, land: Terrain, vehicle: Vehicle) -> Sighting? {
-  spec roof = Viewpoint { at: vehicle.at, height: vehicle.height }
-  spec metres = distance(@eye.at, vehicle.at)
-  spec is_in_sight = metres <= @sight_range and land.is_clear(@eye, roof)
+pub spec fn Senses.can_notice(self, land: Terrain, vehicle: Vehicle) -> Bool {
+  roof = Viewpoint { at: vehicle.at, height: vehicle.height }
+  metres = distance(@eye.at, vehicle.at)
+  is_in_sight = metres <= @sight_range and land.is_clear(@eye, roof)
+  is_in_sight or metres <= @hearing_range * vehicle.loudness()
+}
 
-  claim (result is not none) == (is_in_sight or metres <= @hearing_range * vehicle.loudness())
+pub fn Senses.notice(self, land: Terrain, vehicle: Vehicle) -> Sighting? {
+  claim (result is not none) == @can_notice(land, vehicle)
 
   gap = distance(@eye.at, vehicle.at)
   is_seen = @can_see(land, Viewpoint { at: vehicle.at, height: vehicle.height })

@@ -1,0 +1,77 @@
+// Rules about whole runs of a scene. Nothing here is built: it makes the real calls, for proofs.
+
+part of waterhole
+
+// To a proof, each of these is none if its call panics.
+fn advanced(scene: Scene, seconds: F64, vehicle: Vehicle?) -> Scene? {
+  var next = copy scene
+  next.advance(seconds, vehicle) catch _ { return none }
+  next
+}
+
+// Returns the scene with only its ticker moved on, and how many ticks are due.
+fn wound_on(scene: Scene, seconds: F64) -> (Scene, Int)? {
+  var next = copy scene
+  ticks = next.ticker.pass(seconds)
+  (next, ticks)
+}
+
+fn stepped(scene: Scene, sightings: [Sighting?]) -> Scene? {
+  var next = copy scene
+  next.step(sightings)
+  next
+}
+
+fn ticked(scene: Scene, vehicle: Vehicle?) -> Scene? { stepped(scene, scene.sightings(vehicle)) }
+
+spec fn after_ticks(scene: Scene, vehicle: Vehicle?, ticks: Int) -> Scene? {
+  if ticks <= 0 { scene } else { ticked(try after_ticks(scene, vehicle, ticks - 1), vehicle) }
+}
+
+// No adult can see or hear it, in any of some ticks that pass as if it weren't there.
+spec fn goes_unnoticed(scene: Scene, vehicle: Vehicle, ticks: Int) -> Bool {
+  every done in 0..ticks {
+    if after_ticks(scene, none, done) is some(now) {
+      every adult in now.adults { not adult.senses().can_notice(now.land, vehicle) }
+    }
+  }
+}
+
+// A vehicle that nobody notices leaves the whole scene just as no vehicle would.
+pub proof fn unnoticed_vehicle_changes_nothing(scene: Scene, seconds: F64, vehicle: Vehicle) {
+  claim if advanced(scene, seconds, vehicle) is some(visited)
+      and advanced(scene, seconds, none) is some(alone)
+      and wound_on(scene, seconds) is some((start, ticks))
+      and goes_unnoticed(start, vehicle, ticks) {
+    identical(visited, alone)
+  }
+
+  if wound_on(scene, seconds) is some((start, ticks)) { unnoticed_ticks(start, vehicle, ticks) }
+}
+
+proof fn unnoticed_ticks(scene: Scene, vehicle: Vehicle, ticks: Int) {
+  claim if goes_unnoticed(scene, vehicle, ticks)
+      and after_ticks(scene, vehicle, ticks) is some(visited)
+      and after_ticks(scene, none, ticks) is some(alone) {
+    identical(visited, alone)
+  }
+
+  if ticks > 0 {
+    unnoticed_ticks(scene, vehicle, ticks - 1)
+    if after_ticks(scene, none, ticks - 1) is some(now) { unnoticed_tick(now, vehicle) }
+  }
+}
+
+proof fn unnoticed_tick(scene: Scene, vehicle: Vehicle) {
+  claim if ticked(scene, vehicle) is some(visited)
+      and ticked(scene, none) is some(alone)
+      and every adult in scene.adults { not adult.senses().can_notice(scene.land, vehicle) } {
+    identical(visited, alone)
+  }
+
+  if ticked(scene, vehicle) is not none
+      and ticked(scene, none) is not none
+      and scene.adults.all(adult => not adult.senses().can_notice(scene.land, vehicle)) {
+    prove identical(scene.sightings(vehicle), scene.sightings(none))
+  }
+}
