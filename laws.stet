@@ -75,3 +75,50 @@ proof fn unnoticed_tick(scene: Scene, vehicle: Vehicle) {
     prove identical(scene.sightings(vehicle), scene.sightings(none))
   }
 }
+
+spec fn stays_at_ease(scene: Scene, vehicle: Vehicle?, ticks: Int, index: Int) -> Bool {
+  every done in 1..=ticks {
+    if after_ticks(scene, vehicle, done) is some(now) {
+      now.adults.get(index) is some(adult) and adult.nerves.stance == :at_ease
+    }
+  }
+}
+
+spec fn is_spared(before: Scene, after: Scene, index: Int) -> Bool {
+  before.adults.get(index) is some(was)
+    and after.adults.get(index) is some(now)
+    and (not was.loss.is_on_course()
+      or (now.loss.is_on_course() and now.loss.total() == was.loss.total()))
+}
+
+// An adult that stays at ease loses nothing, wherever the vehicle is. It's still on course, as it
+// was when it was added, so this holds for the next call too.
+pub proof fn untroubled_adult_loses_nothing(
+  scene: Scene,
+  seconds: F64,
+  vehicle: Vehicle?,
+  index: Int,
+) {
+  require 0 <= index < scene.adults.size
+
+  claim if advanced(scene, seconds, vehicle) is some(end)
+      and wound_on(scene, seconds) is some((start, ticks))
+      and stays_at_ease(start, vehicle, ticks, index) {
+    is_spared(scene, end, index)
+  }
+
+  if wound_on(scene, seconds) is some((start, ticks)) {
+    untroubled_ticks(start, vehicle, ticks, index)
+  }
+}
+
+proof fn untroubled_ticks(scene: Scene, vehicle: Vehicle?, ticks: Int, index: Int) {
+  require 0 <= index < scene.adults.size
+
+  claim if after_ticks(scene, vehicle, ticks) is some(end)
+      and stays_at_ease(scene, vehicle, ticks, index) {
+    is_spared(scene, end, index)
+  }
+
+  if ticks > 0 { untroubled_ticks(scene, vehicle, ticks - 1, index) }
+}

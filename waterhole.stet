@@ -3,7 +3,7 @@
 part laws
 
 import random { Rng }
-import ./src/adult { Adult, Surroundings, any_graze_time, new_family }
+import ./src/adult { Adult, Surroundings, any_graze_time, is_spared_if_at_ease, new_family }
 import ./src/alarm { Signal, borrow }
 import ./src/bank { Bank }
 import ./src/crowd { nudges }
@@ -47,6 +47,7 @@ export fn Scene.new(columns: u16, rows: u16, cell_size: F64, cells: [Cell], seed
 // Returns the new species' id. They count up from 0.
 export fn Scene.add_species(edit self, temperament: Temperament) -> Int fails Problem {
   claim if fails { identical(self, old self) }
+  claim identical(@adults, old @adults)
 
   @species.push(Species.new(temperament))
   @species.size - 1
@@ -66,6 +67,12 @@ pub data NewHerd {
 // Returns the new herd's id. Its animals' poses come after those that were there before.
 export fn Scene.add_herd(edit self, herd: NewHerd) -> Int fails Problem {
   claim if fails { identical(self, old self) }
+
+  // Its adults have lost nothing, and those that were here are as they were.
+  claim @adults.size >= old @adults.size and identical(@adults[..old @adults.size], old @adults)
+  claim every adult in @adults[old @adults.size..] {
+    adult.loss.is_on_course() and adult.loss.total() == 0s
+  }
 
   species = @species.get(herd.species) else fail Problem.unknown_species
   if herd.adults == 0 { fail Problem.no_adults }
@@ -135,6 +142,7 @@ fn Scene.sightings(self, vehicle: Vehicle?) -> List<Sighting?> {
 // This is given what each adult has noticed, and not the vehicle, so none can react to more.
 fn Scene.step(edit self, sightings: [Sighting?]) {
   claim no_loss_falls(old @adults, @adults)
+  claim every index, adult in @adults { is_spared_if_at_ease((old @adults)[index], adult) }
 
   spread_alarm(@land, edit @adults, sightings)
   split_scattered(edit @adults, edit @next_herd)
@@ -164,6 +172,10 @@ fn move_herds(
 ) {
   claim no_loss_falls(old adults, adults)
   claim every adult in adults { adult.acts_on_its_nerves() }
+  claim every index, adult in adults {
+    identical(adult.nerves, (old adults)[index].nerves)
+      and is_spared_if_at_ease((old adults)[index], adult)
+  }
 
   crowding = nudges(adults.map(adult => adult.footprint()))
   herds = herds_of(adults)

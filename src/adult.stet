@@ -161,10 +161,20 @@ pub spec fn Adult.acts_on_its_nerves(self) -> Bool {
     and (@activity == :retreating) == (@nerves.stance == :retreating)
 }
 
+// Between two moments in one tick, an adult that's at ease and on course loses nothing.
+pub spec fn is_spared_if_at_ease(before: Adult, after: Adult) -> Bool {
+  if before.loss.is_on_course() and after.nerves.stance == :at_ease {
+    after.loss.is_on_course() and after.loss.total() == before.loss.total()
+  } else {
+    true
+  }
+}
+
 // Does what its nerves and its thirst tell it to, for one tick.
 pub fn Adult.act(edit self, around: Surroundings, edit rng: Rng) {
   claim @loss.total() >= (old @loss).total()
-  claim @acts_on_its_nerves()
+  claim @acts_on_its_nerves() and identical(@nerves, old @nerves)
+  claim is_spared_if_at_ease(old self, self)
 
   temperament = @species.temperament
   from = @at()

@@ -31,6 +31,9 @@ pub fn Loss.new() -> Loss { Loss {} }
 
 pub fn Loss.total(self) -> Duration { @on_earlier_trips + @on_this_trip }
 
+// It isn't held up, and has no ground to walk back over.
+pub spec fn Loss.is_on_course(self) -> Bool { @setback_from is none }
+
 // Takes account of one step of a retreat or a flight. Ground that only makes up for a setback saves
 // nothing here, since the walk back over it hasn't been counted.
 pub fn Loss.gain_ground(edit self, walk_left_before: Duration, walk_left: Duration) {

@@ -11,14 +11,15 @@ const parting_distance = 40.0
 // This is shorter, so that herds don't flicker between one and two.
 const meeting_distance = 20.0
 
-spec fn keep_their_losses(before: [Adult], after: [Adult]) -> Bool {
-  after.size == before.size
-    and every index in 0..before.size { identical(after[index].loss, before[index].loss) }
+spec fn only_herds_change(before: [Adult], after: [Adult]) -> Bool {
+  after.size == before.size and every index, adult in after {
+    identical(adult, Adult { ..before[index], herd: adult.herd })
+  }
 }
 
 // The largest part of a herd keeps its id, and each other part gets one that was never used.
 pub fn split_scattered(edit adults: [Adult], edit next_herd: Int) {
-  claim keep_their_losses(old adults, adults)
+  claim only_herds_change(old adults, adults)
 
   for herd in herds_of(adults) {
     for part in parts_of(adults, herd).sorted_by(part => -part.size)[1..] {
@@ -48,7 +49,7 @@ fn parts_of(adults: [Adult], herd: Herd) -> List<List<Int>> {
 
 // Herds join only if they were added as one, and they keep the older id.
 pub fn rejoin_met(edit adults: [Adult]) {
-  claim keep_their_losses(old adults, adults)
+  claim only_herds_change(old adults, adults)
 
   herds = herds_of(adults)
   for position, younger in herds {

@@ -54,6 +54,8 @@ fn chase_and_leave(seed: Int) {
   land = rough_terrain(edit rng)
   var scene = rough_scene(edit rng, land).0
 
+  // Each herd is of its own species.
+  var troubled = Set<Int>()
   for _ in 0..6 {
     vehicle = Vehicle {
       at: anywhere(edit rng, land),
@@ -65,6 +67,11 @@ fn chase_and_leave(seed: Int) {
     for _ in 0..50 {
       scene.advance(0.05, vehicle)
       check_bodies(land, scene.poses())
+      for pose in scene.poses() {
+        if pose.activity is :alert | :retreating | :fleeing { troubled.add(pose.species) }
+      }
+
+      expect scene.herds().all(herd => troubled.has(herd.species) or herd.lost_seconds == 0.0)
     }
 
     check_photographs(scene, Viewpoint { at: vehicle.at, height: 2.0 })
