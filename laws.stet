@@ -122,3 +122,74 @@ proof fn untroubled_ticks(scene: Scene, vehicle: Vehicle?, ticks: Int, index: In
 
   if ticks > 0 { untroubled_ticks(scene, vehicle, ticks - 1, index) }
 }
+
+// In a tick, unease falls by at most the species' slow pace, and rises by at most its quick one.
+spec fn calm_comes_slowly(before: [Adult], after: [Adult]) -> Bool {
+  after.size == before.size and every index, adult in after {
+    pace = before[index].species.nerves
+    identical(adult.species, before[index].species)
+      and -pace.slow <= adult.nerves.unease - before[index].nerves.unease <= pace.quick
+  }
+}
+
+// What a tick without the vehicle does to one adult. It runs less long than someone did, and unless
+// someone is running, it either calms down or is well below someone else's unease.
+spec fn settles(before: [Adult], index: Int, now: Adult) -> Bool {
+  (now.nerves.run_ticks == 0
+      or any other in before { now.nerves.run_ticks < other.nerves.run_ticks })
+    and before.get(index) is some(was)
+    and (now.nerves.unease <= max(was.nerves.unease - was.species.nerves.slow, 0)
+      or any other in before {
+        other.nerves.run_ticks > 0 or now.nerves.unease <= other.nerves.unease - percent
+      })
+}
+
+spec fn alarm_dies_down(before: [Adult], after: [Adult]) -> Bool {
+  every index, adult in after { settles(before, index, adult) }
+}
+
+spec fn have_wound_down(adults: [Adult], pace: Int, ticks: Int) -> Bool {
+  every adult in adults {
+    adult.species.nerves.slow >= pace
+      and adult.nerves.run_ticks <= max(longest_run - ticks, 0)
+      and adult.nerves.unease <= max(full - max(ticks - longest_run, 0) * pace, 0)
+  }
+}
+
+// Once the vehicle has gone, nobody runs for more than six seconds. After that, the worst unease
+// falls by at least `pace` in each tick, which may be the slowest species' pace, up to 1%.
+pub proof fn calm_returns(scene: Scene, seconds: F64, pace: Int) {
+  require 0 < pace <= percent, every adult in scene.adults { pace <= adult.species.nerves.slow }
+
+  claim if advanced(scene, seconds, none) is some(end)
+      and wound_on(scene, seconds) is some((_, ticks)) {
+    every adult in end.adults {
+      (ticks < longest_run or adult.activity != :fleeing)
+        and ((ticks - longest_run) * pace < full
+          or (adult.nerves.unease == 0 and adult.nerves.stance == :at_ease))
+    }
+  }
+
+  if wound_on(scene, seconds) is some((start, ticks)) { calming_ticks(start, pace, ticks) }
+}
+
+proof fn calming_ticks(scene: Scene, pace: Int, ticks: Int) {
+  require 0 < pace <= percent, every adult in scene.adults { pace <= adult.species.nerves.slow }
+
+  claim if after_ticks(scene, none, ticks) is some(end) { have_wound_down(end.adults, pace, ticks) }
+
+  if ticks > 0 {
+    calming_ticks(scene, pace, ticks - 1)
+    if after_ticks(scene, none, ticks - 1) is some(now) and ticked(now, none) is some(next) {
+      prove calm_comes_slowly(now.adults, next.adults) and alarm_dies_down(now.adults, next.adults)
+      calming_tick(now.adults, next.adults, pace, ticks)
+    }
+  }
+}
+
+proof fn calming_tick(before: [Adult], after: [Adult], pace: Int, ticks: Int) {
+  require 0 < pace <= percent, ticks > 0, have_wound_down(before, pace, ticks - 1)
+  require calm_comes_slowly(before, after), alarm_dies_down(before, after)
+
+  claim have_wound_down(after, pace, ticks)
+}

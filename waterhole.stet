@@ -4,11 +4,12 @@ part laws
 
 import random { Rng }
 import ./src/adult { Adult, Surroundings, any_graze_time, is_spared_if_at_ease, new_family }
-import ./src/alarm { Signal, borrow }
+import ./src/alarm { Signal, borrow, is_shown_by }
 import ./src/bank { Bank }
 import ./src/crowd { nudges }
 import ./src/herd { herds_of }
-import ./src/level { from_share, longest_time }
+import ./src/level { from_share, full, longest_time, percent }
+import ./src/nerves { longest_run }
 import ./src/pasture { Pasture }
 import ./src/photo { Camera, Photo, SightLine, check_lens, judge, sight_line }
 import ./src/pose { Pose, calves_are_with_mothers, first_id, poses_of }
@@ -142,6 +143,11 @@ fn Scene.sightings(self, vehicle: Vehicle?) -> List<Sighting?> {
 // This is given what each adult has noticed, and not the vehicle, so none can react to more.
 fn Scene.step(edit self, sightings: [Sighting?]) {
   claim no_loss_falls(old @adults, @adults)
+  claim calm_comes_slowly(old @adults, @adults)
+  claim if sightings.size == old @adults.size and sightings.all(sighting => sighting is none) {
+    alarm_dies_down(old @adults, @adults)
+  }
+
   claim every index, adult in @adults { is_spared_if_at_ease((old @adults)[index], adult) }
 
   spread_alarm(@land, edit @adults, sightings)
@@ -152,12 +158,30 @@ fn Scene.step(edit self, sightings: [Sighting?]) {
 
 // Everyone goes by what the others showed in the last tick, so their order doesn't matter.
 fn spread_alarm(land: Terrain, edit adults: [Adult], sightings: [Sighting?]) {
+  claim calm_comes_slowly(old adults, adults)
+  claim if sightings.size == old adults.size and sightings.all(sighting => sighting is none) {
+    alarm_dies_down(old adults, adults)
+  }
+
+  claim every index, adult in adults { identical(adult.loss, (old adults)[index].loss) }
+
+  spec before = adults
   var signals = List<Signal>()
   for index, adult in adults {
+    invariant every signal in signals {
+      0 <= signal.source < adults.size and is_shown_by(signal.shown, adults[signal.source].nerves)
+    }
+
     if adult.signal(index) is some(signal) { signals.push(signal) }
   }
 
   for index, sighting in sightings {
+    invariant every later in index..adults.size { identical(adults[later], before[later]) }
+    invariant calm_comes_slowly(before, adults)
+    invariant every done in 0..index {
+      sightings[done] is not none or settles(before, done, adults[done])
+    }
+
     borrowed = borrow(land, adults[index].onlooker(index), signals)
     adults[index].feel(sighting, borrowed)
   }
@@ -174,6 +198,7 @@ fn move_herds(
   claim every adult in adults { adult.acts_on_its_nerves() }
   claim every index, adult in adults {
     identical(adult.nerves, (old adults)[index].nerves)
+      and identical(adult.species, (old adults)[index].species)
       and is_spared_if_at_ease((old adults)[index], adult)
   }
 

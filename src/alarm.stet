@@ -27,6 +27,12 @@ pub fn shown_by(nerves: Nerves) -> Cue? {
   Cue { level, away: nerves.away, run_ticks: nerves.run_ticks }
 }
 
+// Only a running animal shows more alarm than it feels.
+pub spec fn is_shown_by(cue: Cue, nerves: Nerves) -> Bool {
+  cue.run_ticks == nerves.run_ticks
+    and (nerves.run_ticks > 0 or (cue.level <= nerves.unease and nerves.unease > 10 * percent))
+}
+
 // How far an alarm snort carries, in metres. Only the same species understands it.
 const snort_range = 40.0
 
@@ -79,7 +85,7 @@ fn passed_on(cue: Cue, share: F64) -> Cue {
   }
 }
 
-spec fn is_borrowed_from(land: Terrain, onlooker: Onlooker, cue: Cue, signal: Signal) -> Bool {
+pub spec fn is_borrowed_from(land: Terrain, onlooker: Onlooker, cue: Cue, signal: Signal) -> Bool {
   metres = distance(onlooker.senses.eye.at, signal.head.at)
   is_seen =
     metres <= onlooker.senses.sight_range and land.is_clear(onlooker.senses.eye, signal.head)
@@ -87,5 +93,6 @@ spec fn is_borrowed_from(land: Terrain, onlooker: Onlooker, cue: Cue, signal: Si
   signal.source != onlooker.index
     and (is_seen or is_heard)
     and cue.level < signal.shown.level
+    and cue.level * 10 <= signal.shown.level * 9
     and (cue.run_ticks == 0 or cue.run_ticks < signal.shown.run_ticks)
 }

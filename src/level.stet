@@ -30,6 +30,14 @@ pub type Pace { pub readonly quick: Level, pub readonly slow: Level }
 pub fn Pace.of_times(quick_time: Span, slow_time: Span) -> Pace? {
   claim (result is not none) == (quick_time < slow_time)
 
+  // Each pace is the whole number nearest to what its time asks for, on the side away from the
+  // other.
+  spec whole = full * tick.micros()
+  claim if result is some(pace) {
+    (pace.quick - 1) * quick_time.micros() < whole <= pace.quick * quick_time.micros()
+      and pace.slow * slow_time.micros() <= whole < (pace.slow + 1) * slow_time.micros()
+  }
+
   if quick_time >= slow_time { return none }
 
   // Rounding in opposite directions keeps the two apart, however close the times are.

@@ -13,6 +13,10 @@ pub type Stance =
   | retreating
   | fleeing
 
+// An animal runs on for six seconds after its last fright.
+pub const longest_run = 120
+pub type RunTicks = Int where 0 <= it <= longest_run
+
 // Something alarming that an animal has noticed.
 pub data Cue {
   // The unease that it would cause, given time.
@@ -20,7 +24,7 @@ pub data Cue {
   // The direction of safety.
   away: Point,
   // How many ticks an animal keeps running, if this makes it run.
-  run_ticks: Size,
+  run_ticks: RunTicks,
 }
 
 // An animal that's this uneasy runs, however thirsty it is.
@@ -46,11 +50,12 @@ pub type Nerves {
   pub readonly unease: Level = 0,
   pub readonly stance: Stance = :at_ease,
   pub readonly away: Point = point(0.0, 0.0),
-  pub readonly run_ticks: Size = 0,
+  pub readonly run_ticks: RunTicks = 0,
   // How long it has had this stance.
   held: Duration = 0s,
 }
   claim (@stance == :fleeing) == (@run_ticks > 0)
+  claim @stance is :at_ease | :fleeing or @unease > 10 * percent
 
 pub fn Nerves.calm() -> Nerves { Nerves {} }
 
@@ -66,6 +71,8 @@ pub fn Nerves.feel(edit self, pace: Pace, thirst: Level, sensed: Cue?, borrowed:
   claim old @unease - @unease < pace.quick
   claim if threat == 0 { @unease == 0 or @unease < old @unease }
   claim if threat == 0 { @run_ticks == max(old @run_ticks - 1, 0) }
+  claim @run_ticks
+    <= max(old @run_ticks - 1, max(sensed?.run_ticks else 0, borrowed?.run_ticks else 0))
   claim if @unease == 0 and @run_ticks == 0 { @stance == :at_ease }
 
   // A fright makes it run, whether it's its own or borrowed, and a run isn't cut short.
@@ -92,7 +99,7 @@ spec fn is_fright(cue: Cue?, unease: Level) -> Bool {
 }
 
 // It takes both a fright and something to run from. Unease that's left over doesn't start a flight.
-fn run_for(cue: Cue?, unease: Level) -> Size {
+fn run_for(cue: Cue?, unease: Level) -> RunTicks {
   if cue is some(felt) and min(felt.level, unease) >= flight_level { felt.run_ticks } else { 0 }
 }
 

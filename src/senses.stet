@@ -2,7 +2,7 @@
 // that the vehicle reaches the herds.
 
 import ./level { Level, from_share, to_share }
-import ./nerves { Cue, flight_level }
+import ./nerves { Cue, flight_level, longest_run }
 import ./problem { Problem }
 import ./space { Point, Viewpoint, direction, distance, point }
 import ./terrain { Terrain, max_height }
@@ -73,9 +73,6 @@ pub fn Senses.notice(self, land: Terrain, vehicle: Vehicle) -> Sighting? {
   Sighting { is_seen, distance: gap, away, motion: vehicle.motion(), haste: vehicle.haste() }
 }
 
-// An animal runs on for six seconds after its last fright.
-pub const run_ticks = 120
-
 // `familiarity` is how used the animal is to the parked vehicle, from 0 to 1.
 pub fn Sighting.cue(self, flight_distance: F64, familiarity: F64) -> Cue {
   menace = match @motion {
@@ -85,7 +82,7 @@ pub fn Sighting.cue(self, flight_distance: F64, familiarity: F64) -> Cue {
   }
 
   reach = flight_distance * menace * if @is_seen { 1.0 } else { 0.75 }
-  Cue { level: threat(@distance, reach), away: @away, run_ticks }
+  Cue { level: threat(@distance, reach), away: @away, run_ticks: longest_run }
 }
 
 // The threat is enough for flight at `reach`, and fades to nothing at four times that.
