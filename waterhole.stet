@@ -106,12 +106,17 @@ spec fn no_loss_falls(before: [Adult], after: [Adult]) -> Bool {
     and every index in 0..before.size { after[index].loss.total() >= before[index].loss.total() }
 }
 
+spec fn keep_their_calves(before: [Adult], after: [Adult]) -> Bool {
+  after.size == before.size
+    and every index, adult in after { adult.family.calves.size == before[index].family.calves.size }
+}
+
 // Lets some time pass, with the vehicle where it is now, or with none if it's off the map. The
 // herds move in whole ticks, and what's left over is kept for the next call, so they do the same at
 // any frame rate. A tick goes by the vehicle of the call that it falls in.
 export fn Scene.advance(edit self, seconds: F64, vehicle: Vehicle? = none) fails Problem {
   claim if fails { identical(self, old self) }
-  claim no_loss_falls(old @adults, @adults)
+  claim no_loss_falls(old @adults, @adults) and keep_their_calves(old @adults, @adults)
 
   // It does nothing but run the ticks that are due, which is what laws.stet builds on.
   claim if succeeds {
@@ -142,7 +147,7 @@ fn Scene.sightings(self, vehicle: Vehicle?) -> List<Sighting?> {
 
 // This is given what each adult has noticed, and not the vehicle, so none can react to more.
 fn Scene.step(edit self, sightings: [Sighting?]) {
-  claim no_loss_falls(old @adults, @adults)
+  claim no_loss_falls(old @adults, @adults) and keep_their_calves(old @adults, @adults)
   claim calm_comes_slowly(old @adults, @adults)
   claim if sightings.size == old @adults.size and sightings.all(sighting => sighting is none) {
     alarm_dies_down(old @adults, @adults)
@@ -163,7 +168,10 @@ fn spread_alarm(land: Terrain, edit adults: [Adult], sightings: [Sighting?]) {
     alarm_dies_down(old adults, adults)
   }
 
-  claim every index, adult in adults { identical(adult.loss, (old adults)[index].loss) }
+  claim every index, adult in adults {
+    identical(adult.loss, (old adults)[index].loss)
+      and identical(adult.family, (old adults)[index].family)
+  }
 
   spec before = adults
   var signals = List<Signal>()
@@ -194,7 +202,7 @@ fn move_herds(
   edit adults: [Adult],
   edit rng: Rng,
 ) {
-  claim no_loss_falls(old adults, adults)
+  claim no_loss_falls(old adults, adults) and keep_their_calves(old adults, adults)
   claim every adult in adults { adult.acts_on_its_nerves() }
   claim every index, adult in adults {
     identical(adult.nerves, (old adults)[index].nerves)

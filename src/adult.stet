@@ -175,6 +175,7 @@ pub fn Adult.act(edit self, around: Surroundings, edit rng: Rng) {
   claim @loss.total() >= (old @loss).total()
   claim @acts_on_its_nerves() and identical(@nerves, old @nerves)
   claim is_spared_if_at_ease(old self, self)
+  claim @family.calves.size == old @family.calves.size
 
   temperament = @species.temperament
   from = @at()

@@ -33,7 +33,7 @@ pub type Family {
 }
   claim every calf in @calves { is_near(calf.at, @adult.at) }
 
-fn is_near(calf: Point, mother: Point) -> Bool { distance(calf, mother) <= leash }
+pub fn is_near(calf: Point, mother: Point) -> Bool { distance(calf, mother) <= leash }
 
 // How far from its mother a calf likes to be, and how fast it can go to get there.
 pub data Heel { gap: F64, speed: F64 }

@@ -1,7 +1,7 @@
 // The animals as the game draws them.
 
 import ./adult { Activity, Adult }
-import ./family { Body }
+import ./family { Body, is_near }
 import ./level { to_share }
 import ./space { Point }
 import ./terrain { Terrain }
@@ -62,7 +62,7 @@ pub fn poses_of(land: Terrain, adults: [Adult]) -> List<Pose> {
         shows_family(poses, first_id(adults, earlier), adults[earlier])
       }
 
-      invariant every member in id..poses.size { shows_member(poses[member], adult) }
+      invariant every member in id..poses.size { shows_member(poses, id, member, adult) }
 
       poses.push(calf_pose(mother, id, calf, adult.calf_activity(land, calf)))
     }
@@ -74,7 +74,10 @@ pub fn poses_of(land: Terrain, adults: [Adult]) -> List<Pose> {
 pub spec fn calves_are_with_mothers(poses: [Pose]) -> Bool {
   every pose in poses {
     if pose.mother is some(id) {
-      0 <= id < poses.size and poses[id].mother is none and poses[id].herd == pose.herd
+      0 <= id < poses.size
+        and poses[id].mother is none
+        and poses[id].herd == pose.herd
+        and is_near(pose.at, poses[id].at)
     }
   }
 }
@@ -87,11 +90,17 @@ pub spec fn first_id(adults: [Adult], index: Int) -> Int {
 spec fn shows_family(poses: [Pose], id: Int, adult: Adult) -> Bool {
   0 <= id
     and id + adult.family.calves.size < poses.size
-    and every member in id..=id + adult.family.calves.size { shows_member(poses[member], adult) }
+    and every member in id..=id + adult.family.calves.size {
+      shows_member(poses, id, member, adult)
+    }
 }
 
-spec fn shows_member(pose: Pose, adult: Adult) -> Bool {
-  (pose.activity == :fleeing) == (adult.activity == :fleeing)
+spec fn shows_member(poses: [Pose], id: Int, member: Int, adult: Adult) -> Bool {
+  poses.get(member) is some(pose)
+    and pose.herd == adult.herd
+    and (pose.mother else id) == id
+    and (pose.mother is none) == (member == id)
+    and (pose.activity == :fleeing) == (adult.activity == :fleeing)
     and (pose.activity == :retreating) == (adult.activity == :retreating)
 }
 
