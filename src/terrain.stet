@@ -1,5 +1,7 @@
 // The ground: where an animal can walk, and what can be seen from where.
 
+part lines, line_proofs
+
 import ./problem { Problem }
 import ./space { Point, Viewpoint, distance, point }
 
@@ -98,13 +100,53 @@ pub fn Terrain.water_edge(self, at: Point) -> Point? {
 
 // Returns whether the straight line between two points is all on open ground.
 pub fn Terrain.can_walk(self, from: Point, to: Point) -> Bool {
+  spec line = @line(from, to)
+
+  claim if result and line.is_ordinary() {
+    every spot: Spot {
+      if line.is_over(spot, hair) { @cell_at(spot).surface == :open }
+    }
+  }
+
   @all_along(from, to, (cell, _, _) => cell.surface == :open)
 }
 
 // Returns whether the straight line between two viewpoints clears the ground and its cover.
 pub fn Terrain.is_clear(self, from: Viewpoint, to: Viewpoint) -> Bool {
+  spec line = @line(from.at, to.at)
+
+  // Nothing is seen through the ground or its cover, anywhere along the line.
+  claim if result and line.is_ordinary() and @is_in_air(from) and @is_in_air(to) {
+    every spot: Spot {
+      if line.is_over(spot, hair) { @is_above(from, to, spot) }
+    }
+  }
+
+  // Nothing else blocks a line.
+  claim if line.is_ordinary() and @is_in_air(from) and @is_in_air(to) and every spot: Spot {
+    if line.is_over(spot, -hair) { @is_above(from, to, spot) }
+  } {
+    result
+  }
+
   start = @elevation(from.at) + from.height
   rise = @elevation(to.at) + to.height - start
+  prove if line.is_ordinary() {
+    identical(start, @altitude(from)) and identical(rise, @altitude(to) - start)
+  }
+
+  prove if line.is_ordinary() and @is_in_air(from) and @is_in_air(to) {
+    start.abs() <= 1e5 and rise.abs() <= 1e5
+  }
+
+  prove every spot: Spot {
+    if start.abs() <= 1e5 and rise.abs() <= 1e5 and 0.0 <= spot.share <= 1.0 {
+      is_between_ends(start, rise, spot.share)
+    }
+  } by {
+    is_lowest_at_an_end(start, rise, spot.share)
+  }
+
   @all_along(from.at, to.at, (cell, enters, leaves) => {
     lowest = start + rise * if rise > 0.0 { enters } else { leaves }
     lowest >= cell.elevation + cell.cover
@@ -114,28 +156,52 @@ pub fn Terrain.is_clear(self, from: Viewpoint, to: Viewpoint) -> Bool {
 // Tests each cell that a line crosses, with the fractions of the line at which it enters and leaves
 // that cell. A line with an end off the map doesn't pass.
 fn Terrain.all_along(self, from: Point, to: Point, passes: fn(Cell, F64, F64) -> Bool) -> Bool {
+  spec line = @line(from, to)
+
+  claim if result and line.is_ordinary() { passes_before(self, line, 2.0, passes) }
+  claim if line.is_ordinary() and all_near_pass(self, line, passes) { result }
+
   (column, row) = @square(from) else return false
   (last_column, last_row) = @square(to) else return false
   var across = Crossings.new(from.x / @cell_size, to.x / @cell_size, column, last_column)
   var up = Crossings.new(from.y / @cell_size, to.y / @cell_size, row, last_row)
   var index = row * Int(@columns) + column, enters = 0.0
 
+  proof if line.is_ordinary() {
+    starts(line.x)
+    starts(line.y)
+  }
+
   while across.left > 0 or up.left > 0 {
+    invariant if line.is_ordinary() {
+      across.follows(line.x, enters)
+        and up.follows(line.y, enters)
+        and index == up.cell(line.y) * Int(@columns) + across.cell(line.x)
+        and passes_before(self, line, enters, passes)
+    }
+
     is_across = up.left == 0 or (across.left > 0 and across.next < up.next)
     leaves = if is_across { across.next } else { up.next }
+    proof if line.is_ordinary() { through_cell(self, line, across, up, enters, leaves, passes) }
     if not passes(@cells[index], enters, leaves) { return false }
 
     // A line through a corner touches the cells on both sides. If rounding picked one, a line could
     // pass where a step along it didn't, and an animal would be stuck.
     if across.left > 0 and up.left > 0 and (across.next - up.next).abs() < 1e-9 {
       other_side = index + if is_across { up.sign * Int(@columns) } else { across.sign }
+      proof if line.is_ordinary() { by_corner(self, line, across, up, leaves, passes) }
       if not passes(@cells[other_side], leaves, leaves) { return false }
+    }
+
+    proof if line.is_ordinary() {
+      if is_across { crosses(across, line.x) } else { crosses(up, line.y) }
     }
 
     index += if is_across { across.cross() } else { up.cross() * Int(@columns) }
     enters = leaves
   }
 
+  proof if line.is_ordinary() { through_last_cell(self, line, across, up, enters, passes) }
   passes(@cells[index], enters, 1.0)
 }
 

@@ -47,6 +47,21 @@ test "a line through a rock's corner is blocked, on whichever side the rock is" 
   expect not land.can_walk(point(1.5, 1.5), point(0.5, 0.5))
 }
 
+// The claims leave these out.
+test "a line that crosses a cell's edge by the least amount is blocked by that cell" {
+  land = drawn(1.0, [".#", "..", ".."])
+  (left, right) = (F64.from_bits(F64(1.0).bits() - 1), 1.0)
+  expect not land.is_clear(eye(left, 2.5, 1.0), eye(right, 0.5, 1.0))
+  expect not land.is_clear(eye(right, 0.5, 1.0), eye(left, 2.5, 1.0))
+  expect land.is_clear(eye(left, 0.5, 1.0), eye(right, 2.5, 1.0))
+}
+
+test "a line along a cell's edge goes by the cell that has that edge" {
+  land = drawn(1.0, ["...", ".#.", "..."])
+  expect not land.is_clear(eye(1.0, 0.0, 1.0), eye(1.0, 2.5, 1.0))
+  expect land.is_clear(eye(2.0, 0.0, 1.0), eye(2.0, 2.5, 1.0))
+}
+
 test "the shore is the open ground at the water's sides" {
   land = drawn(2.0, ["...", ".~#", "..."])
   expect land.shore() == [1, 3, 7]
