@@ -1,0 +1,112 @@
+// Sets what each adult is charged beside how far it's behind the same adult in an undisturbed herd,
+// as they take turns on watch. It's here, and not in tests/, since only a herd's total is exported.
+
+import math { tau }
+import ./src/fixtures { bandback, cell_for }
+import ./src/level { tick_seconds }
+import ./src/space { point, unit }
+import ./tests/scenes { idling, ticks_in }
+
+// In seconds. The library measures the way by the map's cells.
+const slack = 3.0
+
+// A lookout that's walking back stops 6 m short of the shore's cell, and the rest isn't charged.
+const uncharged_metres = 6.0 + 4.0
+
+// The water is all that's east of x = 200, so ground that's gained shows in a pose's x.
+fn river_herd(edit rng: Rng) -> Scene {
+  cells = List.filled_by(60 * 100, index => cell_for(if index % 60 >= 50 { '~' } else { '.' }))
+  var scene = Scene.new(60, 100, 4.0, cells, rng.below(1000))
+  watch_time = [12.0, 25.0, 40.0, 120.0][rng.below(4)]
+  species = scene.add_species(Temperament { ..bandback, watch_time, drink_time: 45.0 })
+  adults = u16(rng.between(2, 6))
+  _ = scene.add_herd(NewHerd { species, home: point(140.0, 200.0), adults, calves: 0, thirst: 0.8 })
+  scene
+}
+
+// How much of a trip has been done, in seconds of walking and drinking. Once it's over, each tick
+// still counts, so that one who's late falls further behind.
+data Trip { done: F64 = 0.0, is_over: Bool = false }
+
+// Returns how much was done in this tick.
+fn Trip.follow(edit self, before: Pose, pose: Pose) -> F64 {
+  walked = (pose.at.x - before.at.x) / bandback.walk_speed
+  gained = if @is_over or pose.activity == :drinking { tick_seconds } else { walked }
+  @done += gained
+  if pose.thirst == 0.0 { @is_over = true }
+  gained
+}
+
+// One adult's trip, with and without the vehicle. The rest are in seconds.
+data Comparison {
+  usual: Trip,
+  real: Trip,
+  furthest_behind: F64 = 0.0,
+  // What it has lost while staring, retreating or fleeing.
+  held_back: F64 = 0.0,
+  // Time that it has spent staring or on the move, when it would only have been waiting on watch.
+  // That can be charged though it puts it no further behind: see the first question in NOTES.md.
+  off_watch: F64 = 0.0,
+}
+
+fn Comparison.follow(edit self, usual: (Pose, Pose), real: (Pose, Pose)) {
+  _ = @usual.follow(usual.0, usual.1)
+  gained = @real.follow(real.0, real.1)
+  @furthest_behind = max(@furthest_behind, @usual.done - @real.done)
+  if real.1.activity is :alert | :retreating | :fleeing { @held_back += tick_seconds - gained }
+
+  would_be_waiting = usual.1.activity == :watching and not @usual.is_over
+  if would_be_waiting and real.1.activity is not :watching | :drinking {
+    @off_watch += tick_seconds
+  }
+}
+
+// The vehicle comes while they're on their way or at the water, and stays for up to 40 s.
+fn compare_trips(seed: Int) -> List<Comparison> {
+  var rng = random.new(seed), alone = river_herd(edit rng)
+  alone.advance(F64(rng.between(1, 80)))
+  at = alone.poses()[0].at + unit(rng.float() * tau) * F64(rng.between(30, 80))
+  vehicle = Vehicle { ..idling(min(at.x, 239.0), at.y), speed: F64(rng.below(2) * 5) }
+  stay = ticks_in(1s) * rng.between(5, 40)
+
+  var visited = copy alone
+  var comparisons = alone.adults.map(adult => {
+    trip = Trip { is_over: not adult.wants_water }
+    Comparison { usual: trip, real: trip }
+  })
+
+  for ticks in 0..ticks_in(20m) {
+    (usual_before, real_before) = (alone.poses(), visited.poses())
+    alone.advance(tick_seconds)
+    visited.advance(tick_seconds, if ticks < stay { some(vehicle) } else { none })
+    (usual, real) = (alone.poses(), visited.poses())
+    for id, edit adult in comparisons {
+      if not adult.real.is_over {
+        adult.follow((usual_before[id], usual[id]), (real_before[id], real[id]))
+      }
+
+      lost = visited.adults[id].loss.total().float_seconds()
+      expect lost <= adult.furthest_behind + adult.off_watch + slack
+      if adult.real.is_over {
+        expect lost >= adult.held_back - uncharged_metres / bandback.walk_speed
+      }
+    }
+
+    if comparisons.all(adult => adult.real.is_over) { return comparisons }
+  }
+
+  panic("they all drink")
+}
+
+test "each adult of a herd is charged what it was held back by, and no more than it was behind" (
+  seed: Int,
+) {
+  _ = compare_trips(seed)
+}
+
+test "those trips have adults that are held up on watch, and others that are held up off it" {
+  held =
+    List.filled_by(12, compare_trips).flat_map(it => it.filter(adult => adult.held_back > 10.0))
+  expect held.count(adult => adult.off_watch > 10.0) >= 5
+  expect held.count(adult => adult.off_watch == 0.0) >= 5
+}
