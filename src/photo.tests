@@ -64,3 +64,13 @@ test "an animal hides what's behind it, unless that's taller or off to one side"
     [0, 1, 2, 3].map(id => sight_line(open_ground(), poses, camera.lens, id)?.parts_in_view else 0)
   expect parts_seen == [3, 0, 2, 3]
 }
+
+test "an animal behind the lens hides nothing" {
+  poses = [animal(-3.0, :watching, 4.8), animal(50.0)]
+  expect sight_line(open_ground(), poses, camera.lens, 1)?.parts_in_view == some(3)
+}
+
+test "an animal hides as much on high ground as on low" {
+  land = drawn(10.0, [each("......", "^^^^^^")])
+  expect sight_line(land, [animal(40.0, :watching), animal(50.0)], camera.lens, 1) is none
+}

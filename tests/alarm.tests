@@ -68,6 +68,14 @@ test "a snort carries through a hedge to the same species" {
   expect scene.poses().all(pose => pose.unease > 0.3)
 }
 
+test "a deaf animal doesn't hear a snort" {
+  var scene = plain_with_hedge()
+  species = scene.add_species(Temperament { ..zebra, hearing_range: 0.0 })
+  _ = scene.add_herd(NewHerd { ..grazing_herd, species })
+  _ = scene.add_herd(NewHerd { ..grazing_herd, species, home: point(250.0, 330.0) })
+  expect are_calm(after_a_scare(scene))
+}
+
 test "a lookout's warning reaches the animals that have their heads down" {
   var scene = with_herd(plain(), grazing_herd)
   scene.advance(1.0)

@@ -67,6 +67,28 @@ test "an animal that has had half its drink gives up, and loses the rest" {
   expect total_lost(scene).is_near(140.0, 0.5)
 }
 
+test "an animal that's still over 0.4 thirsty doesn't give up" {
+  var scene = with_herd(plain(), NewHerd { ..thirsty_herd, adults: 1 })
+  _ = time_until(edit scene, poses => poses[0].activity == :drinking and poses[0].thirst < 0.39)
+  scene.advance(300.0, idling(400.0, 300.0))
+
+  // Its thirst is back over 0.4 before it has lost two minutes, so it's still being kept waiting.
+  expect total_lost(scene).is_near(300.0, 1.0)
+}
+
+test "time that was lost on an earlier trip doesn't make an animal give up" {
+  var scene = with_herd(plain(), NewHerd { ..thirsty_herd, adults: 1, thirst: 1.0 })
+  scene.advance(300.0, idling(400.0, 300.0))
+  expect time_until(edit scene, poses => poses[0].thirst == 0.0) is not none
+  expect total_lost(scene) > 120.0
+
+  scene.advance(2100.0)
+  expect time_until(edit scene, poses => poses[0].activity == :drinking and poses[0].thirst < 0.3)
+    is not none
+  scene.advance(3.0, idling(400.0, 300.0))
+  expect time_until(edit scene, poses => poses[0].thirst == 0.0) is not none
+}
+
 test "a parched animal doesn't give up" {
   var scene = with_herd(plain(), NewHerd { ..thirsty_herd, adults: 1, thirst: 1.0 })
   scene.advance(600.0, idling(400.0, 300.0))

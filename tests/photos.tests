@@ -51,6 +51,12 @@ test "a mother and her calf earn nothing in any tick that she's driven off in" {
   expect driven_off > 100
 }
 
+test "there's a line to every animal that's in the open, calves included" {
+  scene = with_herd(plain())
+  lines = scene.sight_lines(Viewpoint { at: point(250.0, 280.0), height: 100.0 })
+  expect lines.map(line => line.animal) == [0, 1, 2, 3, 4, 5, 6, 7]
+}
+
 test "a photograph that makes no sense is refused" {
   scene = with_herd(plain())
   camera = Camera {

@@ -15,7 +15,7 @@ test "a vehicle in the middle of a herd splits it, and each calf goes with its m
     }
   }
 
-  expect herd_ids(scene.poses()).size > 1
+  expect herd_ids(scene.poses()).size > 1 and scene.herds().all(herd => herd.origin == 0)
 }
 
 test "the largest part keeps the id, and each part of two or more has its own lookout" {

@@ -66,6 +66,16 @@ test "a herd drinks beside a vehicle that was parked early, and starts when its 
   expect scene.poses().all(pose => pose.activity == :retreating)
 }
 
+test "an animal forgets that it was used to the vehicle once it has heard the engine" {
+  var quiet = with_herd(plain(), NewHerd { ..grazing_herd, adults: 1, calves: 0 })
+  quiet.advance(300.0, parked(315.0, 300.0))
+  var restarted = copy quiet
+  restarted.advance(0.05, idling(315.0, 300.0))
+  quiet.advance(5.0, parked(315.0, 300.0))
+  restarted.advance(5.0, parked(315.0, 300.0))
+  expect are_calm(quiet.poses()) and restarted.poses()[0].unease > 0.15
+}
+
 test "a vehicle that makes no sense is refused" {
   var scene = with_herd(plain())
   expect scene.advance(1.0, parked(each(-1.0, 600.0, F64.nan()), 0.0)) fails :off_map
