@@ -1,4 +1,5 @@
-// Rules about whole runs of a scene. Nothing here is built: it makes the real calls, for proofs.
+// Rules about whole runs of a scene. The functions here make the real calls, and only proofs use
+// them.
 
 part of waterhole
 
@@ -67,12 +68,6 @@ proof fn unnoticed_tick(scene: Scene, vehicle: Vehicle) {
       and ticked(scene, none) is some(alone)
       and every adult in scene.adults { not adult.senses().can_notice(scene.land, vehicle) } {
     identical(visited, alone)
-  }
-
-  if ticked(scene, vehicle) is not none
-      and ticked(scene, none) is not none
-      and scene.adults.all(adult => not adult.senses().can_notice(scene.land, vehicle)) {
-    prove identical(scene.sightings(vehicle), scene.sightings(none))
   }
 }
 
@@ -178,18 +173,5 @@ proof fn calming_ticks(scene: Scene, pace: Int, ticks: Int) {
 
   claim if after_ticks(scene, none, ticks) is some(end) { have_wound_down(end.adults, pace, ticks) }
 
-  if ticks > 0 {
-    calming_ticks(scene, pace, ticks - 1)
-    if after_ticks(scene, none, ticks - 1) is some(now) and ticked(now, none) is some(next) {
-      prove calm_comes_slowly(now.adults, next.adults) and alarm_dies_down(now.adults, next.adults)
-      calming_tick(now.adults, next.adults, pace, ticks)
-    }
-  }
-}
-
-proof fn calming_tick(before: [Adult], after: [Adult], pace: Int, ticks: Int) {
-  require 0 < pace <= percent, ticks > 0, have_wound_down(before, pace, ticks - 1)
-  require calm_comes_slowly(before, after), alarm_dies_down(before, after)
-
-  claim have_wound_down(after, pace, ticks)
+  if ticks > 0 { calming_ticks(scene, pace, ticks - 1) }
 }

@@ -185,7 +185,11 @@ fn spread_alarm(land: Terrain, edit adults: [Adult], sightings: [Sighting?]) {
 
   for index, sighting in sightings {
     invariant every later in index..adults.size { identical(adults[later], before[later]) }
+
+    // Each has felt only what the others showed before this loop began.
     invariant calm_comes_slowly(before, adults)
+
+    // So alarm that's only borrowed can't grow as it's passed along the list.
     invariant every done in 0..index {
       sightings[done] is not none or settles(before, done, adults[done])
     }

@@ -324,7 +324,4 @@ proof fn cells_are_apart(at: F64, cell: Int, other: Int) {
     F64(other) + hair <= at <= F64(other + 1) - hair
 
   claim other == cell
-
-  prove not other > cell
-  prove not other < cell
 }

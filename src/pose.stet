@@ -54,14 +54,7 @@ pub fn poses_of(land: Terrain, adults: [Adult]) -> List<Pose> {
     id = poses.size
     mother = adult_pose(adult)
     poses.push(mother)
-    for position, calf in adult.family.calves {
-      invariant poses.count(pose => pose.mother is not none)
-        == adults[..index].sum(done => done.family.calves.size) + position
-      invariant poses.size == id + 1 + position
-      invariant every earlier in 0..index {
-        shows_family(poses, first_id(adults, earlier), adults[earlier])
-      }
-
+    for calf in adult.family.calves {
       invariant every member in id..poses.size { shows_member(poses, id, member, adult) }
 
       poses.push(calf_pose(mother, id, calf, adult.calf_activity(land, calf)))

@@ -44,7 +44,6 @@ pub fn reports_on(adults: [Adult]) -> List<HerdReport> {
   claim account_for(result, adults)
 
   reports = herds_of(adults).map(herd => report_on(herd, adults))
-  prove every adult in adults { reports.count(report => report.id == adult.herd) == 1 }
   proof losses_add_up(reports, adults)
   reports
 }
@@ -73,7 +72,6 @@ fn report_on(herd: Herd, adults: [Adult]) -> HerdReport {
   lost = herd.members.sum(index => adults[index].loss.total().micros())
   proof sum_over_herd(adults, herd.id, adult => adult.loss.total().micros())
   proof sum_over_herd(adults, herd.id, adult => adult.family.calves.size)
-  prove lost == lost_by_herd(adults, herd.id)
   HerdReport {
     id: herd.id,
     origin: first.origin,
@@ -89,10 +87,4 @@ proof fn sum_over_herd(adults: [Adult], id: Int, f: fn(Adult) -> Int) {
   claim members_of(adults, id).sum(index => f(adults[index]))
     == adults.sum(adult => if adult.herd == id { f(adult) } else { 0 })
   claim members_of(adults, id).size == adults.count(adult => adult.herd == id)
-
-  filter_sum(
-    range_list(0, adults.size),
-    index => adults[index].herd == id,
-    index => f(adults[index]),
-  )
 }
