@@ -115,6 +115,10 @@ spec fn keep_their_calves(before: [Adult], after: [Adult]) -> Bool {
 // herds move in whole ticks, and what's left over is kept for the next call, so they do the same at
 // any frame rate. A tick goes by the vehicle of the call that it falls in.
 export fn Scene.advance(edit self, seconds: F64, vehicle: Vehicle? = none) fails Problem {
+  spec is_vehicle_valid =
+    vehicle is none or (vehicle is some(present) and present.check(old @land) succeeds)
+
+  claim succeeds == (is_vehicle_valid and 0.0 <= seconds <= longest_time.float_seconds())
   claim if fails { identical(self, old self) }
   claim no_loss_falls(old @adults, @adults) and keep_their_calves(old @adults, @adults)
 
