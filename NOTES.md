@@ -1,11 +1,13 @@
 # Notes
 
 ## Open questions
-- **Should a lookout's staring be charged while it's waiting its turn at the water?** It is, because
-  figures are to stay as they were where no ground is gained. But it wouldn't have been drinking, so
-  this can break rule 7. A pair with two-minute watches drank 18 s later and lost 35 s each.
-- **Should the walk back within a cell by the water, or along the bank, be charged?** It isn't, for
-  the same reason. That favours the trainee, and by more on a map with wide cells.
+The owner has asked for the figures to stay as they are in both. README.md gives them as limits.
+- **Should a lookout's staring be charged while it's waiting its turn at the water?** It is, and so is
+  walking back in that time. But it wouldn't have been drinking, so this can break rule 7. A pair of
+  the demo's bandbacks drank 4 s later and lost 17 s each. With two-minute watches, they drank on
+  time and lost 18 s each.
+- **Should the walk back within a cell by the water, or along the bank, be charged?** It isn't,
+  where no ground was gained. That favours the trainee, and by more on a map with wide cells.
 
 ## Rules that must always hold
 1. Animals react only to what they can see or hear.
@@ -19,6 +21,7 @@
 7. A trainee is never charged for more time on a trip than the furthest that the vehicle has put
    that animal behind.
 8. An animal's lost time never falls, and no split or join changes the total.
+9. Herds do the same at any frame rate, given the same vehicle in each tick.
 
 ## Other rules
 The numbers that aren't in a temperament are fixed.
@@ -73,5 +76,6 @@ Photographs
 - The same picture earns the same again. The game decides how pictures add up to a score.
 
 Limits
+- A tick is due half a microsecond early, so that frames which add up to one always make it.
 - Numbers from the game have wide ranges, which each `Problem`'s message gives. A herd needs a way on
   foot from its home to water.

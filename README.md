@@ -77,35 +77,82 @@ way home from every cell, which took 0.1 s on a map of 500 by 500.
 ## Lost drinking time
 It's the delay that the vehicle caused each adult on its trips to the water. Ground that an animal
 is pushed over toward the water is ground that it needn't walk, so that time isn't lost. A debrief
-has two limits to allow for:
+has four limits to allow for:
 - A herd that hasn't yet set out loses nothing, however far it's chased.
 - Time that has been counted is never given back. A herd that's held up and then chased to the water
   may drink on time, and still have lost the time that it was held up for.
+- A lookout is charged for staring, or walking back, in time that it would have spent waiting its
+  turn at the water. So a herd can be charged more than it was delayed. In one test, two of the
+  demo's bandbacks finish about 4 s later each, and are charged 17 s each. With two-minute watches
+  they finish on time, and are charged 18 s each.
+- The walk back within a cell by the water, or along the bank, isn't charged where no ground was
+  gained. That favours the trainee, most of all with wide cells. In one test with cells of 40 m, a
+  delay of 47 s is charged as 30 s.
 
 ## What's proved
-- A photograph earns nothing if its subject's pose is fleeing or retreating.
-- Every calf's pose names an adult as its mother, and is in that adult's herd.
-- An animal notices the vehicle exactly when it's within earshot, or in range along a clear line. It
-  borrows alarm only from another that it can see, or one of its own species within its hearing
-  range, and borrowed alarm is weaker than its source. How far each kind of driving carries, and
-  whether a line is clear, are only tested.
-- A species' unease falls by less in a tick than it can rise, and with nothing to fear it does fall.
-  That these rates match the temperament's times is only tested.
-- Advancing never lowers an animal's lost time, and splitting or joining herds leaves it as it was.
-  Adding it up for each herd is only tested.
-- What an animal loses on a trip is the furthest behind that it has been counted, with ground gained
-  taken off, and no saving passes to its next trip. Which ticks count, how ground is measured and
-  when a trip ends are only tested.
-- Adding a species, adding a herd or advancing changes nothing if it's refused.
+The proofs are about calls that return. Indexes and sums that aren't proved safe are checked at run
+time, and end the process if they fail.
 
-That a calf is within 5 m of its mother is checked on every move, and it's proved that no move skips
-the check.
+Seeing and hearing
+- A vehicle that no adult can see or hear during an advance leaves the whole scene just as no vehicle
+  would.
+- An adult notices the vehicle exactly when it's within earshot, or in range along a clear line. It
+  borrows alarm only from another that it can see, or one of its own species within its hearing
+  range, and at no more than 90% of what that one shows. How far each kind of driving carries, and
+  which height and ranges an animal goes by, with its head up or down, are only tested.
+- A line is clear only if it's above the ground and cover all the way, and it is clear if it's above
+  them. The proof leaves open what's within a ten-thousandth of a cell's width from a cell's edge,
+  and a line that changes column or row while moving under a billionth of a cell that way. Corners,
+  edges and those lines are only tested.
+
+Alarm and calm
+- In a tick, an adult's unease falls by at most its species' slow pace, which is less than the quick
+  pace that it can rise at. Turning two times into those paces is right to within a step. That
+  the times are `calm_time` and `alarm_time` is only tested.
+- In a tick with no vehicle, alarm dies down, however animals pass it round. So within one long
+  advance, everyone has stopped running after six seconds. They're all at ease, with no unease left,
+  once there has then been time for full unease to wear off at the slowest species' pace, or five
+  seconds if that's longer.
+
+Calves
+- Every calf's pose names an adult as its mother, and is in that adult's herd. No advance adds a calf
+  to a mother or takes one from her.
+- That a calf is within 5 m of its mother is checked on every move. It's proved that no move skips
+  the check, and that the poses keep that distance.
+
+Photographs
+- A photograph earns nothing if its subject is an adult that's running or walking away, or that
+  adult's calf, and no other subject is counted as fleeing. A fright makes an adult run, whether it's
+  its own or borrowed. How near the vehicle must come to frighten it, and when it walks away, are
+  only tested.
+
+Lost time
+- An adult that has been at ease in every tick since it was added has lost nothing, wherever the
+  vehicle has been.
+- Advancing never lowers an adult's lost time, and splitting, joining or adding herds leaves it as it
+  was.
+- Every adult is in exactly one herd's report, which has the sum of its adults' lost time, and the
+  numbers of its adults and calves. So the reports add up to the adults' total, until each is rounded
+  to a `double`.
+- What an adult loses on a trip is the furthest behind that it has been counted, with ground gained
+  taken off, and no saving passes to its next trip. Which ticks count once it has been troubled, how
+  ground is measured and when a trip ends are only tested.
+
+Calls
+- An advance runs the ticks that are due and does nothing else, and no time is lost or made up between
+  calls, beyond the rounding of a `double`. That the poses then match at any frame rate is only tested.
+- Adding a species, adding a herd or advancing changes nothing if it's refused. An advance is refused
+  only if its time is out of range or its vehicle fails the check on its place, height and speed.
 
 ## What's only tested
-The rest: that a vehicle nobody notices changes nothing, movement, lookouts, when herds split and
-join, that herds calm down and drink once they're left alone, sight lines, and how many points a good
-picture gets. Lost time is compared with the same animal's undisturbed trip. On generated drives, with
-cells of 4 m, a lone animal's loss is checked never to be more than 3 s over the furthest that it has
-really been behind. The rules are also tried on generated terrain with odd species. Indexes and sums
-that aren't proved safe are checked at run time, and end the process if they fail. test/hosts.sh
-builds and runs the programs in hosts/c.
+The rest: movement, lookouts, when herds split and join, that herds drink once they're left alone,
+which parts of an animal the camera sees and what other animals hide, and how many points a good
+picture gets. The rules are also tried on generated terrain with odd species. test/hosts.sh builds
+and runs the programs in hosts/c.
+
+That the charge matches the real delay is only tested, on open ground with cells of 4 m:
+- On generated drives, a lone adult's loss is never more than 3 s over the furthest that it has really
+  been behind.
+- In generated herds that take turns on watch, and get one visit of up to 40 s, each adult is compared
+  with itself in an undisturbed herd. The same bound holds, apart from time that it would have spent
+  waiting its turn at the water.
