@@ -1,6 +1,8 @@
 import /src/adult { Activity }
+import /src/fixtures { zebra }
 import /src/photo { Camera }
 import /src/space { Point, Viewpoint, point }
+import /src/species { Temperament }
 import /waterhole { NewHerd, Scene }
 import ./scenes {
   are_fleeing, grazing_herd, idling, parked, plain, speeding, time_until, with_herd,
@@ -49,6 +51,21 @@ test "a mother and her calf earn nothing in any tick that she's driven off in" {
   }
 
   expect driven_off > 100
+}
+
+test "a herd that's swept up in a stampede earns nothing for as long as that lasts" {
+  // The first herd would never take fright by itself. The vehicle follows the second.
+  var scene = plain()
+  species = scene.add_species(Temperament { ..zebra, flight_distance: 0.0, trust: each(1.0, 0.9) })
+  scene = with_herd(with_herd(scene, NewHerd { ..grazing_herd, species }), grazing_herd)
+  for ticks in 0..300 {
+    vehicle = speeding(290.0 - F64(ticks) * 0.5, 300.0)
+    scene.advance(0.05, vehicle)
+    if ticks >= 40 {
+      expect shoot_all(scene, vehicle.at).all(points => points == 0)
+      expect are_fleeing(scene.poses())
+    }
+  }
 }
 
 test "there's a line to every animal that's in the open, calves included" {
