@@ -42,31 +42,48 @@ pub fn borrow(land: Terrain, onlooker: Onlooker, signals: [Signal]) -> Cue? {
     any signal in signals { is_borrowed_from(land, onlooker, cue, signal) }
   }
 
+  // No alarm that would make it run is missed, whatever else is in the list.
+  claim if signals.any(signal => would_frighten(land, onlooker, signal)) {
+    result is some(cue) and cue.is_frightening()
+  }
+
   var strongest: Cue? = none
-  for signal in signals {
+  for done, signal in signals {
+    invariant if signals[..done].any(other => would_frighten(land, onlooker, other)) {
+      strongest is some(cue) and cue.is_frightening()
+    }
+
     invariant if strongest is some(cue) {
       any other in signals { is_borrowed_from(land, onlooker, cue, other) }
     }
 
-    if signal.source == onlooker.index { continue }
-    metres = distance(onlooker.senses.eye.at, signal.head.at)
-    is_heard = signal.species == onlooker.species
-      and metres <= snort_range
-      and metres <= onlooker.senses.hearing_range
-    if not (is_heard or metres <= onlooker.senses.sight_range) { continue }
-
-    clarity = if is_heard { 1.0 } else { clarity_at(metres, onlooker.senses.sight_range) }
-    trust = if signal.species == onlooker.species { 1.0 } else { onlooker.trust }
-    cue = passed_on(signal.shown, clarity * trust)
+    cue = onlooker.reading_of(signal) else continue
 
     // The sight line comes last, since it costs the most.
     if cue.level > (strongest?.level else 0)
-        and (is_heard or land.is_clear(onlooker.senses.eye, signal.head)) {
+        and (onlooker.hears(signal) or land.is_clear(onlooker.senses.eye, signal.head)) {
       strongest = cue
     }
   }
 
   strongest
+}
+
+fn Onlooker.hears(self, signal: Signal) -> Bool {
+  metres = distance(@senses.eye.at, signal.head.at)
+  signal.species == @species and metres <= snort_range and metres <= @senses.hearing_range
+}
+
+// Returns what it would make of another's alarm if nothing were in the way, or none if that's out
+// of range.
+fn Onlooker.reading_of(self, signal: Signal) -> Cue? {
+  metres = distance(@senses.eye.at, signal.head.at)
+  is_heard = @hears(signal)
+  if signal.source == @index or not (is_heard or metres <= @senses.sight_range) { return none }
+
+  clarity = if is_heard { 1.0 } else { clarity_at(metres, @senses.sight_range) }
+  trust = if signal.species == @species { 1.0 } else { @trust }
+  passed_on(signal.shown, clarity * trust)
 }
 
 // Alarm is read in full out to half of an animal's sight range, and then fades.
@@ -95,4 +112,10 @@ pub spec fn is_borrowed_from(land: Terrain, onlooker: Onlooker, cue: Cue, signal
     and cue.level < signal.shown.level
     and cue.level * 10 <= signal.shown.level * 9
     and (cue.run_ticks == 0 or cue.run_ticks < signal.shown.run_ticks)
+}
+
+spec fn would_frighten(land: Terrain, onlooker: Onlooker, signal: Signal) -> Bool {
+  onlooker.reading_of(signal) is some(cue)
+    and cue.is_frightening()
+    and (onlooker.hears(signal) or land.is_clear(onlooker.senses.eye, signal.head))
 }

@@ -30,6 +30,9 @@ pub data Cue {
 // An animal that's this uneasy runs, however thirsty it is.
 pub const flight_level = 70 * percent
 
+// Whether it makes an animal run, once that's uneasy enough.
+pub fn Cue.is_frightening(self) -> Bool { @level >= flight_level and @run_ticks > 0 }
+
 // A thirsty animal puts up with more before it stops what it's doing.
 fn tolerance(thirst: Level) -> Int { 15 * percent + thirst * 35 / 100 }
 
