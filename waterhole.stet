@@ -165,7 +165,7 @@ fn Scene.step(edit self, sightings: [Sighting?]) {
   move_herds(@land, @bank, @pastures, edit @adults, edit @rng)
 }
 
-// Everyone goes by what the others showed in the last tick, so their order doesn't matter.
+// Everyone goes by what the others showed in the last tick, so alarm takes a tick to pass on.
 fn spread_alarm(land: Terrain, edit adults: [Adult], sightings: [Sighting?]) {
   claim calm_comes_slowly(old adults, adults)
   claim if sightings.size == old adults.size and sightings.all(sighting => sighting is none) {

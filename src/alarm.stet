@@ -54,19 +54,27 @@ pub fn borrow(land: Terrain, onlooker: Onlooker, signals: [Signal]) -> Cue? {
     }
 
     invariant if strongest is some(cue) {
-      any other in signals { is_borrowed_from(land, onlooker, cue, other) }
+      cue.level > 0 and any other in signals { is_borrowed_from(land, onlooker, cue, other) }
     }
 
     cue = onlooker.reading_of(signal) else continue
 
     // The sight line comes last, since it costs the most.
-    if cue.level > (strongest?.level else 0)
+    if is_stronger(cue, strongest)
         and (onlooker.hears(signal) or land.is_clear(onlooker.senses.eye, signal.head)) {
+      prove is_borrowed_from(land, onlooker, cue, signal)
       strongest = cue
     }
   }
 
   strongest
+}
+
+// One that's running on counts for more than one that's about to stop, even if it's further off.
+fn is_stronger(cue: Cue, than: Cue?) -> Bool {
+  other = than else return cue.level > 0
+  if cue.is_frightening() != other.is_frightening() { return cue.is_frightening() }
+  cue.level > other.level or (cue.level == other.level and cue.run_ticks > other.run_ticks)
 }
 
 fn Onlooker.hears(self, signal: Signal) -> Bool {
@@ -77,6 +85,8 @@ fn Onlooker.hears(self, signal: Signal) -> Bool {
 // Returns what it would make of another's alarm if nothing were in the way, or none if that's out
 // of range.
 fn Onlooker.reading_of(self, signal: Signal) -> Cue? {
+  claim if result is some(cue) { is_weaker(cue, signal.shown) }
+
   metres = distance(@senses.eye.at, signal.head.at)
   is_heard = @hears(signal)
   if signal.source == @index or not (is_heard or metres <= @senses.sight_range) { return none }
@@ -110,8 +120,11 @@ pub spec fn is_borrowed_from(land: Terrain, onlooker: Onlooker, cue: Cue, signal
   signal.source != onlooker.index
     and (is_seen or is_heard)
     and cue.level < signal.shown.level
-    and cue.level * 10 <= signal.shown.level * 9
-    and (cue.run_ticks == 0 or cue.run_ticks < signal.shown.run_ticks)
+    and is_weaker(cue, signal.shown)
+}
+
+spec fn is_weaker(cue: Cue, shown: Cue) -> Bool {
+  cue.level * 10 <= shown.level * 9 and (cue.run_ticks == 0 or cue.run_ticks < shown.run_ticks)
 }
 
 spec fn would_frighten(land: Terrain, onlooker: Onlooker, signal: Signal) -> Bool {
