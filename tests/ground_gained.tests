@@ -157,3 +157,13 @@ test "giving up goes by the time that was really lost" {
   expect scene.poses()[0].activity != :drinking
   expect time_until(edit scene, poses => poses[0].thirst == 0.0) is not none
 }
+
+test "one that's chased past a corner of the water, on wide cells, loses only what it's late by" {
+  var cells = List.filled(8 * 8, cell_for('.'))
+  cells[7 * 8 + 4] = cell_for('~')
+  scene = bandbacks(Scene.new(8, 8, 40.0, cells, 1), home_x: 112.0)
+  scare = Drive { from: 1s, until: 4s, start: point(105.0, 315.0) }
+  (delay, lost) = delay_and_loss(scene, [scare])
+  expect delay > 10.0
+  expect lost.is_near(delay, 3.0)
+}
