@@ -1,11 +1,12 @@
-// Sets what each adult is charged beside how far it's behind the same adult in an undisturbed herd,
-// as they take turns on watch. It's here, and not in tests/, since only a herd's total is exported.
+// Sets what each adult is charged beside how far behind it really is. These are here, and not in
+// tests/, since they reach into a scene for one adult's loss and nerves.
 
 import math { tau }
 import ./src/fixtures { bandback, cell_for }
 import ./src/level { tick_seconds }
+import ./src/nerves { Nerves }
 import ./src/space { point, unit }
-import ./tests/scenes { idling, ticks_in }
+import ./tests/scenes { idling, speeding, ticks_in, total_lost }
 
 // In seconds. The library measures the way by the map's cells.
 const slack = 3.0
@@ -109,4 +110,67 @@ test "those trips have adults that are held up on watch, and others that are hel
     List.filled_by(12, compare_trips).flat_map(it => it.filter(adult => adult.held_back > 10.0))
   expect held.count(adult => adult.off_watch > 10.0) >= 5
   expect held.count(adult => adult.off_watch == 0.0) >= 5
+}
+
+// It's quick, so that a trip takes few ticks.
+const trotter = Temperament { ..bandback, walk_speed: 5.0, calm_time: 3.0, drink_time: 1.0 }
+
+// In seconds. A trotter covers about as much ground in this as a bandback does in `slack`.
+const trotters_slack = 1.0
+
+// Returns a scene whose one adult has just set out.
+fn with_trotter(take scene: Scene, home: Point) -> Scene {
+  species = scene.add_species(trotter)
+  _ = scene.add_herd(NewHerd { species, home, adults: 1, calves: 0, thirst: 1.0 })
+  scene.advance(tick_seconds)
+  scene
+}
+
+// Returns how long it would take to finish its trip if it were calm from now on. That's found by
+// letting it walk, so it owes nothing to how the library measures ground.
+fn seconds_left(take scene: Scene) -> F64 {
+  scene.adults[0] = Adult { ..scene.adults[0], nerves: Nerves.calm(), activity: :walking }
+  var seconds = 0.0
+  while scene.adults[0].wants_water {
+    scene.advance(tick_seconds)
+    seconds += tick_seconds
+  }
+
+  seconds
+}
+
+// Keeps the vehicle at an offset from the adult for some ticks, and checks that it's charged no
+// more than it was ever behind. Returns how many seconds late it finishes, and how many it's
+// charged.
+fn check_chase(take scene: Scene, offset: Point, stay: Int) -> (F64, F64) {
+  usual = seconds_left(scene)
+  var disturbed = List<(F64, Scene)>(), ticks = 0
+  while scene.adults[0].wants_water {
+    at = scene.adults[0].at() + offset
+    is_there = ticks < stay and scene.land.contains(at)
+    scene.advance(tick_seconds, if is_there { some(speeding(at.x, at.y)) } else { none })
+    ticks += 1
+    if scene.adults[0].nerves.stance != :at_ease {
+      disturbed.push((F64(ticks) * tick_seconds, scene))
+    }
+  }
+
+  (delay, lost) = (F64(ticks) * tick_seconds - usual, total_lost(scene))
+  at_least = lost - trotters_slack
+  expect max(delay, 0.0) >= at_least
+    or disturbed.any(((seconds, then)) => seconds + seconds_left(then) - usual >= at_least)
+  (delay, lost)
+}
+
+test "on wide cells too, an adult is charged no more than it was behind" (seed: Int) {
+  var rng = random.new(seed), cells = List.filled(7 * 7, cell_for('.'))
+  cells[3 * 7 + 3] = cell_for('~')
+  cell_size = F64(rng.between(30, 80))
+  home = (point(3.5, 3.5) + unit(rng.float() * tau) * (1.0 + rng.float() * 2.0)) * cell_size
+  scene = with_trotter(Scene.new(7, 7, cell_size, cells, seed), home)
+  _ = check_chase(
+    scene,
+    unit(rng.float() * tau) * F64(rng.between(10, 90)),
+    rng.below(ticks_in(8s)),
+  )
 }
