@@ -222,9 +222,11 @@ fn Adult.review_trip(edit self, around: Surroundings, from: Point) {
   }
 }
 
+// Once it has a place it walks straight there, which can be shorter than the route by the cells.
 fn Adult.walk_to_drink(self, around: Surroundings, from: Point) -> Duration {
-  metres =
-    around.bank.metres_to_drink(around.land, from) else panic("a herd always has a way to water")
+  by_route = around.bank.metres_to_drink(around.land, from, @stride())
+    else panic("a herd always has a way to water")
+  metres = if @place is some(place) { min(distance(from, place.at), by_route) } else { by_route }
   Duration.from_float_seconds(metres / @species.temperament.walk_speed)
     else panic("no walk takes thousands of years")
 }
@@ -288,6 +290,8 @@ fn Adult.is_at_spot(self) -> Bool {
 pub fn Adult.metres_to_water(self, land: Terrain, bank: Bank) -> F64 {
   bank.route.metres_left(land, @at()) else panic("a herd always has a way to water")
 }
+
+fn Adult.stride(self) -> F64 { @species.temperament.walk_speed * tick_seconds }
 
 // It swerves round its neighbours where there's room, but they never stop it from arriving.
 fn Adult.walk(edit self, around: Surroundings, goal: Point) {

@@ -1,7 +1,7 @@
 // Places to drink, so that a herd lines the bank and doesn't pile up where it first arrives.
 
 import ./route { Route }
-import ./space { Point, distance, point }
+import ./space { Point, direction, distance, point }
 import ./terrain { Terrain, sides }
 
 // Where to stand, and which way the water is from there.
@@ -14,6 +14,9 @@ pub const choosing_distance = 15.0
 
 // How far it will go along the bank to avoid standing on top of one other animal.
 const detour = 15.0
+
+// The way to the water is measured closely from this many cells out.
+const followed_cells = 5
 
 // How far from the water's edge a place is.
 const standing_back = 0.4
@@ -41,10 +44,28 @@ pub fn Bank.new(land: Terrain) -> Bank {
 }
 
 // Returns how far it is on foot to where an animal can drink, or none if there's no way. The route
-// alone stops at the shore's cell, which may be a wide one.
-pub fn Bank.metres_to_drink(self, land: Terrain, from: Point) -> F64? {
-  if land.water_edge(from) is some(edge) { return max(distance(from, edge) - standing_back, 0.0) }
-  (try @route.metres_left(land, from)) + from_centre(land)
+// goes to the centre of a shore's cell, which may be a wide one, but an animal turns off as it gets
+// to the shore. So the last few cells are measured by following the strides that it would take.
+pub fn Bank.metres_to_drink(self, land: Terrain, from: Point, stride: F64) -> F64? {
+  var at = from, walked = 0.0
+  for _ in 0..2 * followed_cells {
+    if land.water_edge(at) is some(edge) {
+      return walked + max(distance(at, edge) - standing_back, 0.0)
+    }
+
+    if (try @route.metres_left(land, at)) > F64(followed_cells) * land.cell_size { break }
+    goal = @route.waypoint(land, at)
+    way = direction(at, goal)
+    strides = (land.metres_to_edge(at, way) / stride).floor() + 1.0
+    metres = min(strides * stride, distance(at, goal))
+
+    // Rounding can put the end of a stride that grazes a corner on the wrong side of it.
+    if not land.can_walk(at, at + way * metres) { break }
+    at += way * metres
+    walked += metres
+  }
+
+  walked + (try @route.metres_left(land, at)) + from_centre(land)
 }
 
 // Picks a near place that has `room` around it if it can. Returns none if there's no straight way

@@ -64,6 +64,20 @@ pub fn Terrain.centre(self, index: Int) -> Point {
   point(F64(index % Int(@columns)) + 0.5, F64(index / Int(@columns)) + 0.5) * @cell_size
 }
 
+// Returns how far it is from a point to the edge of its cell, in a direction.
+pub fn Terrain.metres_to_edge(self, from: Point, way: Point) -> F64 {
+  offset = @centre(@index(from) else panic("the point is on the map")) - from
+  half = @cell_size / 2.0
+  var metres = F64.infinity()
+  for (to_centre, share) in [(offset.x, way.x), (offset.y, way.y)] {
+    if share > 0.0 { metres = min(metres, (to_centre + half) / share) }
+    if share < 0.0 { metres = min(metres, (to_centre - half) / share) }
+  }
+
+  // A point that's on the edge may be rounded to either side of it.
+  max(metres, 0.0)
+}
+
 pub const sides: [(Int, Int); 4] = [(1, 0), (0, 1), (-1, 0), (0, -1)]
 
 // Returns the cell that's some columns and rows away from another, if it has the given surface.
