@@ -167,3 +167,16 @@ test "one that's chased past a corner of the water, on wide cells, loses only wh
   expect delay > 10.0
   expect lost.is_near(delay, 3.0)
 }
+
+test "one that's chased past other water loses the walk back" {
+  // It's drinking at the pool, and is chased west between two ponds.
+  ponds = plain_with(1, at => {
+    if 240.0 < at.x < 260.0 and 4.0 < (at.y - 296.0).abs() < 20.0 { '~' } else { '.' }
+  })
+
+  away = Drive { from: 40s, until: 50s, start: point(415.0, 294.5), speed: -10.0 }
+  (delay, lost) = delay_and_loss(bandbacks(ponds, home_x: 350.0), [away])
+
+  // The rest is the walk across the pool's own shore cell, and 2 s to drink off the extra thirst.
+  expect delay.is_near(161.0, 1.0) and lost.is_near(156.5, 1.0)
+}
