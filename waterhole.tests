@@ -174,3 +174,19 @@ test "on wide cells too, an adult is charged no more than it was behind" (seed: 
     rng.below(ticks_in(8s)),
   )
 }
+
+test "the walk back over the plain is charged, whatever other water it passes" (seed: Int) {
+  // It's at the first of two small pools, or nearly there, and is chased toward the second.
+  var rng = random.new(seed), cells = List.filled(60 * 21, cell_for('.'))
+  cells[2 * 60 + 8] = cell_for('~')
+  (column, row) = (rng.between(30, 45), rng.between(2, 6))
+  for offset in [0, 1, 60, 61] { cells[row * 60 + column + offset] = cell_for('~') }
+  var scene = with_trotter(Scene.new(60, 21, 4.0, cells, seed), point(65.0, 10.0))
+  while scene.adults[0].place is none { scene.advance(tick_seconds) }
+  scene.advance(rng.float() * 3.5)
+
+  behind_it = unit(rng.float() * 0.1) * -25.0
+  (delay, lost) = check_chase(scene, behind_it, ticks_in(1s) * rng.between(4, 14))
+  expect delay > 2.0 * slack
+  expect lost >= delay - slack
+}
