@@ -203,6 +203,7 @@ pub fn Adult.act(edit self, around: Surroundings, edit rng: Rng) {
 fn Adult.review_trip(edit self, around: Surroundings, from: Point) {
   progress: Progress = match @activity {
     :alert | :retreating | :fleeing => :held_up
+    :walking if @has_plain_to_cross(around) => :crossing_back
     :walking if @metres_to_water(around.land, around.bank) == 0.0 => :on_shore
     :walking => :walking
     :drinking | :watching | :grazing => :arrived
@@ -229,6 +230,10 @@ fn Adult.walk_to_drink(self, around: Surroundings, from: Point) -> Duration {
   metres = if @place is some(place) { min(distance(from, place.at), by_route) } else { by_route }
   Duration.from_float_seconds(metres / @species.temperament.walk_speed)
     else panic("no walk takes thousands of years")
+}
+
+fn Adult.has_plain_to_cross(self, around: Surroundings) -> Bool {
+  @place is some(place) and around.bank.has_plain_between(around.land, @at(), place.at)
 }
 
 // It takes the open way that's closest to straight away. If it's cornered, it stands at bay.

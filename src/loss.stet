@@ -7,6 +7,8 @@ import ./level { tick }
 pub type Progress =
   | held_up
   | walking
+  // It has the plain to cross to the place that it had picked, however near other water is.
+  | crossing_back
   // It's walking in a cell that's beside the water.
   | on_shore
   | arrived
@@ -60,9 +62,11 @@ pub fn Loss.count_tick(edit self, progress: Progress, walk_left: Duration) {
   claim @on_this_trip == max(old @on_this_trip, @behind)
   claim @on_earlier_trips == old @on_earlier_trips
 
-  closest = min(@setback_from else walk_left, walk_left)
+  reached = @setback_from else walk_left
+  closest = if progress == :crossing_back { reached } else { min(reached, walk_left) }
   is_set_back = match progress {
     :held_up => true
+    :crossing_back => @setback_from is not none
     :walking => walk_left > closest
     :on_shore => walk_left > closest and @has_gained_ground
     :arrived => false
