@@ -1,7 +1,7 @@
-import /src/fixtures { zebra }
+import /src/fixtures { cell_for, zebra }
 import /src/species { Temperament }
-import /waterhole { NewHerd }
-import ./scenes { have_drunk, plain, thirsty_herd, time_until, with_herd }
+import /waterhole { NewHerd, Scene }
+import ./scenes { have_drunk, herd_ids, plain, thirsty_herd, time_until, with_herd }
 
 test "the adults take turns as lookout, and calves never do" {
   var scene = with_herd(plain(), NewHerd { ..thirsty_herd, adults: 3, calves: 1, thirst: 0.0 })
@@ -32,4 +32,17 @@ test "a lone mother has no lookout, and still drinks" {
   var scene = with_herd(plain(), NewHerd { ..thirsty_herd, adults: 1, calves: 1 })
   expect time_until(edit scene, have_drunk) is not none
   expect not scene.poses().any(pose => pose.is_lookout)
+}
+
+test "a herd that's left alone on wide cells doesn't leave its lookout behind" {
+  cells = List.filled_by(6 * 6, index => cell_for(if index % 6 >= 4 { '~' } else { '.' }))
+  var scene = Scene.new(6, 6, 100.0, cells, 1)
+  _ = scene.add_species(Temperament { ..zebra, watch_time: 60.0 })
+  _ = scene.add_herd(thirsty_herd)
+  time = time_until(edit scene, poses => {
+    expect herd_ids(poses) == [0]
+    have_drunk(poses)
+  })
+
+  expect time is not none
 }
