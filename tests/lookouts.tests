@@ -1,4 +1,5 @@
 import /src/fixtures { cell_for, zebra }
+import /src/space { point }
 import /src/species { Temperament }
 import /waterhole { NewHerd, Scene }
 import ./scenes { have_drunk, herd_ids, plain, thirsty_herd, time_until, with_herd }
@@ -41,6 +42,28 @@ test "a herd that's left alone on wide cells doesn't leave its lookout behind" {
   _ = scene.add_herd(thirsty_herd)
   time = time_until(edit scene, poses => {
     expect herd_ids(poses) == [0]
+    have_drunk(poses)
+  })
+
+  expect time is not none
+}
+
+test "animals wait near the water, whatever the size of a cell" (size: u8, seed: Int) {
+  cell_size = F64(size) + 1.0
+  dry = (120.0 / cell_size).ceil().to_int_clamped(1)
+  cells = List.filled(dry * dry, cell_for('.')) + List.filled(dry, cell_for('~'))
+  var scene = Scene.new(u16(dry), u16(dry + 1), cell_size, cells, seed)
+  bank = F64(dry) * cell_size
+  _ = scene.add_species(Temperament { ..zebra, drink_time: 20.0 })
+  _ = scene.add_herd(NewHerd { ..thirsty_herd, home: point(60.0, bank - 40.0), adults: 3 })
+  scene.advance(0.05)
+  time = time_until(edit scene, poses => {
+    for pose in poses {
+      if pose.mother is none and pose.activity is :watching | :grazing {
+        expect bank - pose.at.y < 10.0
+      }
+    }
+
     have_drunk(poses)
   })
 
