@@ -32,8 +32,9 @@ pub type Activity =
 // How close to the water a calf has to be to drink, in metres.
 const drinking_reach = 0.8
 
-// How far from the shore an animal waits, if it's on watch or has drunk already.
-const waiting_distance = 6.0
+// How far short of a drink an animal waits, if it's on watch or has drunk already. That's 8 m from
+// the water's edge.
+const waiting_distance = 7.6
 
 // In radians a second.
 const scanning_rate = 0.2
@@ -112,7 +113,7 @@ pub fn Adult.footprint(self) -> Footprint {
 pub fn Adult.place_to_drink(self, land: Terrain, bank: Bank, adults: [Adult]) -> Place? {
   if not @wants_water { return none }
   if @place is some(place) and land.can_walk(@at(), place.at) { return place }
-  if @metres_to_water(land, bank) > choosing_distance { return none }
+  if @metres_to_shore(land, bank) > choosing_distance { return none }
   bank.choose(land, @at(), @footprint().radius * 2.0, adults.filter_map(other => other.place?.at))
 }
 
@@ -204,7 +205,7 @@ fn Adult.review_trip(edit self, around: Surroundings, from: Point) {
   progress: Progress = match @activity {
     :alert | :retreating | :fleeing => :held_up
     :walking if @has_plain_to_cross(around) => :crossing_back
-    :walking if @metres_to_water(around.land, around.bank) == 0.0 => :on_shore
+    :walking if @metres_to_shore(around.land, around.bank) == 0.0 => :on_shore
     :walking => :walking
     :drinking | :watching | :grazing => :arrived
   }
@@ -224,11 +225,14 @@ fn Adult.review_trip(edit self, around: Surroundings, from: Point) {
 }
 
 // Once it has a place it walks straight there, which can be shorter than the route by the cells.
-fn Adult.walk_to_drink(self, around: Surroundings, from: Point) -> Duration {
+fn Adult.metres_to_drink(self, around: Surroundings, from: Point) -> F64 {
   by_route = around.bank.metres_to_drink(around.land, from, @stride())
     else panic("a herd always has a way to water")
-  metres = if @place is some(place) { min(distance(from, place.at), by_route) } else { by_route }
-  Duration.from_float_seconds(metres / @species.temperament.walk_speed)
+  if @place is some(place) { min(distance(from, place.at), by_route) } else { by_route }
+}
+
+fn Adult.walk_to_drink(self, around: Surroundings, from: Point) -> Duration {
+  Duration.from_float_seconds(@metres_to_drink(around, from) / @species.temperament.walk_speed)
     else panic("no walk takes thousands of years")
 }
 
@@ -254,9 +258,7 @@ fn Adult.escape(edit self, around: Surroundings, activity: Activity, speed: F64)
 }
 
 fn Adult.seek_water(edit self, around: Surroundings) {
-  if @is_lookout() and @metres_to_water(around.land, around.bank) < waiting_distance {
-    return @rest(around)
-  }
+  if @is_lookout() and @metres_to_drink(around, @at()) < waiting_distance { return @rest(around) }
 
   place = @place else return @walk(around, around.bank.route.waypoint(around.land, @at()))
   if @at() != place.at { return @walk(around, place.at) }
@@ -266,7 +268,7 @@ fn Adult.seek_water(edit self, around: Surroundings) {
 
 // It makes room at the water for the others.
 fn Adult.wait_for_herd(edit self, around: Surroundings) {
-  if @metres_to_water(around.land, around.bank) < waiting_distance and not @is_at_spot() {
+  if @metres_to_drink(around, @at()) < waiting_distance and not @is_at_spot() {
     @walk(around, around.pasture.waypoint(around.land, @at(), @spot))
   } else {
     @rest(around)
@@ -292,7 +294,8 @@ fn Adult.is_at_spot(self) -> Bool {
     <= @species.temperament.height * if @activity == :walking { 1.5 } else { 3.0 }
 }
 
-pub fn Adult.metres_to_water(self, land: Terrain, bank: Bank) -> F64 {
+// This is 0 anywhere in a cell by the water, however wide that is.
+fn Adult.metres_to_shore(self, land: Terrain, bank: Bank) -> F64 {
   bank.route.metres_left(land, @at()) else panic("a herd always has a way to water")
 }
 

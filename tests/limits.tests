@@ -6,7 +6,7 @@ import /src/level { tick_seconds }
 import /src/senses { Vehicle }
 import /src/species { Temperament }
 import /waterhole { NewHerd, Scene }
-import ./scenes { home, idling, plain, ticks_in, total_lost }
+import ./scenes { herd_ids, home, idling, plain, ticks_in, total_lost }
 
 fn bandbacks(take scene: Scene, adults: u16, watch_time: F64 = bandback.watch_time) -> Scene {
   species = scene.add_species(Temperament { ..bandback, watch_time })
@@ -58,4 +58,11 @@ test "the walk back within a wide cell by the water, or along its bank, isn't ch
   scene = bandbacks(Scene.new(15, 15, 40.0, cells, 1), 1)
   (delay, lost) = delay_and_loss(scene, each(idling(440.0, 300.0), idling(399.0, 340.0)))
   expect delay.is_near(47.0, 0.1) and lost.is_near(29.6, 0.1)
+}
+
+test "a herd that straddles two very wide cells parts on its way to the water" {
+  cells = List.filled_by(6 * 6, index => cell_for(if index % 6 >= 4 { '~' } else { '.' }))
+  var scene = bandbacks(Scene.new(6, 6, 100.0, cells, 1), 6)
+  scene.advance(45.0)
+  expect herd_ids(scene.poses()) == [0, 1] and scene.poses().all(pose => pose.activity == :walking)
 }

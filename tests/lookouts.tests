@@ -39,7 +39,7 @@ test "a herd that's left alone on wide cells doesn't leave its lookout behind" {
   cells = List.filled_by(6 * 6, index => cell_for(if index % 6 >= 4 { '~' } else { '.' }))
   var scene = Scene.new(6, 6, 100.0, cells, 1)
   _ = scene.add_species(Temperament { ..zebra, watch_time: 60.0 })
-  _ = scene.add_herd(thirsty_herd)
+  _ = scene.add_herd(NewHerd { ..thirsty_herd, home: point(250.0, 350.0) })
   time = time_until(edit scene, poses => {
     expect herd_ids(poses) == [0]
     have_drunk(poses)
