@@ -74,3 +74,9 @@ test "an animal hides as much on high ground as on low" {
   land = drawn(10.0, [each("......", "^^^^^^")])
   expect sight_line(land, [animal(40.0, :watching), animal(50.0)], camera.lens, 1) is none
 }
+
+test "a subject that's far below the lens looks small" {
+  // It's 120 m from the lens to its head.
+  lens = Viewpoint { ..camera.lens, height: 1.5 + 115.2 }
+  expect judge(open_ground(), [animal(33.6)], Camera { ..camera, lens }, 0).points == 50
+}
