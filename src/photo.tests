@@ -1,5 +1,6 @@
 import ./fixtures { drawn }
 import ./space { point }
+import ./terrain { Cell }
 
 const camera = Camera {
   lens: Viewpoint { at: point(5.0, 5.0), height: 1.5 },
@@ -79,4 +80,14 @@ test "a subject that's far below the lens looks small" {
   // It's 120 m from the lens to its head.
   lens = Viewpoint { ..camera.lens, height: 1.5 + 115.2 }
   expect judge(open_ground(), [animal(33.6)], Camera { ..camera, lens }, 0).points == 50
+}
+
+test "a picture earns what it would from as far off on the level" (along: u8, up: u8, mast: u8) {
+  // The lens is on a mast at the very edge of a cliff.
+  land = Terrain.new(2, 1, 1000.0, [Cell { elevation: F64(up) }, Cell {}])
+  lens = Viewpoint { at: point(1000.0 - 1e-6, 5.0), height: 1.5 + F64(mast) }
+  subject = Pose { ..animal(0.0), at: point(1001.0 + F64(along), 5.0) }
+  metres = point(1.0 + F64(along), F64(up) + F64(mast)).length()
+  points = judge(land, [subject], Camera { ..camera, lens }, 0).points
+  expect (points - judge(land, [animal(metres)], camera, 0).points).abs() <= 1
 }
