@@ -103,10 +103,16 @@ pub fn judge(land: Terrain, poses: [Pose], camera: Camera, subject: Int) -> Phot
   }
 
   // One that's too large for the picture is cropped, so crowding it doesn't pay.
-  size = pose.height.atan2(line.distance) / camera.field_of_view
+  size = pose.height.atan2(range_to(land, camera.lens, pose)) / camera.field_of_view
   framing = min(min(size / full_frame, 1.0), 1.0 / size)
   view = F64(line.parts_in_view) / F64(parts.size)
   quality = behaviour * framing * view * (1.0 - pose.unease)
   points = (100.0 * quality).round().to_int(0, 100) else panic("each factor is from 0 to 1")
   Photo { verdict: :counted, points }
+}
+
+// Returns how far it is through the air to the nearest part of an animal.
+fn range_to(land: Terrain, lens: Viewpoint, pose: Pose) -> F64 {
+  over_feet = land.elevation(lens.at) + lens.height - land.elevation(pose.at)
+  distance(lens.at, pose.at).hypot(over_feet - over_feet.clamp(0.0, pose.height))
 }
