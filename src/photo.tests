@@ -1,5 +1,5 @@
 import ./fixtures { drawn }
-import ./space { point }
+import ./space { point, unit }
 import ./terrain { Cell }
 
 const camera = Camera {
@@ -90,4 +90,16 @@ test "a picture earns what it would from as far off on the level" (along: u8, up
   metres = point(1.0 + F64(along), F64(up) + F64(mast)).length()
   points = judge(land, [subject], Camera { ..camera, lens }, 0).points
   expect (points - judge(land, [animal(metres)], camera, 0).points).abs() <= 1
+}
+
+test "a camera looks one way, however large its heading is" {
+  heading = each(-1.0, 1.0) * 10.0.powi(each(0..=308))
+  lens = Viewpoint { at: point(50.0, 50.0), height: 1.5 }
+  ring = List.filled_by(12, hour => {
+    Pose { ..animal(0.0), at: lens.at + unit(F64(hour) * pi / 6.0) * 40.0 }
+  })
+
+  wide = Camera { lens, heading, field_of_view: 0.8 }
+  verdicts = List.filled_by(12, id => judge(drawn(100.0, ["."]), ring, wide, id).verdict)
+  expect 1 <= verdicts.count(verdict => verdict == :counted) <= 2
 }
