@@ -98,7 +98,7 @@ pub fn judge(land: Terrain, poses: [Pose], camera: Camera, subject: Int) -> Phot
   behaviour = worth(pose.activity) else return Photo { verdict: :subject_fleeing, points: 0 }
   line = sight_line(land, poses, camera.lens, subject)
     else return Photo { verdict: :hidden, points: 0 }
-  if wrapped(line.bearing - camera.heading).abs() > camera.field_of_view / 2.0 {
+  if wrapped(line.bearing - wrapped(camera.heading)).abs() > camera.field_of_view / 2.0 {
     return Photo { verdict: :out_of_frame, points: 0 }
   }
 
