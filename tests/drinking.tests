@@ -1,4 +1,6 @@
+import /src/fixtures { zebra }
 import /src/space { distance, point, unit }
+import /src/species { Temperament }
 import /waterhole { NewHerd }
 import ./scenes { have_drunk, home, plain, plain_with, pool, thirsty_herd, time_until, with_herd }
 
@@ -75,4 +77,14 @@ test "a herd spreads out along the bank, and faces the water" {
     expect drinkers.count(other => distance(pose.at, other.at) < 1.5) == 1
     expect distance(pose.at + unit(pose.heading), pool) < 23.0
   }
+}
+
+test "an animal walks at its species' speed, and gets its drink" {
+  var scene = plain()
+  walk_speed = F64(each(1..=40))
+  species = scene.add_species(Temperament { ..zebra, walk_speed, run_speed: 40.0 })
+  _ = scene.add_herd(NewHerd { ..thirsty_herd, species, adults: 1 })
+  scene.advance(1.0)
+  expect scene.poses()[0].speed.is_near(walk_speed, 1e-6)
+  expect time_until(edit scene, have_drunk) is not none
 }
