@@ -306,8 +306,9 @@ fn Adult.walk(edit self, around: Surroundings, goal: Point) {
   @activity = :walking
   speed = @species.temperament.walk_speed
   ahead = direction(@at(), goal)
-  swerved = toward(@at(), @at() + ahead + around.nudge * 0.7, speed)
-  can_swerve = distance(@at(), goal) > 1.0
+  reach = max(@stride(), 1.0)
+  swerved = toward(@at(), @at() + (ahead + around.nudge * 0.7) * reach, speed)
+  can_swerve = distance(@at(), goal) > reach
     and (around.nudge.length() == 0.0 or around.land.can_walk(swerved, goal))
     and around.land.can_walk(@at(), swerved)
 
