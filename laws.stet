@@ -71,6 +71,40 @@ proof fn unnoticed_tick(scene: Scene, vehicle: Vehicle) {
   }
 }
 
+// Whether an adult can see, or hear, an animal of some species that has its head at a viewpoint.
+spec fn perceives(land: Terrain, adult: Adult, species: Int, head: Viewpoint) -> Bool {
+  senses = adult.senses()
+  metres = distance(senses.eye.at, head.at)
+  (metres <= senses.sight_range and land.is_clear(senses.eye, head))
+    or (species == adult.species_id and metres <= senses.hearing_range)
+}
+
+spec fn only_calms_down(before: Adult, after: Adult) -> Bool {
+  after.nerves.unease == max(before.nerves.unease - before.species.nerves.slow, 0)
+    and after.nerves.run_ticks == max(before.nerves.run_ticks - 1, 0)
+}
+
+// Without the vehicle, an adult only calms down, unless it can see or hear another that's alarmed.
+spec fn needs_a_source(land: Terrain, before: [Adult], index: Int, now: Adult) -> Bool {
+  before.get(index) is some(was)
+    and (only_calms_down(was, now) or any source, other in before {
+      source != index
+        and other.nerves.stance != :at_ease
+        and perceives(land, was, other.species_id, other.senses().eye)
+    })
+}
+
+// An adult that can't see or hear the vehicle is alarmed only by others that it can see or hear,
+// whoever else has noticed the vehicle.
+pub proof fn each_goes_by_its_own_senses(scene: Scene, vehicle: Vehicle, index: Int) {
+  require 0 <= index < scene.adults.size
+
+  claim if ticked(scene, vehicle) is some(next)
+      and not scene.adults[index].senses().can_notice(scene.land, vehicle) {
+    needs_a_source(scene.land, scene.adults, index, next.adults[index])
+  }
+}
+
 spec fn stays_at_ease(scene: Scene, vehicle: Vehicle?, ticks: Int, index: Int) -> Bool {
   every done in 1..=ticks {
     if after_ticks(scene, vehicle, done) is some(now) {

@@ -17,7 +17,7 @@ import ./src/problem { Problem }
 import ./src/regroup { rejoin_met, split_scattered }
 import ./src/report { HerdReport, account_for, reports_on }
 import ./src/senses { Sighting, Vehicle }
-import ./src/space { Point, Viewpoint }
+import ./src/space { Point, Viewpoint, distance }
 import ./src/species { Species, Temperament }
 import ./src/terrain { Cell, Terrain }
 import ./src/ticker { Ticker }
@@ -157,6 +157,12 @@ fn Scene.step(edit self, sightings: [Sighting?]) {
     alarm_dies_down(old @adults, @adults)
   }
 
+  claim every index, adult in @adults {
+    if index < sightings.size and sightings[index] is none {
+      needs_a_source(old @land, old @adults, index, adult)
+    }
+  }
+
   claim every index, adult in @adults { is_spared_if_at_ease((old @adults)[index], adult) }
 
   spread_alarm(@land, edit @adults, sightings)
@@ -173,6 +179,12 @@ fn spread_alarm(land: Terrain, edit adults: [Adult], sightings: [Sighting?]) {
   }
 
   claim every index, adult in adults {
+    if index < sightings.size and sightings[index] is none {
+      needs_a_source(land, old adults, index, adult)
+    }
+  }
+
+  claim every index, adult in adults {
     identical(adult.loss, (old adults)[index].loss)
       and identical(adult.family, (old adults)[index].family)
   }
@@ -182,6 +194,13 @@ fn spread_alarm(land: Terrain, edit adults: [Adult], sightings: [Sighting?]) {
   for index, adult in adults {
     invariant every signal in signals {
       0 <= signal.source < adults.size and is_shown_by(signal.shown, adults[signal.source].nerves)
+    }
+
+    invariant every signal in signals {
+      source = adults[signal.source]
+      source.nerves.stance != :at_ease
+        and signal.species == source.species_id
+        and identical(signal.head, source.senses().eye)
     }
 
     if adult.signal(index) is some(signal) { signals.push(signal) }
@@ -196,6 +215,10 @@ fn spread_alarm(land: Terrain, edit adults: [Adult], sightings: [Sighting?]) {
     // So alarm that's only borrowed can't grow as it's passed along the list.
     invariant every done in 0..index {
       sightings[done] is not none or settles(before, done, adults[done])
+    }
+
+    invariant every done in 0..index {
+      sightings[done] is not none or needs_a_source(land, before, done, adults[done])
     }
 
     borrowed = borrow(land, adults[index].onlooker(index), signals)
@@ -253,6 +276,7 @@ fn move_herds(
 // Returns every animal's pose, as of the last tick.
 export fn Scene.poses(self) -> List<Pose> {
   claim calves_are_with_mothers(result)
+  claim result.size == first_id(@adults, @adults.size)
 
   poses_of(@land, @adults)
 }

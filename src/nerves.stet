@@ -59,6 +59,8 @@ pub type Nerves {
 }
   claim (@stance == :fleeing) == (@run_ticks > 0)
   claim @stance is :at_ease | :fleeing or @unease > 10 * percent
+  // However thirsty it is, it can't be at ease until half of a panic has worn off.
+  claim @stance != :at_ease or @unease <= 50 * percent
 
 pub fn Nerves.calm() -> Nerves { Nerves {} }
 
