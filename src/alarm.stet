@@ -62,7 +62,6 @@ pub fn borrow(land: Terrain, onlooker: Onlooker, signals: [Signal]) -> Cue? {
     // The sight line comes last, since it costs the most.
     if is_stronger(cue, strongest)
         and (onlooker.hears(signal) or land.is_clear(onlooker.senses.eye, signal.head)) {
-      prove is_borrowed_from(land, onlooker, cue, signal)
       strongest = cue
     }
   }
