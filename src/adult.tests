@@ -1,0 +1,34 @@
+import random
+import ./fixtures { drawn, zebra }
+import ./space { point }
+
+// Returns whether a thirsty adult drinks and gets home again, while its neighbours keep crowding it
+// the same way.
+fn makes_its_trip(land: Terrain, bank: Bank, home: Point, nudge: Point) -> Bool {
+  var rng = random.new(1)
+  (species, pasture) = (Species.new(zebra), Pasture.new(land, home, 1))
+  var adult = Adult {
+    herd: 0,
+    origin: 0,
+    species_id: 0,
+    species,
+    family: new_family(land, species, home, 0, edit rng),
+    thirst: 0,
+    wants_water: true,
+    spot: home,
+    graze_time: 1m,
+  }
+
+  for _ in 0..10m / tick {
+    adult.place = adult.place_to_drink(land, bank, [])
+    adult.act(Surroundings { land, bank, pasture, is_herd_after_water: false, nudge }, edit rng)
+    if adult.activity == :grazing { return true }
+  }
+
+  false
+}
+
+test "an animal that's crowded at the mouth of a gully still gets out of it" {
+  land = drawn(2.0, ["......", "#..###", "....#.", "....#~", "#....."])
+  expect makes_its_trip(land, Bank.new(land), point(7.0, 1.0), point(1.0, 0.0))
+}
