@@ -1,6 +1,7 @@
 import random
 import ./fixtures { drawn, zebra }
 import ./space { point }
+import /tests/rough { anywhere, rough_terrain }
 
 // Returns whether a thirsty adult drinks and gets home again, while its neighbours keep crowding it
 // the same way.
@@ -32,3 +33,20 @@ test "an animal that's crowded at the mouth of a gully still gets out of it" {
   land = drawn(2.0, ["......", "#..###", "....#.", "....#~", "#....."])
   expect makes_its_trip(land, Bank.new(land), point(7.0, 1.0), point(1.0, 0.0))
 }
+
+fn check_crowded_trips(seed: Int) {
+  var rng = random.new(seed)
+  land = rough_terrain(edit rng)
+  bank = Bank.new(land)
+  for _ in 0..10 {
+    home = anywhere(edit rng, land)
+    if bank.route.metres_left(land, home) is none { continue }
+    expect makes_its_trip(land, bank, home, unit(rng.float() * tau) * min(rng.float() * 2.0, 1.0))
+  }
+}
+
+test "no crowding keeps an animal from the water, or from its home" (seed: Int) {
+  check_crowded_trips(seed)
+}
+
+test "crowding doesn't trap it between two ways" { check_crowded_trips(35_325_207_374) }
