@@ -260,8 +260,8 @@ fn Adult.escape(edit self, around: Surroundings, activity: Activity, speed: F64)
 fn Adult.seek_water(edit self, around: Surroundings) {
   if @is_lookout() and @metres_to_drink(around, @at()) < waiting_distance { return @rest(around) }
 
-  place = @place else return @walk(around, around.bank.route.waypoint(around.land, @at()))
-  if @at() != place.at { return @walk(around, place.at) }
+  place = @place else return @walk(around, from => around.bank.route.waypoint(around.land, from))
+  if @at() != place.at { return @walk(around, _ => place.at) }
   @activity = :drinking
   @move(around, @at(), place.facing)
 }
@@ -269,16 +269,14 @@ fn Adult.seek_water(edit self, around: Surroundings) {
 // It makes room at the water for the others.
 fn Adult.wait_for_herd(edit self, around: Surroundings) {
   if @metres_to_drink(around, @at()) < waiting_distance and not @is_at_spot() {
-    @walk(around, around.pasture.waypoint(around.land, @at(), @spot))
+    @walk_to_spot(around)
   } else {
     @rest(around)
   }
 }
 
 fn Adult.graze(edit self, around: Surroundings, edit rng: Rng) {
-  if not @is_at_spot() {
-    return @walk(around, around.pasture.waypoint(around.land, @at(), @spot))
-  }
+  if not @is_at_spot() { return @walk_to_spot(around) }
 
   @rest(around)
   @graze_time -= tick
@@ -286,6 +284,11 @@ fn Adult.graze(edit self, around: Surroundings, edit rng: Rng) {
     @spot = around.pasture.any_spot(around.land, edit rng)
     @graze_time = any_graze_time(edit rng)
   }
+}
+
+fn Adult.walk_to_spot(edit self, around: Surroundings) {
+  spot = @spot
+  @walk(around, from => around.pasture.waypoint(around.land, from, spot))
 }
 
 // It has to come close to begin grazing, but can then be nudged aside without walking back.
@@ -302,15 +305,20 @@ fn Adult.metres_to_shore(self, land: Terrain, bank: Bank) -> F64 {
 fn Adult.stride(self) -> F64 { @species.temperament.walk_speed * tick_seconds }
 
 // It swerves round its neighbours where there's room, but they never stop it from arriving.
-fn Adult.walk(edit self, around: Surroundings, goal: Point) {
+fn Adult.walk(edit self, around: Surroundings, goal_from: fn(Point) -> Point) {
   @activity = :walking
+  goal = goal_from(@at())
   speed = @species.temperament.walk_speed
   ahead = direction(@at(), goal)
   reach = max(@stride(), 1.0)
   swerved = toward(@at(), @at() + (ahead + around.nudge * 0.7) * reach, speed)
+
+  // If a swerve ended where its way leads back, the next step could undo it, again and again.
   can_swerve = distance(@at(), goal) > reach
-    and (around.nudge.length() == 0.0 or around.land.can_walk(swerved, goal))
     and around.land.can_walk(@at(), swerved)
+    and (around.nudge.length() == 0.0
+      or (around.land.can_walk(swerved, goal)
+        and (swerved - @at()).dot(goal_from(swerved) - swerved) > 0.0))
 
   to = if can_swerve { swerved } else { toward(@at(), goal, speed) }
   @move(around, to, to - @at())
