@@ -1,12 +1,14 @@
-// Keeps the figures for the two open questions in NOTES.md, where the charge isn't the delay.
-// README.md quotes them.
+// Keeps the cases for the open questions in NOTES.md. README.md quotes their figures.
 
 import /src/fixtures { bandback, cell_for }
 import /src/level { tick_seconds }
 import /src/senses { Vehicle }
+import /src/space { point }
 import /src/species { Temperament }
 import /waterhole { NewHerd, Scene }
-import ./scenes { herd_ids, home, idling, plain, ticks_in, total_lost }
+import ./scenes {
+  have_drunk, herd_ids, home, idling, plain, speeding, ticks_in, time_until, total_lost,
+}
 
 fn bandbacks(take scene: Scene, adults: u16, watch_time: F64 = bandback.watch_time) -> Scene {
   species = scene.add_species(Temperament { ..bandback, watch_time })
@@ -58,6 +60,54 @@ test "the walk back within a wide cell by the water, or along its bank, isn't ch
   scene = bandbacks(Scene.new(15, 15, 40.0, cells, 1), 1)
   (delay, lost) = delay_and_loss(scene, each(idling(440.0, 300.0), idling(399.0, 340.0)))
   expect delay.is_near(47.0, 0.1) and lost.is_near(29.6, 0.1)
+}
+
+// The water is east of x = 400.
+fn river() -> Scene {
+  cells = List.filled_by(150 * 150, index => cell_for(if index % 150 >= 100 { '~' } else { '.' }))
+  Scene.new(150, 150, 4.0, cells, 1)
+}
+
+test "a chase along a straight bank is charged a fraction of its delay, even on narrow cells" {
+  var alone = bandbacks(river(), 1)
+  alone.advance(120.0)
+  var chased = copy alone
+  for ticks in 0..ticks_in(20s) {
+    chased.advance(tick_seconds, speeding(399.6, 260.0 + F64(ticks) * 0.5))
+  }
+
+  delay = 20.0 + finish_drink(edit chased, none) - finish_drink(edit alone, none)
+  expect delay.is_near(241.4, 0.1) and total_lost(chased).is_near(62.4, 0.1)
+}
+
+test "on wide cells, a walk back that goes another way round the rocks can be overcharged" {
+  rows = ["..#...##", "##..#...", "#....#..", "##.#.~#.", "......##"]
+  var alone = Scene.new(8, 5, 40.0, rows.flat_map(row => row.bytes.map(cell_for)), 1)
+  species = alone.add_species(bandback)
+  _ = alone.add_herd(NewHerd {
+    species,
+    home: point(304.0, 124.0),
+    adults: 1,
+    calves: 0,
+    thirst: 1.0,
+  })
+
+  var chased = copy alone
+  chased.advance(2.0, idling(290.0, 114.0))
+  delay = 2.0 + finish_drink(edit chased, none) - finish_drink(edit alone, none)
+  expect delay.is_near(59.15, 0.1) and total_lost(chased).is_near(67.85, 0.1)
+}
+
+test "a tall mother's calf never reaches the water, though its thirst falls with hers" {
+  var scene = river()
+  species = scene.add_species(Temperament { ..bandback, height: 4.8 })
+  _ = scene.add_herd(NewHerd { species, home, adults: 1, calves: 1, thirst: 0.8 })
+  time = time_until(edit scene, poses => {
+    expect poses[1].activity != :drinking
+    have_drunk(poses)
+  })
+
+  expect time is not none
 }
 
 test "a herd that straddles two very wide cells parts on its way to the water" {
