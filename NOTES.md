@@ -1,13 +1,22 @@
 # Notes
 
 ## Open questions
-The owner has asked for the figures to stay as they are in both. README.md gives them as limits.
+The owner has asked for the figures to stay as they are in the first two. tests/limits.tests has a
+case for each.
 - **Should a lookout's staring be charged while it's waiting its turn at the water?** It is, and so is
   walking back in that time. But it wouldn't have been drinking, so this can break rule 7. A pair of
   the demo's bandbacks drank 4 s later and lost 17 s each. With two-minute watches, they drank on
   time and lost 18 s each.
 - **Should the walk back within a cell by the water, or along the bank, be charged?** It isn't,
-  where no ground was gained. That favours the trainee, and by more on a map with wide cells.
+  where no ground was gained. That favours the trainee, and by a lot on any map: a 20 s chase along
+  a straight bank of 4 m cells delays a bandback by 241 s, and is charged as 62 s.
+- **Should animals take a truer way over wide cells?** They walk from centre to centre, which isn't
+  always the shortest way, and that can break rule 7. Among rocks on 40 m cells, a delay of 59 s is
+  charged as 68 s. On 100 m cells, a herd can part on open ground with no vehicle there. A truer way
+  would change how all animals move. The alternative is to keep to cells of a few metres.
+- **Should a calf step up to the water when its mother drinks?** It keeps to her flank, and is only
+  shown drinking within 0.8 m of the water. Otherwise it grazes, and its picture is worth 70 and not
+  100, though its thirst falls with hers. Three of the demo's eight calves hardly drink at all.
 
 ## Rules that must always hold
 1. Animals react only to what they can see or hear.
@@ -31,12 +40,14 @@ Senses
 - With its head down, an animal sees from a third of its height, and a third as far.
 - A vehicle is heard at 4% of the hearing range when parked, 10 to 30% when coasting, 40% when idling
   and 50 to 100% when driven. Its speed is what the game says, and isn't worked out from its moves.
+  Under 0.1 m/s, it counts as standing still.
 - Animals run at their flight distance from a creeping vehicle, and at up to 1.6 times that from a
   fast one. It's 0.85 times for an idling one, and 0.7 falling to 0.25 as they get used to a parked
   one. Unease begins four times as far out. A vehicle that's only heard can come a quarter closer.
 - An animal forgets that it was used to the vehicle as soon as it notices the engine or any movement.
 - Mothers want a quarter more room. A calf shares its mother's senses, unease and thirst.
-- Herd mates always know where each other are, and whether they're going to drink.
+- Herd mates always know where each other are, and whether they're going to drink. Any adult knows
+  which places on the bank others have picked.
 
 Alarm
 - An animal stops to stare once its unease is over 0.15, or over 0.5 if it's parched. It walks away
@@ -46,15 +57,17 @@ Alarm
 - Alarm passes on at 90% within a species, and at that times `trust` between species. It fades over
   the outer half of the sight range. A snort carries 40 m through cover, within a species.
 - Staring makes others stare, and only running makes them run. One that can't tell where the vehicle
-  is runs the way that the other does.
-- Animals don't wade, leave the map or collide with the vehicle. One that's cornered stands at bay,
-  and still counts as fleeing.
+  is runs the way that the other does. It keeps running while it can see or hear any run that would
+  have started it.
+- Animals don't wade or leave the map, and the vehicle doesn't block their way. One that's cornered
+  stands at bay, and still counts as fleeing.
 
 Herds
 - A herd sets out for the nearest water at a mean thirst of 0.6, and goes home when all have drunk.
-  It doesn't look for another bank if the vehicle is in its way.
+  It doesn't look for another bank if the vehicle is in its way. An adult that has picked its place
+  goes back to it from any distance, even past other water, as long as it has a straight way there.
 - A herd of two or more adults has one lookout, who doesn't eat or drink. Those who have drunk
-  relieve those who haven't.
+  relieve those who haven't. Those who aren't drinking wait about 8 m from the water.
 - A herd splits at a gap of over 40 m, even round a rock. The largest part keeps the id. Parts join
   again when they're at ease within 20 m, under the older id. Herds that were added apart never join.
 
@@ -71,7 +84,8 @@ Lost time
 Photographs
 - Drinking is worth 100, other natural behaviour 70 and staring 30. That's scaled down by unease, by
   the share of head, body and legs that's hidden, and if the subject's height is under a quarter of
-  the picture's width or more than all of it. Only the camera's heading is judged, not its tilt.
+  the picture's width or more than all of it, by its distance through the air. Only the camera's
+  heading is judged, not its tilt.
 - Other animals block the camera's view, but not each other's.
 - The same picture earns the same again. The game decides how pictures add up to a score.
 

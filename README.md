@@ -72,12 +72,13 @@ details of how animals behave.
 
 hosts/c/migration.c times a crowded scene. A tick of 50 ms took about 0.2 ms with 120 animals, 2 ms
 with 600 and 19 ms with 2,400, and grows with the square of their number. Adding a herd finds its
-way home from every cell, which took 0.1 s on a map of 500 by 500.
+way home from every cell, which took 0.1 s on a map of 500 by 500. A scene keeps 32 bytes for each
+metre of shore.
 
 ## Lost drinking time
 It's the delay that the vehicle caused each adult on its trips to the water. Ground that an animal
 is pushed over toward the water is ground that it needn't walk, so that time isn't lost. A debrief
-has four limits to allow for:
+has five limits to allow for:
 - A herd that hasn't yet set out loses nothing, however far it's chased.
 - Time that has been counted is never given back. A herd that's held up and then chased to the water
   may drink on time, and still have lost the time that it was held up for.
@@ -86,8 +87,12 @@ has four limits to allow for:
   demo's bandbacks finish about 4 s later each, and are charged 17 s each. With two-minute watches
   they finish on time, and are charged 18 s each.
 - The walk back within a cell by the water, or along the bank, isn't charged where no ground was
-  gained. That favours the trainee, most of all with wide cells. In one test with cells of 40 m, a
-  delay of 47 s is charged as 30 s.
+  gained. Pools that are within about 50 m of each other count as one bank. That favours the trainee.
+  In one test with cells of 40 m, a delay of 47 s is charged as 30 s. With cells of 4 m, a chase along
+  a straight bank delays an animal by 241 s, and is charged as 62 s.
+- Animals find their way by the cells' centres, so a walk back by another way can be overcharged, and
+  by more with wide cells. In one test among rocks, with cells of 40 m, a delay of 59 s is charged as
+  68 s. Keep cells to a few metres.
 
 ## What's proved
 The proofs are about calls that return. Indexes and sums that aren't proved safe are checked at run
@@ -100,6 +105,8 @@ Seeing and hearing
   borrows alarm only from another that it can see, or one of its own species within its hearing
   range, and at no more than 90% of what that one shows. How far each kind of driving carries, and
   which height and ranges an animal goes by, with its head up or down, are only tested.
+- In a tick, an adult that notices neither the vehicle nor an alarmed animal only calms down, whoever
+  else has noticed the vehicle.
 - A line is clear only if it's above the ground and cover all the way, and it is clear if it's above
   them. The proof leaves open what's within a ten-thousandth of a cell's width from a cell's edge,
   and a line that changes column or row while moving under a billionth of a cell that way. Corners,
@@ -109,22 +116,26 @@ Alarm and calm
 - In a tick, an adult's unease falls by at most its species' slow pace, which is less than the quick
   pace that it can rise at. Turning two times into those paces is right to within a step. That
   the times are `calm_time` and `alarm_time` is only tested.
+- An adult is never at ease while its unease is over 0.5.
+- Of the alarms that an adult can see or hear, it takes one that's enough to make it run, if any is.
+  What each animal shows, and how distance and trust weaken that, are only tested.
 - In a tick with no vehicle, alarm dies down, however animals pass it round. So within one long
   advance, everyone has stopped running after six seconds. They're all at ease, with no unease left,
   once there has then been time for full unease to wear off at the slowest species' pace, or five
   seconds if that's longer.
 
 Calves
-- Every calf's pose names an adult as its mother, and is in that adult's herd. No advance adds a calf
-  to a mother or takes one from her.
+- There are as many poses as animals. Every calf's pose names an adult as its mother, and is in that
+  adult's herd. No advance adds a calf to a mother or takes one from her.
 - That a calf is within 5 m of its mother is checked on every move. It's proved that no move skips
   the check, and that the poses keep that distance.
 
 Photographs
 - A photograph earns nothing if its subject is an adult that's running or walking away, or that
-  adult's calf, and no other subject is counted as fleeing. A fright makes an adult run, whether it's
-  its own or borrowed. How near the vehicle must come to frighten it, and when it walks away, are
-  only tested.
+  adult's calf, and no other subject is counted as fleeing. A fright that reaches an adult's nerves
+  makes it run once its unease is 0.7, whether it's its own or borrowed. That each fright is handed
+  to its nerves, how near the vehicle must come to frighten it, and when it walks away, are only
+  tested.
 
 Lost time
 - An adult that has been at ease in every tick since it was added has lost nothing, wherever the
@@ -150,9 +161,11 @@ which parts of an animal the camera sees and what other animals hide, and how ma
 picture gets. The rules are also tried on generated terrain with odd species. test/hosts.sh builds
 and runs the programs in hosts/c.
 
-That the charge matches the real delay is only tested, on open ground with cells of 4 m:
+That the charge matches the real delay is only tested, on open ground, and with cells of 4 m where no
+size is given:
 - On generated drives, a lone adult's loss is never more than 3 s over the furthest that it has really
-  been behind.
+  been behind. That's also tried near one pool, on cells of 30 to 80 m.
+- When a lone adult is chased toward a second pool, its loss is at most 3 s under its delay.
 - In generated herds that take turns on watch, and get one visit of up to 40 s, each adult is compared
   with itself in an undisturbed herd. The same bound holds, apart from time that it would have spent
   waiting its turn at the water.
