@@ -162,7 +162,7 @@ fn check_chase(take scene: Scene, offset: Point, stay: Int) -> (F64, F64) {
   (delay, lost)
 }
 
-test "on wide cells too, an adult is charged no more than it was behind" (seed: Int) {
+fn check_wide_chase(seed: Int) {
   var rng = random.new(seed), cells = List.filled(7 * 7, cell_for('.'))
   cells[3 * 7 + 3] = cell_for('~')
   cell_size = F64(rng.between(30, 80))
@@ -174,6 +174,12 @@ test "on wide cells too, an adult is charged no more than it was behind" (seed: 
     rng.below(ticks_in(8s)),
   )
 }
+
+test "on wide cells too, an adult is charged no more than it was behind" (seed: Int) {
+  check_wide_chase(seed)
+}
+
+test "it walks back through the cell at a pool's corner" { check_wide_chase(38_654_705_764) }
 
 test "the walk back over the plain is charged, whatever other water it passes" (seed: Int) {
   // It's at the first of two small pools, or nearly there, and is chased toward the second.
