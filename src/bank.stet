@@ -70,9 +70,10 @@ pub fn Bank.metres_to_drink(self, land: Terrain, from: Point, stride: F64) -> F6
 
 // Returns whether a straight walk goes out across the plain, and not just along the bank.
 pub fn Bank.has_plain_between(self, land: Terrain, from: Point, to: Point) -> Bool {
+  // From a cell at the water's corner, the route can be 1.6 cells long.
+  bank_width = choosing_distance + 1.6 * land.cell_size
   [0.1, 0.3, 0.5, 0.7, 0.9].any(share => {
-    @route.metres_left(land, from + (to - from) * share) is some(metres)
-      and metres > choosing_distance + land.cell_size
+    @route.metres_left(land, from + (to - from) * share) is some(metres) and metres > bank_width
   })
 }
 
