@@ -1,19 +1,10 @@
 # Notes
 
 ## Open questions
-The owner has asked for the figures to stay as they are in the first two. tests/limits.tests has a
-case for each.
-- **Should a lookout's staring be charged while it's waiting its turn at the water?** It is, and so is
-  walking back in that time. But it wouldn't have been drinking, so this can break rule 7. A pair of
-  the demo's bandbacks drank 4 s later and lost 17 s each. With two-minute watches, they drank on
-  time and lost 18 s each.
+tests/limits.tests has a case for each.
 - **Should the walk back within a cell by the water, or along the bank, be charged?** It isn't,
   where no ground was gained. That favours the trainee, and by a lot on any map: a 20 s chase along
   a straight bank of 4 m cells delays a bandback by 241 s, and is charged as 62 s.
-- **Should animals take a truer way over wide cells?** They walk from centre to centre, which isn't
-  always the shortest way, and that can break rule 7. Among rocks on 40 m cells, a delay of 59 s is
-  charged as 68 s. On 100 m cells, a herd can part on open ground with no vehicle there. A truer way
-  would change how all animals move. The alternative is to keep to cells of a few metres.
 - **Should a calf step up to the water when its mother drinks?** It keeps to her flank, and is only
   shown drinking within 0.8 m of the water. Otherwise it grazes, and its picture is worth 70 and not
   100, though its thirst falls with hers. Three of the demo's eight calves hardly drink at all.
@@ -28,7 +19,11 @@ case for each.
    caused, even if the animal drinks its fill later.
 6. A herd that's left alone gets its drink, lookouts included.
 7. A trainee is never charged for more time on a trip than the furthest that the vehicle has put
-   that animal behind.
+   that animal behind. This has two limits, whose cases are in tests/limits.tests:
+   - A lookout is charged for staring, or walking back, in time that it would have spent waiting its
+     turn at the water.
+   - Animals find their way by the cells' centres, so a walk back by another way can be overcharged,
+     and by more with wide cells.
 8. An animal's lost time never falls, and no split or join changes the total.
 9. Herds do the same at any frame rate, given the same vehicle in each tick.
 

@@ -46,7 +46,7 @@ data Comparison {
   // What it has lost while staring, retreating or fleeing.
   held_back: F64 = 0.0,
   // Time that it has spent staring or on the move, when it would only have been waiting on watch.
-  // That can be charged though it puts it no further behind: see the first question in NOTES.md.
+  // That can be charged though it puts it no further behind: see rule 7's limits in NOTES.md.
   off_watch: F64 = 0.0,
 }
 

@@ -1,4 +1,4 @@
-// Keeps the cases for the open questions in NOTES.md. README.md quotes their figures.
+// Keeps the cases for the limits in NOTES.md. README.md quotes their figures.
 
 import /src/fixtures { bandback, cell_for }
 import /src/level { tick_seconds }
