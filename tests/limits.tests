@@ -7,7 +7,7 @@ import /src/space { point }
 import /src/species { Temperament }
 import /waterhole { NewHerd, Scene }
 import ./scenes {
-  have_drunk, herd_ids, home, idling, plain, speeding, ticks_in, time_until, total_lost,
+  have_drunk, herd_ids, home, idling, plain, river, ticks_in, time_until, total_lost,
 }
 
 fn bandbacks(take scene: Scene, adults: u16, watch_time: F64 = bandback.watch_time) -> Scene {
@@ -52,32 +52,6 @@ test "a lookout that stares while it's waiting its turn is charged for that" {
 test "with two-minute watches, a pair can drink on time and still be charged" {
   (delay, lost) = delay_and_loss(bandbacks(plain(), 2, 120.0), idling(380.0, 360.0))
   expect delay.is_near(0.0, 0.1) and lost.is_near(17.75, 0.1)
-}
-
-test "the walk back within a wide cell by the water, or along its bank, isn't charged" {
-  // The water is east of x = 400. The vehicle is straight ahead of the animal, or along the bank.
-  cells = List.filled_by(15 * 15, index => cell_for(if index % 15 >= 10 { '~' } else { '.' }))
-  scene = bandbacks(Scene.new(15, 15, 40.0, cells, 1), 1)
-  (delay, lost) = delay_and_loss(scene, each(idling(440.0, 300.0), idling(399.0, 340.0)))
-  expect delay.is_near(47.0, 0.1) and lost.is_near(29.6, 0.1)
-}
-
-// The water is east of x = 400.
-fn river() -> Scene {
-  cells = List.filled_by(150 * 150, index => cell_for(if index % 150 >= 100 { '~' } else { '.' }))
-  Scene.new(150, 150, 4.0, cells, 1)
-}
-
-test "a chase along a straight bank is charged a fraction of its delay, even on narrow cells" {
-  var alone = bandbacks(river(), 1)
-  alone.advance(120.0)
-  var chased = copy alone
-  for ticks in 0..ticks_in(20s) {
-    chased.advance(tick_seconds, speeding(399.6, 260.0 + F64(ticks) * 0.5))
-  }
-
-  delay = 20.0 + finish_drink(edit chased, none) - finish_drink(edit alone, none)
-  expect delay.is_near(241.4, 0.1) and total_lost(chased).is_near(62.4, 0.1)
 }
 
 test "on wide cells, a walk back that goes another way round the rocks can be overcharged" {

@@ -25,6 +25,16 @@ pub fn plain_with(seed: Int, symbol_at: fn(Point) -> u8) -> Scene {
 
 pub fn plain() -> Scene { plain_with(1, _ => '.') }
 
+// The same plain, with water east of x = 400 in place of the pool, and no species.
+pub fn river(cells_on_a_side: u16 = 150) -> Scene {
+  side = Int(cells_on_a_side)
+  cells = List.filled_by(side * side, index => {
+    cell_for(if index % side >= side * 2 / 3 { '~' } else { '.' })
+  })
+
+  Scene.new(cells_on_a_side, cells_on_a_side, 600.0 / F64(side), cells, 1)
+}
+
 pub const thirsty_herd = NewHerd { species: 0, home, adults: 6, calves: 2, thirst: 0.8 }
 
 pub const grazing_herd = NewHerd { ..thirsty_herd, thirst: 0.0 }

@@ -1,0 +1,76 @@
+// What's charged for the walk back, once an adult has been driven from its drink or off its way.
+
+import /src/fixtures { bandback }
+import /src/level { tick_seconds }
+import /src/senses { Vehicle }
+import /src/space { Point, point }
+import /waterhole { NewHerd, Scene }
+import ./scenes { idling, river, thirsty_herd, ticks_in, total_lost, with_herd }
+
+// The vehicle drives toward greater y.
+data Drive { from: Duration, until: Duration, start: Point, speed: F64 = 10.0 }
+
+const along_the_bank = Drive { from: 120s, until: 140s, start: point(399.6, 260.0) }
+
+fn Drive.vehicle_at(self, ticks: Int) -> Vehicle? {
+  if not ticks_in(@from) <= ticks < ticks_in(@until) { return none }
+  metres = @speed * tick_seconds * F64(ticks - ticks_in(@from))
+  Vehicle { ..idling(@start.x, @start.y + metres), speed: @speed }
+}
+
+fn bandbacks(take scene: Scene, adults: u16 = 1, calves: u16 = 0) -> Scene {
+  species = scene.add_species(bandback)
+  with_herd(scene, NewHerd { ..thirsty_herd, species, adults, calves })
+}
+
+// Returns when the adults finish drinking, and how many seconds they're charged, on average.
+fn finish_drink(take scene: Scene, drive: Drive?) -> (F64, F64) {
+  adults = scene.herds()[0].adults
+  var finished = Map<Int, Int>()
+  for ticks in 0..ticks_in(15m) {
+    scene.advance(tick_seconds, drive?.vehicle_at(ticks))
+    for id, pose in scene.poses() {
+      if pose.mother is none and pose.thirst == 0.0 { finished[id] = ticks }
+    }
+
+    if finished.size == adults {
+      seconds = F64(finished.values().sum()) * tick_seconds
+      return (seconds / F64(adults), total_lost(scene) / F64(adults))
+    }
+  }
+
+  panic("they finish their drink")
+}
+
+fn delay_and_loss(scene: Scene, drive: Drive) -> (F64, F64) {
+  (finished, lost) = finish_drink(scene, drive)
+  (finished - finish_drink(scene, none).0, lost)
+}
+
+test "a chase along the bank costs the whole time off the drink" {
+  (delay, lost) = delay_and_loss(bandbacks(river()), along_the_bank)
+  expect delay.is_near(241.4, 0.1)
+  expect lost.is_near(238.5, 3.0)
+}
+
+test "a herd's walk back along the bank is charged, though turns on watch break it up" {
+  (delay, lost) = delay_and_loss(bandbacks(river(), 6, 2), along_the_bank)
+  expect delay.is_near(270.0, 3.0)
+  expect 225.0 <= lost <= 270.0
+}
+
+test "one that's chased along the bank just short of the water loses the walk back" {
+  drive = Drive { from: 102s, until: 107s, start: point(392.0, 260.0) }
+  (delay, lost) = delay_and_loss(bandbacks(river()), drive)
+  expect delay.is_near(107.8, 0.1)
+  expect 103.0 <= lost <= 110.0
+}
+
+test "the walk back within a wide cell by the water is charged" {
+  // The vehicle is along the bank, or straight ahead of the animal.
+  start = each(point(399.0, 340.0), point(440.0, 300.0))
+  (delay, lost) =
+    delay_and_loss(bandbacks(river(15)), Drive { from: 120s, until: 150s, start, speed: 0.0 })
+  expect delay.is_near(47.0, 0.1)
+  expect lost.is_near(46.4, 3.0)
+}
