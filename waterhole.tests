@@ -11,9 +11,6 @@ import ./tests/scenes { idling, speeding, ticks_in, total_lost }
 // In seconds. The library measures the way by the map's cells.
 const slack = 3.0
 
-// A lookout that's walking back stops 6 m short of the shore's cell, and the rest isn't charged.
-const uncharged_metres = 6.0 + 4.0
-
 // The water is all that's east of x = 200, so ground that's gained shows in a pose's x.
 fn river_herd(edit rng: Rng) -> Scene {
   cells = List.filled_by(60 * 100, index => cell_for(if index % 60 >= 50 { '~' } else { '.' }))
@@ -45,6 +42,10 @@ data Comparison {
   furthest_behind: F64 = 0.0,
   // What it has lost while staring, retreating or fleeing.
   held_back: F64 = 0.0,
+  // Whether it was drinking when the vehicle came.
+  was_drinking: Bool,
+  // If so, the time that it has since spent neither drinking nor standing on watch.
+  off_drink: F64 = 0.0,
   // Time that it has spent staring or on the move, when it would only have been waiting on watch.
   // That can be charged though it puts it no further behind: see rule 7's limits in NOTES.md.
   off_watch: F64 = 0.0,
@@ -56,10 +57,9 @@ fn Comparison.follow(edit self, usual: (Pose, Pose), real: (Pose, Pose)) {
   @furthest_behind = max(@furthest_behind, @usual.done - @real.done)
   if real.1.activity is :alert | :retreating | :fleeing { @held_back += tick_seconds - gained }
 
-  would_be_waiting = usual.1.activity == :watching and not @usual.is_over
-  if would_be_waiting and real.1.activity is not :watching | :drinking {
-    @off_watch += tick_seconds
-  }
+  if real.1.activity is :watching | :drinking { return }
+  if @was_drinking { @off_drink += tick_seconds }
+  if usual.1.activity == :watching and not @usual.is_over { @off_watch += tick_seconds }
 }
 
 // The vehicle comes while they're on their way or at the water, and stays for up to 40 s.
@@ -73,7 +73,7 @@ fn compare_trips(seed: Int) -> List<Comparison> {
   var visited = copy alone
   var comparisons = alone.adults.map(adult => {
     trip = Trip { is_over: not adult.wants_water }
-    Comparison { usual: trip, real: trip }
+    Comparison { usual: trip, real: trip, was_drinking: adult.activity == :drinking }
   })
 
   for ticks in 0..ticks_in(20m) {
@@ -88,9 +88,7 @@ fn compare_trips(seed: Int) -> List<Comparison> {
 
       lost = visited.adults[id].loss.total().float_seconds()
       expect lost <= adult.furthest_behind + adult.off_watch + slack
-      if adult.real.is_over {
-        expect lost >= adult.held_back - uncharged_metres / bandback.walk_speed
-      }
+      if adult.real.is_over { expect lost >= max(adult.held_back, adult.off_drink) - slack }
     }
 
     if comparisons.all(adult => adult.real.is_over) { return comparisons }

@@ -70,8 +70,7 @@ fn check_trip(edit scene: Scene, walk_speed: F64, pushes: [Push]) {
   while scene.poses()[0].thirst < 0.6 { scene.advance(tick_seconds) }
   lost_before = total_lost(scene)
 
-  // An animal that's pushed along the bank walks back to the place that it had picked, which isn't
-  // charged for. So `held_back` leaves out any time that's wasted while it walks.
+  // `held_back` leaves out any time that's wasted while it walks.
   var lost = 0.0, behind = 0.0, furthest_behind = 0.0, held_back = 0.0
   for ticks in 0..ticks_in(20m) {
     from = scene.poses()[0].at
@@ -87,7 +86,7 @@ fn check_trip(edit scene: Scene, walk_speed: F64, pushes: [Push]) {
     expect lost <= furthest_behind + slack
     if pose.thirst == 0.0 {
       // At the pool's corners, the way goes by a cell's centre, and can seem a cell longer.
-      expect lost >= held_back - slack - cell_size / walk_speed
+      expect lost >= max(held_back, behind) - slack - cell_size / walk_speed
       return
     }
   }

@@ -177,6 +177,6 @@ test "one that's chased past other water loses the walk back" {
   away = Drive { from: 40s, until: 50s, start: point(415.0, 294.5), speed: -10.0 }
   (delay, lost) = delay_and_loss(bandbacks(ponds, home_x: 350.0), [away])
 
-  // The rest is the walk across the pool's own shore cell, and 2 s to drink off the extra thirst.
-  expect delay.is_near(161.0, 1.0) and lost.is_near(156.5, 1.0)
+  // The rest is 2 s to drink off the extra thirst.
+  expect delay.is_near(161.0, 1.0) and lost.is_near(159.0, 1.0)
 }

@@ -46,13 +46,14 @@ pub fn with_herd(take scene: Scene, herd: NewHerd = thirsty_herd) -> Scene {
 
 pub fn ticks_in(time: Duration) -> Int { time.micros() / tick.micros() }
 
-// Returns how long it took for the poses to pass a test, or none if they didn't in ten minutes.
+// Returns how long it took for the poses to pass a test, or none if they didn't in time.
 pub fn time_until(
   edit scene: Scene,
   is_done: fn([Pose]) -> Bool,
   vehicle: Vehicle? = none,
+  limit: Duration = 10m,
 ) -> Duration? {
-  for ticks in 0..ticks_in(10m) {
+  for ticks in 0..ticks_in(limit) {
     if is_done(scene.poses()) { return tick * ticks }
     scene.advance(tick_seconds, vehicle)
   }

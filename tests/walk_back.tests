@@ -1,11 +1,16 @@
 // What's charged for the walk back, once an adult has been driven from its drink or off its way.
 
-import /src/fixtures { bandback }
+import math { tau }
+import random { Rng }
+import /src/fixtures { bandback, cell_for }
 import /src/level { tick_seconds }
 import /src/senses { Vehicle }
-import /src/space { Point, point }
+import /src/space { Point, distance, point, unit }
+import /src/species { Temperament }
+import /src/terrain { Terrain }
 import /waterhole { NewHerd, Scene }
-import ./scenes { idling, river, thirsty_herd, ticks_in, total_lost, with_herd }
+import ./rough { pick }
+import ./scenes { idling, river, thirsty_herd, ticks_in, time_until, total_lost, with_herd }
 
 // The vehicle drives toward greater y.
 data Drive { from: Duration, until: Duration, start: Point, speed: F64 = 10.0 }
@@ -73,4 +78,54 @@ test "the walk back within a wide cell by the water is charged" {
     delay_and_loss(bandbacks(river(15)), Drive { from: 120s, until: 150s, start, speed: 0.0 })
   expect delay.is_near(47.0, 0.1)
   expect lost.is_near(46.4, 3.0)
+}
+
+// It's at least 160 m square, with a river, a round pool or two pools, and is dry west of x = 80.
+fn open_ground(edit rng: Rng) -> Terrain {
+  (cell_size, side) = pick(edit rng, [(4.0, 40), (10.0, 16), (40.0, 5), (80.0, 3)])
+  layouts: List<List<(Point, F64)>> = [
+    [(point(1080.0, 100.0), 1000.0)],
+    [(point(120.0, 100.0), 30.0)],
+    [(point(110.0, 110.0), 20.0), (point(110.0, 20.0), 12.0)],
+  ]
+
+  pools = pick(edit rng, layouts)
+  cells = List.filled_by(side * side, index => {
+    at = point(F64(index % side) + 0.5, F64(index / side) + 0.5) * cell_size
+    cell_for(if pools.any(((centre, radius)) => distance(at, centre) < radius) { '~' } else { '.' })
+  })
+
+  Terrain.new(u16(side), u16(side), cell_size, cells)
+}
+
+test "a lone adult that's driven from its drink is charged until it drinks again" (seed: Int) {
+  var rng = random.new(seed)
+  land = open_ground(edit rng)
+  var scene = Scene.new(land.columns, land.rows, land.cell_size, land.cells, seed)
+  species = scene.add_species(Temperament {
+    ..bandback,
+    walk_speed: pick(edit rng, [0.4, 1.4, 5.0]),
+    run_speed: pick(edit rng, [10.0, 40.0]),
+    alarm_time: pick(edit rng, [0.05, 2.0]),
+    calm_time: 10.0,
+  })
+
+  calves = u16(rng.below(3))
+  _ = scene.add_herd(NewHerd { species, home: point(70.0, 100.0), adults: 1, calves, thirst: 1.0 })
+  expect time_until(edit scene, poses => poses[0].thirst < 0.95) is not none
+
+  // The vehicle comes at it from one side, and then from another.
+  var off_drink = 0.0
+  for _ in 0..2 {
+    offset = unit(rng.float() * tau) * F64(rng.between(5, 40))
+    for _ in 0..rng.below(ticks_in(8s)) {
+      at = scene.poses()[0].at + offset
+      scene.advance(tick_seconds, if land.contains(at) { some(idling(at.x, at.y)) } else { none })
+      if scene.poses()[0].activity != :drinking { off_drink += tick_seconds }
+    }
+  }
+
+  rest = time_until(edit scene, poses => poses[0].activity == :drinking, limit: 30m)
+    else panic("it comes back")
+  expect total_lost(scene).is_near(off_drink + rest.float_seconds(), 3.0)
 }
