@@ -2,9 +2,6 @@
 
 ## Open questions
 tests/limits.tests has a case for each.
-- **Should the walk back within a cell by the water, or along the bank, be charged?** It isn't,
-  where no ground was gained. That favours the trainee, and by a lot on any map: a 20 s chase along
-  a straight bank of 4 m cells delays a bandback by 241 s, and is charged as 62 s.
 - **Should a calf step up to the water when its mother drinks?** It keeps to her flank, and is only
   shown drinking within 0.8 m of the water. Otherwise it grazes, and its picture is worth 70 and not
   100, though its thirst falls with hers. Three of the demo's eight calves hardly drink at all.
@@ -68,13 +65,18 @@ Herds
 
 Lost time
 - An adult that's on a trip to the water falls behind while it's staring, retreating or fleeing, and
-  then while it walks back to where it was. What it loses on the trip is the furthest that it has
-  fallen behind, and that follows it from herd to herd.
+  then while it walks back, until it's as near to its drink as it had been. What it loses on the trip
+  is the furthest that it has fallen behind, and that follows it from herd to herd.
+- Its drink is at the place that it has picked, or at the nearest water while it has none. Standing
+  on watch partway back is free, and the rest of the walk is still charged. If a crowd made it
+  pick a place past the nearest water, that extra way is free.
 - Ground that it gains toward the water while it's retreating or fleeing makes up the time that
   walking it would have taken, by the way on foot. That's set against its later hold-ups on the same
-  trip, and never passes to another adult or to a later trip.
-- An adult that has lost two minutes on a trip gives up if its thirst is under 0.4. It then falls
-  behind by the time that it would still have drunk, so any saving is set against that too.
+  trip, and never passes to another adult or to a later trip. If that ground brought it no nearer to
+  its place, the walk back is charged for as much longer.
+- An adult that has lost two minutes on a trip, walks back included, gives up if it's held up with
+  its thirst under 0.4. It then falls behind by the time that it would still have drunk, so any
+  saving is set against that too.
 
 Photographs
 - Drinking is worth 100, other natural behaviour 70 and staring 30. That's scaled down by unease, by

@@ -76,9 +76,10 @@ way home from every cell, which took 0.1 s on a map of 500 by 500. A scene keeps
 metre of shore.
 
 ## Lost drinking time
-It's the delay that the vehicle caused each adult on its trips to the water. Ground that an animal
-is pushed over toward the water is ground that it needn't walk, so that time isn't lost. A debrief
-has five limits to allow for:
+It's the delay that the vehicle caused each adult on its trips to the water. That includes the walk
+back, over the plain or along the bank, until it's as near to its drink as it had been. Ground that an
+animal is pushed over toward the water is ground that it needn't walk, so that time isn't lost. A
+debrief has four limits to allow for:
 - A herd that hasn't yet set out loses nothing, however far it's chased.
 - Time that has been counted is never given back. A herd that's held up and then chased to the water
   may drink on time, and still have lost the time that it was held up for.
@@ -86,10 +87,6 @@ has five limits to allow for:
   turn at the water. So a herd can be charged more than it was delayed. In one test, two of the
   demo's bandbacks finish about 4 s later each, and are charged 17 s each. With two-minute watches
   they finish on time, and are charged 18 s each.
-- The walk back within a cell by the water, or along the bank, isn't charged where no ground was
-  gained. Pools that are within about 50 m of each other count as one bank. That favours the trainee.
-  In one test with cells of 40 m, a delay of 47 s is charged as 30 s. With cells of 4 m, a chase along
-  a straight bank delays an animal by 241 s, and is charged as 62 s.
 - Animals find their way by the cells' centres, so a walk back by another way can be overcharged, and
   by more with wide cells. In one test among rocks, with cells of 40 m, a delay of 59 s is charged as
   68 s. Keep cells to a few metres.
@@ -165,7 +162,10 @@ That the charge matches the real delay is only tested, on open ground, and with 
 size is given:
 - On generated drives, a lone adult's loss is never more than 3 s over the furthest that it has really
   been behind. That's also tried near one pool, on cells of 30 to 80 m.
+- A lone adult that's driven from its drink, in any direction, is charged the whole time until it
+  drinks again, to within 3 s. That's tried at rivers and pools, on cells of 4 to 80 m.
 - When a lone adult is chased toward a second pool, its loss is at most 3 s under its delay.
 - In generated herds that take turns on watch, and get one visit of up to 40 s, each adult is compared
-  with itself in an undisturbed herd. The same bound holds, apart from time that it would have spent
-  waiting its turn at the water.
+  with itself in an undisturbed herd. Its loss is at most 3 s over the furthest that it has been
+  behind, apart from time that it would have spent waiting its turn at the water. One that was
+  drinking is charged all its time off, to within 3 s, apart from standing on watch.

@@ -35,6 +35,12 @@ fn Trip.follow(edit self, before: Pose, pose: Pose) -> F64 {
   gained
 }
 
+// Returns how many seconds longer the walk to its place is than one straight to the water.
+fn sideways(adult: Adult) -> F64 {
+  place = adult.place else return 0.0
+  (distance(adult.at(), place.at) - (place.at.x - adult.at().x)) / bandback.walk_speed
+}
+
 // One adult's trip, with and without the vehicle. The rest are in seconds.
 data Comparison {
   usual: Trip,
@@ -51,10 +57,10 @@ data Comparison {
   off_watch: F64 = 0.0,
 }
 
-fn Comparison.follow(edit self, usual: (Pose, Pose), real: (Pose, Pose)) {
+fn Comparison.follow(edit self, usual: (Pose, Pose), real: (Pose, Pose), extra_sideways: F64) {
   _ = @usual.follow(usual.0, usual.1)
   gained = @real.follow(real.0, real.1)
-  @furthest_behind = max(@furthest_behind, @usual.done - @real.done)
+  @furthest_behind = max(@furthest_behind, @usual.done - @real.done + extra_sideways)
   if real.1.activity is :alert | :retreating | :fleeing { @held_back += tick_seconds - gained }
 
   if real.1.activity is :watching | :drinking { return }
@@ -83,7 +89,8 @@ fn compare_trips(seed: Int) -> List<Comparison> {
     (usual, real) = (alone.poses(), visited.poses())
     for id, edit adult in comparisons {
       if not adult.real.is_over {
-        adult.follow((usual_before[id], usual[id]), (real_before[id], real[id]))
+        extra_sideways = sideways(visited.adults[id]) - sideways(alone.adults[id])
+        adult.follow((usual_before[id], usual[id]), (real_before[id], real[id]), extra_sideways)
       }
 
       lost = visited.adults[id].loss.total().float_seconds()

@@ -204,18 +204,26 @@ pub fn Adult.act(edit self, around: Surroundings, edit rng: Rng) {
 fn Adult.review_trip(edit self, around: Surroundings, from: Point) {
   progress: Progress = match @activity {
     :alert | :retreating | :fleeing => :held_up
-    :walking if @has_plain_to_cross(around) => :crossing_back
-    :walking if @metres_to_shore(around.land, around.bank) == 0.0 => :on_shore
     :walking => :walking
-    :drinking | :watching | :grazing => :arrived
+    :drinking | :watching | :grazing => :standing
   }
 
-  walk_left = @walk_to_drink(around, @at())
+  to_water = @walk_to_water(around, @at())
+  to_place = @place.map(place => @time_to_walk(distance(@at(), place.at)))
+  walk_left = if to_place is some(walk) and @loss.detour is some(detour) {
+    walk - detour
+  } else {
+    to_water
+  }
+
+  // Ground that's gained toward any water is credited. If that wasn't toward its place, the walk
+  // back is longer by as much.
   if @activity is :retreating | :fleeing {
-    @loss.gain_ground(@walk_to_drink(around, from), walk_left)
+    @loss.gain_ground(@walk_to_water(around, from), min(to_water, walk_left))
   }
 
   @loss.count_tick(progress, walk_left)
+  @loss.note_detour(to_place.map(walk => walk - to_water))
   gives_up =
     progress == :held_up and @loss.on_this_trip >= giving_up_time and @thirst < giving_up_thirst
   if @thirst == 0 or gives_up {
@@ -224,20 +232,21 @@ fn Adult.review_trip(edit self, around: Surroundings, from: Point) {
   }
 }
 
-// Once it has a place it walks straight there, which can be shorter than the route by the cells.
-fn Adult.metres_to_drink(self, around: Surroundings, from: Point) -> F64 {
+// Returns how far it is to the nearest spot where it could drink. A straight walk to its place can
+// be shorter than the route by the cells.
+fn Adult.metres_to_water(self, around: Surroundings, from: Point) -> F64 {
   by_route = around.bank.metres_to_drink(around.land, from, @stride())
     else panic("a herd always has a way to water")
   if @place is some(place) { min(distance(from, place.at), by_route) } else { by_route }
 }
 
-fn Adult.walk_to_drink(self, around: Surroundings, from: Point) -> Duration {
-  Duration.from_float_seconds(@metres_to_drink(around, from) / @species.temperament.walk_speed)
-    else panic("no walk takes thousands of years")
+fn Adult.walk_to_water(self, around: Surroundings, from: Point) -> Duration {
+  @time_to_walk(@metres_to_water(around, from))
 }
 
-fn Adult.has_plain_to_cross(self, around: Surroundings) -> Bool {
-  @place is some(place) and around.bank.has_plain_between(around.land, @at(), place.at)
+fn Adult.time_to_walk(self, metres: F64) -> Duration {
+  Duration.from_float_seconds(metres / @species.temperament.walk_speed)
+    else panic("no walk takes thousands of years")
 }
 
 // It takes the open way that's closest to straight away. If it's cornered, it stands at bay.
@@ -258,7 +267,7 @@ fn Adult.escape(edit self, around: Surroundings, activity: Activity, speed: F64)
 }
 
 fn Adult.seek_water(edit self, around: Surroundings) {
-  if @is_lookout() and @metres_to_drink(around, @at()) < waiting_distance { return @rest(around) }
+  if @is_lookout() and @metres_to_water(around, @at()) < waiting_distance { return @rest(around) }
 
   place = @place else return @walk(around, from => around.bank.route.waypoint(around.land, from))
   if @at() != place.at { return @walk(around, _ => place.at) }
@@ -268,7 +277,7 @@ fn Adult.seek_water(edit self, around: Surroundings) {
 
 // It makes room at the water for the others.
 fn Adult.wait_for_herd(edit self, around: Surroundings) {
-  if @metres_to_drink(around, @at()) < waiting_distance and not @is_at_spot() {
+  if @metres_to_water(around, @at()) < waiting_distance and not @is_at_spot() {
     @walk_to_spot(around)
   } else {
     @rest(around)

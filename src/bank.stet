@@ -68,15 +68,6 @@ pub fn Bank.metres_to_drink(self, land: Terrain, from: Point, stride: F64) -> F6
   walked + (try @route.metres_left(land, at)) + from_centre(land)
 }
 
-// Returns whether a straight walk goes out across the plain, and not just along the bank.
-pub fn Bank.has_plain_between(self, land: Terrain, from: Point, to: Point) -> Bool {
-  // From a cell at the water's corner, the route can be 1.6 cells long.
-  bank_width = choosing_distance + 1.6 * land.cell_size
-  [0.1, 0.3, 0.5, 0.7, 0.9].any(share => {
-    @route.metres_left(land, from + (to - from) * share) is some(metres) and metres > bank_width
-  })
-}
-
 // Picks a near place that has `room` around it if it can. Returns none if there's no straight way
 // to a near one.
 pub fn Bank.choose(self, land: Terrain, from: Point, room: F64, taken: [Point]) -> Place? {

@@ -7,11 +7,8 @@ import ./level { tick }
 pub type Progress =
   | held_up
   | walking
-  // It has the plain to cross to the place that it had picked, however near other water is.
-  | crossing_back
-  // It's walking in a cell that's beside the water.
-  | on_shore
-  | arrived
+  // It's drinking, or standing on watch.
+  | standing
 
 // Ground is measured by how long it takes to walk. `walk_left` is that time for the rest of a trip.
 pub type Loss {
@@ -21,10 +18,11 @@ pub type Loss {
   // How far it's behind an undisturbed trip, which is negative if it's ahead. Ground that it has to
   // walk back over is added as it walks.
   behind: Duration = 0s,
-  // How close to the water it has got since it was held up, until it walks on from there.
+  // The nearest to its drink that it has been since it was held up, until it walks on from there.
   setback_from: Duration? = none,
-  // Whether it got that close by retreating or fleeing.
-  has_gained_ground: Bool = false,
+  // How much further its place was than the nearest water before it was held up, as on a crowded
+  // bank. It had that to walk anyway, so `walk_left` leaves it out.
+  pub readonly detour: Duration? = none,
 }
   claim @on_this_trip >= max(@behind, 0s)
   claim every method { @total() >= (old self).total() }
@@ -36,6 +34,14 @@ pub fn Loss.total(self) -> Duration { @on_earlier_trips + @on_this_trip }
 // It isn't held up, and has no ground to walk back over.
 pub spec fn Loss.is_on_course(self) -> Bool { @setback_from is none }
 
+// Takes its detour as it is now, or none if it has no place. What a setback adds to that is the
+// vehicle's doing, but one that was held up before it had picked a place keeps its first detour.
+pub fn Loss.note_detour(edit self, detour: Duration?) {
+  claim identical(self, Loss { ..old self, detour: @detour })
+
+  if @setback_from is none or @detour is none { @detour = detour }
+}
+
 // Takes account of one step of a retreat or a flight. Ground that only makes up for a setback saves
 // nothing here, since the walk back over it hasn't been counted.
 pub fn Loss.gain_ground(edit self, walk_left_before: Duration, walk_left: Duration) {
@@ -43,14 +49,12 @@ pub fn Loss.gain_ground(edit self, walk_left_before: Duration, walk_left: Durati
   claim @behind == old @behind - max((old @setback_from else walk_left_before) - walk_left, 0s)
 
   closest = @setback_from else walk_left_before
-  if walk_left >= closest { return }
-  @behind -= closest - walk_left
-  @setback_from = walk_left
-  @has_gained_ground = true
+  @behind -= max(closest - walk_left, 0s)
+  @setback_from = min(closest, walk_left)
 }
 
-// It falls behind while it's held up, and then while it walks back over ground that it had covered.
-// That walk ends at the shore's cell, unless it has been credited with ground that's further in.
+// It falls behind while it's held up, and then while it walks back, until it's as near to its drink
+// as it had been.
 pub fn Loss.count_tick(edit self, progress: Progress, walk_left: Duration) {
   claim if progress == :held_up { @behind == old @behind + tick }
   claim @behind <= old @behind + tick
@@ -58,26 +62,22 @@ pub fn Loss.count_tick(edit self, progress: Progress, walk_left: Duration) {
     @behind == old @behind and @setback_from is none
   }
 
+  // Every step back is counted, and a turn on watch neither adds to the walk nor ends it.
+  claim if old @setback_from is some(nearest) and walk_left > nearest {
+    @setback_from == some(nearest)
+      and @behind == old @behind + if progress == :standing { 0s } else { tick }
+  }
+
   // The trainee is charged only when it's further behind than it has yet been on this trip.
   claim @on_this_trip == max(old @on_this_trip, @behind)
   claim @on_earlier_trips == old @on_earlier_trips
 
-  reached = @setback_from else walk_left
-  closest = if progress == :crossing_back { reached } else { min(reached, walk_left) }
-  is_set_back = match progress {
-    :held_up => true
-    :crossing_back => @setback_from is not none
-    :walking => walk_left > closest
-    :on_shore => walk_left > closest and @has_gained_ground
-    :arrived => false
-  }
-
-  if is_set_back {
+  closest = min(@setback_from else walk_left, walk_left)
+  if progress == :held_up or walk_left > closest {
     @setback_from = closest
-    @fall_behind(tick)
+    if progress != :standing { @fall_behind(tick) }
   } else {
     @setback_from = none
-    @has_gained_ground = false
   }
 }
 

@@ -80,6 +80,31 @@ test "the walk back within a wide cell by the water is charged" {
   expect lost.is_near(46.4, 3.0)
 }
 
+test "the way round a crowd is free, though it picks its place while it's being driven" {
+  // A herd that notices nothing lines the bank, and a latecomer is nudged toward it.
+  var scene = river()
+  species = scene.add_species(Temperament {
+    ..bandback,
+    sight_range: 0.0,
+    hearing_range: 0.0,
+    drink_time: 600.0,
+  })
+
+  _ = scene.add_herd(NewHerd { ..thirsty_herd, species, home: point(370.0, 300.0), adults: 24 })
+  scene = bandbacks(scene)
+  late = scene.poses().size - 1
+  expect time_until(edit scene, poses => poses[late].at.x > 380.0) is not none
+
+  behind_it = idling(345.0, scene.poses()[late].at.y)
+  expect time_until(edit scene, poses => poses[late].at.x > 385.0, behind_it) is not none
+  expect scene.poses()[late].activity is :retreating | :fleeing
+
+  expect time_until(edit scene, poses => poses[late].activity == :walking) is not none
+  (lost, from) = (total_lost(scene), scene.poses()[late].at)
+  expect time_until(edit scene, poses => poses[late].activity == :drinking) is not none
+  expect (scene.poses()[late].at.y - from.y).abs() > 15.0 and total_lost(scene) - lost < 3.0
+}
+
 // It's at least 160 m square, with a river, a round pool or two pools, and is dry west of x = 80.
 fn open_ground(edit rng: Rng) -> Terrain {
   (cell_size, side) = pick(edit rng, [(4.0, 40), (10.0, 16), (40.0, 5), (80.0, 3)])
