@@ -1,11 +1,12 @@
 import /src/adult { Activity }
-import /src/fixtures { zebra }
-import /src/photo { Camera }
+import /src/fixtures { bandback, zebra }
+import /src/photo { Camera, Photo }
 import /src/space { Point, Viewpoint, point }
 import /src/species { Temperament }
 import /waterhole { NewHerd, Scene }
 import ./scenes {
-  are_fleeing, grazing_herd, idling, parked, plain, speeding, time_until, with_herd,
+  are_fleeing, grazing_herd, idling, parked, plain, river, speeding, thirsty_herd, time_until,
+  with_herd,
 }
 
 // Points a long lens at each animal in sight, and returns what those photographs earn.
@@ -66,6 +67,25 @@ test "a herd that's swept up in a stampede earns nothing for as long as that las
       expect are_fleeing(scene.poses())
     }
   }
+}
+
+test "an animal counts as fleeing for 40 ticks after its flight, though the vehicle has gone" {
+  var scene = river()
+  species = scene.add_species(bandback)
+  _ = scene.add_herd(NewHerd { ..thirsty_herd, species, adults: 1, calves: 0 })
+  expect time_until(edit scene, are_fleeing, speeding(270.0, 300.0)) is not none
+  expect time_until(edit scene, poses => not are_fleeing(poses)) is not none
+
+  lens = Viewpoint { at: scene.poses()[0].at - point(50.0, 0.0), height: 2.0 }
+  camera = Camera { lens, heading: 0.0, field_of_view: 0.09 }
+  for _ in 1..=40 {
+    expect scene.poses()[0].activity == :alert
+    expect scene.photograph(camera, 0) == Photo { verdict: :subject_fleeing, points: 0 }
+    scene.advance(0.05)
+  }
+
+  photo = scene.photograph(camera, 0)
+  expect photo.verdict == :counted and photo.points > 0
 }
 
 test "there's a line to every animal that's in the open, calves included" {

@@ -59,6 +59,19 @@ static double metres_beyond(waterhole_PoseList poses, int64_t herd, Point at) {
   return sum / count - hypot(at.x - 300, at.y - 200);
 }
 
+// Returns whether a picture of an animal, through a long lens, earns nothing because it's fleeing.
+static bool is_judged_fleeing(const waterhole_Scene *scene, Point from, waterhole_PoseList poses, int64_t subject) {
+  Point at = poses.data[subject].at;
+  waterhole_Camera camera = {
+    .lens = {.at = from, .height = 2},
+    .heading = atan2(at.y - from.y, at.x - from.x),
+    .field_of_view = 0.09,
+  };
+  waterhole_PhotoOrProblem photo = waterhole_Scene_photograph(scene, &camera, subject);
+  EXPECT(photo.kind == waterhole_PhotoOrProblem_ok);
+  return photo.ok.verdict == waterhole_Verdict_subject_fleeing && photo.ok.points == 0;
+}
+
 static void a_charge_splits_a_herd_costs_it_time_and_earns_nothing(void) {
   waterhole_Scene scene = savanna(1);
   waterhole_Vehicle vehicle = {.at = {70, 240}, .height = 2.2, .speed = 10, .is_engine_on = true};
@@ -69,15 +82,7 @@ static void a_charge_splits_a_herd_costs_it_time_and_earns_nothing(void) {
     const waterhole_Pose *pose = &poses.data[i];
     if (pose->mother.is_some) EXPECT(pose->herd == poses.data[pose->mother.value].herd);
     if (pose->species != BANDBACK) continue;
-
-    waterhole_Camera camera = {
-      .lens = {.at = vehicle.at, .height = 2},
-      .heading = atan2(pose->at.y - vehicle.at.y, pose->at.x - vehicle.at.x),
-      .field_of_view = 0.09,
-    };
-    waterhole_PhotoOrProblem photo = waterhole_Scene_photograph(&scene, &camera, (int64_t)i);
-    EXPECT(photo.kind == waterhole_PhotoOrProblem_ok);
-    EXPECT(photo.ok.verdict == waterhole_Verdict_subject_fleeing && photo.ok.points == 0);
+    EXPECT(is_judged_fleeing(&scene, vehicle.at, poses, (int64_t)i));
   }
 
   waterhole_HerdReportList herds = waterhole_Scene_herds(&scene);
@@ -128,6 +133,25 @@ static void following_a_herd_to_the_water_costs_it_little(void) {
   waterhole_drop_Scene(&scene);
 }
 
+// The mother runs, stands staring at 8.45 s, and walks away from 8.55 s.
+static void a_pause_in_a_flight_earns_nothing(void) {
+  enum { MOTHER = 33, CALF = 34 };
+  waterhole_Scene scene = savanna(7);
+  waterhole_Vehicle vehicle = {.height = 2.2, .speed = 2, .is_engine_on = true};
+  for (int tick = 0; tick < 169; tick++) {
+    vehicle.at = (Point){540, 180 + vehicle.speed * tick * waterhole_tick_seconds};
+    advance(&scene, waterhole_tick_seconds, (waterhole_VehicleOrNone){.is_some = true, .value = vehicle});
+  }
+
+  waterhole_PoseList poses = waterhole_Scene_poses(&scene);
+  for (int subject = MOTHER; subject <= CALF; subject++) {
+    EXPECT(poses.data[subject].activity == waterhole_Activity_alert);
+    EXPECT(is_judged_fleeing(&scene, vehicle.at, poses, subject));
+  }
+  waterhole_drop_PoseList(&poses);
+  waterhole_drop_Scene(&scene);
+}
+
 static void mistakes_come_back_as_problems(void) {
   waterhole_SceneOrProblem made = waterhole_Scene_new(2, 2, 1, (waterhole_CellSlice){NULL, 0}, 1);
   EXPECT(made.kind == waterhole_SceneOrProblem_failed && made.failed == waterhole_Problem_bad_grid);
@@ -152,6 +176,7 @@ int main(void) {
   herds_do_the_same_at_any_frame_rate();
   a_charge_splits_a_herd_costs_it_time_and_earns_nothing();
   following_a_herd_to_the_water_costs_it_little();
+  a_pause_in_a_flight_earns_nothing();
   mistakes_come_back_as_problems();
   puts("The C tests passed.");
 }
