@@ -152,6 +152,45 @@ proof fn untroubled_ticks(scene: Scene, vehicle: Vehicle?, ticks: Int, index: In
   if ticks > 0 { untroubled_ticks(scene, vehicle, ticks - 1, index) }
 }
 
+// A drive has the vehicle, if it's there, for each tick in turn.
+spec fn after_driving(scene: Scene, drive: [Vehicle?], ticks: Int) -> Scene? {
+  if ticks <= 0 { return scene }
+  ticked(try after_driving(scene, drive, ticks - 1), try drive.get(ticks - 1))
+}
+
+fn photographed(scene: Scene, camera: Camera, subject: Int) -> Photo? {
+  scene.photograph(camera, subject) catch _ { return none }
+}
+
+spec fn is_driven_off(scene: Scene?, index: Int) -> Bool {
+  scene is some(now)
+    and now.adults.get(index) is some(adult)
+    and adult.activity is :fleeing | :retreating
+}
+
+// Whatever the vehicle does, an adult and its calves count as fleeing, and earn nothing, exactly if
+// it was running or walking away in this tick or one of the 40 before.
+pub proof fn flight_spoils_pictures(
+  scene: Scene,
+  drive: [Vehicle?],
+  index: Int,
+  camera: Camera,
+  subject: Int,
+) {
+  require 0 <= index < scene.adults.size, drive.size <= 40
+
+  claim if after_driving(scene, drive, drive.size) is some(end)
+      and end.adults.get(index) is some(adult)
+      and 0 <= subject - first_id(end.adults, index) <= adult.family.calves.size
+      and photographed(end, camera, subject) is some(photo) {
+    if any done in 0..=drive.size { is_driven_off(after_driving(scene, drive, done), index) } {
+      photo.verdict == :subject_fleeing and photo.points == 0
+    } else {
+      drive.size < 40 or photo.verdict != :subject_fleeing
+    }
+  }
+}
+
 // In a tick, unease falls by at most the species' slow pace, and rises by at most its quick one.
 spec fn calm_comes_slowly(before: [Adult], after: [Adult]) -> Bool {
   after.size == before.size and every index, adult in after {

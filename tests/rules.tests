@@ -36,13 +36,13 @@ fn check_reports(scene: Scene) {
   }
 }
 
-fn check_photographs(scene: Scene, lens: Viewpoint) {
-  poses = scene.poses()
+// `since_flight` has how many ticks ago each animal last ran or walked away, if it ever has.
+fn check_photographs(scene: Scene, lens: Viewpoint, since_flight: Map<Int, Int>) {
   for line in scene.sight_lines(lens) {
     photo =
       scene.photograph(Camera { lens, heading: line.bearing, field_of_view: 0.2 }, line.animal)
-    if poses[line.animal].activity is :fleeing | :retreating {
-      expect photo.points == 0
+    if since_flight.get(line.animal) is some(ticks) and ticks <= 40 {
+      expect photo.verdict == :subject_fleeing and photo.points == 0
     } else {
       expect photo.verdict == :counted
     }
@@ -55,7 +55,7 @@ fn chase_and_leave(seed: Int) {
   var scene = rough_scene(edit rng, land).0
 
   // Each herd is of its own species.
-  var troubled = Set<Int>()
+  var troubled = Set<Int>(), since_flight = Map<Int, Int>()
   for _ in 0..6 {
     vehicle = Vehicle {
       at: anywhere(edit rng, land),
@@ -67,14 +67,16 @@ fn chase_and_leave(seed: Int) {
     for _ in 0..50 {
       scene.advance(0.05, vehicle)
       check_bodies(land, scene.poses())
-      for pose in scene.poses() {
+      for id, pose in scene.poses() {
+        if since_flight.has(id) { since_flight.increment(id) }
+        if pose.activity is :retreating | :fleeing { since_flight[id] = 0 }
         if pose.activity is :alert | :retreating | :fleeing { troubled.add(pose.species) }
       }
 
       expect scene.herds().all(herd => troubled.has(herd.species) or herd.lost_seconds == 0.0)
     }
 
-    check_photographs(scene, Viewpoint { at: vehicle.at, height: 2.0 })
+    check_photographs(scene, Viewpoint { at: vehicle.at, height: 2.0 }, since_flight)
     check_reports(scene)
   }
 
