@@ -10,7 +10,7 @@ import /src/senses { Vehicle }
 import /src/space { Point, distance, point, unit }
 import /src/species { Temperament }
 import /waterhole { NewHerd, Scene }
-import ./scenes { idling, ticks_in, total_lost }
+import ./scenes { idling, ticks_in, time_until, total_lost }
 
 // The map and the pool in its middle are squares. These are in metres.
 const side = 240.0
@@ -66,6 +66,15 @@ fn vehicle_near(animal: Point, pushes: [Push], ticks: Int) -> Vehicle? {
   Vehicle { ..idling(at.x, at.y), speed: push.speed }
 }
 
+// Returns how much further the animal is from where it's going to drink than from the nearest
+// water.
+fn metres_past_nearest_water(take scene: Scene) -> F64 {
+  from = scene.poses()[0].at
+  _ = time_until(edit scene, poses => poses[0].thirst == 0.0) else panic("it drinks")
+  to = scene.poses()[0].at
+  distance(from, to) + to_pool(to) - to_pool(from)
+}
+
 fn check_trip(edit scene: Scene, walk_speed: F64, pushes: [Push]) {
   while scene.poses()[0].thirst < 0.6 { scene.advance(tick_seconds) }
   lost_before = total_lost(scene)
@@ -83,6 +92,12 @@ fn check_trip(edit scene: Scene, walk_speed: F64, pushes: [Push]) {
 
     expect total_lost(scene) - lost_before >= lost
     lost = total_lost(scene) - lost_before
+
+    // `behind` goes by the nearest water. Looking ahead is slow, so it's left until it matters.
+    if lost > furthest_behind + slack {
+      furthest_behind = behind + metres_past_nearest_water(scene) / walk_speed
+    }
+
     expect lost <= furthest_behind + slack
     if pose.thirst == 0.0 {
       // At the pool's corners, the way goes by a cell's centre, and can seem a cell longer.
@@ -108,3 +123,5 @@ test "a trip costs what it was held back by, and at most the furthest it was beh
 }
 
 test "it's pushed along the bank, or round a corner" { check_trips(each(80, 429_496_729_635)) }
+
+test "it walks back at a slant to the bank, past nearer water" { check_trips(each(3636, 4352)) }
