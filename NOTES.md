@@ -10,8 +10,8 @@ tests/limits.tests has a case for each.
 1. Animals react only to what they can see or hear.
 2. Calm returns more slowly than alarm, but once the vehicle has gone, it does return.
 3. Every calf is in its mother's herd, however herds split, and stays near her.
-4. A photograph earns nothing while its subject is fleeing the vehicle. Borrowed flight and walking
-   away both count as fleeing.
+4. A photograph earns nothing while its subject is fleeing the vehicle, or in the two seconds after.
+   Borrowed flight and walking away both count as fleeing.
 5. The trainee is blamed only for drinking time that the vehicle cost, which is the delay that it
    caused, even if the animal drinks its fill later.
 6. A herd that's left alone gets its drink, lookouts included.

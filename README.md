@@ -75,6 +75,11 @@ with 600 and 19 ms with 2,400, and grows with the square of their number. Adding
 way home from every cell, which took 0.1 s on a map of 500 by 500. A scene keeps 32 bytes for each
 metre of shore.
 
+## Photographs
+A picture earns nothing while its subject is running or walking away. An animal may pause and then go
+on, so it and its calves still count as fleeing for two seconds (40 ticks) afterwards, even if the
+vehicle has gone. A longer pause counts as a stop. Poses show what they're really doing.
+
 ## Lost drinking time
 It's the delay that the vehicle caused each adult on its trips to the water. That includes the walk
 back, over the plain or along the bank, until it's as near to its drink as it had been. Ground that an
@@ -128,11 +133,12 @@ Calves
   the check, and that the poses keep that distance.
 
 Photographs
-- A photograph earns nothing if its subject is an adult that's running or walking away, or that
-  adult's calf, and no other subject is counted as fleeing. A fright that reaches an adult's nerves
-  makes it run once its unease is 0.7, whether it's its own or borrowed. That each fright is handed
-  to its nerves, how near the vehicle must come to frighten it, and when it walks away, are only
-  tested.
+- Whatever the vehicle does, a photograph earns nothing if its subject is an adult that ran or walked
+  away in this tick or one of the 40 before, or that adult's calf. No other subject is counted as
+  fleeing, once its herd has been there for 40 ticks.
+- A fright that reaches an adult's nerves makes it run once its unease is 0.7, whether it's its own or
+  borrowed. That each fright is handed to its nerves, how near the vehicle must come to frighten it,
+  and when it walks away, are only tested.
 
 Lost time
 - An adult that has been at ease in every tick since it was added has lost nothing, wherever the

@@ -189,6 +189,30 @@ pub proof fn flight_spoils_pictures(
       drive.size < 40 or photo.verdict != :subject_fleeing
     }
   }
+
+  pausing_ticks(scene, drive, drive.size, index)
+}
+
+// In a tick that it doesn't run or walk away in, an adult comes a tick nearer to having stopped.
+spec fn pause_runs_out(before: Adult, after: Adult) -> Bool {
+  after.nerves.stance is :fleeing | :retreating
+    or after.nerves.ticks_to_stop == max(before.nerves.ticks_to_stop - 1, 0)
+}
+
+spec fn pauses_run_out(before: [Adult], after: [Adult]) -> Bool {
+  after.size == before.size and every index, adult in after { pause_runs_out(before[index], adult) }
+}
+
+proof fn pausing_ticks(scene: Scene, drive: [Vehicle?], ticks: Int, index: Int) {
+  require 0 <= index < scene.adults.size, 0 <= ticks <= longest_pause
+
+  claim if after_driving(scene, drive, ticks) is some(end) {
+    end.adults.get(index) is some(adult)
+      and (adult.nerves.ticks_to_stop > longest_pause - ticks)
+        == any done in 0..=ticks { is_driven_off(after_driving(scene, drive, done), index) }
+  }
+
+  if ticks > 0 { pausing_ticks(scene, drive, ticks - 1, index) }
 }
 
 // In a tick, unease falls by at most the species' slow pace, and rises by at most its quick one.

@@ -9,10 +9,10 @@ import ./src/bank { Bank }
 import ./src/crowd { nudges }
 import ./src/herd { herds_of }
 import ./src/level { from_share, full, longest_time, percent }
-import ./src/nerves { longest_run }
+import ./src/nerves { longest_pause, longest_run }
 import ./src/pasture { Pasture }
 import ./src/photo { Camera, Photo, SightLine, check_lens, judge, sight_line }
-import ./src/pose { Pose, calves_are_with_mothers, first_id, poses_of }
+import ./src/pose { Pose, calves_are_with_mothers, family_of, first_id, poses_of }
 import ./src/problem { Problem }
 import ./src/regroup { rejoin_met, split_scattered }
 import ./src/report { HerdReport, account_for, reports_on }
@@ -153,6 +153,7 @@ fn Scene.sightings(self, vehicle: Vehicle?) -> List<Sighting?> {
 fn Scene.step(edit self, sightings: [Sighting?]) {
   claim no_loss_falls(old @adults, @adults) and keep_their_calves(old @adults, @adults)
   claim calm_comes_slowly(old @adults, @adults)
+  claim if sightings.size == old @adults.size { pauses_run_out(old @adults, @adults) }
   claim if sightings.size == old @adults.size and sightings.all(sighting => sighting is none) {
     alarm_dies_down(old @adults, @adults)
   }
@@ -174,6 +175,7 @@ fn Scene.step(edit self, sightings: [Sighting?]) {
 // Everyone goes by what the others showed in the last tick, so alarm takes a tick to pass on.
 fn spread_alarm(land: Terrain, edit adults: [Adult], sightings: [Sighting?]) {
   claim calm_comes_slowly(old adults, adults)
+  claim if sightings.size == old adults.size { pauses_run_out(old adults, adults) }
   claim if sightings.size == old adults.size and sightings.all(sighting => sighting is none) {
     alarm_dies_down(old adults, adults)
   }
@@ -220,6 +222,8 @@ fn spread_alarm(land: Terrain, edit adults: [Adult], sightings: [Sighting?]) {
     invariant every done in 0..index {
       sightings[done] is not none or needs_a_source(land, before, done, adults[done])
     }
+
+    invariant every done in 0..index { pause_runs_out(before[done], adults[done]) }
 
     borrowed = borrow(land, adults[index].onlooker(index), signals)
     adults[index].feel(sighting, borrowed)
@@ -297,7 +301,8 @@ export fn Scene.sight_lines(self, lens: Viewpoint) -> List<SightLine> fails Prob
     .filter_map(animal => sight_line(@land, poses, lens, animal))
 }
 
-// Judges a photograph of one animal, as it is now. The game keeps the score.
+// Judges a photograph of one animal, as it is now. It still counts as fleeing for two seconds after
+// it last ran or walked away. The game keeps the score.
 export fn Scene.photograph(self, camera: Camera, subject: Int) -> Photo fails Problem {
   claim if succeeds and @poses()[subject].activity is :fleeing | :retreating { result.points == 0 }
 
@@ -305,7 +310,7 @@ export fn Scene.photograph(self, camera: Camera, subject: Int) -> Photo fails Pr
   claim if succeeds {
     every index, adult in @adults {
       if 0 <= subject - first_id(@adults, index) <= adult.family.calves.size {
-        (result.verdict == :subject_fleeing) == adult.is_in_flight()
+        (result.verdict == :subject_fleeing) == adult.nerves.is_in_flight()
       }
     }
   }
@@ -314,9 +319,11 @@ export fn Scene.photograph(self, camera: Camera, subject: Int) -> Photo fails Pr
   claim if succeeds { 0 <= subject < first_id(@adults, @adults.size) }
 
   camera.check(@land)
-  poses = @poses()
-  if not 0 <= subject < poses.size { fail Problem.unknown_animal }
-  judge(@land, poses, camera, subject)
+  family = family_of(@adults, subject) else fail Problem.unknown_animal
+
+  // A pose can't show that an animal has only paused.
+  if @adults[family].nerves.is_in_flight() { return Photo { verdict: :subject_fleeing, points: 0 } }
+  judge(@land, @poses(), camera, subject)
 }
 
 // Says what was wrong, in a line of English.

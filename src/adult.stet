@@ -154,8 +154,6 @@ pub fn Adult.feel(edit self, sighting: Sighting?, borrowed: Cue?) {
   @nerves.feel(@species.nerves, @thirst, sensed, borrowed)
 }
 
-pub spec fn Adult.is_in_flight(self) -> Bool { @nerves.stance is :fleeing | :retreating }
-
 // It's seen to run or to walk away exactly when its nerves tell it to.
 pub spec fn Adult.acts_on_its_nerves(self) -> Bool {
   (@activity == :fleeing) == (@nerves.stance == :fleeing)

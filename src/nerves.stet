@@ -49,6 +49,9 @@ const long_wait = 30s
 // It takes this much less to stop being alert than to start, so that an animal doesn't dither.
 const settling_margin = 4 * percent
 
+// An animal that's being driven off may pause, and then go on. A pause of more ticks is a stop.
+pub const longest_pause = 40
+
 pub type Nerves {
   pub readonly unease: Level = 0,
   pub readonly stance: Stance = :at_ease,
@@ -56,13 +59,20 @@ pub type Nerves {
   pub readonly run_ticks: RunTicks = 0,
   // How long it has had this stance.
   held: Duration = 0s,
+  // How many ticks it has yet to go without running or walking away, before it counts as stopped.
+  pub readonly ticks_to_stop: Int = 0,
 }
+  claim 0 <= @ticks_to_stop <= longest_pause + 1
+  claim (@stance is :fleeing | :retreating) == (@ticks_to_stop > longest_pause)
   claim (@stance == :fleeing) == (@run_ticks > 0)
   claim @stance is :at_ease | :fleeing or @unease > 10 * percent
   // However thirsty it is, it can't be at ease until half of a panic has worn off.
   claim @stance != :at_ease or @unease <= 50 * percent
 
 pub fn Nerves.calm() -> Nerves { Nerves {} }
+
+// It's running or walking away, or may only have paused.
+pub fn Nerves.is_in_flight(self) -> Bool { @ticks_to_stop > 0 }
 
 // Lives one tick, with what it senses of the vehicle and what it borrows from other animals.
 pub fn Nerves.feel(edit self, pace: Pace, thirst: Level, sensed: Cue?, borrowed: Cue?) {
@@ -96,7 +106,13 @@ pub fn Nerves.feel(edit self, pace: Pace, thirst: Level, sensed: Cue?, borrowed:
   // It goes by its own senses first, and once it's running, other animals don't turn it round.
   guide = if sensed is not none or @stance == :fleeing { sensed } else { borrowed }
   held = if stance == @stance { @held + tick } else { 0s }
-  self = Nerves { unease, stance, away: guide?.away else @away, run_ticks, held }
+  ticks_to_stop = if stance is :fleeing | :retreating {
+    longest_pause + 1
+  } else {
+    max(@ticks_to_stop - 1, 0)
+  }
+
+  self = Nerves { unease, stance, away: guide?.away else @away, run_ticks, held, ticks_to_stop }
 }
 
 spec fn is_fright(cue: Cue?, unease: Level) -> Bool {

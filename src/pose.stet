@@ -80,6 +80,23 @@ pub spec fn first_id(adults: [Adult], index: Int) -> Int {
   adults[..index.clamp(0, adults.size)].sum(adult => 1 + adult.family.calves.size)
 }
 
+// Returns the position of the adult that has an id, or whose calf has it.
+pub fn family_of(adults: [Adult], id: Int) -> Int? {
+  claim every index, adult in adults {
+    (result == some(index)) == (0 <= id - first_id(adults, index) <= adult.family.calves.size)
+  }
+
+  var first = 0
+  for index, adult in adults {
+    invariant first == first_id(adults, index)
+
+    if first <= id <= first + adult.family.calves.size { return index }
+    first += 1 + adult.family.calves.size
+  }
+
+  none
+}
+
 spec fn shows_family(poses: [Pose], id: Int, adult: Adult) -> Bool {
   0 <= id
     and id + adult.family.calves.size < poses.size
