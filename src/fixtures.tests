@@ -33,7 +33,7 @@ pub const zebra = Temperament {
   thirst_time: 3600.0,
 }
 
-// As in the demo.
+// These two are as in the demo.
 pub const bandback = Temperament {
   height: 1.5,
   walk_speed: 1.4,
@@ -48,4 +48,20 @@ pub const bandback = Temperament {
   watch_time: 25.0,
   drink_time: 90.0,
   thirst_time: 7200.0,
+}
+
+pub const towerneck = Temperament {
+  height: 4.8,
+  walk_speed: 1.6,
+  run_speed: 9.0,
+  sight_range: 450.0,
+  hearing_range: 150.0,
+  flight_distance: 45.0,
+  trust: 0.4,
+  alarm_time: 3.0,
+  calm_time: 240.0,
+  settle_time: 120.0,
+  watch_time: 40.0,
+  drink_time: 120.0,
+  thirst_time: 10_800.0,
 }

@@ -6,9 +6,7 @@ import /src/senses { Vehicle }
 import /src/space { point }
 import /src/species { Temperament }
 import /waterhole { NewHerd, Scene }
-import ./scenes {
-  have_drunk, herd_ids, home, idling, plain, river, ticks_in, time_until, total_lost,
-}
+import ./scenes { herd_ids, home, idling, plain, ticks_in, total_lost }
 
 fn bandbacks(take scene: Scene, adults: u16, watch_time: F64 = bandback.watch_time) -> Scene {
   species = scene.add_species(Temperament { ..bandback, watch_time })
@@ -70,18 +68,6 @@ test "on wide cells, a walk back that goes another way round the rocks can be ov
   chased.advance(2.0, idling(290.0, 114.0))
   delay = 2.0 + finish_drink(edit chased, none) - finish_drink(edit alone, none)
   expect delay.is_near(59.15, 0.1) and total_lost(chased).is_near(67.85, 0.1)
-}
-
-test "a tall mother's calf never reaches the water, though its thirst falls with hers" {
-  var scene = river()
-  species = scene.add_species(Temperament { ..bandback, height: 4.8 })
-  _ = scene.add_herd(NewHerd { species, home, adults: 1, calves: 1, thirst: 0.8 })
-  time = time_until(edit scene, poses => {
-    expect poses[1].activity != :drinking
-    have_drunk(poses)
-  })
-
-  expect time is not none
 }
 
 test "a herd that straddles two very wide cells parts on its way to the water" {

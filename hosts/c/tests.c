@@ -13,13 +13,36 @@
     } \
   } while (0)
 
+enum { ANIMALS = 37 };
+
 static void herds_left_alone_all_drink(void) {
   waterhole_Scene scene = savanna(1);
   advance(&scene, 8 * MINUTE, (waterhole_VehicleOrNone){.is_some = false});
   waterhole_PoseList poses = waterhole_Scene_poses(&scene);
-  EXPECT(poses.size == 37);
+  EXPECT(poses.size == ANIMALS);
   for (size_t i = 0; i < poses.size; i++) EXPECT(poses.data[i].thirst < 0.1);
   waterhole_drop_PoseList(&poses);
+  waterhole_drop_Scene(&scene);
+}
+
+static void calves_drink_while_their_mothers_do(void) {
+  int calf_ticks[ANIMALS] = {0}, mother_ticks[ANIMALS] = {0};
+  waterhole_Scene scene = savanna(7);
+  for (int tick = 0; tick < 15 * 60 * 20; tick++) {
+    advance(&scene, waterhole_tick_seconds, (waterhole_VehicleOrNone){.is_some = false});
+    waterhole_PoseList poses = waterhole_Scene_poses(&scene);
+    for (int i = 0; i < ANIMALS; i++) {
+      const waterhole_Pose *calf = &poses.data[i];
+      if (!calf->mother.is_some || poses.data[calf->mother.value].activity != waterhole_Activity_drinking) continue;
+      mother_ticks[i]++;
+      calf_ticks[i] += calf->activity == waterhole_Activity_drinking;
+    }
+    waterhole_drop_PoseList(&poses);
+  }
+
+  int good_drinkers = 0;
+  for (int i = 0; i < ANIMALS; i++) good_drinkers += mother_ticks[i] > 0 && calf_ticks[i] >= 0.8 * mother_ticks[i];
+  EXPECT(good_drinkers == 8);
   waterhole_drop_Scene(&scene);
 }
 
@@ -173,6 +196,7 @@ static void mistakes_come_back_as_problems(void) {
 
 int main(void) {
   herds_left_alone_all_drink();
+  calves_drink_while_their_mothers_do();
   herds_do_the_same_at_any_frame_rate();
   a_charge_splits_a_herd_costs_it_time_and_earns_nothing();
   following_a_herd_to_the_water_costs_it_little();

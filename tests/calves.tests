@@ -1,0 +1,68 @@
+// Calves drink beside their mothers.
+
+import /src/fixtures { bandback, towerneck }
+import /src/level { tick_seconds }
+import /src/pose { Pose }
+import /src/photo { Camera }
+import /src/space { Point, Viewpoint, distance, point, unit }
+import /src/species { Temperament }
+import /waterhole { NewHerd, Scene }
+import ./scenes { river, thirsty_herd, ticks_in, time_until, total_lost, with_herd }
+
+fn mother_at_river(temperament: Temperament, calves: u16) -> Scene {
+  var scene = river()
+  species = scene.add_species(temperament)
+  with_herd(scene, NewHerd { ..thirsty_herd, species, adults: 1, calves })
+}
+
+fn is_in_river(at: Point) -> Bool { at.x >= 400.0 }
+
+// Lets everyone drink their fill, and checks each calf from five seconds into its mother's drink.
+// Returns how many ticks that took.
+fn check_drink(edit scene: Scene, is_water: fn(Point) -> Bool) -> Int {
+  var drinking_for = scene.poses().map(_ => 0), sated = Set<Int>()
+  for ticks in 0..ticks_in(15m) {
+    scene.advance(tick_seconds)
+    poses = scene.poses()
+    for id, pose in poses {
+      drinking_for[id] = if pose.activity == :drinking { drinking_for[id] + 1 } else { 0 }
+      if pose.thirst == 0.0 { sated.add(id) }
+      mother = pose.mother else continue
+      expect not is_water(pose.at) and distance(pose.at, poses[mother].at) <= 5.0
+      if drinking_for[mother] >= ticks_in(5s) {
+        expect pose.activity == :drinking and faces_water(pose, is_water)
+        expect poses.count(
+          other => other.activity == :drinking and distance(other.at, pose.at) < 0.2
+        ) == 1
+      }
+    }
+
+    if sated.size == poses.size { return ticks }
+  }
+
+  panic("they finish their drink")
+}
+
+fn faces_water(pose: Pose, is_water: fn(Point) -> Bool) -> Bool {
+  [0.1, 0.3, 0.5, 0.8].any(metres => is_water(pose.at + unit(pose.heading) * metres))
+}
+
+test "each calf drinks while its mother does, doesn't delay her, and leaves with her" {
+  (temperament, calves) = each((towerneck, u16(1)), (bandback, u16(3)), (bandback, u16(20)))
+  var scene = mother_at_river(temperament, calves), alone = mother_at_river(temperament, 0)
+  expect check_drink(edit scene, is_in_river) == check_drink(edit alone, is_in_river)
+
+  scene.advance(10.0)
+  alone.advance(10.0)
+  mother = scene.poses()[0]
+  expect mother == alone.poses()[0] and total_lost(scene) == 0.0
+  expect scene.poses().all(pose => pose.activity == :walking and distance(pose.at, mother.at) < 2.1)
+}
+
+test "a picture of a calf at the water is scored as drinking" {
+  var scene = mother_at_river(towerneck, 1)
+  expect time_until(edit scene, poses => poses[0].activity == :drinking) is not none
+  scene.advance(5.0)
+  lens = Viewpoint { at: scene.poses()[1].at - point(60.0, 0.0), height: 2.0 }
+  expect scene.photograph(Camera { lens, heading: 0.0, field_of_view: 0.09 }, 1).points == 100
+}
