@@ -1,12 +1,16 @@
 // Calves drink beside their mothers.
 
-import /src/fixtures { bandback, towerneck }
+import math { tau }
+import random
+import /src/fixtures { bandback, cell_for, towerneck }
 import /src/level { tick_seconds }
-import /src/pose { Pose }
 import /src/photo { Camera }
+import /src/pose { Pose }
 import /src/space { Point, Viewpoint, distance, point, unit }
 import /src/species { Temperament }
+import /src/terrain { Terrain }
 import /waterhole { NewHerd, Scene }
+import ./rough { pick }
 import ./scenes { river, thirsty_herd, ticks_in, time_until, total_lost, with_herd }
 
 fn mother_at_river(temperament: Temperament, calves: u16) -> Scene {
@@ -65,4 +69,42 @@ test "a picture of a calf at the water is scored as drinking" {
   scene.advance(5.0)
   lens = Viewpoint { at: scene.poses()[1].at - point(60.0, 0.0), height: 2.0 }
   expect scene.photograph(Camera { lens, heading: 0.0, field_of_view: 0.09 }, 1).points == 100
+}
+
+// The bank runs across the map at any angle, so it's mostly a staircase of cells.
+fn check_open_bank(seed: Int) {
+  var rng = random.new(seed)
+  (cell_size, side) = pick(edit rng, [(0.3, 80), (1.0, 40), (1.9, 20), (4.0, 12), (40.0, 4)])
+  (middle, inland) = (point(0.5, 0.5) * F64(side) * cell_size, unit(rng.float() * tau))
+  cells = List.filled_by(side * side, index => {
+    at = point(F64(index % side) + 0.5, F64(index / side) + 0.5) * cell_size
+    cell_for(if (at - middle).dot(inland) < 0.0 { '~' } else { '.' })
+  })
+
+  var scene = Scene.new(u16(side), u16(side), cell_size, cells, seed)
+  walk_speed = pick(edit rng, [0.3, 1.4, 8.0])
+  species = scene.add_species(Temperament {
+    ..bandback,
+    height: pick(edit rng, [0.1, 0.9, 1.5, 4.8]),
+    walk_speed,
+    run_speed: pick(edit rng, [walk_speed, 12.0]),
+    watch_time: 12.0,
+    drink_time: 20.0,
+  })
+
+  adults = rng.between(1, 5)
+  _ = scene.add_herd(NewHerd {
+    species,
+    home: middle + inland * (8.0 + cell_size),
+    adults: u16(adults),
+    calves: u16(rng.between(1, 3 * adults)),
+    thirst: 0.8,
+  })
+
+  land = Terrain.new(u16(side), u16(side), cell_size, cells)
+  _ = check_drink(edit scene, at => land.index(at) is some(cell) and cells[cell].surface == :water)
+}
+
+test "every calf of any herd drinks on a spot of its own, on any open bank" (seed: Int) {
+  check_open_bank(seed)
 }
