@@ -1,15 +1,13 @@
 # Notes
 
 ## Open questions
-tests/limits.tests has a case for each.
-- **Should a calf step up to the water when its mother drinks?** It keeps to her flank, and is only
-  shown drinking within 0.8 m of the water. Otherwise it grazes, and its picture is worth 70 and not
-  100, though its thirst falls with hers. Three of the demo's eight calves hardly drink at all.
+None.
 
 ## Rules that must always hold
 1. Animals react only to what they can see or hear.
 2. Calm returns more slowly than alarm, but once the vehicle has gone, it does return.
-3. Every calf is in its mother's herd, however herds split, and stays near her.
+3. Every calf is in its mother's herd, however herds split, and stays within 5 m of her, at the water
+   too.
 4. A photograph earns nothing while its subject is fleeing the vehicle, or in the two seconds after.
    Borrowed flight and walking away both count as fleeing.
 5. The trainee is blamed only for drinking time that the vehicle cost, which is the delay that it
@@ -23,6 +21,9 @@ tests/limits.tests has a case for each.
      and by more with wide cells.
 8. An animal's lost time never falls, and no split or join changes the total.
 9. Herds do the same at any frame rate, given the same vehicle in each tick.
+10. On open ground, a lone adult that's driven from its drink, and comes back to finish, is charged
+    the whole time until it drinks again, to within 3 s, whichever way it was driven.
+11. A calf never stands in water or on blocked ground, and doesn't delay its mother's drink.
 
 ## Other rules
 The numbers that aren't in a temperament are fixed.
@@ -62,6 +63,9 @@ Herds
   relieve those who haven't. Those who aren't drinking wait about 8 m from the water.
 - A herd splits at a gap of over 40 m, even round a rock. The largest part keeps the id. Parts join
   again when they're at ease within 20 m, under the older id. Herds that were added apart never join.
+- Calves drink between the adults' places on the bank, and squeeze up to 0.2 m from others if it's
+  crowded. They hurry there only if walking would take over four seconds. They go back to their
+  mother's side whenever she stops drinking, as for a turn on watch.
 
 Lost time
 - An adult that's on a trip to the water falls behind while it's staring, retreating or fleeing, and

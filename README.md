@@ -80,6 +80,13 @@ A picture earns nothing while its subject is running or walking away. An animal 
 on, so it and its calves still count as fleeing for two seconds (40 ticks) afterwards, even if the
 vehicle has gone. A longer pause counts as a stop. Poses show what they're really doing.
 
+## Calves at the water
+While a mother drinks, each of her calves walks to a spot of its own at the water's edge beside her,
+faces the water and drinks. On an open bank that takes at most five seconds. The spot has to be free,
+within 5 m of her, and a straight walk from her. A calf that has none, as in a narrow gully or on a
+bank that's full, stays by her, and grazes unless that puts it within 0.8 m of the water. A straight
+bank of 4 m cells has room for 20 calves by one mother.
+
 ## Lost drinking time
 It's the delay that the vehicle caused each adult on its trips to the water. That includes the walk
 back, over the plain or along the bank, until it's as near to its drink as it had been. Ground that an
@@ -160,9 +167,9 @@ Calls
 
 ## What's only tested
 The rest: movement, lookouts, when herds split and join, that herds drink once they're left alone,
-which parts of an animal the camera sees and what other animals hide, and how many points a good
-picture gets. The rules are also tried on generated terrain with odd species. test/hosts.sh builds
-and runs the programs in hosts/c.
+that calves keep to open ground and drink beside their mothers, which parts of an animal the camera
+sees and what other animals hide, and how many points a good picture gets. The rules are also tried
+on generated terrain with odd species. test/hosts.sh builds and runs the programs in hosts/c.
 
 That the charge matches the real delay is only tested, on open ground, and with cells of 4 m where no
 size is given:

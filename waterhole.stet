@@ -263,6 +263,7 @@ fn move_herds(
       invariant every other in herd.members[..position] { adults[other].acts_on_its_nerves() }
 
       adults[index].place = adults[index].place_to_drink(land, bank, adults)
+      adults[index].calf_places = adults[index].places_for_calves(land, bank, adults)
       edit adult = adults[index]
       around = Surroundings {
         land,

@@ -3,9 +3,9 @@
 import math { tau }
 import random { Rng }
 import ./alarm { Onlooker, Signal, shown_by }
-import ./bank { Bank, Place, choosing_distance }
+import ./bank { Bank, Place, Taken, choosing_distance }
 import ./crowd { Footprint }
-import ./family { Body, Family, Heel, toward }
+import ./family { Body, Family, Heel, leash, toward }
 import ./level { Level, full, percent, tick, tick_seconds }
 import ./loss { Loss, Progress }
 import ./nerves { Cue, Nerves }
@@ -31,6 +31,9 @@ pub type Activity =
 
 // How close to the water a calf has to be to drink, in metres.
 const drinking_reach = 0.8
+
+// At the water, a calf likes this share of an adult's radius between it and others.
+const calf_room = 0.7
 
 // How far short of a drink an animal waits, if it's on watch or has drunk already. That's 8 m from
 // the water's edge.
@@ -63,6 +66,8 @@ pub data Adult {
   loss: Loss = Loss.new(),
   // Where it means to drink, once it's near the water.
   place: Place? = none,
+  // Where its calves drink, in order, once it's at its place. The last ones may have none.
+  calf_places: List<Place> = [],
   // What's left of its turn, if it's the lookout.
   watch_left: Duration? = none,
   // Where it grazes next, and for how long.
@@ -95,6 +100,7 @@ fn heel(species: Species) -> Heel {
   Heel {
     gap: min(species.temperament.height * 0.7, 2.0),
     speed: species.temperament.run_speed * 1.2,
+    walk_speed: species.temperament.walk_speed,
   }
 }
 
@@ -114,7 +120,23 @@ pub fn Adult.place_to_drink(self, land: Terrain, bank: Bank, adults: [Adult]) ->
   if not @wants_water { return none }
   if @place is some(place) and land.can_walk(@at(), place.at) { return place }
   if @metres_to_shore(land, bank) > choosing_distance { return none }
-  bank.choose(land, @at(), @footprint().radius * 2.0, adults.filter_map(other => other.place?.at))
+  bank.choose(land, @at(), @footprint().radius * 2.0, taken_by(adults))
+}
+
+// Calves keep their places while it's at its own, and one that has none keeps looking.
+pub fn Adult.places_for_calves(self, land: Terrain, bank: Bank, adults: [Adult]) -> List<Place> {
+  if @place?.at != some(@at()) { return [] }
+  unplaced = @family.calves[@calf_places.size..].map(calf => calf.at)
+  if unplaced.is_empty() { return @calf_places }
+  room = @footprint().radius * calf_room
+  @calf_places + bank.choose_for_calves(land, @at(), unplaced, leash, room, taken_by(adults))
+}
+
+fn taken_by(adults: [Adult]) -> Taken {
+  Taken {
+    by_adults: adults.filter_map(adult => adult.place?.at),
+    by_calves: adults.flat_map(adult => adult.calf_places.map(place => place.at)),
+  }
 }
 
 // With its head down to eat or drink, it sees from lower down, and not as far.
@@ -270,7 +292,7 @@ fn Adult.seek_water(edit self, around: Surroundings) {
   place = @place else return @walk(around, from => around.bank.route.waypoint(around.land, from))
   if @at() != place.at { return @walk(around, _ => place.at) }
   @activity = :drinking
-  @move(around, @at(), place.facing)
+  @family.move(around.land, @at(), place.facing, heel(@species), @calf_places)
 }
 
 // It makes room at the water for the others.
@@ -356,11 +378,15 @@ fn Adult.move(edit self, around: Surroundings, to: Point, facing: Point) {
 
 // A calf does what its mother does, as far as it can from where it's standing.
 pub fn Adult.calf_activity(self, land: Terrain, calf: Body) -> Activity {
-  if @activity is :alert | :retreating | :fleeing { return @activity }
-  if @activity == :walking or calf.speed > 0.5 { return :walking }
-  if @activity == :drinking and is_at_water(land, calf.at) { :drinking } else { :grazing }
+  match @activity {
+    :alert | :retreating | :fleeing | :walking => @activity
+    :drinking if calf.speed > 0.0 => :walking
+    :drinking if @is_calf_at_water(land, calf.at) => :drinking
+    :drinking | :grazing | :watching => if calf.speed > 0.5 { :walking } else { :grazing }
+  }
 }
 
-fn is_at_water(land: Terrain, at: Point) -> Bool {
-  land.water_edge(at) is some(edge) and distance(at, edge) <= drinking_reach
+fn Adult.is_calf_at_water(self, land: Terrain, calf: Point) -> Bool {
+  @calf_places.any(place => place.at == calf)
+    or (land.water_edge(calf) is some(edge) and distance(calf, edge) <= drinking_reach)
 }

@@ -21,13 +21,24 @@ const followed_cells = 5
 // How far from the water's edge a place is.
 const standing_back = 0.4
 
+// A calf stands this far from the edge if it has no straight way to stand nearer.
+const furthest_back = 0.75
+
 // How far a place is from the centre of its cell, toward the water.
 fn from_centre(land: Terrain) -> F64 { max(land.cell_size / 2.0 - standing_back, 0.0) }
 
+// Two animals that are closer than this are on the same spot.
+const spot_size = 0.2
+
+// The places for calves are about this far apart.
+const calves_spacing = 0.3
+
 // There's a place for about every metre of the water's edge.
+fn places_on_a_side(land: Terrain) -> Int { land.cell_size.to_int_clamped(1) }
+
 pub fn Bank.new(land: Terrain) -> Bank {
   shore = land.shore()
-  count = land.cell_size.to_int_clamped(1)
+  count = places_on_a_side(land)
   var places = List<Place>()
   for cell in shore {
     for side in sides.filter(side => land.neighbour(cell, side, :water) is not none) {
@@ -68,13 +79,75 @@ pub fn Bank.metres_to_drink(self, land: Terrain, from: Point, stride: F64) -> F6
   walked + (try @route.metres_left(land, at)) + from_centre(land)
 }
 
-// Picks a near place that has `room` around it if it can. Returns none if there's no straight way
-// to a near one.
-pub fn Bank.choose(self, land: Terrain, from: Point, room: F64, taken: [Point]) -> Place? {
+// Where others mean to drink.
+pub data Taken { by_adults: List<Point>, by_calves: List<Point> }
+
+// Picks a near place for an adult, with `room` between it and other adults if it can. Returns none
+// if there's no straight way to a near one.
+pub fn Bank.choose(self, land: Terrain, from: Point, room: F64, taken: Taken) -> Place? {
   reach = choosing_distance + detour + land.cell_size
   near =
     @places.filter(place => distance(from, place.at) <= reach and land.can_walk(from, place.at))
-  near.min_by(place => {
-    distance(from, place.at) + detour * F64(taken.count(other => distance(other, place.at) < room))
-  })
+  near.min_by(place => (place.is_among(taken.by_calves), place.cost(from, room, taken.by_adults)))
+}
+
+// Picks a place for each of some calves in turn, until there are no more within `reach` of their
+// mother that have a straight way to her.
+pub fn Bank.choose_for_calves(
+  self,
+  land: Terrain,
+  mother: Point,
+  calves: [Point],
+  reach: F64,
+  room: F64,
+  taken: Taken,
+) -> List<Place> {
+  var neighbours = taken.by_adults + taken.by_calves
+  neighbours.retain(at => distance(at, mother) <= reach + max(room, spot_size))
+  var free = @between_places(land, mother, reach + furthest_back)
+    .filter_map(place => place.reached_from(land, mother))
+    .filter(place => distance(place.at, mother) <= reach and not place.is_among(neighbours))
+  var chosen = List<Place>()
+  for calf in calves {
+    own_side = mother + direction(mother, calf) * room
+    place = free.min_by(it => it.cost(own_side, room, neighbours)) else break
+    chosen.push(place)
+    neighbours.push(place.at)
+    free.retain(other => not other.is_among([place.at]))
+  }
+
+  chosen
+}
+
+// Calves drink between the adults' places, so that they keep no adult from one. Each gap has an
+// even number, which keeps them off the line between two cells.
+fn Bank.between_places(self, land: Terrain, from: Point, reach: F64) -> List<Place> {
+  gap = land.cell_size / F64(places_on_a_side(land))
+  on_each_side = (gap / 2.0 / calves_spacing).to_int_clamped(1)
+  step = gap / F64(2 * on_each_side + 1)
+  var between = List<Place>()
+  for place in @places.filter(it => distance(it.at, from) <= reach + gap) {
+    for steps in -on_each_side..=on_each_side {
+      at = place.at + place.facing.perpendicular() * step * F64(steps)
+      if steps != 0 { between.push(Place { ..place, at }) }
+    }
+  }
+
+  between
+}
+
+// If a corner of the water is in the way, a calf may have a straight way to just behind the place.
+fn Place.reached_from(self, land: Terrain, from: Point) -> Place? {
+  if land.can_walk(@at, from) { return self }
+  edge = @at + @facing * (land.cell_size / 2.0 - from_centre(land))
+  at = edge - @facing * furthest_back
+  if land.can_walk(at, from) and land.can_walk(at, @at) { Place { ..self, at } } else { none }
+}
+
+fn Place.is_among(self, taken: [Point]) -> Bool {
+  taken.any(other => distance(other, @at) < spot_size)
+}
+
+fn Place.cost(self, from: Point, room: F64, taken: [Point]) -> F64 {
+  distance(from, @at) + detour * F64(taken.count(other => distance(other, @at) < room))
 }

@@ -1,8 +1,10 @@
 import random
+import ./bank { Bank, Taken }
 import ./fixtures { drawn }
 import ./space { point }
+import /tests/rough { anywhere, rough_terrain }
 
-const trotting = Heel { gap: 1.0, speed: 4.0 }
+const trotting = Heel { gap: 1.0, speed: 4.0, walk_speed: 1.0 }
 const east = point(1.0, 0.0)
 
 fn family_at(land: Terrain, at: Point, calf_count: Size) -> Family {
@@ -50,5 +52,25 @@ test "among rocks, calves keep to open ground and never hold their mother up for
     }
 
     expect family.adult.at == to
+  }
+}
+
+test "among rocks, calves reach their places at the water over open ground" (seed: Int) {
+  var rng = random.new(seed)
+  land = rough_terrain(edit rng)
+  bank = Bank.new(land)
+  nobody = Taken { by_adults: [], by_calves: [] }
+  for _ in 0..10 {
+    own = bank.choose(land, anywhere(edit rng, land), 1.0, nobody) else continue
+    var family = family_at(land, own.at, 6)
+    taken = Taken { ..nobody, by_adults: [own.at] }
+    places =
+      bank.choose_for_calves(land, own.at, family.calves.map(calf => calf.at), leash, 1.0, taken)
+    for _ in 0..100 {
+      family.move(land, own.at, own.facing, trotting, places)
+      expect family.calves.all(calf => land.is_open(calf.at))
+    }
+
+    for position, place in places { expect family.calves[position].at == place.at }
   }
 }

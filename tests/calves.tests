@@ -35,9 +35,8 @@ fn check_drink(edit scene: Scene, is_water: fn(Point) -> Bool) -> Int {
       expect not is_water(pose.at) and distance(pose.at, poses[mother].at) <= 5.0
       if drinking_for[mother] >= ticks_in(5s) {
         expect pose.activity == :drinking and faces_water(pose, is_water)
-        expect poses.count(
-          other => other.activity == :drinking and distance(other.at, pose.at) < 0.2
-        ) == 1
+        on_its_spot = poses.filter(other => distance(other.at, pose.at) < 0.2)
+        expect on_its_spot.count(other => other.activity == :drinking) == 1
       }
     }
 
@@ -69,6 +68,19 @@ test "a picture of a calf at the water is scored as drinking" {
   scene.advance(5.0)
   lens = Viewpoint { at: scene.poses()[1].at - point(60.0, 0.0), height: 2.0 }
   expect scene.photograph(Camera { lens, heading: 0.0, field_of_view: 0.09 }, 1).points == 100
+}
+
+test "a calf that can't reach any free edge stays by its mother" {
+  // There's room for two calves at the end of the gully. The other pool is behind a rock.
+  rows = ["......##", "......##", ".......~", "......##", ".......~"]
+  var scene = Scene.new(8, 5, 1.0, rows.flat_map(row => row.bytes.map(cell_for)), 1)
+  species = scene.add_species(bandback)
+  _ = scene.add_herd(NewHerd { species, home: point(1.0, 1.0), adults: 1, calves: 3, thirst: 0.8 })
+  expect time_until(edit scene, poses => poses[0].activity == :drinking) is not none
+  scene.advance(5.0)
+  poses = scene.poses()
+  expect poses.map(pose => pose.activity) == [:drinking, :drinking, :drinking, :grazing]
+  expect poses.all(pose => distance(pose.at, poses[0].at) < 1.5)
 }
 
 // The bank runs across the map at any angle, so it's mostly a staircase of cells.
@@ -107,4 +119,10 @@ fn check_open_bank(seed: Int) {
 
 test "every calf of any herd drinks on a spot of its own, on any open bank" (seed: Int) {
   check_open_bank(seed)
+}
+
+// The first has wide gaps between places, and the second a slow calf with a long way round. In the
+// last, a mother is in a nook of the bank.
+test "calves find room on awkward banks, and get there in time" {
+  check_open_bank(each(65, 780, 2208))
 }
