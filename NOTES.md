@@ -63,8 +63,9 @@ Herds
   relieve those who haven't. Those who aren't drinking wait about 8 m from the water.
 - A herd splits at a gap of over 40 m, even round a rock. The largest part keeps the id. Parts join
   again when they're at ease within 20 m, under the older id. Herds that were added apart never join.
-- Calves drink between the adults' places on the bank, and squeeze up to 0.2 m from others if it's
-  crowded. They hurry there only if walking would take over four seconds. They go back to their
+- On very wide cells, such as 100 m, a herd can part on open ground with no vehicle there.
+- Calves drink between the adults' places on the bank, and stand as little as 0.2 m from others if
+  it's crowded. They hurry there only if walking could take over four seconds. They go back to their
   mother's side whenever she stops drinking, as for a turn on watch.
 
 Lost time
