@@ -248,6 +248,7 @@ fn move_herds(
   crowding = nudges(adults.map(adult => adult.footprint()))
   herds = herds_of(adults)
   for done, herd in herds {
+    invariant every other, adult in adults { is_spared_if_at_ease((old adults)[other], adult) }
     invariant every earlier in herds[..done] {
       every index in earlier.members { adults[index].acts_on_its_nerves() }
     }
@@ -261,6 +262,7 @@ fn move_herds(
       }
 
       invariant every other in herd.members[..position] { adults[other].acts_on_its_nerves() }
+      invariant every other, adult in adults { is_spared_if_at_ease((old adults)[other], adult) }
 
       adults[index].place = adults[index].place_to_drink(land, bank, adults)
       adults[index].calf_places = adults[index].places_for_calves(land, bank, adults)
