@@ -24,6 +24,8 @@ None.
 10. On open ground, a lone adult that's driven from its drink, and comes back to finish, is charged
     the whole time until it drinks again, to within 3 s, whichever way it was driven.
 11. A calf never stands in water or on blocked ground, and doesn't delay its mother's drink.
+12. An adult that's at ease never steps into its herd's circle from outside.
+13. A species that has been given no patience never goes round.
 
 ## Other rules
 The numbers that aren't in a temperament are fixed.
@@ -57,7 +59,7 @@ Alarm
 
 Herds
 - A herd sets out for the nearest water at a mean thirst of 0.6, and goes home when all have drunk.
-  It doesn't look for another bank if the vehicle is in its way. An adult that has picked its place
+  It looks for another bank only if its patience runs out. An adult that has picked its place
   goes back to it from any distance, even past other water, as long as it has a straight way there.
 - A herd of two or more adults has one lookout, who doesn't eat or drink. Those who have drunk
   relieve those who haven't. Those who aren't drinking wait about 8 m from the water.
@@ -67,6 +69,16 @@ Herds
 - Calves drink between the adults' places on the bank, and stand as little as 0.2 m from others if
   it's crowded. They hurry there only if walking could take over four seconds. They go back to their
   mother's side whenever she stops drinking, as for a turn on watch.
+
+Going round
+- Each adult counts its time staring, walking away or running on a trip to the water. When a count
+  reaches the species' patience, the herd looks for another way, and all its counts start again.
+- It avoids a circle round where any of its adults last noticed the vehicle on this trip: 1.5 flight
+  distances if that was parked and switched off, and otherwise 4. With no sighting, it carries on.
+- An adult inside takes the shortest walk out. The thirsty ones all go to the bank that's nearest on
+  foot for the one whose patience ran out, by the same side. A drinker stays until it's interrupted.
+- The herd keeps the circle until it's home, sets out again or runs out of patience again. It has
+  none if there's no way round. Parts that split keep it, and parts that join keep the newer one.
 
 Lost time
 - An adult that's on a trip to the water falls behind while it's staring, retreating or fleeing, and
@@ -79,6 +91,8 @@ Lost time
   walking it would have taken, by the way on foot. That's set against its later hold-ups on the same
   trip, and never passes to another adult or to a later trip. If that ground brought it no nearer to
   its place, the walk back is charged for as much longer.
+- The extra walk round a circle to the water is lost as it's walked, even by an adult that was never
+  alarmed itself. The walk that it had to do anyway is free, and so is the way home.
 - An adult that has lost two minutes on a trip, walks back included, gives up if it's held up with
   its thirst under 0.4. It then falls behind by the time that it would still have drunk, so any
   saving is set against that too.
