@@ -1,0 +1,29 @@
+// The ground that a herd keeps out of, once it has lost patience with the vehicle.
+
+import ./space { Point, direction, distance, point }
+
+// In metres.
+pub data Circle { centre: Point, radius: F64 }
+
+// A line has to miss the circle by this many metres, so that no step along it is rounded inside.
+const clearance = 1e-6
+
+// A walk out ends this many metres beyond the edge.
+const overstep = 0.01
+
+pub fn Circle.contains(self, at: Point) -> Bool { distance(@centre, at) < @radius }
+
+// Returns whether any of the straight line between two points is inside.
+pub fn Circle.blocks(self, from: Point, to: Point) -> Bool {
+  way = to - from
+  inward = way.dot(@centre - from)
+  if inward <= 0.0 { return @contains(from) }
+  nearest = from + way * min(inward / way.length_squared(), 1.0)
+  distance(@centre, nearest) < @radius + clearance
+}
+
+// Returns where the shortest walk out ends, if nothing is in its way.
+pub fn Circle.exit(self, from: Point) -> Point {
+  outward = if from == @centre { point(1.0, 0.0) } else { direction(@centre, from) }
+  @centre + outward * (@radius + overstep)
+}
