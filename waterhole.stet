@@ -7,10 +7,11 @@ import ./src/adult { Adult, Surroundings, any_graze_time, is_spared_if_at_ease, 
 import ./src/alarm { Signal, borrow, is_shown_by }
 import ./src/bank { Bank }
 import ./src/crowd { nudges }
-import ./src/herd { herds_of }
-import ./src/level { from_share, full, longest_time, percent }
+import ./src/herd { herds_of, only_plans_change }
+import ./src/level { from_share, full, longest_time, percent, tick }
 import ./src/nerves { longest_pause, longest_run }
 import ./src/pasture { Pasture }
+import ./src/patience { Situation, remember, review_way }
 import ./src/photo { Camera, Photo, SightLine, check_lens, judge, sight_line }
 import ./src/pose { Pose, calves_are_with_mothers, family_of, first_id, poses_of }
 import ./src/problem { Problem }
@@ -28,11 +29,15 @@ pub type Scene {
   bank: Bank,
   rng: Rng,
   species: List<Species> = [],
+  // Each is under its species' id. A species with none never goes round.
+  patiences: Map<Int, Duration> = Map(),
   // Each is under the id that its herd was added with.
   pastures: Map<Int, Pasture> = Map(),
   adults: List<Adult> = [],
   next_herd: Int = 0,
   ticker: Ticker = Ticker.new(),
+  // The time that its ticks add up to.
+  clock: Duration = 0s,
 }
   claim every adult in @adults { adult.acts_on_its_nerves() }
 
@@ -52,6 +57,19 @@ export fn Scene.add_species(edit self, temperament: Temperament) -> Int fails Pr
 
   @species.push(Species.new(temperament))
   @species.size - 1
+}
+
+// Sets how long an adult of a species can be held up on a trip to the water before its herd looks
+// for another way, from 10 to 3600 seconds. It counts for all that species' herds, from the next
+// tick.
+export fn Scene.set_patience(edit self, species: Int, seconds: F64) fails Problem {
+  claim succeeds == (0 <= species < @species.size and 10.0 <= seconds <= 3600.0)
+  claim if fails { identical(self, old self) }
+  claim identical(self, Scene { ..old self, patiences: @patiences })
+
+  if @species.get(species) is none { fail Problem.unknown_species }
+  if not 10.0 <= seconds <= 3600.0 { fail Problem.bad_patience }
+  @patiences[species] = Duration.from_float_seconds(seconds) else panic("it's at most an hour")
 }
 
 pub data NewHerd {
@@ -166,9 +184,12 @@ fn Scene.step(edit self, sightings: [Sighting?]) {
 
   claim every index, adult in @adults { is_spared_if_at_ease((old @adults)[index], adult) }
 
+  @clock += tick
   spread_alarm(@land, edit @adults, sightings)
+  remember(edit @adults, sightings, @clock)
   split_scattered(edit @adults, edit @next_herd)
   rejoin_met(edit @adults)
+  plan_trips(@land, @bank, @patiences, @clock, edit @adults)
   move_herds(@land, @bank, @pastures, edit @adults, edit @rng)
 }
 
@@ -230,6 +251,23 @@ fn spread_alarm(land: Terrain, edit adults: [Adult], sightings: [Sighting?]) {
   }
 }
 
+fn plan_trips(
+  land: Terrain,
+  bank: Bank,
+  patiences: Map<Int, Duration>,
+  now: Duration,
+  edit adults: [Adult],
+) {
+  claim only_plans_change(old adults, adults)
+
+  for herd in herds_of(adults) {
+    first = adults[herd.members[0]]
+    situation = Situation { land, bank, patience: patiences.get(first.species_id), now }
+    herd.set_out_if_thirsty(edit adults, now)
+    review_way(herd, edit adults, situation)
+  }
+}
+
 fn move_herds(
   land: Terrain,
   bank: Bank,
@@ -253,7 +291,6 @@ fn move_herds(
       every index in earlier.members { adults[index].acts_on_its_nerves() }
     }
 
-    herd.set_out_if_thirsty(edit adults)
     herd.keep_watch(edit adults)
     is_herd_after_water = herd.is_after_water(adults)
     for position, index in herd.members {

@@ -4,16 +4,19 @@ import math { tau }
 import random { Rng }
 import ./alarm { Onlooker, Signal, shown_by }
 import ./bank { Bank, Place, Taken, choosing_distance }
+import ./circle { Circle }
 import ./crowd { Footprint }
 import ./family { Body, Family, Heel, leash, toward }
 import ./level { Level, full, percent, tick, tick_seconds }
 import ./loss { Loss, Progress }
 import ./nerves { Cue, Nerves }
 import ./pasture { Pasture }
+import ./patience { Diversion, Encounter }
 import ./senses { Senses, Sighting }
 import ./space { Point, Viewpoint, direction, distance, unit }
 import ./species { Species }
 import ./terrain { Terrain }
+import ./way { Way }
 
 // What an animal is doing, for the game to draw.
 pub type Activity =
@@ -64,6 +67,13 @@ pub data Adult {
   // This is true from when its herd sets out for the water until it has drunk its fill.
   wants_water: Bool = false,
   loss: Loss = Loss.new(),
+  // When its herd last set out for the water, by the scene's clock.
+  set_out_at: Duration = 0s,
+  // How much of its patience it has used on this trip, since its herd last looked for another way.
+  held_up: Duration = 0s,
+  last_encounter: Encounter? = none,
+  // Each adult has a copy of its herd's, so the parts of a herd that splits all keep it.
+  diversion: Diversion? = none,
   // Where it means to drink, once it's near the water.
   place: Place? = none,
   // Where its calves drink, in order, once it's at its place. The last ones may have none.
@@ -110,6 +120,8 @@ pub fn Adult.at(self) -> Point { @family.adult.at }
 
 pub fn Adult.is_lookout(self) -> Bool { @watch_left is not none }
 
+pub fn Adult.circle(self) -> Circle? { @diversion?.way.circle }
+
 pub fn Adult.footprint(self) -> Footprint {
   Footprint { at: @at(), radius: min(@species.temperament.height * 0.6, 1.5) }
 }
@@ -118,9 +130,19 @@ pub fn Adult.footprint(self) -> Footprint {
 // through a turn on watch, or it could dither between two places.
 pub fn Adult.place_to_drink(self, land: Terrain, bank: Bank, adults: [Adult]) -> Place? {
   if not @wants_water { return none }
-  if @place is some(place) and land.can_walk(@at(), place.at) { return place }
-  if @metres_to_shore(land, bank) > choosing_distance { return none }
-  bank.choose(land, @at(), @footprint().radius * 2.0, taken_by(adults))
+  if @place is some(place)
+      and (@activity == :drinking or place.is_open_to(land, @at(), @diversion?.way)) {
+    return place
+  }
+
+  if not @is_near_bank(land, bank) { return none }
+  bank.choose(land, @at(), @footprint().radius * 2.0, taken_by(adults), @diversion?.way)
+}
+
+fn Adult.is_near_bank(self, land: Terrain, bank: Bank) -> Bool {
+  diversion = @diversion else return @metres_to_shore(land, bank) <= choosing_distance
+  way = diversion.way
+  distance(@at(), way.end) <= choosing_distance and way.can_walk(land, @at(), way.end)
 }
 
 // Calves keep their places while it's at its own, and one that has none keeps looking.
@@ -228,6 +250,8 @@ fn Adult.review_trip(edit self, around: Surroundings, from: Point) {
     :drinking | :watching | :grazing => :standing
   }
 
+  if progress == :held_up { @held_up += tick }
+
   to_water = @walk_to_water(around, @at())
   to_place = @place.map(place => @time_to_walk(distance(@at(), place.at)))
   walk_left = if to_place is some(walk) and @loss.detour is some(detour) {
@@ -248,6 +272,7 @@ fn Adult.review_trip(edit self, around: Surroundings, from: Point) {
     progress == :held_up and @loss.on_this_trip >= giving_up_time and @thirst < giving_up_thirst
   if @thirst == 0 or gives_up {
     @wants_water = false
+    @held_up = 0s
     @loss.end_trip(@thirst.ceil_div(@species.thirst.quick))
   }
 }
@@ -258,6 +283,13 @@ fn Adult.metres_to_water(self, around: Surroundings, from: Point) -> F64 {
   by_route = around.bank.metres_to_drink(around.land, from, @stride())
     else panic("a herd always has a way to water")
   if @place is some(place) { min(distance(from, place.at), by_route) } else { by_route }
+}
+
+// The same, but one that's going round counts only its own bank, and only once it has a place
+// there.
+fn Adult.metres_to_own_bank(self, around: Surroundings) -> F64? {
+  diversion = @diversion else return @metres_to_water(around, @at())
+  min(distance(@at(), try @place?.at), distance(@at(), diversion.way.end))
 }
 
 fn Adult.walk_to_water(self, around: Surroundings, from: Point) -> Duration {
@@ -287,12 +319,24 @@ fn Adult.escape(edit self, around: Surroundings, activity: Activity, speed: F64)
 }
 
 fn Adult.seek_water(edit self, around: Surroundings) {
-  if @is_lookout() and @metres_to_water(around, @at()) < waiting_distance { return @rest(around) }
+  if @is_lookout() and @metres_to_own_bank(around) is some(metres) and metres < waiting_distance {
+    return @rest(around)
+  }
 
-  place = @place else return @walk(around, from => around.bank.route.waypoint(around.land, from))
+  place = @place else return @walk_to_bank(around)
   if @at() != place.at { return @walk(around, _ => place.at) }
   @activity = :drinking
   @family.move(around.land, @at(), place.facing, heel(@species), @calf_places)
+}
+
+fn Adult.walk_to_bank(edit self, around: Surroundings) {
+  if @diversion is some(diversion) { return @follow(around, diversion.way) }
+  @walk(around, from => around.bank.route.waypoint(around.land, from))
+}
+
+// It doesn't swerve to where there's no way on.
+fn Adult.follow(edit self, around: Surroundings, way: Way) {
+  @walk(around, from => way.waypoint(around.land, from) else from)
 }
 
 // It makes room at the water for the others.
@@ -333,6 +377,15 @@ fn Adult.metres_to_shore(self, land: Terrain, bank: Bank) -> F64 {
 
 fn Adult.stride(self) -> F64 { @species.temperament.walk_speed * tick_seconds }
 
+// Once it's outside its herd's circle, it stays outside.
+fn Adult.can_walk(self, land: Terrain, from: Point, to: Point) -> Bool {
+  if @diversion is some(diversion) and not diversion.way.circle.contains(from) {
+    diversion.way.can_walk(land, from, to)
+  } else {
+    land.can_walk(from, to)
+  }
+}
+
 // It swerves round its neighbours where there's room, but they never stop it from arriving.
 fn Adult.walk(edit self, around: Surroundings, goal_from: fn(Point) -> Point) {
   @activity = :walking
@@ -344,9 +397,9 @@ fn Adult.walk(edit self, around: Surroundings, goal_from: fn(Point) -> Point) {
 
   // If a swerve ended where its way leads back, the next step could undo it, again and again.
   can_swerve = distance(@at(), goal) > reach
-    and around.land.can_walk(@at(), swerved)
+    and @can_walk(around.land, @at(), swerved)
     and (around.nudge.length() == 0.0
-      or (around.land.can_walk(swerved, goal)
+      or (@can_walk(around.land, swerved, goal)
         and (swerved - @at()).dot(goal_from(swerved) - swerved) > 0.0))
 
   to = if can_swerve { swerved } else { toward(@at(), goal, speed) }
@@ -370,9 +423,14 @@ fn Adult.stand(edit self, around: Surroundings, activity: Activity, facing: Poin
   @move(around, @at() + around.nudge * shuffle_speed * tick_seconds, facing)
 }
 
-// Every step comes through here, so that none ends in the water or in a rock.
+// Every step comes through here, so that none ends in the water or in a rock, and only alarm takes
+// it into its herd's circle.
 fn Adult.move(edit self, around: Surroundings, to: Point, facing: Point) {
-  allowed = if around.land.can_walk(@at(), to) { to } else { @at() }
+  is_barred = @nerves.stance is :at_ease | :wary
+    and @circle() is some(circle)
+    and circle.contains(to)
+    and not circle.contains(@at())
+  allowed = if around.land.can_walk(@at(), to) and not is_barred { to } else { @at() }
   @family.move(around.land, allowed, facing, heel(@species))
 }
 

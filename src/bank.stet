@@ -3,6 +3,7 @@
 import ./route { Route }
 import ./space { Point, direction, distance, point }
 import ./terrain { Terrain, sides }
+import ./way { Way }
 
 // Where to stand, and which way the water is from there.
 pub data Place { at: Point, facing: Point }
@@ -79,15 +80,35 @@ pub fn Bank.metres_to_drink(self, land: Terrain, from: Point, stride: F64) -> F6
   walked + (try @route.metres_left(land, at)) + from_centre(land)
 }
 
+pub fn Bank.points(self) -> List<Point> { @places.map(place => place.at) }
+
 // Where others mean to drink.
 pub data Taken { by_adults: List<Point>, by_calves: List<Point> }
 
+// An adult picks from the places within this many metres.
+fn choosing_reach(land: Terrain) -> F64 { choosing_distance + detour + land.cell_size }
+
+// It takes a straight walk. For one that's going round, that has to keep out of the circle, and end
+// on the bank that its way leads to.
+pub fn Place.is_open_to(self, land: Terrain, from: Point, way_round: Way?) -> Bool {
+  way = way_round else return land.can_walk(from, @at)
+  distance(way.end, @at) <= choosing_reach(land) and way.can_walk(land, from, @at)
+}
+
 // Picks a near place for an adult, with `room` between it and other adults if it can. Returns none
 // if there's no straight way to a near one.
-pub fn Bank.choose(self, land: Terrain, from: Point, room: F64, taken: Taken) -> Place? {
-  reach = choosing_distance + detour + land.cell_size
-  near =
-    @places.filter(place => distance(from, place.at) <= reach and land.can_walk(from, place.at))
+pub fn Bank.choose(
+  self,
+  land: Terrain,
+  from: Point,
+  room: F64,
+  taken: Taken,
+  way_round: Way? = none,
+) -> Place? {
+  reach = choosing_reach(land)
+  near = @places.filter(
+    place => distance(from, place.at) <= reach and place.is_open_to(land, from, way_round)
+  )
   near.min_by(place => (place.is_among(taken.by_calves), place.cost(from, room, taken.by_adults)))
 }
 

@@ -50,21 +50,30 @@ pub fn Herd.mean_thirst(self, adults: [Adult]) -> Int {
   @members.sum(index => Int(adults[index].thirst)) / @members.size
 }
 
-spec fn only_plans_change(before: [Adult], after: [Adult]) -> Bool {
+pub spec fn only_plans_change(before: [Adult], after: [Adult]) -> Bool {
   after.size == before.size and every index, adult in after {
     identical(adult, Adult {
       ..before[index],
       wants_water: adult.wants_water,
       watch_left: adult.watch_left,
+      set_out_at: adult.set_out_at,
+      held_up: adult.held_up,
+      last_encounter: adult.last_encounter,
+      diversion: adult.diversion,
+      place: adult.place,
     })
   }
 }
 
-pub fn Herd.set_out_if_thirsty(self, edit adults: [Adult]) {
+pub fn Herd.set_out_if_thirsty(self, edit adults: [Adult], now: Duration) {
   claim only_plans_change(old adults, adults)
 
   if @is_after_water(adults) or @mean_thirst(adults) < setting_out_thirst { return }
-  for index in @members { adults[index].wants_water = true }
+  for index in @members {
+    adults[index].wants_water = true
+    adults[index].set_out_at = now
+    adults[index].diversion = none
+  }
 }
 
 // Keeps one adult on watch for a tick, and passes the duty on when its turn is over. An adult

@@ -21,4 +21,5 @@ pub table Problem   | message: Str {
   bad_lens          | "a lens must be 0 to 10 km above the ground"
   bad_camera        | "a camera needs a finite heading, and a field of view over 0 and up to pi"
   unknown_animal    | "no animal has that id"
+  bad_patience      | "a patience must be 10 to 3600 s"
 }

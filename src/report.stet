@@ -1,6 +1,7 @@
 // How each herd is faring, for the game's debrief.
 
 import ./adult { Adult }
+import ./circle { Circle }
 import ./herd { Herd, herds_of, members_of }
 import ./level { to_share }
 
@@ -16,6 +17,8 @@ pub data HerdReport {
   // The drinking time that its adults have lost to the vehicle, added up. Divide it by `adults` for
   // how long the herd was kept from the water.
   lost_seconds: F64,
+  // The ground that it's keeping out of, if it has lost patience and is going round.
+  circle: Circle?,
 }
 
 // In microseconds.
@@ -80,6 +83,7 @@ fn report_on(herd: Herd, adults: [Adult]) -> HerdReport {
     calves: herd.members.sum(index => adults[index].family.calves.size),
     thirst: to_share(herd.mean_thirst(adults)),
     lost_seconds: F64(lost) / 1e6,
+    circle: first.circle(),
   }
 }
 

@@ -52,7 +52,14 @@ pub fn Senses.can_see(self, land: Terrain, target: Viewpoint) -> Bool {
   distance(@eye.at, target.at) <= @sight_range and land.is_clear(@eye, target)
 }
 
-pub data Sighting { is_seen: Bool, distance: F64, away: Point, motion: Motion, haste: F64 }
+pub data Sighting {
+  at: Point,
+  is_seen: Bool,
+  distance: F64,
+  away: Point,
+  motion: Motion,
+  haste: F64,
+}
 
 // Cover stops sight, but not sound.
 pub spec fn Senses.can_notice(self, land: Terrain, vehicle: Vehicle) -> Bool {
@@ -70,7 +77,14 @@ pub fn Senses.notice(self, land: Terrain, vehicle: Vehicle) -> Sighting? {
   if not (is_seen or gap <= @hearing_range * vehicle.loudness()) { return none }
 
   away = if gap > 0.0 { direction(vehicle.at, @eye.at) } else { point(1.0, 0.0) }
-  Sighting { is_seen, distance: gap, away, motion: vehicle.motion(), haste: vehicle.haste() }
+  Sighting {
+    at: vehicle.at,
+    is_seen,
+    distance: gap,
+    away,
+    motion: vehicle.motion(),
+    haste: vehicle.haste(),
+  }
 }
 
 // `familiarity` is how used the animal is to the parked vehicle, from 0 to 1.

@@ -35,6 +35,7 @@ test "the threat fades with distance" {
 
 test "a vehicle is less alarming the quieter it keeps, and the better it's known" {
   fast = Sighting {
+    at: point(0.0, 0.0),
     is_seen: true,
     distance: 30.0,
     away: point(1.0, 0.0),

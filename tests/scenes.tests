@@ -1,7 +1,8 @@
 // Scenes that the tests share.
 
 import math
-import /src/fixtures { cell_for, zebra }
+import /src/circle { Circle }
+import /src/fixtures { bandback, cell_for, zebra }
 import /src/level { tick, tick_seconds }
 import /src/pose { Pose }
 import /src/senses { Vehicle }
@@ -44,6 +45,22 @@ pub fn with_herd(take scene: Scene, herd: NewHerd = thirsty_herd) -> Scene {
   scene
 }
 
+// Adds a thirsty herd of the demo's bandbacks, as a new species.
+pub fn with_bandbacks(
+  take scene: Scene,
+  home_x: F64,
+  adults: u16 = 1,
+  calves: u16 = 0,
+  patience: F64? = some(30.0),
+) -> Scene {
+  species = scene.add_species(bandback)
+  if patience is some(seconds) { scene.set_patience(species, seconds) }
+  with_herd(scene, NewHerd { species, home: point(home_x, 300.0), adults, calves, thirst: 0.8 })
+}
+
+// Returns the circle in the first herd's report.
+pub fn circle_of(scene: Scene) -> Circle? { scene.herds()[0].circle }
+
 pub fn ticks_in(time: Duration) -> Int { time.micros() / tick.micros() }
 
 // Returns how long it took for the poses to pass a test, or none if they didn't in time.
@@ -62,6 +79,8 @@ pub fn time_until(
 }
 
 pub fn have_drunk(poses: [Pose]) -> Bool { poses.all(pose => pose.thirst < 0.1) }
+
+pub fn is_first_drinking(poses: [Pose]) -> Bool { poses[0].activity == :drinking }
 
 pub fn are_calm(poses: [Pose]) -> Bool { poses.all(pose => pose.unease == 0.0) }
 

@@ -1,0 +1,104 @@
+// The way that a herd takes once its patience has run out.
+
+import /src/fixtures { cell_for }
+import /src/level { tick_seconds }
+import /src/photo { Camera }
+import /src/pose { Pose }
+import /src/senses { Vehicle }
+import /src/space { Viewpoint, distance, point }
+import /waterhole { Scene }
+import ./scenes {
+  circle_of, idling, is_first_drinking, parked, plain, river, ticks_in, total_lost, with_bandbacks,
+}
+
+// Runs one tick, and checks the rules that hold in each.
+pub fn checked_tick(edit scene: Scene, vehicle: Vehicle?) {
+  (before, lost) = (scene.poses(), total_lost(scene))
+  scene.advance(tick_seconds, vehicle)
+  expect total_lost(scene) >= lost - 1e-9
+  for herd in scene.herds() {
+    circle = herd.circle else continue
+    for id, pose in scene.poses() {
+      is_at_ease = pose.activity is not :alert | :retreating | :fleeing
+      if pose.herd == herd.id and pose.mother is none and is_at_ease {
+        was_inside = distance(before[id].at, circle.centre) < circle.radius
+        expect was_inside or distance(pose.at, circle.centre) >= circle.radius
+      }
+    }
+  }
+}
+
+// Returns how many seconds it took for the poses to pass a test.
+pub fn run_until(edit scene: Scene, is_done: fn([Pose]) -> Bool, vehicle: Vehicle? = none) -> F64 {
+  for ticks in 0..ticks_in(12m) {
+    if is_done(scene.poses()) { return F64(ticks) * tick_seconds }
+    checked_tick(edit scene, vehicle)
+  }
+
+  panic("it takes under 12 minutes")
+}
+
+const in_the_way = idling(250.0, 300.0)
+
+test "a lone adult walks out of the circle and round it" {
+  (vehicle, earliest, latest) =
+    each((in_the_way, 410.0, 435.0), (parked(250.0, 300.0), 297.0, 320.0))
+  var scene = with_bandbacks(plain(), 100.0)
+  drinks_at = run_until(edit scene, is_first_drinking, vehicle)
+  expect earliest <= drinks_at <= latest
+}
+
+test "it goes the whole way round, though the vehicle has left" {
+  var scene = with_bandbacks(plain(), 100.0)
+  scene.advance(99.0, in_the_way)
+  drinks_at = 99.0 + run_until(edit scene, is_first_drinking, parked(590.0, 590.0))
+  expect 397.0 <= drinks_at <= 422.0
+}
+
+test "it waits until it's at ease, and a picture of it going round counts" {
+  var scene = with_bandbacks(plain(), 100.0)
+  scene.advance(100.0, in_the_way)
+  expect run_until(edit scene, poses => poses[0].activity == :walking, in_the_way)
+    .is_near(18.25, 0.01)
+  scene.advance(100.0, in_the_way)
+  offset = scene.poses()[0].at - in_the_way.at
+  lens = Viewpoint { at: in_the_way.at, height: 2.0 }
+  photo =
+    scene.photograph(Camera { lens, heading: offset.y.atan2(offset.x), field_of_view: 0.09 }, 0)
+  expect scene.poses()[0].activity == :walking and photo.verdict == :counted and photo.points > 0
+}
+
+fn two_pools() -> Scene {
+  cells = List.filled_by(150 * 150, index => {
+    at = point(F64(index % 150) + 0.5, F64(index / 150) + 0.5) * 4.0
+    is_water = [point(300.0, 300.0), point(150.0, 480.0)].any(pool => distance(at, pool) < 20.0)
+    cell_for(if is_water { '~' } else { '.' })
+  })
+
+  Scene.new(150, 150, 4.0, cells, 1)
+}
+
+test "a herd that's kept from one pool drinks at another" {
+  var scene = with_bandbacks(two_pools(), 150.0, 8, 2), finished = Set<Int>()
+  for _ in 0..ticks_in(12m) {
+    checked_tick(edit scene, idling(255.0, 300.0))
+    for id, pose in scene.poses() {
+      if pose.activity == :drinking and pose.thirst == 0.0 and pose.at.y > 450.0 {
+        finished.add(id)
+      }
+    }
+
+    if finished.size == 10 { break }
+  }
+
+  expect finished.size == 10 and circle_of(scene) is not none
+}
+
+test "one that's driven from its drink goes along the bank, to just outside the circle" {
+  var scene = with_bandbacks(river(), 250.0)
+  scene.advance(120.0)
+  vehicle = idling(399.0, 340.0)
+  stops_at = 120.0 + run_until(edit scene, poses => not is_first_drinking(poses), vehicle)
+  off_drink = run_until(edit scene, is_first_drinking, vehicle)
+  expect 219.0 <= stops_at + off_drink <= 240.0 and 205.0 <= scene.poses()[0].at.y <= 220.0
+}
