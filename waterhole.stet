@@ -189,7 +189,7 @@ fn Scene.step(edit self, sightings: [Sighting?]) {
   remember(edit @adults, sightings, @clock)
   split_scattered(edit @adults, edit @next_herd)
   rejoin_met(edit @adults)
-  plan_trips(@land, @bank, @patiences, @clock, edit @adults)
+  plan_trips(@land, @bank, @pastures, @patiences, @clock, edit @adults)
   move_herds(@land, @bank, @pastures, edit @adults, edit @rng)
 }
 
@@ -254,6 +254,7 @@ fn spread_alarm(land: Terrain, edit adults: [Adult], sightings: [Sighting?]) {
 fn plan_trips(
   land: Terrain,
   bank: Bank,
+  pastures: Map<Int, Pasture>,
   patiences: Map<Int, Duration>,
   now: Duration,
   edit adults: [Adult],
@@ -262,7 +263,14 @@ fn plan_trips(
 
   for herd in herds_of(adults) {
     first = adults[herd.members[0]]
-    situation = Situation { land, bank, patience: patiences.get(first.species_id), now }
+    situation = Situation {
+      land,
+      bank,
+      pasture: pastures.get(first.origin) else panic("pastures are never removed"),
+      patience: patiences.get(first.species_id),
+      now,
+    }
+
     herd.set_out_if_thirsty(edit adults, now)
     review_way(herd, edit adults, situation)
   }

@@ -16,7 +16,6 @@ import ./senses { Senses, Sighting }
 import ./space { Point, Viewpoint, direction, distance, unit }
 import ./species { Species }
 import ./terrain { Terrain }
-import ./way { Way }
 
 // What an animal is doing, for the game to draw.
 pub type Activity =
@@ -121,6 +120,12 @@ pub fn Adult.at(self) -> Point { @family.adult.at }
 pub fn Adult.is_lookout(self) -> Bool { @watch_left is not none }
 
 pub fn Adult.circle(self) -> Circle? { @diversion?.way.circle }
+
+pub fn Adult.is_in_circle(self) -> Bool { @circle() is some(circle) and circle.contains(@at()) }
+
+pub fn Adult.is_home(self, land: Terrain, pasture: Pasture) -> Bool {
+  @is_at_spot() or pasture.contains(land, @at())
+}
 
 pub fn Adult.footprint(self) -> Footprint {
   Footprint { at: @at(), radius: min(@species.temperament.height * 0.6, 1.5) }
@@ -228,6 +233,7 @@ pub fn Adult.act(edit self, around: Surroundings, edit rng: Rng) {
     :alert => @stand(around, :alert, -@nerves.away)
     :wary if @wants_water => @stand(around, :alert, -@nerves.away)
     :at_ease if @wants_water => @seek_water(around)
+    :at_ease | :wary if @is_in_circle() => @go_round(around)
     :at_ease | :wary if around.is_herd_after_water => @wait_for_herd(around)
     :at_ease | :wary => @graze(around, edit rng)
   }
@@ -330,19 +336,25 @@ fn Adult.seek_water(edit self, around: Surroundings) {
 }
 
 fn Adult.walk_to_bank(edit self, around: Surroundings) {
-  if @diversion is some(diversion) { return @follow(around, diversion.way) }
+  if @diversion is not none { return @go_round(around) }
   @walk(around, from => around.bank.route.waypoint(around.land, from))
 }
 
 // It doesn't swerve to where there's no way on.
-fn Adult.follow(edit self, around: Surroundings, way: Way) {
+fn Adult.go_round(edit self, around: Surroundings) {
+  way = @diversion?.way else panic("its herd has a circle")
   @walk(around, from => way.waypoint(around.land, from) else from)
 }
 
 // It makes room at the water for the others.
 fn Adult.wait_for_herd(edit self, around: Surroundings) {
-  if @metres_to_water(around, @at()) < waiting_distance and not @is_at_spot() {
-    @walk_to_spot(around)
+  if @metres_to_water(around, @at()) >= waiting_distance or @is_at_spot() { return @rest(around) }
+  circle = @circle() else return @walk_to_spot(around)
+
+  // Its herd has no way home yet, and may find none.
+  homeward = around.pasture.waypoint(around.land, @at(), @spot)
+  if circle.skirt(@at(), homeward) is some(goal) and around.land.can_walk(@at(), goal) {
+    @walk(around, _ => goal)
   } else {
     @rest(around)
   }
@@ -361,7 +373,13 @@ fn Adult.graze(edit self, around: Surroundings, edit rng: Rng) {
 
 fn Adult.walk_to_spot(edit self, around: Surroundings) {
   spot = @spot
-  @walk(around, from => around.pasture.waypoint(around.land, from, spot))
+  way = @diversion?.way
+    else return @walk(around, from => around.pasture.waypoint(around.land, from, spot))
+  if way.can_walk(around.land, @at(), spot) { return @walk(around, _ => spot) }
+
+  // The way ends in the middle of the pasture, and the circle may cover some of the rest.
+  if not way.can_walk(around.land, way.end, spot) { @spot = way.end }
+  @go_round(around)
 }
 
 // It has to come close to begin grazing, but can then be nudged aside without walking back.

@@ -27,3 +27,11 @@ pub fn Circle.exit(self, from: Point) -> Point {
   outward = if from == @centre { point(1.0, 0.0) } else { direction(@centre, from) }
   @centre + outward * (@radius + overstep)
 }
+
+// Returns the goal, or if the next metre toward it is inside, a point a metre along the edge.
+// Returns none if that would be no nearer to it.
+pub fn Circle.skirt(self, from: Point, goal: Point) -> Point? {
+  if not @blocks(from, from + direction(from, goal)) { return goal }
+  along = direction(@centre, from).perpendicular()
+  [from + along, from - along].first_where(to => distance(to, goal) < distance(from, goal))
+}

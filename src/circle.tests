@@ -19,3 +19,10 @@ test "there's a way straight out, even from the centre" {
   exit = ring.exit(point(each(0.0, 3.0), 0.0))
   expect not ring.contains(exit) and distance(exit, point(5.0, 0.0)) < 0.1
 }
+
+test "a goal inside is skirted, as far as the nearest point of the edge" {
+  goal = point(1.0, 0.0)
+  expect ring.skirt(point(0.0, 9.0), goal) == some(goal)
+  expect ring.skirt(point(0.0, 5.5), goal) == some(point(1.0, 5.5))
+  expect ring.skirt(point(5.5, 0.0), goal) is none
+}

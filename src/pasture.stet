@@ -4,10 +4,10 @@ import math { tau }
 import random { Rng }
 import ./problem { Problem }
 import ./route { Route }
-import ./space { Point, unit }
+import ./space { Point, distance, unit }
 import ./terrain { Terrain }
 
-pub type Pasture { centre: Point, pub readonly radius: F64, route: Route }
+pub type Pasture { pub readonly centre: Point, pub readonly radius: F64, route: Route }
 
 pub fn Pasture.new(land: Terrain, centre: Point, adult_count: u16) -> Pasture {
   cell = land.index(centre) else fail Problem.bad_home
@@ -24,6 +24,11 @@ pub fn Pasture.any_spot(self, land: Terrain, edit rng: Rng) -> Point {
   }
 
   @centre
+}
+
+// Ground that's behind a rock doesn't count, since the walk from there may be long.
+pub fn Pasture.contains(self, land: Terrain, at: Point) -> Bool {
+  distance(at, @centre) <= @radius and land.can_walk(at, @centre)
 }
 
 // Returns the next point to walk straight to, on the way to one of this pasture's spots.

@@ -4,6 +4,7 @@ import ./adult { Adult }
 import ./bank { Bank }
 import ./circle { Circle }
 import ./herd { Herd, only_plans_change }
+import ./pasture { Pasture }
 import ./senses { Motion, Sighting }
 import ./space { Point }
 import ./terrain { Terrain }
@@ -12,10 +13,17 @@ import ./way { Way }
 // Where and when an adult saw or heard the vehicle. Times here are by the scene's clock.
 pub data Encounter { at: Point, motion: Motion, time: Duration }
 
-pub data Diversion { way: Way }
+// A way round that leads to the water, or else home.
+pub data Diversion { way: Way, is_to_water: Bool }
 
 // All that a herd goes by as it picks its way.
-pub data Situation { land: read Terrain, bank: read Bank, patience: Duration?, now: Duration }
+pub data Situation {
+  land: read Terrain,
+  bank: read Bank,
+  pasture: read Pasture,
+  patience: Duration?,
+  now: Duration,
+}
 
 pub fn remember(edit adults: [Adult], sightings: [Sighting?], now: Duration) {
   claim only_plans_change(old adults, adults)
@@ -34,17 +42,27 @@ fn Encounter.circle(self, flight_distance: F64) -> Circle {
 pub fn review_way(herd: Herd, edit adults: [Adult], situation: Situation) {
   claim only_plans_change(old adults, adults)
 
-  patience = situation.patience else return
-  leader = herd.members.first_where(index => adults[index].held_up >= patience) else return
-  for index in herd.members { adults[index].held_up = 0s }
-
-  circle = circle_to_avoid(herd, adults, adults[leader]) else return
-  way = Way.find(situation.land, circle, adults[leader].at(), situation.bank.points())
-  for index in herd.members {
-    edit adult = adults[index]
-    adult.diversion = way.map(found => Diversion { way: found })
-    if way is not none and adult.activity != :drinking { adult.place = none }
+  var diversion = adults[herd.members[0]].diversion
+  if out_of_patience(herd, adults, situation.patience) is some(leader) {
+    for index in herd.members { adults[index].held_up = 0s }
+    if circle_to_avoid(herd, adults, adults[leader]) is some(circle) {
+      diversion = divert(adults[leader], circle, situation)
+      for index in herd.members {
+        if diversion is not none and adults[index].activity != :drinking {
+          adults[index].place = none
+        }
+      }
+    }
   }
+
+  if diversion is some(current) { diversion = continued(current, herd, adults, situation) }
+  for index in herd.members { adults[index].diversion = diversion }
+}
+
+// Returns the first adult whose patience has run out.
+fn out_of_patience(herd: Herd, adults: [Adult], patience: Duration?) -> Int? {
+  limit = try patience
+  herd.members.first_where(index => adults[index].held_up >= limit)
 }
 
 // Returns none if the herd has only borrowed its alarm on the leader's trip.
@@ -53,4 +71,44 @@ fn circle_to_avoid(herd: Herd, adults: [Adult], leader: Adult) -> Circle? {
   latest = try encounters.max_by(encounter => encounter.time)
   if latest.time < leader.set_out_at { return none }
   latest.circle(leader.species.temperament.flight_distance)
+}
+
+// Finds an adult's way round a circle, to the water if it's thirsty, and otherwise home.
+fn divert(leader: Adult, circle: Circle, situation: Situation) -> Diversion? {
+  is_to_water = leader.wants_water
+  ends: List<Point> = if is_to_water { situation.bank.points() } else { [situation.pasture.centre] }
+  Diversion { way: try Way.find(situation.land, circle, leader.at(), ends), is_to_water }
+}
+
+// Returns how a herd goes on round the same circle, or none once it's home or has no way.
+fn continued(
+  diversion: Diversion,
+  herd: Herd,
+  adults: [Adult],
+  situation: Situation,
+) -> Diversion? {
+  land = situation.land
+  thirsty = herd.members.first_where(index => adults[index].wants_water)
+  if thirsty is none and herd.members.all(index => adults[index].is_home(land, situation.pasture)) {
+    return none
+  }
+
+  var next = if diversion.is_to_water == (thirsty is not none) {
+    diversion
+  } else {
+    try divert(adults[thirsty else herd.members[0]], diversion.way.circle, situation)
+  }
+
+  if not herd.members.any(index => next.strands(land, adults[index])) { return next }
+  next.way = next.way.by_either_side(land)
+  if herd.members.any(index => next.strands(land, adults[index])) { none } else { next }
+}
+
+// Returns whether an adult would walk on now, but has no way from where it is.
+fn Diversion.strands(self, land: Terrain, adult: Adult) -> Bool {
+  is_waiting = @is_to_water and not adult.wants_water and not adult.is_in_circle()
+  adult.nerves.stance is :at_ease | :wary
+    and adult.activity != :drinking
+    and not is_waiting
+    and @way.waypoint(land, adult.at()) is none
 }

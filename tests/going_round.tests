@@ -92,6 +92,10 @@ test "a herd that's kept from one pool drinks at another" {
   }
 
   expect finished.size == 10 and circle_of(scene) is not none
+
+  // Their home is inside the circle.
+  checked_tick(edit scene, idling(255.0, 300.0))
+  expect scene.herds().all(herd => herd.circle is none)
 }
 
 test "one that's driven from its drink goes along the bank, to just outside the circle" {
