@@ -108,7 +108,9 @@ pub proof fn each_goes_by_its_own_senses(scene: Scene, vehicle: Vehicle, index: 
 spec fn stays_at_ease(scene: Scene, vehicle: Vehicle?, ticks: Int, index: Int) -> Bool {
   every done in 1..=ticks {
     if after_ticks(scene, vehicle, done) is some(now) {
-      now.adults.get(index) is some(adult) and adult.nerves.stance == :at_ease
+      now.adults.get(index) is some(adult)
+        and adult.nerves.stance == :at_ease
+        and adult.diversion is none
     }
   }
 }
@@ -120,8 +122,8 @@ spec fn is_spared(before: Scene, after: Scene, index: Int) -> Bool {
       or (now.loss.is_on_course() and now.loss.total() == was.loss.total()))
 }
 
-// An adult that stays at ease loses nothing, wherever the vehicle is. It's still on course, as it
-// was when it was added, so this holds for the next call too.
+// An adult that stays at ease, in a herd with no circle, loses nothing, wherever the vehicle is.
+// It's still on course, as it was when it was added, so this holds for the next call too.
 pub proof fn untroubled_adult_loses_nothing(
   scene: Scene,
   seconds: F64,

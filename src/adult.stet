@@ -209,9 +209,10 @@ pub spec fn Adult.acts_on_its_nerves(self) -> Bool {
     and (@activity == :retreating) == (@nerves.stance == :retreating)
 }
 
-// Between two moments in one tick, an adult that's at ease and on course loses nothing.
+// Between two moments in one tick, an adult that's at ease and on course loses nothing, unless its
+// herd is going round.
 pub spec fn is_spared_if_at_ease(before: Adult, after: Adult) -> Bool {
-  if before.loss.is_on_course() and after.nerves.stance == :at_ease {
+  if before.loss.is_on_course() and after.nerves.stance == :at_ease and after.diversion is none {
     after.loss.is_on_course() and after.loss.total() == before.loss.total()
   } else {
     true
@@ -272,8 +273,15 @@ fn Adult.review_trip(edit self, around: Surroundings, from: Point) {
     @loss.gain_ground(@walk_to_water(around, from), min(to_water, walk_left))
   }
 
-  @loss.count_tick(progress, walk_left)
-  @loss.note_detour(to_place.map(walk => walk - to_water))
+  if progress == :walking and @diversion is not none {
+    @loss.count_step_round(walk_left)
+  } else {
+    @loss.count_tick(progress, walk_left)
+  }
+
+  // Passing water that's in the circle is no crowd's doing.
+  to_bank = @metres_to_new_bank().map(metres => @time_to_walk(metres)) else to_water
+  @loss.note_detour(to_place.map(walk => walk - to_bank))
   gives_up =
     progress == :held_up and @loss.on_this_trip >= giving_up_time and @thirst < giving_up_thirst
   if @thirst == 0 or gives_up {
@@ -291,11 +299,9 @@ fn Adult.metres_to_water(self, around: Surroundings, from: Point) -> F64 {
   if @place is some(place) { min(distance(from, place.at), by_route) } else { by_route }
 }
 
-// The same, but one that's going round counts only its own bank, and only once it has a place
-// there.
-fn Adult.metres_to_own_bank(self, around: Surroundings) -> F64? {
-  diversion = @diversion else return @metres_to_water(around, @at())
-  min(distance(@at(), try @place?.at), distance(@at(), diversion.way.end))
+// One that's going round counts only the bank that it's making for, once it has a place there.
+fn Adult.metres_to_new_bank(self) -> F64? {
+  min(distance(@at(), try @diversion?.way.end), distance(@at(), try @place?.at))
 }
 
 fn Adult.walk_to_water(self, around: Surroundings, from: Point) -> Duration {
@@ -325,14 +331,17 @@ fn Adult.escape(edit self, around: Surroundings, activity: Activity, speed: F64)
 }
 
 fn Adult.seek_water(edit self, around: Surroundings) {
-  if @is_lookout() and @metres_to_own_bank(around) is some(metres) and metres < waiting_distance {
-    return @rest(around)
-  }
+  if @is_lookout() and @is_about_to_drink(around) { return @rest(around) }
 
   place = @place else return @walk_to_bank(around)
   if @at() != place.at { return @walk(around, _ => place.at) }
   @activity = :drinking
   @family.move(around.land, @at(), place.facing, heel(@species), @calf_places)
+}
+
+fn Adult.is_about_to_drink(self, around: Surroundings) -> Bool {
+  if @diversion is none { return @metres_to_water(around, @at()) < waiting_distance }
+  @metres_to_new_bank() is some(metres) and metres < waiting_distance
 }
 
 fn Adult.walk_to_bank(edit self, around: Surroundings) {

@@ -19,6 +19,7 @@ pub type Loss {
   // walk back over is added as it walks.
   behind: Duration = 0s,
   // The nearest to its drink that it has been since it was held up, until it walks on from there.
+  // While it's going round, this is what's left of the walk that it had to do anyway.
   setback_from: Duration? = none,
   // How much further its place was than the nearest water before it was held up, as on a crowded
   // bank. It had that to walk anyway, so `walk_left` leaves it out.
@@ -78,6 +79,33 @@ pub fn Loss.count_tick(edit self, progress: Progress, walk_left: Duration) {
     if progress != :standing { @fall_behind(tick) }
   } else {
     @setback_from = none
+  }
+}
+
+// Counts a tick's walk round a circle. That's free if it leaves the animal nearer to the water than
+// the rest of the walk that it had to do anyway, and then uses up a tick of that walk. So just the
+// extra is charged, without measuring the way round, which may change before it ends.
+pub fn Loss.count_step_round(edit self, walk_left: Duration) {
+  spec owed = old @setback_from else walk_left
+
+  claim if walk_left < owed {
+    @behind == old @behind and @setback_from == some(owed - tick)
+  }
+
+  claim if walk_left >= owed {
+    @behind == old @behind + tick and @setback_from == some(owed)
+  }
+
+  // Nothing is charged before it has been walked.
+  claim @total() <= (old self).total() + tick
+  claim @on_this_trip == max(old @on_this_trip, @behind)
+
+  anyway = @setback_from else walk_left
+  if walk_left < anyway {
+    @setback_from = anyway - tick
+  } else {
+    @setback_from = anyway
+    @fall_behind(tick)
   }
 }
 

@@ -40,12 +40,13 @@ pub fn run_until(edit scene: Scene, is_done: fn([Pose]) -> Bool, vehicle: Vehicl
 
 const in_the_way = idling(250.0, 300.0)
 
-test "a lone adult walks out of the circle and round it" {
+test "a lone adult walks out of the circle and round it, and is charged the delay" {
   (vehicle, earliest, latest) =
     each((in_the_way, 410.0, 435.0), (parked(250.0, 300.0), 297.0, 320.0))
   var scene = with_bandbacks(plain(), 100.0)
   drinks_at = run_until(edit scene, is_first_drinking, vehicle)
   expect earliest <= drinks_at <= latest
+  expect total_lost(scene).is_near(drinks_at - 201.0, 3.0)
 }
 
 test "it goes the whole way round, though the vehicle has left" {
@@ -53,6 +54,7 @@ test "it goes the whole way round, though the vehicle has left" {
   scene.advance(99.0, in_the_way)
   drinks_at = 99.0 + run_until(edit scene, is_first_drinking, parked(590.0, 590.0))
   expect 397.0 <= drinks_at <= 422.0
+  expect total_lost(scene).is_near(drinks_at - 201.0, 3.0)
 }
 
 test "it waits until it's at ease, and a picture of it going round counts" {
@@ -105,4 +107,5 @@ test "one that's driven from its drink goes along the bank, to just outside the 
   stops_at = 120.0 + run_until(edit scene, poses => not is_first_drinking(poses), vehicle)
   off_drink = run_until(edit scene, is_first_drinking, vehicle)
   expect 219.0 <= stops_at + off_drink <= 240.0 and 205.0 <= scene.poses()[0].at.y <= 220.0
+  expect total_lost(scene).is_near(off_drink, 3.0)
 }

@@ -1,0 +1,73 @@
+// What's charged for going round. Each trip is compared with the same trip undisturbed.
+
+import math { tau }
+import random
+import /src/fixtures { bandback, cell_for }
+import /src/level { tick_seconds }
+import /src/senses { Vehicle }
+import /src/space { distance, point, unit }
+import /src/species { Temperament }
+import /waterhole { NewHerd, Scene }
+import ./going_round { checked_tick, run_until }
+import ./rough { pick }
+import ./scenes {
+  circle_of, idling, is_first_drinking, plain, ticks_in, total_lost, with_bandbacks,
+}
+
+test "the extra walk is counted as it's walked" {
+  var scene = with_bandbacks(plain(), 100.0)
+  scene.advance(118.25, idling(250.0, 300.0))
+  expect total_lost(scene).is_near(118.25 - 69.7, 0.1)
+  scene.advance(60.0, idling(250.0, 300.0))
+  expect total_lost(scene).is_near(178.25 - 69.7, 0.1)
+}
+
+// The vehicle stops ahead of a lone adult, and may then head it off again. Returns whether the
+// adult went round.
+fn check_delay(seed: Int) -> Bool {
+  var rng = random.new(seed)
+  pools = [point(100.0, 100.0), point(100.0, 100.0) + unit(rng.float() * tau) * 60.0]
+  cells = List.filled_by(50 * 50, index => {
+    at = point(F64(index % 50) + 0.5, F64(index / 50) + 0.5) * 4.0
+    cell_for(if pools.any(pool => distance(at, pool) < 12.0) { '~' } else { '.' })
+  })
+
+  var scene = Scene.new(50, 50, 4.0, cells, seed)
+  species = scene.add_species(Temperament {
+    ..bandback,
+    walk_speed: pick(edit rng, [1.4, 3.0]),
+    flight_distance: F64(rng.between(5, 14)),
+    calm_time: 10.0,
+  })
+
+  scene.set_patience(species, 10.0)
+  home = pools[0] + unit(rng.float() * tau) * 90.0
+  _ = scene.add_herd(NewHerd { species, home, adults: 1, calves: u16(rng.below(2)), thirst: 0.8 })
+
+  var alone = copy scene, ticks = 0, vehicle: Vehicle? = none
+  usual = run_until(edit alone, is_first_drinking)
+  stops = [ticks_in(2s), ticks_in(1s) * rng.between(20, 100)]
+  while not is_first_drinking(scene.poses()) {
+    pose = scene.poses()[0]
+    ahead =
+      (pose.at + unit(pose.heading + rng.float() - 0.5) * 25.0).map(it => it.clamp(0.0, 199.0))
+    if stops.has(ticks) {
+      vehicle = Vehicle { ..idling(ahead.x, ahead.y), is_engine_on: rng.chance(0.7) }
+    }
+
+    checked_tick(edit scene, if ticks < ticks_in(2m) { vehicle } else { none })
+    ticks += 1
+    expect ticks < ticks_in(10m)
+  }
+
+  expect total_lost(scene).is_near(F64(ticks) * tick_seconds - usual, 3.0)
+  circle_of(scene) is not none
+}
+
+test "a lone adult that goes round is charged how much later it starts to drink" (seed: Int) {
+  _ = check_delay(seed)
+}
+
+test "most of those adults do go round" {
+  expect List.filled_by(20, check_delay).count(went_round => went_round) >= 15
+}
