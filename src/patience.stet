@@ -13,8 +13,8 @@ import ./way { Way }
 // Where and when an adult saw or heard the vehicle. Times here are by the scene's clock.
 pub data Encounter { at: Point, motion: Motion, time: Duration }
 
-// A way round that leads to the water, or else home.
-pub data Diversion { way: Way, is_to_water: Bool }
+// A way round that leads to the water, or else home. `began` is when its circle was drawn.
+pub data Diversion { way: Way, is_to_water: Bool, began: Duration }
 
 // All that a herd goes by as it picks its way.
 pub data Situation {
@@ -42,11 +42,11 @@ fn Encounter.circle(self, flight_distance: F64) -> Circle {
 pub fn review_way(herd: Herd, edit adults: [Adult], situation: Situation) {
   claim only_plans_change(old adults, adults)
 
-  var diversion = adults[herd.members[0]].diversion
+  var diversion = newest_diversion(herd, adults)
   if out_of_patience(herd, adults, situation.patience) is some(leader) {
     for index in herd.members { adults[index].held_up = 0s }
     if circle_to_avoid(herd, adults, adults[leader]) is some(circle) {
-      diversion = divert(adults[leader], circle, situation)
+      diversion = divert(adults[leader], circle, situation.now, situation)
       for index in herd.members {
         if diversion is not none and adults[index].activity != :drinking {
           adults[index].place = none
@@ -57,6 +57,13 @@ pub fn review_way(herd: Herd, edit adults: [Adult], situation: Situation) {
 
   if diversion is some(current) { diversion = continued(current, herd, adults, situation) }
   for index in herd.members { adults[index].diversion = diversion }
+}
+
+// They differ only if parts have just joined. For the same circle, those who are still thirsty keep
+// their way.
+fn newest_diversion(herd: Herd, adults: [Adult]) -> Diversion? {
+  diversions = herd.members.filter_map(index => adults[index].diversion)
+  diversions.max_by(diversion => (diversion.began, diversion.is_to_water))
 }
 
 // Returns the first adult whose patience has run out.
@@ -74,10 +81,10 @@ fn circle_to_avoid(herd: Herd, adults: [Adult], leader: Adult) -> Circle? {
 }
 
 // Finds an adult's way round a circle, to the water if it's thirsty, and otherwise home.
-fn divert(leader: Adult, circle: Circle, situation: Situation) -> Diversion? {
+fn divert(leader: Adult, circle: Circle, began: Duration, situation: Situation) -> Diversion? {
   is_to_water = leader.wants_water
   ends: List<Point> = if is_to_water { situation.bank.points() } else { [situation.pasture.centre] }
-  Diversion { way: try Way.find(situation.land, circle, leader.at(), ends), is_to_water }
+  Diversion { way: try Way.find(situation.land, circle, leader.at(), ends), is_to_water, began }
 }
 
 // Returns how a herd goes on round the same circle, or none once it's home or has no way.
@@ -96,7 +103,12 @@ fn continued(
   var next = if diversion.is_to_water == (thirsty is not none) {
     diversion
   } else {
-    try divert(adults[thirsty else herd.members[0]], diversion.way.circle, situation)
+    try divert(
+      adults[thirsty else herd.members[0]],
+      diversion.way.circle,
+      diversion.began,
+      situation,
+    )
   }
 
   if not herd.members.any(index => next.strands(land, adults[index])) { return next }

@@ -109,3 +109,10 @@ test "one that's driven from its drink goes along the bank, to just outside the 
   expect 219.0 <= stops_at + off_drink <= 240.0 and 205.0 <= scene.poses()[0].at.y <= 220.0
   expect total_lost(scene).is_near(off_drink, 3.0)
 }
+
+test "a herd that straddles the line to the water passes on one side, and stays together" {
+  var scene = with_bandbacks(plain(), 100.0, 8, 2)
+  vehicle = each(in_the_way, parked(250.0, 300.0))
+  _ = run_until(edit scene, poses => poses[0].at.x > 250.0, vehicle)
+  expect scene.poses().count(pose => pose.at.y > 300.0) is 0 | 10 and scene.herds().size == 1
+}

@@ -21,7 +21,7 @@ pub fn rough_terrain(edit rng: Rng) -> Terrain {
   Terrain.new(u16(side), u16(side), cell_size, cells)
 }
 
-fn odd_temperament(edit rng: Rng) -> Temperament {
+fn odd_temperament(edit rng: Rng, flight_distances: [F64]) -> Temperament {
   walk_speed = pick(edit rng, [1.0, 2.0, 8.0])
   Temperament {
     ..zebra,
@@ -30,7 +30,7 @@ fn odd_temperament(edit rng: Rng) -> Temperament {
     run_speed: pick(edit rng, [walk_speed, 12.0, 40.0]),
     sight_range: pick(edit rng, [0.0, 30.0, 100_000.0]),
     hearing_range: pick(edit rng, [0.0, 100.0]),
-    flight_distance: pick(edit rng, [0.0, 10.0, 200.0]),
+    flight_distance: pick(edit rng, flight_distances),
     trust: pick(edit rng, [0.0, 0.8, 1.0]),
     alarm_time: pick(edit rng, [0.05, 2.0]),
     calm_time: pick(edit rng, [2.1, 10.0]),
@@ -40,11 +40,15 @@ fn odd_temperament(edit rng: Rng) -> Temperament {
 }
 
 // Returns the temperaments too, in order of id.
-pub fn rough_scene(edit rng: Rng, land: Terrain) -> (Scene, List<Temperament>) {
+pub fn rough_scene(
+  edit rng: Rng,
+  land: Terrain,
+  flight_distances: [F64] = [0.0, 10.0, 200.0],
+) -> (Scene, List<Temperament>) {
   var scene = Scene.new(land.columns, land.rows, land.cell_size, land.cells, rng.below(1000))
   var temperaments = List<Temperament>()
   for _ in 0..3 {
-    temperament = odd_temperament(edit rng)
+    temperament = odd_temperament(edit rng, flight_distances)
     temperaments.push(temperament)
     herd = NewHerd {
       species: scene.add_species(temperament),

@@ -11,7 +11,7 @@ import /waterhole { Scene }
 import ./rough { anywhere, pick, rough_scene, rough_terrain }
 import ./scenes { are_calm, herd_ids, time_until }
 
-fn check_bodies(land: Terrain, poses: [Pose]) {
+pub fn check_bodies(land: Terrain, poses: [Pose]) {
   for pose in poses {
     expect land.is_open(pose.at) and pose.heading.abs() <= 3.1416 and pose.speed <= 48.001
     if pose.mother is some(mother) {

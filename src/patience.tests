@@ -1,0 +1,106 @@
+import random
+import ./adult { new_family }
+import ./fixtures { cell_for, zebra }
+import ./herd { herds_of }
+import ./level { full }
+import ./regroup { rejoin_met, split_scattered }
+import ./space { point }
+import ./species { Species, Temperament }
+
+// A square of 200 m, with water along its west and east sides.
+fn between_rivers() -> Terrain {
+  cells = List.filled_by(50 * 50, index => cell_for(if index % 50 is 0 | 49 { '~' } else { '.' }))
+  Terrain.new(50, 50, 4.0, cells)
+}
+
+fn thirsty_at(x: F64, herd: Int = 0) -> Adult {
+  (species, spot) = (Species.new(Temperament { ..zebra, flight_distance: 5.0 }), point(x, 100.5))
+  var rng = random.new(1)
+  family = new_family(between_rivers(), species, spot, 0, edit rng)
+  Adult {
+    herd,
+    origin: 0,
+    species_id: 0,
+    species,
+    family,
+    thirst: full,
+    wants_water: true,
+    spot: point(100.0, 10.0),
+    graze_time: 0s,
+  }
+}
+
+fn Adult.having_seen(self, x: F64, time: Duration, held_up: Duration = 30s) -> Adult {
+  Adult {
+    ..self,
+    held_up,
+    last_encounter: Encounter { at: point(x, 110.0), motion: :idling, time },
+  }
+}
+
+fn review(edit adults: [Adult], now: Duration) {
+  land = between_rivers()
+  (bank, pasture) = (Bank.new(land), Pasture.new(land, point(100.0, 10.0), 2))
+  for herd in herds_of(adults) {
+    review_way(herd, edit adults, Situation { land, bank, pasture, patience: 30s, now })
+  }
+}
+
+fn centres(adults: [Adult]) -> List<F64?> { adults.map(adult => adult.circle()?.centre.x) }
+
+test "the circle goes by the herd's latest sighting, and all its counts start again" {
+  var adults = [thirsty_at(90.0).having_seen(50.0, 1s), thirsty_at(95.0).having_seen(60.0, 2s, 29s)]
+  review(edit adults, 1m)
+  expect centres(adults) == [some(60.0), some(60.0)] and adults.all(adult => adult.held_up == 0s)
+}
+
+test "the bank is the nearest for the adult whose patience ran out, or the first of two" {
+  (held_up, is_west) = each((30s, true), (29s, false))
+  var adults = [
+    thirsty_at(85.0).having_seen(100.0, 1s, held_up),
+    thirsty_at(120.0).having_seen(100.0, 1s, 40s),
+  ]
+  review(edit adults, 1m)
+  expect adults.all(adult => adult.diversion is some(it) and (it.way.end.x < 100.0) == is_west)
+}
+
+test "parts that split keep the circle and the way" {
+  var adults = [thirsty_at(60.0).having_seen(90.0, 1s), thirsty_at(150.0)], next_herd = 1
+  review(edit adults, 1m)
+  split_scattered(edit adults, edit next_herd)
+  review(edit adults, 2m)
+  expect adults[1].herd == 1 and centres(adults) == [some(90.0), some(90.0)]
+  expect adults[1].diversion?.way.end == adults[0].diversion?.way.end
+}
+
+test "parts that join keep the newer circle, if either has one" {
+  var adults = [thirsty_at(90.0, 0), thirsty_at(95.0, 1)]
+  newer = each(0, 1)
+  if each(true, false) { adults[1 - newer] = adults[1 - newer].having_seen(50.0, 2s) }
+  review(edit adults, 1m)
+  adults[newer] = adults[newer].having_seen(150.0, 1s)
+  review(edit adults, 2m)
+
+  // It may already be on its way home.
+  adults[newer].wants_water = each(true, false)
+  review(edit adults, 3m)
+  rejoin_met(edit adults)
+  review(edit adults, 4m)
+  expect centres(adults) == [some(150.0), some(150.0)]
+  expect adults.all(adult => adult.diversion?.is_to_water == some(true))
+}
+
+test "only one that's drinking keeps its place, until it's interrupted" {
+  land = between_rivers()
+  bank = Bank.new(land)
+  var adults = [thirsty_at(190.0).having_seen(190.0, 1s), thirsty_at(195.6)]
+  for edit adult in adults { adult.place = adult.place_to_drink(land, bank, []) }
+  adults[1].activity = :drinking
+  expect adults.all(adult => adult.place is not none)
+
+  review(edit adults, 1m)
+  expect adults[0].place is none and adults[0].place_to_drink(land, bank, []) is none
+  expect adults[1].place_to_drink(land, bank, [])?.at == some(adults[1].at())
+  adults[1].activity = each(:alert, :watching)
+  expect adults[1].place_to_drink(land, bank, []) is none
+}
