@@ -70,11 +70,8 @@ static void draw(const waterhole_Scene *scene, Point vehicle) {
   waterhole_PoseList poses = waterhole_Scene_poses(scene);
   for (size_t i = 0; i < poses.size; i++) {
     const waterhole_Pose *pose = &poses.data[i];
-    bool is_alarmed = pose->activity == waterhole_Activity_alert ||
-                      pose->activity == waterhole_Activity_retreating ||
-                      pose->activity == waterhole_Activity_fleeing;
     char letter = species_names[pose->species][0];
-    map[(int)(pose->at.y / METRES_DOWN)][(int)(pose->at.x / METRES_ACROSS)] = is_alarmed ? toupper(letter) : letter;
+    map[(int)(pose->at.y / METRES_DOWN)][(int)(pose->at.x / METRES_ACROSS)] = is_alarmed(pose) ? toupper(letter) : letter;
   }
   waterhole_drop_PoseList(&poses);
 

@@ -51,6 +51,11 @@ waterhole_Cell savanna_cell(Point at) {
   return cell;
 }
 
+bool is_alarmed(const waterhole_Pose *pose) {
+  return pose->activity == waterhole_Activity_alert || pose->activity == waterhole_Activity_retreating ||
+         pose->activity == waterhole_Activity_fleeing;
+}
+
 void give_up(waterhole_Problem problem) {
   waterhole_Str message = waterhole_describe(problem);
   fprintf(stderr, "Refused: %.*s\n", (int)message.size, message.data);
@@ -66,6 +71,13 @@ void add_all_species(waterhole_Scene *scene) {
   for (int i = 0; i < SPECIES_COUNT; i++) {
     waterhole_IntOrProblem added = waterhole_Scene_add_species(scene, &temperaments[i]);
     if (added.kind == waterhole_IntOrProblem_failed) give_up(added.failed);
+  }
+}
+
+void set_all_patience(waterhole_Scene *scene, double seconds) {
+  for (int i = 0; i < SPECIES_COUNT; i++) {
+    waterhole_NothingOrProblem set = waterhole_Scene_set_patience(scene, i, seconds);
+    if (set.kind == waterhole_NothingOrProblem_failed) give_up(set.failed);
   }
 }
 

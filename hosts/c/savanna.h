@@ -19,11 +19,17 @@ waterhole_Cell savanna_cell(Point at);
 
 void add_all_species(waterhole_Scene *scene);
 
+// Gives each species the same patience.
+void set_all_patience(waterhole_Scene *scene, double seconds);
+
 // Makes the terrain and the species, with no animals. Free it with waterhole_drop_Scene.
 waterhole_Scene empty_savanna(int64_t seed);
 
 // The same, with a thirsty herd of each species. Each herd's id is that of its species.
 waterhole_Scene savanna(int64_t seed);
+
+// Returns whether an animal is staring, walking away or running.
+bool is_alarmed(const waterhole_Pose *pose);
 
 // Lets time pass, and gives up if that's refused.
 void advance(waterhole_Scene *scene, double seconds, waterhole_VehicleOrNone vehicle);

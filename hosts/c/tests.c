@@ -175,6 +175,57 @@ static void a_pause_in_a_flight_earns_nothing(void) {
   waterhole_drop_Scene(&scene);
 }
 
+static bool is_inside(waterhole_Circle circle, Point at) {
+  return hypot(at.x - circle.centre.x, at.y - circle.centre.y) < circle.radius;
+}
+
+static void check_step(const waterhole_Pose *before, const waterhole_Pose *adult, waterhole_HerdReportList herds) {
+  if (is_alarmed(adult)) return;
+  for (size_t i = 0; i < herds.size; i++) {
+    waterhole_CircleOrNone circle = herds.data[i].circle;
+    if (herds.data[i].id != adult->herd || !circle.is_some) continue;
+    EXPECT(is_inside(circle.value, before->at) || !is_inside(circle.value, adult->at));
+  }
+}
+
+static void herds_go_round_a_parked_vehicle_and_drink(Point parked_at) {
+  waterhole_Scene scene = savanna(7);
+  set_all_patience(&scene, 30);
+  waterhole_VehicleOrNone vehicle = {.is_some = true, .value = {.at = parked_at, .height = 2.2}};
+  waterhole_PoseList before = waterhole_Scene_poses(&scene);
+  bool has_drunk[ANIMALS] = {false};
+  double lost_before = 0;
+  for (int tick = 0; tick < 20 * 60 * 20; tick++) {
+    advance(&scene, waterhole_tick_seconds, vehicle);
+    waterhole_PoseList poses = waterhole_Scene_poses(&scene);
+    waterhole_HerdReportList herds = waterhole_Scene_herds(&scene);
+    for (int i = 0; i < ANIMALS; i++) {
+      const waterhole_Pose *pose = &poses.data[i];
+      if (pose->mother.is_some) {
+        const waterhole_Pose *mother = &poses.data[pose->mother.value];
+        EXPECT(pose->herd == mother->herd && hypot(pose->at.x - mother->at.x, pose->at.y - mother->at.y) <= 5);
+      } else {
+        check_step(&before.data[i], pose, herds);
+        has_drunk[i] |= pose->thirst < 0.4;
+      }
+    }
+
+    double lost = 0;
+    for (size_t i = 0; i < herds.size; i++) lost += herds.data[i].lost_seconds;
+    EXPECT(lost >= lost_before - 1e-9);
+    lost_before = lost;
+    waterhole_drop_HerdReportList(&herds);
+    waterhole_drop_PoseList(&before);
+    before = poses;
+  }
+
+  int drinkers = 0;
+  for (int i = 0; i < ANIMALS; i++) drinkers += has_drunk[i];
+  EXPECT(drinkers == 29);
+  waterhole_drop_PoseList(&before);
+  waterhole_drop_Scene(&scene);
+}
+
 static void mistakes_come_back_as_problems(void) {
   waterhole_SceneOrProblem made = waterhole_Scene_new(2, 2, 1, (waterhole_CellSlice){NULL, 0}, 1);
   EXPECT(made.kind == waterhole_SceneOrProblem_failed && made.failed == waterhole_Problem_bad_grid);
@@ -191,6 +242,9 @@ static void mistakes_come_back_as_problems(void) {
 
   added = waterhole_Scene_add_herd(&scene, &(waterhole_NewHerd){.home = {NAN, 0}, .adults = 1});
   EXPECT(added.kind == waterhole_IntOrProblem_failed && added.failed == waterhole_Problem_bad_home);
+
+  waterhole_NothingOrProblem set = waterhole_Scene_set_patience(&scene, BANDBACK, NAN);
+  EXPECT(set.kind == waterhole_NothingOrProblem_failed && set.failed == waterhole_Problem_bad_patience);
   waterhole_drop_Scene(&scene);
 }
 
@@ -201,6 +255,8 @@ int main(void) {
   a_charge_splits_a_herd_costs_it_time_and_earns_nothing();
   following_a_herd_to_the_water_costs_it_little();
   a_pause_in_a_flight_earns_nothing();
+  herds_go_round_a_parked_vehicle_and_drink((Point){249, 221});
+  herds_go_round_a_parked_vehicle_and_drink((Point){358, 197});
   mistakes_come_back_as_problems();
   puts("The C tests passed.");
 }
