@@ -273,8 +273,9 @@ fn Adult.review_trip(edit self, around: Surroundings, from: Point) {
     @loss.gain_ground(@walk_to_water(around, from), min(to_water, walk_left))
   }
 
-  if progress == :walking and @diversion is not none {
-    @loss.count_step_round(walk_left)
+  if progress == :walking and @diversion is some(diversion) {
+    // The route by the cells can overstate what's left, but a straight line can't.
+    @loss.count_step_round(min(walk_left, @time_to_walk(distance(@at(), diversion.way.end))))
   } else {
     @loss.count_tick(progress, walk_left)
   }

@@ -105,11 +105,11 @@ pub fn Bank.choose(
   taken: Taken,
   way_round: Way? = none,
 ) -> Place? {
-  reach = choosing_reach(land)
+  (reach, aim) = (choosing_reach(land), way_round?.end else from)
   near = @places.filter(
     place => distance(from, place.at) <= reach and place.is_open_to(land, from, way_round)
   )
-  near.min_by(place => (place.is_among(taken.by_calves), place.cost(from, room, taken.by_adults)))
+  near.min_by(place => (place.is_among(taken.by_calves), place.cost(aim, room, taken.by_adults)))
 }
 
 // Picks a place for each of some calves in turn, until there are no more within `reach` of their

@@ -27,12 +27,14 @@ test "the extra walk is counted as it's walked" {
 fn check_delay(seed: Int) -> Bool {
   var rng = random.new(seed)
   pools = [point(100.0, 100.0), point(100.0, 100.0) + unit(rng.float() * tau) * 60.0]
-  cells = List.filled_by(50 * 50, index => {
-    at = point(F64(index % 50) + 0.5, F64(index / 50) + 0.5) * 4.0
+  side = pick(edit rng, [50, 50, 20, 9])
+  cell_size = 200.0 / F64(side)
+  cells = List.filled_by(side * side, index => {
+    at = point(F64(index % side) + 0.5, F64(index / side) + 0.5) * cell_size
     cell_for(if pools.any(pool => distance(at, pool) < 12.0) { '~' } else { '.' })
   })
 
-  var scene = Scene.new(50, 50, 4.0, cells, seed)
+  var scene = Scene.new(u16(side), u16(side), cell_size, cells, seed)
   species = scene.add_species(Temperament {
     ..bandback,
     walk_speed: pick(edit rng, [1.4, 3.0]),
@@ -44,7 +46,7 @@ fn check_delay(seed: Int) -> Bool {
   home = pools[0] + unit(rng.float() * tau) * 90.0
   _ = scene.add_herd(NewHerd { species, home, adults: 1, calves: u16(rng.below(2)), thirst: 0.8 })
 
-  var alone = copy scene, ticks = 0, vehicle: Vehicle? = none
+  var alone = copy scene, ticks = 0, held_up = 0.0, vehicle: Vehicle? = none
   usual = run_until(edit alone, is_first_drinking)
   stops = [ticks_in(2s), ticks_in(1s) * rng.between(20, 100)]
   while not is_first_drinking(scene.poses()) {
@@ -56,11 +58,15 @@ fn check_delay(seed: Int) -> Bool {
     }
 
     checked_tick(edit scene, if ticks < ticks_in(2m) { vehicle } else { none })
+    if pose.activity is :alert | :retreating | :fleeing { held_up += tick_seconds }
     ticks += 1
     expect ticks < ticks_in(10m)
   }
 
-  expect total_lost(scene).is_near(F64(ticks) * tick_seconds - usual, 3.0)
+  // On wide cells the way round can be shorter than the usual one, and a wait isn't given back.
+  delay = F64(ticks) * tick_seconds - usual
+  furthest_behind = if cell_size > 4.0 { max(delay, held_up) } else { delay }
+  expect delay - 3.0 <= total_lost(scene) <= furthest_behind + 3.0
   circle_of(scene) is not none
 }
 
@@ -71,3 +77,5 @@ test "a lone adult that goes round is charged how much later it starts to drink"
 test "most of those adults do go round" {
   expect List.filled_by(20, check_delay).count(went_round => went_round) >= 15
 }
+
+test "a way round that cuts a corner adds nothing" { _ = check_delay(-10_961_753_662_276_386) }
