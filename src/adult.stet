@@ -51,6 +51,9 @@ const mothers_caution = 1.25
 const giving_up_time = 2m
 const giving_up_thirst = 40 * percent
 
+// A point on a trip, and how long the walk from there seemed by the cells.
+pub data Mark { at: Point, walk_left: Duration }
+
 pub data Adult {
   herd: Int,
   // The herd that it was added in, whose pasture it goes back to.
@@ -66,6 +69,9 @@ pub data Adult {
   // This is true from when its herd sets out for the water until it has drunk its fill.
   wants_water: Bool = false,
   loss: Loss = Loss.new(),
+  // The furthest that it has come along its usual way, until it picks a place or starts going
+  // round.
+  got_to: Mark? = none,
   // When its herd last set out for the water, by the scene's clock.
   set_out_at: Duration = 0s,
   // How much of its patience it has used on this trip, since its herd last looked for another way.
@@ -274,10 +280,13 @@ fn Adult.review_trip(edit self, around: Surroundings, from: Point) {
   }
 
   if progress == :walking and @diversion is some(diversion) {
-    // The route by the cells can overstate what's left, but a straight line can't.
-    @loss.count_step_round(min(walk_left, @time_to_walk(distance(@at(), diversion.way.end))))
+    @count_step_round(around, walk_left, diversion.way.end)
   } else {
     @loss.count_tick(progress, walk_left)
+  }
+
+  if @diversion is none and @loss.is_nearest_yet(walk_left) {
+    @got_to = if @place is none { Mark { at: @at(), walk_left } } else { none }
   }
 
   // Passing water that's in the circle is no crowd's doing.
@@ -290,6 +299,17 @@ fn Adult.review_trip(edit self, around: Surroundings, from: Point) {
     @held_up = 0s
     @loss.end_trip(@thirst.ceil_div(@species.thirst.quick))
   }
+}
+
+// Errors in the route by the cells cancel out on a walk back, but not on another way. So the walk
+// that it had left is measured again, and what's left now is at most a straight line.
+fn Adult.count_step_round(edit self, around: Surroundings, walk_left: Duration, end: Point) {
+  if @got_to.take() is some(mark)
+      and around.bank.usual_metres(around.land, mark.at, @stride()) is some(metres) {
+    @loss.remeasure(mark.walk_left, @time_to_walk(metres))
+  }
+
+  @loss.count_step_round(min(walk_left, @time_to_walk(distance(@at(), end))))
 }
 
 // Returns how far it is to the nearest spot where it could drink. A straight walk to its place can

@@ -66,18 +66,44 @@ pub fn Bank.metres_to_drink(self, land: Terrain, from: Point, stride: F64) -> F6
     }
 
     if (try @route.metres_left(land, at)) > F64(followed_cells) * land.cell_size { break }
-    goal = @route.waypoint(land, at)
-    way = direction(at, goal)
-    strides = (land.metres_to_edge(at, way) / stride).floor() + 1.0
-    metres = min(strides * stride, distance(at, goal))
-
-    // Rounding can put the end of a stride that grazes a corner on the wrong side of it.
-    if not land.can_walk(at, at + way * metres) { break }
-    at += way * metres
+    (to, metres) = @across_cell(land, at, stride, F64.infinity()) else break
+    at = to
     walked += metres
   }
 
   walked + (try @route.metres_left(land, at)) + from_centre(land)
+}
+
+// Returns how far a lone adult that's left alone would really walk to its drink. That's closer than
+// `metres_to_drink`, but too slow to find in every tick.
+pub fn Bank.usual_metres(self, land: Terrain, from: Point, stride: F64) -> F64? {
+  nobody = Taken { by_adults: [], by_calves: [] }
+  var at = from, walked = 0.0
+  for _ in 0..16 * land.cells.size {
+    if (try @route.metres_left(land, at)) <= choosing_distance
+        and @choose(land, at, 0.0, nobody) is some(place) {
+      return walked + distance(at, place.at)
+    }
+
+    (to, metres) = try @across_cell(land, at, stride, max(stride, land.cell_size / 8.0))
+    at = to
+    walked += metres
+  }
+
+  none
+}
+
+// Follows the route into the next cell, or for `most` metres, and returns where that ends and how
+// far it was.
+fn Bank.across_cell(self, land: Terrain, from: Point, stride: F64, most: F64) -> (Point, F64)? {
+  goal = @route.waypoint(land, from)
+  way = direction(from, goal)
+  strides = (land.metres_to_edge(from, way) / stride).floor() + 1.0
+  metres = min(min(strides * stride, distance(from, goal)), most)
+  to = from + way * metres
+
+  // Rounding can put the end of a stride that grazes a corner on the wrong side of it.
+  if land.can_walk(from, to) { (to, metres) } else { none }
 }
 
 pub fn Bank.points(self) -> List<Point> { @places.map(place => place.at) }

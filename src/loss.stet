@@ -82,6 +82,19 @@ pub fn Loss.count_tick(edit self, progress: Progress, walk_left: Duration) {
   }
 }
 
+// It's as near to its drink as it has been.
+pub fn Loss.is_nearest_yet(self, walk_left: Duration) -> Bool {
+  walk_left <= (@setback_from else walk_left)
+}
+
+// Takes a closer measure of the walk that it had to do anyway. Ground gained since then stays
+// gained.
+pub fn Loss.remeasure(edit self, rough: Duration, close: Duration) {
+  claim identical(self, Loss { ..old self, setback_from: @setback_from })
+
+  @setback_from = (@setback_from else rough) + close - rough
+}
+
 // Counts a tick's walk round a circle. That's free if it leaves the animal nearer to the water than
 // the rest of the walk that it had to do anyway, and then uses up a tick of that walk. So just the
 // extra is charged, without measuring the way round, which may change before it ends.

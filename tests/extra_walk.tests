@@ -11,7 +11,7 @@ import /waterhole { NewHerd, Scene }
 import ./going_round { checked_tick, run_until }
 import ./rough { pick }
 import ./scenes {
-  circle_of, idling, is_first_drinking, plain, ticks_in, total_lost, with_bandbacks,
+  circle_of, idling, is_first_drinking, plain, pool, ticks_in, total_lost, with_bandbacks,
 }
 
 test "the extra walk is counted as it's walked" {
@@ -20,6 +20,28 @@ test "the extra walk is counted as it's walked" {
   expect total_lost(scene).is_near(118.25 - 69.7, 0.1)
   scene.advance(60.0, idling(250.0, 300.0))
   expect total_lost(scene).is_near(178.25 - 69.7, 0.1)
+}
+
+test "a slow walker is charged its delay too, though a metre is 4 s of that" {
+  var scene = plain()
+  species = scene.add_species(Temperament { ..bandback, walk_speed: 0.25, flight_distance: 3.0 })
+  scene.set_patience(species, 10.0)
+  outward = unit(F64(each(1..8)) * 0.2)
+  _ = scene.add_herd(NewHerd {
+    species,
+    home: pool + outward * 90.0,
+    adults: 1,
+    calves: 0,
+    thirst: 0.8,
+  })
+
+  scene.advance(20.0)
+
+  var alone = copy scene
+  ahead = scene.poses()[0].at - outward * 14.0
+  delay = run_until(edit scene, is_first_drinking, idling(ahead.x, ahead.y))
+    - run_until(edit alone, is_first_drinking)
+  expect circle_of(scene) is not none and total_lost(scene).is_near(delay, 1.0)
 }
 
 // The vehicle stops ahead of a lone adult, and may then head it off again. Returns whether the
@@ -31,7 +53,7 @@ fn check_delay(seed: Int) -> Bool {
   cell_size = 200.0 / F64(side)
   cells = List.filled_by(side * side, index => {
     at = point(F64(index % side) + 0.5, F64(index / side) + 0.5) * cell_size
-    cell_for(if pools.any(pool => distance(at, pool) < 12.0) { '~' } else { '.' })
+    cell_for(if pools.any(middle => distance(at, middle) < 12.0) { '~' } else { '.' })
   })
 
   var scene = Scene.new(u16(side), u16(side), cell_size, cells, seed)
