@@ -39,6 +39,33 @@ static bool calves_are_with_mothers(const waterhole_Scene *scene) {
   return are_together;
 }
 
+static bool has_circle(const waterhole_Scene *scene) {
+  waterhole_HerdReportList herds = waterhole_Scene_herds(scene);
+  bool has_one = herds.data[0].circle.is_some;
+  waterhole_drop_HerdReportList(&herds);
+  return has_one;
+}
+
+// A bandback is held up near a corner, so the search for its bank covers nearly all the map.
+static void time_a_way_round(int side) {
+  waterhole_Scene scene = make_plain(side);
+  add_all_species(&scene);
+  set_all_patience(&scene, 10);
+  waterhole_NewHerd herd = {.species = BANDBACK, .home = {100, 100}, .adults = 1, .thirst = 0.8};
+  waterhole_IntOrProblem added = waterhole_Scene_add_herd(&scene, &herd);
+  if (added.kind == waterhole_IntOrProblem_failed) give_up(added.failed);
+
+  waterhole_VehicleOrNone vehicle = {.is_some = true, .value = {.at = {140, 140}, .height = 2.2, .is_engine_on = true}};
+  double seconds = 0;
+  for (int tick = 0; tick < 60 * 20 && !has_circle(&scene); tick++) {
+    double began = now();
+    advance(&scene, waterhole_tick_seconds, vehicle);
+    seconds = fmax(seconds, now() - began);
+  }
+  printf("Finding %s way round took %.0f ms.\n", has_circle(&scene) ? "a" : "that there's no", 1000 * seconds);
+  waterhole_drop_Scene(&scene);
+}
+
 int main(int argc, char **argv) {
   int side = 500, herds = 12, adults = 40, seconds = 120;
   if (argc == 5) side = atoi(argv[1]), herds = atoi(argv[2]), adults = atoi(argv[3]), seconds = atoi(argv[4]);
@@ -79,4 +106,6 @@ int main(int argc, char **argv) {
   printf("Finding %zu sight lines took %.2f ms.\n", lines.ok.size, 1000 * (now() - began));
   waterhole_drop_SightLineList(&lines.ok);
   waterhole_drop_Scene(&scene);
+
+  time_a_way_round(side);
 }

@@ -1,4 +1,4 @@
-// Three trainees visit the same waterhole for ten minutes, and each gets a map and a debrief.
+// Four trainees visit the same waterhole for ten minutes, and each gets a map and a debrief.
 #include <ctype.h>
 #include <math.h>
 #include <stdio.h>
@@ -13,12 +13,14 @@ typedef struct {
   double speed;
   Point parks_at;
   bool leaves_engine_on;
+  double patience;  // The herds', in seconds, or 0 if they have none.
 } Drive;
 
 static const Drive drives[] = {
-  {"Amani comes early, parks well back and switches off.", 0, 5, {290, 135}, false},
-  {"Baraka parks in the same place, but comes late and leaves the engine on.", 100, 5, {290, 135}, true},
-  {"Chiku races to the water's edge while they're drinking.", 150, 12, {275, 175}, false},
+  {"Amani comes early, parks well back and switches off.", 0, 5, {290, 135}, false, 0},
+  {"Baraka parks in the same place, but comes late and leaves the engine on.", 100, 5, {290, 135}, true, 0},
+  {"Chiku races to the water's edge while they're drinking.", 150, 12, {275, 175}, false, 0},
+  {"Dalia idles on the bandbacks' way to the water, until they lose patience and go round.", 0, 12, {165, 245}, true, 30},
 };
 
 static const Point gate = {290, 2};
@@ -54,18 +56,31 @@ static int best_shot(const waterhole_Scene *scene, Point at) {
   return best;
 }
 
+static bool is_on_a_circle(waterhole_HerdReportList herds, Point at) {
+  for (size_t i = 0; i < herds.size; i++) {
+    if (!herds.data[i].circle.is_some) continue;
+    waterhole_Circle circle = herds.data[i].circle.value;
+    if (fabs(hypot(at.x - circle.centre.x, at.y - circle.centre.y) - circle.radius) < 4) return true;
+  }
+  return false;
+}
+
 static void draw(const waterhole_Scene *scene, Point vehicle) {
   enum { WIDTH = 100, HEIGHT = 34, METRES_ACROSS = 6, METRES_DOWN = 12, FIRST = 8, LAST = 27 };
   char map[HEIGHT][WIDTH + 1] = {0};
+  waterhole_HerdReportList herds = waterhole_Scene_herds(scene);
   for (int y = 0; y < HEIGHT; y++) {
     for (int x = 0; x < WIDTH; x++) {
-      waterhole_Cell cell = savanna_cell((Point){(x + 0.5) * METRES_ACROSS, (y + 0.5) * METRES_DOWN});
+      Point at = {(x + 0.5) * METRES_ACROSS, (y + 0.5) * METRES_DOWN};
+      waterhole_Cell cell = savanna_cell(at);
       map[y][x] = cell.surface == waterhole_Surface_water     ? '~'
                   : cell.surface == waterhole_Surface_blocked ? '#'
                   : cell.cover > 0                            ? '"'
+                  : is_on_a_circle(herds, at)                 ? '.'
                                                               : ' ';
     }
   }
+  waterhole_drop_HerdReportList(&herds);
 
   waterhole_PoseList poses = waterhole_Scene_poses(scene);
   for (size_t i = 0; i < poses.size; i++) {
@@ -76,7 +91,10 @@ static void draw(const waterhole_Scene *scene, Point vehicle) {
   waterhole_drop_PoseList(&poses);
 
   map[(int)(vehicle.y / METRES_DOWN)][(int)(vehicle.x / METRES_ACROSS)] = '@';
-  for (int y = FIRST; y <= LAST; y++) printf("  |%.60s|\n", map[y] + 20);
+
+  // The view is of the pool, unless that would leave the vehicle at its left edge.
+  int left = (int)fmax(fmin(vehicle.x / METRES_ACROSS - 23, 20), 0);
+  for (int y = FIRST; y <= LAST; y++) printf("  |%.60s|\n", map[y] + left);
 }
 
 // A herd may have split, so its parts are added up by their origin.
@@ -101,6 +119,7 @@ static void debrief(const waterhole_Scene *scene) {
 static void visit(const Drive *drive) {
   printf("\n%s\n", drive->story);
   waterhole_Scene scene = savanna(7);
+  if (drive->patience > 0) set_all_patience(&scene, drive->patience);
   int points = 0;
   for (int frame = 1; frame <= VISIT_SECONDS * FRAMES_PER_SECOND; frame++) {
     waterhole_VehicleOrNone vehicle = vehicle_at(drive, (double)frame / FRAMES_PER_SECOND);
@@ -116,7 +135,7 @@ static void visit(const Drive *drive) {
 }
 
 int main(void) {
-  puts("@ vehicle   ~ water   # rock or thicket   \" long grass");
+  puts("@ vehicle   ~ water   # rock or thicket   \" long grass   . a circle that a herd keeps out of");
   puts("b bandback   d dartbuck   t towerneck, each in capitals when it's alarmed");
   for (size_t i = 0; i < sizeof drives / sizeof drives[0]; i++) visit(&drives[i]);
 }
