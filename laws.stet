@@ -154,6 +154,19 @@ proof fn untroubled_ticks(scene: Scene, vehicle: Vehicle?, ticks: Int, index: In
   if ticks > 0 { untroubled_ticks(scene, vehicle, ticks - 1, index) }
 }
 
+// An adult that's at ease never steps from outside into the circle that its herd's report gives.
+pub proof fn adult_at_ease_keeps_out(scene: Scene, vehicle: Vehicle?, index: Int) {
+  require 0 <= index < scene.adults.size
+
+  claim if ticked(scene, vehicle) is some(next) {
+    every report in next.herds() {
+      if report.id == next.adults[index].herd {
+        keeps_out(scene.adults[index], next.adults[index], report.circle)
+      }
+    }
+  }
+}
+
 // A drive has the vehicle, if it's there, for each tick in turn.
 spec fn after_driving(scene: Scene, drive: [Vehicle?], ticks: Int) -> Scene? {
   if ticks <= 0 { return scene }

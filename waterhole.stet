@@ -3,7 +3,9 @@
 part laws
 
 import random { Rng }
-import ./src/adult { Adult, Surroundings, any_graze_time, is_spared_if_at_ease, new_family }
+import ./src/adult {
+  Adult, Surroundings, any_graze_time, is_spared_if_at_ease, keeps_out, new_family,
+}
 import ./src/alarm { Signal, borrow, is_shown_by }
 import ./src/bank { Bank }
 import ./src/crowd { nudges }
@@ -11,7 +13,7 @@ import ./src/herd { herds_of, only_plans_change }
 import ./src/level { from_share, full, longest_time, percent, tick }
 import ./src/nerves { longest_pause, longest_run }
 import ./src/pasture { Pasture }
-import ./src/patience { Situation, remember, review_way }
+import ./src/patience { Situation, herds_share_circles, none_go_round, remember, review_way }
 import ./src/photo { Camera, Photo, SightLine, check_lens, judge, sight_line }
 import ./src/pose { Pose, calves_are_with_mothers, family_of, first_id, poses_of }
 import ./src/problem { Problem }
@@ -40,6 +42,7 @@ pub type Scene {
   clock: Duration = 0s,
 }
   claim every adult in @adults { adult.acts_on_its_nerves() }
+  claim @patiences.size > 0 or none_go_round(@adults)
 
 // Makes a scene with no animals. The cells are squares of `cell_size` metres, and go row by row
 // from (0, 0), with x along a row.
@@ -183,6 +186,8 @@ fn Scene.step(edit self, sightings: [Sighting?]) {
   }
 
   claim every index, adult in @adults { is_spared_if_at_ease((old @adults)[index], adult) }
+  claim every index, adult in @adults { keeps_out((old @adults)[index], adult, adult.circle()) }
+  claim herds_share_circles(@adults)
 
   @clock += tick
   spread_alarm(@land, edit @adults, sightings)
@@ -210,6 +215,7 @@ fn spread_alarm(land: Terrain, edit adults: [Adult], sightings: [Sighting?]) {
   claim every index, adult in adults {
     identical(adult.loss, (old adults)[index].loss)
       and identical(adult.family, (old adults)[index].family)
+      and identical(adult.diversion, (old adults)[index].diversion)
   }
 
   spec before = adults
@@ -259,9 +265,17 @@ fn plan_trips(
   now: Duration,
   edit adults: [Adult],
 ) {
-  claim only_plans_change(old adults, adults)
+  claim only_plans_change(old adults, adults) and herds_share_circles(adults)
+  claim if patiences.size == 0 and none_go_round(old adults) { none_go_round(adults) }
 
-  for herd in herds_of(adults) {
+  herds = herds_of(adults)
+  for done, herd in herds {
+    invariant every earlier in herds[..done] {
+      every index in earlier.members {
+        identical(adults[index].diversion, adults[earlier.members[0]].diversion)
+      }
+    }
+
     first = adults[herd.members[0]]
     situation = Situation {
       land,
@@ -288,13 +302,17 @@ fn move_herds(
   claim every index, adult in adults {
     identical(adult.nerves, (old adults)[index].nerves)
       and identical(adult.species, (old adults)[index].species)
+      and identical(adult.diversion, (old adults)[index].diversion)
+      and adult.herd == (old adults)[index].herd
       and is_spared_if_at_ease((old adults)[index], adult)
+      and keeps_out((old adults)[index], adult, adult.circle())
   }
 
   crowding = nudges(adults.map(adult => adult.footprint()))
   herds = herds_of(adults)
   for done, herd in herds {
     invariant every other, adult in adults { is_spared_if_at_ease((old adults)[other], adult) }
+    invariant every other, adult in adults { keeps_out((old adults)[other], adult, adult.circle()) }
     invariant every earlier in herds[..done] {
       every index in earlier.members { adults[index].acts_on_its_nerves() }
     }
@@ -308,6 +326,9 @@ fn move_herds(
 
       invariant every other in herd.members[..position] { adults[other].acts_on_its_nerves() }
       invariant every other, adult in adults { is_spared_if_at_ease((old adults)[other], adult) }
+      invariant every other, adult in adults {
+        keeps_out((old adults)[other], adult, adult.circle())
+      }
 
       adults[index].place = adults[index].place_to_drink(land, bank, adults)
       adults[index].calf_places = adults[index].places_for_calves(land, bank, adults)

@@ -225,11 +225,21 @@ pub spec fn is_spared_if_at_ease(before: Adult, after: Adult) -> Bool {
   }
 }
 
+// Between two moments in one tick, only alarm takes an adult from outside a circle to inside.
+pub spec fn keeps_out(before: Adult, after: Adult, avoided: Circle?) -> Bool {
+  circle = avoided else return true
+  after.nerves.stance is :alert | :retreating | :fleeing
+    or distance(circle.centre, before.at()) < circle.radius
+    or not (distance(circle.centre, after.at()) < circle.radius)
+}
+
 // Does what its nerves and its thirst tell it to, for one tick.
 pub fn Adult.act(edit self, around: Surroundings, edit rng: Rng) {
   claim @loss.total() >= (old @loss).total()
   claim @acts_on_its_nerves() and identical(@nerves, old @nerves)
   claim is_spared_if_at_ease(old self, self)
+  claim keeps_out(old self, self, @circle())
+  claim identical(@diversion, old @diversion) and @herd == old @herd
   claim @family.calves.size == old @family.calves.size
 
   temperament = @species.temperament
@@ -352,6 +362,8 @@ fn Adult.escape(edit self, around: Surroundings, activity: Activity, speed: F64)
 }
 
 fn Adult.seek_water(edit self, around: Surroundings) {
+  claim keeps_out(old self, self, @circle()) and @activity is not :fleeing | :retreating
+
   if @is_lookout() and @is_about_to_drink(around) { return @rest(around) }
 
   place = @place else return @walk_to_bank(around)
@@ -372,12 +384,16 @@ fn Adult.walk_to_bank(edit self, around: Surroundings) {
 
 // It doesn't swerve to where there's no way on.
 fn Adult.go_round(edit self, around: Surroundings) {
+  claim keeps_out(old self, self, @circle()) and @activity is not :fleeing | :retreating
+
   way = @diversion?.way else panic("its herd has a circle")
   @walk(around, from => way.waypoint(around.land, from) else from)
 }
 
 // It makes room at the water for the others.
 fn Adult.wait_for_herd(edit self, around: Surroundings) {
+  claim keeps_out(old self, self, @circle()) and @activity is not :fleeing | :retreating
+
   if @metres_to_water(around, @at()) >= waiting_distance or @is_at_spot() { return @rest(around) }
   circle = @circle() else return @walk_to_spot(around)
 
@@ -391,6 +407,8 @@ fn Adult.wait_for_herd(edit self, around: Surroundings) {
 }
 
 fn Adult.graze(edit self, around: Surroundings, edit rng: Rng) {
+  claim keeps_out(old self, self, @circle()) and @activity is not :fleeing | :retreating
+
   if not @is_at_spot() { return @walk_to_spot(around) }
 
   @rest(around)
@@ -436,6 +454,8 @@ fn Adult.can_walk(self, land: Terrain, from: Point, to: Point) -> Bool {
 
 // It swerves round its neighbours where there's room, but they never stop it from arriving.
 fn Adult.walk(edit self, around: Surroundings, goal_from: fn(Point) -> Point) {
+  claim keeps_out(old self, self, @circle())
+
   @activity = :walking
   goal = goal_from(@at())
   speed = @species.temperament.walk_speed
@@ -466,6 +486,8 @@ fn Adult.rest(edit self, around: Surroundings) {
 // It shuffles aside if it's crowded. A lookout doesn't, or with short turns it could be pushed back
 // from the water as fast as it got there.
 fn Adult.stand(edit self, around: Surroundings, activity: Activity, facing: Point) {
+  claim keeps_out(old self, self, @circle())
+
   @activity = activity
   shuffle_speed = if @is_lookout() { 0.0 } else { 0.3 }
   @move(around, @at() + around.nudge * shuffle_speed * tick_seconds, facing)
@@ -474,6 +496,8 @@ fn Adult.stand(edit self, around: Surroundings, activity: Activity, facing: Poin
 // Every step comes through here, so that none ends in the water or in a rock, and only alarm takes
 // it into its herd's circle.
 fn Adult.move(edit self, around: Surroundings, to: Point, facing: Point) {
+  claim keeps_out(old self, self, @circle())
+
   is_barred = @nerves.stance is :at_ease | :wary
     and @circle() is some(circle)
     and circle.contains(to)

@@ -71,6 +71,7 @@ pub fn Family.move(
   places: [Place] = [],
 ) {
   claim @calves.size == old @calves.size
+  claim identical(@adult.at, to) or identical(@adult.at, old @adult.at)
 
   adult = @adult.moved(to, facing)
   @stepping_up_speed = @speed_to_reach(places, heel)

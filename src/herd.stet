@@ -55,7 +55,6 @@ pub spec fn only_plans_change(before: [Adult], after: [Adult]) -> Bool {
     identical(adult, Adult {
       ..before[index],
       wants_water: adult.wants_water,
-      watch_left: adult.watch_left,
       set_out_at: adult.set_out_at,
       held_up: adult.held_up,
       last_encounter: adult.last_encounter,
@@ -67,6 +66,10 @@ pub spec fn only_plans_change(before: [Adult], after: [Adult]) -> Bool {
 
 pub fn Herd.set_out_if_thirsty(self, edit adults: [Adult], now: Duration) {
   claim only_plans_change(old adults, adults)
+  claim every index, adult in adults {
+    identical(adult.diversion, (old adults)[index].diversion)
+      or (@members.has(index) and adult.diversion is none)
+  }
 
   if @is_after_water(adults) or @mean_thirst(adults) < setting_out_thirst { return }
   for index in @members {
@@ -79,7 +82,9 @@ pub fn Herd.set_out_if_thirsty(self, edit adults: [Adult], now: Duration) {
 // Keeps one adult on watch for a tick, and passes the duty on when its turn is over. An adult
 // that's alone has no lookout, or it would never eat or drink.
 pub fn Herd.keep_watch(self, edit adults: [Adult]) {
-  claim only_plans_change(old adults, adults)
+  claim every index, adult in adults {
+    identical(adult, Adult { ..(old adults)[index], watch_left: adult.watch_left })
+  }
 
   current = @members.first_where(index => adults[index].is_lookout())
   time_left = if current is some(index) { adults[index].watch_left else 0s } else { 0s }

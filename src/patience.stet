@@ -26,7 +26,9 @@ pub data Situation {
 }
 
 pub fn remember(edit adults: [Adult], sightings: [Sighting?], now: Duration) {
-  claim only_plans_change(old adults, adults)
+  claim every index, adult in adults {
+    identical(adult, Adult { ..(old adults)[index], last_encounter: adult.last_encounter })
+  }
 
   for index, sighting in sightings {
     noticed = sighting else continue
@@ -38,9 +40,30 @@ fn Encounter.circle(self, flight_distance: F64) -> Circle {
   Circle { centre: @at, radius: flight_distance * if @motion == :parked { 1.5 } else { 4.0 } }
 }
 
+pub spec fn none_go_round(adults: [Adult]) -> Bool {
+  every adult in adults { adult.diversion is none }
+}
+
+pub spec fn herds_share_circles(adults: [Adult]) -> Bool {
+  every a in adults {
+    every b in adults { a.herd != b.herd or identical(a.circle(), b.circle()) }
+  }
+}
+
 // Gives each adult of a herd the diversion that the herd takes in this tick, if any.
 pub fn review_way(herd: Herd, edit adults: [Adult], situation: Situation) {
   claim only_plans_change(old adults, adults)
+  claim every index, adult in adults {
+    shared_with = if herd.members.has(index) {
+      adults[herd.members[0]]
+    } else {
+      (old adults)[index]
+    }
+
+    identical(adult.diversion, shared_with.diversion)
+  }
+
+  claim if situation.patience is none and none_go_round(old adults) { none_go_round(adults) }
 
   var diversion = newest_diversion(herd, adults)
   if out_of_patience(herd, adults, situation.patience) is some(leader) {

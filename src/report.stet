@@ -33,6 +33,9 @@ spec fn is_true_of(report: HerdReport, adults: [Adult]) -> Bool {
       == adults.sum(adult => if adult.herd == report.id { adult.family.calves.size } else { 0 })
     and Int.min_value() <= lost <= Int.max_value()
     and identical(report.lost_seconds, F64(lost) / 1e6)
+    and any adult in adults {
+      adult.herd == report.id and identical(adult.circle(), report.circle)
+    }
 }
 
 // Each report has its own herd's figures, and every adult's loss is in exactly one of them.
