@@ -70,16 +70,15 @@ pub fn review_way(herd: Herd, edit adults: [Adult], situation: Situation) {
     for index in herd.members { adults[index].held_up = 0s }
     if circle_to_avoid(herd, adults, adults[leader]) is some(circle) {
       diversion = divert(adults[leader], circle, situation.now, situation)
-      for index in herd.members {
-        if diversion is not none and adults[index].activity != :drinking {
-          adults[index].place = none
-        }
-      }
     }
   }
 
   if diversion is some(current) { diversion = continued(current, herd, adults, situation) }
-  for index in herd.members { adults[index].diversion = diversion }
+  is_new = diversion?.began == some(situation.now)
+  for index in herd.members {
+    adults[index].diversion = diversion
+    if is_new and adults[index].activity != :drinking { adults[index].place = none }
+  }
 }
 
 // They differ only if parts have just joined. For the same circle, those who are still thirsty keep

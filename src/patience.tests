@@ -104,3 +104,14 @@ test "only one that's drinking keeps its place, until it's interrupted" {
   adults[1].activity = each(:alert, :watching)
   expect adults[1].place_to_drink(land, bank, []) is none
 }
+
+test "if a herd mate has no way to the bank, the herd has no circle, and keeps its places" {
+  cells = List.filled_by(50 * 50, index => cell_for(if index % 50 == 25 { '~' } else { '.' }))
+  land = Terrain.new(50, 50, 4.0, cells)
+  (bank, pasture) = (Bank.new(land), Pasture.new(land, point(50.0, 10.0), 2))
+  var adults = [thirsty_at(90.0).having_seen(50.0, 1s), thirsty_at(110.0)]
+  for edit adult in adults { adult.place = adult.place_to_drink(land, bank, []) }
+  situation = Situation { land, bank, pasture, patience: 30s, now: 1m }
+  review_way(herds_of(adults)[0], edit adults, situation)
+  expect adults.all(adult => adult.circle() is none and adult.place is not none)
+}
