@@ -9,7 +9,7 @@ import ./src/adult {
 import ./src/alarm { Signal, borrow, is_shown_by }
 import ./src/bank { Bank }
 import ./src/crowd { nudges }
-import ./src/herd { herds_of, only_plans_change }
+import ./src/herd { Herd, are_herds_of, herds_of, only_plans_change }
 import ./src/level { from_share, full, longest_time, percent, tick }
 import ./src/nerves { longest_pause, longest_run }
 import ./src/pasture { Pasture }
@@ -194,8 +194,9 @@ fn Scene.step(edit self, sightings: [Sighting?]) {
   remember(edit @adults, sightings, @clock)
   split_scattered(edit @adults, edit @next_herd)
   rejoin_met(edit @adults)
-  plan_trips(@land, @bank, @pastures, @patiences, @clock, edit @adults)
-  move_herds(@land, @bank, @pastures, edit @adults, edit @rng)
+  herds = herds_of(@adults)
+  plan_trips(@land, @bank, @pastures, @patiences, @clock, herds, edit @adults)
+  move_herds(@land, @bank, @pastures, herds, edit @adults, edit @rng)
 }
 
 // Everyone goes by what the others showed in the last tick, so alarm takes a tick to pass on.
@@ -263,12 +264,14 @@ fn plan_trips(
   pastures: Map<Int, Pasture>,
   patiences: Map<Int, Duration>,
   now: Duration,
+  herds: [Herd],
   edit adults: [Adult],
 ) {
+  proved require are_herds_of(herds, adults)
+
   claim only_plans_change(old adults, adults) and herds_share_circles(adults)
   claim if patiences.size == 0 and none_go_round(old adults) { none_go_round(adults) }
 
-  herds = herds_of(adults)
   for done, herd in herds {
     invariant every earlier in herds[..done] {
       every index in earlier.members {
@@ -294,9 +297,12 @@ fn move_herds(
   land: Terrain,
   bank: Bank,
   pastures: Map<Int, Pasture>,
+  herds: [Herd],
   edit adults: [Adult],
   edit rng: Rng,
 ) {
+  proved require are_herds_of(herds, adults)
+
   claim no_loss_falls(old adults, adults) and keep_their_calves(old adults, adults)
   claim every adult in adults { adult.acts_on_its_nerves() }
   claim every index, adult in adults {
@@ -309,7 +315,6 @@ fn move_herds(
   }
 
   crowding = nudges(adults.map(adult => adult.footprint()))
-  herds = herds_of(adults)
   for done, herd in herds {
     invariant every other, adult in adults { is_spared_if_at_ease((old adults)[other], adult) }
     invariant every other, adult in adults { keeps_out((old adults)[other], adult, adult.circle()) }

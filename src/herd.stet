@@ -14,6 +14,16 @@ pub spec fn members_of(adults: [Adult], id: Int) -> [Int] {
   range_list(0, adults.size).filter(index => adults[index].herd == id)
 }
 
+spec fn Herd.is_true_of(self, adults: [Adult]) -> Bool {
+  (every index in @members { adults.get(index)?.herd == some(@id) })
+    and every index, adult in adults { adult.herd != @id or @members.has(index) }
+}
+
+pub spec fn are_herds_of(herds: [Herd], adults: [Adult]) -> Bool {
+  (every herd in herds { herd.is_true_of(adults) })
+    and every adult in adults { herds.any(herd => herd.id == adult.herd) }
+}
+
 // Returns the herds in order of id.
 pub fn herds_of(adults: [Adult]) -> List<Herd> {
   claim every herd in result {

@@ -75,7 +75,11 @@ pub fn review_way(herd: Herd, edit adults: [Adult], situation: Situation) {
 
   if diversion is some(current) { diversion = continued(current, herd, adults, situation) }
   is_new = diversion?.began == some(situation.now)
-  for index in herd.members {
+  for position, index in herd.members {
+    invariant every done in herd.members[..position] {
+      identical(adults[done].diversion, diversion)
+    }
+
     adults[index].diversion = diversion
     if is_new and adults[index].activity != :drinking { adults[index].place = none }
   }
