@@ -44,6 +44,32 @@ test "a slow walker is charged its delay too, though a metre is 4 s of that" {
   expect circle_of(scene) is not none and total_lost(scene).is_near(delay, 1.0)
 }
 
+// Returns how long the adults take to come within 15 m of the pool, on average. Any nearer, and a
+// lookout may stop to wait its turn.
+fn arrive(edit scene: Scene, vehicle: Vehicle?) -> F64 {
+  var arrivals = Map<Int, Int>()
+  for ticks in 0..ticks_in(10m) {
+    checked_tick(edit scene, vehicle)
+    for id, pose in scene.poses() {
+      if distance(pose.at, pool) < 35.0 and not arrivals.has(id) { arrivals[id] = ticks }
+    }
+
+    if arrivals.size == scene.poses().size {
+      return F64(arrivals.values().sum()) * tick_seconds / F64(arrivals.size)
+    }
+  }
+
+  panic("they all arrive")
+}
+
+test "a herd that goes round is charged how much later it arrives" {
+  var scene = with_bandbacks(plain(), 100.0, 8), alone = with_bandbacks(plain(), 100.0, 8)
+  vehicle = Vehicle { ..idling(250.0, 300.0), is_engine_on: each(true, false) }
+  delay = arrive(edit scene, vehicle) - arrive(edit alone, none)
+  scene.advance(20.0, vehicle)
+  expect circle_of(scene) is not none and (total_lost(scene) / 8.0).is_near(delay, 3.0)
+}
+
 // The vehicle stops ahead of a lone adult, and may then head it off again. Returns whether the
 // adult went round.
 fn check_delay(seed: Int) -> Bool {
