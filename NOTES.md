@@ -79,6 +79,15 @@ Going round
   foot for the one whose patience ran out, by the same side. A drinker stays until it's interrupted.
 - The herd keeps the circle until it's home, sets out again or runs out of patience again. It has
   none if there's no way round. Parts that split keep it, and parts that join keep the newer one.
+- A herd mate is already past once it's over halfway round the other side. If one can't get to the
+  herd's side, they may take either. If one has no way at all, its whole herd drops the circle.
+- Their bank is the places within 30 m and a cell of the way's end. A turn on watch interrupts a
+  drinker, as alarm does. Calves may stand inside the circle.
+- Those who have drunk also walk out, and then wait outside. One that's wary but no longer staring
+  keeps out too. The herd goes home by the side that's shorter for its first adult.
+- It's home once every adult is on its pasture. There's no way home if the point that it was added
+  at is inside the circle.
+- A herd that runs out of patience with no sighting keeps any circle that it has.
 
 Lost time
 - An adult that's on a trip to the water falls behind while it's staring, retreating or fleeing, and

@@ -11,8 +11,9 @@ stet build --lib c waterhole.stet -o dist/c
 cc -O2 -iquote dist/c hosts/c/practice.c hosts/c/savanna.c dist/c/waterhole_rt.c dist/c/libwaterhole.a -pthread -lm -o dist/practice
 dist/practice
 ```
-Three trainees visit the same waterhole, and each gets a map and a debrief. The one who parks early
-and switches off costs the herds nothing, and takes the best pictures.
+Four trainees visit the same waterhole, and each gets a map and a debrief. The one who parks early
+and switches off costs the herds nothing, and takes the best pictures. The fourth idles in a herd's
+way, until it loses patience and goes round.
 
 ## Call it from your game
 Distances are in metres, times in seconds and angles in radians. Compile this as above, in place of
@@ -58,11 +59,12 @@ int main(void) {
 | `waterhole_Scene_…` | What it does |
 |-|-|
 | `new`, `add_species`, `add_herd` | Set up the terrain and the animals |
+| `set_patience` | Has a species go round the vehicle once it has been held up for 10 to 3,600 s |
 | `advance` | Lets time pass, with the vehicle where it is now |
 | `poses` | Each animal's place, heading, speed, activity, herd and mother. Its position in the list is its id |
 | `sight_lines` | The animals that can be seen from a lens, with their distance and bearing |
 | `photograph` | What a picture of one animal earns, from 0 to 100, and why if it doesn't count |
-| `herds` | Each herd's size, thirst and lost drinking time |
+| `herds` | Each herd's size, thirst and lost drinking time, and any circle that it keeps out of |
 
 dist/c/waterhole.h documents each field. A bad number comes back as a `Problem`, which
 `waterhole_describe` puts into words, but an enum value that the header doesn't list ends the
@@ -87,11 +89,29 @@ within 5 m of her, and a straight walk from her. A calf that has none, as in a n
 bank that's full, stays by her, and grazes unless that puts it within 0.8 m of the water. A straight
 bank of 4 m cells has room for 20 calves by one mother.
 
+## Going round
+A species that has no patience waits for as long as the vehicle is in its way. Give it one at any
+time, as in `waterhole_Scene_set_patience(scene, species.ok, 30)`. Once an adult has spent that long
+staring, walking away or running on a trip to the water, its herd avoids a circle round the place
+where it last noticed the vehicle. The radius is 1.5 flight distances if that was parked and switched
+off, and otherwise 4. The herd's report has the `circle`, for you to draw.
+
+Once they're at ease, they walk out of it, and go by one side to the nearest bank outside it, at any
+water. They keep out of it until they're home. If there's no such way, the herd has no circle, and
+carries on as before. The way is found by cells, so on cells that are as wide as the circle it can be
+roundabout, or be missed.
+
+Finding a way took about 0.2 s on a map of 500 by 500, all within one `advance`. Each herd, or part
+of one, does that whenever its patience runs out, and once more as it starts home. With twelve herds
+round a racing vehicle, the slowest tick took 1.5 s. A herd that's going round keeps 64 bytes for
+each cell, which is 16 MB on that map.
+
 ## Lost drinking time
 It's the delay that the vehicle caused each adult on its trips to the water. That includes the walk
 back, over the plain or along the bank, until it's as near to its drink as it had been. Ground that an
-animal is pushed over toward the water is ground that it needn't walk, so that time isn't lost. A
-debrief has four limits to allow for:
+animal is pushed over toward the water is ground that it needn't walk, so that time isn't lost. The
+extra walk round a circle is lost as it's walked, and the way home is free. A debrief has four
+limits to allow for:
 - A herd that hasn't yet set out loses nothing, however far it's chased.
 - Time that has been counted is never given back. A herd that's held up and then chased to the water
   may drink on time, and still have lost the time that it was held up for.
@@ -147,9 +167,16 @@ Photographs
   borrowed. That each fright is handed to its nerves, how near the vehicle must come to frighten it,
   and when it walks away, are only tested.
 
+Going round
+- That an adult at ease doesn't step into its herd's circle from outside is checked on every move.
+  It's proved that no move skips the check, and that the circle is the one in its herd's report after
+  that tick.
+- In a scene where no species has been given a patience, nobody goes round. That one species' patience
+  gives no circle to another is only tested.
+
 Lost time
-- An adult that has been at ease in every tick since it was added has lost nothing, wherever the
-  vehicle has been.
+- An adult that has been at ease, in a herd with no circle, in every tick since it was added has lost
+  nothing, wherever the vehicle has been.
 - Advancing never lowers an adult's lost time, and splitting, joining or adding herds leaves it as it
   was.
 - Every adult is in exactly one herd's report, which has the sum of its adults' lost time, and the
@@ -164,9 +191,12 @@ Calls
   calls, beyond the rounding of a `double`. That the poses then match at any frame rate is only tested.
 - Adding a species, adding a herd or advancing changes nothing if it's refused. An advance is refused
   only if its time is out of range or its vehicle fails the check on its place, height and speed.
+- A patience is refused exactly if it's out of range or its species is unknown, and then nothing
+  changes.
 
 ## What's only tested
 The rest: movement, lookouts, when herds split and join, that herds drink once they're left alone,
+when patience runs out, where the circle is, which way a herd takes and when it drops the circle,
 that calves keep to open ground and drink beside their mothers, which parts of an animal the camera
 sees and what other animals hide, and how many points a good picture gets. The rules are also tried
 on generated terrain with odd species. test/hosts.sh builds and runs the programs in hosts/c.
@@ -177,6 +207,9 @@ size is given:
   been behind. That's also tried near one pool, on cells of 30 to 80 m.
 - A lone adult that's driven from its drink, in any direction, is charged the whole time until it
   drinks again, to within 3 s. That's tried at rivers and pools, on cells of 4 to 80 m.
+- A lone adult that waits and then goes round is charged how much later it starts to drink, to within
+  3 s. That's also tried on cells of 10 and 22 m, where the way round can be a short cut, and the wait
+  is still charged.
 - When a lone adult is chased toward a second pool, its loss is at most 3 s under its delay.
 - In generated herds that take turns on watch, and get one visit of up to 40 s, each adult is compared
   with itself in an undisturbed herd. Its loss is at most 3 s over the furthest that it has been
