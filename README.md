@@ -206,7 +206,8 @@ size is given:
 - On generated drives, a lone adult's loss is never more than 3 s over the furthest that it has really
   been behind. That's also tried near one pool, on cells of 30 to 80 m.
 - A lone adult that's driven from its drink, in any direction, is charged the whole time until it
-  drinks again, to within 3 s. That's tried at rivers and pools, on cells of 4 to 80 m.
+  drinks again, to within 3 s. That's tried at rivers and pools, on cells of 4 to 80 m, with and
+  without a patience.
 - A lone adult that waits and then goes round is charged how much later it starts to drink, to within
   3 s. That's also tried on cells of 10 and 22 m, where the way round can be a short cut, and the wait
   is still charged.

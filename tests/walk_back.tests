@@ -154,3 +154,42 @@ test "a lone adult that's driven from its drink is charged until it drinks again
     else panic("it comes back")
   expect total_lost(scene).is_near(off_drink + rest.float_seconds(), 3.0)
 }
+
+// Returns whether it came back by a way round.
+fn check_drink_elsewhere(seed: Int) -> Bool {
+  var rng = random.new(seed)
+  land = open_ground(edit rng)
+  var scene = Scene.new(land.columns, land.rows, land.cell_size, land.cells, seed)
+  walk_speed = pick(edit rng, [0.4, 1.4, 5.0])
+  species = scene.add_species(Temperament { ..bandback, walk_speed, flight_distance: 8.0 })
+  scene.set_patience(species, 10.0)
+  _ = scene.add_herd(NewHerd {
+    species,
+    home: point(70.0, 100.0),
+    adults: 1,
+    calves: 0,
+    thirst: 1.0,
+  })
+
+  expect time_until(edit scene, poses => poses[0].thirst < 0.95) is not none
+
+  at = scene.poses()[0].at + unit(rng.float() * tau) * F64(rng.between(2, 9))
+  var off_drink = 0.0
+  for _ in 0..ticks_in(30s) {
+    scene.advance(tick_seconds, idling(at.x, at.y))
+    if scene.poses()[0].activity != :drinking { off_drink += tick_seconds }
+  }
+
+  rest = time_until(edit scene, poses => poses[0].activity == :drinking, limit: 30m)
+    else panic("it comes back")
+  expect total_lost(scene).is_near(off_drink + rest.float_seconds(), 3.0)
+  scene.herds()[0].circle is not none
+}
+
+test "one that loses patience is charged until it drinks again, wherever that is" (seed: Int) {
+  _ = check_drink_elsewhere(seed)
+}
+
+test "those do come back by a way round" {
+  expect List.filled_by(60, check_drink_elsewhere).count(went_round => went_round) == 60
+}
