@@ -1,7 +1,14 @@
 # Notes
 
 ## Open questions
-None.
+Should a herd know that the vehicle has left its circle, or come back, when it can't see or hear that?
+The ticket on taking the short way counts by where the vehicle really is, but rule 1 and SPEC.md rule
+that out. So a herd counts by where it believes the vehicle to be, as "Going round" says. That differs
+from the ticket only where the herd can't tell:
+- If the vehicle leaves while they couldn't have noticed it, as when their heads are down to drink,
+  the ten seconds start once they find out.
+- If it slips out of sight and hearing but stays inside, or comes back unnoticed, it counts as out,
+  just as if it were off the map.
 
 ## Rules that must always hold
 1. Animals react only to what they can see or hear.
@@ -26,6 +33,8 @@ None.
 11. A calf never stands in water or on blocked ground, and doesn't delay its mother's drink.
 12. An adult that's at ease never steps into its herd's circle from outside.
 13. A species that has been given no patience never goes round.
+14. On open ground, a lone adult that starts round and then takes the short way is charged how much
+    later it starts to drink, to within 3 s.
 
 ## Other rules
 The numbers that aren't in a temperament are fixed.
@@ -77,8 +86,16 @@ Going round
   distances if that was parked and switched off, and otherwise 4. With no sighting, it carries on.
 - An adult inside takes the shortest walk out. The thirsty ones all go to the bank that's nearest on
   foot for the one whose patience ran out, by the same side. A drinker stays until it's interrupted.
-- The herd keeps the circle until it's home, sets out again or runs out of patience again. It has
-  none if there's no way round. Parts that split keep it, and parts that join keep the newer one.
+- The herd keeps the circle until it's home, sets out again, runs out of patience again or has
+  believed the vehicle to be out of it for 200 ticks in a row. It has none if there's no way round.
+  Parts that split keep it, and parts that join keep the newer one.
+- A herd believes that the vehicle is where any of its adults last noticed it, until one of them would
+  see or hear it there, as it was then, and doesn't. It then counts as off the map until it's noticed.
+- The 200 ticks start from zero when a circle is drawn, and whenever the vehicle is believed to be
+  inside. The edge is outside. Parts that split each count on, and parts that join with the same
+  circle keep the lower count.
+- Once the circle is dropped, thirsty adults make for the nearest water, but one that has picked its
+  place keeps it. A herd that's going home takes its usual way.
 - A herd mate is already past once it's over halfway round the other side. If one can't get to the
   herd's side, they may take either. If one has no way at all, its whole herd drops the circle.
 - Their bank is the places within 30 m and a cell of the way's end. A turn on watch interrupts a
@@ -101,7 +118,8 @@ Lost time
   trip, and never passes to another adult or to a later trip. If that ground brought it no nearer to
   its place, the walk back is charged for as much longer.
 - The extra walk round a circle to the water is lost as it's walked, even by an adult that was never
-  alarmed itself. The walk that it had to do anyway is free, and so is the way home.
+  alarmed itself. So is the walk back over that ground, once the circle is dropped. The walk that it
+  had to do anyway is free, and so is the way home.
 - An adult that has lost two minutes on a trip, walks back included, gives up if it's held up with
   its thirst under 0.4. It then falls behind by the time that it would still have drunk, so any
   saving is set against that too.
