@@ -4,6 +4,7 @@ import math { tau }
 import random { Rng }
 import ./alarm { Onlooker, Signal, shown_by }
 import ./bank { Bank, Place, Taken, choosing_distance }
+import ./belief { Belief }
 import ./circle { Circle }
 import ./crowd { Footprint }
 import ./family { Body, Family, Heel, leash, toward }
@@ -77,6 +78,8 @@ pub data Adult {
   // How much of its patience it has used on this trip, since its herd last looked for another way.
   held_up: Duration = 0s,
   last_encounter: Encounter? = none,
+  // Herd mates share this, if their species has a patience.
+  belief: Belief? = none,
   // Each adult has a copy of its herd's, so the parts of a herd that splits all keep it.
   diversion: Diversion? = none,
   // Where it means to drink, once it's near the water.

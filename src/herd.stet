@@ -68,6 +68,7 @@ pub spec fn only_plans_change(before: [Adult], after: [Adult]) -> Bool {
       set_out_at: adult.set_out_at,
       held_up: adult.held_up,
       last_encounter: adult.last_encounter,
+      belief: adult.belief,
       diversion: adult.diversion,
       place: adult.place,
     })

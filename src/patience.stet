@@ -2,6 +2,7 @@
 
 import ./adult { Adult }
 import ./bank { Bank }
+import ./belief { Belief, belief_of }
 import ./circle { Circle }
 import ./herd { Herd, only_plans_change }
 import ./pasture { Pasture }
@@ -27,12 +28,18 @@ pub data Situation {
 
 pub fn remember(edit adults: [Adult], sightings: [Sighting?], now: Duration) {
   claim every index, adult in adults {
-    identical(adult, Adult { ..(old adults)[index], last_encounter: adult.last_encounter })
+    identical(adult, Adult {
+      ..(old adults)[index],
+      last_encounter: adult.last_encounter,
+      belief: adult.belief,
+    })
   }
 
   for index, sighting in sightings {
     noticed = sighting else continue
-    adults[index].last_encounter = Encounter { at: noticed.at, motion: noticed.motion, time: now }
+    edit adult = adults[index]
+    adult.last_encounter = Encounter { at: noticed.vehicle.at, motion: noticed.motion, time: now }
+    adult.belief = Belief { vehicle: noticed.vehicle, noticed_at: now }
   }
 }
 
@@ -64,6 +71,11 @@ pub fn review_way(herd: Herd, edit adults: [Adult], situation: Situation) {
   }
 
   claim if situation.patience is none and none_go_round(old adults) { none_go_round(adults) }
+
+  if situation.patience is not none {
+    belief = belief_of(herd, adults, situation.land, situation.now)
+    for index in herd.members { adults[index].belief = belief }
+  }
 
   var diversion = newest_diversion(herd, adults)
   if out_of_patience(herd, adults, situation.patience) is some(leader) {

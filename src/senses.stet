@@ -53,7 +53,7 @@ pub fn Senses.can_see(self, land: Terrain, target: Viewpoint) -> Bool {
 }
 
 pub data Sighting {
-  at: Point,
+  vehicle: Vehicle,
   is_seen: Bool,
   distance: F64,
   away: Point,
@@ -78,7 +78,7 @@ pub fn Senses.notice(self, land: Terrain, vehicle: Vehicle) -> Sighting? {
 
   away = if gap > 0.0 { direction(vehicle.at, @eye.at) } else { point(1.0, 0.0) }
   Sighting {
-    at: vehicle.at,
+    vehicle,
     is_seen,
     distance: gap,
     away,

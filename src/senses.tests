@@ -35,7 +35,7 @@ test "the threat fades with distance" {
 
 test "a vehicle is less alarming the quieter it keeps, and the better it's known" {
   fast = Sighting {
-    at: point(0.0, 0.0),
+    vehicle: Vehicle { at: point(0.0, 0.0), height: 2.0, speed: 10.0, is_engine_on: true },
     is_seen: true,
     distance: 30.0,
     away: point(1.0, 0.0),

@@ -1,0 +1,25 @@
+// Where a herd believes the vehicle to be. It goes only by what its adults see and hear, so a
+// vehicle that's out of their sight and hearing is the same to it as one that's off the map.
+
+import ./adult { Adult }
+import ./circle { Circle }
+import ./herd { Herd }
+import ./senses { Vehicle }
+import ./terrain { Terrain }
+
+// `vehicle` is as it was last noticed, or none if it has since been missed there.
+pub data Belief { vehicle: Vehicle?, noticed_at: Duration }
+
+pub fn Belief.is_in(self, circle: Circle) -> Bool {
+  @vehicle is some(vehicle) and circle.contains(vehicle.at)
+}
+
+// Returns what a herd believes now, or none if it has never noticed the vehicle.
+pub fn belief_of(herd: Herd, adults: [Adult], land: Terrain, now: Duration) -> Belief? {
+  beliefs = herd.members.filter_map(index => adults[index].belief)
+  latest = try beliefs.max_by(belief => (belief.noticed_at, belief.vehicle is none))
+  expected = latest.vehicle else return latest
+  is_missed = latest.noticed_at < now
+    and herd.members.any(index => adults[index].senses().notice(land, expected) is not none)
+  if is_missed { Belief { ..latest, vehicle: none } } else { latest }
+}
