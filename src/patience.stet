@@ -5,17 +5,28 @@ import ./bank { Bank }
 import ./belief { Belief, belief_of }
 import ./circle { Circle }
 import ./herd { Herd, only_plans_change }
+import ./level { tick }
 import ./pasture { Pasture }
 import ./senses { Motion, Sighting }
 import ./space { Point }
 import ./terrain { Terrain }
 import ./way { Way }
 
+// A herd drops its circle once the vehicle has been out of it for this long.
+const all_clear_time = 10s
+
 // Where and when an adult saw or heard the vehicle. Times here are by the scene's clock.
 pub data Encounter { at: Point, motion: Motion, time: Duration }
 
-// A way round that leads to the water, or else home. `began` is when its circle was drawn.
-pub data Diversion { way: Way, is_to_water: Bool, began: Duration }
+// A way round that leads to the water, or else home.
+pub data Diversion {
+  way: Way,
+  is_to_water: Bool,
+  // When its circle was drawn.
+  began: Duration,
+  // How long the herd has believed the vehicle to be out of its circle.
+  clear_for: Duration = 0s,
+}
 
 // All that a herd goes by as it picks its way.
 pub data Situation {
@@ -72,12 +83,13 @@ pub fn review_way(herd: Herd, edit adults: [Adult], situation: Situation) {
 
   claim if situation.patience is none and none_go_round(old adults) { none_go_round(adults) }
 
+  var diversion = newest_diversion(herd, adults)
   if situation.patience is not none {
     belief = belief_of(herd, adults, situation.land, situation.now)
     for index in herd.members { adults[index].belief = belief }
+    if diversion is some(current) { diversion = current.after_tick(belief) }
   }
 
-  var diversion = newest_diversion(herd, adults)
   if out_of_patience(herd, adults, situation.patience) is some(leader) {
     for index in herd.members { adults[index].held_up = 0s }
     if circle_to_avoid(herd, adults, adults[leader]) is some(circle) {
@@ -98,10 +110,22 @@ pub fn review_way(herd: Herd, edit adults: [Adult], situation: Situation) {
 }
 
 // They differ only if parts have just joined. For the same circle, those who are still thirsty keep
-// their way.
+// their way, and the lower count goes on.
 fn newest_diversion(herd: Herd, adults: [Adult]) -> Diversion? {
   diversions = herd.members.filter_map(index => adults[index].diversion)
-  diversions.max_by(diversion => (diversion.began, diversion.is_to_water))
+  var newest: Diversion = try diversions.max_by(it => (it.began, it.is_to_water))
+  for other in diversions {
+    if other.began == newest.began { newest.clear_for = min(newest.clear_for, other.clear_for) }
+  }
+
+  newest
+}
+
+// Counts a tick, and returns none once the vehicle has been out of the circle for long enough.
+fn Diversion.after_tick(self, belief: Belief?) -> Diversion? {
+  is_inside = belief is some(held) and held.is_in(@way.circle)
+  clear_for = if is_inside { 0s } else { @clear_for + tick }
+  if clear_for >= all_clear_time { none } else { Diversion { ..self, clear_for } }
 }
 
 // Returns the first adult whose patience has run out.
@@ -141,12 +165,9 @@ fn continued(
   var next = if diversion.is_to_water == (thirsty is not none) {
     diversion
   } else {
-    try divert(
-      adults[thirsty else herd.members[0]],
-      diversion.way.circle,
-      diversion.began,
-      situation,
-    )
+    leader = adults[thirsty else herd.members[0]]
+    turned = try divert(leader, diversion.way.circle, diversion.began, situation)
+    Diversion { ..turned, clear_for: diversion.clear_for }
   }
 
   if not herd.members.any(index => next.strands(land, adults[index])) { return next }

@@ -4,6 +4,7 @@ import ./fixtures { cell_for, zebra }
 import ./herd { herds_of }
 import ./level { full }
 import ./regroup { rejoin_met, split_scattered }
+import ./senses { Vehicle }
 import ./space { point }
 import ./species { Species, Temperament }
 
@@ -13,8 +14,8 @@ fn between_rivers() -> Terrain {
   Terrain.new(50, 50, 4.0, cells)
 }
 
-fn thirsty_at(x: F64, herd: Int = 0) -> Adult {
-  (species, spot) = (Species.new(Temperament { ..zebra, flight_distance: 5.0 }), point(x, 100.5))
+fn thirsty_at(x: F64, herd: Int = 0, y: F64 = 100.5) -> Adult {
+  (species, spot) = (Species.new(Temperament { ..zebra, flight_distance: 5.0 }), point(x, y))
   var rng = random.new(1)
   family = new_family(between_rivers(), species, spot, 0, edit rng)
   Adult {
@@ -88,6 +89,62 @@ test "parts that join keep the newer circle, if either has one" {
   review(edit adults, 4m)
   expect centres(adults) == [some(150.0), some(150.0)]
   expect adults.all(adult => adult.diversion?.is_to_water == some(true))
+}
+
+// Puts the vehicle at an x, as noticed by one adult, for some ticks that end at a time.
+fn watch(edit adults: [Adult], watcher: Int, x: F64, ticks: Int, until: Duration) {
+  vehicle = Vehicle { at: point(x, 110.0), height: 2.2, speed: 0.0, is_engine_on: true }
+  for left in reverse 0..ticks {
+    adults[watcher].belief = Belief { vehicle, noticed_at: until - tick * left }
+    review(edit adults, until - tick * left)
+  }
+}
+
+test "parts that split each count on, by what their own adults notice" {
+  var adults = [thirsty_at(60.0).having_seen(90.0, 1s), thirsty_at(150.0)], next_herd = 1
+  review(edit adults, 60s)
+  watch(edit adults, 0, 130.0, 100, 65s)
+  split_scattered(edit adults, edit next_herd)
+  watch(edit adults, 0, 90.0, 99, 69.95s)
+  expect centres(adults) == [some(90.0), some(90.0)]
+  watch(edit adults, 0, 90.0, 1, 70s)
+  expect centres(adults) == [some(90.0), none]
+}
+
+test "parts that join with the same circle keep the lower count" {
+  var adults = [thirsty_at(60.0).having_seen(90.0, 1s), thirsty_at(65.0)]
+  review(edit adults, 60s)
+  adults[1].herd = 1
+  watcher = each(0, 1)
+  watch(edit adults, watcher, 90.0, 100, 65s)
+  rejoin_met(edit adults)
+  watch(edit adults, watcher, 130.0, 199, 74.95s)
+  expect centres(adults) == [some(90.0), some(90.0)]
+  watch(edit adults, watcher, 130.0, 1, 75s)
+  expect centres(adults) == [none, none]
+}
+
+test "the count goes on as a herd turns for home" {
+  var adults = [thirsty_at(60.0).having_seen(90.0, 1s)]
+  review(edit adults, 60s)
+  watch(edit adults, 0, 130.0, 100, 65s)
+  adults[0].wants_water = false
+  watch(edit adults, 0, 130.0, 99, 69.95s)
+  expect adults[0].diversion?.is_to_water == some(false)
+  watch(edit adults, 0, 130.0, 1, 70s)
+  expect adults[0].diversion is none
+}
+
+test "one that has picked its place keeps it when the circle is dropped" {
+  land = between_rivers()
+  bank = Bank.new(land)
+  var adults = [thirsty_at(190.0).having_seen(190.0, 1s)]
+  review(edit adults, 60s)
+  adults[0].family = thirsty_at(190.0, y: 85.0).family
+  place = adults[0].place_to_drink(land, bank, []) else panic("it's near the way's end")
+  adults[0].place = place
+  watch(edit adults, 0, 130.0, 200, 70s)
+  expect adults[0].circle() is none and adults[0].place_to_drink(land, bank, []) == some(place)
 }
 
 test "only one that's drinking keeps its place, until it's interrupted" {

@@ -70,9 +70,10 @@ test "a herd that goes round is charged how much later it arrives" {
   expect circle_of(scene) is not none and (total_lost(scene) / 8.0).is_near(delay, 3.0)
 }
 
-// The vehicle stops ahead of a lone adult, and may then head it off again. Returns whether the
-// adult went round.
-fn check_delay(seed: Int) -> Bool {
+// The vehicle stops ahead of a lone adult, and may then head it off again. It leaves after two
+// minutes, unless it's to wait while the adult has a circle. Returns whether that went all the way
+// round.
+fn check_delay(seed: Int, waits: Bool = true) -> Bool {
   var rng = random.new(seed)
   pools = [point(100.0, 100.0), point(100.0, 100.0) + unit(rng.float() * tau) * 60.0]
   side = pick(edit rng, [50, 50, 20, 9])
@@ -105,7 +106,8 @@ fn check_delay(seed: Int) -> Bool {
       vehicle = Vehicle { ..idling(ahead.x, ahead.y), is_engine_on: rng.chance(0.7) }
     }
 
-    checked_tick(edit scene, if ticks < ticks_in(2m) { vehicle } else { none })
+    is_there = ticks < ticks_in(2m) or (waits and circle_of(scene) is not none)
+    checked_tick(edit scene, if is_there { vehicle } else { none })
     if pose.activity is :alert | :retreating | :fleeing { held_up += tick_seconds }
     ticks += 1
     expect ticks < ticks_in(10m)
@@ -119,11 +121,11 @@ fn check_delay(seed: Int) -> Bool {
 }
 
 test "a lone adult that goes round is charged how much later it starts to drink" (seed: Int) {
-  _ = check_delay(seed)
+  for waits in [true, false] { _ = check_delay(seed, waits) }
 }
 
 test "most of those adults do go round" {
-  expect List.filled_by(20, check_delay).count(went_round => went_round) >= 15
+  expect List.filled_by(20, seed => check_delay(seed)).count(went_round => went_round) >= 15
 }
 
 test "a way round that cuts a corner adds nothing" { _ = check_delay(-10_961_753_662_276_386) }

@@ -49,10 +49,12 @@ test "a lone adult walks out of the circle and round it, and is charged the dela
   expect total_lost(scene).is_near(drinks_at - 201.0, 3.0)
 }
 
-test "it goes the whole way round, though the vehicle has left" {
+test "it goes the whole way round, though the vehicle moves about within the circle" {
   var scene = with_bandbacks(plain(), 100.0)
   scene.advance(99.0, in_the_way)
-  drinks_at = 99.0 + run_until(edit scene, is_first_drinking, parked(590.0, 590.0))
+  scene.advance(1.0, parked(590.0, 590.0))
+  scene.advance(20.0, parked(300.0, 300.0))
+  drinks_at = 120.0 + run_until(edit scene, is_first_drinking, parked(250.0, 310.0))
   expect 397.0 <= drinks_at <= 422.0
   expect total_lost(scene).is_near(drinks_at - 201.0, 3.0)
 }
@@ -70,7 +72,7 @@ test "it waits until it's at ease, and a picture of it going round counts" {
   expect scene.poses()[0].activity == :walking and photo.verdict == :counted and photo.points > 0
 }
 
-fn two_pools() -> Scene {
+pub fn two_pools() -> Scene {
   cells = List.filled_by(150 * 150, index => {
     at = point(F64(index % 150) + 0.5, F64(index / 150) + 0.5) * 4.0
     is_water = [point(300.0, 300.0), point(150.0, 480.0)].any(pool => distance(at, pool) < 20.0)

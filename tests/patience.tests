@@ -38,7 +38,9 @@ test "the circle is smaller round a vehicle that's switched off" {
 test "the circle is where the vehicle was last noticed, and stays there" {
   var scene = with_bandbacks(plain(), 100.0)
   scene.advance(99.0, in_the_way)
-  scene.advance(each(1.0, 200.0), parked(590.0, 590.0))
+  scene.advance(1.0, parked(590.0, 590.0))
+  expect circle_of(scene) == some(wide)
+  scene.advance(199.0, parked(290.0, 290.0))
   expect circle_of(scene) == some(wide)
 }
 

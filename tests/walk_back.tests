@@ -156,7 +156,7 @@ test "a lone adult that's driven from its drink is charged until it drinks again
 }
 
 // Returns whether it came back by a way round.
-fn check_drink_elsewhere(seed: Int) -> Bool {
+fn check_drink_elsewhere(seed: Int, does_vehicle_stay: Bool) -> Bool {
   var rng = random.new(seed)
   land = open_ground(edit rng)
   var scene = Scene.new(land.columns, land.rows, land.cell_size, land.cells, seed)
@@ -180,16 +180,17 @@ fn check_drink_elsewhere(seed: Int) -> Bool {
     if scene.poses()[0].activity != :drinking { off_drink += tick_seconds }
   }
 
-  rest = time_until(edit scene, poses => poses[0].activity == :drinking, limit: 30m)
+  vehicle = if does_vehicle_stay { some(idling(at.x, at.y)) } else { none }
+  rest = time_until(edit scene, poses => poses[0].activity == :drinking, vehicle, 30m)
     else panic("it comes back")
   expect total_lost(scene).is_near(off_drink + rest.float_seconds(), 3.0)
   scene.herds()[0].circle is not none
 }
 
 test "one that loses patience is charged until it drinks again, wherever that is" (seed: Int) {
-  _ = check_drink_elsewhere(seed)
+  for does_vehicle_stay in [true, false] { _ = check_drink_elsewhere(seed, does_vehicle_stay) }
 }
 
-test "those do come back by a way round" {
-  expect List.filled_by(60, check_drink_elsewhere).count(went_round => went_round) == 60
+test "those do come back by a way round, if the vehicle stays" {
+  for seed in 0..60 { expect check_drink_elsewhere(seed, true) }
 }

@@ -42,9 +42,9 @@ test "a herd that sets out again on its way home drops the circle" {
   scene =
     with_herd(scene, NewHerd { ..thirsty_herd, species, home: point(100.0, 300.0), adults: 1 })
   _ = run_until(edit scene, have_drunk, in_the_way)
-  _ = run_until(edit scene, poses => poses[0].thirst >= 0.6)
+  _ = run_until(edit scene, poses => poses[0].thirst >= 0.6, in_the_way)
   expect circle_of(scene) is not none
-  checked_tick(edit scene, none)
+  checked_tick(edit scene, in_the_way)
   expect circle_of(scene) is none
 }
 
