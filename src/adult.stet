@@ -73,6 +73,8 @@ pub data Adult {
   // The furthest that it has come along its usual way, until it picks a place or starts going
   // round.
   got_to: Mark? = none,
+  // The rest of its walk, closely measured, while it's walking back from a way round.
+  short_way_left: Duration? = none,
   // When its herd last set out for the water, by the scene's clock.
   set_out_at: Duration = 0s,
   // How much of its patience it has used on this trip, since its herd last looked for another way.
@@ -292,13 +294,14 @@ fn Adult.review_trip(edit self, around: Surroundings, from: Point) {
     @loss.gain_ground(@walk_to_water(around, from), min(to_water, walk_left))
   }
 
+  @short_way_left = if progress == :walking { @measure_short_way(around) } else { none }
   if progress == :walking and @diversion is some(diversion) {
     @count_step_round(around, walk_left, diversion.way.end)
   } else {
-    @loss.count_tick(progress, walk_left)
+    @loss.count_tick(progress, @short_way_left else walk_left)
   }
 
-  if @diversion is none and @loss.is_nearest_yet(walk_left) {
+  if @diversion is none and not @loss.has_gone_round and @loss.is_nearest_yet(walk_left) {
     @got_to = if @place is none { Mark { at: @at(), walk_left } } else { none }
   }
 
@@ -322,7 +325,25 @@ fn Adult.count_step_round(edit self, around: Surroundings, walk_left: Duration, 
     @loss.remeasure(mark.walk_left, @time_to_walk(metres))
   }
 
-  @loss.count_step_round(min(walk_left, @time_to_walk(distance(@at(), end))))
+  var least = min(walk_left, @time_to_walk(distance(@at(), end)))
+
+  // It may yet turn off to the nearest water, and what's charged isn't given back. So a step that's
+  // within a cell of being free, by the route there, is judged by a straight line too.
+  at_best = walk_left - @time_to_walk(around.land.cell_size)
+  if @place is none and @loss.is_nearest_yet(at_best) and not @loss.is_nearest_yet(least) {
+    least = min(least, @time_to_walk(around.bank.straight_metres(@at())))
+  }
+
+  @loss.count_step_round(least)
+}
+
+// The walk that it had to do anyway was measured closely, so the short way that's set against it
+// has to be too. That's slow, so it's done once and then counted down.
+fn Adult.measure_short_way(self, around: Surroundings) -> Duration? {
+  if @diversion is not none or not @loss.has_gone_round { return none }
+  if @short_way_left is some(left) { return left - tick }
+  if @place is not none { return none }
+  @time_to_walk(try around.bank.usual_metres(around.land, @at(), @stride()))
 }
 
 // Returns how far it is to the nearest spot where it could drink. A straight walk to its place can

@@ -106,6 +106,13 @@ fn Bank.across_cell(self, land: Terrain, from: Point, stride: F64, most: F64) ->
   if land.can_walk(from, to) { (to, metres) } else { none }
 }
 
+// No walk to a drink is shorter than this.
+pub fn Bank.straight_metres(self, from: Point) -> F64 {
+  var least = F64.infinity()
+  for place in @places { least = min(least, (place.at - from).length_squared()) }
+  least.sqrt()
+}
+
 pub fn Bank.points(self) -> List<Point> { @places.map(place => place.at) }
 
 // Where others mean to drink.

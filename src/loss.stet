@@ -21,6 +21,8 @@ pub type Loss {
   // The nearest to its drink that it has been since it was held up, until it walks on from there.
   // While it's going round, this is what's left of the walk that it had to do anyway.
   setback_from: Duration? = none,
+  // This is true from its first step round a circle until it has made up the ground that that cost.
+  pub readonly has_gone_round: Bool = false,
   // How much further its place was than the nearest water before it was held up, as on a crowded
   // bank. It had that to walk anyway, so `walk_left` leaves it out.
   pub readonly detour: Duration? = none,
@@ -79,6 +81,7 @@ pub fn Loss.count_tick(edit self, progress: Progress, walk_left: Duration) {
     if progress != :standing { @fall_behind(tick) }
   } else {
     @setback_from = none
+    @has_gone_round = false
   }
 }
 
@@ -113,6 +116,7 @@ pub fn Loss.count_step_round(edit self, walk_left: Duration) {
   claim @total() <= (old self).total() + tick
   claim @on_this_trip == max(old @on_this_trip, @behind)
 
+  @has_gone_round = true
   anyway = @setback_from else walk_left
   if walk_left < anyway {
     @setback_from = anyway - tick

@@ -7,6 +7,7 @@ import /src/space { point }
 import /src/species { Temperament }
 import /waterhole { NewHerd, Scene }
 import ./scenes { herd_ids, home, idling, plain, ticks_in, total_lost }
+import ./short_way_charge { head_off }
 
 fn bandbacks(take scene: Scene, adults: u16, watch_time: F64 = bandback.watch_time) -> Scene {
   species = scene.add_species(Temperament { ..bandback, watch_time })
@@ -68,6 +69,11 @@ test "on wide cells, a walk back that goes another way round the rocks can be ov
   chased.advance(2.0, idling(290.0, 114.0))
   delay = 2.0 + finish_drink(edit chased, none) - finish_drink(edit alone, none)
   expect delay.is_near(59.15, 0.1) and total_lost(chased).is_near(67.85, 0.1)
+}
+
+test "on wide cells, starting round can be a short cut, and the wait is still charged" {
+  (delay, lost, short_ways) = head_off(969, 9, 1.4, 1)
+  expect short_ways == 1 and delay.is_near(8.45, 0.1) and lost.is_near(18.55, 0.1)
 }
 
 test "a herd that straddles two very wide cells parts on its way to the water" {

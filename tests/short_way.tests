@@ -89,6 +89,22 @@ test "one that's halfway round cuts across where the circle was" {
   expect_drink(edit scene, 280.0 + crossing, vehicle, 405.0, 413.0)
 }
 
+test "the walk back is counted as it's walked, until the ground is made up" {
+  var scene = blocked_until(130.0)
+  expect_drop(edit scene, 10.0, none)
+  expect total_lost(scene).is_near(140.0 - 69.7, 0.1)
+  scene.advance(10.0)
+  expect total_lost(scene).is_near(150.0 - 69.7, 0.1)
+
+  // It had walked away from the water for 25 s, counting its retreat.
+  scene.advance(15.0)
+  lost = total_lost(scene)
+  var alone = blocked_until(0.0)
+  delay =
+    165.0 + run_until(edit scene, is_first_drinking) - run_until(edit alone, is_first_drinking)
+  expect total_lost(scene) == lost and lost.is_near(delay, 0.2)
+}
+
 test "one that's going home takes its usual way, at no charge" {
   var scene = blocked_until(510.0)
   (vehicle, lost) = (parked(400.0, 420.0), total_lost(scene))
