@@ -8,7 +8,7 @@ import ./herd { Herd, only_plans_change }
 import ./level { tick }
 import ./pasture { Pasture }
 import ./senses { Motion, Sighting }
-import ./space { Point }
+import ./space { Point, distance }
 import ./terrain { Terrain }
 import ./way { Way }
 
@@ -123,6 +123,15 @@ fn newest_diversion(herd: Herd, adults: [Adult]) -> Diversion? {
 
 // Counts a tick, and returns none once the vehicle has been out of the circle for long enough.
 fn Diversion.after_tick(self, belief: Belief?) -> Diversion? {
+  spec is_out = belief?.vehicle is none
+    or (belief?.vehicle is some(vehicle)
+      and not (distance(@way.circle.centre, vehicle.at) < @way.circle.radius))
+
+  claim (result is none) == (is_out and @clear_for >= tick * 199)
+  claim if result is some(next) {
+    identical(next, Diversion { ..self, clear_for: if is_out { @clear_for + tick } else { 0s } })
+  }
+
   is_inside = belief is some(held) and held.is_in(@way.circle)
   clear_for = if is_inside { 0s } else { @clear_for + tick }
   if clear_for >= all_clear_time { none } else { Diversion { ..self, clear_for } }
