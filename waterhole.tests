@@ -1,11 +1,13 @@
 // Sets what each adult is charged beside how far behind it really is. These are here, and not in
-// tests/, since they reach into a scene for one adult's loss and nerves.
+// tests/, since they reach into a scene for one adult's loss and nerves, or to keep its circle.
 
 import math { tau }
 import ./src/fixtures { bandback, cell_for }
 import ./src/level { tick_seconds }
 import ./src/nerves { Nerves }
 import ./src/space { point, unit }
+import ./tests/going_round { checked_tick }
+import ./tests/rough_circles { block_and_leave }
 import ./tests/scenes { idling, speeding, ticks_in, total_lost }
 
 // In seconds. The library measures the way by the map's cells.
@@ -200,4 +202,17 @@ test "the walk back over the plain is charged, whatever other water it passes" (
   (delay, lost) = check_chase(scene, behind_it, ticks_in(1s) * rng.between(4, 14))
   expect delay > 2.0 * slack
   expect lost >= delay - slack
+}
+
+// Herds keep their circles, as if the vehicle were still inside but troubled nobody.
+fn tick_with_circles_kept(edit scene: Scene) {
+  for edit adult in scene.adults {
+    if edit adult.diversion is some(diversion) { diversion.clear_for = 0s }
+  }
+
+  checked_tick(edit scene, none)
+}
+
+test "nobody gets stuck on rough ground if herds go the whole way round" (seed: Int) {
+  _ = block_and_leave(seed, tick_with_circles_kept)
 }

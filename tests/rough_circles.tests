@@ -1,14 +1,16 @@
 // Tries going round on rough terrain, with odd species and a vehicle that keeps getting in the way.
 
 import random
+import /src/problem { Problem }
 import /src/senses { Vehicle }
-import ./going_round { checked_tick, run_until }
+import /waterhole { Scene }
+import ./going_round { checked_tick }
 import ./rough { anywhere, pick, rough_scene, rough_terrain }
 import ./rules { check_bodies }
 import ./scenes { ticks_in }
 
-// Returns whether any herd had a circle.
-fn block_and_leave(seed: Int) -> Bool {
+// Returns whether any herd had a circle. `pass_tick` runs each tick after the vehicle has gone.
+pub fn block_and_leave(seed: Int, pass_tick: fn(edit Scene) fails Problem) -> Bool {
   var rng = random.new(seed)
   land = rough_terrain(edit rng)
 
@@ -33,23 +35,31 @@ fn block_and_leave(seed: Int) -> Bool {
   }
 
   // Once it has gone, they all drink, and get home.
-  _ = run_until(edit scene, poses => {
-    check_bodies(land, poses)
-    poses.all(pose => pose.thirst < 0.6)
-  })
+  var ticks = 0
+  while not scene.poses().all(pose => pose.thirst < 0.6) {
+    pass_tick(edit scene)
+    check_bodies(land, scene.poses())
+    ticks += 1
+    expect ticks < ticks_in(12m)
+  }
 
   for _ in 0..ticks_in(10m) {
     if scene.herds().all(herd => herd.circle is none) { return had_circle }
-    checked_tick(edit scene, none)
+    pass_tick(edit scene)
   }
 
   panic("they drop their circles")
 }
 
+fn empty_tick(edit scene: Scene) { checked_tick(edit scene, none) }
+
 test "the rules hold while herds go round, and nobody gets stuck" (seed: Int) {
-  _ = block_and_leave(seed)
+  _ = block_and_leave(seed, empty_tick)
 }
 
 test "many of those herds do go round" {
-  expect List.filled_by(40, block_and_leave).count(had_circle => had_circle) >= 10
+  expect List
+      .filled_by(40, seed => block_and_leave(seed, empty_tick))
+      .count(had_circle => had_circle)
+    >= 10
 }
