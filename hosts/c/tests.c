@@ -226,6 +226,27 @@ static void herds_go_round_a_parked_vehicle_and_drink(Point parked_at) {
   waterhole_drop_Scene(&scene);
 }
 
+static bool bandbacks_have_circle(const waterhole_Scene *scene) {
+  waterhole_HerdReportList herds = waterhole_Scene_herds(scene);
+  bool has_one = herds.data[BANDBACK].circle.is_some;
+  waterhole_drop_HerdReportList(&herds);
+  return has_one;
+}
+
+static void a_circle_is_dropped_ten_seconds_after_the_vehicle_leaves(void) {
+  waterhole_Scene scene = savanna(7);
+  set_all_patience(&scene, 30);
+  waterhole_VehicleOrNone vehicle = {.is_some = true, .value = {.at = {165, 245}, .height = 2.2, .is_engine_on = true}};
+  advance(&scene, 150, vehicle);
+
+  vehicle.is_some = false;
+  advance(&scene, 9.95, vehicle);
+  EXPECT(bandbacks_have_circle(&scene));
+  advance(&scene, waterhole_tick_seconds, vehicle);
+  EXPECT(!bandbacks_have_circle(&scene));
+  waterhole_drop_Scene(&scene);
+}
+
 static void mistakes_come_back_as_problems(void) {
   waterhole_SceneOrProblem made = waterhole_Scene_new(2, 2, 1, (waterhole_CellSlice){NULL, 0}, 1);
   EXPECT(made.kind == waterhole_SceneOrProblem_failed && made.failed == waterhole_Problem_bad_grid);
@@ -257,6 +278,7 @@ int main(void) {
   a_pause_in_a_flight_earns_nothing();
   herds_go_round_a_parked_vehicle_and_drink((Point){249, 221});
   herds_go_round_a_parked_vehicle_and_drink((Point){358, 197});
+  a_circle_is_dropped_ten_seconds_after_the_vehicle_leaves();
   mistakes_come_back_as_problems();
   puts("The C tests passed.");
 }
