@@ -180,8 +180,14 @@ fn check_drink_elsewhere(seed: Int, does_vehicle_stay: Bool) -> Bool {
     if scene.poses()[0].activity != :drinking { off_drink += tick_seconds }
   }
 
-  vehicle = if does_vehicle_stay { some(idling(at.x, at.y)) } else { none }
-  rest = time_until(edit scene, poses => poses[0].activity == :drinking, vehicle, 30m)
+  // A cell that's wider than the circle can leave no way out but past the vehicle.
+  if does_vehicle_stay {
+    stay = time_until(edit scene, poses => poses[0].activity == :drinking, idling(at.x, at.y), 15m)
+    expect stay is not none or land.cell_size > 32.0
+    off_drink += (stay else 15m).float_seconds()
+  }
+
+  rest = time_until(edit scene, poses => poses[0].activity == :drinking, limit: 30m)
     else panic("it comes back")
   expect total_lost(scene).is_near(off_drink + rest.float_seconds(), 3.0)
   scene.herds()[0].circle is not none
@@ -193,4 +199,8 @@ test "one that loses patience is charged until it drinks again, wherever that is
 
 test "those do come back by a way round, if the vehicle stays" {
   for seed in 0..60 { expect check_drink_elsewhere(seed, true) }
+}
+
+test "one whose way out leads past the vehicle is charged until that has left and it drinks" {
+  expect not check_drink_elsewhere(8_589_934_595, true)
 }
