@@ -10,6 +10,10 @@ from the ticket only where the herd can't tell:
 - If it slips out of sight and hearing but stays inside, or comes back unnoticed, it counts as out,
   just as if it were off the map.
 
+Is it enough that rule 14 holds on cells of a few metres? On wider ones, the charge can be out by a
+few metres' walk, which is over 3 s for a slow species. Starting round can even be a short cut there,
+and a wait that has been counted stays counted. tests/limits.tests has a case.
+
 ## Rules that must always hold
 1. Animals react only to what they can see or hear.
 2. Calm returns more slowly than alarm, but once the vehicle has gone, it does return.
@@ -34,7 +38,7 @@ from the ticket only where the herd can't tell:
 12. An adult that's at ease never steps into its herd's circle from outside.
 13. A species that has been given no patience never goes round.
 14. On open ground, a lone adult that starts round and then takes the short way is charged how much
-    later it starts to drink, to within 3 s.
+    later it starts to drink, to within 3 s. See the open question on wide cells.
 
 ## Other rules
 The numbers that aren't in a temperament are fixed.

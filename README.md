@@ -97,9 +97,20 @@ where it last noticed the vehicle. The radius is 1.5 flight distances if that wa
 off, and otherwise 4. The herd's report has the `circle`, for you to draw.
 
 Once they're at ease, they walk out of it, and go by one side to the nearest bank outside it, at any
-water. They keep out of it until they're home. If there's no such way, the herd has no circle, and
-carries on as before. The way is found by cells, so on cells that are as wide as the circle it can be
-roundabout, or be missed.
+water. If there's no such way, the herd has no circle, and carries on as before. The way is found by
+cells, so on cells that are as wide as the circle it can be roundabout, lead past the vehicle, or
+be missed.
+
+A herd drops its circle once it's home, or once the vehicle has been out of it for ten seconds (200
+ticks) in a row, so backing off pays. A vehicle that's on the edge or off the map is out. The count
+starts from zero when a circle is drawn, and whenever the vehicle is back inside. It runs on the way
+home too, and for each part of a herd that has split. Thirsty adults then make for the nearest water,
+unless they've picked their places, and a herd that's going home takes its usual way.
+
+The count goes by what the herd can see and hear. It takes the vehicle to be where it last noticed
+it, until an adult would see or hear it there and doesn't. So a vehicle that leaves while their heads
+are down is out only from when they find that out, and one that slips out of their sight and hearing
+counts as out, even if it's still inside.
 
 Finding a way took about 0.2 s on a map of 500 by 500, all within one `advance`. Each herd, or part
 of one, does that whenever its patience runs out, and once more as it starts home. With twelve herds
@@ -110,8 +121,8 @@ each cell, which is 16 MB on that map.
 It's the delay that the vehicle caused each adult on its trips to the water. That includes the walk
 back, over the plain or along the bank, until it's as near to its drink as it had been. Ground that an
 animal is pushed over toward the water is ground that it needn't walk, so that time isn't lost. The
-extra walk round a circle is lost as it's walked, and the way home is free. A debrief has four
-limits to allow for:
+extra walk round a circle is lost as it's walked, and so is the walk back if the circle is dropped.
+The way home is free. A debrief has four limits to allow for:
 - A herd that hasn't yet set out loses nothing, however far it's chased.
 - Time that has been counted is never given back. A herd that's held up and then chased to the water
   may drink on time, and still have lost the time that it was held up for.
@@ -121,7 +132,8 @@ limits to allow for:
   they finish on time, and are charged 18 s each.
 - Animals find their way by the cells' centres, so a walk back by another way can be overcharged, and
   by more with wide cells. In one test among rocks, with cells of 40 m, a delay of 59 s is charged as
-  68 s. Keep cells to a few metres.
+  68 s. On wide cells, starting round can also be a short cut: with cells of 22 m, a delay of 8 s is
+  charged as 19 s. Keep cells to a few metres.
 
 ## What's proved
 The proofs are about calls that return. Indexes and sums that aren't proved safe are checked at run
@@ -173,6 +185,13 @@ Going round
   that tick.
 - In a scene where no species has been given a patience, nobody goes round. That one species' patience
   gives no circle to another is only tested.
+- A herd goes by the latest sighting that its adults know of. It takes the vehicle to have gone from
+  there only if one of them has missed it there, and never goes on believing in one that an adult
+  would notice, and doesn't.
+- Counting a tick starts the count again if the vehicle is believed to be inside, and otherwise drops
+  the circle just as the count reaches 200. That each sighting becomes a belief, that each tick is
+  counted once, and how the count is carried through splits, joins and the turn for home, are only
+  tested.
 
 Lost time
 - An adult that has been at ease, in a herd with no circle, in every tick since it was added has lost
@@ -196,7 +215,7 @@ Calls
 
 ## What's only tested
 The rest: movement, lookouts, when herds split and join, that herds drink once they're left alone,
-when patience runs out, where the circle is, which way a herd takes and when it drops the circle,
+when patience runs out, where the circle is, which way a herd takes and that it ends at home,
 that calves keep to open ground and drink beside their mothers, which parts of an animal the camera
 sees and what other animals hide, and how many points a good picture gets. The rules are also tried
 on generated terrain with odd species. test/hosts.sh builds and runs the programs in hosts/c.
@@ -211,6 +230,8 @@ size is given:
 - A lone adult that waits and then goes round is charged how much later it starts to drink, to within
   3 s. That's also tried on cells of 10 and 22 m, where the way round can be a short cut, and the wait
   is still charged.
+- So is one that starts round and then takes the short way, up to three times on a trip, at walking
+  speeds of 0.25 to 3 m/s. That's also tried at 1.4 m/s on cells of 10 m.
 - When a lone adult is chased toward a second pool, its loss is at most 3 s under its delay.
 - In generated herds that take turns on watch, and get one visit of up to 40 s, each adult is compared
   with itself in an undisturbed herd. Its loss is at most 3 s over the furthest that it has been
