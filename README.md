@@ -215,10 +215,10 @@ Calls
 
 ## What's only tested
 The rest: movement, lookouts, when herds split and join, that herds drink once they're left alone,
-when patience runs out, where the circle is, which way a herd takes and that it ends at home,
-that calves keep to open ground and drink beside their mothers, which parts of an animal the camera
-sees and what other animals hide, and how many points a good picture gets. The rules are also tried
-on generated terrain with odd species. test/hosts.sh builds and runs the programs in hosts/c.
+when patience runs out, where the circle is, which way a herd takes and that it ends at home, that
+calves keep to open ground and drink beside their mothers, which parts of an animal the camera sees
+and what other animals hide, and how many points a good picture gets. The rules are also tried on
+generated terrain with odd species. test/hosts.sh builds and runs the programs in hosts/c.
 
 That the charge matches the real delay is only tested, on open ground, and with cells of 4 m where no
 size is given:
