@@ -137,7 +137,8 @@ The way home is free. A debrief has four limits to allow for:
 
 ## What's proved
 The proofs are about calls that return. Indexes and sums that aren't proved safe are checked at run
-time, and end the process if they fail.
+time, and end the process if they fail. An adult is "at ease" unless it's staring, walking away or
+running, or is still wary after a long stare, when its pose may show it grazing or walking.
 
 Seeing and hearing
 - A vehicle that no adult can see or hear during an advance leaves the whole scene just as no vehicle
@@ -154,16 +155,15 @@ Seeing and hearing
   edges and those lines are only tested.
 
 Alarm and calm
-- In a tick, an adult's unease falls by at most its species' slow pace, which is less than the quick
-  pace that it can rise at. Turning two times into those paces is right to within a step. That
-  the times are `calm_time` and `alarm_time` is only tested.
+- Calm returns more slowly than alarm: the most that an adult's unease can fall in a tick is less than
+  the most that it can rise. That those rates come from `calm_time` and `alarm_time` is only tested.
 - An adult is never at ease while its unease is over 0.5.
-- Of the alarms that an adult can see or hear, it takes one that's enough to make it run, if any is.
-  What each animal shows, and how distance and trust weaken that, are only tested.
+- An alarm that would make an adult run is never passed over for one that wouldn't. That every alarmed
+  animal is considered, what it shows, and how distance and trust weaken that, are only tested.
 - In a tick with no vehicle, alarm dies down, however animals pass it round. So within one long
   advance, everyone has stopped running after six seconds. They're all at ease, with no unease left,
-  once there has then been time for full unease to wear off at the slowest species' pace, or five
-  seconds if that's longer.
+  once there has then been time for full unease to wear off in the species that's slowest to calm,
+  or five seconds if that's longer.
 
 Calves
 - There are as many poses as animals. Every calf's pose names an adult as its mother, and is in that
@@ -185,13 +185,16 @@ Going round
   that tick.
 - In a scene where no species has been given a patience, nobody goes round. That one species' patience
   gives no circle to another is only tested.
-- A herd goes by the latest sighting that its adults know of. It takes the vehicle to have gone from
-  there only if one of them has missed it there, and never goes on believing in one that an adult
-  would notice, and doesn't.
-- Counting a tick starts the count again if the vehicle is believed to be inside, and otherwise drops
-  the circle just as the count reaches 200. That each sighting becomes a belief, that each tick is
-  counted once, and how the count is carried through splits, joins and the turn for home, are only
-  tested.
+- A herd drops its circle once it has believed the vehicle to be out of it for ten seconds. Two steps
+  of that are proved, each by itself:
+  - Of its adults' sightings, the latest is believed. It's given up just when one of them would notice
+    the vehicle there, as it was then, and doesn't.
+  - A tick sets the count back to zero if the vehicle is believed to be inside. Otherwise it adds one,
+    and the circle ends at 200.
+
+  The rule as a whole is only tested. That includes that each sighting is remembered, that a herd takes
+  both steps once in each tick, that a new circle's count starts at zero, that the count lasts through
+  splits, joins and the turn for home, and that nothing else drops the circle too soon.
 
 Lost time
 - An adult that has been at ease, in a herd with no circle, in every tick since it was added has lost
@@ -202,8 +205,8 @@ Lost time
   numbers of its adults and calves. So the reports add up to the adults' total, until each is rounded
   to a `double`.
 - What an adult loses on a trip is the furthest behind that it has been counted, with ground gained
-  taken off, and no saving passes to its next trip. Which ticks count once it has been troubled, how
-  ground is measured and when a trip ends are only tested.
+  taken off, and no saving passes to its next trip. Which ticks count once it has been alarmed or has
+  gone round, how ground is measured and when a trip ends are only tested.
 
 Calls
 - An advance runs the ticks that are due and does nothing else, and no time is lost or made up between
