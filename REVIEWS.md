@@ -75,3 +75,69 @@ given.
 6. **Chasing a herd just before it sets out is free.** On the plain, one bandback with a thirst of 0.59
    has its home at (400, 300), and the pool is at (500, 300). The vehicle drives from (440, 300) toward
    lesser x at 5 m/s for 60 s, and then leaves. The animal drinks 52 s late, and loses nothing.
+
+## 2027-01-08, a second look, at ff99459
+One more bug. Nothing broke a rule of SPEC.md, and no call panicked. The code is the same as in the
+review above, so its two bugs still stand. Its terms and defaults apply here too, but a species has no
+patience unless one is given.
+
+### What was tried
+All through the C header, and mostly away from going round and lost time.
+- 5,300 random scenes with odd species, on cells of 0.1 to 1,000 m. Two thirds had a visit, with
+  patiences set partway through. Everyone kept to open ground, and once left alone, drank or gave up,
+  and got home. Each herd of two or more had one lookout, and pictures counted as fleeing just when
+  README.md says.
+- Some 150,000 sight lines and photographs on uneven ground with cover, against a separate model of
+  the same rules. All agreed.
+- 600 visits to the demo's herds. Unease kept to each species' pace, nobody ran or walked away more
+  than 6 s after the vehicle left, and the parts had all joined again 20 minutes later.
+- 5,800 scenes on the savanna, with a standing vehicle or none, watching for poses that stick.
+- One scene at 1 to 1,000 frames a second, and at random frame lengths with refused calls between
+  them, each on its own thread, with a herd added partway. All ended the same. Valgrind found no leak
+  or bad access in the last of those runs.
+- NaN, infinite, tiny and huge numbers in a temperament, a herd, a vehicle and a camera, unknown ids,
+  24 hours on the savanna, and a map of 65,535 by 2.
+- 720 animals at a tiny pool, and 600 with a hedge between them. The slowest tick took 0.1 s.
+
+### Bugs
+**1. An animal that's walking away can walk on the spot for as long as the vehicle stays.** Unlike
+bug 1 above, this needs no circle, it needn't end, and the trainee is charged for it.
+- Input: on the savanna, with no other herds, one dartbuck has its home at (340, 180). The vehicle
+  idles at (330, 140) from 30 s, while the animal is drinking at (331.5, 183.6).
+- Right answer: it walks away along the bank, since there's open ground all the way toward greater x,
+  and the water ends at x = 332. With the vehicle at (328, 140), it does. If it counts as cornered
+  instead, NOTES.md says that it "stands at bay", so its speed should be 0.
+- What it did: in every tick from 35 to 3,600 s its pose is `retreating` at 1.2 m/s, but it steps back
+  and forth within 10 cm of (328.97, 183.67), 44 m from the vehicle. It's at (328.985, 183.660) at
+  600 s, at (329.045, 183.659) a tick later, and then back again. All that time it counts as fleeing,
+  so no picture of it earns anything. A patience of 30 s changes nothing.
+- With the demo's three herds, and the vehicle parked or idling near the pool, some adult did this for
+  a minute or more in 41 of 600 scenes of 15 minutes. It happens by the boulders too: one towerneck
+  with its home at (40, 290) and a patience of 30 s does it at (196.3, 237) from 300 to 1,000 s, with
+  the vehicle idling at (280, 240) from 10 s.
+
+### For the owner to decide
+No written rule settles these, but they could mislead a trainee.
+1. **One step in the pool's edge is enough to corner an animal for good.** On the savanna, one
+   towerneck has its home at (250, 140), and the vehicle idles at (240, 140) from 60 s. From 65 to
+   3,600 s the animal stands at bay at (271.3, 183.5), 54 m off, and its pictures earn nothing. The
+   ground toward lesser x is open, and the way round the pool would take it only about 4 m nearer to
+   the vehicle. In 60 of the 600 scenes of bug 1, some adult stood at bay for a minute or more.
+2. **Adults drink on exactly the same spot, though most of the bank is free.** On the plain, with the
+   pool at (400, 300) and no vehicle, 14 towernecks have their home at (300, 300). Animals 4 and 8 both
+   drink at (379.6, 305.5) for 85 s. The game draws one inside the other, and a picture of either earns
+   100. On the savanna, it showed with 16 towernecks, 24 bandbacks or 28 dartbucks, and not with the
+   demo's herds. README.md promises a spot of its own only to a calf.
+3. **A head that's down in the grass counts as in view.** On the map of 2, all the open ground has
+   0.9 m of cover, and one bandback has its home at (300, 300). At 80 s it's drinking, with its eyes
+   0.5 m up by NOTES.md. From a lens 2 m over (330, 300), `parts_in_view` is 2, and a picture with a
+   field of view of 0.09 earns 67. Only its back shows, so "the share of head, body and legs that's
+   hidden" suggests 1 part and 33.
+4. **Animals take no notice of slopes.** On the map of 2, the open ground is 60 m above the water
+   where x is under 340, and 30 m above it elsewhere. At 80 s the bandback of 3 has walked off the
+   30 m cliff, and is drinking from 30 m above the pool, at the same place as on the flat. The game has
+   to mark steep ground as blocked, and neither README.md nor the header says so.
+5. **A bare, even slope can hide an animal,** since cells are flat on top. With cells of 4 m, ground
+   that rises by 1 in 5 toward greater x, and a lens 2 m over (150, 100), a lone dartbuck that grazes at
+   its home at (100, 100) was partly hidden for 44 of 100 seeds, and wholly hidden for 7. With cells of
+   10 m and a slope of 1 in 10, it was wholly hidden for 19. With cells of 1 m, nothing was hidden.
