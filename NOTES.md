@@ -1,19 +1,5 @@
 # Notes
 
-## Open questions
-Should a herd know that the vehicle has left its circle, or come back, when it can't see or hear that?
-The ticket on taking the short way counts by where the vehicle really is, but rule 1 and SPEC.md rule
-that out. So a herd counts by where it believes the vehicle to be, as "Going round" says. That differs
-from the ticket only where the herd can't tell:
-- If the vehicle leaves while they couldn't have noticed it, as when their heads are down to drink,
-  the ten seconds start once they find out.
-- If it slips out of sight and hearing but stays inside, or comes back unnoticed, it counts as out,
-  just as if it were off the map.
-
-Is it enough that rule 14 holds on cells of a few metres? On wider ones, the charge can be out by a
-few metres' walk, which is over 3 s for a slow species. Starting round can even be a short cut there,
-and a wait that has been counted stays counted. tests/limits.tests has a case.
-
 ## Rules that must always hold
 1. Animals react only to what they can see or hear.
 2. Calm returns more slowly than alarm, but once the vehicle has gone, it does return.
@@ -34,11 +20,14 @@ and a wait that has been counted stays counted. tests/limits.tests has a case.
 9. Herds do the same at any frame rate, given the same vehicle in each tick.
 10. On open ground, a lone adult that's driven from its drink, and comes back to finish, is charged
     the whole time until it drinks again, to within 3 s, whichever way it was driven.
-11. A calf never stands in water or on blocked ground, and doesn't delay its mother's drink.
+11. A calf never stands in water or on blocked ground, and doesn't delay its mother's drink at the
+    bank. On the way she may wait for it, to keep it within 5 m.
 12. An adult that's at ease never steps into its herd's circle from outside.
 13. A species that has been given no patience never goes round.
 14. On open ground, a lone adult that starts round and then takes the short way is charged how much
-    later it starts to drink, to within 3 s. See the open question on wide cells.
+    later it starts to drink, to within 3 s. This has a limit, whose case is in tests/limits.tests:
+    - It need only hold on cells of a few metres. On wider ones, the charge can be out by a few
+      metres' walk, and starting round can even be a short cut.
 
 ## Other rules
 The numbers that aren't in a temperament are fixed.
