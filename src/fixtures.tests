@@ -33,7 +33,7 @@ pub const zebra = Temperament {
   thirst_time: 3600.0,
 }
 
-// These two are as in the demo.
+// These three are as in the demo.
 pub const bandback = Temperament {
   height: 1.5,
   walk_speed: 1.4,
@@ -64,4 +64,20 @@ pub const towerneck = Temperament {
   watch_time: 40.0,
   drink_time: 120.0,
   thirst_time: 10_800.0,
+}
+
+pub const dartbuck = Temperament {
+  height: 0.9,
+  walk_speed: 1.2,
+  run_speed: 14.0,
+  sight_range: 180.0,
+  hearing_range: 300.0,
+  flight_distance: 40.0,
+  trust: 1.0,
+  alarm_time: 0.5,
+  calm_time: 180.0,
+  settle_time: 120.0,
+  watch_time: 12.0,
+  drink_time: 60.0,
+  thirst_time: 7200.0,
 }

@@ -1,0 +1,57 @@
+// The demo's terrain and herds, as in hosts/c/savanna.c.
+
+import /src/fixtures { bandback, dartbuck, towerneck }
+import /src/space { Point, distance, point }
+import /src/species { Temperament }
+import /src/terrain { Cell, Terrain }
+import /waterhole { NewHerd, Scene }
+import ./scenes { with_herd }
+
+fn is_in_oval(at: Point, x: F64, y: F64, half_width: F64, half_height: F64) -> Bool {
+  point((at.x - x) / half_width, (at.y - y) / half_height).length() < 1.0
+}
+
+fn savanna_cell(at: Point) -> Cell {
+  elevation = 0.01 * max(distance(at, point(300.0, 200.0)) - 45.0, 0.0)
+  if is_in_oval(at, 300.0, 200.0, 40.0, 24.0) {
+    Cell { surface: :water, elevation }
+  } else if is_in_oval(at, 190.0, 215.0, 16.0, 24.0) {
+    Cell { surface: :blocked, elevation, cover: 8.0 }
+  } else if is_in_oval(at, 370.0, 150.0, 22.0, 12.0) or is_in_oval(at, 130.0, 90.0, 30.0, 16.0) {
+    Cell { surface: :blocked, elevation, cover: 3.0 }
+  } else {
+    Cell { elevation, cover: if is_in_oval(at, 400.0, 290.0, 45.0, 20.0) { 1.1 } else { 0.0 } }
+  }
+}
+
+pub fn savanna_terrain() -> Terrain {
+  cells = List.filled_by(150 * 100, index => {
+    savanna_cell(point(F64(index % 150) + 0.5, F64(index / 150) + 0.5) * 4.0)
+  })
+
+  Terrain.new(150, 100, 4.0, cells)
+}
+
+pub fn savanna() -> Scene { Scene.new(150, 100, 4.0, savanna_terrain().cells, 7) }
+
+// Adds a herd of a new species.
+pub fn with_animals(
+  take scene: Scene,
+  temperament: Temperament,
+  home: Point,
+  adults: u16 = 1,
+  patience: F64? = none,
+  calves: u16 = 0,
+  thirst: F64 = 0.8,
+) -> Scene {
+  species = scene.add_species(temperament)
+  if patience is some(seconds) { scene.set_patience(species, seconds) }
+  with_herd(scene, NewHerd { species, home, adults, calves, thirst })
+}
+
+// The towernecks' adults are animals 33, 35 and 36.
+pub fn demo(patience: F64? = none) -> Scene {
+  var scene = with_animals(savanna(), bandback, point(70.0, 240.0), 12, patience, 4)
+  scene = with_animals(scene, dartbuck, point(330.0, 370.0), 14, patience, 3)
+  with_animals(scene, towerneck, point(550.0, 250.0), 3, patience, 1, 0.7)
+}
