@@ -128,6 +128,10 @@ pub fn Place.is_open_to(self, land: Terrain, from: Point, way_round: Way?) -> Bo
   distance(way.end, @at) <= choosing_reach(land) and way.can_walk(land, from, @at)
 }
 
+spec fn is_free(place: Place, others: [Point]) -> Bool {
+  every other in others { not (distance(other, place.at) <= 0.5) }
+}
+
 // Picks a near place for an adult, with `room` between it and other adults if it can. Returns none
 // if there's no straight way to a near one.
 pub fn Bank.choose(
@@ -138,6 +142,14 @@ pub fn Bank.choose(
   taken: Taken,
   way_round: Way? = none,
 ) -> Place? {
+  // It gets a place if it has one to pick, and shares only if none of those is free.
+  claim every place in @places {
+    if distance(from, place.at) <= 30.0 and place.is_open_to(land, from, way_round) {
+      result is some(chosen)
+        and (is_free(chosen, taken.by_adults) or not is_free(place, taken.by_adults))
+    }
+  }
+
   (reach, aim) = (choosing_reach(land), way_round?.end else from)
   near = @places.filter(
     place => distance(from, place.at) <= reach and place.is_open_to(land, from, way_round)

@@ -24,6 +24,7 @@ pub type Terrain {
   pub readonly cell_size: F64,
   pub readonly cells: List<Cell>,
 } where cells.size == Int(columns) * Int(rows)
+  claim @cell_size > 0.0
 
 pub const max_height = 10_000.0
 
