@@ -28,6 +28,7 @@
     later it starts to drink, to within 3 s. This has a limit, whose case is in tests/limits.tests:
     - It need only hold on cells of a few metres. On wider ones, the charge can be out by a few
       metres' walk, and starting round can even be a short cut.
+15. No two adults drink within 0.5 m of each other, unless the later one had no free place to pick.
 
 ## Other rules
 The numbers that aren't in a temperament are fixed.
@@ -68,6 +69,8 @@ Herds
 - A herd splits at a gap of over 40 m, even round a rock. The largest part keeps the id. Parts join
   again when they're at ease within 20 m, under the older id. Herds that were added apart never join.
 - On very wide cells, such as 100 m, a herd can part on open ground with no vehicle there.
+- An adult picks a place that's over 0.5 m from every other adult's, if it has a straight walk of up
+  to 30 m and a cell to one that it may use, even if a calf is there. Otherwise it shares.
 - Calves drink between the adults' places on the bank, and stand as little as 0.2 m from others if
   it's crowded. They hurry there only if walking could take over four seconds. They go back to their
   mother's side whenever she stops drinking, as for a turn on watch.

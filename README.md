@@ -82,6 +82,11 @@ A picture earns nothing while its subject is running or walking away. An animal 
 on, so it and its calves still count as fleeing for two seconds (40 ticks) afterwards, even if the
 vehicle has gone. A longer pause counts as a stop. Poses show what they're really doing.
 
+## Places at the water
+Adults line the bank, with room between them where there is some. On a crowded bank, an adult picks no
+place within 0.5 m of another adult's while it has a straight walk of up to 30 m to a free one that it
+may use. If there's none when it picks, it shares, and the game may draw one inside the other.
+
 ## Calves at the water
 While a mother drinks, each of her calves walks to a spot of its own at the water's edge beside her,
 faces the water and drinks. On an open bank that takes at most five seconds. The spot has to be free,
@@ -170,6 +175,11 @@ Calves
   adult's herd. No advance adds a calf to a mother or takes one from her.
 - That a calf is within 5 m of its mother is checked on every move. It's proved that no move skips
   the check, and that the poses keep that distance.
+
+Places at the water
+- An adult that picks a place gets one if it has a straight walk of up to 30 m to any that it may use.
+  It's within 0.5 m of a taken place only if all of those are. That it's told of every other adult's
+  place, which places it may use, and that it drinks where it picked, are only tested.
 
 Photographs
 - Whatever the vehicle does, a photograph earns nothing if its subject is an adult that ran or walked

@@ -152,7 +152,10 @@ pub fn Adult.place_to_drink(self, land: Terrain, bank: Bank, adults: [Adult]) ->
   }
 
   if not @is_near_bank(land, bank) { return none }
-  bank.choose(land, @at(), @footprint().radius * 2.0, taken_by(adults), @diversion?.way)
+  var taken = taken_by(adults)
+  given_up = @place?.at
+  if given_up is some(at) and taken.by_adults.find(at) is some(own) { taken.by_adults.remove(own) }
+  bank.choose(land, @at(), @footprint().radius * 2.0, taken, @diversion?.way, given_up)
 }
 
 fn Adult.is_near_bank(self, land: Terrain, bank: Bank) -> Bool {

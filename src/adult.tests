@@ -50,3 +50,24 @@ test "no crowding keeps an animal from the water, or from its home" (seed: Int) 
 }
 
 test "crowding doesn't trap it between two ways" { check_crowded_trips(35_325_207_374) }
+
+test "an adult that has lost its way to a place doesn't take that for another's" {
+  land = drawn(0.4, ["~~~~", "....", "#...", "...."])
+  (bank, species) = (Bank.new(land), Species.new(zebra))
+  var rng = random.new(1)
+  adults = [point(0.2, 0.6), point(1.4, 0.6)].map(at => Adult {
+    herd: 0,
+    origin: 0,
+    species_id: 0,
+    species,
+    family: new_family(land, species, point(1.0, 1.5), 0, edit rng),
+    thirst: full,
+    wants_water: true,
+    place: Place { at, facing: point(0.0, -1.0) },
+    spot: at,
+    graze_time: 1m,
+  })
+
+  expect adults[0].place_to_drink(land, bank, adults) is some(place)
+    and place.at.x.is_near(0.6, 1e-9)
+}

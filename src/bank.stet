@@ -13,7 +13,7 @@ pub type Bank { pub readonly route: Route, places: List<Place> }
 // An animal picks its place when it's this close to the shore, in metres.
 pub const choosing_distance = 15.0
 
-// How far it will go along the bank to avoid standing on top of one other animal.
+// How far it will go along the bank to keep its room from one other animal.
 const detour = 15.0
 
 // The way to the water is measured closely from this many cells out.
@@ -30,6 +30,9 @@ fn from_centre(land: Terrain) -> F64 { max(land.cell_size / 2.0 - standing_back,
 
 // Two animals that are closer than this are on the same spot.
 const spot_size = 0.2
+
+// Two adults that are no further apart than this share a place.
+const sharing_distance = 0.5
 
 // The places for calves are about this far apart.
 const calves_spacing = 0.3
@@ -133,7 +136,8 @@ spec fn is_free(place: Place, others: [Point]) -> Bool {
 }
 
 // Picks a near place for an adult, with `room` between it and other adults if it can. Returns none
-// if there's no straight way to a near one.
+// if there's no straight way to a near one. It also keeps that room from a place that it has
+// `given_up`, which isn't among those that are taken.
 pub fn Bank.choose(
   self,
   land: Terrain,
@@ -141,6 +145,7 @@ pub fn Bank.choose(
   room: F64,
   taken: Taken,
   way_round: Way? = none,
+  given_up: Point? = none,
 ) -> Place? {
   // It gets a place if it has one to pick, and shares only if none of those is free.
   claim every place in @places {
@@ -154,7 +159,11 @@ pub fn Bank.choose(
   near = @places.filter(
     place => distance(from, place.at) <= reach and place.is_open_to(land, from, way_round)
   )
-  near.min_by(place => (place.is_among(taken.by_calves), place.cost(aim, room, taken.by_adults)))
+  free = near.filter(place => not place.is_shared_with(taken.by_adults))
+  var avoided = copy taken.by_adults
+  if given_up is some(at) { avoided.push(at) }
+  choices = if free.is_empty() { near } else { free }
+  choices.min_by(place => (place.is_among(taken.by_calves), place.cost(aim, room, avoided)))
 }
 
 // Picks a place for each of some calves in turn, until there are no more within `reach` of their
@@ -212,6 +221,10 @@ fn Place.reached_from(self, land: Terrain, from: Point) -> Place? {
 
 fn Place.is_among(self, taken: [Point]) -> Bool {
   taken.any(other => distance(other, @at) < spot_size)
+}
+
+fn Place.is_shared_with(self, adults: [Point]) -> Bool {
+  adults.any(other => distance(other, @at) <= sharing_distance)
 }
 
 fn Place.cost(self, from: Point, room: F64, taken: [Point]) -> F64 {
