@@ -8,7 +8,7 @@ import /src/space { Viewpoint, distance, point }
 import ./savanna { demo, savanna, with_animals }
 import ./scenes { idling, plain, ticks_in }
 
-fn is_at_bay(pose: Pose) -> Bool {
+pub fn is_at_bay(pose: Pose) -> Bool {
   pose.mother is none and pose.activity is :retreating | :fleeing and pose.speed == 0.0
 }
 
