@@ -29,6 +29,7 @@
     - It need only hold on cells of a few metres. On wider ones, the charge can be out by a few
       metres' walk, and starting round can even be a short cut.
 15. No two adults drink within 0.5 m of each other, unless the later one had no free place to pick.
+16. An adult stands at bay only if it's cornered. README.md says what that means, and gives its limits.
 
 ## Other rules
 The numbers that aren't in a temperament are fixed.
@@ -58,7 +59,12 @@ Alarm
   is runs the way that the other does. It keeps running while it can see or hear any run that would
   have started it.
 - Animals don't wade or leave the map, and the vehicle doesn't block their way. One that's cornered
-  stands at bay, and still counts as fleeing.
+  stands at bay, and still counts as fleeing. It stays there until it's no longer cornered, however
+  others crowd it.
+- One that's walking away or running takes the open way that's closest to straight away, up to about a
+  right angle from it. Only when there's none does it take the shortest walk that gains 5 m.
+- It keeps to that walk whoever is in its way, and even if it loses track of the vehicle. It leaves it
+  if the vehicle moves so that the rest would gain nothing, or bring it over 5 m nearer.
 
 Herds
 - A herd sets out for the nearest water at a mean thirst of 0.6, and goes home when all have drunk.

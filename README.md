@@ -82,6 +82,23 @@ A picture earns nothing while its subject is running or walking away. An animal 
 on, so it and its calves still count as fleeing for two seconds (40 ticks) afterwards, even if the
 vehicle has gone. A longer pause counts as a stop. Poses show what they're really doing.
 
+## Getting away
+An adult that's walking away or running goes round water and blocked ground, and counts as fleeing all
+the way. It stands at bay, with a speed of 0, only if it's cornered: no walk of up to 40 m would leave
+it 5 m farther from the vehicle, without bringing it over 5 m nearer on the way. If it can't tell
+where the vehicle is, farther means along the way that it's running. A mother may also stop to wait
+for her calf.
+
+The walk is judged by cells, with wider ones divided into squares of up to 2 m. That brings two limits:
+- A walk that only just qualifies can be missed, as can a long one that winds among rocks. The tests
+  expect one to be found if it's up to 35 m long, gains 5.5 m and gives up at most 4.5 m. To allow for
+  the squares, an animal may take one of up to 44 m.
+- On cells narrower than a metre, one that's at bay can take up to a second to find that the vehicle
+  has made way.
+
+While the vehicle moves, each animal that's at bay added up to 0.02 ms to a tick on cells of 4 m,
+0.1 ms on cells of 1 m, and 1.4 ms on cells of 0.1 m.
+
 ## Places at the water
 Adults line the bank, with room between them where there is some. On a crowded bank, an adult picks no
 place within 0.5 m of another adult's while it has a straight walk of up to 30 m to a free one that it

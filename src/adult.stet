@@ -7,6 +7,7 @@ import ./bank { Bank, Place, Taken, choosing_distance }
 import ./belief { Belief }
 import ./circle { Circle }
 import ./crowd { Footprint }
+import ./escape { Escape, Threat }
 import ./family { Body, Family, Heel, leash, toward }
 import ./level { Level, full, percent, tick, tick_seconds }
 import ./loss { Loss, Progress }
@@ -64,6 +65,9 @@ pub data Adult {
   family: Family,
   activity: Activity = :grazing,
   nerves: Nerves = Nerves.calm(),
+  // Where it sees or hears the vehicle in this tick.
+  vehicle_at: Point? = none,
+  escape: Escape = :heading_away,
   // How long it has known the vehicle to be parked, up to its species' settle_time.
   known_parked: Duration = 0s,
   thirst: Level,
@@ -215,6 +219,8 @@ pub fn Adult.feel(edit self, sighting: Sighting?, borrowed: Cue?) {
     noticed => noticed.cue(@species.temperament.flight_distance * caution, familiarity)
   )
   @nerves.feel(@species.nerves, @thirst, sensed, borrowed)
+  @vehicle_at = sighting?.vehicle.at
+  if @nerves.stance is not :retreating | :fleeing { @escape = :heading_away }
 }
 
 // It's seen to run or to walk away exactly when its nerves tell it to.
@@ -253,8 +259,8 @@ pub fn Adult.act(edit self, around: Surroundings, edit rng: Rng) {
   temperament = @species.temperament
   from = @at()
   match @nerves.stance {
-    :fleeing => @escape(around, :fleeing, temperament.run_speed)
-    :retreating => @escape(around, :retreating, temperament.walk_speed)
+    :fleeing => @get_away(around, :fleeing, temperament.run_speed)
+    :retreating => @get_away(around, :retreating, temperament.walk_speed)
     :alert => @stand(around, :alert, -@nerves.away)
     :wary if @wants_water => @stand(around, :alert, -@nerves.away)
     :at_ease if @wants_water => @seek_water(around)
@@ -371,21 +377,11 @@ fn Adult.time_to_walk(self, metres: F64) -> Duration {
     else panic("no walk takes thousands of years")
 }
 
-// It takes the open way that's closest to straight away. If it's cornered, it stands at bay.
-fn Adult.escape(edit self, around: Surroundings, activity: Activity, speed: F64) {
+fn Adult.get_away(edit self, around: Surroundings, activity: Activity, speed: F64) {
   @activity = activity
-  away = (@nerves.away + around.nudge * 0.5).normalize_or_zero()
-
-  // Trying the side that it's already turned to first keeps it from zigzagging along a bank.
-  side = if away.cross(@family.adult.facing()) >= 0.0 { 1.0 } else { -1.0 }
-  for angle in [0.0, 0.4, 0.8, 1.2, 1.6, -0.4, -0.8, -1.2, -1.6] {
-    way = away.rotate(unit(angle * side))
-    if around.land.can_walk(@at(), @at() + way * max(speed * 0.5, 1.0)) {
-      return @move(around, @at() + way * speed * tick_seconds, way)
-    }
-  }
-
-  @move(around, @at(), -@nerves.away)
+  threat = Threat { away: @nerves.away, vehicle: @vehicle_at }
+  step = @escape.step(around.land, @family.adult, speed, threat, around.nudge)
+  @move(around, step.to, step.facing)
 }
 
 fn Adult.seek_water(edit self, around: Surroundings) {
