@@ -1,0 +1,66 @@
+// No adult walks or runs on the spot.
+
+import /src/fixtures { bandback, dartbuck, towerneck }
+import /src/level { tick_seconds }
+import /src/pose { Pose }
+import /src/space { Point, distance, point }
+import ./cornered { is_at_bay }
+import ./savanna { demo, savanna, with_animals }
+import ./scenes { idling, ticks_in }
+
+// Each adult's places in the last ten seconds, since it last moved at under its walking speed.
+pub type Trails { walk_speeds: List<F64>, places: Map<Int, Deque<Point>> = Map() }
+
+// The speeds are in order of the species' ids.
+pub fn Trails.new(walk_speeds: [F64]) -> Trails { Trails { walk_speeds } }
+
+// Takes the poses after each tick.
+pub fn Trails.check(edit self, poses: [Pose]) {
+  for id, pose in poses {
+    if pose.mother is not none { continue }
+    walk_speed = @walk_speeds[pose.species]
+    edit trail = @places.get_or_insert(id, Deque())
+    if pose.speed < walk_speed * 0.999 { trail.clear() }
+    trail.push_back(pose.at)
+    if trail.size <= ticks_in(10s) { continue }
+    began = trail.pop_front() else panic("it has ten seconds of places")
+    expect distance(began, pose.at) > walk_speed
+      or trail.any(at => distance(began, at) > walk_speed)
+  }
+}
+
+test "an animal that's driven from its drink gets away along the bank" {
+  var scene = with_animals(savanna(), dartbuck, point(340.0, 180.0)), furthest = 0.0
+  var trails = Trails.new([dartbuck.walk_speed])
+  vehicle = idling(330.0, 140.0)
+  scene.advance(30.0)
+  expect scene.poses()[0].activity == :drinking
+  for ticks in ticks_in(30s)..ticks_in(15m) {
+    scene.advance(tick_seconds, vehicle)
+    trails.check(scene.poses())
+    furthest = max(furthest, distance(scene.poses()[0].at, vehicle.at))
+    expect ticks < ticks_in(80s) or furthest > 60.0
+  }
+}
+
+test "one that's driven against the boulders gets round them" {
+  var scene = with_animals(savanna(), towerneck, point(40.0, 290.0), patience: 30.0)
+  var trails = Trails.new([towerneck.walk_speed])
+  scene.advance(10.0)
+  for _ in ticks_in(10s)..ticks_in(15m) {
+    scene.advance(tick_seconds, idling(280.0, 240.0))
+    trails.check(scene.poses())
+    expect not is_at_bay(scene.poses()[0])
+  }
+}
+
+test "none of the demo's animals walks on the spot by the pool" {
+  set_time_limit(120s)
+  var scene = demo()
+  var trails = Trails.new([bandback.walk_speed, dartbuck.walk_speed, towerneck.walk_speed])
+  scene.advance(151.0)
+  for _ in ticks_in(151s)..ticks_in(15m) {
+    scene.advance(tick_seconds, idling(342.0, 284.0))
+    trails.check(scene.poses())
+  }
+}
