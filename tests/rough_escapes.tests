@@ -9,6 +9,7 @@ import /src/species { Temperament }
 import /src/terrain { Terrain }
 import /waterhole { NewHerd, Scene }
 import ./cornered { is_at_bay }
+import ./on_the_spot { Trails }
 import ./rough { anywhere, pick, rough_terrain }
 import ./rules { check_bodies }
 import ./scenes { ticks_in }
@@ -74,12 +75,14 @@ fn drive_off(seed: Int) {
   var rng = random.new(seed)
   land = rough_terrain(edit rng)
   vehicle = Vehicle { at: anywhere(edit rng, land), height: 2.0, speed: 0.0, is_engine_on: true }
-  var scene = (herd_to_drive_off(edit rng, land, vehicle.at) else return).0
-  var standing = scene.poses().map(_ => 0)
+  (start, temperament) = herd_to_drive_off(edit rng, land, vehicle.at) else return
+  var scene = copy start, standing = start.poses().map(_ => 0)
+  var trails = Trails.new([temperament.walk_speed])
   for _ in 0..ticks_in(40s) {
     scene.advance(tick_seconds, vehicle)
     poses = scene.poses()
     check_bodies(land, poses)
+    trails.check(poses)
     for id, pose in poses {
       standing[id] = if is_at_bay(pose) { standing[id] + 1 } else { 0 }
 
@@ -93,4 +96,4 @@ fn drive_off(seed: Int) {
   }
 }
 
-test "an adult stands at bay only if it's cornered" (seed: Int) { drive_off(seed) }
+test "an adult really gets away, or is cornered and stands at bay" (seed: Int) { drive_off(seed) }
