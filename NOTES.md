@@ -30,6 +30,9 @@
       metres' walk, and starting round can even be a short cut.
 15. No two adults drink within 0.5 m of each other, unless the later one had no free place to pick.
 16. An adult stands at bay only if it's cornered. README.md says what that means, and gives its limits.
+17. While the vehicle stands still or is gone, no adult walks or runs on the spot. One that moves at
+    its walking speed or faster for ten seconds in a row doesn't stay within one second's walk of
+    where it began.
 
 ## Other rules
 The numbers that aren't in a temperament are fixed.
@@ -62,9 +65,10 @@ Alarm
   stands at bay, and still counts as fleeing. It stays there until it's no longer cornered, however
   others crowd it.
 - One that's walking away or running takes the open way that's closest to straight away, up to about a
-  right angle from it. Only when there's none does it take the shortest walk that gains 5 m.
-- It keeps to that walk whoever is in its way, and even if it loses track of the vehicle. It leaves it
-  if the vehicle moves so that the rest would gain nothing, or bring it over 5 m nearer.
+  right angle from it. If there's none, or it has stepped from side to side for a second and gained
+  little, it takes the shortest walk that gains 5 m.
+- It keeps to that walk whoever is in its way, and even if it loses track of the vehicle. It looks for
+  another if the vehicle moves so that the rest would gain nothing, or bring it over 5 m nearer.
 
 Herds
 - A herd sets out for the nearest water at a mean thirst of 0.6, and goes home when all have drunk.

@@ -67,7 +67,7 @@ pub data Adult {
   nerves: Nerves = Nerves.calm(),
   // Where it sees or hears the vehicle in this tick.
   vehicle_at: Point? = none,
-  escape: Escape = :heading_away,
+  escape: Escape = Escape.new(),
   // How long it has known the vehicle to be parked, up to its species' settle_time.
   known_parked: Duration = 0s,
   thirst: Level,
@@ -220,7 +220,7 @@ pub fn Adult.feel(edit self, sighting: Sighting?, borrowed: Cue?) {
   )
   @nerves.feel(@species.nerves, @thirst, sensed, borrowed)
   @vehicle_at = sighting?.vehicle.at
-  if @nerves.stance is not :retreating | :fleeing { @escape = :heading_away }
+  if @nerves.stance is not :retreating | :fleeing { @escape = Escape.new() }
 }
 
 // It's seen to run or to walk away exactly when its nerves tell it to.

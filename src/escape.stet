@@ -2,7 +2,7 @@
 
 import ./family { Body, toward }
 import ./getaway { Getaway }
-import ./level { tick_seconds }
+import ./level { tick, tick_seconds }
 import ./space { Point, unit }
 import ./terrain { Terrain }
 
@@ -18,11 +18,13 @@ pub data Step { to: Point, facing: Point }
 
 pub type Escape =
   // It takes the open way that's closest to straight away.
-  | heading_away
+  | heading_away(Sidesteps)
   // It keeps to the walk once it has begun, or it would turn back at the first step toward the
   // threat.
   | following(Getaway)
   | at_bay(Bay)
+
+pub fn Escape.new() -> Escape { :heading_away(Sidesteps {}) }
 
 // It was cornered by a threat from `source`, and looks again if that has moved after some ticks.
 pub data Bay { source: Point, ticks_left: Int }
@@ -42,33 +44,38 @@ pub fn Escape.step(
   threat: Threat,
   nudge: Point,
 ) -> Step {
-  if @follow(body.at, speed, threat) is some(step) { return step }
-  if self is :heading_away and open_way(land, body, speed, threat.away + nudge * 0.5) is some(way) {
-    return Step { to: body.at + way * speed * tick_seconds, facing: way }
-  }
+  at = body.at
+  if self is :following(getaway) and getaway.ends_at(at) { self = Escape.new() }
+  needs_search = match edit self {
+    :heading_away(sidesteps) => {
+      if open_way(land, body, speed, threat.away + nudge * 0.5) is some(way) {
+        sidesteps.note(threat.away, way)
+        if not sidesteps.lead_nowhere {
+          return Step { to: at + way * speed * tick_seconds, facing: way }
+        }
+      }
 
-  source = threat.source(body.at)
-  if edit self is :at_bay(bay) { bay.ticks_left -= 1 }
-  if not (self is :at_bay(bay) and (bay.source == source or bay.ticks_left > 0)) {
-    self = match Getaway.find(land, body.at, source) {
-      some(getaway) => :following(getaway)
-      none => :at_bay(Bay { source, ticks_left: ticks_between_searches(land) })
+      true
+    }
+    // If it went back to heading away, each glimpse of the vehicle could undo a step.
+    :following(getaway) => threat.vehicle is some(vehicle) and not getaway.is_safe(at, vehicle)
+    :at_bay(bay) => {
+      bay.ticks_left -= 1
+      bay.ticks_left <= 0 and bay.source != threat.source(at)
     }
   }
 
-  @follow(body.at, speed, threat) else Step { to: body.at, facing: -threat.away }
+  if needs_search { self = searched(land, at, threat.source(at)) }
+  :following(getaway) = edit self else return Step { to: at, facing: -threat.away }
+  goal = getaway.waypoint(at)
+  Step { to: toward(at, goal, speed), facing: goal - at }
 }
 
-// Takes a step of any getaway, or leaves it if it's over or the vehicle has spoiled it.
-fn Escape.follow(edit self, at: Point, speed: F64, threat: Threat) -> Step? {
-  :following(getaway) = edit self else return none
-  is_spoiled = threat.vehicle is some(vehicle) and not getaway.is_safe(at, vehicle)
-  if not is_spoiled and getaway.waypoint(at) is some(goal) {
-    return Step { to: toward(at, goal, speed), facing: goal - at }
+fn searched(land: Terrain, at: Point, source: Point) -> Escape {
+  match Getaway.find(land, at, source) {
+    some(getaway) => :following(getaway)
+    none => :at_bay(Bay { source, ticks_left: ticks_between_searches(land) })
   }
-
-  self = :heading_away
-  none
 }
 
 // Returns the open way that's closest to the one it wants, up to about a right angle from it.
@@ -83,4 +90,40 @@ fn open_way(land: Terrain, body: Body, speed: F64, wanted: Point) -> Point? {
   }
 
   none
+}
+
+// A step that gains less than this share of its length is a sidestep.
+const sidestep_gain = 0.5
+
+// An animal that turns from side to side has this long to gain that share of a straight run.
+const dithering_time = 1s
+
+// Tells running along a bank, which may gain nothing, from stepping back and forth.
+pub type Sidesteps {
+  // Which side the last one was to.
+  was_left: Bool? = none,
+  // The time since it first changed sides, and how many seconds' travel it has gained in that time.
+  // They start again once that's enough.
+  since_turn: Duration? = none,
+  gained: F64 = 0.0,
+  lead_nowhere: Bool = false,
+}
+
+// Takes account of a step in some direction.
+fn Sidesteps.note(edit self, away: Point, way: Point) {
+  if @since_turn is some(time) {
+    @since_turn = time + tick
+    @gained += away.dot(way) * tick_seconds
+    if @gained >= sidestep_gain * dithering_time.float_seconds() { self = Sidesteps {} }
+  }
+
+  if away.dot(way) >= sidestep_gain { return }
+  is_left = away.cross(way) > 0.0
+  if @was_left == some(not is_left) {
+    time = @since_turn else 0s
+    @since_turn = time
+    @lead_nowhere = time >= dithering_time
+  }
+
+  @was_left = is_left
 }

@@ -1,17 +1,18 @@
+import math { tau }
 import random
 import ./fixtures { drawn }
 import ./space { direction, distance, point }
 import /tests/rough { anywhere, rough_terrain }
 import /tests/rough_escapes { can_plainly_get_away }
 
-type Runner { body: Body, escape: Escape = :heading_away }
+type Runner { body: Body, escape: Escape = Escape.new(), nudge: Point = point(0.0, 0.0) }
 
 fn runner_at(at: Point) -> Runner { Runner { body: Body { at, heading: 0.0 } } }
 
 // Returns whether it moved, at 2 m/s.
 fn Runner.run(edit self, land: Terrain, threat: Threat) -> Bool {
   from = @body.at
-  step = @escape.step(land, @body, 2.0, threat, point(0.0, 0.0))
+  step = @escape.step(land, @body, 2.0, threat, @nudge)
   expect land.can_walk(from, step.to)
   @body = Body { at: step.to, heading: step.facing.y.atan2(step.facing.x) }
   step.to != from
@@ -23,20 +24,8 @@ fn Runner.run_from(edit self, land: Terrain, vehicle: Point) -> Bool {
 
 // The nook opens toward greater y, and there's a way back past it on each side.
 fn nook() -> Terrain {
-  drawn(1.0, [
-    ".....",
-    ".....",
-    ".....",
-    ".....",
-    ".....",
-    ".....",
-    ".###.",
-    ".#.#.",
-    ".#.#.",
-    ".#.#.",
-    ".....",
-    ".....",
-  ])
+  walls = [".###.", ".#.#.", ".#.#.", ".#.#."]
+  drawn(1.0, List.filled_by(20, row => walls.get(row - 6) else "....."))
 }
 
 const in_nook = point(2.5, 7.2)
@@ -98,9 +87,9 @@ test "a getaway keeps to the rule, and there's one wherever there plainly should
   }
 
   var at = from, walked = 0.0
-  while getaway.waypoint(at) is some(goal) {
+  while not getaway.ends_at(at) {
     expect not is_noticed or getaway.is_safe(at, vehicle)
-    to = toward(at, goal, 2.0)
+    to = toward(at, getaway.waypoint(at), 2.0)
     expect land.can_walk(at, to) and gain(threat, from, to) >= -5.001
     walked += distance(at, to)
     at = to
@@ -112,4 +101,32 @@ test "a getaway keeps to the rule, and there's one wherever there plainly should
 fn gain(threat: Threat, from: Point, to: Point) -> F64 {
   vehicle = threat.vehicle else return (to - from).dot(threat.away)
   distance(vehicle, to) - distance(vehicle, from)
+}
+
+test "no crowding, and no glimpses of the vehicle, keep it running on the spot" (seed: Int) {
+  var rng = random.new(seed)
+  land = rough_terrain(edit rng)
+  (from, vehicle) = (anywhere(edit rng, land), anywhere(edit rng, land))
+  if not land.is_open(from) { return }
+  var runner = Runner { ..runner_at(from), nudge: unit(rng.float() * tau) * rng.float() }
+  var away = direction(vehicle, from), trail = List<Point>()
+  for _ in 0..600 {
+    is_noticed = rng.chance(0.5)
+    if is_noticed { away = direction(vehicle, runner.body.at) }
+    threat = Threat { away, vehicle: if is_noticed { vehicle } else { none } }
+    if not runner.run(land, threat) { trail.clear() }
+    trail.push(runner.body.at)
+    last = trail.last_items(200)
+    expect last.size < 200 or last.any(at => distance(last[0], at) > 2.0)
+  }
+}
+
+test "it runs along a straight bank that gains it nothing" {
+  land = drawn(4.0, ["~".repeat(50)[..], ".".repeat(50)[..]])
+  var runner = runner_at(point(100.0, 4.1))
+  for _ in 0..400 {
+    expect runner.run(land, Threat { away: point(0.0, -1.0), vehicle: none })
+  }
+
+  expect runner.body.at.x > 139.0
 }

@@ -15,7 +15,7 @@ const widest_square = 2.0
 // Going by the squares lengthens a walk, so this is somewhat over the 40 m that the rule asks for.
 const longest_walk = 40.0 + 2.0 * widest_square
 
-// `turns` has the points that it has yet to go by, with the next one last.
+// `turns` has the points that it has yet to go by, with the next one last. It's never empty.
 pub type Getaway { from: Point, turns: List<Point> }
 
 // A point that the search has walked to, straight from the one at `previous` among those it's done.
@@ -93,10 +93,12 @@ fn far_corner(square: (Int, Int), width: F64, threat: Point) -> Point {
   centre + (centre - threat).map(metres => if metres < 0.0 { -0.45 } else { 0.45 }) * width
 }
 
-// Returns the next point to walk straight to, or none once the animal has come to the end.
-pub fn Getaway.waypoint(edit self, at: Point) -> Point? {
-  if @turns.last() == some(at) { _ = @turns.pop() }
-  @turns.last()
+pub fn Getaway.ends_at(self, at: Point) -> Bool { @turns[0] == at }
+
+// Returns the next point to walk straight to.
+pub fn Getaway.waypoint(edit self, at: Point) -> Point {
+  if @turns.size > 1 and @turns.last() == some(at) { _ = @turns.pop() }
+  @turns[@turns.size - 1]
 }
 
 // Returns whether the rest of the walk still gets away from a vehicle, which may have moved.
