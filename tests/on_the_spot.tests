@@ -5,8 +5,9 @@ import /src/level { tick_seconds }
 import /src/pose { Pose }
 import /src/space { Point, distance, point }
 import ./cornered { is_at_bay }
+import ./going_round { checked_tick }
 import ./savanna { demo, savanna, with_animals }
-import ./scenes { idling, ticks_in }
+import ./scenes { idling, parked, ticks_in }
 
 // Each adult's places in the last ten seconds, since it last moved at under its walking speed.
 pub type Trails { walk_speeds: List<F64>, places: Map<Int, Deque<Point>> = Map() }
@@ -61,6 +62,18 @@ test "none of the demo's animals walks on the spot by the pool" {
   scene.advance(151.0)
   for _ in ticks_in(151s)..ticks_in(15m) {
     scene.advance(tick_seconds, idling(342.0, 284.0))
+    trails.check(scene.poses())
+  }
+}
+
+test "one that has drunk doesn't walk on the spot at its circle's edge" {
+  set_time_limit(120s)
+  (home, vehicle) =
+    each((point(360.0, 180.0), parked(360.0, 170.0)), (point(260.0, 270.0), idling(240.0, 280.0)))
+  var scene = with_animals(savanna(), bandback, home, 12, 30.0)
+  var trails = Trails.new([bandback.walk_speed])
+  for _ in 0..ticks_in(15m) {
+    checked_tick(edit scene, vehicle)
     trails.check(scene.poses())
   }
 }
