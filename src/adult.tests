@@ -1,25 +1,33 @@
 import random
 import ./fixtures { drawn, zebra }
+import ./pose { poses_of }
+import ./route { Route }
 import ./space { point }
-import /tests/rough { anywhere, rough_terrain }
+import ./way { Way }
+import /tests/on_the_spot { Trails }
+import /tests/rough { anywhere, pick, rough_terrain }
+
+// It has drunk, and is at its spot.
+fn adult_at(land: Terrain, at: Point, edit rng: Rng) -> Adult {
+  species = Species.new(zebra)
+  Adult {
+    herd: 0,
+    origin: 0,
+    species_id: 0,
+    species,
+    family: new_family(land, species, at, 0, edit rng),
+    thirst: 0,
+    spot: at,
+    graze_time: 1m,
+  }
+}
 
 // Returns whether a thirsty adult drinks and gets home again, while its neighbours keep crowding it
 // the same way.
 fn makes_its_trip(land: Terrain, bank: Bank, home: Point, nudge: Point) -> Bool {
   var rng = random.new(1)
-  (species, pasture) = (Species.new(zebra), Pasture.new(land, home, 1))
-  var adult = Adult {
-    herd: 0,
-    origin: 0,
-    species_id: 0,
-    species,
-    family: new_family(land, species, home, 0, edit rng),
-    thirst: 0,
-    wants_water: true,
-    spot: home,
-    graze_time: 1m,
-  }
-
+  pasture = Pasture.new(land, home, 1)
+  var adult = Adult { ..adult_at(land, home, edit rng), wants_water: true }
   for _ in 0..10m / tick {
     adult.place = adult.place_to_drink(land, bank, [])
     adult.act(Surroundings { land, bank, pasture, is_herd_after_water: false, nudge }, edit rng)
@@ -53,21 +61,45 @@ test "crowding doesn't trap it between two ways" { check_crowded_trips(35_325_20
 
 test "an adult that has lost its way to a place doesn't take that for another's" {
   land = drawn(0.4, ["~~~~", "....", "#...", "...."])
-  (bank, species) = (Bank.new(land), Species.new(zebra))
+  bank = Bank.new(land)
   var rng = random.new(1)
   adults = [point(0.2, 0.6), point(1.4, 0.6)].map(at => Adult {
-    herd: 0,
-    origin: 0,
-    species_id: 0,
-    species,
-    family: new_family(land, species, point(1.0, 1.5), 0, edit rng),
-    thirst: full,
+    ..adult_at(land, point(1.0, 1.5), edit rng),
     wants_water: true,
     place: Place { at, facing: point(0.0, -1.0) },
-    spot: at,
-    graze_time: 1m,
   })
 
   expect adults[0].place_to_drink(land, bank, adults) is some(place)
     and place.at.x.is_near(0.6, 1e-9)
 }
+
+// An adult that has drunk starts near the water, and waits while its herd goes round some circle.
+fn check_wait(seed: Int) {
+  var rng = random.new(seed)
+  land = rough_terrain(edit rng)
+  bank = Bank.new(land)
+  (home, centre) = (anywhere(edit rng, land), anywhere(edit rng, land))
+  if bank.route.metres_left(land, home) is none { return }
+  pasture = Pasture.new(land, home, 1)
+  homeward = Route.new(land, [land.index(home) else panic("it's on the map")])
+  places = bank.points().filter(at => homeward.metres_left(land, at) is not none)
+  for _ in 0..5 {
+    at = pick(edit rng, places)
+    circle = Circle { centre, radius: distance(centre, at) - rng.float() * 3.0 }
+    way = Way.find(land, circle, at, [at]) else continue
+    var adult = Adult {
+      ..adult_at(land, at, edit rng),
+      spot: home,
+      diversion: Diversion { way, is_to_water: true, began: 0s },
+    }
+
+    nudge = unit(rng.float() * tau) * pick(edit rng, [0.0, 0.5, 1.0])
+    var trails = Trails.new([zebra.walk_speed])
+    for _ in 0..20s / tick {
+      adult.act(Surroundings { land, bank, pasture, is_herd_after_water: true, nudge }, edit rng)
+      trails.check(poses_of(land, [adult]))
+    }
+  }
+}
+
+test "no circle has an adult walk on the spot while it waits" (seed: Int) { check_wait(seed) }
