@@ -108,6 +108,8 @@ Going round
   drinker, as alarm does. Calves may stand inside the circle.
 - Those who have drunk also walk out, and then wait outside. One that's wary but no longer staring
   keeps out too. The herd goes home by the side that's shorter for its first adult.
+- One that's making room at the water follows the circle's edge toward home. It stops where it would
+  have to turn back, even if that's under 8 m from the water.
 - It's home once every adult is on its pasture. There's no way home if the point that it was added
   at is inside the circle.
 - A herd that runs out of patience with no sighting keeps any circle that it has.

@@ -92,6 +92,8 @@ pub data Adult {
   place: Place? = none,
   // Where its calves drink, in order, once it's at its place. The last ones may have none.
   calf_places: List<Place> = [],
+  // The way that it last walked while waiting for its herd, once the circle has turned it aside.
+  aside: Point? = none,
   // What's left of its turn, if it's the lookout.
   watch_left: Duration? = none,
   // Where it grazes next, and for how long.
@@ -257,7 +259,7 @@ pub fn Adult.act(edit self, around: Surroundings, edit rng: Rng) {
   claim @family.calves.size == old @family.calves.size
 
   temperament = @species.temperament
-  from = @at()
+  (from, aside) = (@at(), @aside.take())
   match @nerves.stance {
     :fleeing => @get_away(around, :fleeing, temperament.run_speed)
     :retreating => @get_away(around, :retreating, temperament.walk_speed)
@@ -265,7 +267,7 @@ pub fn Adult.act(edit self, around: Surroundings, edit rng: Rng) {
     :wary if @wants_water => @stand(around, :alert, -@nerves.away)
     :at_ease if @wants_water => @seek_water(around)
     :at_ease | :wary if @is_in_circle() => @go_round(around)
-    :at_ease | :wary if around.is_herd_after_water => @wait_for_herd(around)
+    :at_ease | :wary if around.is_herd_after_water => @wait_for_herd(around, aside)
     :at_ease | :wary => @graze(around, edit rng)
   }
 
@@ -414,19 +416,26 @@ fn Adult.go_round(edit self, around: Surroundings) {
 }
 
 // It makes room at the water for the others.
-fn Adult.wait_for_herd(edit self, around: Surroundings) {
+fn Adult.wait_for_herd(edit self, around: Surroundings, aside: Point?) {
   claim keeps_out(old self, self, @circle()) and @activity is not :fleeing | :retreating
 
+  @aside = aside
   if @metres_to_water(around, @at()) >= waiting_distance or @is_at_spot() { return @rest(around) }
   circle = @circle() else return @walk_to_spot(around)
 
   // Its herd has no way home yet, and may find none.
   homeward = around.pasture.waypoint(around.land, @at(), @spot)
-  if circle.skirt(@at(), homeward) is some(goal) and around.land.can_walk(@at(), goal) {
-    @walk(around, _ => goal)
-  } else {
-    @rest(around)
-  }
+  goal = circle.skirt(@at(), homeward) else return @rest(around)
+
+  // The usual way knows nothing of the circle, and may lead back from where the edge has taken it.
+  ahead = direction(@at(), goal)
+  turns_back = aside is some(last) and last.dot(ahead) < 0.0
+  if turns_back or not around.land.can_walk(@at(), goal) { return @rest(around) }
+  if aside is not none or goal != homeward { @aside = ahead }
+  spot = @spot
+  @walk(around, from => {
+    circle.skirt(from, around.pasture.waypoint(around.land, from, spot)) else goal
+  })
 }
 
 fn Adult.graze(edit self, around: Surroundings, edit rng: Rng) {

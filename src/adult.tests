@@ -103,3 +103,5 @@ fn check_wait(seed: Int) {
 }
 
 test "no circle has an adult walk on the spot while it waits" (seed: Int) { check_wait(seed) }
+
+test "nor does a swerve that ends where its way leads back" { check_wait(60) }
