@@ -1,9 +1,11 @@
 // No adult walks or runs on the spot.
 
-import /src/fixtures { bandback, dartbuck, towerneck }
+import /src/fixtures { bandback, dartbuck, drawn, towerneck }
 import /src/level { tick_seconds }
 import /src/pose { Pose }
 import /src/space { Point, distance, point }
+import /src/species { Temperament }
+import /waterhole { Scene }
 import ./cornered { is_at_bay }
 import ./going_round { checked_tick }
 import ./savanna { demo, savanna, with_animals }
@@ -74,6 +76,18 @@ test "one that has drunk doesn't walk on the spot at its circle's edge" {
   var trails = Trails.new([bandback.walk_speed])
   for _ in 0..ticks_in(15m) {
     checked_tick(edit scene, vehicle)
+    trails.check(scene.poses())
+  }
+}
+
+test "a small, slow animal isn't jostled off its spot as fast as it walks back" {
+  slow = Temperament { ..dartbuck, height: 0.1, walk_speed: 0.25 }
+  var scene = Scene.new(3, 3, 1.0, drawn(1.0, ["~..", "...", "..."]).cells, 1)
+  scene = with_animals(scene, slow, point(1.5, 1.5), 8, thirst: 0.0)
+  scene = with_animals(scene, towerneck, point(1.5, 1.5), 4, thirst: 0.0)
+  var trails = Trails.new([slow.walk_speed, towerneck.walk_speed])
+  for _ in 0..ticks_in(5m) {
+    scene.advance(tick_seconds)
     trails.check(scene.poses())
   }
 }
