@@ -1,5 +1,6 @@
 // No adult walks or runs on the spot.
 
+import random
 import /src/fixtures { bandback, dartbuck, drawn, towerneck }
 import /src/level { tick_seconds }
 import /src/pose { Pose }
@@ -8,6 +9,7 @@ import /src/species { Temperament }
 import /waterhole { Scene }
 import ./cornered { is_at_bay }
 import ./going_round { checked_tick }
+import ./rough { anywhere, pick, rough_terrain }
 import ./savanna { demo, savanna, with_animals }
 import ./scenes { idling, parked, ticks_in }
 
@@ -91,3 +93,38 @@ test "a small, slow animal isn't jostled off its spot as fast as it walks back" 
     trails.check(scene.poses())
   }
 }
+
+// Two herds share a home, and make a trip to the water with a vehicle standing somewhere, or none.
+fn check_mixed_herds(seed: Int) {
+  var rng = random.new(seed)
+  land = rough_terrain(edit rng)
+  var scene = Scene.new(land.columns, land.rows, land.cell_size, land.cells, 1)
+  home = anywhere(edit rng, land)
+  walk_speeds = List.filled_by(2, _ => pick(edit rng, [0.1, 0.3, 1.4, 8.0]))
+  for walk_speed in walk_speeds {
+    temperament = Temperament {
+      ..bandback,
+      walk_speed,
+      height: pick(edit rng, [0.1, 1.5, 10.0]),
+      flight_distance: F64(land.rows) * land.cell_size / 12.0,
+      calm_time: 5.0,
+      drink_time: 5.0,
+    }
+
+    scene = with_animals(scene, temperament, home, 4, 10.0, thirst: pick(edit rng, [
+      0.0, 1.0,
+    ])) catch :bad_home | :no_way_to_water {
+      return
+    }
+  }
+
+  at = anywhere(edit rng, land)
+  vehicle = if rng.chance(0.7) { some(idling(at.x, at.y)) } else { none }
+  var trails = Trails.new(walk_speeds)
+  for _ in 0..ticks_in(1m) {
+    scene.advance(tick_seconds, vehicle)
+    trails.check(scene.poses())
+  }
+}
+
+test "nobody moves on the spot, whatever its size and speed" (seed: Int) { check_mixed_herds(seed) }
