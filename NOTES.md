@@ -78,6 +78,8 @@ Herds
   relieve those who haven't. Those who aren't drinking wait about 8 m from the water.
 - A herd splits at a gap of over 40 m, even round a rock. The largest part keeps the id. Parts join
   again when they're at ease within 20 m, under the older id. Herds that were added apart never join.
+- One that's standing shuffles aside if it's crowded, at up to 0.3 m/s or 90% of its walking speed,
+  whichever is less. A lookout doesn't.
 - On very wide cells, such as 100 m, a herd can part on open ground with no vehicle there.
 - An adult picks a place that's over 0.5 m from every other adult's, if it has a straight walk of up
   to 30 m and a cell to one that it may use, even if a calf is there. Otherwise it shares.

@@ -521,7 +521,9 @@ fn Adult.stand(edit self, around: Surroundings, activity: Activity, facing: Poin
   claim keeps_out(old self, self, @circle())
 
   @activity = activity
-  shuffle_speed = if @is_lookout() { 0.0 } else { 0.3 }
+
+  // A shuffle is slower than a walk, or a crowd could keep a slow animal walking on the spot.
+  shuffle_speed = if @is_lookout() { 0.0 } else { min(0.3, @species.temperament.walk_speed * 0.9) }
   @move(around, @at() + around.nudge * shuffle_speed * tick_seconds, facing)
 }
 
