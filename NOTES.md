@@ -65,7 +65,7 @@ Alarm
   stands at bay, and still counts as fleeing. It stays there until it's no longer cornered, however
   others crowd it.
 - One that's walking away or running takes the open way that's closest to straight away, up to about a
-  right angle from it. If there's none, or it has stepped from side to side for a second and gained
+  right angle from it. If there's none, or it has stepped back and forth for a second and gained
   little, it takes the shortest walk that gains 5 m.
 - It keeps to that walk whoever is in its way, and even if it loses track of the vehicle. It looks for
   another if the vehicle moves so that the rest would gain nothing, or bring it over 5 m nearer.

@@ -95,15 +95,15 @@ fn open_way(land: Terrain, body: Body, speed: F64, wanted: Point) -> Point? {
 // A step that gains less than this share of its length is a sidestep.
 const sidestep_gain = 0.5
 
-// An animal that turns from side to side has this long to gain that share of a straight run.
+// An animal that turns back has this long to gain that share of a straight run.
 const dithering_time = 1s
 
 // Tells running along a bank, which may gain nothing, from stepping back and forth.
 pub type Sidesteps {
-  // Which side the last one was to.
-  was_left: Bool? = none,
-  // The time since it first changed sides, and how many seconds' travel it has gained in that time.
-  // They start again once that's enough.
+  // The direction of the last one.
+  last: Point? = none,
+  // The time since it first turned back from one, and how many seconds' travel it has gained in
+  // that time. They start again once that's enough.
   since_turn: Duration? = none,
   gained: F64 = 0.0,
   lead_nowhere: Bool = false,
@@ -117,13 +117,12 @@ fn Sidesteps.note(edit self, away: Point, way: Point) {
     if @gained >= sidestep_gain * dithering_time.float_seconds() { self = Sidesteps {} }
   }
 
-  if away.dot(way) >= sidestep_gain { return }
-  is_left = away.cross(way) > 0.0
-  if @was_left == some(not is_left) {
+  // Sidesteps to opposite sides are over 120 degrees apart.
+  if @last is some(sidestep) and sidestep.dot(way) < -0.5 {
     time = @since_turn else 0s
     @since_turn = time
     @lead_nowhere = time >= dithering_time
   }
 
-  @was_left = is_left
+  if away.dot(way) < sidestep_gain { @last = way }
 }

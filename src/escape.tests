@@ -130,3 +130,14 @@ test "it runs along a straight bank that gains it nothing" {
 
   expect runner.body.at.x > 139.0
 }
+
+// A crowd can turn both steps, so that one of them is well on its way.
+test "stepping back and forth leads nowhere, at any angle" {
+  (away, forth) = (point(1.0, 0.0), unit(F64(each(0..72)) * tau / 72.0))
+  var sidesteps = Sidesteps {}
+  for steps in 0..24 {
+    sidesteps.note(away, if steps % 2 == 0 { forth } else { -forth })
+  }
+
+  expect sidesteps.lead_nowhere
+}
