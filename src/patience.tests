@@ -1,11 +1,12 @@
+import math { tau }
 import random
-import ./adult { new_family }
+import ./adult { Surroundings, new_family }
 import ./fixtures { cell_for, zebra }
 import ./herd { herds_of }
 import ./level { full }
 import ./regroup { rejoin_met, split_scattered }
 import ./senses { Vehicle }
-import ./space { point }
+import ./space { point, unit }
 import ./species { Species, Temperament }
 
 // A square of 200 m, with water along its west and east sides.
@@ -171,4 +172,66 @@ test "if a herd mate has no way to the bank, the herd has no circle, and keeps i
   situation = Situation { land, bank, pasture, patience: 30s, now: 1m }
   review_way(herds_of(adults)[0], edit adults, situation)
   expect adults.all(adult => adult.circle() is none and adult.place is not none)
+}
+
+// Returns the nearest point of a circle's edge that's on the map, and not in the corner that it
+// cuts off, and how much nearer the centre a straight walk there goes.
+fn best_way_out(land: Terrain, circle: Circle, from: Point) -> (Point, F64) {
+  edge = List
+    .filled_by(3600, step => circle.centre + unit(F64(step) * tau / 3600.0) * circle.radius)
+    .filter(at => land.contains(at) and (at.x < circle.centre.x or at.y < circle.centre.y))
+  exit: Point = edge.min_by(at => distance(from, at)) else panic("some of it is on the map")
+  metres = List.filled_by(101, step => distance(circle.centre, from.mix(exit, F64(step) / 100.0)))
+  (exit, metres[0] - (metres.min() else panic("it has 101")))
+}
+
+// Two adults are in a circle that cuts off a corner of a 200 m square, with water along the far
+// side. Returns whether they walked out.
+fn check_walks_out(seed: Int) -> Bool {
+  var rng = random.new(seed)
+  cells = List.filled_by(50 * 50, index => cell_for(if index % 50 == 0 { '~' } else { '.' }))
+  land = Terrain.new(50, 50, 4.0, cells)
+  (bank, pasture) = (Bank.new(land), Pasture.new(land, point(100.0, 10.0), 2))
+  centre = point(143.0, 143.0) + point(rng.float(), rng.float()) * 6.0
+  circle = Circle { centre, radius: 60.0 }
+  species = Species.new(Temperament { ..zebra, flight_distance: 15.0, walk_speed: 8.0 })
+  starts = List.filled_by(2, _ => centre + unit(rng.float() * 2.0 - 0.2) * rng.float() * 50.0)
+  var adults = starts.map(at => Adult {
+    ..thirsty_at(at.x, y: at.y),
+    species,
+    held_up: 30s,
+    last_encounter: Encounter { at: centre, motion: :idling, time: 1s },
+  })
+
+  best = starts.map(at => best_way_out(land, circle, at))
+  situation = Situation { land, bank, pasture, patience: 30s, now: 1m }
+  review_way(herds_of(adults)[0], edit adults, situation)
+  if best.any(it => it.1 > 5.1) { expect adults[0].circle() is none }
+  if best.any(it => it.1 > 4.5) { return false }
+
+  around = Surroundings { land, bank, pasture, is_herd_after_water: true, nudge: point(0.0, 0.0) }
+  for index, start in starts {
+    while circle.contains(adults[index].at()) {
+      expect adults[index].circle() == some(circle)
+      adults[index].act(around, edit rng)
+      expect adults[index].family.adult.speed > 0.0
+      expect distance(centre, adults[index].at()) >= distance(centre, start) - 5.0
+      review_way(herds_of(adults)[0], edit adults, Situation { ..situation, patience: none })
+    }
+
+    expect distance(start, adults[index].at()) < distance(start, best[index].0) + 4.0
+  }
+
+  expect adults.all(adult => adult.circle() == some(circle))
+  true
+}
+
+test "each adult takes the shortest walk out that has a way on, or the herd has no circle" (
+  seed: Int,
+) {
+  _ = check_walks_out(seed)
+}
+
+test "those cases go both ways" {
+  expect 5 <= List.filled_by(30, seed => check_walks_out(seed)).count(went => went) <= 25
 }
