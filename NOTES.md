@@ -94,6 +94,9 @@ Going round
   distances if that was parked and switched off, and otherwise 4. With no sighting, it carries on.
 - An adult inside takes the shortest walk out. The thirsty ones all go to the bank that's nearest on
   foot for the one whose patience ran out, by the same side. A drinker stays until it's interrupted.
+- If that walk ends on ground that's cut off, it takes the straight one that README.md gives, and keeps
+  to it unless it's driven off. With none, its herd drops the circle as soon as the adult has stopped
+  staring, and nobody walks to the dead end. But one that has drunk, and only has to wait, goes there.
 - The herd keeps the circle until it's home, sets out again, runs out of patience again or has
   believed the vehicle to be out of it for 200 ticks in a row. It has none if there's no way round.
   Parts that split keep it, and parts that join keep the newer one.

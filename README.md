@@ -123,6 +123,11 @@ water. If there's no such way, the herd has no circle, and carries on as before.
 cells, so on cells that are as wide as the circle it can be roundabout, lead past the vehicle, or
 be missed.
 
+Near the map's edge, water or rocks, an adult's shortest walk out may end on ground that's cut off
+from where its herd is going. It then takes the shortest straight walk out that doesn't, which may
+bring it at most 5 m nearer to the circle's centre. If there's no such walk, it has no way round, so
+its herd has no circle.
+
 A herd drops its circle once it's home, or once the vehicle has been out of it for ten seconds (200
 ticks) in a row, so backing off pays. A vehicle that's on the edge or off the map is out. The count
 starts from zero when a circle is drawn, and whenever the vehicle is back inside. It runs on the way
@@ -136,7 +141,7 @@ counts as out, even if it's still inside.
 
 Finding a way took about 0.2 s on a map of 500 by 500, all within one `advance`. Each herd, or part
 of one, does that whenever its patience runs out, and once more as it starts home. With twelve herds
-round a racing vehicle, the slowest tick took 1.5 s. A herd that's going round keeps 64 bytes for
+round a racing vehicle, the slowest tick took 1.5 s. A herd that's going round keeps 65 bytes for
 each cell, which is 16 MB on that map.
 
 ## Lost drinking time

@@ -18,6 +18,7 @@ import ./senses { Senses, Sighting }
 import ./space { Point, Viewpoint, direction, distance, unit }
 import ./species { Species }
 import ./terrain { Terrain }
+import ./way { Exit }
 
 // What an animal is doing, for the game to draw.
 pub type Activity =
@@ -88,6 +89,8 @@ pub data Adult {
   belief: Belief? = none,
   // Each adult has a copy of its herd's, so the parts of a herd that splits all keep it.
   diversion: Diversion? = none,
+  // Where it's walking straight out of the circle, if the shortest walk was a dead end.
+  exit: Exit? = none,
   // Where it means to drink, once it's near the water.
   place: Place? = none,
   // Where its calves drink, in order, once it's at its place. The last ones may have none.
@@ -260,6 +263,7 @@ pub fn Adult.act(edit self, around: Surroundings, edit rng: Rng) {
 
   temperament = @species.temperament
   (from, aside) = (@at(), @aside.take())
+  if not @is_in_circle() or @nerves.stance is :retreating | :fleeing { @exit = none }
   match @nerves.stance {
     :fleeing => @get_away(around, :fleeing, temperament.run_speed)
     :retreating => @get_away(around, :retreating, temperament.walk_speed)
@@ -412,6 +416,11 @@ fn Adult.go_round(edit self, around: Surroundings) {
   claim keeps_out(old self, self, @circle()) and @activity is not :fleeing | :retreating
 
   way = @diversion?.way else panic("its herd has a circle")
+  if way.way_out(around.land, @at(), @exit) is :straight(exit) {
+    @exit = exit
+    return @walk(around, _ => exit.at)
+  }
+
   @walk(around, from => way.waypoint(around.land, from) else from)
 }
 

@@ -179,16 +179,29 @@ fn continued(
     Diversion { ..turned, clear_for: diversion.clear_for }
   }
 
+  if herd.members.any(index => next.shuts_in(land, adults[index])) { return none }
   if not herd.members.any(index => next.strands(land, adults[index])) { return next }
   next.way = next.way.by_either_side(land)
   if herd.members.any(index => next.strands(land, adults[index])) { none } else { next }
 }
 
+fn would_walk_on(adult: Adult) -> Bool {
+  adult.nerves.stance is :at_ease | :wary and adult.activity != :drinking
+}
+
+// One that has drunk needn't get to the bank, and only has to wait outside.
+fn Diversion.is_followed_by(self, adult: Adult) -> Bool { adult.wants_water or not @is_to_water }
+
 // Returns whether an adult would walk on now, but has no way from where it is.
 fn Diversion.strands(self, land: Terrain, adult: Adult) -> Bool {
-  is_waiting = @is_to_water and not adult.wants_water and not adult.is_in_circle()
-  adult.nerves.stance is :at_ease | :wary
-    and adult.activity != :drinking
-    and not is_waiting
+  would_walk_on(adult)
+    and (@is_followed_by(adult) or adult.is_in_circle())
     and @way.waypoint(land, adult.at()) is none
+}
+
+// Returns whether an adult would walk on now, but could only come out on ground that's cut off.
+fn Diversion.shuts_in(self, land: Terrain, adult: Adult) -> Bool {
+  would_walk_on(adult)
+    and @is_followed_by(adult)
+    and @way.way_out(land, adult.at(), adult.exit) is :cut_off
 }

@@ -195,7 +195,14 @@ fn check_walks_out(seed: Int) -> Bool {
   centre = point(143.0, 143.0) + point(rng.float(), rng.float()) * 6.0
   circle = Circle { centre, radius: 60.0 }
   species = Species.new(Temperament { ..zebra, flight_distance: 15.0, walk_speed: 8.0 })
-  starts = List.filled_by(2, _ => centre + unit(rng.float() * 2.0 - 0.2) * rng.float() * 50.0)
+
+  // One is anywhere on that side, and the other is well on the way to the corner.
+  var starts: List<Point> = [
+    centre + unit(rng.float() * 2.0 - 0.2) * rng.float() * 50.0,
+    centre + unit(rng.float() * 0.4 + 0.6) * (40.0 + rng.float() * 19.0),
+  ]
+
+  rng.shuffle(edit starts)
   var adults = starts.map(at => Adult {
     ..thirsty_at(at.x, y: at.y),
     species,

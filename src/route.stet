@@ -91,6 +91,24 @@ pub fn Route.new(
   Route { bounds, legs }
 }
 
+// Returns which cells a route to a goal would reach, for much less than finding it costs.
+pub fn cells_joined_to(land: Terrain, goal: Int, bounds: Bounds) -> List<Bool> {
+  var joined = List.filled(land.cells.size, false), waiting: List<Int> = [goal]
+  joined[goal] = true
+  while waiting.pop() is some(reached) {
+    near = bounds.point_in(land, reached)
+    for move in moves {
+      cell = land.neighbour(reached, move, :open) else continue
+      if joined[cell] or moved(land, reached, move) is none { continue }
+      if not bounds.allow(bounds.point_in(land, cell), near) { continue }
+      joined[cell] = true
+      waiting.push(cell)
+    }
+  }
+
+  joined
+}
+
 fn Route.metres_by(self, land: Terrain, from: Point, turn: Int) -> F64 {
   distance(from, @bounds.point_in(land, turn)) + leg_at(@legs, turn).metres_left
 }

@@ -3,7 +3,7 @@
 import math { pi, tau }
 import ./bounds { Bounds }
 import ./circle { Circle }
-import ./route { Route }
+import ./route { Route, cells_joined_to }
 import ./space { Point, direction, distance, unit, wrapped }
 import ./terrain { Terrain }
 
@@ -16,7 +16,20 @@ pub type Way {
   pub readonly end: Point,
   out: Frozen<Route>,
   round: Frozen<Route>,
+  // Whether each cell has a way to the end, by either side.
+  joined: Frozen<List<Bool>>,
+  // Whether any walk out ends in a cell that hasn't. Most circles have none, and need no looking.
+  has_dead_ends: Bool,
 }
+
+// Where a straight walk out of a circle ends, and the end of the way that it was chosen for.
+pub data Exit { at: Point, circle: Circle, end: Point }
+
+pub type WayOut =
+  | shortest
+  // The shortest walk out ends on ground that's cut off, but this one doesn't.
+  | straight(Exit)
+  | cut_off
 
 // Finds the way to whichever of some points is the shortest walk for an animal that's at `from`,
 // once it has left the circle. Returns none if it can reach none of them.
@@ -28,10 +41,14 @@ pub fn Way.find(land: Terrain, circle: Circle, from: Point, ends: [Point]) -> Wa
   if allowed.is_empty() { return none }
 
   out = route_out(land, circle)
-  start = try walked_out(land, circle, out, from)
-  goals = allowed.map(end => cell_of(land, end))
+  var start = try walked_out(land, circle, out, from)
+  to_any = Route.new(land, allowed.map(end => cell_of(land, end)), outside, cell_of(land, start))
+  if circle.contains(from) and to_any.turns(land, start) is none {
+    start = try straight_exit(land, circle, from, cell => to_any.reaches(cell))
+  }
+
   var path: List<Point> = [start]
-  path += try Route.new(land, goals, outside, cell_of(land, start)).turns(land, start)
+  path += try to_any.turns(land, start)
 
   // The route only gets as far as a cell, so the last leg goes to the best end that's about there.
   (last_turn, goal) = (path[path.size - 2], path[path.size - 1])
@@ -43,7 +60,17 @@ pub fn Way.find(land: Terrain, circle: Circle, from: Point, ends: [Point]) -> Wa
   end = nearby.min_by(it => distance(last_turn, it)) else panic("a goal's cell has an end in it")
   path.push(end)
   round = Route.new(land, [cell_of(land, end)], side_taken(circle, path))
-  Way { circle, end, out: Frozen.of(out), round: Frozen.of(round) }
+  joined = cells_joined_to(land, cell_of(land, end), outside)
+  has_dead_ends =
+    List.filled_by(joined.size, cell => out.is_goal(cell) and not joined[cell]).has(true)
+  Way {
+    circle,
+    end,
+    out: Frozen.of(out),
+    round: Frozen.of(round),
+    joined: Frozen.of(joined),
+    has_dead_ends,
+  }
 }
 
 fn cell_of(land: Terrain, at: Point) -> Int { land.index(at) else panic("the point is on the map") }
@@ -68,12 +95,32 @@ fn route_out(land: Terrain, circle: Circle) -> Route {
   Route.new(land, exits, :leaving(circle))
 }
 
-fn waypoint_out(land: Terrain, circle: Circle, out: Route, from: Point) -> Point? {
+// Returns the nearest point outside, if a walk out can go straight there.
+fn direct_exit(land: Terrain, circle: Circle, out: Route, from: Point) -> Point? {
   exit = circle.exit(from)
   is_straight = land.can_walk(from, exit)
     and out.is_goal(cell_of(land, exit))
     and joins_routes(land, circle, exit)
-  if is_straight { exit } else { out.waypoint_in_bounds(land, from) }
+  if is_straight { exit } else { none }
+}
+
+fn waypoint_out(land: Terrain, circle: Circle, out: Route, from: Point) -> Point? {
+  direct_exit(land, circle, out, from) else out.waypoint_in_bounds(land, from)
+}
+
+// Returns where the shortest straight walk out ends, of those that end in a cell with a way on.
+fn straight_exit(
+  land: Terrain,
+  circle: Circle,
+  from: Point,
+  has_way_on: fn(Int) -> Bool,
+) -> Point? {
+  circle.exit_where(from, min(land.cell_size, 4.0) / 8.0, exit => {
+    land.index(exit) is some(cell)
+      and has_way_on(cell)
+      and joins_routes(land, circle, exit)
+      and land.can_walk(from, exit)
+  })
 }
 
 // Returns where an animal comes out. It cuts corners as they come into view, so this takes short
@@ -114,7 +161,31 @@ pub fn Way.can_walk(self, land: Terrain, from: Point, to: Point) -> Bool {
   @round.bounds.can_walk(land, from, to)
 }
 
-// Returns the next point to walk straight to, or none if there's no way on from here.
+// Returns which walk out an animal takes. It keeps to a straight one that it has `begun`, or it
+// could give up another 5 m at each step. For one that's outside, the shortest walk is no walk at
+// all.
+pub fn Way.way_out(self, land: Terrain, from: Point, begun: Exit?) -> WayOut {
+  if not (@has_dead_ends and @circle.contains(from)) { return :shortest }
+  if begun is some(exit)
+      and exit.circle == @circle
+      and exit.end == @end
+      and land.can_walk(from, exit.at) {
+    return :straight(exit)
+  }
+
+  if not @leads_to_dead_end(land, from) { return :shortest }
+  at = straight_exit(land, @circle, from, cell => @joined.value[cell]) else return :cut_off
+  :straight(Exit { at, circle: @circle, end: @end })
+}
+
+fn Way.leads_to_dead_end(self, land: Terrain, from: Point) -> Bool {
+  out = @out.value
+  exit = direct_exit(land, @circle, out, from) else (out.turns(land, from) else return false).last()
+  exit is some(at) and not @joined.value[cell_of(land, at)]
+}
+
+// Returns the next point to walk straight to, or none if there's no way on from here. Inside the
+// circle, that's on the shortest walk out.
 pub fn Way.waypoint(self, land: Terrain, from: Point) -> Point? {
   if @circle.contains(from) { return waypoint_out(land, @circle, @out.value, from) }
   if @can_walk(land, from, @end) { return @end }

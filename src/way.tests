@@ -102,3 +102,16 @@ test "on rough ground, a way that's found can be walked, and traps nobody" (seed
 test "the side is chosen from where the animal really comes out" {
   check_rough_ways(22_352_656_544_325)
 }
+
+test "a straight walk out is kept to, but not once the way has changed" {
+  land = ground(at => if at.x > 136.0 or at.y > 136.0 { '#' } else { '.' })
+  from = point(110.0, 109.0)
+  way = found(land, from, [point(10.0, 10.0)])
+  :straight(exit) = way.way_out(land, from, none) else panic("the corner is cut off")
+  expect distance(exit.at, point(136.0, 82.6)) < 1.0
+
+  // From here, the other end of the edge is nearer.
+  aside = point(100.0, 120.0)
+  expect way.way_out(land, aside, exit) == :straight(exit)
+  expect found(land, from, [point(10.0, 20.0)]).way_out(land, aside, exit) != :straight(exit)
+}
