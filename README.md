@@ -255,6 +255,13 @@ calves keep to open ground and drink beside their mothers, which parts of an ani
 and what other animals hide, and how many points a good picture gets. The rules are also tried on
 generated terrain with odd species. test/hosts.sh builds and runs the programs in hosts/c.
 
+So are these three, on generated ground:
+- While the vehicle stands still or is gone, no adult walks or runs on the spot. One that moves at its
+  walking speed or faster for ten seconds doesn't stay within one second's walk of where it began.
+- An adult stands at bay only if it's cornered, which is set against a slow search of a fine grid.
+- An adult whose shortest walk out of a circle is a dead end takes the shortest straight one that isn't.
+  That's tried in a corner of an open map, with cells of 4 m, to within a cell.
+
 That the charge matches the real delay is only tested, on open ground, and with cells of 4 m where no
 size is given:
 - On generated drives, a lone adult's loss is never more than 3 s over the furthest that it has really
