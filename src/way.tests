@@ -84,7 +84,11 @@ fn check_rough_ways(seed: Int) {
     List.filled_by(10, _ => anywhere(edit rng, land)).filter(at => land.is_open(at)) else return
   way = Way.find(land, circle, first, [end]) else return
   speed = pick(edit rng, [1.0, 8.0])
-  start = walked_out(land, circle, way.out.value, first) else panic("it came out before")
+  var start = walked_out(land, circle, way.out.value, first) else panic("it came out before")
+  if way.waypoint(land, start) is none and way.way_out(land, first, none) is :straight(exit) {
+    start = exit.at
+  }
+
   expect steps_along(land, way, start, speed).last() == some(end)
 
   // Among rocks, the length of its stride can decide where an animal comes out, and whether it has
@@ -101,6 +105,10 @@ test "on rough ground, a way that's found can be walked, and traps nobody" (seed
 
 test "the side is chosen from where the animal really comes out" {
   check_rough_ways(22_352_656_544_325)
+}
+
+test "a way can be walked from a straight walk out, if the shortest is a dead end" {
+  check_rough_ways(81_604_378_626)
 }
 
 test "a straight walk out is kept to, but not once the way has changed" {
