@@ -6,9 +6,10 @@ import ./src/fixtures { bandback, cell_for }
 import ./src/level { tick_seconds }
 import ./src/nerves { Nerves }
 import ./src/space { point, unit }
-import ./tests/going_round { checked_tick }
-import ./tests/rough_circles { block_and_leave }
-import ./tests/scenes { idling, speeding, ticks_in, total_lost }
+import ./tests/support/checks { checked_tick }
+import ./tests/support/rough { block_and_leave }
+import ./tests/support/runs { ticks_in }
+import ./tests/support/scenes { idling, speeding, total_lost }
 
 // In seconds. The library measures the way by the map's cells.
 const slack = 3.0

@@ -4,8 +4,8 @@ import ./pose { poses_of }
 import ./route { Route }
 import ./space { point }
 import ./way { Way }
-import /tests/on_the_spot { Trails }
-import /tests/rough { anywhere, pick, rough_terrain }
+import /tests/support/checks { Trails }
+import /tests/support/rough { anywhere, pick, rough_terrain }
 
 // It has drunk, and is at its spot.
 fn adult_at(land: Terrain, at: Point, edit rng: Rng) -> Adult {

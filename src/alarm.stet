@@ -1,7 +1,7 @@
 // How animals borrow each other's alarm. One that borrows it learns which way the other is going,
 // and not where the vehicle is.
 
-import ./level { Level, full, percent }
+import ./level { full, percent }
 import ./nerves { Cue, Nerves }
 import ./senses { Senses }
 import ./space { Viewpoint, distance }

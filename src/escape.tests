@@ -2,8 +2,8 @@ import math { tau }
 import random
 import ./fixtures { drawn }
 import ./space { direction, distance, point }
-import /tests/rough { anywhere, rough_terrain }
-import /tests/rough_escapes { can_plainly_get_away }
+import /tests/support/models { can_plainly_get_away }
+import /tests/support/rough { anywhere, rough_terrain }
 
 type Runner { body: Body, escape: Escape = Escape.new(), nudge: Point = point(0.0, 0.0) }
 

@@ -2,7 +2,7 @@ import random
 import ./bank { Bank, Taken }
 import ./fixtures { drawn }
 import ./space { point }
-import /tests/rough { anywhere, rough_terrain }
+import /tests/support/rough { anywhere, rough_terrain }
 
 const trotting = Heel { gap: 1.0, speed: 4.0, walk_speed: 1.0 }
 const east = point(1.0, 0.0)

@@ -2,7 +2,7 @@ import random
 import ./family { toward }
 import ./fixtures { cell_for }
 import ./space { point }
-import /tests/rough { anywhere, pick, rough_terrain }
+import /tests/support/rough { anywhere, pick, rough_terrain }
 
 const ring = Circle { centre: point(100.0, 100.0), radius: 40.0 }
 const east = point(190.0, 100.0)

@@ -4,7 +4,8 @@ import /src/senses { Vehicle }
 import /src/space { point }
 import /src/species { Temperament }
 import /waterhole { NewHerd, Scene }
-import ./scenes { are_calm, grazing_herd, plain, plain_with, speeding, time_until, with_herd }
+import ./support/runs { are_calm, time_until }
+import ./support/scenes { grazing_herd, plain, plain_with, speeding, with_herd }
 
 // It would never take fright at the vehicle by itself.
 const heedless = Temperament { ..zebra, flight_distance: 0.0 }

@@ -10,7 +10,8 @@ import /src/senses { Vehicle }
 import /src/space { Point, distance, point, unit }
 import /src/species { Temperament }
 import /waterhole { NewHerd, Scene }
-import ./scenes { idling, ticks_in, time_until, total_lost }
+import ./support/runs { ticks_in, time_until }
+import ./support/scenes { idling, total_lost }
 
 // The map and the pool in its middle are squares. These are in metres.
 const side = 240.0

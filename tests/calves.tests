@@ -10,8 +10,9 @@ import /src/space { Point, Viewpoint, distance, point, unit }
 import /src/species { Temperament }
 import /src/terrain { Terrain }
 import /waterhole { NewHerd, Scene }
-import ./rough { pick }
-import ./scenes { river, thirsty_herd, ticks_in, time_until, total_lost, with_herd }
+import ./support/rough { pick }
+import ./support/runs { ticks_in, time_until }
+import ./support/scenes { river, thirsty_herd, total_lost, with_herd }
 
 fn mother_at_river(temperament: Temperament, calves: u16) -> Scene {
   var scene = river()

@@ -3,14 +3,11 @@
 import /src/fixtures { bandback, towerneck }
 import /src/level { tick_seconds }
 import /src/photo { Camera }
-import /src/pose { Pose }
 import /src/space { Viewpoint, distance, point }
-import ./savanna { demo, savanna, with_animals }
-import ./scenes { idling, plain, ticks_in }
-
-pub fn is_at_bay(pose: Pose) -> Bool {
-  pose.mother is none and pose.activity is :retreating | :fleeing and pose.speed == 0.0
-}
+import ./support/checks { is_at_bay }
+import ./support/runs { ticks_in }
+import ./support/savanna { demo, savanna, with_animals }
+import ./support/scenes { idling, plain }
 
 test "a step in the pool's edge doesn't corner an animal" {
   var scene = with_animals(savanna(), towerneck, point(250.0, 140.0)), furthest = 0.0

@@ -2,7 +2,8 @@ import /src/fixtures { zebra }
 import /src/space { distance, point, unit }
 import /src/species { Temperament }
 import /waterhole { NewHerd }
-import ./scenes { have_drunk, home, plain, plain_with, pool, thirsty_herd, time_until, with_herd }
+import ./support/runs { have_drunk, time_until }
+import ./support/scenes { home, plain, plain_with, pool, thirsty_herd, with_herd }
 
 test "a thirsty herd walks to the water, drinks and goes home" {
   var scene = with_herd(plain())

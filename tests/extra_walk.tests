@@ -8,11 +8,10 @@ import /src/senses { Vehicle }
 import /src/space { distance, point, unit }
 import /src/species { Temperament }
 import /waterhole { NewHerd, Scene }
-import ./going_round { checked_tick, run_until }
-import ./rough { pick }
-import ./scenes {
-  circle_of, idling, is_first_drinking, plain, pool, ticks_in, total_lost, with_bandbacks,
-}
+import ./support/checks { checked_tick }
+import ./support/rough { pick }
+import ./support/runs { is_first_drinking, run_until, ticks_in }
+import ./support/scenes { circle_of, idling, plain, pool, total_lost, with_bandbacks }
 
 test "the extra walk is counted as it's walked" {
   var scene = with_bandbacks(plain(), 100.0)

@@ -1,41 +1,11 @@
 // The way that a herd takes once its patience has run out.
 
-import /src/fixtures { cell_for }
-import /src/level { tick_seconds }
 import /src/photo { Camera }
-import /src/pose { Pose }
-import /src/senses { Vehicle }
-import /src/space { Viewpoint, distance, point }
-import /waterhole { Scene }
-import ./scenes {
-  circle_of, idling, is_first_drinking, parked, plain, river, ticks_in, total_lost, with_bandbacks,
-}
-
-// Runs one tick, and checks the rules that hold in each.
-pub fn checked_tick(edit scene: Scene, vehicle: Vehicle?) {
-  (before, lost) = (scene.poses(), total_lost(scene))
-  scene.advance(tick_seconds, vehicle)
-  expect total_lost(scene) >= lost - 1e-9
-  for herd in scene.herds() {
-    circle = herd.circle else continue
-    for id, pose in scene.poses() {
-      is_at_ease = pose.activity is not :alert | :retreating | :fleeing
-      if pose.herd == herd.id and pose.mother is none and is_at_ease {
-        was_inside = distance(before[id].at, circle.centre) < circle.radius
-        expect was_inside or distance(pose.at, circle.centre) >= circle.radius
-      }
-    }
-  }
-}
-
-// Returns how many seconds it took for the poses to pass a test.
-pub fn run_until(edit scene: Scene, is_done: fn([Pose]) -> Bool, vehicle: Vehicle? = none) -> F64 {
-  for ticks in 0..ticks_in(12m) {
-    if is_done(scene.poses()) { return F64(ticks) * tick_seconds }
-    checked_tick(edit scene, vehicle)
-  }
-
-  panic("it takes under 12 minutes")
+import /src/space { Viewpoint }
+import ./support/checks { checked_tick }
+import ./support/runs { is_first_drinking, run_until, ticks_in }
+import ./support/scenes {
+  circle_of, idling, parked, plain, river, total_lost, two_pools, with_bandbacks,
 }
 
 const in_the_way = idling(250.0, 300.0)
@@ -70,16 +40,6 @@ test "it waits until it's at ease, and a picture of it going round counts" {
   photo =
     scene.photograph(Camera { lens, heading: offset.y.atan2(offset.x), field_of_view: 0.09 }, 0)
   expect scene.poses()[0].activity == :walking and photo.verdict == :counted and photo.points > 0
-}
-
-pub fn two_pools() -> Scene {
-  cells = List.filled_by(150 * 150, index => {
-    at = point(F64(index % 150) + 0.5, F64(index / 150) + 0.5) * 4.0
-    is_water = [point(300.0, 300.0), point(150.0, 480.0)].any(pool => distance(at, pool) < 20.0)
-    cell_for(if is_water { '~' } else { '.' })
-  })
-
-  Scene.new(150, 150, 4.0, cells, 1)
 }
 
 test "a herd that's kept from one pool drinks at another" {

@@ -6,7 +6,8 @@ import /src/level { tick_seconds }
 import /src/senses { Vehicle }
 import /src/space { Point, point }
 import /waterhole { NewHerd, Scene }
-import ./scenes { idling, plain, plain_with, ticks_in, time_until, total_lost }
+import ./support/runs { ticks_in, time_until }
+import ./support/scenes { idling, plain, plain_with, total_lost }
 
 // The vehicle drives east, or west if its speed is negative. The times are from the start of a
 // trip.

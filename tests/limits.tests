@@ -6,8 +6,9 @@ import /src/senses { Vehicle }
 import /src/space { point }
 import /src/species { Temperament }
 import /waterhole { NewHerd, Scene }
-import ./scenes { herd_ids, home, idling, plain, ticks_in, total_lost }
 import ./short_way_charge { head_off }
+import ./support/runs { ticks_in }
+import ./support/scenes { herd_ids, home, idling, plain, total_lost }
 
 fn bandbacks(take scene: Scene, adults: u16, watch_time: F64 = bandback.watch_time) -> Scene {
   species = scene.add_species(Temperament { ..bandback, watch_time })

@@ -2,7 +2,8 @@ import /src/fixtures { cell_for, zebra }
 import /src/space { point }
 import /src/species { Temperament }
 import /waterhole { NewHerd, Scene }
-import ./scenes { have_drunk, herd_ids, plain, thirsty_herd, time_until, with_herd }
+import ./support/runs { have_drunk, time_until }
+import ./support/scenes { herd_ids, plain, thirsty_herd, with_herd }
 
 test "the adults take turns as lookout, and calves never do" {
   var scene = with_herd(plain(), NewHerd { ..thirsty_herd, adults: 3, calves: 1, thirst: 0.0 })

@@ -2,9 +2,9 @@ import /src/fixtures { zebra }
 import /src/space { point }
 import /src/species { Temperament }
 import /waterhole { NewHerd }
-import ./scenes {
-  grazing_herd, have_drunk, idling, parked, plain, speeding, thirsty_herd, time_until, total_lost,
-  with_herd,
+import ./support/runs { have_drunk, time_until }
+import ./support/scenes {
+  grazing_herd, idling, parked, plain, speeding, thirsty_herd, total_lost, with_herd,
 }
 
 test "a herd loses nothing to no vehicle, or to one that's parked well back" {

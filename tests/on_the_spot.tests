@@ -3,36 +3,14 @@
 import random
 import /src/fixtures { bandback, dartbuck, drawn, towerneck }
 import /src/level { tick_seconds }
-import /src/pose { Pose }
-import /src/space { Point, distance, point }
+import /src/space { distance, point }
 import /src/species { Temperament }
 import /waterhole { Scene }
-import ./cornered { is_at_bay }
-import ./going_round { checked_tick }
-import ./rough { anywhere, pick, rough_terrain }
-import ./savanna { demo, savanna, with_animals }
-import ./scenes { idling, parked, ticks_in }
-
-// Each adult's places in the last ten seconds, since it last moved at under its walking speed.
-pub type Trails { walk_speeds: List<F64>, places: Map<Int, Deque<Point>> = Map() }
-
-// The speeds are in order of the species' ids.
-pub fn Trails.new(walk_speeds: [F64]) -> Trails { Trails { walk_speeds } }
-
-// Takes the poses after each tick.
-pub fn Trails.check(edit self, poses: [Pose]) {
-  for id, pose in poses {
-    if pose.mother is not none { continue }
-    walk_speed = @walk_speeds[pose.species]
-    edit trail = @places.get_or_insert(id, Deque())
-    if pose.speed < walk_speed * 0.999 { trail.clear() }
-    trail.push_back(pose.at)
-    if trail.size <= ticks_in(10s) { continue }
-    began = trail.pop_front() else panic("it has ten seconds of places")
-    expect distance(began, pose.at) > walk_speed
-      or trail.any(at => distance(began, at) > walk_speed)
-  }
-}
+import ./support/checks { Trails, checked_tick, is_at_bay }
+import ./support/rough { anywhere, pick, rough_terrain }
+import ./support/runs { ticks_in }
+import ./support/savanna { demo, savanna, with_animals }
+import ./support/scenes { idling, parked }
 
 test "an animal that's driven from its drink gets away along the bank" {
   var scene = with_animals(savanna(), dartbuck, point(340.0, 180.0)), furthest = 0.0

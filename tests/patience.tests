@@ -7,10 +7,8 @@ import /src/senses { Vehicle }
 import /src/space { point }
 import /src/species { Temperament }
 import /waterhole { NewHerd, Scene }
-import ./scenes {
-  circle_of, idling, is_first_drinking, parked, plain, speeding, ticks_in, time_until,
-  with_bandbacks, with_herd,
-}
+import ./support/runs { is_first_drinking, ticks_in, time_until }
+import ./support/scenes { circle_of, idling, parked, plain, speeding, with_bandbacks, with_herd }
 
 // The plain comes with one species, so this is the first that a test adds.
 const bandbacks = 1

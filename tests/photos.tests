@@ -4,9 +4,9 @@ import /src/photo { Camera, Photo }
 import /src/space { Point, Viewpoint, point }
 import /src/species { Temperament }
 import /waterhole { NewHerd, Scene }
-import ./scenes {
-  are_fleeing, grazing_herd, idling, parked, plain, river, speeding, thirsty_herd, time_until,
-  with_herd,
+import ./support/runs { are_fleeing, time_until }
+import ./support/scenes {
+  grazing_herd, idling, parked, plain, river, speeding, thirsty_herd, with_herd,
 }
 
 // Points a long lens at each animal in sight, and returns what those photographs earn.

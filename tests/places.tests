@@ -3,8 +3,9 @@
 import /src/fixtures { bandback, dartbuck, towerneck }
 import /src/space { distance, point }
 import /waterhole { Scene }
-import ./savanna { savanna, with_animals }
-import ./scenes { plain, time_until, total_lost }
+import ./support/runs { time_until }
+import ./support/savanna { savanna, with_animals }
+import ./support/scenes { plain, total_lost }
 
 // Lets everyone drink their fill, and returns how near to each other any two of them drank.
 fn closest_drinkers(take scene: Scene) -> F64 {

@@ -3,26 +3,13 @@
 import math
 import random
 import /src/photo { Camera }
-import /src/pose { Pose }
 import /src/senses { Vehicle }
-import /src/space { Viewpoint, distance }
-import /src/terrain { Terrain }
+import /src/space { Viewpoint }
 import /waterhole { Scene }
-import ./rough { anywhere, pick, rough_scene, rough_terrain }
-import ./scenes { are_calm, herd_ids, time_until }
-
-pub fn check_bodies(land: Terrain, poses: [Pose]) {
-  for pose in poses {
-    expect land.is_open(pose.at) and pose.heading.abs() <= 3.1416 and pose.speed <= 48.001
-    if pose.mother is some(mother) {
-      expect pose.herd == poses[mother].herd and distance(pose.at, poses[mother].at) <= 5.0
-      expect (pose.activity == :fleeing) == (poses[mother].activity == :fleeing)
-    } else {
-      adults = poses.filter(other => other.herd == pose.herd and other.mother is none)
-      expect adults.count(adult => adult.is_lookout) == min(adults.size - 1, 1)
-    }
-  }
-}
+import ./support/checks { check_bodies }
+import ./support/rough { anywhere, pick, rough_scene, rough_terrain }
+import ./support/runs { are_calm, time_until }
+import ./support/scenes { herd_ids }
 
 fn check_reports(scene: Scene) {
   poses = scene.poses()

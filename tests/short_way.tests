@@ -6,11 +6,9 @@ import /src/senses { Vehicle }
 import /src/space { distance, point }
 import /src/species { Temperament }
 import /waterhole { NewHerd, Scene }
-import ./going_round { checked_tick, run_until, two_pools }
-import ./scenes {
-  circle_of, have_drunk, idling, is_first_drinking, parked, plain, ticks_in, total_lost,
-  with_bandbacks,
-}
+import ./support/checks { checked_tick }
+import ./support/runs { is_first_drinking, run_until, ticks_in }
+import ./support/scenes { circle_of, idling, parked, plain, total_lost, two_pools, with_bandbacks }
 
 const in_the_way = idling(250.0, 300.0)
 

@@ -4,13 +4,12 @@
 import math { tau }
 import random { Rng }
 import /src/fixtures { bandback, cell_for }
-import /src/level { tick_seconds }
 import /src/senses { Vehicle }
 import /src/space { distance, point, unit }
 import /src/species { Temperament }
 import /waterhole { NewHerd, Scene }
-import ./rough { pick }
-import ./scenes { circle_of, idling, is_first_drinking, ticks_in, time_until, total_lost }
+import ./support/runs { is_first_drinking, time_until }
+import ./support/scenes { circle_of, idling, total_lost }
 
 // It's 200 m square, with two pools, and has a lone adult.
 fn open_ground(edit rng: Rng, side: Int, walk_speed: F64) -> Scene {

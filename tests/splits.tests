@@ -1,6 +1,7 @@
 import /src/space { distance }
 import /waterhole { NewHerd }
-import ./scenes { grazing_herd, herd_ids, plain, plain_with, speeding, time_until, with_herd }
+import ./support/runs { time_until }
+import ./support/scenes { grazing_herd, herd_ids, plain, plain_with, speeding, with_herd }
 
 const nursery = NewHerd { ..grazing_herd, adults: 8, calves: 10 }
 

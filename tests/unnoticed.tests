@@ -7,7 +7,7 @@ import /src/senses { Vehicle }
 import /src/space { Viewpoint, distance }
 import /src/species { Temperament }
 import /src/terrain { Terrain }
-import ./rough { anywhere, pick, rough_scene, rough_terrain }
+import ./support/rough { anywhere, pick, rough_scene, rough_terrain }
 
 // `share_heard` is the share of the hearing range at which it's heard.
 data Driving { speed: F64, is_engine_on: Bool, share_heard: F64 }

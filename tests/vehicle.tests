@@ -1,9 +1,9 @@
 import /src/senses { Vehicle }
 import /src/space { distance, point }
 import /waterhole { NewHerd, Scene }
-import ./scenes {
-  are_calm, are_fleeing, grazing_herd, have_drunk, idling, parked, plain, plain_with, speeding,
-  thirsty_herd, time_until, with_herd,
+import ./support/runs { are_calm, are_fleeing, have_drunk, time_until }
+import ./support/scenes {
+  grazing_herd, idling, parked, plain, plain_with, speeding, thirsty_herd, with_herd,
 }
 
 fn behind_a_ridge() -> Scene {

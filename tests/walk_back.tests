@@ -9,8 +9,9 @@ import /src/space { Point, distance, point, unit }
 import /src/species { Temperament }
 import /src/terrain { Terrain }
 import /waterhole { NewHerd, Scene }
-import ./rough { pick }
-import ./scenes { idling, river, thirsty_herd, ticks_in, time_until, total_lost, with_herd }
+import ./support/rough { pick }
+import ./support/runs { ticks_in, time_until }
+import ./support/scenes { idling, river, thirsty_herd, total_lost, with_herd }
 
 // The vehicle drives toward greater y.
 data Drive { from: Duration, until: Duration, start: Point, speed: F64 = 10.0 }

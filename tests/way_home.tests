@@ -3,11 +3,11 @@
 import /src/fixtures { bandback }
 import /src/space { distance, point }
 import /src/species { Temperament }
-import /waterhole { NewHerd, Scene }
-import ./going_round { checked_tick, run_until }
-import ./scenes {
-  circle_of, have_drunk, idling, plain, river, thirsty_herd, ticks_in, total_lost, with_bandbacks,
-  with_herd,
+import /waterhole { NewHerd }
+import ./support/checks { checked_tick }
+import ./support/runs { have_drunk, run_until, ticks_in }
+import ./support/scenes {
+  circle_of, idling, plain, river, thirsty_herd, total_lost, with_bandbacks, with_herd,
 }
 
 const in_the_way = idling(250.0, 300.0)

@@ -1,11 +1,11 @@
 // Near the map's edge, the shortest walk out of a circle can lead to a dead end.
 
 import /src/fixtures { towerneck }
-import /src/level { tick_seconds }
 import /src/space { distance, point }
-import ./going_round { checked_tick, run_until }
-import ./savanna { demo, savanna, with_animals }
-import ./scenes { circle_of, idling, is_first_drinking, ticks_in, total_lost }
+import ./support/checks { checked_tick }
+import ./support/runs { is_first_drinking, run_until, ticks_in }
+import ./support/savanna { demo, savanna, with_animals }
+import ./support/scenes { circle_of, idling, total_lost }
 
 test "a lone adult walks out where there's a way on, and is charged the delay" {
   var scene = with_animals(savanna(), towerneck, point(550.0, 250.0), patience: 30.0)

@@ -2,10 +2,14 @@
 
 import random { Rng }
 import /src/fixtures { cell_for, zebra }
+import /src/problem { Problem }
+import /src/senses { Vehicle }
 import /src/space { Point, point }
 import /src/species { Temperament }
 import /src/terrain { Terrain }
 import /waterhole { NewHerd, Scene }
+import ./checks { check_bodies, checked_tick }
+import ./runs { ticks_in }
 
 pub fn pick<T: Copy>(edit rng: Rng, choices: [T]) -> T { choices[rng.below(choices.size)] }
 
@@ -62,4 +66,47 @@ pub fn rough_scene(
   }
 
   (scene, temperaments)
+}
+
+// A vehicle keeps getting in the herds' way, and then leaves. Returns whether any herd had a
+// circle. `pass_tick` runs each tick after the vehicle has gone.
+pub fn block_and_leave(seed: Int, pass_tick: fn(edit Scene) fails Problem) -> Bool {
+  var rng = random.new(seed)
+  land = rough_terrain(edit rng)
+
+  // A circle that covers the whole map leaves no way round.
+  side = F64(land.rows) * land.cell_size
+  var scene = rough_scene(edit rng, land, [0.0, side / 30.0, side / 12.0, side / 6.0]).0
+  for species in 0..3 { scene.set_patience(species, 10.0) }
+
+  var had_circle = false
+  for _ in 0..3 {
+    quarry = if scene.poses().is_empty() { return false } else { rng.below(scene.poses().size) }
+    (offset, speed) =
+      ((anywhere(edit rng, land) - anywhere(edit rng, land)) / 8.0, pick(edit rng, [0.0, 5.0]))
+    is_engine_on = rng.chance(0.7)
+    for _ in 0..ticks_in(12s) {
+      at = scene.poses()[quarry].at + offset
+      vehicle = Vehicle { at, height: 2.0, speed, is_engine_on }
+      checked_tick(edit scene, if land.contains(at) { some(vehicle) } else { none })
+      check_bodies(land, scene.poses())
+      had_circle = had_circle or scene.herds().any(herd => herd.circle is not none)
+    }
+  }
+
+  // Once it has gone, they all drink, and get home.
+  var ticks = 0
+  while not scene.poses().all(pose => pose.thirst < 0.6) {
+    pass_tick(edit scene)
+    check_bodies(land, scene.poses())
+    ticks += 1
+    expect ticks < ticks_in(12m)
+  }
+
+  for _ in 0..ticks_in(10m) {
+    if scene.herds().all(herd => herd.circle is none) { return had_circle }
+    pass_tick(edit scene)
+  }
+
+  panic("they drop their circles")
 }

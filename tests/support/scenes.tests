@@ -3,7 +3,6 @@
 import math
 import /src/circle { Circle }
 import /src/fixtures { bandback, cell_for, zebra }
-import /src/level { tick, tick_seconds }
 import /src/pose { Pose }
 import /src/senses { Vehicle }
 import /src/space { Point, distance, point }
@@ -36,6 +35,16 @@ pub fn river(cells_on_a_side: u16 = 150) -> Scene {
   Scene.new(cells_on_a_side, cells_on_a_side, 600.0 / F64(side), cells, 1)
 }
 
+pub fn two_pools() -> Scene {
+  cells = List.filled_by(150 * 150, index => {
+    at = point(F64(index % 150) + 0.5, F64(index / 150) + 0.5) * 4.0
+    is_water = [point(300.0, 300.0), point(150.0, 480.0)].any(it => distance(at, it) < 20.0)
+    cell_for(if is_water { '~' } else { '.' })
+  })
+
+  Scene.new(150, 150, 4.0, cells, 1)
+}
+
 pub const thirsty_herd = NewHerd { species: 0, home, adults: 6, calves: 2, thirst: 0.8 }
 
 pub const grazing_herd = NewHerd { ..thirsty_herd, thirst: 0.0 }
@@ -60,31 +69,6 @@ pub fn with_bandbacks(
 
 // Returns the circle in the first herd's report.
 pub fn circle_of(scene: Scene) -> Circle? { scene.herds()[0].circle }
-
-pub fn ticks_in(time: Duration) -> Int { time.micros() / tick.micros() }
-
-// Returns how long it took for the poses to pass a test, or none if they didn't in time.
-pub fn time_until(
-  edit scene: Scene,
-  is_done: fn([Pose]) -> Bool,
-  vehicle: Vehicle? = none,
-  limit: Duration = 10m,
-) -> Duration? {
-  for ticks in 0..ticks_in(limit) {
-    if is_done(scene.poses()) { return tick * ticks }
-    scene.advance(tick_seconds, vehicle)
-  }
-
-  none
-}
-
-pub fn have_drunk(poses: [Pose]) -> Bool { poses.all(pose => pose.thirst < 0.1) }
-
-pub fn is_first_drinking(poses: [Pose]) -> Bool { poses[0].activity == :drinking }
-
-pub fn are_calm(poses: [Pose]) -> Bool { poses.all(pose => pose.unease == 0.0) }
-
-pub fn are_fleeing(poses: [Pose]) -> Bool { poses.all(pose => pose.activity == :fleeing) }
 
 pub fn parked(x: F64, y: F64) -> Vehicle {
   Vehicle { at: point(x, y), height: 2.2, speed: 0.0, is_engine_on: false }
