@@ -2,22 +2,22 @@
 // tests/, since they reach into a scene for one adult's loss and nerves, or to keep its circle.
 
 import math { tau }
-import ./src/fixtures { bandback, cell_for }
+import ./src/fixtures { bandback, cell_for, laid_out }
 import ./src/level { tick_seconds }
 import ./src/nerves { Nerves }
 import ./src/space { point, unit }
 import ./tests/support/checks { checked_tick }
 import ./tests/support/rough { block_and_leave }
 import ./tests/support/runs { ticks_in }
-import ./tests/support/scenes { idling, speeding, total_lost }
+import ./tests/support/scenes { idling, scene_on, speeding, total_lost }
 
 // In seconds. The library measures the way by the map's cells.
 const slack = 3.0
 
 // The water is all that's east of x = 200, so ground that's gained shows in a pose's x.
 fn river_herd(edit rng: Rng) -> Scene {
-  cells = List.filled_by(60 * 100, index => cell_for(if index % 60 >= 50 { '~' } else { '.' }))
-  var scene = Scene.new(60, 100, 4.0, cells, rng.below(1000))
+  land = laid_out(60, 100, 4.0, at => cell_for(if at.x > 200.0 { '~' } else { '.' }))
+  var scene = scene_on(land, rng.below(1000))
   watch_time = [12.0, 25.0, 40.0, 120.0][rng.below(4)]
   species = scene.add_species(Temperament { ..bandback, watch_time, drink_time: 45.0 })
   adults = u16(rng.between(2, 6))

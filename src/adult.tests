@@ -1,5 +1,5 @@
 import random
-import ./fixtures { drawn, zebra }
+import ./fixtures { adult_at, drawn, zebra }
 import ./pose { poses_of }
 import ./route { Route }
 import ./space { point }
@@ -7,27 +7,12 @@ import ./way { Way }
 import /tests/support/checks { Trails }
 import /tests/support/rough { anywhere, pick, rough_terrain }
 
-// It has drunk, and is at its spot.
-fn adult_at(land: Terrain, at: Point, edit rng: Rng) -> Adult {
-  species = Species.new(zebra)
-  Adult {
-    herd: 0,
-    origin: 0,
-    species_id: 0,
-    species,
-    family: new_family(land, species, at, 0, edit rng),
-    thirst: 0,
-    spot: at,
-    graze_time: 1m,
-  }
-}
-
 // Returns whether a thirsty adult drinks and gets home again, while its neighbours keep crowding it
 // the same way.
 fn makes_its_trip(land: Terrain, bank: Bank, home: Point, nudge: Point) -> Bool {
   var rng = random.new(1)
   pasture = Pasture.new(land, home, 1)
-  var adult = Adult { ..adult_at(land, home, edit rng), wants_water: true }
+  var adult = Adult { ..adult_at(land, zebra, home, edit rng), wants_water: true }
   for _ in 0..10m / tick {
     adult.place = adult.place_to_drink(land, bank, [])
     adult.act(Surroundings { land, bank, pasture, is_herd_after_water: false, nudge }, edit rng)
@@ -64,7 +49,7 @@ test "an adult that has lost its way to a place doesn't take that for another's"
   bank = Bank.new(land)
   var rng = random.new(1)
   adults = [point(0.2, 0.6), point(1.4, 0.6)].map(at => Adult {
-    ..adult_at(land, point(1.0, 1.5), edit rng),
+    ..adult_at(land, zebra, point(1.0, 1.5), edit rng),
     wants_water: true,
     place: Place { at, facing: point(0.0, -1.0) },
   })
@@ -88,7 +73,7 @@ fn check_wait(seed: Int) {
     circle = Circle { centre, radius: distance(centre, at) - rng.float() * 3.0 }
     way = Way.find(land, circle, at, [at]) else continue
     var adult = Adult {
-      ..adult_at(land, at, edit rng),
+      ..adult_at(land, zebra, at, edit rng),
       spot: home,
       diversion: Diversion { way, is_to_water: true, began: 0s },
     }

@@ -1,8 +1,7 @@
 import random
-import ./adult { Activity, new_family }
-import ./fixtures { bandback, drawn }
+import ./adult { Activity }
+import ./fixtures { adult_at, bandback, drawn }
 import ./space { point }
-import ./species { Species }
 
 // A strip of 300 m, with a rock from 200 m to 220 m.
 fn strip() -> Terrain { drawn(20.0, ["..........#...."]) }
@@ -16,21 +15,9 @@ fn seen_at(x: F64, noticed_at: Duration = 1s, is_engine_on: Bool = false) -> Bel
 
 const missed = Belief { vehicle: none, noticed_at: 1s }
 
-fn adult_at(x: F64, belief: Belief?, activity: Activity = :alert) -> Adult {
-  (species, spot) = (Species.new(bandback), point(x, 10.0))
+fn believer_at(x: F64, belief: Belief?, activity: Activity = :alert) -> Adult {
   var rng = random.new(1)
-  Adult {
-    herd: 0,
-    origin: 0,
-    species_id: 0,
-    species,
-    family: new_family(strip(), species, spot, 0, edit rng),
-    activity,
-    thirst: 0,
-    belief,
-    spot,
-    graze_time: 0s,
-  }
+  Adult { ..adult_at(strip(), bandback, point(x, 10.0), edit rng), activity, belief }
 }
 
 fn believed(adults: [Adult], now: Duration = 1m) -> Belief? {
@@ -38,27 +25,27 @@ fn believed(adults: [Adult], now: Duration = 1m) -> Belief? {
 }
 
 test "a herd that has never noticed the vehicle believes nothing" {
-  expect believed([adult_at(10.0, none)]) is none
+  expect believed([believer_at(10.0, none)]) is none
 }
 
 test "it's missed once the place is in view, and it isn't noticed" {
-  expect believed([adult_at(10.0, seen_at(150.0))], 1s) == some(seen_at(150.0))
-  expect believed([adult_at(10.0, seen_at(150.0))]) == some(missed)
+  expect believed([believer_at(10.0, seen_at(150.0))], 1s) == some(seen_at(150.0))
+  expect believed([believer_at(10.0, seen_at(150.0))]) == some(missed)
 }
 
 test "it isn't missed by one that has its head down, or is behind a rock" {
-  adult = each(adult_at(10.0, seen_at(150.0), :drinking), adult_at(225.0, seen_at(150.0)))
+  adult = each(believer_at(10.0, seen_at(150.0), :drinking), believer_at(225.0, seen_at(150.0)))
   expect believed([adult]) == some(seen_at(150.0))
 }
 
 test "an engine is missed within earshot" {
   idling = seen_at(150.0, is_engine_on: true)
-  expect believed([adult_at(225.0, idling)]) == some(missed)
-  expect believed([adult_at(235.0, idling)]) == some(idling)
+  expect believed([believer_at(225.0, idling)]) == some(missed)
+  expect believed([believer_at(235.0, idling)]) == some(idling)
 }
 
 test "a herd mate can miss it, though it never noticed it" {
-  expect believed([adult_at(225.0, seen_at(150.0)), adult_at(195.0, none)]) == some(missed)
+  expect believed([believer_at(225.0, seen_at(150.0)), believer_at(195.0, none)]) == some(missed)
 }
 
 test "the latest news counts, whoever has it" {
@@ -68,7 +55,7 @@ test "the latest news counts, whoever has it" {
     (missed, seen_at(150.0, 2s)),
   )
 
-  adults = [adult_at(225.0, older), adult_at(230.0, newer)]
+  adults = [believer_at(225.0, older), believer_at(230.0, newer)]
   expect believed(adults) == some(newer) and believed(adults.reversed()) == some(newer)
 }
 

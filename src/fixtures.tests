@@ -1,10 +1,31 @@
-import ./species { Temperament }
+// Terrain, species and animals for any test.
+
+import random { Rng }
+import ./adult { Adult, new_family }
+import ./space { Point, point }
+import ./species { Species, Temperament }
 import ./terrain { Cell, Terrain }
 
 // Builds a terrain from a drawing, whose first line is row 0.
 pub fn drawn(cell_size: F64, lines: [Str]) -> Terrain {
   cells = lines.flat_map(line => line.bytes.map(cell_for))
   Terrain.new(u16(lines[0].size), u16(lines.size), cell_size, cells)
+}
+
+// Builds a terrain whose cells go by where their centres are.
+pub fn laid_out(columns: Int, rows: Int, cell_size: F64, cell_at: fn(Point) -> Cell) -> Terrain {
+  cells = List.filled_by(columns * rows, index => {
+    cell_at(point(F64(index % columns) + 0.5, F64(index / columns) + 0.5) * cell_size)
+  })
+
+  Terrain.new(u16(columns), u16(rows), cell_size, cells)
+}
+
+// Builds a flat, open square with some water.
+pub fn open_square(cells_on_a_side: Int, cell_size: F64, is_water: fn(Point) -> Bool) -> Terrain {
+  laid_out(cells_on_a_side, cells_on_a_side, cell_size, at => {
+    Cell { surface: if is_water(at) { :water } else { :open } }
+  })
 }
 
 pub fn cell_for(symbol: u8) -> Cell {
@@ -14,6 +35,22 @@ pub fn cell_for(symbol: u8) -> Cell {
     '"' => Cell { cover: 1.0 }
     '^' => Cell { elevation: 3.0 }
     else => Cell {}
+  }
+}
+
+// Returns an adult that has drunk, and is at its spot. It draws one number, for its heading, and
+// tests with fixed seeds depend on that.
+pub fn adult_at(land: Terrain, temperament: Temperament, at: Point, edit rng: Rng) -> Adult {
+  species = Species.new(temperament)
+  Adult {
+    herd: 0,
+    origin: 0,
+    species_id: 0,
+    species,
+    family: new_family(land, species, at, 0, edit rng),
+    thirst: 0,
+    spot: at,
+    graze_time: 1m,
   }
 }
 

@@ -1,7 +1,7 @@
 import math { tau }
 import random
-import ./adult { Surroundings, new_family }
-import ./fixtures { cell_for, zebra }
+import ./adult { Surroundings }
+import ./fixtures { adult_at, open_square, zebra }
 import ./herd { herds_of }
 import ./level { full }
 import ./regroup { rejoin_met, split_scattered }
@@ -10,25 +10,17 @@ import ./space { point, unit }
 import ./species { Species, Temperament }
 
 // A square of 200 m, with water along its west and east sides.
-fn between_rivers() -> Terrain {
-  cells = List.filled_by(50 * 50, index => cell_for(if index % 50 is 0 | 49 { '~' } else { '.' }))
-  Terrain.new(50, 50, 4.0, cells)
-}
+fn between_rivers() -> Terrain { open_square(50, 4.0, at => at.x < 4.0 or at.x > 196.0) }
 
 fn thirsty_at(x: F64, herd: Int = 0, y: F64 = 100.5) -> Adult {
-  (species, spot) = (Species.new(Temperament { ..zebra, flight_distance: 5.0 }), point(x, y))
+  temperament = Temperament { ..zebra, flight_distance: 5.0 }
   var rng = random.new(1)
-  family = new_family(between_rivers(), species, spot, 0, edit rng)
   Adult {
+    ..adult_at(between_rivers(), temperament, point(x, y), edit rng),
     herd,
-    origin: 0,
-    species_id: 0,
-    species,
-    family,
     thirst: full,
     wants_water: true,
     spot: point(100.0, 10.0),
-    graze_time: 0s,
   }
 }
 
@@ -164,8 +156,7 @@ test "only one that's drinking keeps its place, until it's interrupted" {
 }
 
 test "if a herd mate has no way to the bank, the herd has no circle, and keeps its places" {
-  cells = List.filled_by(50 * 50, index => cell_for(if index % 50 == 25 { '~' } else { '.' }))
-  land = Terrain.new(50, 50, 4.0, cells)
+  land = open_square(50, 4.0, at => 100.0 < at.x < 104.0)
   (bank, pasture) = (Bank.new(land), Pasture.new(land, point(50.0, 10.0), 2))
   var adults = [thirsty_at(90.0).having_seen(50.0, 1s), thirsty_at(110.0)]
   for edit adult in adults { adult.place = adult.place_to_drink(land, bank, []) }
@@ -189,8 +180,7 @@ fn best_way_out(land: Terrain, circle: Circle, from: Point) -> (Point, F64) {
 // side. Returns whether they walked out.
 fn check_walks_out(seed: Int) -> Bool {
   var rng = random.new(seed)
-  cells = List.filled_by(50 * 50, index => cell_for(if index % 50 == 0 { '~' } else { '.' }))
-  land = Terrain.new(50, 50, 4.0, cells)
+  land = open_square(50, 4.0, at => at.x < 4.0)
   (bank, pasture) = (Bank.new(land), Pasture.new(land, point(100.0, 10.0), 2))
   centre = point(143.0, 143.0) + point(rng.float(), rng.float()) * 6.0
   circle = Circle { centre, radius: 60.0 }

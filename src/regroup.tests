@@ -1,20 +1,14 @@
 import random
-import ./adult { new_family }
-import ./fixtures { drawn, zebra }
+import ./fixtures { adult_at, drawn, zebra }
 import ./level { full }
 import ./nerves { Cue }
 import ./space { point }
-import ./species { Species }
 
 // Returns adults that were added as one herd, each at an x and now in a herd.
 fn in_a_row(places: [(F64, Int)]) -> List<Adult> {
-  (land, species) = (drawn(100.0, ["..."]), Species.new(zebra))
+  land = drawn(100.0, ["..."])
   var rng = random.new(1)
-  places.map(((x, herd)) => {
-    spot = point(x, 50.0)
-    family = new_family(land, species, spot, 0, edit rng)
-    Adult { herd, origin: 0, species_id: 0, species, family, thirst: 0, spot, graze_time: 0s }
-  })
+  places.map(((x, herd)) => Adult { ..adult_at(land, zebra, point(x, 50.0), edit rng), herd })
 }
 
 test "a herd splits at each gap of over 40 m, and its largest part keeps the id" {

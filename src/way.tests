@@ -1,6 +1,6 @@
 import random
 import ./family { toward }
-import ./fixtures { cell_for }
+import ./fixtures { cell_for, laid_out }
 import ./space { point }
 import /tests/support/rough { anywhere, pick, rough_terrain }
 
@@ -9,11 +9,7 @@ const east = point(190.0, 100.0)
 
 // A square of 200 m.
 fn ground(symbol_at: fn(Point) -> u8) -> Terrain {
-  cells = List.filled_by(50 * 50, index => {
-    cell_for(symbol_at(point(F64(index % 50) + 0.5, F64(index / 50) + 0.5) * 4.0))
-  })
-
-  Terrain.new(50, 50, 4.0, cells)
+  laid_out(50, 50, 4.0, at => cell_for(symbol_at(at)))
 }
 
 // Returns each step from a point to the end, or as far as there's a way.

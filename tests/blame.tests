@@ -4,14 +4,14 @@
 
 import math { tau }
 import random { Rng }
-import /src/fixtures { bandback, cell_for }
+import /src/fixtures { bandback, open_square }
 import /src/level { tick_seconds }
 import /src/senses { Vehicle }
 import /src/space { Point, distance, point, unit }
 import /src/species { Temperament }
 import /waterhole { NewHerd, Scene }
 import ./support/runs { ticks_in, time_until }
-import ./support/scenes { idling, total_lost }
+import ./support/scenes { idling, scene_on, total_lost }
 
 // The map and the pool in its middle are squares. These are in metres.
 const side = 240.0
@@ -28,12 +28,7 @@ fn to_pool(at: Point) -> F64 {
 
 // It drinks in a moment, so a trip is just the way there, and it's soon thirsty again.
 fn lone_animal(edit rng: Rng, walk_speed: F64) -> Scene {
-  cells = List.filled_by(60 * 60, index => {
-    at = point(F64(index % 60) + 0.5, F64(index / 60) + 0.5) * cell_size
-    cell_for(if to_pool(at) == 0.0 { '~' } else { '.' })
-  })
-
-  var scene = Scene.new(60, 60, cell_size, cells, rng.below(1000))
+  var scene = scene_on(open_square(60, cell_size, at => to_pool(at) == 0.0), rng.below(1000))
   species = scene.add_species(Temperament {
     ..bandback,
     walk_speed,

@@ -2,17 +2,16 @@
 
 import math { tau }
 import random
-import /src/fixtures { bandback, cell_for, towerneck }
+import /src/fixtures { bandback, drawn, open_square, towerneck }
 import /src/level { tick_seconds }
 import /src/photo { Camera }
 import /src/pose { Pose }
 import /src/space { Point, Viewpoint, distance, point, unit }
 import /src/species { Temperament }
-import /src/terrain { Terrain }
 import /waterhole { NewHerd, Scene }
 import ./support/rough { pick }
 import ./support/runs { ticks_in, time_until }
-import ./support/scenes { river, thirsty_herd, total_lost, with_herd }
+import ./support/scenes { river, scene_on, thirsty_herd, total_lost, with_herd }
 
 fn mother_at_river(temperament: Temperament, calves: u16) -> Scene {
   var scene = river()
@@ -74,7 +73,7 @@ test "a picture of a calf at the water is scored as drinking" {
 test "a calf that can't reach any free edge stays by its mother" {
   // There's room for two calves at the end of the gully. The other pool is behind a rock.
   rows = ["......##", "......##", ".......~", "......##", ".......~"]
-  var scene = Scene.new(8, 5, 1.0, rows.flat_map(row => row.bytes.map(cell_for)), 1)
+  var scene = scene_on(drawn(1.0, rows))
   species = scene.add_species(bandback)
   _ = scene.add_herd(NewHerd { species, home: point(1.0, 1.0), adults: 1, calves: 3, thirst: 0.8 })
   expect time_until(edit scene, poses => poses[0].activity == :drinking) is not none
@@ -89,12 +88,8 @@ fn check_open_bank(seed: Int) {
   var rng = random.new(seed)
   (cell_size, side) = pick(edit rng, [(0.3, 80), (1.0, 40), (1.9, 20), (4.0, 12), (40.0, 4)])
   (middle, inland) = (point(0.5, 0.5) * F64(side) * cell_size, unit(rng.float() * tau))
-  cells = List.filled_by(side * side, index => {
-    at = point(F64(index % side) + 0.5, F64(index / side) + 0.5) * cell_size
-    cell_for(if (at - middle).dot(inland) < 0.0 { '~' } else { '.' })
-  })
-
-  var scene = Scene.new(u16(side), u16(side), cell_size, cells, seed)
+  land = open_square(side, cell_size, at => (at - middle).dot(inland) < 0.0)
+  var scene = scene_on(land, seed)
   walk_speed = pick(edit rng, [0.3, 1.4, 8.0])
   species = scene.add_species(Temperament {
     ..bandback,
@@ -114,8 +109,10 @@ fn check_open_bank(seed: Int) {
     thirst: 0.8,
   })
 
-  land = Terrain.new(u16(side), u16(side), cell_size, cells)
-  _ = check_drink(edit scene, at => land.index(at) is some(cell) and cells[cell].surface == :water)
+  _ = check_drink(
+    edit scene,
+    at => land.index(at) is some(cell) and land.cells[cell].surface == :water,
+  )
 }
 
 test "every calf of any herd drinks on a spot of its own, on any open bank" (seed: Int) {

@@ -2,7 +2,7 @@
 
 import math { tau }
 import random
-import /src/fixtures { bandback, cell_for }
+import /src/fixtures { bandback, open_square }
 import /src/level { tick_seconds }
 import /src/senses { Vehicle }
 import /src/space { distance, point, unit }
@@ -11,7 +11,7 @@ import /waterhole { NewHerd, Scene }
 import ./support/checks { checked_tick }
 import ./support/rough { pick }
 import ./support/runs { is_first_drinking, run_until, ticks_in }
-import ./support/scenes { circle_of, idling, plain, pool, total_lost, with_bandbacks }
+import ./support/scenes { circle_of, idling, plain, pool, scene_on, total_lost, with_bandbacks }
 
 test "the extra walk is counted as it's walked" {
   var scene = with_bandbacks(plain(), 100.0)
@@ -77,12 +77,8 @@ fn check_delay(seed: Int, waits: Bool = true) -> Bool {
   pools = [point(100.0, 100.0), point(100.0, 100.0) + unit(rng.float() * tau) * 60.0]
   side = pick(edit rng, [50, 50, 20, 9])
   cell_size = 200.0 / F64(side)
-  cells = List.filled_by(side * side, index => {
-    at = point(F64(index % side) + 0.5, F64(index / side) + 0.5) * cell_size
-    cell_for(if pools.any(middle => distance(at, middle) < 12.0) { '~' } else { '.' })
-  })
-
-  var scene = Scene.new(u16(side), u16(side), cell_size, cells, seed)
+  land = open_square(side, cell_size, at => pools.any(middle => distance(at, middle) < 12.0))
+  var scene = scene_on(land, seed)
   species = scene.add_species(Temperament {
     ..bandback,
     walk_speed: pick(edit rng, [1.4, 3.0]),

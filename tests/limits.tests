@@ -1,6 +1,6 @@
 // Keeps the cases for the limits in NOTES.md. README.md quotes their figures.
 
-import /src/fixtures { bandback, cell_for }
+import /src/fixtures { bandback, drawn }
 import /src/level { tick_seconds }
 import /src/senses { Vehicle }
 import /src/space { point }
@@ -8,7 +8,7 @@ import /src/species { Temperament }
 import /waterhole { NewHerd, Scene }
 import ./short_way_charge { head_off }
 import ./support/runs { ticks_in }
-import ./support/scenes { herd_ids, home, idling, plain, total_lost }
+import ./support/scenes { herd_ids, home, idling, plain, river, scene_on, total_lost }
 
 fn bandbacks(take scene: Scene, adults: u16, watch_time: F64 = bandback.watch_time) -> Scene {
   species = scene.add_species(Temperament { ..bandback, watch_time })
@@ -56,7 +56,7 @@ test "with two-minute watches, a pair can drink on time and still be charged" {
 
 test "on wide cells, a walk back that goes another way round the rocks can be overcharged" {
   rows = ["..#...##", "##..#...", "#....#..", "##.#.~#.", "......##"]
-  var alone = Scene.new(8, 5, 40.0, rows.flat_map(row => row.bytes.map(cell_for)), 1)
+  var alone = scene_on(drawn(40.0, rows))
   species = alone.add_species(bandback)
   _ = alone.add_herd(NewHerd {
     species,
@@ -78,8 +78,7 @@ test "on wide cells, starting round can be a short cut, and the wait is still ch
 }
 
 test "a herd that straddles two very wide cells parts on its way to the water" {
-  cells = List.filled_by(6 * 6, index => cell_for(if index % 6 >= 4 { '~' } else { '.' }))
-  var scene = bandbacks(Scene.new(6, 6, 100.0, cells, 1), 6)
+  var scene = bandbacks(river(6), 6)
   scene.advance(45.0)
   expect herd_ids(scene.poses()) == [0, 1] and scene.poses().all(pose => pose.activity == :walking)
 }

@@ -3,7 +3,7 @@ import /src/space { point }
 import /src/species { Temperament }
 import /waterhole { NewHerd, Scene }
 import ./support/runs { have_drunk, time_until }
-import ./support/scenes { herd_ids, plain, thirsty_herd, with_herd }
+import ./support/scenes { herd_ids, plain, river, thirsty_herd, with_herd }
 
 test "the adults take turns as lookout, and calves never do" {
   var scene = with_herd(plain(), NewHerd { ..thirsty_herd, adults: 3, calves: 1, thirst: 0.0 })
@@ -37,8 +37,7 @@ test "a lone mother has no lookout, and still drinks" {
 }
 
 test "a herd that's left alone on wide cells doesn't leave its lookout behind" {
-  cells = List.filled_by(6 * 6, index => cell_for(if index % 6 >= 4 { '~' } else { '.' }))
-  var scene = Scene.new(6, 6, 100.0, cells, 1)
+  var scene = river(6)
   _ = scene.add_species(Temperament { ..zebra, watch_time: 60.0 })
   _ = scene.add_herd(NewHerd { ..thirsty_herd, home: point(250.0, 350.0) })
   time = time_until(edit scene, poses => {

@@ -5,12 +5,11 @@ import /src/fixtures { bandback, dartbuck, drawn, towerneck }
 import /src/level { tick_seconds }
 import /src/space { distance, point }
 import /src/species { Temperament }
-import /waterhole { Scene }
 import ./support/checks { Trails, checked_tick, is_at_bay }
 import ./support/rough { anywhere, pick, rough_terrain }
 import ./support/runs { ticks_in }
 import ./support/savanna { demo, savanna, with_animals }
-import ./support/scenes { idling, parked }
+import ./support/scenes { idling, parked, scene_on }
 
 test "an animal that's driven from its drink gets away along the bank" {
   var scene = with_animals(savanna(), dartbuck, point(340.0, 180.0)), furthest = 0.0
@@ -62,7 +61,7 @@ test "one that has drunk doesn't walk on the spot at its circle's edge" {
 
 test "a small, slow animal isn't jostled off its spot as fast as it walks back" {
   slow = Temperament { ..dartbuck, height: 0.1, walk_speed: 0.25 }
-  var scene = Scene.new(3, 3, 1.0, drawn(1.0, ["~..", "...", "..."]).cells, 1)
+  var scene = scene_on(drawn(1.0, ["~..", "...", "..."]))
   scene = with_animals(scene, slow, point(1.5, 1.5), 8, thirst: 0.0)
   scene = with_animals(scene, towerneck, point(1.5, 1.5), 4, thirst: 0.0)
   var trails = Trails.new([slow.walk_speed, towerneck.walk_speed])
@@ -76,7 +75,7 @@ test "a small, slow animal isn't jostled off its spot as fast as it walks back" 
 fn check_mixed_herds(seed: Int) {
   var rng = random.new(seed)
   land = rough_terrain(edit rng)
-  var scene = Scene.new(land.columns, land.rows, land.cell_size, land.cells, 1)
+  var scene = scene_on(land)
   home = anywhere(edit rng, land)
   walk_speeds = List.filled_by(2, _ => pick(edit rng, [0.1, 0.3, 1.4, 8.0]))
   for walk_speed in walk_speeds {

@@ -12,6 +12,7 @@ import ./support/checks { Trails, check_bodies, is_at_bay }
 import ./support/models { can_plainly_get_away }
 import ./support/rough { anywhere, pick, rough_terrain }
 import ./support/runs { ticks_in }
+import ./support/scenes { scene_on }
 
 // They hear the vehicle wherever it is, and either run from it or walk away.
 fn herd_to_drive_off(edit rng: Rng, land: Terrain, vehicle: Point) -> (Scene, Temperament)? {
@@ -26,7 +27,7 @@ fn herd_to_drive_off(edit rng: Rng, land: Terrain, vehicle: Point) -> (Scene, Te
     flight_distance: distance(home, vehicle) * pick(edit rng, [0.8, 1.2, 100.0]),
   }
 
-  var scene = Scene.new(land.columns, land.rows, land.cell_size, land.cells, 1)
+  var scene = scene_on(land)
   herd = NewHerd {
     species: scene.add_species(temperament),
     home,

@@ -3,24 +3,20 @@
 
 import math { tau }
 import random { Rng }
-import /src/fixtures { bandback, cell_for }
+import /src/fixtures { bandback, open_square }
 import /src/senses { Vehicle }
 import /src/space { distance, point, unit }
 import /src/species { Temperament }
 import /waterhole { NewHerd, Scene }
 import ./support/runs { is_first_drinking, time_until }
-import ./support/scenes { circle_of, idling, total_lost }
+import ./support/scenes { circle_of, idling, scene_on, total_lost }
 
 // It's 200 m square, with two pools, and has a lone adult.
 fn open_ground(edit rng: Rng, side: Int, walk_speed: F64) -> Scene {
   cell_size = 200.0 / F64(side)
   pools = [point(100.0, 100.0), point(100.0, 100.0) + unit(rng.float() * tau) * 60.0]
-  cells = List.filled_by(side * side, index => {
-    at = point(F64(index % side) + 0.5, F64(index / side) + 0.5) * cell_size
-    cell_for(if pools.any(middle => distance(at, middle) < 12.0) { '~' } else { '.' })
-  })
-
-  var scene = Scene.new(u16(side), u16(side), cell_size, cells, 1)
+  land = open_square(side, cell_size, at => pools.any(middle => distance(at, middle) < 12.0))
+  var scene = scene_on(land)
   flight_distance = F64(rng.between(3, 14))
   species =
     scene.add_species(Temperament { ..bandback, walk_speed, flight_distance, calm_time: 10.0 })

@@ -2,7 +2,7 @@
 
 import math { tau }
 import random { Rng }
-import /src/fixtures { bandback, cell_for }
+import /src/fixtures { bandback, open_square }
 import /src/level { tick_seconds }
 import /src/senses { Vehicle }
 import /src/space { Point, distance, point, unit }
@@ -11,7 +11,7 @@ import /src/terrain { Terrain }
 import /waterhole { NewHerd, Scene }
 import ./support/rough { pick }
 import ./support/runs { ticks_in, time_until }
-import ./support/scenes { idling, river, thirsty_herd, total_lost, with_herd }
+import ./support/scenes { idling, river, scene_on, thirsty_herd, total_lost, with_herd }
 
 // The vehicle drives toward greater y.
 data Drive { from: Duration, until: Duration, start: Point, speed: F64 = 10.0 }
@@ -116,18 +116,13 @@ fn open_ground(edit rng: Rng) -> Terrain {
   ]
 
   pools = pick(edit rng, layouts)
-  cells = List.filled_by(side * side, index => {
-    at = point(F64(index % side) + 0.5, F64(index / side) + 0.5) * cell_size
-    cell_for(if pools.any(((centre, radius)) => distance(at, centre) < radius) { '~' } else { '.' })
-  })
-
-  Terrain.new(u16(side), u16(side), cell_size, cells)
+  open_square(side, cell_size, at => pools.any(((centre, radius)) => distance(at, centre) < radius))
 }
 
 test "a lone adult that's driven from its drink is charged until it drinks again" (seed: Int) {
   var rng = random.new(seed)
   land = open_ground(edit rng)
-  var scene = Scene.new(land.columns, land.rows, land.cell_size, land.cells, seed)
+  var scene = scene_on(land, seed)
   species = scene.add_species(Temperament {
     ..bandback,
     walk_speed: pick(edit rng, [0.4, 1.4, 5.0]),
@@ -160,7 +155,7 @@ test "a lone adult that's driven from its drink is charged until it drinks again
 fn check_drink_elsewhere(seed: Int, does_vehicle_stay: Bool) -> Bool {
   var rng = random.new(seed)
   land = open_ground(edit rng)
-  var scene = Scene.new(land.columns, land.rows, land.cell_size, land.cells, seed)
+  var scene = scene_on(land, seed)
   walk_speed = pick(edit rng, [0.4, 1.4, 5.0])
   species = scene.add_species(Temperament { ..bandback, walk_speed, flight_distance: 8.0 })
   scene.set_patience(species, 10.0)

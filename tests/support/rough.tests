@@ -10,6 +10,7 @@ import /src/terrain { Terrain }
 import /waterhole { NewHerd, Scene }
 import ./checks { check_bodies, checked_tick }
 import ./runs { ticks_in }
+import ./scenes { scene_on }
 
 pub fn pick<T: Copy>(edit rng: Rng, choices: [T]) -> T { choices[rng.below(choices.size)] }
 
@@ -49,7 +50,7 @@ pub fn rough_scene(
   land: Terrain,
   flight_distances: [F64] = [0.0, 10.0, 200.0],
 ) -> (Scene, List<Temperament>) {
-  var scene = Scene.new(land.columns, land.rows, land.cell_size, land.cells, rng.below(1000))
+  var scene = scene_on(land, rng.below(1000))
   var temperaments = List<Temperament>()
   for _ in 0..3 {
     temperament = odd_temperament(edit rng, flight_distances)

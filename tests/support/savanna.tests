@@ -1,11 +1,11 @@
 // The demo's terrain and herds, as in hosts/c/savanna.c.
 
-import /src/fixtures { bandback, dartbuck, towerneck }
+import /src/fixtures { bandback, dartbuck, laid_out, towerneck }
 import /src/space { Point, distance, point }
 import /src/species { Temperament }
-import /src/terrain { Cell, Terrain }
+import /src/terrain { Cell }
 import /waterhole { NewHerd, Scene }
-import ./scenes { with_herd }
+import ./scenes { scene_on, with_herd }
 
 fn is_in_oval(at: Point, x: F64, y: F64, half_width: F64, half_height: F64) -> Bool {
   point((at.x - x) / half_width, (at.y - y) / half_height).length() < 1.0
@@ -24,15 +24,7 @@ fn savanna_cell(at: Point) -> Cell {
   }
 }
 
-pub fn savanna_terrain() -> Terrain {
-  cells = List.filled_by(150 * 100, index => {
-    savanna_cell(point(F64(index % 150) + 0.5, F64(index / 150) + 0.5) * 4.0)
-  })
-
-  Terrain.new(150, 100, 4.0, cells)
-}
-
-pub fn savanna() -> Scene { Scene.new(150, 100, 4.0, savanna_terrain().cells, 7) }
+pub fn savanna() -> Scene { scene_on(laid_out(150, 100, 4.0, savanna_cell), 7) }
 
 // Adds a herd of a new species.
 pub fn with_animals(

@@ -2,23 +2,28 @@
 
 import math
 import /src/circle { Circle }
-import /src/fixtures { bandback, cell_for, zebra }
+import /src/fixtures { bandback, cell_for, laid_out, open_square, zebra }
 import /src/pose { Pose }
 import /src/senses { Vehicle }
 import /src/space { Point, distance, point }
+import /src/terrain { Terrain }
 import /waterhole { NewHerd, Scene }
 
 pub const pool = point(400.0, 300.0)
 pub const home = point(250.0, 300.0)
 
+// Returns a scene with no species.
+pub fn scene_on(land: Terrain, seed: Int = 1) -> Scene {
+  Scene.new(land.columns, land.rows, land.cell_size, land.cells, seed)
+}
+
 // A plain of 600 m by 600 m, with a pool that's 40 m across. `symbol_at` gives the rest.
 pub fn plain_with(seed: Int, symbol_at: fn(Point) -> u8) -> Scene {
-  cells = List.filled_by(150 * 150, index => {
-    at = point(F64(index % 150) + 0.5, F64(index / 150) + 0.5) * 4.0
+  land = laid_out(150, 150, 4.0, at => {
     cell_for(if distance(at, pool) < 20.0 { '~' } else { symbol_at(at) })
   })
 
-  var scene = Scene.new(150, 150, 4.0, cells, seed)
+  var scene = scene_on(land, seed)
   _ = scene.add_species(zebra)
   scene
 }
@@ -26,24 +31,16 @@ pub fn plain_with(seed: Int, symbol_at: fn(Point) -> u8) -> Scene {
 pub fn plain() -> Scene { plain_with(1, _ => '.') }
 
 // The same plain, with water east of x = 400 in place of the pool, and no species.
-pub fn river(cells_on_a_side: u16 = 150) -> Scene {
-  side = Int(cells_on_a_side)
-  cells = List.filled_by(side * side, index => {
-    cell_for(if index % side >= side * 2 / 3 { '~' } else { '.' })
-  })
-
-  Scene.new(cells_on_a_side, cells_on_a_side, 600.0 / F64(side), cells, 1)
+pub fn river(cells_on_a_side: Int = 150) -> Scene {
+  scene_on(open_square(cells_on_a_side, 600.0 / F64(cells_on_a_side), at => at.x > 400.0))
 }
 
-pub fn two_pools() -> Scene {
-  cells = List.filled_by(150 * 150, index => {
-    at = point(F64(index % 150) + 0.5, F64(index / 150) + 0.5) * 4.0
-    is_water = [point(300.0, 300.0), point(150.0, 480.0)].any(it => distance(at, it) < 20.0)
-    cell_for(if is_water { '~' } else { '.' })
-  })
-
-  Scene.new(150, 150, 4.0, cells, 1)
+// The same plain, with its pools at some points, and no species.
+pub fn pools_at(middles: [Point]) -> Scene {
+  scene_on(open_square(150, 4.0, at => middles.any(middle => distance(at, middle) < 20.0)))
 }
+
+pub fn two_pools() -> Scene { pools_at([point(300.0, 300.0), point(150.0, 480.0)]) }
 
 pub const thirsty_herd = NewHerd { species: 0, home, adults: 6, calves: 2, thirst: 0.8 }
 
