@@ -9,7 +9,7 @@ import ./src/space { point, unit }
 import ./tests/support/checks { checked_tick }
 import ./tests/support/rough { block_and_leave }
 import ./tests/support/runs { ticks_in }
-import ./tests/support/scenes { idling, scene_on, speeding, total_lost }
+import ./tests/support/scenes { idling, scene_on, speeding, total_lost, with_animals }
 
 // In seconds. The library measures the way by the map's cells.
 const slack = 3.0
@@ -17,12 +17,10 @@ const slack = 3.0
 // The water is all that's east of x = 200, so ground that's gained shows in a pose's x.
 fn river_herd(edit rng: Rng) -> Scene {
   land = laid_out(60, 100, 4.0, at => cell_for(if at.x > 200.0 { '~' } else { '.' }))
-  var scene = scene_on(land, rng.below(1000))
+  scene = scene_on(land, rng.below(1000))
   watch_time = [12.0, 25.0, 40.0, 120.0][rng.below(4)]
-  species = scene.add_species(Temperament { ..bandback, watch_time, drink_time: 45.0 })
-  adults = u16(rng.between(2, 6))
-  _ = scene.add_herd(NewHerd { species, home: point(140.0, 200.0), adults, calves: 0, thirst: 0.8 })
-  scene
+  temperament = Temperament { ..bandback, watch_time, drink_time: 45.0 }
+  with_animals(scene, temperament, point(140.0, 200.0), u16(rng.between(2, 6)))
 }
 
 // How much of a trip has been done, in seconds of walking and drinking. Once it's over, each tick
@@ -128,8 +126,7 @@ const trotters_slack = 1.0
 
 // Returns a scene whose one adult has just set out.
 fn with_trotter(take scene: Scene, home: Point) -> Scene {
-  species = scene.add_species(trotter)
-  _ = scene.add_herd(NewHerd { species, home, adults: 1, calves: 0, thirst: 1.0 })
+  scene = with_animals(scene, trotter, home, thirst: 1.0)
   scene.advance(tick_seconds)
   scene
 }

@@ -11,12 +11,10 @@ import /src/species { Temperament }
 import /waterhole { NewHerd, Scene }
 import ./support/rough { pick }
 import ./support/runs { ticks_in, time_until }
-import ./support/scenes { river, scene_on, thirsty_herd, total_lost, with_herd }
+import ./support/scenes { near_home, river, scene_on, total_lost, with_animals }
 
 fn mother_at_river(temperament: Temperament, calves: u16) -> Scene {
-  var scene = river()
-  species = scene.add_species(temperament)
-  with_herd(scene, NewHerd { ..thirsty_herd, species, adults: 1, calves })
+  with_animals(river(), temperament, near_home, calves: calves)
 }
 
 fn is_in_river(at: Point) -> Bool { at.x >= 400.0 }
@@ -73,9 +71,7 @@ test "a picture of a calf at the water is scored as drinking" {
 test "a calf that can't reach any free edge stays by its mother" {
   // There's room for two calves at the end of the gully. The other pool is behind a rock.
   rows = ["......##", "......##", ".......~", "......##", ".......~"]
-  var scene = scene_on(drawn(1.0, rows))
-  species = scene.add_species(bandback)
-  _ = scene.add_herd(NewHerd { species, home: point(1.0, 1.0), adults: 1, calves: 3, thirst: 0.8 })
+  var scene = with_animals(scene_on(drawn(1.0, rows)), bandback, point(1.0, 1.0), calves: 3)
   expect time_until(edit scene, poses => poses[0].activity == :drinking) is not none
   scene.advance(5.0)
   poses = scene.poses()

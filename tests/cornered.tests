@@ -6,8 +6,8 @@ import /src/photo { Camera }
 import /src/space { Viewpoint, distance, point }
 import ./support/checks { is_at_bay }
 import ./support/runs { ticks_in }
-import ./support/savanna { demo, savanna, with_animals }
-import ./support/scenes { idling, plain }
+import ./support/savanna { demo, savanna }
+import ./support/scenes { idling, plain, with_animals }
 
 test "a step in the pool's edge doesn't corner an animal" {
   var scene = with_animals(savanna(), towerneck, point(250.0, 140.0)), furthest = 0.0

@@ -3,22 +3,22 @@ import /src/space { distance, point, unit }
 import /src/species { Temperament }
 import /waterhole { NewHerd }
 import ./support/runs { have_drunk, time_until }
-import ./support/scenes { home, plain, plain_with, pool, thirsty_herd, with_herd }
+import ./support/scenes { near_home, plain, plain_with, pool, thirsty_herd, with_herd }
 
 test "a thirsty herd walks to the water, drinks and goes home" {
   var scene = with_herd(plain())
   expect time_until(edit scene, have_drunk) is some(time) and 2m < time < 3m
   expect scene.poses().all(pose => pose.at.x > 360.0)
   scene.advance(180.0)
-  expect scene.poses().all(pose => distance(pose.at, home) < 20.0)
+  expect scene.poses().all(pose => distance(pose.at, near_home) < 20.0)
 }
 
 test "a herd grazes at home until it's thirsty" {
   var scene = with_herd(plain(), NewHerd { ..thirsty_herd, thirst: 0.55 })
   scene.advance(170.0)
-  expect scene.poses().all(pose => distance(pose.at, home) < 20.0)
+  expect scene.poses().all(pose => distance(pose.at, near_home) < 20.0)
   scene.advance(50.0)
-  expect scene.poses().all(pose => distance(pose.at, home) > 40.0)
+  expect scene.poses().all(pose => distance(pose.at, near_home) > 40.0)
 }
 
 test "a herd finds its way round a ridge, and back" {
@@ -28,7 +28,7 @@ test "a herd finds its way round a ridge, and back" {
 
   expect time_until(edit scene, have_drunk) is not none
   scene.advance(240.0)
-  expect scene.poses().all(pose => distance(pose.at, home) < 20.0)
+  expect scene.poses().all(pose => distance(pose.at, near_home) < 20.0)
 }
 
 test "calves are shared out among the adults, and come after their mothers" {

@@ -11,29 +11,22 @@ import /waterhole { NewHerd, Scene }
 import ./support/checks { checked_tick }
 import ./support/rough { pick }
 import ./support/runs { is_first_drinking, run_until, ticks_in }
-import ./support/scenes { circle_of, idling, plain, pool, scene_on, total_lost, with_bandbacks }
+import ./support/scenes {
+  circle_of, idling, impatient_herd, in_the_way, plain, pool, scene_on, total_lost, with_animals,
+}
 
 test "the extra walk is counted as it's walked" {
-  var scene = with_bandbacks(plain(), 100.0)
-  scene.advance(118.25, idling(250.0, 300.0))
+  var scene = impatient_herd()
+  scene.advance(118.25, in_the_way)
   expect total_lost(scene).is_near(118.25 - 69.7, 0.1)
-  scene.advance(60.0, idling(250.0, 300.0))
+  scene.advance(60.0, in_the_way)
   expect total_lost(scene).is_near(178.25 - 69.7, 0.1)
 }
 
 test "a slow walker is charged its delay too, though a metre is 4 s of that" {
-  var scene = plain()
-  species = scene.add_species(Temperament { ..bandback, walk_speed: 0.25, flight_distance: 3.0 })
-  scene.set_patience(species, 10.0)
+  slow = Temperament { ..bandback, walk_speed: 0.25, flight_distance: 3.0 }
   outward = unit(F64(each(1..8)) * 0.2)
-  _ = scene.add_herd(NewHerd {
-    species,
-    home: pool + outward * 90.0,
-    adults: 1,
-    calves: 0,
-    thirst: 0.8,
-  })
-
+  var scene = with_animals(plain(), slow, pool + outward * 90.0, patience: 10.0)
   scene.advance(20.0)
 
   var alone = copy scene
@@ -62,8 +55,8 @@ fn arrive(edit scene: Scene, vehicle: Vehicle?) -> F64 {
 }
 
 test "a herd that goes round is charged how much later it arrives" {
-  var scene = with_bandbacks(plain(), 100.0, 8), alone = with_bandbacks(plain(), 100.0, 8)
-  vehicle = Vehicle { ..idling(250.0, 300.0), is_engine_on: each(true, false) }
+  var scene = impatient_herd(8), alone = impatient_herd(8)
+  vehicle = Vehicle { ..in_the_way, is_engine_on: each(true, false) }
   delay = arrive(edit scene, vehicle) - arrive(edit alone, none)
   scene.advance(20.0, vehicle)
   expect circle_of(scene) is not none and (total_lost(scene) / 8.0).is_near(delay, 3.0)

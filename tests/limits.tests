@@ -5,15 +5,11 @@ import /src/level { tick_seconds }
 import /src/senses { Vehicle }
 import /src/space { point }
 import /src/species { Temperament }
-import /waterhole { NewHerd, Scene }
+import /waterhole { Scene }
 import ./short_way_charge { head_off }
 import ./support/runs { ticks_in }
-import ./support/scenes { herd_ids, home, idling, plain, river, scene_on, total_lost }
-
-fn bandbacks(take scene: Scene, adults: u16, watch_time: F64 = bandback.watch_time) -> Scene {
-  species = scene.add_species(Temperament { ..bandback, watch_time })
-  _ = scene.add_herd(NewHerd { species, home, adults, calves: 0, thirst: 0.8 })
-  scene
+import ./support/scenes {
+  herd_ids, idling, near_home, plain, river, scene_on, total_lost, with_animals,
 }
 
 // Returns when they finished drinking, on average. The vehicle is there from 120 s until 150 s.
@@ -45,27 +41,20 @@ fn delay_and_loss(scene: Scene, vehicle: Vehicle) -> (F64, F64) {
 }
 
 test "a lookout that stares while it's waiting its turn is charged for that" {
-  (delay, lost) = delay_and_loss(bandbacks(plain(), 2), idling(380.0, 360.0))
+  (delay, lost) =
+    delay_and_loss(with_animals(plain(), bandback, near_home, 2), idling(380.0, 360.0))
   expect delay.is_near(4.45, 0.1) and lost.is_near(17.475, 0.1)
 }
 
 test "with two-minute watches, a pair can drink on time and still be charged" {
-  (delay, lost) = delay_and_loss(bandbacks(plain(), 2, 120.0), idling(380.0, 360.0))
+  scene = with_animals(plain(), Temperament { ..bandback, watch_time: 120.0 }, near_home, 2)
+  (delay, lost) = delay_and_loss(scene, idling(380.0, 360.0))
   expect delay.is_near(0.0, 0.1) and lost.is_near(17.75, 0.1)
 }
 
 test "on wide cells, a walk back that goes another way round the rocks can be overcharged" {
   rows = ["..#...##", "##..#...", "#....#..", "##.#.~#.", "......##"]
-  var alone = scene_on(drawn(40.0, rows))
-  species = alone.add_species(bandback)
-  _ = alone.add_herd(NewHerd {
-    species,
-    home: point(304.0, 124.0),
-    adults: 1,
-    calves: 0,
-    thirst: 1.0,
-  })
-
+  var alone = with_animals(scene_on(drawn(40.0, rows)), bandback, point(304.0, 124.0), thirst: 1.0)
   var chased = copy alone
   chased.advance(2.0, idling(290.0, 114.0))
   delay = 2.0 + finish_drink(edit chased, none) - finish_drink(edit alone, none)
@@ -78,7 +67,7 @@ test "on wide cells, starting round can be a short cut, and the wait is still ch
 }
 
 test "a herd that straddles two very wide cells parts on its way to the water" {
-  var scene = bandbacks(river(6), 6)
+  var scene = with_animals(river(6), bandback, near_home, 6)
   scene.advance(45.0)
   expect herd_ids(scene.poses()) == [0, 1] and scene.poses().all(pose => pose.activity == :walking)
 }

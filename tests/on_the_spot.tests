@@ -8,8 +8,8 @@ import /src/species { Temperament }
 import ./support/checks { Trails, checked_tick, is_at_bay }
 import ./support/rough { anywhere, pick, rough_terrain }
 import ./support/runs { ticks_in }
-import ./support/savanna { demo, savanna, with_animals }
-import ./support/scenes { idling, parked, scene_on }
+import ./support/savanna { demo, savanna }
+import ./support/scenes { idling, parked, scene_on, with_animals }
 
 test "an animal that's driven from its drink gets away along the bank" {
   var scene = with_animals(savanna(), dartbuck, point(340.0, 180.0)), furthest = 0.0

@@ -6,18 +6,19 @@ import /src/level { tick_seconds }
 import /src/senses { Vehicle }
 import /src/space { point }
 import /src/species { Temperament }
-import /waterhole { NewHerd, Scene }
+import /waterhole { Scene }
 import ./support/runs { is_first_drinking, ticks_in, time_until }
-import ./support/scenes { circle_of, idling, parked, plain, speeding, with_bandbacks, with_herd }
+import ./support/scenes {
+  circle_of, far_home, idling, impatient_herd, in_the_way, parked, plain, speeding, with_animals,
+}
 
 // The plain comes with one species, so this is the first that a test adds.
 const bandbacks = 1
 
-const in_the_way = idling(250.0, 300.0)
 const wide = Circle { centre: in_the_way.at, radius: 120.0 }
 
 test "a circle comes once an adult has been held up for as long as its patience" {
-  var scene = with_bandbacks(plain(), 100.0)
+  var scene = impatient_herd()
   expect time_until(edit scene, poses => poses[0].activity == :alert, in_the_way) == some(69.7s)
   scene.advance(99.5 - 69.7, in_the_way)
   expect circle_of(scene) is none
@@ -26,7 +27,7 @@ test "a circle comes once an adult has been held up for as long as its patience"
 }
 
 test "the circle is smaller round a vehicle that's switched off" {
-  var scene = with_bandbacks(plain(), 100.0)
+  var scene = impatient_herd()
   scene.advance(127.6, parked(250.0, 300.0))
   expect circle_of(scene) is none
   scene.advance(0.4, parked(250.0, 300.0))
@@ -34,7 +35,7 @@ test "the circle is smaller round a vehicle that's switched off" {
 }
 
 test "the circle is where the vehicle was last noticed, and stays there" {
-  var scene = with_bandbacks(plain(), 100.0)
+  var scene = impatient_herd()
   scene.advance(99.0, in_the_way)
   scene.advance(1.0, parked(590.0, 590.0))
   expect circle_of(scene) == some(wide)
@@ -43,7 +44,7 @@ test "the circle is where the vehicle was last noticed, and stays there" {
 }
 
 test "the count starts again, and a new circle replaces the old one" {
-  var scene = with_bandbacks(plain(), 100.0)
+  var scene = impatient_herd()
   scene.advance(100.0, in_the_way)
   coasting = Vehicle { ..parked(240.0, 300.0), speed: 1.0 }
   scene.set_patience(bandbacks, 10.0)
@@ -54,7 +55,7 @@ test "the count starts again, and a new circle replaces the old one" {
 }
 
 test "time that it was held up for before it had a patience counts" {
-  var scene = with_bandbacks(plain(), 100.0, patience: none)
+  var scene = with_animals(plain(), bandback, far_home)
   scene.advance(110.0, in_the_way)
   expect circle_of(scene) is none
   scene.set_patience(bandbacks, 30.0)
@@ -63,7 +64,7 @@ test "time that it was held up for before it had a patience counts" {
 }
 
 test "a patience is from 10 to 3600 s, and a refusal changes nothing" {
-  var scene = with_bandbacks(plain(), 100.0)
+  var scene = impatient_herd()
   for seconds in [10.0, 3600.0, 30.0] { expect scene.set_patience(bandbacks, seconds) succeeds }
 
   var refused = copy scene
@@ -99,7 +100,7 @@ fn run_unchanged(
 }
 
 test "with no way round, it carries on as if it had no patience" {
-  var scene = with_bandbacks(plain(), 100.0, patience: none)
+  var scene = with_animals(plain(), bandback, far_home)
   run_unchanged(edit scene, (bandbacks, 30.0), 657s, seconds => if seconds < 600.0 {
     some(idling(355.0, 300.0))
   } else {
@@ -113,9 +114,8 @@ test "with no way round, it carries on as if it had no patience" {
 const follower = Temperament { ..bandback, sight_range: 40.0, hearing_range: 0.0, trust: 1.0 }
 
 fn with_follower(thirst: F64) -> Scene {
-  var scene = with_bandbacks(plain(), 100.0, patience: none)
-  species = scene.add_species(follower)
-  with_herd(scene, NewHerd { species, home: point(140.0, 300.0), adults: 1, calves: 0, thirst })
+  scene = with_animals(plain(), bandback, far_home)
+  with_animals(scene, follower, point(140.0, 300.0), thirst: thirst)
 }
 
 fn short_dash(seconds: F64) -> Vehicle? {

@@ -6,7 +6,7 @@ import /src/species { Temperament }
 import /waterhole { NewHerd, Scene }
 import ./support/runs { are_fleeing, time_until }
 import ./support/scenes {
-  grazing_herd, idling, parked, plain, river, speeding, thirsty_herd, with_herd,
+  grazing_herd, idling, near_home, parked, plain, river, speeding, with_animals, with_herd,
 }
 
 // Points a long lens at each animal in sight, and returns what those photographs earn.
@@ -70,9 +70,7 @@ test "a herd that's swept up in a stampede earns nothing for as long as that las
 }
 
 test "an animal counts as fleeing for 40 ticks after its flight, though the vehicle has gone" {
-  var scene = river()
-  species = scene.add_species(bandback)
-  _ = scene.add_herd(NewHerd { ..thirsty_herd, species, adults: 1, calves: 0 })
+  var scene = with_animals(river(), bandback, near_home)
   expect time_until(edit scene, are_fleeing, speeding(270.0, 300.0)) is not none
   expect time_until(edit scene, poses => not are_fleeing(poses)) is not none
 

@@ -4,8 +4,8 @@ import /src/fixtures { bandback, dartbuck, towerneck }
 import /src/space { distance, point }
 import /waterhole { Scene }
 import ./support/runs { time_until }
-import ./support/savanna { savanna, with_animals }
-import ./support/scenes { plain, total_lost }
+import ./support/savanna { savanna }
+import ./support/scenes { plain, total_lost, with_animals }
 
 // Lets everyone drink their fill, and returns how near to each other any two of them drank.
 fn closest_drinkers(take scene: Scene) -> F64 {

@@ -5,12 +5,13 @@ import /src/level { tick_seconds }
 import /src/senses { Vehicle }
 import /src/space { distance, point }
 import /src/species { Temperament }
-import /waterhole { NewHerd, Scene }
+import /waterhole { Scene }
 import ./support/checks { checked_tick }
 import ./support/runs { is_first_drinking, run_until, ticks_in }
-import ./support/scenes { circle_of, idling, parked, plain, total_lost, two_pools, with_bandbacks }
-
-const in_the_way = idling(250.0, 300.0)
+import ./support/scenes {
+  circle_of, far_home, idling, impatient_herd, in_the_way, parked, total_lost, two_pools,
+  with_animals,
+}
 
 // Left alone, the lone adult starts to drink after this many seconds.
 const usual_time = 201.0
@@ -18,7 +19,7 @@ const usual_time = 201.0
 // Returns a lone adult's scene, once the vehicle has been in its way for some seconds. It has a
 // circle from 99.7 s.
 fn blocked_until(seconds: F64) -> Scene {
-  var scene = with_bandbacks(plain(), 100.0)
+  var scene = impatient_herd()
   scene.advance(seconds, in_the_way)
   scene
 }
@@ -107,14 +108,15 @@ test "one that's going home takes its usual way, at no charge" {
   var scene = blocked_until(510.0)
   (vehicle, lost) = (parked(400.0, 420.0), total_lost(scene))
   expect_drop(edit scene, 10.0, vehicle)
-  walk = run_until(edit scene, poses => distance(poses[0].at, point(100.0, 300.0)) < 20.0, vehicle)
+  walk = run_until(edit scene, poses => distance(poses[0].at, far_home) < 20.0, vehicle)
   expect 693.0 <= 520.0 + walk <= 708.0
   expect total_lost(scene) == lost and lost.is_near(216.0, 1.0)
 }
 
 test "a herd makes for whichever pool is nearer when it drops its circle" {
   (leaves_at, pool) = each((90.0, point(300.0, 300.0)), (190.0, point(150.0, 480.0)))
-  var scene = with_bandbacks(two_pools(), 150.0, 8, 2), finished = Set<Int>()
+  var scene = with_animals(two_pools(), bandback, point(150.0, 300.0), 8, 30.0, 2)
+  var finished = Set<Int>()
   scene.advance(leaves_at, idling(255.0, 300.0))
   expect_drop(edit scene, 10.0, parked(255.0, 430.0))
   for _ in 0..(410.0 - leaves_at).to_int_clamped(0) * ticks_in(1s) {
@@ -147,9 +149,8 @@ test "one that has its head down to drink finds out only when it looks up" {
 
 test "a herd doesn't know what only another herd sees" {
   var scene = blocked_until(430.0)
-  species = scene.add_species(Temperament { ..bandback, sight_range: 1000.0, flight_distance: 0.0 })
-  scene.set_patience(species, 30.0)
-  _ = scene.add_herd(NewHerd { species, home: in_the_way.at, adults: 2, calves: 0, thirst: 0.0 })
+  far_sighted = Temperament { ..bandback, sight_range: 1000.0, flight_distance: 0.0 }
+  scene = with_animals(scene, far_sighted, in_the_way.at, 2, 30.0, thirst: 0.0)
   scene.advance(1.0, in_the_way)
   scene.advance(30.0, parked(100.0, 300.0))
   expect is_first_drinking(scene.poses()) and circle_of(scene) is not none

@@ -8,10 +8,10 @@ import /src/senses { Vehicle }
 import /src/space { Point, distance, point, unit }
 import /src/species { Temperament }
 import /src/terrain { Terrain }
-import /waterhole { NewHerd, Scene }
+import /waterhole { Scene }
 import ./support/rough { pick }
 import ./support/runs { ticks_in, time_until }
-import ./support/scenes { idling, river, scene_on, thirsty_herd, total_lost, with_herd }
+import ./support/scenes { idling, near_home, river, scene_on, total_lost, with_animals }
 
 // The vehicle drives toward greater y.
 data Drive { from: Duration, until: Duration, start: Point, speed: F64 = 10.0 }
@@ -22,11 +22,6 @@ fn Drive.vehicle_at(self, ticks: Int) -> Vehicle? {
   if not ticks_in(@from) <= ticks < ticks_in(@until) { return none }
   metres = @speed * tick_seconds * F64(ticks - ticks_in(@from))
   Vehicle { ..idling(@start.x, @start.y + metres), speed: @speed }
-}
-
-fn bandbacks(take scene: Scene, adults: u16 = 1, calves: u16 = 0) -> Scene {
-  species = scene.add_species(bandback)
-  with_herd(scene, NewHerd { ..thirsty_herd, species, adults, calves })
 }
 
 // Returns when the adults finish drinking, and how many seconds they're charged, on average.
@@ -54,20 +49,21 @@ fn delay_and_loss(scene: Scene, drive: Drive) -> (F64, F64) {
 }
 
 test "a chase along the bank costs the whole time off the drink" {
-  (delay, lost) = delay_and_loss(bandbacks(river()), along_the_bank)
+  (delay, lost) = delay_and_loss(with_animals(river(), bandback, near_home), along_the_bank)
   expect delay.is_near(241.4, 0.1)
   expect lost.is_near(238.5, 3.0)
 }
 
 test "a herd's walk back along the bank is charged, though turns on watch break it up" {
-  (delay, lost) = delay_and_loss(bandbacks(river(), 6, 2), along_the_bank)
+  (delay, lost) =
+    delay_and_loss(with_animals(river(), bandback, near_home, 6, calves: 2), along_the_bank)
   expect delay.is_near(270.0, 3.0)
   expect 225.0 <= lost <= 270.0
 }
 
 test "one that's chased along the bank just short of the water loses the walk back" {
   drive = Drive { from: 102s, until: 107s, start: point(392.0, 260.0) }
-  (delay, lost) = delay_and_loss(bandbacks(river()), drive)
+  (delay, lost) = delay_and_loss(with_animals(river(), bandback, near_home), drive)
   expect delay.is_near(107.8, 0.1)
   expect 103.0 <= lost <= 110.0
 }
@@ -75,24 +71,22 @@ test "one that's chased along the bank just short of the water loses the walk ba
 test "the walk back within a wide cell by the water is charged" {
   // The vehicle is along the bank, or straight ahead of the animal.
   start = each(point(399.0, 340.0), point(440.0, 300.0))
-  (delay, lost) =
-    delay_and_loss(bandbacks(river(15)), Drive { from: 120s, until: 150s, start, speed: 0.0 })
+  (delay, lost) = delay_and_loss(with_animals(river(15), bandback, near_home), Drive {
+    from: 120s,
+    until: 150s,
+    start,
+    speed: 0.0,
+  })
+
   expect delay.is_near(47.0, 0.1)
   expect lost.is_near(46.4, 3.0)
 }
 
 test "the way round a crowd is free, though it picks its place while it's being driven" {
   // A herd that notices nothing lines the bank, and a latecomer is nudged toward it.
-  var scene = river()
-  species = scene.add_species(Temperament {
-    ..bandback,
-    sight_range: 0.0,
-    hearing_range: 0.0,
-    drink_time: 600.0,
-  })
-
-  _ = scene.add_herd(NewHerd { ..thirsty_herd, species, home: point(370.0, 300.0), adults: 24 })
-  scene = bandbacks(scene)
+  heedless = Temperament { ..bandback, sight_range: 0.0, hearing_range: 0.0, drink_time: 600.0 }
+  var scene = with_animals(river(), heedless, point(370.0, 300.0), 24, calves: 2)
+  scene = with_animals(scene, bandback, near_home)
   late = scene.poses().size - 1
   expect time_until(edit scene, poses => poses[late].at.x > 380.0) is not none
 
@@ -105,6 +99,8 @@ test "the way round a crowd is free, though it picks its place while it's being 
   expect time_until(edit scene, poses => poses[late].activity == :drinking) is not none
   expect (scene.poses()[late].at.y - from.y).abs() > 15.0 and total_lost(scene) - lost < 3.0
 }
+
+const dry_home = point(70.0, 100.0)
 
 // It's at least 160 m square, with a river, a round pool or two pools, and is dry west of x = 80.
 fn open_ground(edit rng: Rng) -> Terrain {
@@ -122,17 +118,16 @@ fn open_ground(edit rng: Rng) -> Terrain {
 test "a lone adult that's driven from its drink is charged until it drinks again" (seed: Int) {
   var rng = random.new(seed)
   land = open_ground(edit rng)
-  var scene = scene_on(land, seed)
-  species = scene.add_species(Temperament {
+  temperament = Temperament {
     ..bandback,
     walk_speed: pick(edit rng, [0.4, 1.4, 5.0]),
     run_speed: pick(edit rng, [10.0, 40.0]),
     alarm_time: pick(edit rng, [0.05, 2.0]),
     calm_time: 10.0,
-  })
+  }
 
   calves = u16(rng.below(3))
-  _ = scene.add_herd(NewHerd { species, home: point(70.0, 100.0), adults: 1, calves, thirst: 1.0 })
+  var scene = with_animals(scene_on(land, seed), temperament, dry_home, calves: calves, thirst: 1.0)
   expect time_until(edit scene, poses => poses[0].thirst < 0.95) is not none
 
   // The vehicle comes at it from one side, and then from another.
@@ -155,18 +150,9 @@ test "a lone adult that's driven from its drink is charged until it drinks again
 fn check_drink_elsewhere(seed: Int, does_vehicle_stay: Bool) -> Bool {
   var rng = random.new(seed)
   land = open_ground(edit rng)
-  var scene = scene_on(land, seed)
   walk_speed = pick(edit rng, [0.4, 1.4, 5.0])
-  species = scene.add_species(Temperament { ..bandback, walk_speed, flight_distance: 8.0 })
-  scene.set_patience(species, 10.0)
-  _ = scene.add_herd(NewHerd {
-    species,
-    home: point(70.0, 100.0),
-    adults: 1,
-    calves: 0,
-    thirst: 1.0,
-  })
-
+  temperament = Temperament { ..bandback, walk_speed, flight_distance: 8.0 }
+  var scene = with_animals(scene_on(land, seed), temperament, dry_home, patience: 10.0, thirst: 1.0)
   expect time_until(edit scene, poses => poses[0].thirst < 0.95) is not none
 
   at = scene.poses()[0].at + unit(rng.float() * tau) * F64(rng.between(2, 9))

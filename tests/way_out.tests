@@ -4,8 +4,8 @@ import /src/fixtures { towerneck }
 import /src/space { distance, point }
 import ./support/checks { checked_tick }
 import ./support/runs { is_first_drinking, run_until, ticks_in }
-import ./support/savanna { demo, savanna, with_animals }
-import ./support/scenes { circle_of, idling, total_lost }
+import ./support/savanna { demo, savanna }
+import ./support/scenes { circle_of, idling, total_lost, with_animals }
 
 test "a lone adult walks out where there's a way on, and is charged the delay" {
   var scene = with_animals(savanna(), towerneck, point(550.0, 250.0), patience: 30.0)

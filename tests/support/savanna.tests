@@ -2,10 +2,9 @@
 
 import /src/fixtures { bandback, dartbuck, laid_out, towerneck }
 import /src/space { Point, distance, point }
-import /src/species { Temperament }
 import /src/terrain { Cell }
-import /waterhole { NewHerd, Scene }
-import ./scenes { scene_on, with_herd }
+import /waterhole { Scene }
+import ./scenes { scene_on, with_animals }
 
 fn is_in_oval(at: Point, x: F64, y: F64, half_width: F64, half_height: F64) -> Bool {
   point((at.x - x) / half_width, (at.y - y) / half_height).length() < 1.0
@@ -25,21 +24,6 @@ fn savanna_cell(at: Point) -> Cell {
 }
 
 pub fn savanna() -> Scene { scene_on(laid_out(150, 100, 4.0, savanna_cell), 7) }
-
-// Adds a herd of a new species.
-pub fn with_animals(
-  take scene: Scene,
-  temperament: Temperament,
-  home: Point,
-  adults: u16 = 1,
-  patience: F64? = none,
-  calves: u16 = 0,
-  thirst: F64 = 0.8,
-) -> Scene {
-  species = scene.add_species(temperament)
-  if patience is some(seconds) { scene.set_patience(species, seconds) }
-  with_herd(scene, NewHerd { species, home, adults, calves, thirst })
-}
 
 // The towernecks' adults are animals 33, 35 and 36.
 pub fn demo(patience: F64? = none) -> Scene {

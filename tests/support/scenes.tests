@@ -6,11 +6,13 @@ import /src/fixtures { bandback, cell_for, laid_out, open_square, zebra }
 import /src/pose { Pose }
 import /src/senses { Vehicle }
 import /src/space { Point, distance, point }
+import /src/species { Temperament }
 import /src/terrain { Terrain }
 import /waterhole { NewHerd, Scene }
 
 pub const pool = point(400.0, 300.0)
-pub const home = point(250.0, 300.0)
+pub const near_home = point(250.0, 300.0)
+pub const far_home = point(100.0, 300.0)
 
 // Returns a scene with no species.
 pub fn scene_on(land: Terrain, seed: Int = 1) -> Scene {
@@ -42,7 +44,7 @@ pub fn pools_at(middles: [Point]) -> Scene {
 
 pub fn two_pools() -> Scene { pools_at([point(300.0, 300.0), point(150.0, 480.0)]) }
 
-pub const thirsty_herd = NewHerd { species: 0, home, adults: 6, calves: 2, thirst: 0.8 }
+pub const thirsty_herd = NewHerd { species: 0, home: near_home, adults: 6, calves: 2, thirst: 0.8 }
 
 pub const grazing_herd = NewHerd { ..thirsty_herd, thirst: 0.0 }
 
@@ -51,18 +53,28 @@ pub fn with_herd(take scene: Scene, herd: NewHerd = thirsty_herd) -> Scene {
   scene
 }
 
-// Adds a thirsty herd of the demo's bandbacks, as a new species.
-pub fn with_bandbacks(
+// Adds a herd of a new species.
+pub fn with_animals(
   take scene: Scene,
-  home_x: F64,
+  temperament: Temperament,
+  home: Point,
   adults: u16 = 1,
+  patience: F64? = none,
   calves: u16 = 0,
-  patience: F64? = some(30.0),
+  thirst: F64 = 0.8,
 ) -> Scene {
-  species = scene.add_species(bandback)
+  species = scene.add_species(temperament)
   if patience is some(seconds) { scene.set_patience(species, seconds) }
-  with_herd(scene, NewHerd { species, home: point(home_x, 300.0), adults, calves, thirst: 0.8 })
+  with_herd(scene, NewHerd { species, home, adults, calves, thirst })
 }
+
+// Bandbacks with a patience of 30 s, whose straight way to the plain's pool is 280 m.
+pub fn impatient_herd(adults: u16 = 1, calves: u16 = 0) -> Scene {
+  with_animals(plain(), bandback, far_home, adults, 30.0, calves)
+}
+
+// It's halfway between that herd and the pool.
+pub const in_the_way = idling(250.0, 300.0)
 
 // Returns the circle in the first herd's report.
 pub fn circle_of(scene: Scene) -> Circle? { scene.herds()[0].circle }
