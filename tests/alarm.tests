@@ -4,7 +4,7 @@ import /src/senses { Vehicle }
 import /src/space { point }
 import /src/species { Temperament }
 import /waterhole { NewHerd, Scene }
-import ./support/runs { are_calm, time_until }
+import ./support/runs { are_calm, run_until }
 import ./support/scenes { grazing_herd, plain, plain_with, speeding, with_herd }
 
 // It would never take fright at the vehicle by itself.
@@ -89,5 +89,5 @@ test "herds don't keep each other frightened once the vehicle has gone" {
   scene.advance(3.0, speeding(290.0, 300.0))
   scene.advance(6.0)
   expect not scene.poses().any(pose => pose.activity == :fleeing)
-  expect time_until(edit scene, are_calm) is some(time) and time <= 60s
+  expect run_until(edit scene, are_calm) <= 60.0
 }

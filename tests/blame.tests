@@ -10,7 +10,7 @@ import /src/senses { Vehicle }
 import /src/space { Point, distance, point, unit }
 import /src/species { Temperament }
 import /waterhole { NewHerd, Scene }
-import ./support/runs { ticks_in, time_until }
+import ./support/runs { run_until, ticks_in }
 import ./support/scenes { idling, scene_on, total_lost }
 
 // The map and the pool in its middle are squares. These are in metres.
@@ -66,7 +66,7 @@ fn vehicle_near(animal: Point, pushes: [Push], ticks: Int) -> Vehicle? {
 // water.
 fn metres_past_nearest_water(take scene: Scene) -> F64 {
   from = scene.poses()[0].at
-  _ = time_until(edit scene, poses => poses[0].thirst == 0.0) else panic("it drinks")
+  _ = run_until(edit scene, poses => poses[0].thirst == 0.0)
   to = scene.poses()[0].at
   distance(from, to) + to_pool(to) - to_pool(from)
 }

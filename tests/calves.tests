@@ -10,7 +10,7 @@ import /src/space { Point, Viewpoint, distance, point, unit }
 import /src/species { Temperament }
 import /waterhole { NewHerd, Scene }
 import ./support/rough { pick }
-import ./support/runs { ticks_in, time_until }
+import ./support/runs { is_first_drinking, run_until, ticks_in }
 import ./support/scenes { near_home, river, scene_on, total_lost, with_animals }
 
 fn mother_at_river(temperament: Temperament, calves: u16) -> Scene {
@@ -62,7 +62,7 @@ test "each calf drinks while its mother does, doesn't delay her, and leaves with
 
 test "a picture of a calf at the water is scored as drinking" {
   var scene = mother_at_river(towerneck, 1)
-  expect time_until(edit scene, poses => poses[0].activity == :drinking) is not none
+  expect run_until(edit scene, is_first_drinking) succeeds
   scene.advance(5.0)
   lens = Viewpoint { at: scene.poses()[1].at - point(60.0, 0.0), height: 2.0 }
   expect scene.photograph(Camera { lens, heading: 0.0, field_of_view: 0.09 }, 1).points == 100
@@ -72,7 +72,7 @@ test "a calf that can't reach any free edge stays by its mother" {
   // There's room for two calves at the end of the gully. The other pool is behind a rock.
   rows = ["......##", "......##", ".......~", "......##", ".......~"]
   var scene = with_animals(scene_on(drawn(1.0, rows)), bandback, point(1.0, 1.0), calves: 3)
-  expect time_until(edit scene, poses => poses[0].activity == :drinking) is not none
+  expect run_until(edit scene, is_first_drinking) succeeds
   scene.advance(5.0)
   poses = scene.poses()
   expect poses.map(pose => pose.activity) == [:drinking, :drinking, :drinking, :grazing]

@@ -2,12 +2,12 @@ import /src/fixtures { zebra }
 import /src/space { distance, point, unit }
 import /src/species { Temperament }
 import /waterhole { NewHerd }
-import ./support/runs { have_drunk, time_until }
+import ./support/runs { have_drunk, run_until }
 import ./support/scenes { near_home, plain, plain_with, pool, thirsty_herd, with_herd }
 
 test "a thirsty herd walks to the water, drinks and goes home" {
   var scene = with_herd(plain())
-  expect time_until(edit scene, have_drunk) is some(time) and 2m < time < 3m
+  expect 120.0 < run_until(edit scene, have_drunk) < 180.0
   expect scene.poses().all(pose => pose.at.x > 360.0)
   scene.advance(180.0)
   expect scene.poses().all(pose => distance(pose.at, near_home) < 20.0)
@@ -26,7 +26,7 @@ test "a herd finds its way round a ridge, and back" {
     if 300.0 < at.x < 310.0 and 200.0 < at.y < 360.0 { '#' } else { '.' }
   }))
 
-  expect time_until(edit scene, have_drunk) is not none
+  expect run_until(edit scene, have_drunk) succeeds
   scene.advance(240.0)
   expect scene.poses().all(pose => distance(pose.at, near_home) < 20.0)
 }
@@ -69,8 +69,10 @@ test "ten minutes go the same at any frame rate" {
 
 test "a herd spreads out along the bank, and faces the water" {
   var scene = with_herd(plain(), NewHerd { ..thirsty_herd, adults: 12, calves: 0 })
-  expect time_until(edit scene, poses => poses.count(pose => pose.activity == :drinking) >= 11)
-    is not none
+  expect run_until(
+    edit scene,
+    poses => poses.count(pose => pose.activity == :drinking) >= 11,
+  ) succeeds
 
   scene.advance(1.0)
   drinkers = scene.poses().filter(pose => pose.activity == :drinking)
@@ -87,5 +89,5 @@ test "an animal walks at its species' speed, and gets its drink" {
   _ = scene.add_herd(NewHerd { ..thirsty_herd, species, adults: 1 })
   scene.advance(1.0)
   expect scene.poses()[0].speed.is_near(walk_speed, 1e-6)
-  expect time_until(edit scene, have_drunk) is not none
+  expect run_until(edit scene, have_drunk) succeeds
 }

@@ -6,7 +6,7 @@ import /src/level { tick_seconds }
 import /src/senses { Vehicle }
 import /src/space { Point, point }
 import /waterhole { Scene }
-import ./support/runs { ticks_in, time_until }
+import ./support/runs { run_until, ticks_in }
 import ./support/scenes {
   far_home, idling, near_home, plain, plain_with, scene_on, total_lost, with_animals,
 }
@@ -90,7 +90,7 @@ test "time that was saved doesn't pass to the next trip" {
   var scene = lone_bandback()
   _ = finish_drink(edit scene, [chase])
   scene.advance(4300.0)
-  expect time_until(edit scene, poses => poses[0].thirst >= 0.6) is not none
+  expect run_until(edit scene, poses => poses[0].thirst >= 0.6) succeeds
 
   (delay, lost) =
     delay_and_loss(scene, [Drive { from: 40s, until: 100s, start: point(200.0, 300.0) }])
@@ -142,10 +142,10 @@ test "giving up goes by the time that was really lost" {
   creep = Drive { from: 0s, until: 180s, start: point(40.0, 300.0), speed: 1.4 }
   var scene = lone_bandback()
   for ticks in 0..ticks_in(180s) { scene.advance(tick_seconds, vehicle_at([creep], ticks)) }
-  expect time_until(edit scene, poses => poses[0].thirst < 0.3) is not none
+  expect run_until(edit scene, poses => poses[0].thirst < 0.3) succeeds
   scene.advance(3.0, idling(400.0, 340.0))
   expect scene.poses()[0].activity != :drinking
-  expect time_until(edit scene, poses => poses[0].thirst == 0.0) is not none
+  expect run_until(edit scene, poses => poses[0].thirst == 0.0) succeeds
 }
 
 test "one that's chased past a corner of the water, on wide cells, loses only what it's late by" {

@@ -2,7 +2,7 @@ import /src/fixtures { cell_for, zebra }
 import /src/space { point }
 import /src/species { Temperament }
 import /waterhole { NewHerd, Scene }
-import ./support/runs { have_drunk, time_until }
+import ./support/runs { have_drunk, run_until }
 import ./support/scenes { herd_ids, plain, river, thirsty_herd, with_herd }
 
 test "the adults take turns as lookout, and calves never do" {
@@ -22,17 +22,15 @@ test "the lookout watches while the others drink, and then has its own drink" {
   var scene = plain()
   species = scene.add_species(Temperament { ..zebra, watch_time: each(0.05, 20.0, 3600.0) })
   _ = scene.add_herd(NewHerd { ..thirsty_herd, species, adults: each(u16(2), 6) })
-  time = time_until(edit scene, poses => {
+  expect run_until(edit scene, poses => {
     expect not poses.any(pose => pose.is_lookout and pose.activity == :drinking)
     have_drunk(poses)
-  })
-
-  expect time is not none
+  }) succeeds
 }
 
 test "a lone mother has no lookout, and still drinks" {
   var scene = with_herd(plain(), NewHerd { ..thirsty_herd, adults: 1, calves: 1 })
-  expect time_until(edit scene, have_drunk) is not none
+  expect run_until(edit scene, have_drunk) succeeds
   expect not scene.poses().any(pose => pose.is_lookout)
 }
 
@@ -40,12 +38,10 @@ test "a herd that's left alone on wide cells doesn't leave its lookout behind" {
   var scene = river(6)
   _ = scene.add_species(Temperament { ..zebra, watch_time: 60.0 })
   _ = scene.add_herd(NewHerd { ..thirsty_herd, home: point(250.0, 350.0) })
-  time = time_until(edit scene, poses => {
+  expect run_until(edit scene, poses => {
     expect herd_ids(poses) == [0]
     have_drunk(poses)
-  })
-
-  expect time is not none
+  }) succeeds
 }
 
 test "animals wait near the water, whatever the size of a cell" (size: u8, seed: Int) {
@@ -57,7 +53,7 @@ test "animals wait near the water, whatever the size of a cell" (size: u8, seed:
   _ = scene.add_species(Temperament { ..zebra, drink_time: 20.0 })
   _ = scene.add_herd(NewHerd { ..thirsty_herd, home: point(60.0, bank - 40.0), adults: 3 })
   scene.advance(0.05)
-  time = time_until(edit scene, poses => {
+  expect run_until(edit scene, poses => {
     for pose in poses {
       if pose.mother is none and pose.activity is :watching | :grazing {
         expect bank - pose.at.y < 10.0
@@ -65,7 +61,5 @@ test "animals wait near the water, whatever the size of a cell" (size: u8, seed:
     }
 
     have_drunk(poses)
-  })
-
-  expect time is not none
+  }) succeeds
 }

@@ -2,14 +2,14 @@ import /src/fixtures { zebra }
 import /src/space { point }
 import /src/species { Temperament }
 import /waterhole { NewHerd }
-import ./support/runs { have_drunk, time_until }
+import ./support/runs { have_drunk, run_until }
 import ./support/scenes {
   grazing_herd, idling, parked, plain, speeding, thirsty_herd, total_lost, with_herd,
 }
 
 test "a herd loses nothing to no vehicle, or to one that's parked well back" {
   var scene = with_herd(plain())
-  expect time_until(edit scene, have_drunk, each(none, some(parked(380.0, 355.0)))) is not none
+  expect run_until(edit scene, have_drunk, each(none, some(parked(380.0, 355.0)))) succeeds
   expect total_lost(scene) == 0.0
 }
 
@@ -31,9 +31,9 @@ test "the time that's lost is how much later the drink is finished" {
   seconds = each(5.0, 40.0)
   disturbed.advance(seconds, idling(alone.poses()[0].at.x + each(25.0, 60.0), 300.0))
 
-  usual = time_until(edit alone, have_drunk) else panic("it drinks")
-  late = time_until(edit disturbed, have_drunk) else panic("it drinks")
-  delay = seconds + (late - usual).float_seconds()
+  usual = run_until(edit alone, have_drunk)
+  late = run_until(edit disturbed, have_drunk)
+  delay = seconds + late - usual
   expect delay >= seconds and total_lost(disturbed).is_near(delay, 3.0)
 }
 
@@ -60,7 +60,7 @@ test "splitting and joining neither wipe out lost time nor double it" {
 
 test "an animal that has had half its drink gives up, and loses the rest" {
   var scene = with_herd(plain(), NewHerd { ..thirsty_herd, adults: 1 })
-  _ = time_until(edit scene, poses => poses[0].activity == :drinking and poses[0].thirst < 0.3)
+  _ = run_until(edit scene, poses => poses[0].activity == :drinking and poses[0].thirst < 0.3)
   scene.advance(600.0, idling(400.0, 300.0))
 
   // That's two minutes of waiting, and 20 s of drinking at a third of its full thirst.
@@ -69,7 +69,7 @@ test "an animal that has had half its drink gives up, and loses the rest" {
 
 test "an animal that's still over 0.4 thirsty doesn't give up" {
   var scene = with_herd(plain(), NewHerd { ..thirsty_herd, adults: 1 })
-  _ = time_until(edit scene, poses => poses[0].activity == :drinking and poses[0].thirst < 0.39)
+  _ = run_until(edit scene, poses => poses[0].activity == :drinking and poses[0].thirst < 0.39)
   scene.advance(300.0, idling(400.0, 300.0))
 
   // Its thirst is back over 0.4 before it has lost two minutes, so it's still being kept waiting.
@@ -79,19 +79,21 @@ test "an animal that's still over 0.4 thirsty doesn't give up" {
 test "time that was lost on an earlier trip doesn't make an animal give up" {
   var scene = with_herd(plain(), NewHerd { ..thirsty_herd, adults: 1, thirst: 1.0 })
   scene.advance(300.0, idling(400.0, 300.0))
-  expect time_until(edit scene, poses => poses[0].thirst == 0.0) is not none
+  expect run_until(edit scene, poses => poses[0].thirst == 0.0) succeeds
   expect total_lost(scene) > 120.0
 
   scene.advance(2100.0)
-  expect time_until(edit scene, poses => poses[0].activity == :drinking and poses[0].thirst < 0.3)
-    is not none
+  expect run_until(
+    edit scene,
+    poses => poses[0].activity == :drinking and poses[0].thirst < 0.3,
+  ) succeeds
   scene.advance(3.0, idling(400.0, 300.0))
-  expect time_until(edit scene, poses => poses[0].thirst == 0.0) is not none
+  expect run_until(edit scene, poses => poses[0].thirst == 0.0) succeeds
 }
 
 test "a parched animal doesn't give up" {
   var scene = with_herd(plain(), NewHerd { ..thirsty_herd, adults: 1, thirst: 1.0 })
   scene.advance(600.0, idling(400.0, 300.0))
   expect total_lost(scene) > 500.0
-  expect time_until(edit scene, have_drunk) is not none
+  expect run_until(edit scene, have_drunk) succeeds
 }

@@ -7,7 +7,7 @@ import /src/senses { Vehicle }
 import /src/space { point }
 import /src/species { Temperament }
 import /waterhole { Scene }
-import ./support/runs { is_first_drinking, ticks_in, time_until }
+import ./support/runs { is_first_drinking, run_until, ticks_in }
 import ./support/scenes {
   circle_of, far_home, idling, impatient_herd, in_the_way, parked, plain, speeding, with_animals,
 }
@@ -19,7 +19,7 @@ const wide = Circle { centre: in_the_way.at, radius: 120.0 }
 
 test "a circle comes once an adult has been held up for as long as its patience" {
   var scene = impatient_herd()
-  expect time_until(edit scene, poses => poses[0].activity == :alert, in_the_way) == some(69.7s)
+  expect run_until(edit scene, poses => poses[0].activity == :alert, in_the_way) == 69.7
   scene.advance(99.5 - 69.7, in_the_way)
   expect circle_of(scene) is none
   scene.advance(0.5, in_the_way)
@@ -107,7 +107,7 @@ test "with no way round, it carries on as if it had no patience" {
     none
   })
 
-  expect time_until(edit scene, is_first_drinking) is some(time) and 0s < time < 2s
+  expect 0.0 < run_until(edit scene, is_first_drinking) < 2.0
 }
 
 // It notices little, and believes others.

@@ -4,7 +4,7 @@ import /src/photo { Camera, Photo }
 import /src/space { Point, Viewpoint, point }
 import /src/species { Temperament }
 import /waterhole { NewHerd, Scene }
-import ./support/runs { are_fleeing, time_until }
+import ./support/runs { are_fleeing, run_until }
 import ./support/scenes {
   grazing_herd, idling, near_home, parked, plain, river, speeding, with_animals, with_herd,
 }
@@ -23,10 +23,10 @@ fn shoot_all(scene: Scene, at: Point) -> List<Int> {
 test "a patient guide gets a good picture, and nothing once the herd is running" {
   var scene = with_herd(plain())
   vehicle = parked(380.0, 355.0)
-  _ = time_until(edit scene, poses => poses.count(pose => pose.activity == :drinking) >= 5, vehicle)
+  _ = run_until(edit scene, poses => poses.count(pose => pose.activity == :drinking) >= 5, vehicle)
   expect shoot_all(scene, vehicle.at).any(points => points >= 85)
 
-  expect time_until(edit scene, are_fleeing, speeding(380.0, 330.0)) is not none
+  expect run_until(edit scene, are_fleeing, speeding(380.0, 330.0)) succeeds
   earned = shoot_all(scene, point(380.0, 330.0))
   expect not earned.is_empty() and earned.all(points => points == 0)
 }
@@ -71,8 +71,8 @@ test "a herd that's swept up in a stampede earns nothing for as long as that las
 
 test "an animal counts as fleeing for 40 ticks after its flight, though the vehicle has gone" {
   var scene = with_animals(river(), bandback, near_home)
-  expect time_until(edit scene, are_fleeing, speeding(270.0, 300.0)) is not none
-  expect time_until(edit scene, poses => not are_fleeing(poses)) is not none
+  expect run_until(edit scene, are_fleeing, speeding(270.0, 300.0)) succeeds
+  expect run_until(edit scene, poses => not are_fleeing(poses)) succeeds
 
   lens = Viewpoint { at: scene.poses()[0].at - point(50.0, 0.0), height: 2.0 }
   camera = Camera { lens, heading: 0.0, field_of_view: 0.09 }

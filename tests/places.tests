@@ -3,14 +3,14 @@
 import /src/fixtures { bandback, dartbuck, towerneck }
 import /src/space { distance, point }
 import /waterhole { Scene }
-import ./support/runs { time_until }
+import ./support/runs { run_until }
 import ./support/savanna { savanna }
 import ./support/scenes { plain, total_lost, with_animals }
 
 // Lets everyone drink their fill, and returns how near to each other any two of them drank.
 fn closest_drinkers(take scene: Scene) -> F64 {
   var closest = F64.infinity(), sated = Set<Int>()
-  time = time_until(edit scene, poses => {
+  _ = run_until(edit scene, poses => {
     drinkers = poses.filter(pose => pose.activity == :drinking).map(pose => pose.at)
     for position, at in drinkers {
       for other in drinkers[..position] { closest = min(closest, distance(at, other)) }
@@ -23,7 +23,7 @@ fn closest_drinkers(take scene: Scene) -> F64 {
     sated.size == poses.size
   })
 
-  expect time is not none and total_lost(scene) == 0.0
+  expect total_lost(scene) == 0.0
   closest
 }
 

@@ -8,7 +8,7 @@ import /src/space { Viewpoint }
 import /waterhole { Scene }
 import ./support/checks { check_bodies }
 import ./support/rough { anywhere, pick, rough_scene, rough_terrain }
-import ./support/runs { are_calm, time_until }
+import ./support/runs { are_calm, run_until }
 import ./support/scenes { herd_ids }
 
 fn check_reports(scene: Scene) {
@@ -68,13 +68,11 @@ fn chase_and_leave(seed: Int) {
   }
 
   // Once it has gone, they all calm down and drink.
-  expect time_until(edit scene, are_calm) is some(time) and time < 60s
-  time = time_until(edit scene, poses => {
+  expect run_until(edit scene, are_calm) < 60.0
+  expect run_until(edit scene, poses => {
     check_bodies(land, poses)
     poses.all(pose => pose.thirst < 0.6)
-  })
-
-  expect time is not none
+  }) succeeds
 }
 
 test "the rules hold through a chase, and the herds recover from it" (seed: Int) {

@@ -8,7 +8,7 @@ import /src/senses { Vehicle }
 import /src/space { distance, point, unit }
 import /src/species { Temperament }
 import /waterhole { NewHerd, Scene }
-import ./support/runs { is_first_drinking, time_until }
+import ./support/runs { OutOfTime, is_first_drinking, run_until }
 import ./support/scenes { circle_of, idling, scene_on, total_lost }
 
 // It's 200 m square, with two pools, and has a lone adult.
@@ -27,16 +27,13 @@ fn open_ground(edit rng: Rng, side: Int, walk_speed: F64) -> Scene {
   scene
 }
 
-fn seconds_to_drink(edit scene: Scene, vehicle: Vehicle?, limit: Duration = 1h) -> F64 {
-  (time_until(edit scene, is_first_drinking, vehicle, limit) else limit).float_seconds()
-}
-
 // The vehicle stops where the adult will stare at it, and later leaves, some times over. Returns
 // the adult's delay, its charge, and how often it started round and then took the short way.
 pub fn head_off(seed: Int, side: Int, walk_speed: F64, visits: Int) -> (F64, F64, Int) {
   var rng = random.new(seed)
   var scene = open_ground(edit rng, side, walk_speed), alone = copy scene
-  var seconds = seconds_to_drink(edit scene, none, 1s), short_ways = 0
+  scene.advance(1.0)
+  var seconds = 1.0, short_ways = 0
   for _ in 0..visits {
     pose = scene.poses()[0]
     if pose.activity == :drinking { break }
@@ -44,16 +41,21 @@ pub fn head_off(seed: Int, side: Int, walk_speed: F64, visits: Int) -> (F64, F64
       (pose.at + unit(pose.heading + rng.float() - 0.5) * 25.0).map(it => it.clamp(0.0, 199.0))
     vehicle = Vehicle { ..idling(ahead.x, ahead.y), is_engine_on: rng.chance(0.7) }
     stay = 30s + 1s * rng.below((100.0 / walk_speed).to_int_clamped(1))
-    seconds += seconds_to_drink(edit scene, vehicle, stay)
+    seconds += (run_until(edit scene, is_first_drinking, vehicle, stay) catch OutOfTime(wait) {
+      wait.seconds
+    })
 
     was_going_round = circle_of(scene) is not none and scene.poses()[0].activity == :walking
-    seconds += seconds_to_drink(edit scene, none, 1s * rng.between(11, 40))
+    gap = 1s * rng.between(11, 40)
+    seconds += (run_until(edit scene, is_first_drinking, none, gap) catch OutOfTime(wait) {
+      wait.seconds
+    })
+
     if was_going_round and circle_of(scene) is none { short_ways += 1 }
   }
 
-  seconds += seconds_to_drink(edit scene, none)
-  expect is_first_drinking(scene.poses())
-  (seconds - seconds_to_drink(edit alone, none), total_lost(scene), short_ways)
+  seconds += run_until(edit scene, is_first_drinking, limit: 1h)
+  (seconds - run_until(edit alone, is_first_drinking, limit: 1h), total_lost(scene), short_ways)
 }
 
 // Returns how often it took the short way.

@@ -1,6 +1,6 @@
 import /src/space { distance }
 import /waterhole { NewHerd }
-import ./support/runs { time_until }
+import ./support/runs { run_until }
 import ./support/scenes { grazing_herd, herd_ids, plain, plain_with, speeding, with_herd }
 
 const nursery = NewHerd { ..grazing_herd, adults: 8, calves: 10 }
@@ -21,8 +21,7 @@ test "a vehicle in the middle of a herd splits it, and each calf goes with its m
 
 test "the largest part keeps the id, and each part of two or more has its own lookout" {
   var scene = with_herd(plain(), nursery)
-  expect time_until(edit scene, poses => herd_ids(poses).size > 1, speeding(250.0, 300.0))
-    is not none
+  expect run_until(edit scene, poses => herd_ids(poses).size > 1, speeding(250.0, 300.0)) succeeds
   adults = scene.poses().filter(pose => pose.mother is none)
   for id in herd_ids(adults) {
     part = adults.filter(pose => pose.herd == id)

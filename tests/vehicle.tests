@@ -1,7 +1,7 @@
 import /src/senses { Vehicle }
 import /src/space { distance, point }
 import /waterhole { NewHerd, Scene }
-import ./support/runs { are_calm, are_fleeing, have_drunk, time_until }
+import ./support/runs { are_calm, are_fleeing, have_drunk, run_until }
 import ./support/scenes {
   grazing_herd, idling, parked, plain, plain_with, speeding, thirsty_herd, with_herd,
 }
@@ -25,10 +25,10 @@ test "an engine is heard from behind a ridge" {
 
 test "a herd runs away from a vehicle in seconds, and takes a minute to calm down" {
   var scene = with_herd(plain(), grazing_herd)
-  expect time_until(edit scene, are_fleeing, speeding(280.0, 300.0)) is some(alarm) and alarm < 1s
+  expect run_until(edit scene, are_fleeing, speeding(280.0, 300.0)) < 1.0
   scene.advance(3.0, speeding(280.0, 300.0))
   expect scene.poses().all(pose => pose.at.x < 240.0)
-  expect time_until(edit scene, are_calm) is some(calm) and 40s < calm <= 70s
+  expect 40.0 < run_until(edit scene, are_calm) <= 70.0
 }
 
 test "the lookout notices a far vehicle that a grazing animal misses" {
@@ -42,7 +42,7 @@ test "the lookout notices a far vehicle that a grazing animal misses" {
 test "a parched animal comes closer to the vehicle than one that's less thirsty" {
   stops = [0.6, 1.0].map(thirst => {
     var scene = with_herd(plain(), NewHerd { ..thirsty_herd, adults: 1, calves: 0, thirst })
-    _ = time_until(edit scene, poses => poses[0].activity == :alert, idling(375.0, 300.0))
+    _ = run_until(edit scene, poses => poses[0].activity == :alert, idling(375.0, 300.0))
     distance(scene.poses()[0].at, point(375.0, 300.0))
   })
 
@@ -52,7 +52,7 @@ test "a parched animal comes closer to the vehicle than one that's less thirsty"
 test "a mother keeps further off than another adult" {
   stops = [u16(0), 1].map(calves => {
     var scene = with_herd(plain(), NewHerd { ..thirsty_herd, adults: 1, calves })
-    _ = time_until(edit scene, poses => poses[0].activity == :alert, idling(375.0, 300.0))
+    _ = run_until(edit scene, poses => poses[0].activity == :alert, idling(375.0, 300.0))
     distance(scene.poses()[0].at, point(375.0, 300.0))
   })
 
@@ -61,7 +61,7 @@ test "a mother keeps further off than another adult" {
 
 test "a herd drinks beside a vehicle that was parked early, and starts when its engine does" {
   var scene = with_herd(plain())
-  expect time_until(edit scene, have_drunk, parked(380.0, 355.0)) is some(time) and time < 3m
+  expect run_until(edit scene, have_drunk, parked(380.0, 355.0)) < 180.0
   scene.advance(2.0, idling(380.0, 355.0))
   expect scene.poses().all(pose => pose.activity == :retreating)
 }

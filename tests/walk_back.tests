@@ -10,7 +10,7 @@ import /src/species { Temperament }
 import /src/terrain { Terrain }
 import /waterhole { Scene }
 import ./support/rough { pick }
-import ./support/runs { ticks_in, time_until }
+import ./support/runs { OutOfTime, is_first_drinking, run_until, ticks_in }
 import ./support/scenes { idling, near_home, river, scene_on, total_lost, with_animals }
 
 // The vehicle drives toward greater y.
@@ -88,15 +88,15 @@ test "the way round a crowd is free, though it picks its place while it's being 
   var scene = with_animals(river(), heedless, point(370.0, 300.0), 24, calves: 2)
   scene = with_animals(scene, bandback, near_home)
   late = scene.poses().size - 1
-  expect time_until(edit scene, poses => poses[late].at.x > 380.0) is not none
+  expect run_until(edit scene, poses => poses[late].at.x > 380.0) succeeds
 
   behind_it = idling(345.0, scene.poses()[late].at.y)
-  expect time_until(edit scene, poses => poses[late].at.x > 385.0, behind_it) is not none
+  expect run_until(edit scene, poses => poses[late].at.x > 385.0, behind_it) succeeds
   expect scene.poses()[late].activity is :retreating | :fleeing
 
-  expect time_until(edit scene, poses => poses[late].activity == :walking) is not none
+  expect run_until(edit scene, poses => poses[late].activity == :walking) succeeds
   (lost, from) = (total_lost(scene), scene.poses()[late].at)
-  expect time_until(edit scene, poses => poses[late].activity == :drinking) is not none
+  expect run_until(edit scene, poses => poses[late].activity == :drinking) succeeds
   expect (scene.poses()[late].at.y - from.y).abs() > 15.0 and total_lost(scene) - lost < 3.0
 }
 
@@ -128,7 +128,7 @@ test "a lone adult that's driven from its drink is charged until it drinks again
 
   calves = u16(rng.below(3))
   var scene = with_animals(scene_on(land, seed), temperament, dry_home, calves: calves, thirst: 1.0)
-  expect time_until(edit scene, poses => poses[0].thirst < 0.95) is not none
+  expect run_until(edit scene, poses => poses[0].thirst < 0.95) succeeds
 
   // The vehicle comes at it from one side, and then from another.
   var off_drink = 0.0
@@ -141,9 +141,8 @@ test "a lone adult that's driven from its drink is charged until it drinks again
     }
   }
 
-  rest = time_until(edit scene, poses => poses[0].activity == :drinking, limit: 30m)
-    else panic("it comes back")
-  expect total_lost(scene).is_near(off_drink + rest.float_seconds(), 3.0)
+  rest = run_until(edit scene, is_first_drinking, limit: 30m)
+  expect total_lost(scene).is_near(off_drink + rest, 3.0)
 }
 
 // Returns whether it came back by a way round.
@@ -153,7 +152,7 @@ fn check_drink_elsewhere(seed: Int, does_vehicle_stay: Bool) -> Bool {
   walk_speed = pick(edit rng, [0.4, 1.4, 5.0])
   temperament = Temperament { ..bandback, walk_speed, flight_distance: 8.0 }
   var scene = with_animals(scene_on(land, seed), temperament, dry_home, patience: 10.0, thirst: 1.0)
-  expect time_until(edit scene, poses => poses[0].thirst < 0.95) is not none
+  expect run_until(edit scene, poses => poses[0].thirst < 0.95) succeeds
 
   at = scene.poses()[0].at + unit(rng.float() * tau) * F64(rng.between(2, 9))
   var off_drink = 0.0
@@ -164,14 +163,19 @@ fn check_drink_elsewhere(seed: Int, does_vehicle_stay: Bool) -> Bool {
 
   // A cell that's wider than the circle can leave no way out but past the vehicle.
   if does_vehicle_stay {
-    stay = time_until(edit scene, poses => poses[0].activity == :drinking, idling(at.x, at.y), 15m)
-    expect stay is not none or land.cell_size > 32.0
-    off_drink += (stay else 15m).float_seconds()
+    off_drink += (run_until(
+      edit scene,
+      is_first_drinking,
+      idling(at.x, at.y),
+      15m,
+    ) catch OutOfTime(wait) {
+      expect land.cell_size > 32.0
+      wait.seconds
+    })
   }
 
-  rest = time_until(edit scene, poses => poses[0].activity == :drinking, limit: 30m)
-    else panic("it comes back")
-  expect total_lost(scene).is_near(off_drink + rest.float_seconds(), 3.0)
+  rest = run_until(edit scene, is_first_drinking, limit: 30m)
+  expect total_lost(scene).is_near(off_drink + rest, 3.0)
   scene.herds()[0].circle is not none
 }
 

@@ -1,6 +1,6 @@
 // Ways to run a scene, and things to wait for.
 
-import /src/level { tick, tick_seconds }
+import /src/level { tick }
 import /src/pose { Pose }
 import /src/senses { Vehicle }
 import /waterhole { Scene }
@@ -8,29 +8,21 @@ import ./checks { checked_tick }
 
 pub fn ticks_in(time: Duration) -> Int { time.micros() / tick.micros() }
 
-// Returns how long it took for the poses to pass a test, or none if they didn't in time.
-pub fn time_until(
+pub data OutOfTime { seconds: F64 }
+
+// Runs checked ticks until the poses pass a test, and returns how many seconds that took.
+pub fn run_until(
   edit scene: Scene,
   is_done: fn([Pose]) -> Bool,
   vehicle: Vehicle? = none,
   limit: Duration = 10m,
-) -> Duration? {
+) -> F64 {
   for ticks in 0..ticks_in(limit) {
-    if is_done(scene.poses()) { return tick * ticks }
-    scene.advance(tick_seconds, vehicle)
-  }
-
-  none
-}
-
-// Returns how many seconds it took for the poses to pass a test.
-pub fn run_until(edit scene: Scene, is_done: fn([Pose]) -> Bool, vehicle: Vehicle? = none) -> F64 {
-  for ticks in 0..ticks_in(12m) {
-    if is_done(scene.poses()) { return F64(ticks) * tick_seconds }
+    if is_done(scene.poses()) { return (tick * ticks).float_seconds() }
     checked_tick(edit scene, vehicle)
   }
 
-  panic("it takes under 12 minutes")
+  fail OutOfTime { seconds: limit.float_seconds() }
 }
 
 pub fn have_drunk(poses: [Pose]) -> Bool { poses.all(pose => pose.thirst < 0.1) }
