@@ -2,17 +2,18 @@
 
 import math { tau }
 import random
-import /src/fixtures { bandback, open_square }
+import /src/fixtures { bandback }
 import /src/level { tick_seconds }
 import /src/senses { Vehicle }
-import /src/space { distance, point, unit }
+import /src/space { distance, unit }
 import /src/species { Temperament }
-import /waterhole { NewHerd, Scene }
+import /waterhole { Scene }
 import ./support/checks { checked_tick }
+import ./support/open_ground { OpenGround, ahead_of }
 import ./support/rough { pick }
 import ./support/runs { is_first_drinking, run_until, ticks_in }
 import ./support/scenes {
-  circle_of, idling, impatient_herd, in_the_way, plain, pool, scene_on, total_lost, with_animals,
+  circle_of, idling, impatient_herd, in_the_way, plain, pool, total_lost, with_animals,
 }
 
 test "the extra walk is counted as it's walked" {
@@ -67,29 +68,22 @@ test "a herd that goes round is charged how much later it arrives" {
 // round.
 fn check_delay(seed: Int, waits: Bool = true) -> Bool {
   var rng = random.new(seed)
-  pools = [point(100.0, 100.0), point(100.0, 100.0) + unit(rng.float() * tau) * 60.0]
-  side = pick(edit rng, [50, 50, 20, 9])
-  cell_size = 200.0 / F64(side)
-  land = open_square(side, cell_size, at => pools.any(middle => distance(at, middle) < 12.0))
-  var scene = scene_on(land, seed)
-  species = scene.add_species(Temperament {
-    ..bandback,
+  ground = OpenGround {
+    pool_bearing: rng.float() * tau,
+    cells_on_a_side: pick(edit rng, [50, 50, 20, 9]),
     walk_speed: pick(edit rng, [1.4, 3.0]),
     flight_distance: F64(rng.between(5, 14)),
-    calm_time: 10.0,
-  })
+    home_bearing: rng.float() * tau,
+    calves: u16(rng.below(2)),
+  }
 
-  scene.set_patience(species, 10.0)
-  home = pools[0] + unit(rng.float() * tau) * 90.0
-  _ = scene.add_herd(NewHerd { species, home, adults: 1, calves: u16(rng.below(2)), thirst: 0.8 })
-
-  var alone = copy scene, ticks = 0, held_up = 0.0, vehicle: Vehicle? = none
+  var scene = ground.scene(seed), alone = copy scene
+  var ticks = 0, held_up = 0.0, vehicle: Vehicle? = none
   usual = run_until(edit alone, is_first_drinking)
   stops = [ticks_in(2s), ticks_in(1s) * rng.between(20, 100)]
   while not is_first_drinking(scene.poses()) {
     pose = scene.poses()[0]
-    ahead =
-      (pose.at + unit(pose.heading + rng.float() - 0.5) * 25.0).map(it => it.clamp(0.0, 199.0))
+    ahead = ahead_of(pose, edit rng)
     if stops.has(ticks) {
       vehicle = Vehicle { ..idling(ahead.x, ahead.y), is_engine_on: rng.chance(0.7) }
     }
@@ -103,7 +97,7 @@ fn check_delay(seed: Int, waits: Bool = true) -> Bool {
 
   // On wide cells the way round can be shorter than the usual one, and a wait isn't given back.
   delay = F64(ticks) * tick_seconds - usual
-  furthest_behind = if cell_size > 4.0 { max(delay, held_up) } else { delay }
+  furthest_behind = if ground.cell_size() > 4.0 { max(delay, held_up) } else { delay }
   expect delay - 3.0 <= total_lost(scene) <= furthest_behind + 3.0
   circle_of(scene) is not none
 }

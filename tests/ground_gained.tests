@@ -3,53 +3,17 @@
 
 import /src/fixtures { bandback, cell_for, drawn }
 import /src/level { tick_seconds }
-import /src/senses { Vehicle }
-import /src/space { Point, point }
+import /src/space { point }
 import /waterhole { Scene }
+import ./support/drives { Drive, delay_and_loss, finish_drink, vehicle_at }
 import ./support/runs { run_until, ticks_in }
 import ./support/scenes {
   far_home, idling, near_home, plain, plain_with, scene_on, total_lost, with_animals,
 }
 
-// The vehicle drives east, or west if its speed is negative. The times are from the start of a
-// trip.
-data Drive { from: Duration, until: Duration, start: Point, speed: F64 = 0.0 }
-
 const chase = Drive { from: 5s, until: 26s, start: point(20.0, 300.0), speed: 10.0 }
 
-fn vehicle_at(drives: [Drive], ticks: Int) -> Vehicle? {
-  drive = try drives.first_where(it => ticks_in(it.from) <= ticks < ticks_in(it.until))
-  metres = drive.speed * tick_seconds * F64(ticks - ticks_in(drive.from))
-  Vehicle { ..idling(drive.start.x + metres, drive.start.y), speed: drive.speed }
-}
-
 fn lone_bandback() -> Scene { with_animals(plain(), bandback, far_home) }
-
-// Returns how many seconds it took for all to drink their fill. The loss mustn't fall meanwhile.
-fn finish_drink(edit scene: Scene, drives: [Drive] = []) -> F64 {
-  var sated = Set<Int>()
-  for ticks in 0..ticks_in(20m) {
-    before = total_lost(scene)
-    scene.advance(tick_seconds, vehicle_at(drives, ticks))
-    expect total_lost(scene) >= before - 1e-9
-
-    poses = scene.poses()
-    for id, pose in poses {
-      if pose.thirst == 0.0 { sated.add(id) }
-    }
-
-    if sated.size == poses.size { return F64(ticks + 1) * tick_seconds }
-  }
-
-  panic("they finish their drink")
-}
-
-// Returns how many seconds later the drink is finished, and how many are counted as lost.
-fn delay_and_loss(scene: Scene, drives: [Drive]) -> (F64, F64) {
-  var alone = copy scene, disturbed = copy scene
-  delay = finish_drink(edit disturbed, drives) - finish_drink(edit alone)
-  (delay, total_lost(disturbed) - total_lost(scene))
-}
 
 test "an animal that's chased to the water drinks sooner, and loses next to nothing" {
   (delay, lost) = delay_and_loss(lone_bandback(), [chase])

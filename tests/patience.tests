@@ -7,6 +7,7 @@ import /src/senses { Vehicle }
 import /src/space { point }
 import /src/species { Temperament }
 import /waterhole { Scene }
+import ./support/drives { vehicle_at }
 import ./support/runs { is_first_drinking, run_until, ticks_in }
 import ./support/scenes {
   circle_of, far_home, idling, impatient_herd, in_the_way, parked, plain, speeding, with_animals,

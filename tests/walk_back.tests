@@ -4,66 +4,39 @@ import math { tau }
 import random { Rng }
 import /src/fixtures { bandback, open_square }
 import /src/level { tick_seconds }
-import /src/senses { Vehicle }
 import /src/space { Point, distance, point, unit }
 import /src/species { Temperament }
 import /src/terrain { Terrain }
-import /waterhole { Scene }
+import ./support/drives { Drive, delay_and_loss }
 import ./support/rough { pick }
 import ./support/runs { OutOfTime, is_first_drinking, run_until, ticks_in }
 import ./support/scenes { idling, near_home, river, scene_on, total_lost, with_animals }
 
-// The vehicle drives toward greater y.
-data Drive { from: Duration, until: Duration, start: Point, speed: F64 = 10.0 }
-
-const along_the_bank = Drive { from: 120s, until: 140s, start: point(399.6, 260.0) }
-
-fn Drive.vehicle_at(self, ticks: Int) -> Vehicle? {
-  if not ticks_in(@from) <= ticks < ticks_in(@until) { return none }
-  metres = @speed * tick_seconds * F64(ticks - ticks_in(@from))
-  Vehicle { ..idling(@start.x, @start.y + metres), speed: @speed }
-}
-
-// Returns when the adults finish drinking, and how many seconds they're charged, on average.
-fn finish_drink(take scene: Scene, drive: Drive?) -> (F64, F64) {
-  adults = scene.herds()[0].adults
-  var finished = Map<Int, Int>()
-  for ticks in 0..ticks_in(15m) {
-    scene.advance(tick_seconds, drive?.vehicle_at(ticks))
-    for id, pose in scene.poses() {
-      if pose.mother is none and pose.thirst == 0.0 { finished[id] = ticks }
-    }
-
-    if finished.size == adults {
-      seconds = F64(finished.values().sum()) * tick_seconds
-      return (seconds / F64(adults), total_lost(scene) / F64(adults))
-    }
-  }
-
-  panic("they finish their drink")
-}
-
-fn delay_and_loss(scene: Scene, drive: Drive) -> (F64, F64) {
-  (finished, lost) = finish_drink(scene, drive)
-  (finished - finish_drink(scene, none).0, lost)
+// It drives toward greater y.
+const along_the_bank = Drive {
+  from: 120s,
+  until: 140s,
+  start: point(399.6, 260.0),
+  speed: 10.0,
+  facing: point(0.0, 1.0),
 }
 
 test "a chase along the bank costs the whole time off the drink" {
-  (delay, lost) = delay_and_loss(with_animals(river(), bandback, near_home), along_the_bank)
+  (delay, lost) = delay_and_loss(with_animals(river(), bandback, near_home), [along_the_bank])
   expect delay.is_near(241.4, 0.1)
   expect lost.is_near(238.5, 3.0)
 }
 
 test "a herd's walk back along the bank is charged, though turns on watch break it up" {
   (delay, lost) =
-    delay_and_loss(with_animals(river(), bandback, near_home, 6, calves: 2), along_the_bank)
+    delay_and_loss(with_animals(river(), bandback, near_home, 6, calves: 2), [along_the_bank])
   expect delay.is_near(270.0, 3.0)
   expect 225.0 <= lost <= 270.0
 }
 
 test "one that's chased along the bank just short of the water loses the walk back" {
-  drive = Drive { from: 102s, until: 107s, start: point(392.0, 260.0) }
-  (delay, lost) = delay_and_loss(with_animals(river(), bandback, near_home), drive)
+  drive = Drive { ..along_the_bank, from: 102s, until: 107s, start: point(392.0, 260.0) }
+  (delay, lost) = delay_and_loss(with_animals(river(), bandback, near_home), [drive])
   expect delay.is_near(107.8, 0.1)
   expect 103.0 <= lost <= 110.0
 }
@@ -71,13 +44,8 @@ test "one that's chased along the bank just short of the water loses the walk ba
 test "the walk back within a wide cell by the water is charged" {
   // The vehicle is along the bank, or straight ahead of the animal.
   start = each(point(399.0, 340.0), point(440.0, 300.0))
-  (delay, lost) = delay_and_loss(with_animals(river(15), bandback, near_home), Drive {
-    from: 120s,
-    until: 150s,
-    start,
-    speed: 0.0,
-  })
-
+  wait = Drive { from: 120s, until: 150s, start }
+  (delay, lost) = delay_and_loss(with_animals(river(15), bandback, near_home), [wait])
   expect delay.is_near(47.0, 0.1)
   expect lost.is_near(46.4, 3.0)
 }
@@ -103,7 +71,7 @@ test "the way round a crowd is free, though it picks its place while it's being 
 const dry_home = point(70.0, 100.0)
 
 // It's at least 160 m square, with a river, a round pool or two pools, and is dry west of x = 80.
-fn open_ground(edit rng: Rng) -> Terrain {
+fn watered_ground(edit rng: Rng) -> Terrain {
   (cell_size, side) = pick(edit rng, [(4.0, 40), (10.0, 16), (40.0, 5), (80.0, 3)])
   layouts: List<List<(Point, F64)>> = [
     [(point(1080.0, 100.0), 1000.0)],
@@ -117,7 +85,7 @@ fn open_ground(edit rng: Rng) -> Terrain {
 
 test "a lone adult that's driven from its drink is charged until it drinks again" (seed: Int) {
   var rng = random.new(seed)
-  land = open_ground(edit rng)
+  land = watered_ground(edit rng)
   temperament = Temperament {
     ..bandback,
     walk_speed: pick(edit rng, [0.4, 1.4, 5.0]),
@@ -148,7 +116,7 @@ test "a lone adult that's driven from its drink is charged until it drinks again
 // Returns whether it came back by a way round.
 fn check_drink_elsewhere(seed: Int, does_vehicle_stay: Bool) -> Bool {
   var rng = random.new(seed)
-  land = open_ground(edit rng)
+  land = watered_ground(edit rng)
   walk_speed = pick(edit rng, [0.4, 1.4, 5.0])
   temperament = Temperament { ..bandback, walk_speed, flight_distance: 8.0 }
   var scene = with_animals(scene_on(land, seed), temperament, dry_home, patience: 10.0, thirst: 1.0)
