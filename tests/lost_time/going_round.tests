@@ -1,4 +1,5 @@
-// What's charged for going round. Each trip is compared with the same trip undisturbed.
+// What's charged for going round, or for starting round and then taking the short way. Each trip is
+// compared with the same trip undisturbed.
 
 import math { tau }
 import random
@@ -7,14 +8,14 @@ import /src/level { tick_seconds }
 import /src/senses { Vehicle }
 import /src/space { distance, unit }
 import /src/species { Temperament }
-import /waterhole { Scene }
-import ./support/checks { checked_tick }
-import ./support/open_ground { OpenGround, ahead_of }
-import ./support/rough { pick }
-import ./support/runs { is_first_drinking, run_until, ticks_in }
-import ./support/scenes {
+import /tests/support/checks { checked_tick }
+import /tests/support/open_ground { OpenGround, ahead_of, head_off }
+import /tests/support/rough { pick }
+import /tests/support/runs { is_first_drinking, run_until, ticks_in }
+import /tests/support/scenes {
   circle_of, idling, impatient_herd, in_the_way, plain, pool, total_lost, with_animals,
 }
+import /waterhole { Scene }
 
 test "the extra walk is counted as it's walked" {
   var scene = impatient_herd()
@@ -66,7 +67,7 @@ test "a herd that goes round is charged how much later it arrives" {
 // The vehicle stops ahead of a lone adult, and may then head it off again. It leaves after two
 // minutes, unless it's to wait while the adult has a circle. Returns whether that went all the way
 // round.
-fn check_delay(seed: Int, waits: Bool = true) -> Bool {
+fn check_way_round(seed: Int, waits: Bool = true) -> Bool {
   var rng = random.new(seed)
   ground = OpenGround {
     pool_bearing: rng.float() * tau,
@@ -103,11 +104,33 @@ fn check_delay(seed: Int, waits: Bool = true) -> Bool {
 }
 
 test "a lone adult that goes round is charged how much later it starts to drink" (seed: Int) {
-  for waits in [true, false] { _ = check_delay(seed, waits) }
+  for waits in [true, false] { _ = check_way_round(seed, waits) }
 }
 
 test "most of those adults do go round" {
-  expect List.filled_by(20, seed => check_delay(seed)).count(went_round => went_round) >= 15
+  expect List.filled_by(20, seed => check_way_round(seed)).count(went_round => went_round) >= 15
 }
 
-test "a way round that cuts a corner adds nothing" { _ = check_delay(-10_961_753_662_276_386) }
+test "a way round that cuts a corner adds nothing" { _ = check_way_round(-10_961_753_662_276_386) }
+
+// A lone adult starts round, and the vehicle leaves. Returns how often it took the short way.
+fn check_short_way(seed: Int) -> Int {
+  (side, walk_speed, visits) =
+    [(50, 0.25, 3), (50, 1.4, 3), (50, 3.0, 3), (20, 1.4, 1)][seed.floor_mod(4)]
+  (delay, lost, short_ways) = head_off(seed, side, walk_speed, visits)
+  expect lost.is_near(delay, 3.0)
+  short_ways
+}
+
+test "a lone adult that takes the short way is charged how much later it drinks" (seed: Int) {
+  _ = check_short_way(seed)
+}
+
+test "many of those adults do take the short way" {
+  expect List.filled_by(40, check_short_way).sum() >= 20
+}
+
+test "a slow walker is charged closely, though the route by the cells is a metre or two out" {
+  (delay, lost, short_ways) = head_off(each(0..30), 50, 0.25, 1)
+  expect short_ways == 0 or lost.is_near(delay, 0.5)
+}

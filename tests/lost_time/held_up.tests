@@ -1,11 +1,13 @@
+// Who is charged at all, what a plain hold-up costs, and when an adult gives up its drink.
+
 import /src/fixtures { zebra }
 import /src/space { point }
 import /src/species { Temperament }
-import /waterhole { NewHerd }
-import ./support/runs { have_drunk, run_until }
-import ./support/scenes {
+import /tests/support/runs { have_drunk, run_until }
+import /tests/support/scenes {
   grazing_herd, idling, parked, plain, speeding, thirsty_herd, total_lost, with_herd,
 }
+import /waterhole { NewHerd }
 
 test "a herd loses nothing to no vehicle, or to one that's parked well back" {
   var scene = with_herd(plain())

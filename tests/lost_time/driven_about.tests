@@ -9,9 +9,9 @@ import /src/level { tick_seconds }
 import /src/senses { Vehicle }
 import /src/space { Point, distance, point, unit }
 import /src/species { Temperament }
+import /tests/support/runs { run_until, ticks_in }
+import /tests/support/scenes { idling, scene_on, total_lost }
 import /waterhole { NewHerd, Scene }
-import ./support/runs { run_until, ticks_in }
-import ./support/scenes { idling, scene_on, total_lost }
 
 // The map and the pool in its middle are squares. These are in metres.
 const side = 240.0

@@ -7,10 +7,10 @@ import /src/level { tick_seconds }
 import /src/space { Point, distance, point, unit }
 import /src/species { Temperament }
 import /src/terrain { Terrain }
-import ./support/drives { Drive, delay_and_loss }
-import ./support/rough { pick }
-import ./support/runs { OutOfTime, is_first_drinking, run_until, ticks_in }
-import ./support/scenes { idling, near_home, river, scene_on, total_lost, with_animals }
+import /tests/support/drives { Drive, delay_and_loss }
+import /tests/support/rough { pick }
+import /tests/support/runs { OutOfTime, is_first_drinking, run_until, ticks_in }
+import /tests/support/scenes { idling, near_home, river, scene_on, total_lost, with_animals }
 
 // It drives toward greater y.
 const along_the_bank = Drive {

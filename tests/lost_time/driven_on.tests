@@ -4,12 +4,12 @@
 import /src/fixtures { bandback, cell_for, drawn }
 import /src/level { tick_seconds }
 import /src/space { point }
-import /waterhole { Scene }
-import ./support/drives { Drive, delay_and_loss, finish_drink, vehicle_at }
-import ./support/runs { run_until, ticks_in }
-import ./support/scenes {
+import /tests/support/drives { Drive, delay_and_loss, finish_drink, vehicle_at }
+import /tests/support/runs { run_until, ticks_in }
+import /tests/support/scenes {
   far_home, idling, near_home, plain, plain_with, scene_on, total_lost, with_animals,
 }
+import /waterhole { Scene }
 
 const chase = Drive { from: 5s, until: 26s, start: point(20.0, 300.0), speed: 10.0 }
 
