@@ -15,6 +15,7 @@ import ./src/nerves { longest_pause, longest_run }
 import ./src/pasture { Pasture }
 import ./src/patience { Situation, herds_share_circles, none_go_round, remember, review_way }
 import ./src/photo { Camera, Photo, SightLine, check_lens, judge, sight_line }
+import ./src/picking { place_to_drink, places_for_calves }
 import ./src/pose { Pose, calves_are_with_mothers, family_of, first_id, poses_of }
 import ./src/problem { Problem }
 import ./src/regroup { rejoin_met, split_scattered }
@@ -335,8 +336,8 @@ fn move_herds(
         keeps_out((old adults)[other], adult, adult.circle())
       }
 
-      adults[index].place = adults[index].place_to_drink(land, bank, adults)
-      adults[index].calf_places = adults[index].places_for_calves(land, bank, adults)
+      adults[index].places.own = place_to_drink(land, bank, adults, index)
+      adults[index].places.calves = places_for_calves(land, bank, adults, index)
       edit adult = adults[index]
       around = Surroundings {
         land,

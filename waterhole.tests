@@ -38,7 +38,7 @@ fn Trip.follow(edit self, before: Pose, pose: Pose) -> F64 {
 
 // Returns how many seconds longer the walk to its place is than one straight to the water.
 fn sideways(adult: Adult) -> F64 {
-  place = adult.place else return 0.0
+  place = adult.places.own else return 0.0
   (distance(adult.at(), place.at) - (place.at.x - adult.at().x)) / bandback.walk_speed
 }
 
@@ -193,7 +193,7 @@ test "the walk back over the plain is charged, whatever other water it passes" (
   (column, row) = (rng.between(30, 45), rng.between(2, 6))
   for offset in [0, 1, 60, 61] { cells[row * 60 + column + offset] = cell_for('~') }
   var scene = with_trotter(Scene.new(60, 21, 4.0, cells, seed), point(65.0, 10.0))
-  while scene.adults[0].place is none { scene.advance(tick_seconds) }
+  while scene.adults[0].places.own is none { scene.advance(tick_seconds) }
   scene.advance(rng.float() * 3.5)
 
   behind_it = unit(rng.float() * 0.1) * -25.0

@@ -3,17 +3,18 @@
 import math { tau }
 import random { Rng }
 import ./alarm { Onlooker, Signal, shown_by }
-import ./bank { Bank, Place, Taken, choosing_distance }
+import ./bank { Bank }
 import ./belief { Belief }
 import ./circle { Circle }
 import ./crowd { Footprint }
 import ./escape { Escape, Threat }
-import ./family { Body, Family, Heel, leash, toward }
+import ./family { Body, Family, Heel, toward }
 import ./level { Level, full, percent, tick, tick_seconds }
 import ./loss { Loss, Progress }
 import ./nerves { Cue, Nerves }
 import ./pasture { Pasture }
 import ./patience { Diversion, Encounter }
+import ./picking { Places }
 import ./senses { Senses, Sighting }
 import ./space { Point, Viewpoint, direction, distance, unit }
 import ./species { Species }
@@ -36,9 +37,6 @@ pub type Activity =
 
 // How close to the water a calf has to be to drink, in metres.
 const drinking_reach = 0.8
-
-// At the water, a calf likes this share of an adult's radius between it and others.
-const calf_room = 0.7
 
 // How far short of a drink an animal waits, if it's on watch or has drunk already. That's 8 m from
 // the water's edge.
@@ -91,10 +89,7 @@ pub data Adult {
   diversion: Diversion? = none,
   // Where it's walking straight out of the circle, if the shortest walk was a dead end.
   exit: Exit? = none,
-  // Where it means to drink, once it's near the water.
-  place: Place? = none,
-  // Where its calves drink, in order, once it's at its place. The last ones may have none.
-  calf_places: List<Place> = [],
+  places: Places = Places {},
   // The way that it last walked while waiting for its herd, once the circle has turned it aside.
   aside: Point? = none,
   // What's left of its turn, if it's the lookout.
@@ -149,44 +144,6 @@ pub fn Adult.is_home(self, land: Terrain, pasture: Pasture) -> Bool {
 
 pub fn Adult.footprint(self) -> Footprint {
   Footprint { at: @at(), radius: min(@species.temperament.height * 0.6, 1.5) }
-}
-
-// Returns where it means to drink. It keeps to its choice while it has a straight way there, even
-// through a turn on watch, or it could dither between two places.
-pub fn Adult.place_to_drink(self, land: Terrain, bank: Bank, adults: [Adult]) -> Place? {
-  if not @wants_water { return none }
-  if @place is some(place)
-      and (@activity == :drinking or place.is_open_to(land, @at(), @diversion?.way)) {
-    return place
-  }
-
-  if not @is_near_bank(land, bank) { return none }
-  var taken = taken_by(adults)
-  given_up = @place?.at
-  if given_up is some(at) and taken.by_adults.find(at) is some(own) { taken.by_adults.remove(own) }
-  bank.choose(land, @at(), @footprint().radius * 2.0, taken, @diversion?.way, given_up)
-}
-
-fn Adult.is_near_bank(self, land: Terrain, bank: Bank) -> Bool {
-  diversion = @diversion else return @metres_to_shore(land, bank) <= choosing_distance
-  way = diversion.way
-  distance(@at(), way.end) <= choosing_distance and way.can_walk(land, @at(), way.end)
-}
-
-// Calves keep their places while it's at its own, and one that has none keeps looking.
-pub fn Adult.places_for_calves(self, land: Terrain, bank: Bank, adults: [Adult]) -> List<Place> {
-  if @place?.at != some(@at()) { return [] }
-  unplaced = @family.calves[@calf_places.size..].map(calf => calf.at)
-  if unplaced.is_empty() { return @calf_places }
-  room = @footprint().radius * calf_room
-  @calf_places + bank.choose_for_calves(land, @at(), unplaced, leash, room, taken_by(adults))
-}
-
-fn taken_by(adults: [Adult]) -> Taken {
-  Taken {
-    by_adults: adults.filter_map(adult => adult.place?.at),
-    by_calves: adults.flat_map(adult => adult.calf_places.map(place => place.at)),
-  }
 }
 
 // With its head down to eat or drink, it sees from lower down, and not as far.
@@ -296,7 +253,7 @@ fn Adult.review_trip(edit self, around: Surroundings, from: Point) {
   if progress == :held_up { @held_up += tick }
 
   to_water = @walk_to_water(around, @at())
-  to_place = @place.map(place => @time_to_walk(distance(@at(), place.at)))
+  to_place = @places.own.map(place => @time_to_walk(distance(@at(), place.at)))
   walk_left = if to_place is some(walk) and @loss.detour is some(detour) {
     walk - detour
   } else {
@@ -317,7 +274,7 @@ fn Adult.review_trip(edit self, around: Surroundings, from: Point) {
   }
 
   if @diversion is none and not @loss.has_gone_round and @loss.is_nearest_yet(walk_left) {
-    @got_to = if @place is none { Mark { at: @at(), walk_left } } else { none }
+    @got_to = if @places.own is none { Mark { at: @at(), walk_left } } else { none }
   }
 
   // Passing water that's in the circle is no crowd's doing.
@@ -345,7 +302,7 @@ fn Adult.count_step_round(edit self, around: Surroundings, walk_left: Duration, 
   // It may yet turn off to the nearest water, and what's charged isn't given back. So a step that's
   // within a cell of being free, by the route there, is judged by a straight line too.
   at_best = walk_left - @time_to_walk(around.land.cell_size)
-  if @place is none and @loss.is_nearest_yet(at_best) and not @loss.is_nearest_yet(least) {
+  if @places.own is none and @loss.is_nearest_yet(at_best) and not @loss.is_nearest_yet(least) {
     least = min(least, @time_to_walk(around.bank.straight_metres(@at())))
   }
 
@@ -357,7 +314,7 @@ fn Adult.count_step_round(edit self, around: Surroundings, walk_left: Duration, 
 fn Adult.measure_short_way(self, around: Surroundings) -> Duration? {
   if @diversion is not none or not @loss.has_gone_round { return none }
   if @short_way_left is some(left) { return left - tick }
-  if @place is not none { return none }
+  if @places.own is not none { return none }
   @time_to_walk(try around.bank.usual_metres(around.land, @at(), @stride()))
 }
 
@@ -366,12 +323,12 @@ fn Adult.measure_short_way(self, around: Surroundings) -> Duration? {
 fn Adult.metres_to_water(self, around: Surroundings, from: Point) -> F64 {
   by_route = around.bank.metres_to_drink(around.land, from, @stride())
     else panic("a herd always has a way to water")
-  if @place is some(place) { min(distance(from, place.at), by_route) } else { by_route }
+  if @places.own is some(place) { min(distance(from, place.at), by_route) } else { by_route }
 }
 
 // One that's going round counts only the bank that it's making for, once it has a place there.
 fn Adult.metres_to_new_bank(self) -> F64? {
-  min(distance(@at(), try @diversion?.way.end), distance(@at(), try @place?.at))
+  min(distance(@at(), try @diversion?.way.end), distance(@at(), try @places.own?.at))
 }
 
 fn Adult.walk_to_water(self, around: Surroundings, from: Point) -> Duration {
@@ -395,10 +352,10 @@ fn Adult.seek_water(edit self, around: Surroundings) {
 
   if @is_lookout() and @is_about_to_drink(around) { return @rest(around) }
 
-  place = @place else return @walk_to_bank(around)
+  place = @places.own else return @walk_to_bank(around)
   if @at() != place.at { return @walk(around, _ => place.at) }
   @activity = :drinking
-  @family.move(around.land, @at(), place.facing, heel(@species), @calf_places)
+  @family.move(around.land, @at(), place.facing, heel(@species), @places.calves)
 }
 
 fn Adult.is_about_to_drink(self, around: Surroundings) -> Bool {
@@ -475,11 +432,6 @@ fn Adult.walk_to_spot(edit self, around: Surroundings) {
 fn Adult.is_at_spot(self) -> Bool {
   distance(@at(), @spot)
     <= @species.temperament.height * if @activity == :walking { 1.5 } else { 3.0 }
-}
-
-// This is 0 anywhere in a cell by the water, however wide that is.
-fn Adult.metres_to_shore(self, land: Terrain, bank: Bank) -> F64 {
-  bank.route.metres_left(land, @at()) else panic("a herd always has a way to water")
 }
 
 fn Adult.stride(self) -> F64 { @species.temperament.walk_speed * tick_seconds }
@@ -560,6 +512,6 @@ pub fn Adult.calf_activity(self, land: Terrain, calf: Body) -> Activity {
 }
 
 fn Adult.is_calf_at_water(self, land: Terrain, calf: Point) -> Bool {
-  @calf_places.any(place => place.at == calf)
+  @places.calves.any(place => place.at == calf)
     or (land.water_edge(calf) is some(edge) and distance(calf, edge) <= drinking_reach)
 }

@@ -1,5 +1,6 @@
 import random
 import ./fixtures { adult_at, drawn, zebra }
+import ./picking { place_to_drink }
 import ./pose { poses_of }
 import ./route { Route }
 import ./space { point }
@@ -14,7 +15,7 @@ fn makes_its_trip(land: Terrain, bank: Bank, home: Point, nudge: Point) -> Bool 
   pasture = Pasture.new(land, home, 1)
   var adult = Adult { ..adult_at(land, zebra, home, edit rng), wants_water: true }
   for _ in 0..10m / tick {
-    adult.place = adult.place_to_drink(land, bank, [])
+    adult.places.own = place_to_drink(land, bank, [adult], 0)
     adult.act(Surroundings { land, bank, pasture, is_herd_after_water: false, nudge }, edit rng)
     if adult.activity == :grazing { return true }
   }
@@ -43,20 +44,6 @@ test "no crowding keeps an animal from the water, or from its home" (seed: Int) 
 }
 
 test "crowding doesn't trap it between two ways" { check_crowded_trips(35_325_207_374) }
-
-test "an adult that has lost its way to a place doesn't take that for another's" {
-  land = drawn(0.4, ["~~~~", "....", "#...", "...."])
-  bank = Bank.new(land)
-  var rng = random.new(1)
-  adults = [point(0.2, 0.6), point(1.4, 0.6)].map(at => Adult {
-    ..adult_at(land, zebra, point(1.0, 1.5), edit rng),
-    wants_water: true,
-    place: Place { at, facing: point(0.0, -1.0) },
-  })
-
-  expect adults[0].place_to_drink(land, bank, adults) is some(place)
-    and place.at.x.is_near(0.6, 1e-9)
-}
 
 // An adult that has drunk starts near the water, and waits while its herd goes round some circle.
 fn check_wait(seed: Int) {

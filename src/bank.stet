@@ -1,20 +1,14 @@
-// Places to drink, so that a herd lines the bank and doesn't pile up where it first arrives.
+// The places at the water's edge where an animal can stand to drink, and the route to them.
 
+import ./picking { Taken, choose_place, choosing_distance }
 import ./route { Route }
 import ./space { Point, direction, distance, point }
 import ./terrain { Terrain, sides }
-import ./way { Way }
 
 // Where to stand, and which way the water is from there.
 pub data Place { at: Point, facing: Point }
 
-pub type Bank { pub readonly route: Route, places: List<Place> }
-
-// An animal picks its place when it's this close to the shore, in metres.
-pub const choosing_distance = 15.0
-
-// How far it will go along the bank to keep its room from one other animal.
-const detour = 15.0
+pub type Bank { pub readonly route: Route, pub readonly places: List<Place> }
 
 // The way to the water is measured closely from this many cells out.
 const followed_cells = 5
@@ -27,12 +21,6 @@ const furthest_back = 0.75
 
 // How far a place is from the centre of its cell, toward the water.
 fn from_centre(land: Terrain) -> F64 { max(land.cell_size / 2.0 - standing_back, 0.0) }
-
-// Two animals that are closer than this are on the same spot.
-const spot_size = 0.2
-
-// Two adults that are no further apart than this share a place.
-const sharing_distance = 0.5
 
 // The places for calves are about this far apart.
 const calves_spacing = 0.3
@@ -80,11 +68,10 @@ pub fn Bank.metres_to_drink(self, land: Terrain, from: Point, stride: F64) -> F6
 // Returns how far a lone adult that's left alone would really walk to its drink. That's closer than
 // `metres_to_drink`, but too slow to find in every tick.
 pub fn Bank.usual_metres(self, land: Terrain, from: Point, stride: F64) -> F64? {
-  nobody = Taken { by_adults: [], by_calves: [] }
   var at = from, walked = 0.0
   for _ in 0..16 * land.cells.size {
     if (try @route.metres_left(land, at)) <= choosing_distance
-        and @choose(land, at, 0.0, nobody) is some(place) {
+        and choose_place(self, land, at, 0.0, Taken {}) is some(place) {
       return walked + distance(at, place.at)
     }
 
@@ -118,80 +105,12 @@ pub fn Bank.straight_metres(self, from: Point) -> F64 {
 
 pub fn Bank.points(self) -> List<Point> { @places.map(place => place.at) }
 
-// Where others mean to drink.
-pub data Taken { by_adults: List<Point>, by_calves: List<Point> }
-
-// An adult picks from the places within this many metres.
-fn choosing_reach(land: Terrain) -> F64 { choosing_distance + detour + land.cell_size }
-
-// It takes a straight walk. For one that's going round, that has to keep out of the circle, and end
-// on the bank that its way leads to.
-pub fn Place.is_open_to(self, land: Terrain, from: Point, way_round: Way?) -> Bool {
-  way = way_round else return land.can_walk(from, @at)
-  distance(way.end, @at) <= choosing_reach(land) and way.can_walk(land, from, @at)
-}
-
-spec fn is_free(place: Place, others: [Point]) -> Bool {
-  every other in others { not (distance(other, place.at) <= 0.5) }
-}
-
-// Picks a near place for an adult, with `room` between it and other adults if it can. Returns none
-// if there's no straight way to a near one. It also keeps that room from a place that it has
-// `given_up`, which isn't among those that are taken.
-pub fn Bank.choose(
-  self,
-  land: Terrain,
-  from: Point,
-  room: F64,
-  taken: Taken,
-  way_round: Way? = none,
-  given_up: Point? = none,
-) -> Place? {
-  // It gets a place if it has one to pick, and shares only if none of those is free.
-  claim every place in @places {
-    if distance(from, place.at) <= 30.0 and place.is_open_to(land, from, way_round) {
-      result is some(chosen)
-        and (is_free(chosen, taken.by_adults) or not is_free(place, taken.by_adults))
-    }
-  }
-
-  (reach, aim) = (choosing_reach(land), way_round?.end else from)
-  near = @places.filter(
-    place => distance(from, place.at) <= reach and place.is_open_to(land, from, way_round)
-  )
-  free = near.filter(place => not place.is_shared_with(taken.by_adults))
-  var avoided = copy taken.by_adults
-  if given_up is some(at) { avoided.push(at) }
-  choices = if free.is_empty() { near } else { free }
-  choices.min_by(place => (place.is_among(taken.by_calves), place.cost(aim, room, avoided)))
-}
-
-// Picks a place for each of some calves in turn, until there are no more within `reach` of their
-// mother that have a straight way to her.
-pub fn Bank.choose_for_calves(
-  self,
-  land: Terrain,
-  mother: Point,
-  calves: [Point],
-  reach: F64,
-  room: F64,
-  taken: Taken,
-) -> List<Place> {
-  var neighbours = taken.by_adults + taken.by_calves
-  neighbours.retain(at => distance(at, mother) <= reach + max(room, spot_size))
-  var free = @between_places(land, mother, reach + furthest_back)
+// Returns the places for calves that have a straight way to their mother, and are within `reach` of
+// her.
+pub fn Bank.places_beside(self, land: Terrain, mother: Point, reach: F64) -> List<Place> {
+  @between_places(land, mother, reach + furthest_back)
     .filter_map(place => place.reached_from(land, mother))
-    .filter(place => distance(place.at, mother) <= reach and not place.is_among(neighbours))
-  var chosen = List<Place>()
-  for calf in calves {
-    own_side = mother + direction(mother, calf) * room
-    place = free.min_by(it => it.cost(own_side, room, neighbours)) else break
-    chosen.push(place)
-    neighbours.push(place.at)
-    free.retain(other => not other.is_among([place.at]))
-  }
-
-  chosen
+    .filter(place => distance(place.at, mother) <= reach)
 }
 
 // Calves drink between the adults' places, so that they keep no adult from one. Each gap has an
@@ -217,16 +136,4 @@ fn Place.reached_from(self, land: Terrain, from: Point) -> Place? {
   edge = @at + @facing * (land.cell_size / 2.0 - from_centre(land))
   at = edge - @facing * furthest_back
   if land.can_walk(at, from) and land.can_walk(at, @at) { Place { ..self, at } } else { none }
-}
-
-fn Place.is_among(self, taken: [Point]) -> Bool {
-  taken.any(other => distance(other, @at) < spot_size)
-}
-
-fn Place.is_shared_with(self, adults: [Point]) -> Bool {
-  adults.any(other => distance(other, @at) <= sharing_distance)
-}
-
-fn Place.cost(self, from: Point, room: F64, taken: [Point]) -> F64 {
-  distance(from, @at) + detour * F64(taken.count(other => distance(other, @at) < room))
 }

@@ -1,6 +1,7 @@
 import random
-import ./bank { Bank, Taken }
+import ./bank { Bank }
 import ./fixtures { drawn }
+import ./picking { Taken, choose_for_calves, choose_place }
 import ./space { point }
 import /tests/support/rough { anywhere, rough_terrain }
 
@@ -59,13 +60,11 @@ test "among rocks, calves reach their places at the water over open ground" (see
   var rng = random.new(seed)
   land = rough_terrain(edit rng)
   bank = Bank.new(land)
-  nobody = Taken { by_adults: [], by_calves: [] }
   for _ in 0..10 {
-    own = bank.choose(land, anywhere(edit rng, land), 1.0, nobody) else continue
+    own = choose_place(bank, land, anywhere(edit rng, land), 1.0, Taken {}) else continue
     var family = family_at(land, own.at, 6)
-    taken = Taken { ..nobody, by_adults: [own.at] }
-    places =
-      bank.choose_for_calves(land, own.at, family.calves.map(calf => calf.at), leash, 1.0, taken)
+    taken = Taken { by_adults: [own.at] }
+    places = choose_for_calves(bank, land, own.at, family.calves.map(calf => calf.at), 1.0, taken)
     for _ in 0..100 {
       family.move(land, own.at, own.facing, trotting, places)
       expect family.calves.all(calf => land.is_open(calf.at))

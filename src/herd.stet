@@ -3,6 +3,7 @@
 
 import ./adult { Adult }
 import ./level { percent, tick }
+import ./picking { Places }
 
 // A herd sets out for the water when its adults are this thirsty, on average.
 const setting_out_thirst = 60 * percent
@@ -70,7 +71,7 @@ pub spec fn only_plans_change(before: [Adult], after: [Adult]) -> Bool {
       last_encounter: adult.last_encounter,
       belief: adult.belief,
       diversion: adult.diversion,
-      place: adult.place,
+      places: Places { ..before[index].places, own: adult.places.own },
     })
   }
 }

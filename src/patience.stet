@@ -105,7 +105,7 @@ pub fn review_way(herd: Herd, edit adults: [Adult], situation: Situation) {
     }
 
     adults[index].diversion = diversion
-    if is_new and adults[index].activity != :drinking { adults[index].place = none }
+    if is_new and adults[index].activity != :drinking { adults[index].places.own = none }
   }
 }
 

@@ -1,9 +1,11 @@
 import math { tau }
 import random
 import ./adult { Surroundings }
+import ./bank { Place }
 import ./fixtures { adult_at, open_square, zebra }
 import ./herd { herds_of }
 import ./level { full }
+import ./picking { place_to_drink }
 import ./regroup { rejoin_met, split_scattered }
 import ./senses { Vehicle }
 import ./space { point, unit }
@@ -128,41 +130,45 @@ test "the count goes on as a herd turns for home" {
   expect adults[0].diversion is none
 }
 
+fn pick_alone(land: Terrain, bank: Bank, adult: Adult) -> Place? {
+  place_to_drink(land, bank, [adult], 0)
+}
+
 test "one that has picked its place keeps it when the circle is dropped" {
   land = between_rivers()
   bank = Bank.new(land)
   var adults = [thirsty_at(190.0).having_seen(190.0, 1s)]
   review(edit adults, 60s)
   adults[0].family = thirsty_at(190.0, y: 85.0).family
-  place = adults[0].place_to_drink(land, bank, []) else panic("it's near the way's end")
-  adults[0].place = place
+  place = pick_alone(land, bank, adults[0]) else panic("it's near the way's end")
+  adults[0].places.own = place
   watch(edit adults, 0, 130.0, 200, 70s)
-  expect adults[0].circle() is none and adults[0].place_to_drink(land, bank, []) == some(place)
+  expect adults[0].circle() is none and pick_alone(land, bank, adults[0]) == some(place)
 }
 
 test "only one that's drinking keeps its place, until it's interrupted" {
   land = between_rivers()
   bank = Bank.new(land)
   var adults = [thirsty_at(190.0).having_seen(190.0, 1s), thirsty_at(195.6)]
-  for edit adult in adults { adult.place = adult.place_to_drink(land, bank, []) }
+  for edit adult in adults { adult.places.own = pick_alone(land, bank, adult) }
   adults[1].activity = :drinking
-  expect adults.all(adult => adult.place is not none)
+  expect adults.all(adult => adult.places.own is not none)
 
   review(edit adults, 1m)
-  expect adults[0].place is none and adults[0].place_to_drink(land, bank, []) is none
-  expect adults[1].place_to_drink(land, bank, [])?.at == some(adults[1].at())
+  expect adults[0].places.own is none and pick_alone(land, bank, adults[0]) is none
+  expect pick_alone(land, bank, adults[1])?.at == some(adults[1].at())
   adults[1].activity = each(:alert, :watching)
-  expect adults[1].place_to_drink(land, bank, []) is none
+  expect pick_alone(land, bank, adults[1]) is none
 }
 
 test "if a herd mate has no way to the bank, the herd has no circle, and keeps its places" {
   land = open_square(50, 4.0, at => 100.0 < at.x < 104.0)
   (bank, pasture) = (Bank.new(land), Pasture.new(land, point(50.0, 10.0), 2))
   var adults = [thirsty_at(90.0).having_seen(50.0, 1s), thirsty_at(110.0)]
-  for edit adult in adults { adult.place = adult.place_to_drink(land, bank, []) }
+  for edit adult in adults { adult.places.own = pick_alone(land, bank, adult) }
   situation = Situation { land, bank, pasture, patience: 30s, now: 1m }
   review_way(herds_of(adults)[0], edit adults, situation)
-  expect adults.all(adult => adult.circle() is none and adult.place is not none)
+  expect adults.all(adult => adult.circle() is none and adult.places.own is not none)
 }
 
 // Returns the nearest point of a circle's edge that's on the map, and not in the corner that it
