@@ -3,6 +3,7 @@
 import math { tau }
 import random { Rng }
 import ./alarm { Onlooker, Signal, shown_by }
+import ./approach { Approach }
 import ./bank { Bank }
 import ./belief { Belief }
 import ./circle { Circle }
@@ -252,8 +253,9 @@ fn Adult.review_trip(edit self, around: Surroundings, from: Point) {
 
   if progress == :held_up { @held_up += tick }
 
-  to_water = @walk_to_water(around, @at())
-  to_place = @places.own.map(place => @time_to_walk(distance(@at(), place.at)))
+  approach = @approach(around)
+  to_water = approach.time_to_walk(approach.metres_to_any_drink(@at()))
+  to_place = @places.own.map(place => approach.time_to_walk(distance(@at(), place.at)))
   walk_left = if to_place is some(walk) and @loss.detour is some(detour) {
     walk - detour
   } else {
@@ -263,12 +265,15 @@ fn Adult.review_trip(edit self, around: Surroundings, from: Point) {
   // Ground that's gained toward any water is credited. If that wasn't toward its place, the walk
   // back is longer by as much.
   if @activity is :retreating | :fleeing {
-    @loss.gain_ground(@walk_to_water(around, from), min(to_water, walk_left))
+    @loss.gain_ground(
+      approach.time_to_walk(approach.metres_to_any_drink(from)),
+      min(to_water, walk_left),
+    )
   }
 
-  @short_way_left = if progress == :walking { @measure_short_way(around) } else { none }
+  @short_way_left = if progress == :walking { @measure_short_way(approach) } else { none }
   if progress == :walking and @diversion is some(diversion) {
-    @count_step_round(around, walk_left, diversion.way.end)
+    @count_step_round(approach, walk_left, diversion.way.end)
   } else {
     @loss.count_tick(progress, @short_way_left else walk_left)
   }
@@ -278,7 +283,7 @@ fn Adult.review_trip(edit self, around: Surroundings, from: Point) {
   }
 
   // Passing water that's in the circle is no crowd's doing.
-  to_bank = @metres_to_new_bank().map(metres => @time_to_walk(metres)) else to_water
+  to_bank = approach.metres_to_new_bank().map(metres => approach.time_to_walk(metres)) else to_water
   @loss.note_detour(to_place.map(walk => walk - to_bank))
   gives_up =
     progress == :held_up and @loss.on_this_trip >= giving_up_time and @thirst < giving_up_thirst
@@ -291,19 +296,18 @@ fn Adult.review_trip(edit self, around: Surroundings, from: Point) {
 
 // Errors in the route by the cells cancel out on a walk back, but not on another way. So the walk
 // that it had left is measured again, and what's left now is at most a straight line.
-fn Adult.count_step_round(edit self, around: Surroundings, walk_left: Duration, end: Point) {
-  if @got_to.take() is some(mark)
-      and around.bank.usual_metres(around.land, mark.at, @stride()) is some(metres) {
-    @loss.remeasure(mark.walk_left, @time_to_walk(metres))
+fn Adult.count_step_round(edit self, approach: Approach, walk_left: Duration, end: Point) {
+  if @got_to.take() is some(mark) and approach.metres_as_walked(mark.at) is some(metres) {
+    @loss.remeasure(mark.walk_left, approach.time_to_walk(metres))
   }
 
-  var least = min(walk_left, @time_to_walk(distance(@at(), end)))
+  var least = min(walk_left, approach.time_to_walk(distance(@at(), end)))
 
   // It may yet turn off to the nearest water, and what's charged isn't given back. So a step that's
   // within a cell of being free, by the route there, is judged by a straight line too.
-  at_best = walk_left - @time_to_walk(around.land.cell_size)
+  at_best = walk_left - approach.time_to_walk(approach.land.cell_size)
   if @places.own is none and @loss.is_nearest_yet(at_best) and not @loss.is_nearest_yet(least) {
-    least = min(least, @time_to_walk(around.bank.straight_metres(@at())))
+    least = min(least, approach.time_to_walk(approach.metres_as_crow_flies()))
   }
 
   @loss.count_step_round(least)
@@ -311,33 +315,24 @@ fn Adult.count_step_round(edit self, around: Surroundings, walk_left: Duration, 
 
 // The walk that it had to do anyway was measured closely, so the short way that's set against it
 // has to be too. That's slow, so it's done once and then counted down.
-fn Adult.measure_short_way(self, around: Surroundings) -> Duration? {
+fn Adult.measure_short_way(self, approach: Approach) -> Duration? {
   if @diversion is not none or not @loss.has_gone_round { return none }
   if @short_way_left is some(left) { return left - tick }
   if @places.own is not none { return none }
-  @time_to_walk(try around.bank.usual_metres(around.land, @at(), @stride()))
+  approach.time_to_walk(try approach.metres_as_walked(@at()))
 }
 
-// Returns how far it is to the nearest spot where it could drink. A straight walk to its place can
-// be shorter than the route by the cells.
-fn Adult.metres_to_water(self, around: Surroundings, from: Point) -> F64 {
-  by_route = around.bank.metres_to_drink(around.land, from, @stride())
-    else panic("a herd always has a way to water")
-  if @places.own is some(place) { min(distance(from, place.at), by_route) } else { by_route }
-}
+fn Adult.approach(self, around: Surroundings) -> Approach {
+  from around
 
-// One that's going round counts only the bank that it's making for, once it has a place there.
-fn Adult.metres_to_new_bank(self) -> F64? {
-  min(distance(@at(), try @diversion?.way.end), distance(@at(), try @places.own?.at))
-}
-
-fn Adult.walk_to_water(self, around: Surroundings, from: Point) -> Duration {
-  @time_to_walk(@metres_to_water(around, from))
-}
-
-fn Adult.time_to_walk(self, metres: F64) -> Duration {
-  Duration.from_float_seconds(metres / @species.temperament.walk_speed)
-    else panic("no walk takes thousands of years")
+  Approach {
+    land: around.land,
+    bank: around.bank,
+    at: @at(),
+    walk_speed: @species.temperament.walk_speed,
+    place: @places.own?.at,
+    way_end: @diversion?.way.end,
+  }
 }
 
 fn Adult.get_away(edit self, around: Surroundings, activity: Activity, speed: F64) {
@@ -359,8 +354,12 @@ fn Adult.seek_water(edit self, around: Surroundings) {
 }
 
 fn Adult.is_about_to_drink(self, around: Surroundings) -> Bool {
-  if @diversion is none { return @metres_to_water(around, @at()) < waiting_distance }
-  @metres_to_new_bank() is some(metres) and metres < waiting_distance
+  approach = @approach(around)
+  if @diversion is none {
+    return approach.metres_to_any_drink(@at()) < waiting_distance
+  }
+
+  approach.metres_to_new_bank() is some(metres) and metres < waiting_distance
 }
 
 fn Adult.walk_to_bank(edit self, around: Surroundings) {
@@ -386,7 +385,8 @@ fn Adult.wait_for_herd(edit self, around: Surroundings, aside: Point?) {
   claim keeps_out(old self, self, @circle()) and @activity is not :fleeing | :retreating
 
   @aside = aside
-  if @metres_to_water(around, @at()) >= waiting_distance or @is_at_spot() { return @rest(around) }
+  has_made_room = @approach(around).metres_to_any_drink(@at()) >= waiting_distance
+  if has_made_room or @is_at_spot() { return @rest(around) }
   circle = @circle() else return @walk_to_spot(around)
 
   // Its herd has no way home yet, and may find none.

@@ -1,8 +1,7 @@
 // The places at the water's edge where an animal can stand to drink, and the route to them.
 
-import ./picking { Taken, choose_place, choosing_distance }
 import ./route { Route }
-import ./space { Point, direction, distance, point }
+import ./space { Point, distance, point }
 import ./terrain { Terrain, sides }
 
 // Where to stand, and which way the water is from there.
@@ -10,17 +9,14 @@ pub data Place { at: Point, facing: Point }
 
 pub type Bank { pub readonly route: Route, pub readonly places: List<Place> }
 
-// The way to the water is measured closely from this many cells out.
-const followed_cells = 5
-
 // How far from the water's edge a place is.
-const standing_back = 0.4
+pub const standing_back = 0.4
 
 // A calf stands this far from the edge if it has no straight way to stand nearer.
 const furthest_back = 0.75
 
 // How far a place is from the centre of its cell, toward the water.
-fn from_centre(land: Terrain) -> F64 { max(land.cell_size / 2.0 - standing_back, 0.0) }
+pub fn from_centre(land: Terrain) -> F64 { max(land.cell_size / 2.0 - standing_back, 0.0) }
 
 // The places for calves are about this far apart.
 const calves_spacing = 0.3
@@ -44,63 +40,6 @@ pub fn Bank.new(land: Terrain) -> Bank {
   }
 
   Bank { route: Route.new(land, shore), places }
-}
-
-// Returns how far it is on foot to where an animal can drink, or none if there's no way. The route
-// goes to the centre of a shore's cell, which may be a wide one, but an animal turns off as it gets
-// to the shore. So the last few cells are measured by following the strides that it would take.
-pub fn Bank.metres_to_drink(self, land: Terrain, from: Point, stride: F64) -> F64? {
-  var at = from, walked = 0.0
-  for _ in 0..2 * followed_cells {
-    if land.water_edge(at) is some(edge) {
-      return walked + max(distance(at, edge) - standing_back, 0.0)
-    }
-
-    if (try @route.metres_left(land, at)) > F64(followed_cells) * land.cell_size { break }
-    (to, metres) = @across_cell(land, at, stride, F64.infinity()) else break
-    at = to
-    walked += metres
-  }
-
-  walked + (try @route.metres_left(land, at)) + from_centre(land)
-}
-
-// Returns how far a lone adult that's left alone would really walk to its drink. That's closer than
-// `metres_to_drink`, but too slow to find in every tick.
-pub fn Bank.usual_metres(self, land: Terrain, from: Point, stride: F64) -> F64? {
-  var at = from, walked = 0.0
-  for _ in 0..16 * land.cells.size {
-    if (try @route.metres_left(land, at)) <= choosing_distance
-        and choose_place(self, land, at, 0.0, Taken {}) is some(place) {
-      return walked + distance(at, place.at)
-    }
-
-    (to, metres) = try @across_cell(land, at, stride, max(stride, land.cell_size / 8.0))
-    at = to
-    walked += metres
-  }
-
-  none
-}
-
-// Follows the route into the next cell, or for `most` metres, and returns where that ends and how
-// far it was.
-fn Bank.across_cell(self, land: Terrain, from: Point, stride: F64, most: F64) -> (Point, F64)? {
-  goal = @route.waypoint(land, from)
-  way = direction(from, goal)
-  strides = (land.metres_to_edge(from, way) / stride).floor() + 1.0
-  metres = min(min(strides * stride, distance(from, goal)), most)
-  to = from + way * metres
-
-  // Rounding can put the end of a stride that grazes a corner on the wrong side of it.
-  if land.can_walk(from, to) { (to, metres) } else { none }
-}
-
-// No walk to a drink is shorter than this.
-pub fn Bank.straight_metres(self, from: Point) -> F64 {
-  var least = F64.infinity()
-  for place in @places { least = min(least, (place.at - from).length_squared()) }
-  least.sqrt()
 }
 
 pub fn Bank.points(self) -> List<Point> { @places.map(place => place.at) }
