@@ -53,9 +53,6 @@ const mothers_caution = 1.25
 const giving_up_time = 2m
 const giving_up_thirst = 40 * percent
 
-// A point on a trip, and how long the walk from there seemed by the cells.
-pub data Mark { at: Point, walk_left: Duration }
-
 pub data Adult {
   herd: Int,
   // The herd that it was added in, whose pasture it goes back to.
@@ -74,11 +71,6 @@ pub data Adult {
   // This is true from when its herd sets out for the water until it has drunk its fill.
   wants_water: Bool = false,
   loss: Loss = Loss.new(),
-  // The furthest that it has come along its usual way, until it picks a place or starts going
-  // round.
-  got_to: Mark? = none,
-  // The rest of its walk, closely measured, while it's walking back from a way round.
-  short_way_left: Duration? = none,
   // When its herd last set out for the water, by the scene's clock.
   set_out_at: Duration = 0s,
   // How much of its patience it has used on this trip, since its herd last looked for another way.
@@ -239,87 +231,35 @@ pub fn Adult.act(edit self, around: Surroundings, edit rng: Rng) {
     @thirst = min(@thirst + @species.thirst.slow, full)
   }
 
-  if @wants_water { @review_trip(around, from) }
+  if @wants_water {
+    @loss.count_tick(@progress(from), @approach(around))
+    @review_trip()
+  }
 }
 
-// Counts any time that was lost or saved in this tick, which it began at `from`, and ends its trip
-// to the water if that's over.
-fn Adult.review_trip(edit self, around: Surroundings, from: Point) {
-  progress: Progress = match @activity {
-    :alert | :retreating | :fleeing => :held_up
+// Returns how it has spent this tick, which it began at `from`.
+fn Adult.progress(self, from: Point) -> Progress {
+  match @activity {
+    :alert => :staring
+    :retreating | :fleeing => :driven_off(from)
+    :walking if @diversion is some(diversion) => :going_round(diversion.way.end)
     :walking => :walking
     :drinking | :watching | :grazing => :standing
   }
+}
 
-  if progress == :held_up { @held_up += tick }
+// Uses up its patience while it's held up, and ends its trip once it has drunk its fill or given
+// up.
+fn Adult.review_trip(edit self) {
+  is_held_up = @activity is :alert | :retreating | :fleeing
+  if is_held_up { @held_up += tick }
 
-  approach = @approach(around)
-  to_water = approach.time_to_walk(approach.metres_to_any_drink(@at()))
-  to_place = @places.own.map(place => approach.time_to_walk(distance(@at(), place.at)))
-  walk_left = if to_place is some(walk) and @loss.detour is some(detour) {
-    walk - detour
-  } else {
-    to_water
-  }
-
-  // Ground that's gained toward any water is credited. If that wasn't toward its place, the walk
-  // back is longer by as much.
-  if @activity is :retreating | :fleeing {
-    @loss.gain_ground(
-      approach.time_to_walk(approach.metres_to_any_drink(from)),
-      min(to_water, walk_left),
-    )
-  }
-
-  @short_way_left = if progress == :walking { @measure_short_way(approach) } else { none }
-  if progress == :walking and @diversion is some(diversion) {
-    @count_step_round(approach, walk_left, diversion.way.end)
-  } else {
-    @loss.count_tick(progress, @short_way_left else walk_left)
-  }
-
-  if @diversion is none and not @loss.has_gone_round and @loss.is_nearest_yet(walk_left) {
-    @got_to = if @places.own is none { Mark { at: @at(), walk_left } } else { none }
-  }
-
-  // Passing water that's in the circle is no crowd's doing.
-  to_bank = approach.metres_to_new_bank().map(metres => approach.time_to_walk(metres)) else to_water
-  @loss.note_detour(to_place.map(walk => walk - to_bank))
-  gives_up =
-    progress == :held_up and @loss.on_this_trip >= giving_up_time and @thirst < giving_up_thirst
+  gives_up = is_held_up and @loss.on_this_trip >= giving_up_time and @thirst < giving_up_thirst
   if @thirst == 0 or gives_up {
     @wants_water = false
     @held_up = 0s
     @loss.end_trip(@thirst.ceil_div(@species.thirst.quick))
   }
-}
-
-// Errors in the route by the cells cancel out on a walk back, but not on another way. So the walk
-// that it had left is measured again, and what's left now is at most a straight line.
-fn Adult.count_step_round(edit self, approach: Approach, walk_left: Duration, end: Point) {
-  if @got_to.take() is some(mark) and approach.metres_as_walked(mark.at) is some(metres) {
-    @loss.remeasure(mark.walk_left, approach.time_to_walk(metres))
-  }
-
-  var least = min(walk_left, approach.time_to_walk(distance(@at(), end)))
-
-  // It may yet turn off to the nearest water, and what's charged isn't given back. So a step that's
-  // within a cell of being free, by the route there, is judged by a straight line too.
-  at_best = walk_left - approach.time_to_walk(approach.land.cell_size)
-  if @places.own is none and @loss.is_nearest_yet(at_best) and not @loss.is_nearest_yet(least) {
-    least = min(least, approach.time_to_walk(approach.metres_as_crow_flies()))
-  }
-
-  @loss.count_step_round(least)
-}
-
-// The walk that it had to do anyway was measured closely, so the short way that's set against it
-// has to be too. That's slow, so it's done once and then counted down.
-fn Adult.measure_short_way(self, approach: Approach) -> Duration? {
-  if @diversion is not none or not @loss.has_gone_round { return none }
-  if @short_way_left is some(left) { return left - tick }
-  if @places.own is not none { return none }
-  approach.time_to_walk(try approach.metres_as_walked(@at()))
 }
 
 fn Adult.approach(self, around: Surroundings) -> Approach {

@@ -1,7 +1,7 @@
 // It has been held up for a while, and then chased over ground that takes 20 s to walk.
 fn chased_after(held: Duration) -> Loss {
   var loss = Loss.new()
-  for _ in 0..held / tick { loss.count_tick(:held_up, 100s) }
+  for _ in 0..held / tick { loss.count_hold_up(100s) }
   loss.gain_ground(100s, 80s)
   loss
 }
@@ -10,7 +10,7 @@ test "ground that only makes up for a setback saves nothing" {
   var loss = Loss.new()
   for (before, after) in [(100s, 99s), (99s, 130s), (130s, 99s)] {
     loss.gain_ground(before, after)
-    loss.count_tick(:held_up, after)
+    loss.count_hold_up(after)
   }
 
   expect loss.behind == tick * 3 - 1s
