@@ -13,7 +13,7 @@ import ./src/herd { Herd, are_herds_of, herds_of, only_plans_change }
 import ./src/level { from_share, full, longest_time, percent, tick }
 import ./src/nerves { longest_pause, longest_run }
 import ./src/pasture { Pasture }
-import ./src/patience { Situation, herds_share_circles, none_go_round, remember, review_way }
+import ./src/patience { Situation, herds_share_circles, none_go_round, review_way }
 import ./src/photo { Camera, Photo, SightLine, check_lens, judge, sight_line }
 import ./src/picking { place_to_drink, places_for_calves }
 import ./src/pose { Pose, calves_are_with_mothers, family_of, first_id, poses_of }
@@ -191,8 +191,7 @@ fn Scene.step(edit self, sightings: [Sighting?]) {
   claim herds_share_circles(@adults)
 
   @clock += tick
-  spread_alarm(@land, edit @adults, sightings)
-  remember(edit @adults, sightings, @clock)
+  spread_alarm(@land, edit @adults, sightings, @clock)
   split_scattered(edit @adults, edit @next_herd)
   rejoin_met(edit @adults)
   herds = herds_of(@adults)
@@ -201,7 +200,7 @@ fn Scene.step(edit self, sightings: [Sighting?]) {
 }
 
 // Everyone goes by what the others showed in the last tick, so alarm takes a tick to pass on.
-fn spread_alarm(land: Terrain, edit adults: [Adult], sightings: [Sighting?]) {
+fn spread_alarm(land: Terrain, edit adults: [Adult], sightings: [Sighting?], now: Duration) {
   claim calm_comes_slowly(old adults, adults)
   claim if sightings.size == old adults.size { pauses_run_out(old adults, adults) }
   claim if sightings.size == old adults.size and sightings.all(sighting => sighting is none) {
@@ -255,7 +254,7 @@ fn spread_alarm(land: Terrain, edit adults: [Adult], sightings: [Sighting?]) {
     invariant every done in 0..index { pause_runs_out(before[done], adults[done]) }
 
     borrowed = borrow(land, adults[index].onlooker(index), signals)
-    adults[index].feel(sighting, borrowed)
+    adults[index].feel(sighting, borrowed, now)
   }
 }
 

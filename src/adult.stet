@@ -4,8 +4,8 @@ import math { tau }
 import random { Rng }
 import ./alarm { Onlooker, Signal, shown_by }
 import ./approach { Approach }
+import ./awareness { Awareness }
 import ./bank { Bank }
-import ./belief { Belief }
 import ./circle { Circle }
 import ./crowd { Footprint }
 import ./escape { Escape, Threat }
@@ -14,7 +14,7 @@ import ./level { Level, full, percent, tick, tick_seconds }
 import ./loss { Loss, Progress }
 import ./nerves { Cue, Nerves }
 import ./pasture { Pasture }
-import ./patience { Diversion, Encounter }
+import ./patience { Diversion }
 import ./picking { Places }
 import ./senses { Senses, Sighting }
 import ./space { Point, Viewpoint, direction, distance, unit }
@@ -62,11 +62,8 @@ pub data Adult {
   family: Family,
   activity: Activity = :grazing,
   nerves: Nerves = Nerves.calm(),
-  // Where it sees or hears the vehicle in this tick.
-  vehicle_at: Point? = none,
+  awareness: Awareness = Awareness {},
   escape: Escape = Escape.new(),
-  // How long it has known the vehicle to be parked, up to its species' settle_time.
-  known_parked: Duration = 0s,
   thirst: Level,
   // This is true from when its herd sets out for the water until it has drunk its fill.
   wants_water: Bool = false,
@@ -75,9 +72,6 @@ pub data Adult {
   set_out_at: Duration = 0s,
   // How much of its patience it has used on this trip, since its herd last looked for another way.
   held_up: Duration = 0s,
-  last_encounter: Encounter? = none,
-  // Herd mates share this, if their species has a patience.
-  belief: Belief? = none,
   // Each adult has a copy of its herd's, so the parts of a herd that splits all keep it.
   diversion: Diversion? = none,
   // Where it's walking straight out of the circle, if the shortest walk was a dead end.
@@ -159,22 +153,14 @@ pub fn Adult.onlooker(self, index: Int) -> Onlooker {
 }
 
 // Takes in what it has noticed in this tick.
-pub fn Adult.feel(edit self, sighting: Sighting?, borrowed: Cue?) {
-  if sighting is some(noticed) {
-    @known_parked = if noticed.motion == :parked {
-      min(@known_parked + tick, @species.settle_time)
-    } else {
-      0s
-    }
-  }
-
-  familiarity = @known_parked.float_seconds() / @species.settle_time.float_seconds()
+pub fn Adult.feel(edit self, sighting: Sighting?, borrowed: Cue?, now: Duration) {
+  @awareness.take_in(sighting, @species.settle_time, now)
+  familiarity = @awareness.known_parked.float_seconds() / @species.settle_time.float_seconds()
   caution = if @family.calves.is_empty() { 1.0 } else { mothers_caution }
   sensed = sighting.map(
     noticed => noticed.cue(@species.temperament.flight_distance * caution, familiarity)
   )
   @nerves.feel(@species.nerves, @thirst, sensed, borrowed)
-  @vehicle_at = sighting?.vehicle.at
   if @nerves.stance is not :retreating | :fleeing { @escape = Escape.new() }
 }
 
@@ -277,7 +263,7 @@ fn Adult.approach(self, around: Surroundings) -> Approach {
 
 fn Adult.get_away(edit self, around: Surroundings, activity: Activity, speed: F64) {
   @activity = activity
-  threat = Threat { away: @nerves.away, vehicle: @vehicle_at }
+  threat = Threat { away: @nerves.away, vehicle: @awareness.vehicle_at() }
   step = @escape.step(around.land, @family.adult, speed, threat, around.nudge)
   @move(around, step.to, step.facing)
 }

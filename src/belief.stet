@@ -18,19 +18,19 @@ pub fn Belief.is_in(self, circle: Circle) -> Bool {
 pub fn belief_of(herd: Herd, adults: [Adult], land: Terrain, now: Duration) -> Belief? {
   // It's the herd's latest news, and is never made up.
   claim every index in herd.members {
-    if adults[index].belief is some(own) {
+    if adults[index].awareness.belief() is some(own) {
       result is some(held) and held.noticed_at >= own.noticed_at
     }
   }
 
   claim if result is some(held) and held.vehicle is not none {
-    any index in herd.members { identical(adults[index].belief, result) }
+    any index in herd.members { identical(adults[index].awareness.belief(), result) }
   }
 
   // They don't take the vehicle to have gone unless one of them could have noticed it there.
   claim if result is some(held) and held.vehicle is none {
     any index in herd.members {
-      adults[index].belief is some(own)
+      adults[index].awareness.belief() is some(own)
         and own.noticed_at == held.noticed_at
         and (own.vehicle is none
           or (own.vehicle is some(vehicle)
@@ -44,7 +44,7 @@ pub fn belief_of(herd: Herd, adults: [Adult], land: Terrain, now: Duration) -> B
     every index in herd.members { not adults[index].senses().can_notice(land, vehicle) }
   }
 
-  beliefs = herd.members.filter_map(index => adults[index].belief)
+  beliefs = herd.members.filter_map(index => adults[index].awareness.belief())
   latest = try beliefs.max_by(belief => (belief.noticed_at, belief.vehicle is none))
   expected = latest.vehicle else return latest
   is_missed = latest.noticed_at < now

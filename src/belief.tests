@@ -1,5 +1,6 @@
 import random
 import ./adult { Activity }
+import ./awareness { Awareness, Encounter }
 import ./fixtures { adult_at, bandback, drawn }
 import ./space { point }
 
@@ -17,7 +18,8 @@ const missed = Belief { vehicle: none, noticed_at: 1s }
 
 fn believer_at(x: F64, belief: Belief?, activity: Activity = :alert) -> Adult {
   var rng = random.new(1)
-  Adult { ..adult_at(strip(), bandback, point(x, 10.0), edit rng), activity, belief }
+  awareness = Awareness { herds_belief: belief }
+  Adult { ..adult_at(strip(), bandback, point(x, 10.0), edit rng), activity, awareness }
 }
 
 fn believed(adults: [Adult], now: Duration = 1m) -> Belief? {
@@ -63,4 +65,12 @@ test "a vehicle on the edge of a circle, or one that's missed, is out of it" {
   circle = Circle { centre: point(30.0, 10.0), radius: 120.0 }
   expect seen_at(149.999).is_in(circle)
   expect not seen_at(150.0).is_in(circle) and not missed.is_in(circle)
+}
+
+test "an adult's own sighting is news, unless its herd has already missed the vehicle there" {
+  (time, expected) = each((2s, seen_at(150.0, 2s)), (1s, missed))
+  var adult = believer_at(225.0, missed)
+  vehicle = seen_at(150.0).vehicle else panic("it was seen")
+  adult.awareness.last_encounter = Encounter { vehicle, time }
+  expect believed([adult]) == some(expected)
 }

@@ -2,6 +2,7 @@
 // Herd is worked out from those.
 
 import ./adult { Adult }
+import ./awareness { Awareness }
 import ./level { percent, tick }
 import ./picking { Places }
 
@@ -68,8 +69,10 @@ pub spec fn only_plans_change(before: [Adult], after: [Adult]) -> Bool {
       wants_water: adult.wants_water,
       set_out_at: adult.set_out_at,
       held_up: adult.held_up,
-      last_encounter: adult.last_encounter,
-      belief: adult.belief,
+      awareness: Awareness {
+        ..before[index].awareness,
+        herds_belief: adult.awareness.herds_belief,
+      },
       diversion: adult.diversion,
       places: Places { ..before[index].places, own: adult.places.own },
     })

@@ -7,7 +7,7 @@ import ./circle { Circle }
 import ./herd { Herd, only_plans_change }
 import ./level { tick }
 import ./pasture { Pasture }
-import ./senses { Motion, Sighting }
+import ./senses { Vehicle }
 import ./space { Point, distance }
 import ./terrain { Terrain }
 import ./way { Way }
@@ -15,14 +15,11 @@ import ./way { Way }
 // A herd drops its circle once the vehicle has been out of it for this long.
 const all_clear_time = 10s
 
-// Where and when an adult saw or heard the vehicle. Times here are by the scene's clock.
-pub data Encounter { at: Point, motion: Motion, time: Duration }
-
 // A way round that leads to the water, or else home.
 pub data Diversion {
   way: Way,
   is_to_water: Bool,
-  // When its circle was drawn.
+  // When its circle was drawn, by the scene's clock.
   began: Duration,
   // How long the herd has believed the vehicle to be out of its circle.
   clear_for: Duration = 0s,
@@ -37,25 +34,9 @@ pub data Situation {
   now: Duration,
 }
 
-pub fn remember(edit adults: [Adult], sightings: [Sighting?], now: Duration) {
-  claim every index, adult in adults {
-    identical(adult, Adult {
-      ..(old adults)[index],
-      last_encounter: adult.last_encounter,
-      belief: adult.belief,
-    })
-  }
-
-  for index, sighting in sightings {
-    noticed = sighting else continue
-    edit adult = adults[index]
-    adult.last_encounter = Encounter { at: noticed.vehicle.at, motion: noticed.motion, time: now }
-    adult.belief = Belief { vehicle: noticed.vehicle, noticed_at: now }
-  }
-}
-
-fn Encounter.circle(self, flight_distance: F64) -> Circle {
-  Circle { centre: @at, radius: flight_distance * if @motion == :parked { 1.5 } else { 4.0 } }
+fn circle_round(vehicle: Vehicle, flight_distance: F64) -> Circle {
+  flight_distances = if vehicle.motion() == :parked { 1.5 } else { 4.0 }
+  Circle { centre: vehicle.at, radius: flight_distance * flight_distances }
 }
 
 pub spec fn none_go_round(adults: [Adult]) -> Bool {
@@ -86,7 +67,7 @@ pub fn review_way(herd: Herd, edit adults: [Adult], situation: Situation) {
   var diversion = newest_diversion(herd, adults)
   if situation.patience is not none {
     belief = belief_of(herd, adults, situation.land, situation.now)
-    for index in herd.members { adults[index].belief = belief }
+    for index in herd.members { adults[index].awareness.herds_belief = belief }
     if diversion is some(current) { diversion = current.after_tick(belief) }
   }
 
@@ -145,10 +126,10 @@ fn out_of_patience(herd: Herd, adults: [Adult], patience: Duration?) -> Int? {
 
 // Returns none if the herd has only borrowed its alarm on the leader's trip.
 fn circle_to_avoid(herd: Herd, adults: [Adult], leader: Adult) -> Circle? {
-  encounters = herd.members.filter_map(index => adults[index].last_encounter)
+  encounters = herd.members.filter_map(index => adults[index].awareness.last_encounter)
   latest = try encounters.max_by(encounter => encounter.time)
   if latest.time < leader.set_out_at { return none }
-  latest.circle(leader.species.temperament.flight_distance)
+  circle_round(latest.vehicle, leader.species.temperament.flight_distance)
 }
 
 // Finds an adult's way round a circle, to the water if it's thirsty, and otherwise home.

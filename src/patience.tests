@@ -1,15 +1,16 @@
 import math { tau }
 import random
 import ./adult { Surroundings }
+import ./awareness { Awareness, Encounter }
 import ./bank { Place }
 import ./fixtures { adult_at, open_square, zebra }
 import ./herd { herds_of }
 import ./level { full }
 import ./picking { place_to_drink }
 import ./regroup { rejoin_met, split_scattered }
-import ./senses { Vehicle }
 import ./space { point, unit }
 import ./species { Species, Temperament }
+import /tests/support/scenes { idling }
 
 // A square of 200 m, with water along its west and east sides.
 fn between_rivers() -> Terrain { open_square(50, 4.0, at => at.x < 4.0 or at.x > 196.0) }
@@ -26,12 +27,12 @@ fn thirsty_at(x: F64, herd: Int = 0, y: F64 = 100.5) -> Adult {
   }
 }
 
+fn having_noticed(at: Point, time: Duration) -> Awareness {
+  Awareness { last_encounter: Encounter { vehicle: idling(at.x, at.y), time } }
+}
+
 fn Adult.having_seen(self, x: F64, time: Duration, held_up: Duration = 30s) -> Adult {
-  Adult {
-    ..self,
-    held_up,
-    last_encounter: Encounter { at: point(x, 110.0), motion: :idling, time },
-  }
+  Adult { ..self, held_up, awareness: having_noticed(point(x, 110.0), time) }
 }
 
 fn review(edit adults: [Adult], now: Duration) {
@@ -88,9 +89,12 @@ test "parts that join keep the newer circle, if either has one" {
 
 // Puts the vehicle at an x, as noticed by one adult, for some ticks that end at a time.
 fn watch(edit adults: [Adult], watcher: Int, x: F64, ticks: Int, until: Duration) {
-  vehicle = Vehicle { at: point(x, 110.0), height: 2.2, speed: 0.0, is_engine_on: true }
   for left in reverse 0..ticks {
-    adults[watcher].belief = Belief { vehicle, noticed_at: until - tick * left }
+    adults[watcher].awareness.last_encounter = Encounter {
+      vehicle: idling(x, 110.0),
+      time: until - tick * left,
+    }
+
     review(edit adults, until - tick * left)
   }
 }
@@ -203,7 +207,7 @@ fn check_walks_out(seed: Int) -> Bool {
     ..thirsty_at(at.x, y: at.y),
     species,
     held_up: 30s,
-    last_encounter: Encounter { at: centre, motion: :idling, time: 1s },
+    awareness: having_noticed(centre, 1s),
   })
 
   best = starts.map(at => best_way_out(land, circle, at))
@@ -237,4 +241,13 @@ test "each adult takes the shortest walk out that has a way on, or the herd has 
 
 test "those cases go both ways" {
   expect 5 <= List.filled_by(30, seed => check_walks_out(seed)).count(went => went) <= 25
+}
+
+test "a part that has split off draws no circle from a sighting that only the other part had" {
+  var adults = [thirsty_at(60.0).having_seen(90.0, 1s, 0s), thirsty_at(150.0)], next_herd = 1
+  review(edit adults, 1s)
+  split_scattered(edit adults, edit next_herd)
+  for edit adult in adults { adult.held_up = 30s }
+  review(edit adults, 1.05s)
+  expect centres(adults) == [some(90.0), none]
 }

@@ -27,7 +27,7 @@ test "parts don't join while either is alarmed" {
   var adults = in_a_row([(0.0, 0), (5.0, 1)])
   edit alarmed = adults[each(0, 1)]
   for _ in 0..20 {
-    alarmed.feel(none, Cue { level: full, away: point(1.0, 0.0), run_ticks: 0 })
+    alarmed.feel(none, Cue { level: full, away: point(1.0, 0.0), run_ticks: 0 }, 0s)
   }
 
   rejoin_met(edit adults)

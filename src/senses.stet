@@ -23,7 +23,7 @@ pub fn Vehicle.check(self, land: Terrain) {
 
 pub type Motion = parked | idling | coasting | driving
 
-fn Vehicle.motion(self) -> Motion { motion_of(@speed.abs() >= 0.1, @is_engine_on) }
+pub fn Vehicle.motion(self) -> Motion { motion_of(@speed.abs() >= 0.1, @is_engine_on) }
 
 table motion_of(is_moving: Bool, is_engine_on: Bool) -> Motion {
   false | false => :parked
