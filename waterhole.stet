@@ -3,16 +3,14 @@
 part laws
 
 import random { Rng }
-import ./src/adult {
-  Adult, Surroundings, any_graze_time, is_spared_if_at_ease, keeps_out, new_family,
-}
+import ./src/adult { Adult, Surroundings, is_spared_if_at_ease, keeps_out, new_family }
 import ./src/alarm { Signal, borrow, is_shown_by }
 import ./src/bank { Bank }
 import ./src/crowd { nudges }
 import ./src/herd { Herd, are_herds_of, herds_of, only_plans_change }
 import ./src/level { from_share, full, longest_time, percent, tick }
 import ./src/nerves { longest_pause, longest_run }
-import ./src/pasture { Pasture }
+import ./src/pasture { Grazing, Pasture }
 import ./src/patience { Situation, herds_share_circles, none_go_round, review_way }
 import ./src/photo { Camera, Photo, SightLine, check_lens, judge, sight_line }
 import ./src/picking { place_to_drink, places_for_calves }
@@ -113,8 +111,7 @@ export fn Scene.add_herd(edit self, herd: NewHerd) -> Int fails Problem {
       species,
       family: new_family(@land, species, spot, calves, edit @rng),
       thirst: from_share(herd.thirst),
-      spot,
-      graze_time: any_graze_time(edit @rng),
+      grazing: Grazing.new(spot, edit @rng),
     })
   }
 

@@ -25,10 +25,10 @@ fn river_herd(edit rng: Rng) -> Scene {
 
 // How much of a trip has been done, in seconds of walking and drinking. Once it's over, each tick
 // still counts, so that one who's late falls further behind.
-data Trip { done: F64 = 0.0, is_over: Bool = false }
+data TripDone { done: F64 = 0.0, is_over: Bool = false }
 
 // Returns how much was done in this tick.
-fn Trip.follow(edit self, before: Pose, pose: Pose) -> F64 {
+fn TripDone.follow(edit self, before: Pose, pose: Pose) -> F64 {
   walked = (pose.at.x - before.at.x) / bandback.walk_speed
   gained = if @is_over or pose.activity == :drinking { tick_seconds } else { walked }
   @done += gained
@@ -44,8 +44,8 @@ fn sideways(adult: Adult) -> F64 {
 
 // One adult's trip, with and without the vehicle. The rest are in seconds.
 data Comparison {
-  usual: Trip,
-  real: Trip,
+  usual: TripDone,
+  real: TripDone,
   furthest_behind: F64 = 0.0,
   // What it has lost while staring, retreating or fleeing.
   held_back: F64 = 0.0,
@@ -79,7 +79,7 @@ fn compare_trips(seed: Int) -> List<Comparison> {
 
   var visited = copy alone
   var comparisons = alone.adults.map(adult => {
-    trip = Trip { is_over: not adult.wants_water }
+    trip = TripDone { is_over: not adult.wants_water() }
     Comparison { usual: trip, real: trip, was_drinking: adult.activity == :drinking }
   })
 
@@ -136,7 +136,7 @@ fn with_trotter(take scene: Scene, home: Point) -> Scene {
 fn seconds_left(take scene: Scene) -> F64 {
   scene.adults[0] = Adult { ..scene.adults[0], nerves: Nerves.calm(), activity: :walking }
   var seconds = 0.0
-  while scene.adults[0].wants_water {
+  while scene.adults[0].wants_water() {
     scene.advance(tick_seconds)
     seconds += tick_seconds
   }
@@ -150,7 +150,7 @@ fn seconds_left(take scene: Scene) -> F64 {
 fn check_chase(take scene: Scene, offset: Point, stay: Int) -> (F64, F64) {
   usual = seconds_left(scene)
   var disturbed = List<(F64, Scene)>(), ticks = 0
-  while scene.adults[0].wants_water {
+  while scene.adults[0].wants_water() {
     at = scene.adults[0].at() + offset
     is_there = ticks < stay and scene.land.contains(at)
     scene.advance(tick_seconds, if is_there { some(speeding(at.x, at.y)) } else { none })

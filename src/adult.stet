@@ -10,16 +10,17 @@ import ./circle { Circle }
 import ./crowd { Footprint }
 import ./escape { Escape, Threat }
 import ./family { Body, Family, Heel, toward }
-import ./level { Level, full, percent, tick, tick_seconds }
+import ./level { Level, full, tick_seconds }
 import ./loss { Loss, Progress }
 import ./nerves { Cue, Nerves }
-import ./pasture { Pasture }
+import ./pasture { Grazing, Pasture }
 import ./patience { Diversion }
 import ./picking { Places }
 import ./senses { Senses, Sighting }
 import ./space { Point, Viewpoint, direction, distance, unit }
 import ./species { Species }
 import ./terrain { Terrain }
+import ./trip { Trip }
 import ./way { Exit }
 
 // What an animal is doing, for the game to draw.
@@ -49,10 +50,6 @@ const scanning_rate = 0.2
 // A mother wants this many times the room that other adults do.
 const mothers_caution = 1.25
 
-// It gives up on the rest of a drink once it has lost this long, if its thirst is under this.
-const giving_up_time = 2m
-const giving_up_thirst = 40 * percent
-
 pub data Adult {
   herd: Int,
   // The herd that it was added in, whose pasture it goes back to.
@@ -65,13 +62,8 @@ pub data Adult {
   awareness: Awareness = Awareness {},
   escape: Escape = Escape.new(),
   thirst: Level,
-  // This is true from when its herd sets out for the water until it has drunk its fill.
-  wants_water: Bool = false,
+  trip: Trip? = none,
   loss: Loss = Loss.new(),
-  // When its herd last set out for the water, by the scene's clock.
-  set_out_at: Duration = 0s,
-  // How much of its patience it has used on this trip, since its herd last looked for another way.
-  held_up: Duration = 0s,
   // Each adult has a copy of its herd's, so the parts of a herd that splits all keep it.
   diversion: Diversion? = none,
   // Where it's walking straight out of the circle, if the shortest walk was a dead end.
@@ -81,9 +73,7 @@ pub data Adult {
   aside: Point? = none,
   // What's left of its turn, if it's the lookout.
   watch_left: Duration? = none,
-  // Where it grazes next, and for how long.
-  spot: Point,
-  graze_time: Duration,
+  grazing: Grazing,
 }
 
 // All that an adult goes by as it moves.
@@ -115,9 +105,9 @@ fn heel(species: Species) -> Heel {
   }
 }
 
-pub fn any_graze_time(edit rng: Rng) -> Duration { Duration.from_seconds(rng.between(10, 60)) }
-
 pub fn Adult.at(self) -> Point { @family.adult.at }
+
+pub fn Adult.wants_water(self) -> Bool { @trip is not none }
 
 pub fn Adult.is_lookout(self) -> Bool { @watch_left is not none }
 
@@ -204,8 +194,8 @@ pub fn Adult.act(edit self, around: Surroundings, edit rng: Rng) {
     :fleeing => @get_away(around, :fleeing, temperament.run_speed)
     :retreating => @get_away(around, :retreating, temperament.walk_speed)
     :alert => @stand(around, :alert, -@nerves.away)
-    :wary if @wants_water => @stand(around, :alert, -@nerves.away)
-    :at_ease if @wants_water => @seek_water(around)
+    :wary if @wants_water() => @stand(around, :alert, -@nerves.away)
+    :at_ease if @wants_water() => @seek_water(around)
     :at_ease | :wary if @is_in_circle() => @go_round(around)
     :at_ease | :wary if around.is_herd_after_water => @wait_for_herd(around, aside)
     :at_ease | :wary => @graze(around, edit rng)
@@ -217,10 +207,11 @@ pub fn Adult.act(edit self, around: Surroundings, edit rng: Rng) {
     @thirst = min(@thirst + @species.thirst.slow, full)
   }
 
-  if @wants_water {
-    @loss.count_tick(@progress(from), @approach(around))
-    @review_trip()
-  }
+  trip = @trip else return
+  @loss.count_tick(@progress(from), @approach(around))
+  is_held_up = @activity is :alert | :retreating | :fleeing
+  @trip = trip.after_tick(is_held_up, @thirst, @loss.on_this_trip)
+  if @trip is none { @loss.end_trip(@thirst.ceil_div(@species.thirst.quick)) }
 }
 
 // Returns how it has spent this tick, which it began at `from`.
@@ -231,20 +222,6 @@ fn Adult.progress(self, from: Point) -> Progress {
     :walking if @diversion is some(diversion) => :going_round(diversion.way.end)
     :walking => :walking
     :drinking | :watching | :grazing => :standing
-  }
-}
-
-// Uses up its patience while it's held up, and ends its trip once it has drunk its fill or given
-// up.
-fn Adult.review_trip(edit self) {
-  is_held_up = @activity is :alert | :retreating | :fleeing
-  if is_held_up { @held_up += tick }
-
-  gives_up = is_held_up and @loss.on_this_trip >= giving_up_time and @thirst < giving_up_thirst
-  if @thirst == 0 or gives_up {
-    @wants_water = false
-    @held_up = 0s
-    @loss.end_trip(@thirst.ceil_div(@species.thirst.quick))
   }
 }
 
@@ -316,7 +293,7 @@ fn Adult.wait_for_herd(edit self, around: Surroundings, aside: Point?) {
   circle = @circle() else return @walk_to_spot(around)
 
   // Its herd has no way home yet, and may find none.
-  homeward = around.pasture.waypoint(around.land, @at(), @spot)
+  homeward = around.pasture.waypoint(around.land, @at(), @grazing.spot)
   goal = circle.skirt(@at(), homeward) else return @rest(around)
 
   // The usual way knows nothing of the circle, and may lead back from where the edge has taken it.
@@ -324,7 +301,7 @@ fn Adult.wait_for_herd(edit self, around: Surroundings, aside: Point?) {
   turns_back = aside is some(last) and last.dot(ahead) < 0.0
   if turns_back or not around.land.can_walk(@at(), goal) { return @rest(around) }
   if aside is not none or goal != homeward { @aside = ahead }
-  spot = @spot
+  spot = @grazing.spot
   @walk(around, from => {
     circle.skirt(from, around.pasture.waypoint(around.land, from, spot)) else goal
   })
@@ -336,27 +313,23 @@ fn Adult.graze(edit self, around: Surroundings, edit rng: Rng) {
   if not @is_at_spot() { return @walk_to_spot(around) }
 
   @rest(around)
-  @graze_time -= tick
-  if @graze_time <= 0s {
-    @spot = around.pasture.any_spot(around.land, edit rng)
-    @graze_time = any_graze_time(edit rng)
-  }
+  @grazing.pass_tick(around.land, around.pasture, edit rng)
 }
 
 fn Adult.walk_to_spot(edit self, around: Surroundings) {
-  spot = @spot
+  spot = @grazing.spot
   way = @diversion?.way
     else return @walk(around, from => around.pasture.waypoint(around.land, from, spot))
   if way.can_walk(around.land, @at(), spot) { return @walk(around, _ => spot) }
 
   // The way ends in the middle of the pasture, and the circle may cover some of the rest.
-  if not way.can_walk(around.land, way.end, spot) { @spot = way.end }
+  if not way.can_walk(around.land, way.end, spot) { @grazing.spot = way.end }
   @go_round(around)
 }
 
 // It has to come close to begin grazing, but can then be nudged aside without walking back.
 fn Adult.is_at_spot(self) -> Bool {
-  distance(@at(), @spot)
+  distance(@at(), @grazing.spot)
     <= @species.temperament.height * if @activity == :walking { 1.5 } else { 3.0 }
 }
 

@@ -1,5 +1,6 @@
 import random
 import ./fixtures { adult_at, drawn, zebra }
+import ./level { tick }
 import ./picking { place_to_drink }
 import ./pose { poses_of }
 import ./route { Route }
@@ -13,7 +14,7 @@ import /tests/support/rough { anywhere, pick, rough_terrain }
 fn makes_its_trip(land: Terrain, bank: Bank, home: Point, nudge: Point) -> Bool {
   var rng = random.new(1)
   pasture = Pasture.new(land, home, 1)
-  var adult = Adult { ..adult_at(land, zebra, home, edit rng), wants_water: true }
+  var adult = Adult { ..adult_at(land, zebra, home, edit rng), trip: Trip { set_out_at: 0s } }
   for _ in 0..10m / tick {
     adult.places.own = place_to_drink(land, bank, [adult], 0)
     adult.act(Surroundings { land, bank, pasture, is_herd_after_water: false, nudge }, edit rng)
@@ -61,7 +62,7 @@ fn check_wait(seed: Int) {
     way = Way.find(land, circle, at, [at]) else continue
     var adult = Adult {
       ..adult_at(land, zebra, at, edit rng),
-      spot: home,
+      grazing: Grazing { spot: home, time_left: 1m },
       diversion: Diversion { way, is_to_water: true, began: 0s },
     }
 

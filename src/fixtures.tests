@@ -2,6 +2,7 @@
 
 import random { Rng }
 import ./adult { Adult, new_family }
+import ./pasture { Grazing }
 import ./space { Point, point }
 import ./species { Species, Temperament }
 import ./terrain { Cell, Terrain }
@@ -49,8 +50,7 @@ pub fn adult_at(land: Terrain, temperament: Temperament, at: Point, edit rng: Rn
     species,
     family: new_family(land, species, at, 0, edit rng),
     thirst: 0,
-    spot: at,
-    graze_time: 1m,
+    grazing: Grazing { spot: at, time_left: 1m },
   }
 }
 

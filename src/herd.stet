@@ -5,6 +5,7 @@ import ./adult { Adult }
 import ./awareness { Awareness }
 import ./level { percent, tick }
 import ./picking { Places }
+import ./trip { Trip }
 
 // A herd sets out for the water when its adults are this thirsty, on average.
 const setting_out_thirst = 60 * percent
@@ -55,7 +56,7 @@ pub fn herds_of(adults: [Adult]) -> List<Herd> {
 }
 
 pub fn Herd.is_after_water(self, adults: [Adult]) -> Bool {
-  @members.any(index => adults[index].wants_water)
+  @members.any(index => adults[index].wants_water())
 }
 
 pub fn Herd.mean_thirst(self, adults: [Adult]) -> Int {
@@ -66,9 +67,7 @@ pub spec fn only_plans_change(before: [Adult], after: [Adult]) -> Bool {
   after.size == before.size and every index, adult in after {
     identical(adult, Adult {
       ..before[index],
-      wants_water: adult.wants_water,
-      set_out_at: adult.set_out_at,
-      held_up: adult.held_up,
+      trip: adult.trip,
       awareness: Awareness {
         ..before[index].awareness,
         herds_belief: adult.awareness.herds_belief,
@@ -88,8 +87,7 @@ pub fn Herd.set_out_if_thirsty(self, edit adults: [Adult], now: Duration) {
 
   if @is_after_water(adults) or @mean_thirst(adults) < setting_out_thirst { return }
   for index in @members {
-    adults[index].wants_water = true
-    adults[index].set_out_at = now
+    adults[index].trip = Trip { set_out_at: now }
     adults[index].diversion = none
   }
 }
@@ -107,7 +105,7 @@ pub fn Herd.keep_watch(self, edit adults: [Adult]) {
   if @members.size == 1 { return }
 
   // Once some have drunk, they take over, so that the rest can drink too.
-  sated = @members.filter(index => not adults[index].wants_water)
+  sated = @members.filter(index => not adults[index].wants_water())
   eligible = if sated.is_empty() { @members } else { sated }
   if current is some(index) and time_left > tick and eligible.has(index) {
     adults[index].watch_left = time_left - tick

@@ -2,6 +2,7 @@
 
 import math { tau }
 import random { Rng }
+import ./level { tick }
 import ./problem { Problem }
 import ./route { Route }
 import ./space { Point, distance, unit }
@@ -36,4 +37,19 @@ pub fn Pasture.waypoint(self, land: Terrain, from: Point, spot: Point) -> Point 
   if land.can_walk(from, spot) { return spot }
   if land.can_walk(from, @centre) { return @centre }
   @route.waypoint(land, from)
+}
+
+// Where one adult grazes next, and for how long.
+pub data Grazing { spot: Point, time_left: Duration }
+
+pub fn Grazing.new(spot: Point, edit rng: Rng) -> Grazing {
+  Grazing { spot, time_left: Duration.from_seconds(rng.between(10, 60)) }
+}
+
+// Counts a tick at its spot, and picks another once its time is up.
+pub fn Grazing.pass_tick(edit self, land: Terrain, pasture: Pasture, edit rng: Rng) {
+  @time_left -= tick
+  if @time_left > 0s { return }
+  spot = pasture.any_spot(land, edit rng)
+  self = Grazing.new(spot, edit rng)
 }

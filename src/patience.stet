@@ -72,7 +72,10 @@ pub fn review_way(herd: Herd, edit adults: [Adult], situation: Situation) {
   }
 
   if out_of_patience(herd, adults, situation.patience) is some(leader) {
-    for index in herd.members { adults[index].held_up = 0s }
+    for index in herd.members {
+      if edit adults[index].trip is some(trip) { trip.held_up = 0s }
+    }
+
     if circle_to_avoid(herd, adults, adults[leader]) is some(circle) {
       diversion = divert(adults[leader], circle, situation.now, situation)
     }
@@ -121,20 +124,20 @@ fn Diversion.after_tick(self, belief: Belief?) -> Diversion? {
 // Returns the first adult whose patience has run out.
 fn out_of_patience(herd: Herd, adults: [Adult], patience: Duration?) -> Int? {
   limit = try patience
-  herd.members.first_where(index => adults[index].held_up >= limit)
+  herd.members.first_where(index => adults[index].trip is some(trip) and trip.held_up >= limit)
 }
 
 // Returns none if the herd has only borrowed its alarm on the leader's trip.
 fn circle_to_avoid(herd: Herd, adults: [Adult], leader: Adult) -> Circle? {
   encounters = herd.members.filter_map(index => adults[index].awareness.last_encounter)
   latest = try encounters.max_by(encounter => encounter.time)
-  if latest.time < leader.set_out_at { return none }
+  if latest.time < (try leader.trip).set_out_at { return none }
   circle_round(latest.vehicle, leader.species.temperament.flight_distance)
 }
 
 // Finds an adult's way round a circle, to the water if it's thirsty, and otherwise home.
 fn divert(leader: Adult, circle: Circle, began: Duration, situation: Situation) -> Diversion? {
-  is_to_water = leader.wants_water
+  is_to_water = leader.wants_water()
   ends: List<Point> = if is_to_water { situation.bank.points() } else { [situation.pasture.centre] }
   Diversion { way: try Way.find(situation.land, circle, leader.at(), ends), is_to_water, began }
 }
@@ -147,7 +150,7 @@ fn continued(
   situation: Situation,
 ) -> Diversion? {
   land = situation.land
-  thirsty = herd.members.first_where(index => adults[index].wants_water)
+  thirsty = herd.members.first_where(index => adults[index].wants_water())
   if thirsty is none and herd.members.all(index => adults[index].is_home(land, situation.pasture)) {
     return none
   }
@@ -171,7 +174,7 @@ fn would_walk_on(adult: Adult) -> Bool {
 }
 
 // One that has drunk needn't get to the bank, and only has to wait outside.
-fn Diversion.is_followed_by(self, adult: Adult) -> Bool { adult.wants_water or not @is_to_water }
+fn Diversion.is_followed_by(self, adult: Adult) -> Bool { adult.wants_water() or not @is_to_water }
 
 // Returns whether an adult would walk on now, but has no way from where it is.
 fn Diversion.strands(self, land: Terrain, adult: Adult) -> Bool {

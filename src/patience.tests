@@ -6,10 +6,12 @@ import ./bank { Place }
 import ./fixtures { adult_at, open_square, zebra }
 import ./herd { herds_of }
 import ./level { full }
+import ./pasture { Grazing }
 import ./picking { place_to_drink }
 import ./regroup { rejoin_met, split_scattered }
 import ./space { point, unit }
 import ./species { Species, Temperament }
+import ./trip { Trip }
 import /tests/support/scenes { idling }
 
 // A square of 200 m, with water along its west and east sides.
@@ -22,17 +24,19 @@ fn thirsty_at(x: F64, herd: Int = 0, y: F64 = 100.5) -> Adult {
     ..adult_at(between_rivers(), temperament, point(x, y), edit rng),
     herd,
     thirst: full,
-    wants_water: true,
-    spot: point(100.0, 10.0),
+    trip: Trip { set_out_at: 0s },
+    grazing: Grazing { spot: point(100.0, 10.0), time_left: 0s },
   }
 }
+
+fn held_up_for(time: Duration) -> Trip { Trip { set_out_at: 0s, held_up: time } }
 
 fn having_noticed(at: Point, time: Duration) -> Awareness {
   Awareness { last_encounter: Encounter { vehicle: idling(at.x, at.y), time } }
 }
 
 fn Adult.having_seen(self, x: F64, time: Duration, held_up: Duration = 30s) -> Adult {
-  Adult { ..self, held_up, awareness: having_noticed(point(x, 110.0), time) }
+  Adult { ..self, trip: held_up_for(held_up), awareness: having_noticed(point(x, 110.0), time) }
 }
 
 fn review(edit adults: [Adult], now: Duration) {
@@ -48,7 +52,8 @@ fn centres(adults: [Adult]) -> List<F64?> { adults.map(adult => adult.circle()?.
 test "the circle goes by the herd's latest sighting, and all its counts start again" {
   var adults = [thirsty_at(90.0).having_seen(50.0, 1s), thirsty_at(95.0).having_seen(60.0, 2s, 29s)]
   review(edit adults, 1m)
-  expect centres(adults) == [some(60.0), some(60.0)] and adults.all(adult => adult.held_up == 0s)
+  expect centres(adults) == [some(60.0), some(60.0)]
+    and adults.all(adult => adult.trip?.held_up == some(0s))
 }
 
 test "the bank is the nearest for the adult whose patience ran out, or the first of two" {
@@ -79,7 +84,7 @@ test "parts that join keep the newer circle, if either has one" {
   review(edit adults, 2m)
 
   // It may already be on its way home.
-  adults[newer].wants_water = each(true, false)
+  if each(false, true) { adults[newer].trip = none }
   review(edit adults, 3m)
   rejoin_met(edit adults)
   review(edit adults, 4m)
@@ -127,7 +132,7 @@ test "the count goes on as a herd turns for home" {
   var adults = [thirsty_at(60.0).having_seen(90.0, 1s)]
   review(edit adults, 60s)
   watch(edit adults, 0, 130.0, 100, 65s)
-  adults[0].wants_water = false
+  adults[0].trip = none
   watch(edit adults, 0, 130.0, 99, 69.95s)
   expect adults[0].diversion?.is_to_water == some(false)
   watch(edit adults, 0, 130.0, 1, 70s)
@@ -206,7 +211,7 @@ fn check_walks_out(seed: Int) -> Bool {
   var adults = starts.map(at => Adult {
     ..thirsty_at(at.x, y: at.y),
     species,
-    held_up: 30s,
+    trip: held_up_for(30s),
     awareness: having_noticed(centre, 1s),
   })
 
@@ -247,7 +252,7 @@ test "a part that has split off draws no circle from a sighting that only the ot
   var adults = [thirsty_at(60.0).having_seen(90.0, 1s, 0s), thirsty_at(150.0)], next_herd = 1
   review(edit adults, 1s)
   split_scattered(edit adults, edit next_herd)
-  for edit adult in adults { adult.held_up = 30s }
+  for edit adult in adults { adult.trip = held_up_for(30s) }
   review(edit adults, 1.05s)
   expect centres(adults) == [some(90.0), none]
 }

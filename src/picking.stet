@@ -56,7 +56,7 @@ fn taken_among(adults: [Adult], picker: Int? = none) -> Taken {
 // way there, even through a turn on watch, or it could dither between two places.
 pub fn place_to_drink(land: Terrain, bank: Bank, adults: [Adult], index: Int) -> Place? {
   adult = adults[index]
-  if not adult.wants_water { return none }
+  if not adult.wants_water() { return none }
   if adult.places.own is some(place)
       and (adult.activity == :drinking
         or is_open_to(place, land, adult.at(), adult.diversion?.way)) {

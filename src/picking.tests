@@ -1,6 +1,7 @@
 import random
 import ./fixtures { adult_at, drawn, zebra }
 import ./space { point }
+import ./trip { Trip }
 
 test "an adult that has lost its way to a place doesn't take that for another's" {
   land = drawn(0.4, ["~~~~", "....", "#...", "...."])
@@ -8,7 +9,7 @@ test "an adult that has lost its way to a place doesn't take that for another's"
   var rng = random.new(1)
   adults = [point(0.2, 0.6), point(1.4, 0.6)].map(at => Adult {
     ..adult_at(land, zebra, point(1.0, 1.5), edit rng),
-    wants_water: true,
+    trip: Trip { set_out_at: 0s },
     places: Places { own: Place { at, facing: point(0.0, -1.0) } },
   })
 
