@@ -25,10 +25,10 @@ fn river_herd(edit rng: Rng) -> Scene {
 
 // How much of a trip has been done, in seconds of walking and drinking. Once it's over, each tick
 // still counts, so that one who's late falls further behind.
-data TripDone { done: F64 = 0.0, is_over: Bool = false }
+data Journey { done: F64 = 0.0, is_over: Bool = false }
 
 // Returns how much was done in this tick.
-fn TripDone.follow(edit self, before: Pose, pose: Pose) -> F64 {
+fn Journey.follow(edit self, before: Pose, pose: Pose) -> F64 {
   walked = (pose.at.x - before.at.x) / bandback.walk_speed
   gained = if @is_over or pose.activity == :drinking { tick_seconds } else { walked }
   @done += gained
@@ -44,8 +44,8 @@ fn sideways(adult: Adult) -> F64 {
 
 // One adult's trip, with and without the vehicle. The rest are in seconds.
 data Comparison {
-  usual: TripDone,
-  real: TripDone,
+  usual: Journey,
+  real: Journey,
   furthest_behind: F64 = 0.0,
   // What it has lost while staring, retreating or fleeing.
   held_back: F64 = 0.0,
@@ -79,7 +79,7 @@ fn compare_trips(seed: Int) -> List<Comparison> {
 
   var visited = copy alone
   var comparisons = alone.adults.map(adult => {
-    trip = TripDone { is_over: not adult.wants_water() }
+    trip = Journey { is_over: not adult.wants_water() }
     Comparison { usual: trip, real: trip, was_drinking: adult.activity == :drinking }
   })
 

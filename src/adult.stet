@@ -274,13 +274,10 @@ fn Adult.walk_to_bank(edit self, around: Surroundings) {
 fn Adult.go_round(edit self, around: Surroundings) {
   claim keeps_out(old self, self, @circle()) and @activity is not :fleeing | :retreating
 
-  way = @diversion?.way else panic("its herd has a circle")
-  if way.way_out(around.land, @at(), @exit) is :straight(exit) {
-    @exit = exit
-    return @walk(around, _ => exit.at)
-  }
-
-  @walk(around, from => way.waypoint(around.land, from) else from)
+  way = copy @diversion?.way else panic("its herd has a circle")
+  walk = way.walk_from(around.land, @at(), @exit)
+  if walk.exit is some(exit) { @exit = exit }
+  @walk(around, from => walk.waypoint(around.land, from) else from)
 }
 
 // It makes room at the water for the others.

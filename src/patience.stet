@@ -10,7 +10,7 @@ import ./pasture { Pasture }
 import ./senses { Vehicle }
 import ./space { Point, distance }
 import ./terrain { Terrain }
-import ./way { Way }
+import ./way { Snag, Way }
 
 // A herd drops its circle once the vehicle has been out of it for this long.
 const all_clear_time = 10s
@@ -149,43 +149,54 @@ fn continued(
   adults: [Adult],
   situation: Situation,
 ) -> Diversion? {
-  land = situation.land
+  if has_got_home(herd, adults, situation) { return none }
+  aimed = try aimed_at_goal(diversion, herd, adults, situation)
+  made_passable(aimed, herd, adults, situation.land)
+}
+
+fn has_got_home(herd: Herd, adults: [Adult], situation: Situation) -> Bool {
+  not herd.is_after_water(adults)
+    and herd.members.all(index => adults[index].is_home(situation.land, situation.pasture))
+}
+
+// Turns a diversion for home once all have drunk, or back to the water if a thirsty part has
+// joined. Returns none if there's no way there.
+fn aimed_at_goal(
+  diversion: Diversion,
+  herd: Herd,
+  adults: [Adult],
+  situation: Situation,
+) -> Diversion? {
   thirsty = herd.members.first_where(index => adults[index].wants_water())
-  if thirsty is none and herd.members.all(index => adults[index].is_home(land, situation.pasture)) {
-    return none
-  }
-
-  var next = if diversion.is_to_water == (thirsty is not none) {
-    diversion
-  } else {
-    leader = adults[thirsty else herd.members[0]]
-    turned = try divert(leader, diversion.way.circle, diversion.began, situation)
-    Diversion { ..turned, clear_for: diversion.clear_for }
-  }
-
-  if herd.members.any(index => next.shuts_in(land, adults[index])) { return none }
-  if not herd.members.any(index => next.strands(land, adults[index])) { return next }
-  next.way = next.way.by_either_side(land)
-  if herd.members.any(index => next.strands(land, adults[index])) { none } else { next }
+  if diversion.is_to_water == (thirsty is not none) { return diversion }
+  leader = adults[thirsty else herd.members[0]]
+  turned = try divert(leader, diversion.way.circle, diversion.began, situation)
+  Diversion { ..turned, clear_for: diversion.clear_for }
 }
 
-fn would_walk_on(adult: Adult) -> Bool {
-  adult.nerves.stance is :at_ease | :wary and adult.activity != :drinking
+// Opens both sides of the circle if someone is stranded by keeping to one. Returns none if someone
+// can't follow the way even then.
+fn made_passable(
+  take diversion: Diversion,
+  herd: Herd,
+  adults: [Adult],
+  land: Terrain,
+) -> Diversion? {
+  snags = herd.members.filter_map(index => diversion.snag_for(land, adults[index]))
+  if snags.is_empty() { return diversion }
+  if snags.has(:dead_end) { return none }
+
+  diversion.way = diversion.way.by_either_side(land)
+  is_passable = herd.members.all(index => diversion.snag_for(land, adults[index]) is none)
+  if is_passable { diversion } else { none }
 }
 
-// One that has drunk needn't get to the bank, and only has to wait outside.
-fn Diversion.is_followed_by(self, adult: Adult) -> Bool { adult.wants_water() or not @is_to_water }
+// Only an adult that would walk on now can be stopped.
+fn Diversion.snag_for(self, land: Terrain, adult: Adult) -> Snag? {
+  if adult.nerves.stance is not :at_ease | :wary or adult.activity == :drinking { return none }
 
-// Returns whether an adult would walk on now, but has no way from where it is.
-fn Diversion.strands(self, land: Terrain, adult: Adult) -> Bool {
-  would_walk_on(adult)
-    and (@is_followed_by(adult) or adult.is_in_circle())
-    and @way.waypoint(land, adult.at()) is none
-}
-
-// Returns whether an adult would walk on now, but could only come out on ground that's cut off.
-fn Diversion.shuts_in(self, land: Terrain, adult: Adult) -> Bool {
-  would_walk_on(adult)
-    and @is_followed_by(adult)
-    and @way.way_out(land, adult.at(), adult.exit) is :cut_off
+  // One that has drunk needn't get to the bank, and only has to wait outside.
+  only_waits = @is_to_water and not adult.wants_water()
+  if only_waits and not adult.is_in_circle() { return none }
+  @way.snag(land, adult.at(), adult.exit, only_waits)
 }

@@ -25,7 +25,21 @@ pub type Way {
 // Where a straight walk out of a circle ends, and the end of the way that it was chosen for.
 pub data Exit { at: Point, circle: Circle, end: Point }
 
-pub type WayOut =
+// How one animal follows a way from where it is.
+pub type Walk {
+  way: read Way,
+  // It has one if it's going straight out of the circle, since the shortest walk out is a dead end.
+  pub readonly exit: Exit?,
+}
+
+// Why an animal can't follow a way from where it is.
+pub type Snag =
+  // It could walk out of the circle, but only onto ground that has no way on by either side.
+  | dead_end
+  // It has no step to take at all. The circle's other side may give it one.
+  | stranded
+
+type WayOut =
   | shortest
   // The shortest walk out ends on ground that's cut off, but this one doesn't.
   | straight(Exit)
@@ -161,10 +175,31 @@ pub fn Way.can_walk(self, land: Terrain, from: Point, to: Point) -> Bool {
   @round.bounds.can_walk(land, from, to)
 }
 
+// Returns the walk that an animal takes, given any straight walk out that it has `begun`. If every
+// walk out is a dead end, it takes the shortest.
+pub fn Way.walk_from(self, land: Terrain, at: Point, begun: Exit?) -> Walk {
+  from self
+
+  exit = if @way_out(land, at, begun) is :straight(chosen) { some(chosen) } else { none }
+  Walk { way: self, exit }
+}
+
+// Returns the next point to walk straight to, or none if there's no way on from here.
+pub fn Walk.waypoint(self, land: Terrain, from: Point) -> Point? {
+  @exit?.at else @way.shortest_waypoint(land, from)
+}
+
+// Returns what stops an animal from walking on, if anything. A dead end is no snag to one that
+// `only_waits` outside the circle.
+pub fn Way.snag(self, land: Terrain, from: Point, begun: Exit?, only_waits: Bool) -> Snag? {
+  if not only_waits and @way_out(land, from, begun) is :cut_off { return :dead_end }
+  if @shortest_waypoint(land, from) is none { :stranded } else { none }
+}
+
 // Returns which walk out an animal takes. It keeps to a straight one that it has `begun`, or it
 // could give up another 5 m at each step. For one that's outside, the shortest walk is no walk at
 // all.
-pub fn Way.way_out(self, land: Terrain, from: Point, begun: Exit?) -> WayOut {
+fn Way.way_out(self, land: Terrain, from: Point, begun: Exit?) -> WayOut {
   if not (@has_dead_ends and @circle.contains(from)) { return :shortest }
   if begun is some(exit)
       and exit.circle == @circle
@@ -184,9 +219,8 @@ fn Way.leads_to_dead_end(self, land: Terrain, from: Point) -> Bool {
   exit is some(at) and not @joined.value[cell_of(land, at)]
 }
 
-// Returns the next point to walk straight to, or none if there's no way on from here. Inside the
-// circle, that's on the shortest walk out.
-pub fn Way.waypoint(self, land: Terrain, from: Point) -> Point? {
+// Inside the circle, this is on the shortest walk out, even if that's a dead end.
+fn Way.shortest_waypoint(self, land: Terrain, from: Point) -> Point? {
   if @circle.contains(from) { return waypoint_out(land, @circle, @out.value, from) }
   if @can_walk(land, from, @end) { return @end }
   @round.value.waypoint_in_bounds(land, from)

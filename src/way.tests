@@ -14,9 +14,11 @@ fn ground(symbol_at: fn(Point) -> u8) -> Terrain {
 
 // Returns each step from a point to the end, or as far as there's a way.
 fn steps_along(land: Terrain, way: Way, from: Point, speed: F64 = 5.0) -> List<Point> {
-  var at = from, steps: List<Point> = [from]
+  var at = from, steps: List<Point> = [from], exit: Exit? = none
   while at != way.end {
-    next = toward(at, way.waypoint(land, at) else break, speed)
+    walk = way.walk_from(land, at, exit)
+    exit = walk.exit
+    next = toward(at, walk.waypoint(land, at) else break, speed)
     expect land.can_walk(at, next) and steps.size < 20_000
     expect way.circle.contains(at) or not way.circle.contains(next)
     steps.push(next)
@@ -55,7 +57,7 @@ test "others pass on the first one's side, unless they're already past" {
 test "one that's walled off from that side can take the other" {
   land = ground(at => if at.x < 70.0 and 96.0 < at.y < 100.0 { '#' } else { '.' })
   (way, from) = (found(land, point(50.0, 105.0), [east]), point(50.0, 90.0))
-  expect way.waypoint(land, from) is none
+  expect way.snag(land, from, none, only_waits: false) == some(:stranded)
   expect steps_along(land, way.by_either_side(land), from).last() == some(east)
 }
 
@@ -81,8 +83,8 @@ fn check_rough_ways(seed: Int) {
   way = Way.find(land, circle, first, [end]) else return
   speed = pick(edit rng, [1.0, 8.0])
   var start = walked_out(land, circle, way.out.value, first) else panic("it came out before")
-  if way.waypoint(land, start) is none and way.way_out(land, first, none) is :straight(exit) {
-    start = exit.at
+  if way.snag(land, start, none, only_waits: false) is not none {
+    start = way.walk_from(land, first, none).exit?.at else start
   }
 
   expect steps_along(land, way, start, speed).last() == some(end)
@@ -111,11 +113,18 @@ test "a straight walk out is kept to, but not once the way has changed" {
   land = ground(at => if at.x > 136.0 or at.y > 136.0 { '#' } else { '.' })
   from = point(110.0, 109.0)
   way = found(land, from, [point(10.0, 10.0)])
-  :straight(exit) = way.way_out(land, from, none) else panic("the corner is cut off")
+  exit = way.walk_from(land, from, none).exit else panic("the corner is cut off")
   expect distance(exit.at, point(136.0, 82.6)) < 1.0
 
   // From here, the other end of the edge is nearer.
   aside = point(100.0, 120.0)
-  expect way.way_out(land, aside, exit) == :straight(exit)
-  expect found(land, from, [point(10.0, 20.0)]).way_out(land, aside, exit) != :straight(exit)
+  expect way.walk_from(land, aside, exit).waypoint(land, aside) == some(exit.at)
+  expect found(land, from, [point(10.0, 20.0)]).walk_from(land, aside, exit).exit != some(exit)
+}
+
+test "a dead end is a snag, except to one that only has to wait outside" {
+  land = ground(at => if at.x > 136.0 or at.y > 136.0 { '#' } else { '.' })
+  (way, cornered) = (found(land, point(110.0, 109.0), [point(10.0, 10.0)]), point(127.0, 127.0))
+  expect way.snag(land, cornered, none, only_waits: false) == some(:dead_end)
+  expect way.snag(land, cornered, none, only_waits: true) is none
 }
