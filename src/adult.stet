@@ -51,29 +51,32 @@ const scanning_rate = 0.2
 const mothers_caution = 1.25
 
 pub data Adult {
+  // These say who it is.
   herd: Int,
   // The herd that it was added in, whose pasture it goes back to.
   origin: Int,
   species_id: Int,
   species: Species,
-  family: Family,
-  activity: Activity = :grazing,
-  nerves: Nerves = Nerves.calm(),
+
+  // These are what it knows and feels.
   awareness: Awareness = Awareness {},
-  escape: Escape = Escape.new(),
+  nerves: Nerves = Nerves.calm(),
   thirst: Level,
+
+  // These are what it means to do.
+  grazing: Grazing,
   trip: Trip? = none,
-  loss: Loss = Loss.new(),
+  places: Places = Places {},
   // Each adult has a copy of its herd's, so the parts of a herd that splits all keep it.
   diversion: Diversion? = none,
-  // Where it's walking straight out of the circle, if the shortest walk was a dead end.
-  exit: Exit? = none,
-  places: Places = Places {},
-  // The way that it last walked while waiting for its herd, once the circle has turned it aside.
-  aside: Point? = none,
   // What's left of its turn, if it's the lookout.
   watch_left: Duration? = none,
-  grazing: Grazing,
+
+  // These are what it's doing, and what that has cost it.
+  family: Family,
+  activity: Activity = :grazing,
+  course: Course? = none,
+  loss: Loss = Loss.new(),
 }
 
 // All that an adult goes by as it moves.
@@ -151,7 +154,6 @@ pub fn Adult.feel(edit self, sighting: Sighting?, borrowed: Cue?, now: Duration)
     noticed => noticed.cue(@species.temperament.flight_distance * caution, familiarity)
   )
   @nerves.feel(@species.nerves, @thirst, sensed, borrowed)
-  if @nerves.stance is not :retreating | :fleeing { @escape = Escape.new() }
 }
 
 // It's seen to run or to walk away exactly when its nerves tell it to.
@@ -187,20 +189,8 @@ pub fn Adult.act(edit self, around: Surroundings, edit rng: Rng) {
   claim identical(@diversion, old @diversion) and @herd == old @herd
   claim @family.calves.size == old @family.calves.size
 
-  temperament = @species.temperament
-  (from, aside) = (@at(), @aside.take())
-  if not @is_in_circle() or @nerves.stance is :retreating | :fleeing { @exit = none }
-  match @nerves.stance {
-    :fleeing => @get_away(around, :fleeing, temperament.run_speed)
-    :retreating => @get_away(around, :retreating, temperament.walk_speed)
-    :alert => @stand(around, :alert, -@nerves.away)
-    :wary if @wants_water() => @stand(around, :alert, -@nerves.away)
-    :at_ease if @wants_water() => @seek_water(around)
-    :at_ease | :wary if @is_in_circle() => @go_round(around)
-    :at_ease | :wary if around.is_herd_after_water => @wait_for_herd(around, aside)
-    :at_ease | :wary => @graze(around, edit rng)
-  }
-
+  from = @at()
+  @carry_out(@task(around), around, edit rng)
   if @activity == :drinking {
     @thirst = max(@thirst - @species.thirst.quick, 0)
   } else {
@@ -238,10 +228,66 @@ fn Adult.approach(self, around: Surroundings) -> Approach {
   }
 }
 
-fn Adult.get_away(edit self, around: Surroundings, activity: Activity, speed: F64) {
-  @activity = activity
+// What its nerves and its thirst tell it to do in a tick.
+type Task = get_away | stare | seek_water | leave_circle | wait_for_herd | graze
+
+// A walk that it has begun, and has to remember from one tick to the next, or it would dither.
+pub type Course =
+  | escaping(Escape)
+  // It's going straight out of its herd's circle, since the shortest walk out was a dead end.
+  | leaving(Exit)
+  // The circle's edge has turned it aside as it makes room at the water. This is the way that it
+  // last walked.
+  | skirting(Point)
+
+// A course is forgotten once the reason for it has gone, so that it can't steer a later walk.
+fn Adult.keeps_course(self, task: Task) -> Bool {
+  match @course {
+    none => false
+    some(:escaping(_)) => task == :get_away
+    // It's kept through a stare, since a new walk out could go another 5 m toward the vehicle.
+    some(:leaving(_)) => task != :get_away and @is_in_circle()
+    some(:skirting(_)) => task == :wait_for_herd
+  }
+}
+
+pub fn Adult.exit(self) -> Exit? {
+  if @course is some(:leaving(exit)) { exit } else { none }
+}
+
+fn Adult.task(self, around: Surroundings) -> Task {
+  match @nerves.stance {
+    :fleeing | :retreating => :get_away
+    :alert => :stare
+    :wary if @wants_water() => :stare
+    :at_ease if @wants_water() => :seek_water
+    :at_ease | :wary if @is_in_circle() => :leave_circle
+    :at_ease | :wary if around.is_herd_after_water => :wait_for_herd
+    :at_ease | :wary => :graze
+  }
+}
+
+fn Adult.carry_out(edit self, task: Task, around: Surroundings, edit rng: Rng) {
+  if not @keeps_course(task) { @course = none }
+  match task {
+    :get_away => @get_away(around)
+    :stare => @stand(around, :alert, -@nerves.away)
+    :seek_water => @seek_water(around)
+    :leave_circle => @go_round(around)
+    :wait_for_herd => @wait_for_herd(around)
+    :graze => @graze(around, edit rng)
+  }
+}
+
+fn Adult.get_away(edit self, around: Surroundings) {
+  is_running = @nerves.stance == :fleeing
+  @activity = if is_running { :fleeing } else { :retreating }
+  speed = if is_running { @species.temperament.run_speed } else { @species.temperament.walk_speed }
   threat = Threat { away: @nerves.away, vehicle: @awareness.vehicle_at() }
-  step = @escape.step(around.land, @family.adult, speed, threat, around.nudge)
+
+  var escape = if @course.take() is some(:escaping(begun)) { begun } else { Escape.new() }
+  step = escape.step(around.land, @family.adult, speed, threat, around.nudge)
+  @course = :escaping(escape)
   @move(around, step.to, step.facing)
 }
 
@@ -275,16 +321,15 @@ fn Adult.go_round(edit self, around: Surroundings) {
   claim keeps_out(old self, self, @circle()) and @activity is not :fleeing | :retreating
 
   way = copy @diversion?.way else panic("its herd has a circle")
-  walk = way.walk_from(around.land, @at(), @exit)
-  if walk.exit is some(exit) { @exit = exit }
+  walk = way.walk_from(around.land, @at(), @exit())
+  if walk.exit is some(exit) { @course = :leaving(exit) }
   @walk(around, from => walk.waypoint(around.land, from) else from)
 }
 
 // It makes room at the water for the others.
-fn Adult.wait_for_herd(edit self, around: Surroundings, aside: Point?) {
+fn Adult.wait_for_herd(edit self, around: Surroundings) {
   claim keeps_out(old self, self, @circle()) and @activity is not :fleeing | :retreating
 
-  @aside = aside
   has_made_room = @approach(around).metres_to_any_drink(@at()) >= waiting_distance
   if has_made_room or @is_at_spot() { return @rest(around) }
   circle = @circle() else return @walk_to_spot(around)
@@ -295,9 +340,9 @@ fn Adult.wait_for_herd(edit self, around: Surroundings, aside: Point?) {
 
   // The usual way knows nothing of the circle, and may lead back from where the edge has taken it.
   ahead = direction(@at(), goal)
-  turns_back = aside is some(last) and last.dot(ahead) < 0.0
+  turns_back = @course is some(:skirting(last)) and last.dot(ahead) < 0.0
   if turns_back or not around.land.can_walk(@at(), goal) { return @rest(around) }
-  if aside is not none or goal != homeward { @aside = ahead }
+  if @course is some(:skirting(_)) or goal != homeward { @course = :skirting(ahead) }
   spot = @grazing.spot
   @walk(around, from => {
     circle.skirt(from, around.pasture.waypoint(around.land, from, spot)) else goal

@@ -198,5 +198,5 @@ fn Diversion.snag_for(self, land: Terrain, adult: Adult) -> Snag? {
   // One that has drunk needn't get to the bank, and only has to wait outside.
   only_waits = @is_to_water and not adult.wants_water()
   if only_waits and not adult.is_in_circle() { return none }
-  @way.snag(land, adult.at(), adult.exit, only_waits)
+  @way.snag(land, adult.at(), adult.exit(), only_waits)
 }
