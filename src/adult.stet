@@ -1,4 +1,7 @@
-// One adult, with any calves at its heel: what it wants, and what it does about that in a tick.
+// One adult, with any calves at its heel: what it is, and the steps of its tick. conduct.stet picks
+// what it does and where it goes, and moving.stet takes the step.
+
+part conduct, moving
 
 import math { tau }
 import random { Rng }
@@ -39,13 +42,6 @@ pub type Activity =
 
 // How close to the water a calf has to be to drink, in metres.
 const drinking_reach = 0.8
-
-// How far short of a drink an animal waits, if it's on watch or has drunk already. That's 8 m from
-// the water's edge.
-const waiting_distance = 7.6
-
-// In radians a second.
-const scanning_rate = 0.2
 
 // A mother wants this many times the room that other adults do.
 const mothers_caution = 1.25
@@ -197,8 +193,13 @@ pub fn Adult.act(edit self, around: Surroundings, edit rng: Rng) {
     @thirst = min(@thirst + @species.thirst.slow, full)
   }
 
+  if @wants_water() { @loss.count_tick(@progress(from), @approach(around)) }
+  @review_trip()
+}
+
+// Moves any trip on by a tick, and settles its loss if that ends it.
+fn Adult.review_trip(edit self) {
   trip = @trip else return
-  @loss.count_tick(@progress(from), @approach(around))
   is_held_up = @activity is :alert | :retreating | :fleeing
   @trip = trip.after_tick(is_held_up, @thirst, @loss.on_this_trip)
   if @trip is none { @loss.end_trip(@thirst.ceil_div(@species.thirst.quick)) }
@@ -226,220 +227,6 @@ fn Adult.approach(self, around: Surroundings) -> Approach {
     place: @places.own?.at,
     way_end: @diversion?.way.end,
   }
-}
-
-// What its nerves and its thirst tell it to do in a tick.
-type Task = get_away | stare | seek_water | leave_circle | wait_for_herd | graze
-
-// A walk that it has begun, and has to remember from one tick to the next, or it would dither.
-pub type Course =
-  | escaping(Escape)
-  // It's going straight out of its herd's circle, since the shortest walk out was a dead end.
-  | leaving(Exit)
-  // The circle's edge has turned it aside as it makes room at the water. This is the way that it
-  // last walked.
-  | skirting(Point)
-
-// A course is forgotten once the reason for it has gone, so that it can't steer a later walk.
-fn Adult.keeps_course(self, task: Task) -> Bool {
-  match @course {
-    none => false
-    some(:escaping(_)) => task == :get_away
-    // It's kept through a stare, since a new walk out could go another 5 m toward the vehicle.
-    some(:leaving(_)) => task != :get_away and @is_in_circle()
-    some(:skirting(_)) => task == :wait_for_herd
-  }
-}
-
-pub fn Adult.exit(self) -> Exit? {
-  if @course is some(:leaving(exit)) { exit } else { none }
-}
-
-fn Adult.task(self, around: Surroundings) -> Task {
-  match @nerves.stance {
-    :fleeing | :retreating => :get_away
-    :alert => :stare
-    :wary if @wants_water() => :stare
-    :at_ease if @wants_water() => :seek_water
-    :at_ease | :wary if @is_in_circle() => :leave_circle
-    :at_ease | :wary if around.is_herd_after_water => :wait_for_herd
-    :at_ease | :wary => :graze
-  }
-}
-
-fn Adult.carry_out(edit self, task: Task, around: Surroundings, edit rng: Rng) {
-  if not @keeps_course(task) { @course = none }
-  match task {
-    :get_away => @get_away(around)
-    :stare => @stand(around, :alert, -@nerves.away)
-    :seek_water => @seek_water(around)
-    :leave_circle => @go_round(around)
-    :wait_for_herd => @wait_for_herd(around)
-    :graze => @graze(around, edit rng)
-  }
-}
-
-fn Adult.get_away(edit self, around: Surroundings) {
-  is_running = @nerves.stance == :fleeing
-  @activity = if is_running { :fleeing } else { :retreating }
-  speed = if is_running { @species.temperament.run_speed } else { @species.temperament.walk_speed }
-  threat = Threat { away: @nerves.away, vehicle: @awareness.vehicle_at() }
-
-  var escape = if @course.take() is some(:escaping(begun)) { begun } else { Escape.new() }
-  step = escape.step(around.land, @family.adult, speed, threat, around.nudge)
-  @course = :escaping(escape)
-  @move(around, step.to, step.facing)
-}
-
-fn Adult.seek_water(edit self, around: Surroundings) {
-  claim keeps_out(old self, self, @circle()) and @activity is not :fleeing | :retreating
-
-  if @is_lookout() and @is_about_to_drink(around) { return @rest(around) }
-
-  place = @places.own else return @walk_to_bank(around)
-  if @at() != place.at { return @walk(around, _ => place.at) }
-  @activity = :drinking
-  @family.move(around.land, @at(), place.facing, heel(@species), @places.calves)
-}
-
-fn Adult.is_about_to_drink(self, around: Surroundings) -> Bool {
-  approach = @approach(around)
-  if @diversion is none {
-    return approach.metres_to_any_drink(@at()) < waiting_distance
-  }
-
-  approach.metres_to_new_bank() is some(metres) and metres < waiting_distance
-}
-
-fn Adult.walk_to_bank(edit self, around: Surroundings) {
-  if @diversion is not none { return @go_round(around) }
-  @walk(around, from => around.bank.route.waypoint(around.land, from))
-}
-
-// It doesn't swerve to where there's no way on.
-fn Adult.go_round(edit self, around: Surroundings) {
-  claim keeps_out(old self, self, @circle()) and @activity is not :fleeing | :retreating
-
-  way = copy @diversion?.way else panic("its herd has a circle")
-  walk = way.walk_from(around.land, @at(), @exit())
-  if walk.exit is some(exit) { @course = :leaving(exit) }
-  @walk(around, from => walk.waypoint(around.land, from) else from)
-}
-
-// It makes room at the water for the others.
-fn Adult.wait_for_herd(edit self, around: Surroundings) {
-  claim keeps_out(old self, self, @circle()) and @activity is not :fleeing | :retreating
-
-  has_made_room = @approach(around).metres_to_any_drink(@at()) >= waiting_distance
-  if has_made_room or @is_at_spot() { return @rest(around) }
-  circle = @circle() else return @walk_to_spot(around)
-
-  // Its herd has no way home yet, and may find none.
-  homeward = around.pasture.waypoint(around.land, @at(), @grazing.spot)
-  goal = circle.skirt(@at(), homeward) else return @rest(around)
-
-  // The usual way knows nothing of the circle, and may lead back from where the edge has taken it.
-  ahead = direction(@at(), goal)
-  turns_back = @course is some(:skirting(last)) and last.dot(ahead) < 0.0
-  if turns_back or not around.land.can_walk(@at(), goal) { return @rest(around) }
-  if @course is some(:skirting(_)) or goal != homeward { @course = :skirting(ahead) }
-  spot = @grazing.spot
-  @walk(around, from => {
-    circle.skirt(from, around.pasture.waypoint(around.land, from, spot)) else goal
-  })
-}
-
-fn Adult.graze(edit self, around: Surroundings, edit rng: Rng) {
-  claim keeps_out(old self, self, @circle()) and @activity is not :fleeing | :retreating
-
-  if not @is_at_spot() { return @walk_to_spot(around) }
-
-  @rest(around)
-  @grazing.pass_tick(around.land, around.pasture, edit rng)
-}
-
-fn Adult.walk_to_spot(edit self, around: Surroundings) {
-  spot = @grazing.spot
-  way = @diversion?.way
-    else return @walk(around, from => around.pasture.waypoint(around.land, from, spot))
-  if way.can_walk(around.land, @at(), spot) { return @walk(around, _ => spot) }
-
-  // The way ends in the middle of the pasture, and the circle may cover some of the rest.
-  if not way.can_walk(around.land, way.end, spot) { @grazing.spot = way.end }
-  @go_round(around)
-}
-
-// It has to come close to begin grazing, but can then be nudged aside without walking back.
-fn Adult.is_at_spot(self) -> Bool {
-  distance(@at(), @grazing.spot)
-    <= @species.temperament.height * if @activity == :walking { 1.5 } else { 3.0 }
-}
-
-fn Adult.stride(self) -> F64 { @species.temperament.walk_speed * tick_seconds }
-
-// Once it's outside its herd's circle, it stays outside.
-fn Adult.can_walk(self, land: Terrain, from: Point, to: Point) -> Bool {
-  if @diversion is some(diversion) and not diversion.way.circle.contains(from) {
-    diversion.way.can_walk(land, from, to)
-  } else {
-    land.can_walk(from, to)
-  }
-}
-
-// It swerves round its neighbours where there's room, but they never stop it from arriving.
-fn Adult.walk(edit self, around: Surroundings, goal_from: fn(Point) -> Point) {
-  claim keeps_out(old self, self, @circle())
-
-  @activity = :walking
-  goal = goal_from(@at())
-  speed = @species.temperament.walk_speed
-  ahead = direction(@at(), goal)
-  reach = max(@stride(), 1.0)
-  swerved = toward(@at(), @at() + (ahead + around.nudge * 0.7) * reach, speed)
-
-  // If a swerve ended where its way leads back, the next step could undo it, again and again.
-  can_swerve = distance(@at(), goal) > reach
-    and @can_walk(around.land, @at(), swerved)
-    and (around.nudge.length() == 0.0
-      or (@can_walk(around.land, swerved, goal)
-        and (swerved - @at()).dot(goal_from(swerved) - swerved) > 0.0))
-
-  to = if can_swerve { swerved } else { toward(@at(), goal, speed) }
-  @move(around, to, to - @at())
-}
-
-// A lookout turns slowly as it scans the plain, while the others eat.
-fn Adult.rest(edit self, around: Surroundings) {
-  if @is_lookout() {
-    @stand(around, :watching, unit(@family.adult.heading + scanning_rate * tick_seconds))
-  } else {
-    @stand(around, :grazing, @family.adult.facing())
-  }
-}
-
-// It shuffles aside if it's crowded. A lookout doesn't, or with short turns it could be pushed back
-// from the water as fast as it got there.
-fn Adult.stand(edit self, around: Surroundings, activity: Activity, facing: Point) {
-  claim keeps_out(old self, self, @circle())
-
-  @activity = activity
-
-  // A shuffle is slower than a walk, or a crowd could keep a slow animal walking on the spot.
-  shuffle_speed = if @is_lookout() { 0.0 } else { min(0.3, @species.temperament.walk_speed * 0.9) }
-  @move(around, @at() + around.nudge * shuffle_speed * tick_seconds, facing)
-}
-
-// Every step comes through here, so that none ends in the water or in a rock, and only alarm takes
-// it into its herd's circle.
-fn Adult.move(edit self, around: Surroundings, to: Point, facing: Point) {
-  claim keeps_out(old self, self, @circle())
-
-  is_barred = @nerves.stance is :at_ease | :wary
-    and @circle() is some(circle)
-    and circle.contains(to)
-    and not circle.contains(@at())
-  allowed = if around.land.can_walk(@at(), to) and not is_barred { to } else { @at() }
-  @family.move(around.land, allowed, facing, heel(@species))
 }
 
 // A calf does what its mother does, as far as it can from where it's standing.
