@@ -34,6 +34,7 @@ pub fn Approach.time_to_walk(self, metres: F64) -> Duration {
 // That's the nearest water, or its place. A straight walk there can be shorter than the route by
 // the cells.
 pub fn Approach.metres_to_any_drink(self, from: Point) -> F64 {
+  if @place == some(from) { return 0.0 }
   by_cells = @metres_by_cells(from) else panic("a herd always has a way to water")
   if @place is some(place) { min(distance(from, place), by_cells) } else { by_cells }
 }

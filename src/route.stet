@@ -164,6 +164,7 @@ pub fn Route.is_goal(self, cell: Int) -> Bool { @legs[cell]?.turn == some(cell) 
 fn Route.cell_ahead(self, land: Terrain, from: Point) -> Int? {
   here = try land.index(from)
   var cells = List<Int>()
+  cells.reserve(3 * 9)  // Each of nine cells offers three.
   for rows in -1..=1 {
     for columns in -1..=1 {
       near = land.neighbour(here, (columns, rows), :open) else continue
