@@ -82,11 +82,11 @@ fn check_rough_ways(seed: Int) {
     List.filled_by(10, _ => anywhere(edit rng, land)).filter(at => land.is_open(at)) else return
   way = Way.find(land, circle, first, [end]) else return
   speed = pick(edit rng, [1.0, 8.0])
-  var start = walked_out(land, circle, way.out.value, first) else panic("it came out before")
-  if way.snag(land, start, none, only_waits: false) is not none {
-    start = way.walk_from(land, first, none).exit?.at else start
-  }
 
+  // The way was chosen from where the shortest walk out ends. If that's a dead end, the animal has
+  // to find another walk out as it goes.
+  shortest = walked_out(land, circle, way.out.value, first) else panic("it came out before")
+  start = if way.snag(land, shortest, none, only_waits: false) is none { shortest } else { first }
   expect steps_along(land, way, start, speed).last() == some(end)
 
   // Among rocks, the length of its stride can decide where an animal comes out, and whether it has
@@ -106,7 +106,7 @@ test "the side is chosen from where the animal really comes out" {
 }
 
 test "a way can be walked from a straight walk out, if the shortest is a dead end" {
-  check_rough_ways(81_604_378_626)
+  check_rough_ways(each(624, 81_604_378_626))
 }
 
 test "a straight walk out is kept to, but not once the way has changed" {
