@@ -14,7 +14,8 @@ pub data SightLine {
   distance: F64,
   // In radians from the x axis toward the y axis.
   bearing: F64,
-  // How many of its head, body and legs are in view, from 1 to 3.
+  // How many of its head, body and legs are in view, from 1 to 3. With its head down to eat or
+  // drink, its back counts as its head.
   parts_in_view: Int,
 }
 

@@ -5,7 +5,8 @@ part lines, line_proofs
 import ./problem { Problem }
 import ./space { Point, Viewpoint, distance, point }
 
-// Animals walk only on open ground, and drink from its edge with water.
+// Animals walk only on open ground, and drink from its edge with water. They ignore slopes, so mark
+// steep ground as blocked.
 pub type Surface = open | water | blocked
 
 // One square of the map, which is flat on top.

@@ -17,3 +17,12 @@ dist/practice
 
 build migration
 dist/migration
+
+# README.md's example has to print what README.md says it does.
+block() { sed -n "/^\`\`\`$1\$/,/^\`\`\`\$/p" README.md | sed '1d;$d'; }
+
+block c > dist/example.c
+cc -O2 -Wall -Wextra -Werror -iquote dist/c dist/example.c \
+  dist/c/waterhole_rt.c dist/c/libwaterhole.a -pthread -lm -o dist/example
+dist/example > dist/example.txt
+block text | diff - dist/example.txt
