@@ -54,7 +54,7 @@ data Comparison {
   // If so, the time that it has since spent neither drinking nor standing on watch.
   off_drink: F64 = 0.0,
   // Time that it has spent staring or on the move, when it would only have been waiting on watch.
-  // That can be charged though it puts it no further behind: see rule 7's limits in NOTES.md.
+  // That can be charged though it puts it no further behind: see the limits in README.md.
   off_watch: F64 = 0.0,
 }
 
