@@ -143,6 +143,8 @@ pub fn Adult.onlooker(self, index: Int) -> Onlooker {
 
 // Takes in what it has noticed in this tick.
 pub fn Adult.feel(edit self, sighting: Sighting?, borrowed: Cue?, now: Duration) {
+  claim identical(self, Adult { ..old self, awareness: @awareness, nerves: @nerves })
+
   @awareness.take_in(sighting, @species.settle_time, now)
   familiarity = @awareness.known_parked.float_seconds() / @species.settle_time.float_seconds()
   caution = if @family.calves.is_empty() { 1.0 } else { mothers_caution }
